@@ -1,0 +1,90 @@
+// Answers, and the conditions on them that say when a question applies.
+
+// A choice is named by its position in its list. A number is a count of its question's smallest
+// step. Conditions never look inside a written answer, so its words aren't kept.
+pub type Answer = blank | written | number(Int) | choice(Size) | choices(List<Size>)
+
+// Something that can be seen in one answer. A blank answer has none of these.
+pub type Property = answered | between(low: Int, high: Int) | ticked(Size)
+
+// A test of whether an answer has a property, or whether it lacks it.
+pub data Test { property: Property, expected: Bool = true }
+
+// A question is named by its position in the form. Only tests are negated, so that a condition can
+// be printed as it is, with no "not" around a list.
+pub type Condition =
+  | constant(Bool)
+  | fact(question: Size, Test)
+  | both(Condition, Condition)
+  | either(Condition, Condition)
+
+pub fn Answer.has(self, property: Property) -> Bool {
+  match property {
+    :answered => self is not :blank
+    :between(low, high) => self is :number(number) and low <= number <= high
+    :ticked(choice) => match self {
+      :choice(chosen) => chosen == choice
+      :choices(chosen) => chosen.has(choice)
+      else => false
+    }
+  }
+}
+
+pub fn Test.passes(self, answer: Answer) -> Bool { answer.has(@property) == @expected }
+
+pub fn Test.negated(self) -> Test { Test { property: @property, expected: not @expected } }
+
+// `sheet` is what has been recorded so far, with a blank for each question that was skipped.
+pub fn Condition.holds(self, sheet: [Answer]) -> Bool {
+  match self {
+    :constant(value) => value
+    :fact(question, test) => test.passes(sheet[question])
+    :both(left, right) => left.holds(sheet) and right.holds(sheet)
+    :either(left, right) => left.holds(sheet) or right.holds(sheet)
+  }
+}
+
+// Returns whether the condition mentions only questions that come before this position.
+pub fn Condition.looks_before(self, position: Int) -> Bool {
+  match self {
+    :constant(_) => true
+    :fact(question, _) => question < position
+    :both(left, right) | :either(left, right) =>
+      left.looks_before(position) and right.looks_before(position)
+  }
+}
+
+pub fn Condition.negated(self) -> Condition {
+  match self {
+    :constant(value) => :constant(not value)
+    :fact(question, test) => :fact(question, test.negated())
+    :both(left, right) => :either(left.negated(), right.negated())
+    :either(left, right) => :both(left.negated(), right.negated())
+  }
+}
+
+// Joins two conditions with "and", and leaves out any constant that it can.
+pub fn both(take left: Condition, take right: Condition) -> Condition {
+  if left is :constant(value) {
+    return if value { right } else { left }
+  }
+
+  if right is :constant(value) {
+    return if value { left } else { right }
+  }
+
+  :both(left, right)
+}
+
+// Joins two conditions with "or", and leaves out any constant that it can.
+pub fn either(take left: Condition, take right: Condition) -> Condition {
+  if left is :constant(value) {
+    return if value { left } else { right }
+  }
+
+  if right is :constant(value) {
+    return if value { right } else { left }
+  }
+
+  :either(left, right)
+}

@@ -1,0 +1,69 @@
+// The digital form, and how a tablet goes through it.
+import ./condition { Answer, Condition }
+
+pub data Choice { name: Text, label: Text }
+pub type Choices = List<Choice> where it.size > 0
+
+pub type Kind =
+  | note      // It's read out, and has no answer.
+  | write_in  // Text, a date or anything else that's written down as it's given.
+  | integer
+  | decimal
+  | select_one(Choices)
+  | select_multiple(Choices)
+
+pub data Question {
+  name: Text,
+  kind: Kind,
+  is_required: Bool = false,
+  relevance: Condition = :constant(true),  // This includes the conditions of its groups.
+  label: Text = "",
+  hint: Text = "",
+  headings: List<Text> = [],  // The titles of the groups that begin here.
+}
+
+pub type Form { pub readonly questions: List<Question> = [] }
+
+// What an interview leaves behind: the questions that were asked, in order, and an answer for each
+// of the form's questions, which is blank if it was skipped.
+pub data Interview { asked: List<Size> = [], sheet: List<Answer> = [] }
+
+pub fn Form.new() -> Form { Form {} }
+
+pub fn Form.add(edit self, take question: Question) {
+  require question.relevance.looks_before(@questions.size)
+
+  @questions.push(question)
+}
+
+pub fn Question.may_be_blank(self) -> Bool { not @is_required or @kind is :note }
+
+// Returns whether a tablet would take this answer.
+pub fn Question.accepts(self, answer: Answer) -> Bool {
+  match answer {
+    :blank => @may_be_blank()
+    :written => @kind is :write_in
+    :number(_) => @kind is :integer | :decimal
+    :choice(chosen) => @kind is :select_one(choices) and chosen < choices.size
+    :choices(chosen) =>
+      @kind is :select_multiple(choices) and chosen.size > 0 and chosen.all(c => c < choices.size)
+  }
+}
+
+// Conducts an interview as a tablet does. `answers` has what the respondent would say to each
+// question. Later conditions see a skipped question as blank, whatever would have been said.
+pub fn Form.interview(self, answers: [Answer]) -> Interview {
+  require answers.size == @questions.size
+
+  var asked = List<Size>(), sheet = List<Answer>()
+  for position, question in @questions {
+    if question.relevance.holds(sheet) {
+      asked.push(position)
+      sheet.push(answers[position])
+    } else {
+      sheet.push(:blank)
+    }
+  }
+
+  Interview { asked, sheet }
+}

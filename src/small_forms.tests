@@ -1,0 +1,121 @@
+// Helpers that make forms for tests, and list every way of answering a small one.
+import random
+import ./condition { Answer, Condition, Property, Test }
+import ./form { Choice, Choices, Form, Kind, Question }
+
+pub fn choices(count: Size) -> Choices {
+  List.filled_by(count, index => Choice { name: "c{index}", label: "Choice {index}" })
+}
+
+pub fn ticked(question: Size, choice: Size) -> Condition {
+  :fact(question, Test { property: :ticked(choice) })
+}
+
+// A required question with two choices, of which the first stands for yes.
+pub fn yes_no(relevance: Condition = :constant(true)) -> Question {
+  Question { name: "q", kind: :select_one(choices(2)), is_required: true, relevance }
+}
+
+pub fn form_of(questions: [Question]) -> Form {
+  var made = Form()
+  for question in questions { made.add(question) }
+  made
+}
+
+// Its conditions only mention the numbers 1 to 3, so 0 to 4 stand for all numbers.
+pub fn random_form(seed: Int, size: Size) -> Form {
+  var rng = random.new(seed), made = Form()
+  for position in 0..size {
+    made.add(Question {
+      name: "q{position}",
+      label: "Ask q{position}?",
+      kind: random_kind(edit rng),
+      is_required: rng.chance(0.7),
+      relevance: if position == 0 or rng.chance(0.2) {
+        :constant(rng.chance(0.95))
+      } else {
+        random_condition(edit rng, made.questions, 3)
+      },
+    })
+  }
+
+  made
+}
+
+fn random_kind(edit rng: random.Rng) -> Kind {
+  match rng.below(12) {
+    0 => :note
+    1 => :write_in
+    2 | 3 => :integer
+    4 => :decimal
+    5 | 6 => :select_multiple(choices(rng.between(1, 3)))
+    else => :select_one(choices(rng.between(1, 3)))
+  }
+}
+
+fn random_condition(edit rng: random.Rng, earlier: [Question], depth: Int) -> Condition {
+  if depth > 0 and rng.chance(0.4) {
+    left = random_condition(edit rng, earlier, depth - 1)
+    right = random_condition(edit rng, earlier, depth - 1)
+    return if rng.chance(0.5) { :both(left, right) } else { :either(left, right) }
+  }
+
+  question = rng.below(earlier.size)
+  property = random_property(edit rng, earlier[question].kind)
+  :fact(question, Test { property, expected: rng.chance(0.7) })
+}
+
+fn random_property(edit rng: random.Rng, kind: Kind) -> Property {
+  if rng.chance(0.15) { return :answered }
+  match kind {
+    :note | :write_in => :answered
+    :select_one(options) | :select_multiple(options) => :ticked(rng.below(options.size))
+    :integer | :decimal => {
+      number = rng.between(1, 3)
+      match rng.below(3) {
+        0 => :between(Int.min_value(), number)
+        1 => :between(number, Int.max_value())
+        else => :between(number, number)
+      }
+    }
+  }
+}
+
+pub fn possible_answers(question: Question) -> List<Answer> {
+  var answers = List<Answer>()
+  match question.kind {
+    :note => return [:blank]
+    :write_in => answers.push(:written)
+    :integer | :decimal => for number in 0..=4 { answers.push(:number(number)) }
+    :select_one(options) => for choice in 0..options.size { answers.push(:choice(choice)) }
+    :select_multiple(options) => for bits in 1..(1 << options.size) {
+      var chosen = List<Size>()
+      for choice in 0..options.size {
+        if (bits >> choice) & 1 == 1 { chosen.push(choice) }
+      }
+
+      answers.push(:choices(chosen))
+    }
+  }
+
+  if not question.is_required { answers.push(:blank) }
+  answers
+}
+
+// Lists every sheet that a tablet could record.
+pub fn every_sheet(digital: Form) -> List<List<Answer>> {
+  var sheets: List<List<Answer>> = [[]]
+  for question in digital.questions {
+    sheets = sheets.flat_map(sheet => {
+      answers: List<Answer> = if question.relevance.holds(sheet) {
+        possible_answers(question)
+      } else {
+        [:blank]
+      }
+
+      answers.map(answer => sheet + [answer])
+    })
+  }
+
+  sheets
+}
