@@ -1,0 +1,116 @@
+// Sets of interviews, as decision diagrams. A form has far too many interviews to list, but the
+// sets that matter share their structure, and a diagram stores each shared part once.
+
+// A number that can be read off a sheet of answers. For yes or no, it's 1 or 0.
+pub type Reading =
+  | is_answered(question: Size)
+  | value(question: Size)  // The number that was given, or the position of the one choice.
+  | is_ticked(question: Size, choice: Size)
+
+// The test of whether a reading is at most `bound`. Each reading has a rank of its own, and a
+// diagram makes its tests in order of rank and then of bound. So no path through it contradicts
+// itself, and the only region with no interviews in it is `nowhere`.
+pub data Cut { reading: Reading, rank: Int, bound: Int }
+
+// A set of interviews. It's one of the two below, or else the number of a node.
+pub type Region = Size
+
+pub const nowhere: Region = 0
+pub const everywhere: Region = 1
+const first_node = 2
+
+// Some conditions make any diagram explode. An operation that takes more steps than this settles
+// for a larger region, which can cost the paper a needless checkpoint, but never a wrong jump.
+pub const usual_effort: Size = 10_000
+
+const max_remembered = 1_000_000
+
+data Node { cut: Cut, at_most: Region, above: Region }
+type Operation = intersection | union
+data Problem { operation: Operation, left: Region, right: Region }
+
+pub type Diagram {
+  effort: Size,
+  nodes: List<Node> = [],
+  regions: Map<Node, Region> = Map(),
+  solved: Map<Problem, Region> = Map(),
+}
+
+pub fn Diagram.new(effort: Size) -> Diagram { Diagram { effort } }
+
+// Returns the interviews in which the reading is at most the bound, and those in which it's above.
+pub fn Diagram.divide(edit self, cut: Cut) -> (Region, Region) {
+  at_most = @region_of(Node { cut, at_most: everywhere, above: nowhere })
+  above = @region_of(Node { cut, at_most: nowhere, above: everywhere })
+  (at_most, above)
+}
+
+// Returns a region that has every interview that's in both.
+pub fn Diagram.meet(edit self, left: Region, right: Region) -> Region {
+  @attempt(Problem { operation: :intersection, left, right }) else left
+}
+
+// Returns a region that has every interview that's in either.
+pub fn Diagram.join(edit self, left: Region, right: Region) -> Region {
+  @attempt(Problem { operation: :union, left, right }) else everywhere
+}
+
+fn Diagram.attempt(edit self, problem: Problem) -> Region? {
+  if @solved.size > max_remembered { @solved.clear() }
+  var steps_left = @effort
+  @solve(problem, edit steps_left)
+}
+
+fn Diagram.solve(edit self, problem: Problem, edit steps_left: Size) -> Region? {
+  if problem.obvious_answer() is some(region) { return region }
+  if @solved.get(problem) is some(region) { return region }
+  if steps_left == 0 { return none }
+  steps_left -= 1
+
+  cut = earlier(@nodes[problem.left - first_node].cut, @nodes[problem.right - first_node].cut)
+  (left_at_most, left_above) = @sides(problem.left, cut)
+  (right_at_most, right_above) = @sides(problem.right, cut)
+  at_most =
+    try @solve(Problem { ..problem, left: left_at_most, right: right_at_most }, edit steps_left)
+  above = try @solve(Problem { ..problem, left: left_above, right: right_above }, edit steps_left)
+  region = @region_of(Node { cut, at_most, above })
+  @solved[problem] = region
+  region
+}
+
+fn Problem.obvious_answer(self) -> Region? {
+  (decisive, neutral) = match @operation {
+    :intersection => (nowhere, everywhere)
+    :union => (everywhere, nowhere)
+  }
+
+  if @left == decisive or @right == decisive { return decisive }
+  if @left == neutral or @left == @right { return @right }
+  if @right == neutral { return @left }
+  none
+}
+
+fn earlier(a: Cut, b: Cut) -> Cut {
+  if (a.rank, a.bound) <= (b.rank, b.bound) { a } else { b }
+}
+
+// Returns what's left to test of a node's region on each side of a cut.
+fn Diagram.sides(self, region: Region, cut: Cut) -> (Region, Region) {
+  node = @nodes[region - first_node]
+  if node.cut.reading != cut.reading or node.cut.bound < cut.bound { return (region, region) }
+  (node.at_most, if node.cut.bound == cut.bound { node.above } else { region })
+}
+
+// Adds the node, unless it's there already or its test makes no difference.
+fn Diagram.region_of(edit self, node: Node) -> Region {
+  if node.at_most == node.above { return node.above }
+  if node.above >= first_node and @sides(node.above, node.cut).0 == node.at_most {
+    return node.above
+  }
+
+  if @regions.get(node) is some(region) { return region }
+  region = first_node + @nodes.size
+  @nodes.push(node)
+  @regions[node] = region
+  region
+}
