@@ -1,0 +1,126 @@
+// Works out what's known at a point in an interview. A route's knowledge is the region of
+// interviews that may have taken it.
+import ./condition { Condition, Property, Test }
+import ./diagram { Cut, Diagram, Reading, Region, everywhere, nowhere }
+import ./form { Question }
+
+// The interviews in which something may be true, and those in which it may be false. They only
+// overlap if a diagram grew too large to work out exactly.
+pub data Split { yes: Region, no: Region }
+
+pub type Knowledge {
+  questions: [Question],
+  diagram: Diagram,
+  ranks: Map<Reading, Int> = Map(),
+  pub readonly asked: List<Split> = [],  // Whether each question is asked.
+}
+
+fn certainly(value: Bool) -> Split {
+  if value {
+    Split { yes: everywhere, no: nowhere }
+  } else {
+    Split { yes: nowhere, no: everywhere }
+  }
+}
+
+fn Split.negated(self) -> Split { Split { yes: @no, no: @yes } }
+
+pub fn Knowledge.new(questions: [Question], effort: Size) -> Knowledge {
+  var knowledge = Knowledge { questions, diagram: Diagram(effort) }
+  for question in questions {
+    asked = knowledge.split(question.relevance)
+    knowledge.asked.push(asked)
+  }
+
+  knowledge
+}
+
+pub fn Knowledge.meet(edit self, a: Region, b: Region) -> Region { @diagram.meet(a, b) }
+pub fn Knowledge.join(edit self, a: Region, b: Region) -> Region { @diagram.join(a, b) }
+
+// Returns whether something is true, if what's known settles that.
+pub fn Knowledge.verdict(edit self, known: Region, split: Split) -> Bool? {
+  if @meet(known, split.yes) == nowhere { return false }
+  if @meet(known, split.no) == nowhere { return true }
+  none
+}
+
+pub fn Knowledge.split(edit self, condition: Condition) -> Split {
+  match condition {
+    :constant(value) => certainly(value)
+    :fact(question, test) => {
+      // Only a question that was asked can have an answer, so its own condition is known too.
+      has = @both(@asked[question], @answer_has(question, test.property))
+      if test.expected { has } else { has.negated() }
+    }
+    :both(left, right) => @both(@split(left), @split(right))
+    :either(left, right) => @either(@split(left), @split(right))
+  }
+}
+
+// Splits the interviews in which a question is asked, by whether its answer passes a test.
+pub fn Knowledge.answer_passes(edit self, question: Size, test: Test) -> Split {
+  has = @answer_has(question, test.property)
+  if test.expected { has } else { has.negated() }
+}
+
+fn Knowledge.both(edit self, a: Split, b: Split) -> Split {
+  Split { yes: @meet(a.yes, b.yes), no: @join(a.no, b.no) }
+}
+
+fn Knowledge.either(edit self, a: Split, b: Split) -> Split {
+  @both(a.negated(), b.negated()).negated()
+}
+
+fn Knowledge.answer_has(edit self, question: Size, property: Property) -> Split {
+  asked = @questions[question]
+  if asked.kind is :note { return certainly(false) }
+  is_answered = if asked.is_required { certainly(true) } else { @above(:is_answered(question), 0) }
+  if_answered = match property {
+    :answered => certainly(true)
+    :between(low, high) => match asked.kind {
+      :integer | :decimal => @is_between(question, low, high)
+      else => certainly(false)
+    }
+    :ticked(choice) => match asked.kind {
+      :select_one(all) if choice < all.size => @is_chosen(question, choice, all.size)
+      :select_multiple(all) if choice < all.size => @is_ticked(question, choice, all.size)
+      else => certainly(false)
+    }
+  }
+
+  @both(is_answered, if_answered)
+}
+
+fn Knowledge.is_between(edit self, question: Size, low: Int, high: Int) -> Split {
+  from = if low == Int.min_value() { certainly(true) } else { @above(:value(question), low - 1) }
+  past = if high == Int.max_value() { certainly(false) } else { @above(:value(question), high) }
+  @both(from, past.negated())
+}
+
+// The first and last choices are open-ended, so that no value is left over for "none of them".
+fn Knowledge.is_chosen(edit self, question: Size, choice: Size, count: Size) -> Split {
+  low = if choice == 0 { Int.min_value() } else { choice }
+  high = if choice == count - 1 { Int.max_value() } else { choice }
+  @is_between(question, low, high)
+}
+
+// An answer that isn't blank has a tick somewhere, so it has the last if it has no other.
+fn Knowledge.is_ticked(edit self, question: Size, choice: Size, count: Size) -> Split {
+  is_ticked = @above(:is_ticked(question, choice), 0)
+  if choice < count - 1 { return is_ticked }
+
+  var has_other = certainly(false)
+  for other in 0..choice {
+    has_other = @either(has_other, @above(:is_ticked(question, other), 0))
+  }
+
+  @either(is_ticked, has_other.negated())
+}
+
+fn Knowledge.above(edit self, reading: Reading, bound: Int) -> Split {
+  // A new reading is tested first, so that a region can share those of the earlier questions.
+  rank = @ranks.get_or_insert(reading, -@ranks.size)
+  (no, yes) = @diagram.divide(Cut { reading, rank, bound })
+  Split { yes, no }
+}
