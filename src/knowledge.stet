@@ -3,6 +3,7 @@
 import ./condition { Condition, Property, Test }
 import ./diagram { Cut, Diagram, Reading, Region, everywhere, nowhere }
 import ./form { Question }
+import ./paper { Target }
 
 // The interviews in which something may be true, and those in which it may be false. They only
 // overlap if a diagram grew too large to work out exactly.
@@ -43,6 +44,17 @@ pub fn Knowledge.verdict(edit self, known: Region, split: Split) -> Bool? {
   if @meet(known, split.yes) == nowhere { return false }
   if @meet(known, split.no) == nowhere { return true }
   none
+}
+
+// Passes over the questions that none of these interviews ask, starting at `from`. If they all ask
+// the next one, it's their destination. If only some do, it takes a checkpoint to tell them apart.
+pub fn Knowledge.destination(edit self, known: Region, from: Size) -> Target {
+  for position in from..@asked.size {
+    is_asked = @verdict(known, @asked[position]) else return :checkpoint(position)
+    if is_asked { return :question(position) }
+  }
+
+  :end
 }
 
 pub fn Knowledge.split(edit self, condition: Condition) -> Split {

@@ -1,0 +1,56 @@
+// The paper form's instructions, and how an interviewer follows them.
+import ./condition { Answer, Condition, Test }
+import ./form { Interview }
+
+// Where to go next. A checkpoint has the position of the question that it stands in front of.
+pub type Target = question(Size) | checkpoint(Size) | end
+
+// If the condition holds, the interviewer goes on to the question. If not, they jump.
+pub data Checkpoint { condition: Condition, otherwise: Target }
+
+// Where to go if the answer that was just given passes a test.
+pub data Route { test: Test, to: Target }
+
+// The first route that fits is taken. There's no `otherwise` if the routes cover every answer.
+pub data Exits { routes: List<Route>, otherwise: Target? }
+
+// All that's printed around one question.
+pub data Step { checkpoint: Checkpoint?, exits: Exits }
+
+pub data Paper { start: Target, steps: List<Step> }
+
+pub fn Exits.target(self, answer: Answer) -> Target? {
+  for route in @routes {
+    if route.test.passes(answer) { return route.to }
+  }
+
+  @otherwise
+}
+
+// Conducts an interview by the printed instructions alone, reading down the page and passing over
+// whatever was jumped. Returns none if the instructions don't lead to the end.
+pub fn Paper.interview(self, answers: [Answer]) -> Interview? {
+  require answers.size == @steps.size
+
+  var asked = List<Size>(), sheet = List<Answer>(), next = @start
+  for position, step in @steps {
+    if next == :checkpoint(position) {
+      checkpoint = try step.checkpoint
+      next = if checkpoint.condition.holds(sheet) {
+        :question(position)
+      } else {
+        checkpoint.otherwise
+      }
+    }
+
+    if next == :question(position) {
+      asked.push(position)
+      sheet.push(answers[position])
+      next = try step.exits.target(answers[position])
+    } else {
+      sheet.push(:blank)
+    }
+  }
+
+  if next is :end { Interview { asked, sheet } } else { none }
+}
