@@ -54,6 +54,15 @@ pub fn Condition.looks_before(self, position: Int) -> Bool {
   }
 }
 
+// Lists each question that the condition mentions, with what it looks for there.
+pub fn Condition.facts(self) -> List<(Size, Property)> {
+  match self {
+    :constant(_) => []
+    :fact(question, test) => [(question, test.property)]
+    :both(left, right) | :either(left, right) => left.facts() + right.facts()
+  }
+}
+
 pub fn Condition.negated(self) -> Condition {
   match self {
     :constant(value) => :constant(not value)

@@ -1,5 +1,6 @@
 // Derives the paper form's jumps. It makes one pass, since every route into a checkpoint comes from
 // further up the page.
+import ./cases
 import ./condition { Test }
 import ./diagram { Region, everywhere, nowhere, usual_effort }
 import ./form { Form, Question }
@@ -19,20 +20,17 @@ pub fn translate(digital: Form, effort: Size = usual_effort) -> Paper {
     arrivals: List.filled(questions.size, none),
   }
 
+  mentions = cases.mentions(questions)
   start = translator.send(everywhere, 0)
   var steps = List<Step>()
   for position, question in questions {
     checkpoint = translator.checkpoint(position, question)
-    exits = translator.exits(position, cases_of(question))
+    tests = cases.of(edit translator.knowledge, position, question, mentions[position])
+    exits = translator.exits(position, tests)
     steps.push(Step { checkpoint, exits })
   }
 
   Paper { start, steps }
-}
-
-fn cases_of(question: Question) -> List<Test> {
-  :select_one(choices) = question.kind else return []
-  List.filled_by(choices.size, choice => Test { property: :ticked(choice) })
 }
 
 // Returns where these interviews go next, and tells a checkpoint that they're coming.
@@ -51,10 +49,10 @@ fn Translator.checkpoint(edit self, position: Size, question: Question) -> Check
   Checkpoint { condition: question.relevance, otherwise: @send(turned_away, position + 1) }
 }
 
-// Gives each case a route, and one more to any answers that are left over.
-fn Translator.exits(edit self, position: Size, cases: [Test]) -> Exits {
+// Gives each test a route, and one more to any answers that are left over.
+fn Translator.exits(edit self, position: Size, tests: [Test]) -> Exits {
   var routes = List<Route>(), rest = @knowledge.asked[position].yes
-  for test in cases {
+  for test in tests {
     passes = @knowledge.answer_passes(position, test)
     known = @knowledge.meet(rest, passes.yes)
     routes.push(Route { test, to: @send(known, position + 1) })

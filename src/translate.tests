@@ -1,5 +1,8 @@
-import ./condition { Answer }
-import ./small_forms { every_sheet, form_of, possible_answers, random_form, ticked, yes_no }
+import ./condition { Answer, Condition }
+import ./form { Interview }
+import ./small_forms {
+  choices, every_sheet, form_of, possible_answers, random_form, ticked, yes_no,
+}
 
 fn targets(step: Step) -> List<Target> {
   var all = step.exits.routes.map(route => route.to)
@@ -74,4 +77,70 @@ test "an interviewer is lost at a backward jump, a missing checkpoint or a missi
   last = Step { checkpoint: none, exits: Exits { routes: [], otherwise: :end } }
   first = Step { checkpoint: none, exits: Exits { routes: [], otherwise } }
   expect Paper { start: :question(0), steps: [first, last] }.interview([:written, :written]) is none
+}
+
+fn between(question: Size, low: Int, high: Int) -> Condition {
+  :fact(question, Test { property: :between(low, high) })
+}
+
+test "a number is routed by ranges, and only divided where that changes its destination" {
+  (least, most) = (Int.min_value(), Int.max_value())
+  age = Question { ..yes_no(), kind: :integer, is_required: false }
+  printed =
+    translate(form_of([age, yes_no(between(0, 15, 49)), yes_no(), yes_no(between(0, 60, most))]))
+  expect printed.steps[0].exits == Exits {
+    routes: [
+      Route { test: Test { property: :between(least, 14) }, to: :question(2) },
+      Route { test: Test { property: :between(15, 49) }, to: :question(1) },
+      Route { test: Test { property: :between(50, most) }, to: :question(2) },
+    ],
+    otherwise: :question(2),
+  }
+}
+
+test "a list is routed by the first tick that has a follow-up" {
+  list = Question { ..yes_no(), kind: :select_multiple(choices(3)) }
+  printed = translate(form_of([list, yes_no(ticked(0, 2)), yes_no(ticked(0, 0)), yes_no()]))
+  expect printed.steps[0].exits == Exits {
+    routes: [
+      Route { test: Test { property: :ticked(2) }, to: :question(1) },
+      Route { test: Test { property: :ticked(0) }, to: :question(2) },
+    ],
+    otherwise: :question(3),
+  }
+}
+
+// Lists the questions that a tablet may ask next after this answer. The end is one past the last.
+fn next_questions(
+  digital: Form,
+  interviews: [Interview],
+  position: Size,
+  answer: Answer,
+) -> List<Size> {
+  var found = Set<Size>()
+  for interview in interviews {
+    if interview.asked.has(position) and interview.sheet[position] == answer {
+      found.add(interview.asked.first_where(later => later > position) else digital.questions.size)
+    }
+  }
+
+  found.keys()
+}
+
+test "an answer jumps directly only when its destination is certain, and then it does" (seed: Int) {
+  digital = random_form(seed, 6)
+  printed = translate(digital)
+  interviews = every_sheet(digital).map(sheet => digital.interview(sheet))
+  for position, question in digital.questions {
+    for answer in possible_answers(question) {
+      next = next_questions(digital, interviews, position, answer)
+      if next.is_empty() { continue }
+      match printed.steps[position].exits.target(answer) else panic("every answer has a route") {
+        :question(to) => expect next == [to]
+        :end => expect next == [6]
+        // A combination of ticks may be left to a checkpoint, if no single one of them decides.
+        :checkpoint(_) => expect next.size > 1 or answer is :choices(_)
+      }
+    }
+  }
 }

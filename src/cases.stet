@@ -1,0 +1,90 @@
+// Chooses the cases of an answer that get routes of their own. Any choice gives a correct paper
+// form, since the routes are worked out afterward. A good one saves the interviewer a checkpoint.
+import ./condition { Property, Test }
+import ./diagram { Region, nowhere }
+import ./form { Question }
+import ./knowledge { Knowledge }
+import ./paper { Target }
+
+// Lists what the form's conditions look for in each question's answer, in the order that they do.
+pub fn mentions(questions: [Question]) -> List<Set<Property>> {
+  var found = List.filled(questions.size, Set<Property>())
+  for question in questions {
+    for (mentioned, property) in question.relevance.facts() { found[mentioned].add(property) }
+  }
+
+  found
+}
+
+pub fn of(
+  edit knowledge: Knowledge,
+  position: Size,
+  question: Question,
+  mentioned: Set<Property>,
+) -> List<Test> {
+  match question.kind {
+    :note => []
+    :write_in => [Test { property: :answered }]
+    :select_one(choices) =>
+      List.filled_by(choices.size, choice => Test { property: :ticked(choice) })
+    :integer | :decimal => ranges(edit knowledge, position, mentioned)
+    :select_multiple(_) => decisive_ticks(edit knowledge, position, mentioned)
+  }
+}
+
+// Divides the numbers wherever a later condition does, and joins neighbors that go to one place.
+fn ranges(edit knowledge: Knowledge, position: Size, mentioned: Set<Property>) -> List<Test> {
+  var ends = Set.of([Int.max_value()])
+  for property in mentioned {
+    if property is :between(low, high) {
+      if low > Int.min_value() { ends.add(low - 1) }
+      ends.add(high)
+    }
+  }
+
+  var cases = List<Test>(), low = Int.min_value(), start = low, previous: Target? = none
+  for high in ends.keys().sorted() {
+    passes = knowledge.answer_passes(position, Test { property: :between(low, high) })
+    known = knowledge.meet(knowledge.asked[position].yes, passes.yes)
+    target = knowledge.destination(known, position + 1)
+    if previous == target { _ = cases.pop() } else { start = low }
+    cases.push(Test { property: :between(start, high) })
+    previous = target
+    if high < Int.max_value() { low = high + 1 }
+  }
+
+  cases
+}
+
+// There are too many combinations of ticks to list. So this keeps picking a box that settles the
+// destination by being ticked or empty, until the answers that are left agree, or no box helps.
+fn decisive_ticks(
+  edit knowledge: Knowledge,
+  position: Size,
+  mentioned: Set<Property>,
+) -> List<Test> {
+  properties = mentioned.keys()
+  var candidates = [Test { property: :answered, expected: false }]
+    + properties.map(property => Test { property })
+    + properties.map(property => Test { property, expected: false })
+  var cases = List<Test>(), rest = knowledge.asked[position].yes
+  while knowledge.destination(rest, position + 1) is :checkpoint(_) {
+    found = find_decisive(edit knowledge, position, rest, candidates) else break
+    test = candidates.remove(found)
+    rest = knowledge.meet(rest, knowledge.answer_passes(position, test).no)
+    cases.push(test)
+  }
+
+  cases
+}
+
+fn find_decisive(edit knowledge: Knowledge, position: Size, rest: Region, tests: [Test]) -> Size? {
+  for index, test in tests {
+    known = knowledge.meet(rest, knowledge.answer_passes(position, test).yes)
+    if known != nowhere and knowledge.destination(known, position + 1) is not :checkpoint(_) {
+      return index
+    }
+  }
+
+  none
+}
