@@ -57,8 +57,27 @@ pub fn Knowledge.destination(edit self, known: Region, from: Size) -> Target {
   :end
 }
 
-pub fn Knowledge.split(edit self, condition: Condition) -> Split {
-  match condition {
+// Returns a condition that says the same for these interviews, without the parts that are settled.
+pub fn Knowledge.simplify(edit self, known: Region, whole: Condition) -> Condition {
+  if @verdict(known, @split(whole)) is some(value) { return :constant(value) }
+  match whole {
+    :constant(_) | :fact(_, _) => whole
+    // Each side only matters where the other leaves the outcome open.
+    :both(left, right) => {
+      new_left = @simplify(@meet(known, @split(right).yes), left)
+      new_right = @simplify(@meet(known, @split(new_left).yes), right)
+      condition.both(new_left, new_right)
+    }
+    :either(left, right) => {
+      new_left = @simplify(@meet(known, @split(right).no), left)
+      new_right = @simplify(@meet(known, @split(new_left).no), right)
+      condition.either(new_left, new_right)
+    }
+  }
+}
+
+fn Knowledge.split(edit self, whole: Condition) -> Split {
+  match whole {
     :constant(value) => certainly(value)
     :fact(question, test) => {
       // Only a question that was asked can have an answer, so its own condition is known too.

@@ -46,7 +46,10 @@ fn Translator.send(edit self, known: Region, from: Size) -> Target {
 fn Translator.checkpoint(edit self, position: Size, question: Question) -> Checkpoint? {
   known = try @arrivals[position]
   turned_away = @knowledge.meet(known, @knowledge.asked[position].no)
-  Checkpoint { condition: question.relevance, otherwise: @send(turned_away, position + 1) }
+  Checkpoint {
+    condition: @knowledge.simplify(known, question.relevance),
+    otherwise: @send(turned_away, position + 1),
+  }
 }
 
 // Gives each test a route, and one more to any answers that are left over.

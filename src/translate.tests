@@ -144,3 +144,17 @@ test "an answer jumps directly only when its destination is certain, and then it
     }
   }
 }
+
+test "a checkpoint doesn't ask what its routes already know" {
+  consent = ticked(0, 0)
+  last =
+    yes_no(each(:both(consent, ticked(1, 0)), :both(ticked(1, 0), :either(consent, ticked(2, 1)))))
+  printed = translate(form_of([yes_no(), yes_no(consent), yes_no(consent), last]))
+  expect printed.steps[3].checkpoint?.condition == ticked(1, 0)
+}
+
+test "a checkpoint doesn't ask what another part of it implies" {
+  last = yes_no(:both(ticked(0, 0), ticked(1, 0)))
+  printed = translate(form_of([yes_no(), yes_no(ticked(0, 0)), yes_no(), last]))
+  expect printed.steps[3].checkpoint?.condition == ticked(1, 0)
+}
