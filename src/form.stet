@@ -36,6 +36,13 @@ pub fn Form.add(edit self, take question: Question) {
   @questions.push(question)
 }
 
+pub fn Kind.choices(self) -> [Choice] {
+  match self {
+    :select_one(choices) | :select_multiple(choices) => choices
+    :note | :write_in | :integer | :decimal => []
+  }
+}
+
 pub fn Question.may_be_blank(self) -> Bool { not @is_required or @kind is :note }
 
 // Returns whether a tablet would take this answer.

@@ -1,0 +1,118 @@
+// What a tablet means by comparing an answer with a value. It follows XPath, in which a blank isn't
+// equal to, less than or greater than any number.
+import ./condition { Condition, Property, Test }
+import ./form { Choice, Kind }
+import ./number { Step }
+
+// A symbol comes before any that it begins with. There's no != here, since it's just = negated.
+pub table Operator | symbol: Str | mirrored: Operator {
+  equal            | "="         | :equal
+  at_most          | "<="        | :at_least
+  at_least         | ">="        | :at_most
+  less             | "<"         | :greater
+  greater          | ">"         | :less
+}
+
+pub data Value { text: Text, is_quoted: Bool }
+
+pub type Unsupported { pub reason: Text }
+
+pub fn compare(question: Size, kind: Kind, operator: Operator, value: Value) -> Condition {
+  if operator is :equal and value.text.is_empty() { return has(question, :answered).negated() }
+  match kind {
+    :note | :write_in => fail Unsupported {
+      reason: "a written answer can only be compared with ''",
+    }
+    :integer => compare_number(question, :whole, operator, value)
+    :decimal => compare_number(question, :millionth, operator, value)
+    :select_one(choices) =>
+      condition.any_of(matching(choices, operator, value).map(c => has(question, :ticked(c))))
+    :select_multiple(choices) => {
+      // Its answer is the names of the ticked choices, with spaces between them, in any order.
+      if operator is not :equal or value.text.has(' ') {
+        fail Unsupported { reason: "use selected() to test a select_multiple" }
+      }
+
+      condition.any_of(matching(choices, operator, value).map(c => only(question, c, choices.size)))
+    }
+  }
+}
+
+// XPath's `selected` looks for a whole word in the answer.
+pub fn selected(question: Size, kind: Kind, value: Value) -> Condition {
+  choices = kind.choices()
+  if choices.is_empty() {
+    fail Unsupported { reason: "selected() needs a question with choices" }
+  }
+
+  word = if value.is_quoted {
+    copy value.text.trim()
+  } else {
+    Step.millionth.show(read_number(value).units)
+  }
+
+  if word.is_empty() or word.has(' ') {
+    fail Unsupported { reason: "selected() needs the name of one choice" }
+  }
+
+  named = positions_where(choices, name => name.words().has(word))
+  condition.any_of(named.map(choice => has(question, :ticked(choice))))
+}
+
+fn has(question: Size, property: Property) -> Condition { :fact(question, Test { property }) }
+
+fn only(question: Size, choice: Size, count: Size) -> Condition {
+  condition.all_of(List.filled_by(count, other => {
+    Condition.fact(question, Test { property: :ticked(other), expected: other == choice })
+  }))
+}
+
+fn read_number(value: Value) -> number.Number {
+  number.read(value.text)
+    else fail Unsupported { reason: "'{value.text}' isn't {number.description}" }
+}
+
+fn compare_number(question: Size, step: Step, operator: Operator, value: Value) -> Condition {
+  limit = read_number(value)
+  (low, high) = match operator {
+    :equal => (step.ceiling(limit), step.floor(limit))
+    :at_most => (Int.min_value(), step.floor(limit))
+    :less => (Int.min_value(), step.ceiling(limit) - 1)
+    :at_least => (step.ceiling(limit), Int.max_value())
+    :greater => (step.floor(limit) + 1, Int.max_value())
+  }
+
+  if low > high { :constant(false) } else { has(question, :between(low, high)) }
+}
+
+// Lists the choices whose names pass. Names are compared as numbers, except by = with quoted text.
+fn matching(choices: [Choice], operator: Operator, value: Value) -> List<Size> {
+  if operator is :equal and value.is_quoted {
+    return positions_where(choices, name => name == value.text)
+  }
+
+  limit = as_float(value.text) else fail Unsupported { reason: "'{value.text}' isn't a number" }
+  positions_where(choices, name => {
+    code = as_float(name) else return false
+    match operator {
+      :equal => code == limit
+      :at_most => code <= limit
+      :less => code < limit
+      :at_least => code >= limit
+      :greater => code > limit
+    }
+  })
+}
+
+fn as_float(text: Str) -> F64? {
+  if number.is_numeral(text) { text.to_float() } else { none }
+}
+
+fn positions_where(choices: [Choice], accepts: fn(Str) -> Bool) -> List<Size> {
+  var positions = List<Size>()
+  for position, choice in choices {
+    if accepts(choice.name) { positions.push(position) }
+  }
+
+  positions
+}
