@@ -15,7 +15,7 @@ pub table Operator | symbol: Str | mirrored: Operator {
 
 pub data Value { text: Text, is_quoted: Bool }
 
-pub type Unsupported { pub reason: Text }
+pub data Unsupported { reason: Text }
 
 pub fn compare(question: Size, kind: Kind, operator: Operator, value: Value) -> Condition {
   if operator is :equal and value.text.is_empty() { return has(question, :answered).negated() }

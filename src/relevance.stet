@@ -1,0 +1,156 @@
+// Parses the XPath in a form's `relevant` column.
+import scan { Scanner }
+import ./comparison { Operator, Unsupported, Value }
+import ./condition { Condition }
+import ./form { Question }
+import ./number
+
+// What a condition can mention: the rows that come before it.
+pub data Scope {
+  questions: [Question],
+  // Each row's position among the questions, or none if it's a group, a calculation or metadata.
+  positions: read Map<Text, Size?>,
+}
+
+pub data Parsed { condition: Condition, warnings: List<Text> }
+
+type Parser { input: Scanner, scope: Scope, warnings: List<Text> = [] }
+type Operand = answer(question: Size) | value(Value)
+
+const word_bytes = ascii_set_where(byte => byte.is_letter() or byte is '_' | '-')
+const number_bytes = ascii_set("0123456789.-")
+
+pub fn parse(text: Str, scope: Scope) -> Parsed {
+  if text.is_blank() { return Parsed { condition: :constant(true), warnings: [] } }
+
+  // Spreadsheets curl quotes as they're typed, and the tools that build a form straighten them.
+  straight = text.replace("‘", "'").replace("’", "'").replace("“", "\"").replace("”", "\"")
+  var parser = Parser { input: scan.new(straight), scope }
+  whole = parser.expression() catch TooDeep(_) {
+    fail Unsupported { reason: "the parentheses are nested too deeply" }
+  }
+
+  if parser.input.skip_to_token() is not none { fail parser.expected(`"and" or "or"`) }
+  Parsed { condition: whole, warnings: parser.warnings }
+}
+
+fn Parser.expression(edit self) -> Condition {
+  max_depth 200
+
+  var alternatives = List<Condition>()
+  loop {
+    var terms: List<Condition> = [@term()]
+    while @input.eat_keyword("and", word_bytes) { terms.push(@term()) }
+    alternatives.push(condition.all_of(terms))
+    if not @input.eat_keyword("or", word_bytes) { return condition.any_of(alternatives) }
+  }
+}
+
+fn Parser.term(edit self) -> Condition {
+  if @input.eat_token("(") {
+    inner = @expression()
+    @expect_token(")")
+    return inner
+  }
+
+  if not (@input.skip_to_token() is some(first) and first.is_letter()) { return @comparison() }
+  function = @input.eat_word(word_bytes)
+  if not @input.eat_token("(") {
+    fail Unsupported { reason: "write $\{{function}} to mention a question" }
+  }
+
+  called: Condition = match function {
+    "true" => :constant(true)
+    "false" => :constant(false)
+    "not" => @expression().negated()
+    "selected" => @selected()
+    else => fail Unsupported { reason: "the function {function}() isn't supported" }
+  }
+
+  @expect_token(")")
+  called
+}
+
+fn Parser.selected(edit self) -> Condition {
+  first = @operand()
+  @expect_token(",")
+  (:answer(question), :value(value)) = (first, @operand())
+    else fail Unsupported { reason: "selected() takes a question and then a value" }
+  @warn_if_impossible(
+    question,
+    value,
+    comparison.selected(question, @scope.questions[question].kind, value),
+  )
+}
+
+fn Parser.comparison(edit self) -> Condition {
+  left = @operand()
+  is_negated = @input.eat_token("!=")
+  written = if is_negated { Operator.equal } else { @operator() }
+  (question, operator, value) = match (left, @operand()) {
+    (:answer(question), :value(value)) => (question, written, value)
+    (:value(value), :answer(question)) => (question, written.mirrored, value)
+    else => fail Unsupported { reason: "a comparison has to be between a question and a value" }
+  }
+
+  compared = comparison.compare(question, @scope.questions[question].kind, operator, value)
+  checked = @warn_if_impossible(question, value, compared)
+  if is_negated { checked.negated() } else { checked }
+}
+
+// A tablet runs such a form without complaint, so this does too. But it's usually a typing mistake.
+fn Parser.warn_if_impossible(
+  edit self,
+  question: Size,
+  value: Value,
+  take test: Condition,
+) -> Condition {
+  if test == :constant(false) {
+    @warnings.push("no answer to {@scope.questions[question].name} matches '{value.text}'")
+  }
+
+  test
+}
+
+fn Parser.operator(edit self) -> Operator {
+  for operator in Operator.all {
+    if @input.eat_token(operator.symbol) { return operator }
+  }
+
+  fail @expected("=, !=, <, <=, > or >=")
+}
+
+fn Parser.operand(edit self) -> Operand {
+  if @input.eat_token("$\{") {
+    name = @input.eat_until('}')
+    @expect_token("}")
+    row = @scope.positions.get(name)
+      else fail Unsupported { reason: "there's no question called {name} before this row" }
+    return :answer(row else fail Unsupported {
+      reason: "{name} isn't a question, so an interviewer can't look it up",
+    })
+  }
+
+  for quote in ["'", "\""] {
+    if @input.eat_token(quote) {
+      text = @input.eat_until_text(quote)
+      @expect_token(quote)
+      return :value(Value { text, is_quoted: true })
+    }
+  }
+
+  numeral = @input.eat_word(number_bytes)
+  if numeral.is_empty() { fail @expected("$\{question}, a quoted value or a number") }
+  if not number.is_numeral(numeral) { fail Unsupported { reason: "'{numeral}' isn't a number" } }
+  :value(Value { text: numeral, is_quoted: false })
+}
+
+fn Parser.expect_token(edit self, token: Str) {
+  if not @input.eat_token(token) { fail @expected(token) }
+}
+
+fn Parser.expected(self, what: Str) -> Unsupported {
+  rest = @input.rest.trim()
+  place = if rest.is_empty() { "the end" } else { "\"{rest.first_bytes(30)}\"" }
+  Unsupported { reason: "expected {what} at {place}" }
+}
