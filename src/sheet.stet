@@ -1,0 +1,63 @@
+// Reads a spreadsheet that was saved as CSV, a row at a time.
+import csv
+import unicode
+
+// `row` is the number that a spreadsheet shows beside the row.
+pub data Problem { sheet: Text, row: Int, reason: Text }
+
+pub fn Problem.message(self) -> Text { "{@sheet}, row {@row}: {@reason}" }
+
+pub type Sheet { name: Text, reader: csv.Reader, pub readonly columns: List<Text> = [] }
+
+// `name` is what messages call the sheet. Its first row has the names of its columns.
+pub fn open(name: Str, text: Str) -> Sheet {
+  var sheet = Sheet { name, reader: csv.reader(text, csv.guess_separator(text)) }
+  if not sheet.read_row() { fail sheet.problem("the sheet is empty") }
+  sheet.columns = sheet.reader.row.map(cell => copy unicode.trim(cell))
+  sheet
+}
+
+pub fn Sheet.next(edit self) -> Bool {
+  if not @read_row() { return false }
+
+  // This is often the only sign that a condition was cut in two at a comma.
+  if @reader.row.size != @columns.size {
+    fail @problem(
+      "it has {@reader.row.size.with_noun("cell", "cells")}, and the first row has {@columns.size}"
+    )
+  }
+
+  true
+}
+
+fn Sheet.read_row(edit self) -> Bool {
+  @reader.next() catch e {
+    fail @problem("{e.kind.message()} (line {e.line} of the file)")
+  }
+}
+
+// Returns the one column whose name is accepted, if there is one.
+pub fn Sheet.column_where(self, accepts: fn(Str) -> Bool) -> Size? {
+  first = try @columns.find_where(name => accepts(name))
+  if @columns[first + 1..].first_where(name => accepts(name)) is some(second) {
+    fail @problem("the columns {@columns[first]} and {second} are for the same thing")
+  }
+
+  first
+}
+
+// Finds a column by any of its spellings, which are in lower case.
+pub fn Sheet.column(self, spellings: [Str]) -> Size? {
+  @column_where(name => spellings.any(spelling => name.equals_no_case_ascii(spelling)))
+}
+
+pub fn Sheet.required_column(self, spellings: [Str]) -> Size {
+  @column(spellings) else fail @problem("there's no {spellings[0]} column")
+}
+
+// A column that the sheet doesn't have is empty in every row.
+pub fn Sheet.cell(self, column: Size?) -> Str { unicode.trim(@reader.row[column else return ""]) }
+
+pub fn Sheet.problem(self, reason: Str) -> Problem {
+  Problem { sheet: @name, row: @reader.row_number, reason }
+}
