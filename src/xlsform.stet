@@ -1,0 +1,164 @@
+// Reads an XLSForm's survey and choices sheets.
+import ./condition { Condition }
+import ./form { Choice, Choices, Form, Kind, Question }
+import ./relevance { Scope }
+import ./sheet { Problem, Sheet }
+
+pub type Lists = Map<Text, List<Choice>>
+pub data Survey { form: Form, warnings: List<Problem> }
+
+type RowType = question(Kind) | begin_group | end_group | unseen
+
+data Columns {
+  row_type: Size,
+  name: Size,
+  relevant: Size?,
+  required: Size?,
+  calculation: Size?,
+  disabled: Size?,
+  label: Size?,
+  hint: Size?,
+}
+
+data Group { relevance: Condition, if_unclosed: Problem }
+
+type Builder {
+  form: Form = Form(),
+  positions: Map<Text, Size?> = Map(),
+  open_groups: List<Group> = [],
+  headings: List<Text> = [],  // One for each open group that has no questions yet.
+  warnings: List<Problem> = [],
+}
+
+pub fn read_choices(take rows: Sheet) -> Lists {
+  list_column = rows.required_column(["list_name", "list name"])
+  name_column = rows.required_column(["name", "value"])
+  label_column = rows.column(["label"])
+  var lists = Lists(), seen = Set<(Text, Text)>()
+  while rows.next() {
+    (list, name, label) = (rows.cell(list_column), rows.cell(name_column), rows.cell(label_column))
+    if list.is_empty() and name.is_empty() { continue }
+    if list.is_empty() or name.is_empty() { fail rows.problem("a choice needs a list and a name") }
+    if seen.has((list, name)) {
+      fail rows.problem("{list} already has a choice called {name}")
+    }
+
+    seen.add((list, name))
+    lists.get_or_insert(list, [])
+      .push(Choice { name, label: if label.is_empty() { name } else { label } })
+  }
+
+  lists
+}
+
+pub fn read_survey(take rows: Sheet, lists: Lists) -> Survey {
+  columns = Columns {
+    row_type: rows.required_column(["type"]),
+    name: rows.required_column(["name"]),
+    relevant: rows.column(["relevant", "relevance", "bind::relevant", "bind:relevant"]),
+    required: rows.column(["required", "bind::required", "bind:required"]),
+    calculation: rows.column(["calculation", "calculate", "bind::calculate", "bind:calculate"]),
+    disabled: rows.column(["disabled"]),
+    label: rows.column(["label"]),
+    hint: rows.column(["hint"]),
+  }
+
+  var builder = Builder {}
+  while rows.next() { builder.add_row(rows, columns, lists) }
+  if builder.open_groups.last() is some(group) { fail group.if_unclosed }
+  Survey { form: builder.form, warnings: builder.warnings }
+}
+
+fn Builder.add_row(edit self, row: Sheet, columns: Columns, lists: Lists) {
+  is_empty = row.cell(columns.row_type).is_empty() and row.cell(columns.name).is_empty()
+  if is_empty or is_yes(row.cell(columns.disabled)) { return }
+  match row_type(row, columns, lists) {
+    :unseen => @declare(row, row.cell(columns.name), none)
+    :begin_group => {
+      relevance = @read_relevance(row, columns)
+      @open_groups.push(Group { relevance, if_unclosed: row.problem("this group never ends") })
+      @headings.push(row.cell(columns.label))
+    }
+    :end_group => {
+      if @open_groups.pop() is none { fail row.problem("there's no group to end") }
+      _ = @headings.pop()
+    }
+    :question(kind) => @add_question(row, columns, kind)
+  }
+}
+
+fn Builder.add_question(edit self, row: Sheet, columns: Columns, kind: Kind) {
+  (name, label) = (row.cell(columns.name), row.cell(columns.label))
+  if name.is_empty() and kind is not :note { fail row.problem("a question needs a name") }
+  own = @read_relevance(row, columns)
+  @declare(row, name, @form.questions.size)
+  @form.add(Question {
+    name,
+    kind,
+    // Anything else, such as a condition, makes it optional, so that a blank has a route.
+    is_required: is_yes(row.cell(columns.required)),
+    relevance: condition.all_of(@open_groups.map(group => group.relevance) + [own]),
+    label: if label.is_empty() { name } else { label },
+    hint: row.cell(columns.hint),
+    headings: @headings.filter(heading => not heading.is_empty()),
+  })
+
+  @headings.clear()
+}
+
+fn Builder.declare(edit self, row: Sheet, name: Str, position: Size?) {
+  if name.is_empty() { return }
+  if @positions.has(name) { fail row.problem("an earlier row is also called {name}") }
+  @positions[name] = position
+}
+
+fn Builder.read_relevance(edit self, row: Sheet, columns: Columns) -> Condition {
+  scope = Scope { questions: @form.questions, positions: @positions }
+  parsed = relevance.parse(row.cell(columns.relevant), scope) catch e { fail row.problem(e.reason) }
+  for warning in parsed.warnings { @warnings.push(row.problem(warning)) }
+  parsed.condition
+}
+
+fn is_yes(cell: Str) -> Bool { cell.lower_ascii() is "yes" | "true" | "true()" }
+
+fn row_type(row: Sheet, columns: Columns, lists: Lists) -> RowType {
+  written = row.cell(columns.row_type)
+  kind: Kind = match written.words().list() {
+    ["begin_group"] | ["begin", "group"] => return :begin_group
+    ["end_group"] | ["end", "group"] => return :end_group
+    ["begin_repeat"] | ["begin", "repeat"] =>
+      fail row.problem("a repeat needs a jump backward, so give it a form of its own")
+    ["select_one", list] | ["select", "one", list] => :select_one(choices_of(row, lists, list))
+    ["select_multiple", list] => {
+      choices = choices_of(row, lists, list)
+      if choices.first_where(choice => choice.name.has(' ')) is some(choice) {
+        fail row.problem("a select_multiple can't have a space in a choice's name: {choice.name}")
+      }
+
+      :select_multiple(choices)
+    }
+    else => match written {
+      "note" => :note
+      "integer" | "int" => :integer
+      "decimal" => :decimal
+      "acknowledge" => :select_one([Choice { name: "OK", label: "OK" }])
+      "text" | "date" | "time" | "datetime" | "dateTime" | "barcode" => :write_in
+      "geopoint" | "geotrace" | "geoshape" | "image" | "audio" | "video" | "file" => :write_in
+      "calculate" | "hidden" | "start" | "end" | "today" | "audit" => return :unseen
+      "deviceid" | "username" | "email" | "phonenumber" | "simserial" | "subscriberid" =>
+        return :unseen
+      "start-geopoint" | "background-audio" => return :unseen
+      else => fail row.problem("the type \"{written}\" isn't supported")
+    }
+  }
+
+  if row.cell(columns.calculation).is_empty() { return :question(kind) }
+
+  // A tablet hides a calculated row that has nothing to show.
+  if row.cell(columns.label).is_empty() and row.cell(columns.hint).is_empty() { return :unseen }
+  fail row.problem("the tablet calculates this answer, which paper can't do")
+}
+
+fn choices_of(row: Sheet, lists: Lists, list: Str) -> Choices {
+  lists.get(list) else fail row.problem("there are no choices in a list called {list}")
+}

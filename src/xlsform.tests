@@ -1,0 +1,109 @@
+import ./small_forms { ticked }
+
+const choice_rows = "list_name,name,label\nyn,yes,Yes\n,,\nyn,no,\nodd,a b,A\n"
+
+fn survey(rows: Str, header: Str = "type,name,relevant") -> Survey {
+  read_survey(
+    sheet.open("survey", "{header}\n{rows}"),
+    read_choices(sheet.open("choices", choice_rows)),
+  )
+}
+
+fn refusal(rows: Str, header: Str = "type,name,relevant") -> Text {
+  _ = survey(rows, header) catch e { return e.message() }
+  "accepted"
+}
+
+test "a row becomes a question" {
+  expect survey(
+    "select_one yn,a,Is it?,Ask twice,TRUE",
+    "Type,name,label,hint,required",
+  ).form.questions
+    == [
+      Question {
+        name: "a",
+        kind: :select_one([
+          Choice { name: "yes", label: "Yes" },
+          Choice { name: "no", label: "no" },
+        ]),
+        is_required: true,
+        label: "Is it?",
+        hint: "Ask twice",
+      },
+    ]
+}
+
+test "a question is optional unless it's always required" {
+  required = each("", "no", "false()", `${a} = 1`)
+  expect not survey("text,b,{required}", "type,name,required").form.questions[0].is_required
+}
+
+test "a group's condition applies to everything inside it" {
+  rows = [
+    "select_one yn,a,,",
+    `begin_group,outer,Outer,${a} = 'yes'`,
+    "select_one yn,b,,",
+    "begin_group,empty,Empty,",
+    "end_group,,,",
+    `begin group,inner,Inner,${b} = 'no'`,
+    "text,c,,",
+    "end group,,,",
+    `text,d,,${b} = 'yes'`,
+    "end_group,,,",
+    "note,,Thanks,",
+  ]
+  questions = survey(rows.join("\n"), "type,name,label,relevance").form.questions
+  expect questions.map(question => question.relevance) == [
+    :constant(true),
+    ticked(0, 0),
+    :both(ticked(0, 0), ticked(1, 1)),
+    :both(ticked(0, 0), ticked(1, 0)),
+    :constant(true),
+  ]
+  expect questions.map(question => question.headings.join("/")) == ["", "Outer", "Inner", "", ""]
+}
+
+test "rows that a tablet doesn't show are left out" {
+  rows = "start,start,,\ncalculate,sum,1,\ninteger,hidden,2,\n,,,\ntext,old,,yes\ndate,day,,"
+  expect survey(rows, "type,name,calculation,disabled").form.questions.map(q => q.name) == ["day"]
+}
+
+test "a warning has its row" {
+  expect survey("select_one yn,a,\ntext,b,$\{a} = 'Yes'").warnings.map(warning => warning.message())
+    == ["survey, row 3: no answer to a matches 'Yes'"]
+}
+
+test "a form that can't be translated faithfully is refused at its row" {
+  expect refusal("text,a,$\{b} = ''\ntext,b,")
+    == "survey, row 2: there's no question called b before this row"
+  expect refusal("text,a,$\{a} = ''")
+    == "survey, row 2: there's no question called a before this row"
+  expect refusal("calculate,a,\ntext,b,$\{a} = 1")
+    == "survey, row 3: a isn't a question, so an interviewer can't look it up"
+  expect refusal("text,a,\ntext,a,") == "survey, row 3: an earlier row is also called a"
+  expect refusal("text,,") == "survey, row 2: a question needs a name"
+  expect refusal("begin_group,g,\ntext,a,") == "survey, row 2: this group never ends"
+  expect refusal("end_group,,") == "survey, row 2: there's no group to end"
+  expect refusal("begin_repeat,r,")
+    == "survey, row 2: a repeat needs a jump backward, so give it a form of its own"
+  expect refusal("select_one yn or_other,a,")
+    == `survey, row 2: the type "select_one yn or_other" isn't supported`
+  expect refusal("select_one ny,a,") == "survey, row 2: there are no choices in a list called ny"
+  expect refusal("select_multiple odd,a,")
+    == "survey, row 2: a select_multiple can't have a space in a choice's name: a b"
+  expect refusal("integer,a,Total,1 + 2", "type,name,label,calculation")
+    == "survey, row 2: the tablet calculates this answer, which paper can't do"
+}
+
+test "a list's choices need names of their own" {
+  (rows, reason) = each(
+    ("yn,yes\nyn,yes", "yn already has a choice called yes"),
+    ("yn,yes\nyn,", "a choice needs a list and a name"),
+  )
+  _ = read_choices(sheet.open("choices", "list_name,name\n{rows}")) catch e {
+    expect e == Problem { sheet: "choices", row: 3, reason }
+    return
+  }
+
+  expect false
+}
