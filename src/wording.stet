@@ -1,0 +1,87 @@
+// Puts tests and conditions into words for an interviewer.
+import ./condition { Condition, Test }
+import ./form { Kind, Question }
+import ./number { Step }
+
+// Words a test of the answer that was just given.
+pub fn route(test: Test, kind: Kind) -> Text {
+  match test.property {
+    :answered => if test.expected { "there's an answer" } else { "there's no answer" }
+    :ticked(choice) => tick(kind, choice, test.expected)
+    :between(low, high) => "it's {negation(test.expected)}{range(kind, low, high)}"
+  }
+}
+
+// Words a condition as an outline, with a line for each fact. `numbers` has each question's number.
+pub fn outline(whole: Condition, questions: [Question], numbers: [Int]) -> List<(Int, Text)> {
+  title = match whole {
+    :constant(value) =>
+      return [(0, if value { "This is always true" } else { "This is never true" })]
+    :fact(position, test) =>
+      return [(0, "At {numbers[position]}, {fact(test, questions[position].kind)}")]
+    :both(_, _) => "ALL of these hold:"
+    :either(_, _) => "AT LEAST ONE of these holds:"
+  }
+
+  var lines: List<(Int, Text)> = [(0, title)]
+  for part in parts(whole, is_both: whole is :both(_, _)) {
+    for (depth, line) in outline(part, questions, numbers) { lines.push((depth + 1, line)) }
+  }
+
+  lines
+}
+
+// Flattens a run of "and", or a run of "or", into one list.
+fn parts(whole: Condition, is_both: Bool) -> List<Condition> {
+  match whole {
+    :both(left, right) if is_both => parts(left, is_both) + parts(right, is_both)
+    :either(left, right) if not is_both => parts(left, is_both) + parts(right, is_both)
+    else => [whole]
+  }
+}
+
+fn fact(test: Test, kind: Kind) -> Text {
+  :between(low, high) = test.property else return route(test, kind)
+
+  // A blank is spelled out, since a reader might take "not 18 or more" to mean "under 18".
+  words = range(kind, low, high)
+  if test.expected { "the answer is {words}" } else { "the answer is blank, or is NOT {words}" }
+}
+
+fn negation(expected: Bool) -> Str {
+  if expected { "" } else { "NOT " }
+}
+
+// Choices that share a label are told apart by their names.
+pub fn choice_label(kind: Kind, position: Size) -> Text {
+  choice = kind.choices()[position]
+  is_shared = kind.choices().count(other => other.label == choice.label) > 1
+  if is_shared { "{choice.label} [{choice.name}]" } else { choice.label }
+}
+
+fn tick(kind: Kind, choice: Size, expected: Bool) -> Text {
+  "\"{choice_label(kind, choice)}\" is {negation(expected)}ticked"
+}
+
+fn range(kind: Kind, low: Int, high: Int) -> Text {
+  step = if kind is :decimal { Step.millionth } else { Step.whole }
+  if low == high { return step.show(low) }
+  var bounds = List<Text>()
+
+  // A decimal's bound reads better as "more than 2" than as "at least 2.000001".
+  if low > Int.min_value() {
+    is_strict = kind is :decimal and (low - 1) % 10 == 0
+    bounds.push(
+      if is_strict { "more than {step.show(low - 1)}" } else { "at least {step.show(low)}" }
+    )
+  }
+
+  if high < Int.max_value() {
+    is_strict = kind is :decimal and (high + 1) % 10 == 0
+    bounds.push(
+      if is_strict { "less than {step.show(high + 1)}" } else { "at most {step.show(high)}" }
+    )
+  }
+
+  if bounds.is_empty() { "a number" } else { bounds.join(" and ") }
+}

@@ -1,0 +1,37 @@
+import ./form { Choice }
+import ./small_forms { ticked, yes_no }
+
+test "a range is worded with the numbers that the form's author wrote" {
+  (least, most) = (Int.min_value(), Int.max_value())
+  expect range(:integer, least, 9) == "at most 9"
+  expect range(:integer, 11, 49) == "at least 11 and at most 49"
+  expect range(:integer, -1, -1) == "-1"
+  expect range(:integer, least, most) == "a number"
+  expect range(:decimal, 500_001, 1_999_999) == "more than 0.5 and less than 2"
+  expect range(:decimal, -2_000_000, -500_001) == "at least -2 and less than -0.5"
+  expect range(:decimal, 1_250_000, most) == "at least 1.25"
+}
+
+test "a condition becomes an outline that uses the printed numbers" {
+  questions = [yes_no(), Question { name: "age", kind: :integer }]
+  is_adult = Condition.fact(1, Test { property: :between(18, Int.max_value()) })
+  has_age = Condition.fact(1, Test { property: :answered })
+  whole = Condition.both(
+    :both(ticked(0, 0), has_age),
+    :either(is_adult.negated(), ticked(0, 1).negated()),
+  )
+  expect outline(whole, questions, [1, 3]) == [
+    (0, "ALL of these hold:"),
+    (1, `At 1, "Choice 0" is ticked`),
+    (1, "At 3, there's an answer"),
+    (1, "AT LEAST ONE of these holds:"),
+    (2, "At 3, the answer is blank, or is NOT at least 18"),
+    (2, `At 1, "Choice 1" is NOT ticked`),
+  ]
+}
+
+test "two choices with one label can be told apart" {
+  kind =
+    Kind.select_one([Choice { name: "n", label: "Other" }, Choice { name: "s", label: "Other" }])
+  expect tick(kind, 1, true) == `"Other [s]" is ticked`
+}
