@@ -64,9 +64,9 @@ fn decisive_ticks(
   mentioned: Set<Property>,
 ) -> List<Test> {
   properties = mentioned.keys()
-  var candidates = [Test { property: :answered, expected: false }]
-    + properties.map(property => Test { property })
+  var candidates = properties.map(property => Test { property })
     + properties.map(property => Test { property, expected: false })
+    + [Test { property: :answered, expected: false }]
   var cases = List<Test>(), rest = knowledge.asked[position].yes
   while knowledge.destination(rest, position + 1) is :checkpoint(_) {
     found = find_decisive(edit knowledge, position, rest, candidates) else break

@@ -27,6 +27,42 @@ pub fn Exits.target(self, answer: Answer) -> Target? {
   @otherwise
 }
 
+pub fn Exits.targets(self) -> List<Target> {
+  var targets = @routes.map(route => route.to)
+  if @otherwise is some(target) { targets.push(target) }
+  targets
+}
+
+// Returns each question's printed number. A checkpoint has the number before its question's.
+pub fn Paper.numbers(self) -> List<Int> {
+  var numbers = List<Int>(), last = 0
+  for step in @steps {
+    last += if step.checkpoint is none { 1 } else { 2 }
+    numbers.push(last)
+  }
+
+  numbers
+}
+
+// Lists the questions that no instruction leads to.
+pub fn Paper.unreached(self) -> Set<Size> {
+  var targets = Set.of([@start])
+  for position, step in @steps {
+    if step.checkpoint is some(checkpoint) {
+      targets.extend([:question(position), checkpoint.otherwise])
+    }
+
+    targets.extend(step.exits.targets())
+  }
+
+  var unreached = Set<Size>()
+  for position in 0..@steps.size {
+    if not targets.has(:question(position)) { unreached.add(position) }
+  }
+
+  unreached
+}
+
 // Conducts an interview by the printed instructions alone, reading down the page and passing over
 // whatever was jumped. Returns none if the instructions don't lead to the end.
 pub fn Paper.interview(self, answers: [Answer]) -> Interview? {

@@ -4,11 +4,7 @@ import ./small_forms {
   choices, every_sheet, form_of, possible_answers, random_form, ticked, yes_no,
 }
 
-fn targets(step: Step) -> List<Target> {
-  var all = step.exits.routes.map(route => route.to)
-  if step.exits.otherwise is some(target) { all.push(target) }
-  all
-}
+fn targets(step: Step) -> List<Target> { step.exits.targets() }
 
 test "an answer jumps over the questions that it rules out, and all that depend on them" {
   printed = translate(form_of([yes_no(), yes_no(ticked(0, 0)), yes_no(ticked(1, 0)), yes_no()]))
