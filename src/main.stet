@@ -4,7 +4,9 @@ import io
 import system
 import ./form { Form }
 import ./printing
-import ./sheet { Problem, Sheet }
+import ./samples { Inventor }
+import ./sheet { Problem }
+import ./tally { Tally }
 import ./translate { translate }
 import ./xlsform
 
@@ -12,16 +14,32 @@ import ./xlsform
 data Options { command: Command }
 
 type Command =
-  | print(Source)  // print the numbered questionnaire
+  | print(Source)     // print the numbered questionnaire
+  | compare(Compare)  // put sample interviews through both forms
 
 data Source {
   survey: cli.File,    // the survey sheet, saved as CSV
   choices: cli.File?,  // the choices sheet, saved as CSV
 }
 
+type Count = Int where it >= 1
+
+data Compare {
+  survey: cli.File,       // the survey sheet, saved as CSV
+  choices: cli.File?,     // the choices sheet, saved as CSV
+  interviews: cli.File?,  // a CSV with a row for each interview, and a column for each question
+  samples: Count?,        // how many interviews to make up, without --interviews (default: 1000)
+  seed: Int = 1,          // another seed makes up other interviews
+  show: Bool,             // list the questions that each interview asks
+} where interviews is none or samples is none, "give --interviews or --samples, but not both"
+
 Options is cli.Cli { command as "COMMAND" }
 Source is cli.Cli { survey as "SURVEY", choices as "CHOICES" }
+Compare is cli.Cli { survey as "SURVEY", choices as "CHOICES" }
 
+const default_samples = 1000
+
+const forms_differ: u8 = 1
 const bad_input: u8 = 2
 const output_lost: u8 = 3
 
@@ -52,9 +70,43 @@ fn print(source: Source) -> Outcome {
   Outcome { output: printing.questionnaire(digital, printed) }
 }
 
+fn compare(options: Compare) -> Outcome {
+  digital = read_form(options.survey, options.choices)
+  printed = translate(digital)
+  var tally = Tally(digital, printed, options.show)
+  if options.interviews is some(file) {
+    add_interviews(edit tally, digital, io.read_text(file.path()))
+  } else {
+    var inventor = Inventor(digital, options.seed)
+    for _ in 0..(options.samples else default_samples) { tally.add(inventor.next()) }
+  }
+
+  Outcome {
+    output: tally.report(),
+    exit_code: if tally.differences > 0 { forms_differ } else { 0 },
+  }
+}
+
+fn add_interviews(edit tally: Tally, digital: Form, text: Str) {
+  var rows = sheet.open("interviews", text)
+  columns = samples.columns(digital, rows)
+  for position, question in digital.questions {
+    if columns[position] is none and question.kind is not :note {
+      warn("the interviews have no column for {question.name}, so it's taken to be blank")
+    }
+  }
+
+  if not rows.next() { fail rows.problem("there are no interviews to compare") }
+  loop {
+    tally.add(samples.read(digital, rows, columns))
+    if not rows.next() { return }
+  }
+}
+
 fn run(command: Command) -> Outcome {
   match command {
     :print(source) => print(source)
+    :compare(options) => compare(options)
   }
 }
 

@@ -3,6 +3,7 @@ import server/scenarios { CommandResult, run_command, write_file }
 
 const survey_rows: Str = embed "../examples/survey.csv"
 const choice_rows: Str = embed "../examples/choices.csv"
+const interview_rows: Str = embed "../examples/interviews.csv"
 const questionnaire: Str = embed "../examples/questionnaire.txt"
 
 fn with_tool(scene: fn()) {
@@ -50,5 +51,58 @@ test "bad input prints no questionnaire" with scenarios {
     }
 
     expect run_command("").exit_code == 2
+  })
+}
+
+test "the example's interviews are compared" with scenarios {
+  with_tool(() => {
+    write_file("in.csv", interview_rows)
+    expect run_command("compare survey.csv choices.csv --interviews in.csv --show")
+      == CommandResult {
+        stdout: """
+          Interview 1: same
+            tablet: 1 2 3 4 5 6 8 9 10 14
+            paper:  1 2 3 4 5 6 8 9 10 14
+          Interview 2: same
+            tablet: 1 2 4 9 12 14
+            paper:  1 2 4 9 12 14
+          Interview 3: same
+            tablet: 1 13 14
+            paper:  1 13 14
+          Both forms asked the same questions in the same order in 3 of 3 interviews.
+          Every question came up.
+
+          """,
+      }
+  })
+}
+
+test "interviews are made up if none are given, and a seed repeats them" with scenarios {
+  with_tool(() => {
+    expect run_command("compare survey.csv choices.csv").stdout.lines() == [
+      "Both forms asked the same questions in the same order in 1,000 of 1,000 interviews.",
+      "Every question came up.",
+    ]
+    command = "compare survey.csv choices.csv --show --samples 20 --seed"
+    expect run_command("{command} 5") == run_command("{command} 5")
+    expect run_command("{command} 5") != run_command("{command} 6")
+  })
+}
+
+test "a comparison of nothing, or of impossible interviews, isn't a success" with scenarios {
+  with_tool(() => {
+    command = "compare survey.csv choices.csv --interviews in.csv"
+    write_file("in.csv", "consent\nno\nyes\n")
+    result = run_command(command)
+    expect result.exit_code == 2 and result.stdout == ""
+    expect result.stderr.contains("no column for children, so it's taken to be blank")
+    expect result.stderr.ends_with(
+      "interviews, row 3: children is asked and required, but has no answer\n"
+    )
+
+    write_file("in.csv", "consent\n")
+    expect run_command(command).stderr.ends_with("there are no interviews to compare\n")
+    expect run_command("{command} --samples 5").stderr.contains("but not both")
+    expect run_command("compare survey.csv choices.csv --samples 0").exit_code == 2
   })
 }
