@@ -3,6 +3,7 @@ import cli
 import io
 import system
 import ./form { Form }
+import ./languages
 import ./printing
 import ./samples { Inventor }
 import ./sheet { Problem }
@@ -20,6 +21,7 @@ type Command =
 data Source {
   survey: cli.File,    // the survey sheet, saved as CSV
   choices: cli.File?,  // the choices sheet, saved as CSV
+  language: Text?,     // print the labels in this language, such as French for label::French (fr)
 }
 
 type Count = Int where it >= 1
@@ -51,19 +53,21 @@ fn report(exit_code: u8, message: Str) -> u8 {
 
 fn warn(message: Str) { _ = report(0, "warning: {message}") }
 
-fn read_form(survey_file: cli.File, choices_file: cli.File?) -> Form {
+fn read_form(survey_file: cli.File, choices_file: cli.File?, wanted: Text? = none) -> Form {
+  rows = sheet.open("survey", io.read_text(survey_file.path()))
+  language = wanted else languages.first(rows)
   var lists = xlsform.Lists()
   if choices_file is some(file) {
-    lists = xlsform.read_choices(sheet.open("choices", io.read_text(file.path())))
+    lists = xlsform.read_choices(sheet.open("choices", io.read_text(file.path())), language)
   }
 
-  survey = xlsform.read_survey(sheet.open("survey", io.read_text(survey_file.path())), lists)
+  survey = xlsform.read_survey(rows, lists, language)
   for warning in survey.warnings { warn(warning.message()) }
   survey.form
 }
 
 fn print(source: Source) -> Outcome {
-  digital = read_form(source.survey, source.choices)
+  digital = read_form(source.survey, source.choices, source.language)
   printed = translate(digital)
   numbers = printed.numbers()
   for position in printed.unreached() { warn("question {numbers[position]} is never asked") }

@@ -106,3 +106,26 @@ test "a comparison of nothing, or of impossible interviews, isn't a success" wit
     expect run_command("compare survey.csv choices.csv --samples 0").exit_code == 2
   })
 }
+
+test "labels are printed in the language that's asked for, or else in the first" with scenarios {
+  with_tool(() => {
+    write_file(
+      "s.csv",
+      "type,name,label::English (en),label::Français (fr)\nselect_one yn,a,Well?,Alors ?\n",
+    )
+    write_file(
+      "c.csv",
+      "list_name,name,label::Français (fr),label::English (en)\nyn,y,Oui,Yes\nyn,n,,No\n",
+    )
+    expect run_command("print s.csv c.csv").stdout.contains("Well? [a] (optional)\n      ( ) Yes\n")
+    for language in ["FRANÇAIS", "fr"] {
+      expect run_command("print s.csv c.csv --language {language}").stdout
+        .contains("Alors ? [a] (optional)\n      ( ) Oui\n      ( ) No\n")
+    }
+
+    expect run_command("print s.csv c.csv --language Dari") == CommandResult {
+      exit_code: 2,
+      stderr: "paperskips: survey, row 1: there's no label::Dari column\n",
+    }
+  })
+}

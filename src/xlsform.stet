@@ -1,6 +1,7 @@
 // Reads an XLSForm's survey and choices sheets.
 import ./condition { Condition }
 import ./form { Choice, Choices, Form, Kind, Question }
+import ./languages { Translated }
 import ./relevance { Scope }
 import ./sheet { Problem, Sheet }
 
@@ -16,8 +17,8 @@ data Columns {
   required: Size?,
   calculation: Size?,
   disabled: Size?,
-  label: Size?,
-  hint: Size?,
+  label: Translated,
+  hint: Translated,
 }
 
 data Group { relevance: Condition, if_unclosed: Problem }
@@ -30,13 +31,13 @@ type Builder {
   warnings: List<Problem> = [],
 }
 
-pub fn read_choices(take rows: Sheet) -> Lists {
+pub fn read_choices(take rows: Sheet, language: Str? = none) -> Lists {
   list_column = rows.required_column(["list_name", "list name"])
   name_column = rows.required_column(["name", "value"])
-  label_column = rows.column(["label"])
+  labels = languages.find(rows, "label", language)
   var lists = Lists(), seen = Set<(Text, Text)>()
   while rows.next() {
-    (list, name, label) = (rows.cell(list_column), rows.cell(name_column), rows.cell(label_column))
+    (list, name, label) = (rows.cell(list_column), rows.cell(name_column), labels.cell(rows))
     if list.is_empty() and name.is_empty() { continue }
     if list.is_empty() or name.is_empty() { fail rows.problem("a choice needs a list and a name") }
     if seen.has((list, name)) {
@@ -51,7 +52,11 @@ pub fn read_choices(take rows: Sheet) -> Lists {
   lists
 }
 
-pub fn read_survey(take rows: Sheet, lists: Lists) -> Survey {
+pub fn read_survey(take rows: Sheet, lists: Lists, language: Str? = none) -> Survey {
+  if language is some(name) and not languages.has_labels(rows, name) {
+    fail rows.problem("there's no label::{name} column")
+  }
+
   columns = Columns {
     row_type: rows.required_column(["type"]),
     name: rows.required_column(["name"]),
@@ -59,8 +64,8 @@ pub fn read_survey(take rows: Sheet, lists: Lists) -> Survey {
     required: rows.column(["required", "bind::required", "bind:required"]),
     calculation: rows.column(["calculation", "calculate", "bind::calculate", "bind:calculate"]),
     disabled: rows.column(["disabled"]),
-    label: rows.column(["label"]),
-    hint: rows.column(["hint"]),
+    label: languages.find(rows, "label", language),
+    hint: languages.find(rows, "hint", language),
   }
 
   var builder = Builder {}
@@ -77,7 +82,7 @@ fn Builder.add_row(edit self, row: Sheet, columns: Columns, lists: Lists) {
     :begin_group => {
       relevance = @read_relevance(row, columns)
       @open_groups.push(Group { relevance, if_unclosed: row.problem("this group never ends") })
-      @headings.push(row.cell(columns.label))
+      @headings.push(columns.label.cell(row))
     }
     :end_group => {
       if @open_groups.pop() is none { fail row.problem("there's no group to end") }
@@ -88,7 +93,7 @@ fn Builder.add_row(edit self, row: Sheet, columns: Columns, lists: Lists) {
 }
 
 fn Builder.add_question(edit self, row: Sheet, columns: Columns, kind: Kind) {
-  (name, label) = (row.cell(columns.name), row.cell(columns.label))
+  (name, label) = (row.cell(columns.name), columns.label.cell(row))
   if name.is_empty() and kind is not :note { fail row.problem("a question needs a name") }
   own = @read_relevance(row, columns)
   @declare(row, name, @form.questions.size)
@@ -99,7 +104,7 @@ fn Builder.add_question(edit self, row: Sheet, columns: Columns, kind: Kind) {
     is_required: is_yes(row.cell(columns.required)),
     relevance: condition.all_of(@open_groups.map(group => group.relevance) + [own]),
     label: if label.is_empty() { name } else { label },
-    hint: row.cell(columns.hint),
+    hint: columns.hint.cell(row),
     headings: @headings.filter(heading => not heading.is_empty()),
   })
 
@@ -155,7 +160,7 @@ fn row_type(row: Sheet, columns: Columns, lists: Lists) -> RowType {
   if row.cell(columns.calculation).is_empty() { return :question(kind) }
 
   // A tablet hides a calculated row that has nothing to show.
-  if row.cell(columns.label).is_empty() and row.cell(columns.hint).is_empty() { return :unseen }
+  if columns.label.cell(row).is_empty() and columns.hint.cell(row).is_empty() { return :unseen }
   fail row.problem("the tablet calculates this answer, which paper can't do")
 }
 
