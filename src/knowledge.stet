@@ -3,6 +3,7 @@
 import ./condition { Condition, Property, Test }
 import ./diagram { Cut, Diagram, Reading, Region, everywhere, nowhere }
 import ./form { Question }
+import ./ordering
 import ./paper { Target }
 
 // The interviews in which something may be true, and those in which it may be false. They only
@@ -12,7 +13,7 @@ pub data Split { yes: Region, no: Region }
 pub type Knowledge {
   questions: [Question],
   diagram: Diagram,
-  ranks: Map<Reading, Int> = Map(),
+  ranks: Map<Reading, Int>,
   pub readonly asked: List<Split> = [],  // Whether each question is asked.
 }
 
@@ -27,7 +28,12 @@ fn certainly(value: Bool) -> Split {
 fn Split.negated(self) -> Split { Split { yes: @no, no: @yes } }
 
 pub fn Knowledge.new(questions: [Question], effort: Size) -> Knowledge {
-  var knowledge = Knowledge { questions, diagram: Diagram(effort) }
+  var knowledge = Knowledge {
+    questions,
+    diagram: Diagram(effort),
+    ranks: ordering.ranks(questions),
+  }
+
   for question in questions {
     asked = knowledge.split(question.relevance)
     knowledge.asked.push(asked)
@@ -150,7 +156,7 @@ fn Knowledge.is_ticked(edit self, question: Size, choice: Size, count: Size) -> 
 }
 
 fn Knowledge.above(edit self, reading: Reading, bound: Int) -> Split {
-  // A new reading is tested first, so that a region can share those of the earlier questions.
+  // A reading that no condition mentions is tested first, where it adds least to a region.
   rank = @ranks.get_or_insert(reading, -@ranks.size)
   (no, yes) = @diagram.divide(Cut { reading, rank, bound })
   Split { yes, no }

@@ -154,3 +154,25 @@ test "a checkpoint doesn't ask what another part of it implies" {
   printed = translate(form_of([yes_no(), yes_no(ticked(0, 0)), yes_no(), last]))
   expect printed.steps[3].checkpoint?.condition == ticked(1, 0)
 }
+
+test "a condition on 40 follow-ups is still worked out exactly" {
+  var questions: List<Question> = [Question { ..yes_no(), kind: :select_multiple(choices(40)) }]
+  for choice in 0..40 { questions.push(yes_no(ticked(0, choice))) }
+  any_yes = condition.any_of(List.filled_by(40, choice => ticked(choice + 1, 0)))
+  questions.extend([yes_no(any_yes), yes_no(any_yes)])
+  printed = translate(form_of(questions))
+  expect printed.steps[41].checkpoint?.otherwise == :end
+  expect printed.steps[42].checkpoint is none
+}
+
+test "so is one on the follow-ups of a section's 40 questions" {
+  var questions: List<Question> = [yes_no()]
+  questions.grow_by(40, yes_no(ticked(0, 0)))
+  for asked in 1..=40 {
+    questions.push(yes_no(:both(ticked(0, 0), ticked(asked, 0))))
+  }
+
+  any_yes = condition.any_of(List.filled_by(40, index => ticked(41 + index, 0)))
+  questions.extend([yes_no(any_yes), yes_no(any_yes)])
+  expect translate(form_of(questions)).steps[82].checkpoint is none
+}
