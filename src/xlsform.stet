@@ -97,6 +97,8 @@ fn Builder.add_question(edit self, row: Sheet, columns: Columns, kind: Kind) {
   if name.is_empty() and kind is not :note { fail row.problem("a question needs a name") }
   own = @read_relevance(row, columns)
   @declare(row, name, @form.questions.size)
+
+  // allow(slow-guard): it's one more walk of a condition that was just parsed.
   @form.add(Question {
     name,
     kind,

@@ -1,0 +1,61 @@
+#!/bin/sh
+# Runs forms far larger than a real survey through the built program, $PROGRAM.
+set -eu
+
+awk 'BEGIN {
+  print "list_name,name\nyn,y\nyn,n"
+  for (i = 0; i < 200; i++) print "asset,c" i
+  for (i = 0; i < 5000; i++) print "village,v" i
+}' > choices.csv
+
+# Writes a survey sheet from the awk statements that it's given.
+survey() {
+  awk "
+    function ask(type, name, relevant) { print type \",\" name \",yes,\\\"\" relevant \"\\\"\" }
+    function is(name, value) { return \"\${\" name \"} = '\" value \"'\" }
+    BEGIN { print \"type,name,required,relevant\"; yn = \"select_one yn\"; $1 }
+  " > survey.csv
+}
+
+# Checks that the survey prints in full, and that both forms agree on made-up interviews.
+check() {
+  "$PROGRAM" print survey.csv choices.csv > paper.txt
+  test "$(tail -n 1 paper.txt)" = END
+  "$PROGRAM" compare survey.csv choices.csv --samples 200 > report.txt
+  grep -q 'in 200 of 200 interviews' report.txt
+}
+
+expect_checkpoints() {
+  found=$(grep -c CHECKPOINT paper.txt || true)
+  [ "$found" = "$1" ] || { echo "expected $1 checkpoints, but got $found"; exit 1; }
+}
+
+echo "20,000 questions that depend on consent"
+survey 'ask(yn, "c", ""); for (i = 0; i < 20000; i++) ask(yn, "q" i, is("c", "y"))'
+check
+expect_checkpoints 0
+
+echo "2,000 questions that each depend on the one before"
+survey 'ask(yn, "q0", ""); for (i = 1; i < 2000; i++) ask(yn, "q" i, is("q" (i - 1), "y"))'
+check
+expect_checkpoints 0
+
+echo "5,000 villages"
+survey 'ask("select_one village", "v", ""); for (i = 0; i < 50; i++) ask(yn, "q" i, is("v", "v" i))'
+check
+expect_checkpoints 0
+
+echo "200 boxes, with a follow-up for each"
+survey 'ask("select_multiple asset", "m", "")
+  for (i = 0; i < 200; i++) ask(yn, "q" i, "selected(${m}, " "\047c" i "\047)")'
+check
+expect_checkpoints 199
+
+echo "conditions that no order of a diagram suits"
+survey 'for (i = 0; i < 60; i++) ask(yn, "q" i, "")
+  for (step = 1; step < 60; step += 7) {
+    any = "false()"
+    for (i = 0; i < 60; i++) any = any " or " is("q" i, "y") " and " is("q" (i + step) % 60, "y")
+    ask(yn, "z" step, any)
+  }'
+check
