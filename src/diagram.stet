@@ -23,6 +23,10 @@ const first_node = 2
 // for a larger region, which can cost the paper a needless checkpoint, but never a wrong jump.
 pub const usual_effort: Size = 10_000
 
+// Nodes are never freed, so once there are this many, an operation gets a small part of its effort.
+const crowded_size = 1_000_000
+const crowded_share = 50
+
 const max_remembered = 1_000_000
 
 data Node { cut: Cut, at_most: Region, above: Region }
@@ -57,7 +61,7 @@ pub fn Diagram.join(edit self, left: Region, right: Region) -> Region {
 
 fn Diagram.attempt(edit self, problem: Problem) -> Region? {
   if @solved.size > max_remembered { @solved.clear() }
-  var steps_left = @effort
+  var steps_left: Size = if @nodes.size < crowded_size { @effort } else { @effort / crowded_share }
   @solve(problem, edit steps_left)
 }
 
