@@ -34,6 +34,8 @@ pub fn Test.passes(self, answer: Answer) -> Bool { answer.has(@property) == @exp
 
 pub fn Test.negated(self) -> Test { Test { property: @property, expected: not @expected } }
 
+pub spec fn answer_at(sheet: [Answer], question: Int) -> Answer { sheet.get(question) else :blank }
+
 // `sheet` is what has been recorded so far, with a blank for each question that was skipped.
 pub fn Condition.holds(self, sheet: [Answer]) -> Bool {
   match self {

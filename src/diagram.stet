@@ -1,5 +1,6 @@
 // Sets of interviews, as decision diagrams. A form has far too many interviews to list, but the
 // sets that matter share their structure, and a diagram stores each shared part once.
+import ./condition { Answer, answer_at }
 
 // A number that can be read off a sheet of answers. For yes or no, it's 1 or 0.
 pub type Reading =
@@ -39,11 +40,99 @@ pub type Diagram {
   regions: Map<Node, Region> = Map(),
   solved: Map<Problem, Region> = Map(),
 }
+  claim is_layered(@nodes)
+  claim every node, region in @regions {
+    first_node <= region < first_node + @nodes.size and @nodes[region - first_node] == node
+  }
+  claim every world: World {
+    if fits(@nodes, world) {
+      every problem, region in @solved { world.has(region) == problem.has(world) }
+    }
+  }
+
+// One interview, and whether each node's region has it. Claims are about any world that a diagram
+// admits. A diagram only admits fewer as it grows, so what was proved of a region stays true.
+pub spec data World { sheet: List<Answer>, is_inside: List<Bool> }
+
+pub spec fn World.has(self, region: Int) -> Bool {
+  region == everywhere
+    or (0 <= region - first_node < @is_inside.size and @is_inside[region - first_node])
+}
+
+pub spec fn Reading.of(self, sheet: [Answer]) -> Int {
+  match self {
+    :is_answered(question) => if answer_at(sheet, question) is :blank { 0 } else { 1 }
+    :value(question) => match answer_at(sheet, question) {
+      :number(number) => number
+      :choice(chosen) => chosen
+      else => 0
+    }
+    :is_ticked(question, choice) => if answer_at(sheet, question).has(:ticked(choice)) {
+      1
+    } else {
+      0
+    }
+  }
+}
+
+pub spec fn Cut.passes(self, world: World) -> Bool { @reading.of(world.sheet) <= @bound }
+
+spec fn Node.has(self, world: World) -> Bool {
+  if @cut.passes(world) { world.has(@at_most) } else { world.has(@above) }
+}
+
+spec fn Problem.has(self, world: World) -> Bool {
+  match @operation {
+    :intersection => world.has(@left) and world.has(@right)
+    :union => world.has(@left) or world.has(@right)
+  }
+}
+
+spec fn is_layered(nodes: [Node]) -> Bool {
+  every i in 0..nodes.size {
+    nodes[i].at_most < first_node + i and nodes[i].above < first_node + i
+  }
+}
+
+spec fn fits(nodes: [Node], world: World) -> Bool {
+  every i in 0..nodes.size { world.has(first_node + i) == nodes[i].has(world) }
+}
+
+pub spec fn Diagram.admits(self, world: World) -> Bool { fits(@nodes, world) }
+
+pub spec fn Diagram.follows(self, earlier: Diagram) -> Bool {
+  every world: World {
+    if @admits(world) { earlier.admits(world) }
+  }
+}
+
+// Every sheet has a world, so no claim about worlds holds just for want of one.
+pub spec fn Diagram.world_of(self, sheet: [Answer]) -> World {
+  claim result.sheet == sheet and @admits(result)
+
+  World { sheet, is_inside: regions_with(@nodes, sheet) }
+}
+
+spec fn regions_with(nodes: [Node], sheet: [Answer]) -> [Bool] {
+  claim result.size == nodes.size
+  claim if is_layered(nodes) { fits(nodes, World { sheet, is_inside: result }) }
+
+  last = nodes.last() else return []
+  before = regions_with(nodes[..nodes.size - 1], sheet)
+  before + [last.has(World { sheet, is_inside: before })]
+}
 
 pub fn Diagram.new(effort: Size) -> Diagram { Diagram { effort } }
 
 // Returns the interviews in which the reading is at most the bound, and those in which it's above.
 pub fn Diagram.divide(edit self, cut: Cut) -> (Region, Region) {
+  claim @follows(old self)
+  claim every world: World {
+    if @admits(world) {
+      world.has(result.0) == cut.passes(world) and world.has(result.1) != cut.passes(world)
+    }
+  }
+
   at_most = @region_of(Node { cut, at_most: everywhere, above: nowhere })
   above = @region_of(Node { cut, at_most: nowhere, above: everywhere })
   (at_most, above)
@@ -51,21 +140,41 @@ pub fn Diagram.divide(edit self, cut: Cut) -> (Region, Region) {
 
 // Returns a region that has every interview that's in both.
 pub fn Diagram.meet(edit self, left: Region, right: Region) -> Region {
+  claim @follows(old self)
+  claim every world: World {
+    if @admits(world) and world.has(left) and world.has(right) { world.has(result) }
+  }
+
   @attempt(Problem { operation: :intersection, left, right }) else left
 }
 
 // Returns a region that has every interview that's in either.
 pub fn Diagram.join(edit self, left: Region, right: Region) -> Region {
+  claim @follows(old self)
+  claim every world: World {
+    if @admits(world) and (world.has(left) or world.has(right)) { world.has(result) }
+  }
+
   @attempt(Problem { operation: :union, left, right }) else everywhere
 }
 
 fn Diagram.attempt(edit self, problem: Problem) -> Region? {
+  claim @follows(old self)
+  claim every world: World {
+    if @admits(world) and result is some(region) { world.has(region) == problem.has(world) }
+  }
+
   if @solved.size > max_remembered { @solved.clear() }
   var steps_left: Size = if @nodes.size < crowded_size { @effort } else { @effort / crowded_share }
   @solve(problem, edit steps_left)
 }
 
 fn Diagram.solve(edit self, problem: Problem, edit steps_left: Size) -> Region? {
+  claim @follows(old self)
+  claim every world: World {
+    if @admits(world) and result is some(region) { world.has(region) == problem.has(world) }
+  }
+
   if problem.obvious_answer() is some(region) { return region }
   if @solved.get(problem) is some(region) { return region }
   if steps_left == 0 { return none }
@@ -100,6 +209,12 @@ fn earlier(a: Cut, b: Cut) -> Cut {
 
 // Returns what's left to test of a node's region on each side of a cut.
 fn Diagram.sides(self, region: Region, cut: Cut) -> (Region, Region) {
+  claim every world: World {
+    if @admits(world) {
+      world.has(region) == world.has(if cut.passes(world) { result.0 } else { result.1 })
+    }
+  }
+
   node = @nodes[region - first_node]
   if node.cut.reading != cut.reading or node.cut.bound < cut.bound { return (region, region) }
   (node.at_most, if node.cut.bound == cut.bound { node.above } else { region })
@@ -107,6 +222,12 @@ fn Diagram.sides(self, region: Region, cut: Cut) -> (Region, Region) {
 
 // Adds the node, unless it's there already or its test makes no difference.
 fn Diagram.region_of(edit self, node: Node) -> Region {
+  require node.at_most < first_node + @nodes.size and node.above < first_node + @nodes.size
+  claim @follows(old self)
+  claim every world: World {
+    if @admits(world) { world.has(result) == node.has(world) }
+  }
+
   if node.at_most == node.above { return node.above }
   if node.above >= first_node and @sides(node.above, node.cut).0 == node.at_most {
     return node.above
