@@ -36,8 +36,35 @@ pub fn Test.negated(self) -> Test { Test { property: @property, expected: not @e
 
 pub spec fn answer_at(sheet: [Answer], question: Int) -> Answer { sheet.get(question) else :blank }
 
+// What a condition means. A question that the sheet hasn't reached is blank.
+pub spec fn Condition.is_true(self, sheet: [Answer]) -> Bool {
+  match self {
+    :constant(value) => value
+    :fact(question, test) => test.passes(answer_at(sheet, question))
+    :both(left, right) => left.is_true(sheet) and right.is_true(sheet)
+    :either(left, right) => left.is_true(sheet) or right.is_true(sheet)
+  }
+}
+
+pub spec fn Condition.is_before(self, position: Int) -> Bool {
+  match self {
+    :constant(_) => true
+    :fact(question, _) => question < position
+    :both(left, right) | :either(left, right) =>
+      left.is_before(position) and right.is_before(position)
+  }
+}
+
+// Later answers can't change whether a condition on earlier ones is true.
+pub proof fn Condition.ignores_later(self, sheet: [Answer], longer: [Answer]) {
+  require @is_before(sheet.size), sheet.is_prefix_of(longer)
+  claim @is_true(sheet) == @is_true(longer)
+}
+
 // `sheet` is what has been recorded so far, with a blank for each question that was skipped.
 pub fn Condition.holds(self, sheet: [Answer]) -> Bool {
+  claim result == @is_true(sheet)
+
   match self {
     :constant(value) => value
     :fact(question, test) => test.passes(sheet[question])
@@ -48,6 +75,8 @@ pub fn Condition.holds(self, sheet: [Answer]) -> Bool {
 
 // Returns whether the condition mentions only questions that come before this position.
 pub fn Condition.looks_before(self, position: Int) -> Bool {
+  claim result == @is_before(position)
+
   match self {
     :constant(_) => true
     :fact(question, _) => question < position
@@ -66,6 +95,8 @@ pub fn Condition.facts(self) -> List<(Size, Property)> {
 }
 
 pub fn Condition.negated(self) -> Condition {
+  claim every sheet: [Answer] { result.is_true(sheet) == not @is_true(sheet) }
+
   match self {
     :constant(value) => :constant(not value)
     :fact(question, test) => :fact(question, test.negated())

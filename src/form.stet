@@ -23,6 +23,7 @@ pub data Question {
 }
 
 pub type Form { pub readonly questions: List<Question> = [] }
+  claim every position, question in @questions { question.relevance.is_before(position) }
 
 // What an interview leaves behind: the questions that were asked, in order, and an answer for each
 // of the form's questions, which is blank if it was skipped.
@@ -54,6 +55,21 @@ pub fn Question.accepts(self, answer: Answer) -> Bool {
     :choice(chosen) => @kind is :select_one(choices) and chosen < choices.size
     :choices(chosen) =>
       @kind is :select_multiple(choices) and chosen.size > 0 and chosen.all(c => c < choices.size)
+  }
+}
+
+pub spec fn is_asked(questions: [Question], sheet: [Answer], position: Int) -> Bool {
+  0 <= position < questions.size and questions[position].relevance.is_true(sheet)
+}
+
+// Says whether a tablet could end up with this sheet.
+pub spec fn is_recordable(questions: [Question], sheet: [Answer]) -> Bool {
+  sheet.size == questions.size and every position in 0..questions.size {
+    if is_asked(questions, sheet, position) {
+      questions[position].accepts(sheet[position])
+    } else {
+      sheet[position] == :blank
+    }
   }
 }
 

@@ -1,8 +1,8 @@
 // Works out what's known at a point in an interview. A route's knowledge is the region of
 // interviews that may have taken it.
-import ./condition { Condition, Property, Test }
-import ./diagram { Cut, Diagram, Reading, Region, everywhere, nowhere }
-import ./form { Question }
+import ./condition { Answer, Condition, Property, Test, answer_at }
+import ./diagram { Cut, Diagram, Reading, Region, World, everywhere, nowhere }
+import ./form { Question, is_asked, is_recordable }
 import ./ordering
 import ./paper { Target }
 
@@ -11,10 +11,37 @@ import ./paper { Target }
 pub data Split { yes: Region, no: Region }
 
 pub type Knowledge {
-  questions: [Question],
+  pub readonly questions: [Question],
   diagram: Diagram,
   ranks: Map<Reading, Int>,
   pub readonly asked: List<Split> = [],  // Whether each question is asked.
+}
+  claim @asked.size <= @questions.size
+  claim every world: World {
+    if @diagram.admits(world) and is_recordable(@questions, world.sheet) {
+      every position, split in @asked {
+        split.covers(world, is_asked(@questions, world.sheet, position))
+      }
+    }
+  }
+
+// Says whether the world is on the side of the split where it belongs.
+pub spec fn Split.covers(self, world: World, is_true: Bool) -> Bool {
+  world.has(if is_true { @yes } else { @no })
+}
+
+pub spec fn Knowledge.admits(self, world: World) -> Bool {
+  @diagram.admits(world) and is_recordable(@questions, world.sheet)
+}
+
+pub spec fn Knowledge.follows(self, earlier: Knowledge) -> Bool {
+  @questions == earlier.questions and @asked == earlier.asked and @diagram.follows(earlier.diagram)
+}
+
+pub spec fn Knowledge.world_of(self, sheet: [Answer]) -> World {
+  claim result.sheet == sheet and if is_recordable(@questions, sheet) { @admits(result) }
+
+  @diagram.world_of(sheet)
 }
 
 fn certainly(value: Bool) -> Split {
@@ -28,13 +55,17 @@ fn certainly(value: Bool) -> Split {
 fn Split.negated(self) -> Split { Split { yes: @no, no: @yes } }
 
 pub fn Knowledge.new(questions: [Question], effort: Size) -> Knowledge {
+  claim result.questions == questions and result.asked.size == questions.size
+
   var knowledge = Knowledge {
     questions,
     diagram: Diagram(effort),
     ranks: ordering.ranks(questions),
   }
 
-  for question in questions {
+  for position, question in questions {
+    invariant knowledge.questions == questions and knowledge.asked.size == position
+
     asked = knowledge.split(question.relevance)
     knowledge.asked.push(asked)
   }
@@ -42,11 +73,33 @@ pub fn Knowledge.new(questions: [Question], effort: Size) -> Knowledge {
   knowledge
 }
 
-pub fn Knowledge.meet(edit self, a: Region, b: Region) -> Region { @diagram.meet(a, b) }
-pub fn Knowledge.join(edit self, a: Region, b: Region) -> Region { @diagram.join(a, b) }
+pub fn Knowledge.meet(edit self, a: Region, b: Region) -> Region {
+  claim @follows(old self)
+  claim every world: World {
+    if @admits(world) and world.has(a) and world.has(b) { world.has(result) }
+  }
+
+  @diagram.meet(a, b)
+}
+
+pub fn Knowledge.join(edit self, a: Region, b: Region) -> Region {
+  claim @follows(old self)
+  claim every world: World {
+    if @admits(world) and (world.has(a) or world.has(b)) { world.has(result) }
+  }
+
+  @diagram.join(a, b)
+}
 
 // Returns whether something is true, if what's known settles that.
 pub fn Knowledge.verdict(edit self, known: Region, split: Split) -> Bool? {
+  claim @follows(old self)
+  claim every world: World {
+    if @admits(world) and world.has(known) and result is some(value) {
+      not split.covers(world, not value)
+    }
+  }
+
   if @meet(known, split.yes) == nowhere { return false }
   if @meet(known, split.no) == nowhere { return true }
   none
@@ -55,9 +108,23 @@ pub fn Knowledge.verdict(edit self, known: Region, split: Split) -> Bool? {
 // Passes over the questions that none of these interviews ask, starting at `from`. If they all ask
 // the next one, it's their destination. If only some do, it takes a checkpoint to tell them apart.
 pub fn Knowledge.destination(edit self, known: Region, from: Size) -> Target {
+  require @asked.size == @questions.size
+  claim @follows(old self)
+  claim result.is_ahead(from, @questions.size)
+  claim every world: World {
+    if @admits(world) and world.has(known) { result.is_on_course(@questions, world.sheet, from) }
+  }
+
   for position in from..@asked.size {
-    is_asked = @verdict(known, @asked[position]) else return :checkpoint(position)
-    if is_asked { return :question(position) }
+    invariant @follows(old self)
+    invariant every world: World {
+      if @admits(world) and world.has(known) {
+        every passed in from..position { not is_asked(@questions, world.sheet, passed) }
+      }
+    }
+
+    all_ask = @verdict(known, @asked[position]) else return :checkpoint(position)
+    if all_ask { return :question(position) }
   }
 
   :end
@@ -65,6 +132,17 @@ pub fn Knowledge.destination(edit self, known: Region, from: Size) -> Target {
 
 // Returns a condition that says the same for these interviews, without the parts that are settled.
 pub fn Knowledge.simplify(edit self, known: Region, whole: Condition) -> Condition {
+  claim @follows(old self)
+  claim every position: Int {
+    if whole.is_before(position) { result.is_before(position) }
+  }
+
+  claim every world: World {
+    if @admits(world) and world.has(known) {
+      result.is_true(world.sheet) == whole.is_true(world.sheet)
+    }
+  }
+
   if @verdict(known, @split(whole)) is some(value) { return :constant(value) }
   match whole {
     :constant(_) | :fact(_, _) => whole
@@ -83,6 +161,11 @@ pub fn Knowledge.simplify(edit self, known: Region, whole: Condition) -> Conditi
 }
 
 fn Knowledge.split(edit self, whole: Condition) -> Split {
+  claim @follows(old self)
+  claim every world: World {
+    if @admits(world) { result.covers(world, whole.is_true(world.sheet)) }
+  }
+
   match whole {
     :constant(value) => certainly(value)
     :fact(question, test) => {
@@ -97,19 +180,49 @@ fn Knowledge.split(edit self, whole: Condition) -> Split {
 
 // Splits the interviews in which a question is asked, by whether its answer passes a test.
 pub fn Knowledge.answer_passes(edit self, question: Size, test: Test) -> Split {
+  claim @follows(old self)
+  claim every world: World {
+    if @admits(world) and is_asked(@questions, world.sheet, question) {
+      result.covers(world, test.passes(world.sheet[question]))
+    }
+  }
+
   has = @answer_has(question, test.property)
   if test.expected { has } else { has.negated() }
 }
 
 fn Knowledge.both(edit self, a: Split, b: Split) -> Split {
+  claim @follows(old self)
+  claim every world: World {
+    if @admits(world) {
+      (if world.has(a.yes) and world.has(b.yes) { world.has(result.yes) })
+        and (if world.has(a.no) or world.has(b.no) { world.has(result.no) })
+    }
+  }
+
   Split { yes: @meet(a.yes, b.yes), no: @join(a.no, b.no) }
 }
 
 fn Knowledge.either(edit self, a: Split, b: Split) -> Split {
+  claim @follows(old self)
+  claim every world: World {
+    if @admits(world) {
+      (if world.has(a.yes) or world.has(b.yes) { world.has(result.yes) })
+        and (if world.has(a.no) and world.has(b.no) { world.has(result.no) })
+    }
+  }
+
   @both(a.negated(), b.negated()).negated()
 }
 
 fn Knowledge.answer_has(edit self, question: Size, property: Property) -> Split {
+  claim @follows(old self)
+  claim every world: World {
+    if @admits(world) and is_asked(@questions, world.sheet, question) {
+      result.covers(world, world.sheet[question].has(property))
+    }
+  }
+
   asked = @questions[question]
   if asked.kind is :note { return certainly(false) }
   is_answered = if asked.is_required { certainly(true) } else { @above(:is_answered(question), 0) }
@@ -130,6 +243,13 @@ fn Knowledge.answer_has(edit self, question: Size, property: Property) -> Split 
 }
 
 fn Knowledge.is_between(edit self, question: Size, low: Int, high: Int) -> Split {
+  claim @follows(old self)
+  claim every world: World {
+    if @admits(world) {
+      result.covers(world, low <= Reading.value(question).of(world.sheet) <= high)
+    }
+  }
+
   from = if low == Int.min_value() { certainly(true) } else { @above(:value(question), low - 1) }
   past = if high == Int.max_value() { certainly(false) } else { @above(:value(question), high) }
   @both(from, past.negated())
@@ -137,6 +257,13 @@ fn Knowledge.is_between(edit self, question: Size, low: Int, high: Int) -> Split
 
 // The first and last choices are open-ended, so that no value is left over for "none of them".
 fn Knowledge.is_chosen(edit self, question: Size, choice: Size, count: Size) -> Split {
+  claim @follows(old self)
+  claim every world: World {
+    if @admits(world) and answer_at(world.sheet, question) is :choice(chosen) and chosen < count {
+      result.covers(world, chosen == choice)
+    }
+  }
+
   low = if choice == 0 { Int.min_value() } else { choice }
   high = if choice == count - 1 { Int.max_value() } else { choice }
   @is_between(question, low, high)
@@ -144,11 +271,30 @@ fn Knowledge.is_chosen(edit self, question: Size, choice: Size, count: Size) -> 
 
 // An answer that isn't blank has a tick somewhere, so it has the last if it has no other.
 fn Knowledge.is_ticked(edit self, question: Size, choice: Size, count: Size) -> Split {
+  require choice < count
+  claim @follows(old self)
+  claim every world: World {
+    if @admits(world)
+        and answer_at(world.sheet, question) is :choices(chosen)
+        and chosen.size > 0
+        and chosen[0] < count {
+      result.covers(world, chosen.has(choice))
+    }
+  }
+
   is_ticked = @above(:is_ticked(question, choice), 0)
   if choice < count - 1 { return is_ticked }
 
   var has_other = certainly(false)
   for other in 0..choice {
+    invariant @follows(old self)
+    invariant every world: World {
+      if @admits(world) and answer_at(world.sheet, question) is :choices(chosen) {
+        is_ticked.covers(world, chosen.has(choice))
+          and has_other.covers(world, chosen.any(ticked => ticked < other))
+      }
+    }
+
     has_other = @either(has_other, @above(:is_ticked(question, other), 0))
   }
 
@@ -156,6 +302,11 @@ fn Knowledge.is_ticked(edit self, question: Size, choice: Size, count: Size) -> 
 }
 
 fn Knowledge.above(edit self, reading: Reading, bound: Int) -> Split {
+  claim @follows(old self)
+  claim every world: World {
+    if @admits(world) { result.covers(world, reading.of(world.sheet) > bound) }
+  }
+
   // A reading that no condition mentions is tested first, where it adds least to a region.
   rank = @ranks.get_or_insert(reading, -@ranks.size)
   (no, yes) = @diagram.divide(Cut { reading, rank, bound })

@@ -1,6 +1,6 @@
 // The paper form's instructions, and how an interviewer follows them.
 import ./condition { Answer, Condition, Test }
-import ./form { Interview }
+import ./form { Interview, Question, is_asked }
 
 // Where to go next. A checkpoint has the position of the question that it stands in front of.
 pub type Target = question(Size) | checkpoint(Size) | end
@@ -18,6 +18,26 @@ pub data Exits { routes: List<Route>, otherwise: Target? }
 pub data Step { checkpoint: Checkpoint?, exits: Exits }
 
 pub data Paper { start: Target, steps: List<Step> }
+
+// `count` is the number of questions, which is the position of the end.
+pub spec fn Target.position(self, count: Int) -> Int {
+  match self {
+    :question(position) | :checkpoint(position) => position
+    :end => count
+  }
+}
+
+// Says whether the target is the end, or else is on the form at `from` or later.
+pub spec fn Target.is_ahead(self, from: Int, count: Int) -> Bool {
+  self is :end or from <= @position(count) < count
+}
+
+// Says whether going from `from` to the target passes over nothing that the tablet would ask, and,
+// if the target is a question, whether the tablet would ask it.
+pub spec fn Target.is_on_course(self, questions: [Question], sheet: [Answer], from: Int) -> Bool {
+  (every position in from..@position(questions.size) { not is_asked(questions, sheet, position) })
+    and if self is :question(position) { is_asked(questions, sheet, position) }
+}
 
 pub fn Exits.target(self, answer: Answer) -> Target? {
   for route in @routes {
