@@ -22,6 +22,8 @@ pub fn of(
   question: Question,
   mentioned: Set<Property>,
 ) -> List<Test> {
+  claim knowledge.follows(old knowledge)
+
   match question.kind {
     :note => []
     :write_in => [Test { property: :answered }]
@@ -34,6 +36,8 @@ pub fn of(
 
 // Divides the numbers wherever a later condition does, and joins neighbors that go to one place.
 fn ranges(edit knowledge: Knowledge, position: Size, mentioned: Set<Property>) -> List<Test> {
+  claim knowledge.follows(old knowledge)
+
   var ends = Set.of([Int.max_value()])
   for property in mentioned {
     if property is :between(low, high) {
@@ -63,6 +67,8 @@ fn decisive_ticks(
   position: Size,
   mentioned: Set<Property>,
 ) -> List<Test> {
+  claim knowledge.follows(old knowledge)
+
   properties = mentioned.keys()
   var candidates = properties.map(property => Test { property })
     + properties.map(property => Test { property, expected: false })
@@ -79,6 +85,8 @@ fn decisive_ticks(
 }
 
 fn find_decisive(edit knowledge: Knowledge, position: Size, rest: Region, tests: [Test]) -> Size? {
+  claim knowledge.follows(old knowledge)
+
   for index, test in tests {
     known = knowledge.meet(rest, knowledge.answer_passes(position, test).yes)
     if known != nowhere and knowledge.destination(known, position + 1) is not :checkpoint(_) {

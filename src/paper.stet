@@ -39,7 +39,40 @@ pub spec fn Target.is_on_course(self, questions: [Question], sheet: [Answer], fr
     and if self is :question(position) { is_asked(questions, sheet, position) }
 }
 
+// Says whether the target is further down than `from`, and is really printed there.
+pub spec fn Paper.has_ahead(self, target: Target, from: Int) -> Bool {
+  target.is_ahead(from, @steps.size)
+    and if target is :checkpoint(position) { @steps[position].checkpoint is not none }
+}
+
+// Says whether the step at this position has a jump to the target.
+pub spec fn Step.jumps_to(self, target: Target) -> Bool {
+  @exits.jumps_to(target) or (@checkpoint is some(checkpoint) and checkpoint.otherwise == target)
+}
+
+pub spec fn Exits.jumps_to(self, target: Target) -> Bool {
+  @otherwise == target or any route in @routes { route.to == target }
+}
+
+pub spec fn Step.looks_before(self, position: Int) -> Bool {
+  if @checkpoint is some(checkpoint) { checkpoint.condition.is_before(position) }
+}
+
+pub spec fn first_fit(routes: [Route], answer: Answer) -> Target? {
+  routes.first_where(route => route.test.passes(answer))?.to
+}
+
+pub spec fn Exits.taken(self, answer: Answer) -> Target? {
+  first_fit(@routes, answer) else @otherwise
+}
+
+pub spec fn Checkpoint.taken(self, position: Size, sheet: [Answer]) -> Target {
+  if @condition.is_true(sheet) { :question(position) } else { @otherwise }
+}
+
 pub fn Exits.target(self, answer: Answer) -> Target? {
+  claim result == @taken(answer)
+
   for route in @routes {
     if route.test.passes(answer) { return route.to }
   }

@@ -1,19 +1,78 @@
 // Derives the paper form's jumps. It makes one pass, since every route into a checkpoint comes from
 // further up the page.
 import ./cases
-import ./condition { Test }
-import ./diagram { Region, everywhere, nowhere, usual_effort }
-import ./form { Form, Question }
+import ./condition { Answer, Test }
+import ./diagram { Region, World, everywhere, nowhere, usual_effort }
+import ./form { Form, is_asked, is_recordable }
 import ./knowledge { Knowledge }
-import ./paper { Checkpoint, Exits, Paper, Route, Step, Target }
+import ./paper { Checkpoint, Exits, Paper, Route, Step, Target, first_fit }
 
 type Translator {
   knowledge: Knowledge,
   // The interviews that are sent to the checkpoint before each question, or none if no route is.
   arrivals: List<Region?>,
 }
+  claim @arrivals.size == @knowledge.questions.size and @arrivals.size == @knowledge.asked.size
+
+// Says whether a checkpoint has been told that this interview is coming.
+spec fn Translator.expects(self, position: Int, world: World) -> Bool {
+  0 <= position < @arrivals.size and @arrivals[position] is some(known) and world.has(known)
+}
+
+// Says whether the target is the right place to send this interview, once it has got to `from`.
+spec fn Translator.guides(self, target: Target, world: World, from: Int) -> Bool {
+  target.is_on_course(@knowledge.questions, world.sheet, from)
+    and if target is :checkpoint(position) { @expects(position, world) }
+}
+
+// Says whether the target is at `from` or later, and is going to be printed.
+spec fn Translator.will_print(self, target: Target, from: Int) -> Bool {
+  target.is_ahead(from, @arrivals.size)
+    and if target is :checkpoint(position) { @arrivals[position] is not none }
+}
+
+// Says whether all that has changed is that checkpoints at `from` or later expect more interviews.
+spec fn Translator.follows(self, earlier: Translator, from: Int) -> Bool {
+  @knowledge.follows(earlier.knowledge)
+    and @arrivals.size == earlier.arrivals.size
+    and (every position in 0..@arrivals.size {
+      (if position < from { @arrivals[position] == earlier.arrivals[position] })
+        and if earlier.arrivals[position] is not none { @arrivals[position] is not none }
+    })
+    and every world: World {
+      every position in 0..@arrivals.size {
+        if @knowledge.admits(world) and earlier.expects(position, world) {
+          @expects(position, world)
+        }
+      }
+    }
+}
 
 pub fn translate(digital: Form, effort: Size = usual_effort) -> Paper {
+  claim result.steps.size == digital.questions.size
+
+  // Every jump goes forward, to something that's printed or to the end.
+  claim result.has_ahead(result.start, 0)
+  claim every position, step in result.steps {
+    every target: Target {
+      if step.jumps_to(target) { result.has_ahead(target, position + 1) }
+    }
+  }
+
+  // A checkpoint only looks back.
+  claim every position, step in result.steps { step.looks_before(position) }
+
+  // Every answer has a route. It passes over nothing that the tablet would ask, and it only goes
+  // directly to a question if the tablet would ask that next, whatever the earlier answers were.
+  claim every sheet: [Answer] {
+    every position, step in result.steps {
+      if is_recordable(digital.questions, sheet) and is_asked(digital.questions, sheet, position) {
+        step.exits.taken(sheet[position]) is some(target)
+          and target.is_on_course(digital.questions, sheet, position + 1)
+      }
+    }
+  }
+
   questions = digital.questions[..]
   var translator = Translator {
     knowledge: Knowledge(questions, effort),
@@ -24,10 +83,35 @@ pub fn translate(digital: Form, effort: Size = usual_effort) -> Paper {
   start = translator.send(everywhere, 0)
   var steps = List<Step>()
   for position, question in questions {
-    checkpoint = translator.checkpoint(position, question)
+    invariant steps.size == position and translator.knowledge.questions == questions
+    invariant translator.will_print(start, 0)
+    invariant every done, step in steps {
+      step.looks_before(done)
+        and (step.checkpoint is none) == (translator.arrivals[done] is none)
+        and every target: Target {
+          if step.jumps_to(target) { translator.will_print(target, done + 1) }
+        }
+    }
+
+    invariant every world: World {
+      every done, step in steps {
+        if translator.knowledge.admits(world) and is_asked(questions, world.sheet, done) {
+          step.exits.taken(world.sheet[done]) is some(target)
+            and target.is_on_course(questions, world.sheet, done + 1)
+        }
+      }
+    }
+
+    checkpoint = translator.checkpoint(position)
     tests = cases.of(edit translator.knowledge, position, question, mentions[position])
     exits = translator.exits(position, tests)
     steps.push(Step { checkpoint, exits })
+  }
+
+  prove every sheet: [Answer] {
+    if is_recordable(questions, sheet) {
+      translator.knowledge.admits(translator.knowledge.world_of(sheet))
+    }
   }
 
   Paper { start, steps }
@@ -35,6 +119,11 @@ pub fn translate(digital: Form, effort: Size = usual_effort) -> Paper {
 
 // Returns where these interviews go next, and tells a checkpoint that they're coming.
 fn Translator.send(edit self, known: Region, from: Size) -> Target {
+  claim @follows(old self, from) and @will_print(result, from)
+  claim every world: World {
+    if @knowledge.admits(world) and world.has(known) { @guides(result, world, from) }
+  }
+
   target = @knowledge.destination(known, from)
   if target is :checkpoint(position) {
     @arrivals[position] = @knowledge.join(@arrivals[position] else nowhere, known)
@@ -43,19 +132,56 @@ fn Translator.send(edit self, known: Region, from: Size) -> Target {
   target
 }
 
-fn Translator.checkpoint(edit self, position: Size, question: Question) -> Checkpoint? {
+fn Translator.checkpoint(edit self, position: Size) -> Checkpoint? {
+  require position < @arrivals.size
+  claim @follows(old self, position + 1)
+  claim (result is none) == (@arrivals[position] is none)
+  claim if result is some(made) { @will_print(made.otherwise, position + 1) }
+  claim if result is some(made) and @knowledge.questions[position].relevance.is_before(position) {
+    made.condition.is_before(position)
+  }
+
+  claim every world: World {
+    if @knowledge.admits(world) and @expects(position, world) and result is some(made) {
+      made.condition.is_true(world.sheet) == is_asked(@knowledge.questions, world.sheet, position)
+        and (made.condition.is_true(world.sheet) or @guides(made.otherwise, world, position + 1))
+    }
+  }
+
   known = try @arrivals[position]
   turned_away = @knowledge.meet(known, @knowledge.asked[position].no)
   Checkpoint {
-    condition: @knowledge.simplify(known, question.relevance),
+    condition: @knowledge.simplify(known, @knowledge.questions[position].relevance),
     otherwise: @send(turned_away, position + 1),
   }
 }
 
 // Gives each test a route, and one more to any answers that are left over.
 fn Translator.exits(edit self, position: Size, tests: [Test]) -> Exits {
+  claim @follows(old self, position + 1)
+  claim every target: Target {
+    if result.jumps_to(target) { @will_print(target, position + 1) }
+  }
+
+  claim every world: World {
+    if @knowledge.admits(world) and is_asked(@knowledge.questions, world.sheet, position) {
+      result.taken(world.sheet[position]) is some(target) and @guides(target, world, position + 1)
+    }
+  }
+
   var routes = List<Route>(), rest = @knowledge.asked[position].yes
   for test in tests {
+    invariant @follows(old self, position + 1)
+    invariant every route in routes { @will_print(route.to, position + 1) }
+    invariant every world: World {
+      if @knowledge.admits(world) and is_asked(@knowledge.questions, world.sheet, position) {
+        match first_fit(routes, world.sheet[position]) {
+          some(target) => @guides(target, world, position + 1)
+          none => world.has(rest)
+        }
+      }
+    }
+
     passes = @knowledge.answer_passes(position, test)
     known = @knowledge.meet(rest, passes.yes)
     routes.push(Route { test, to: @send(known, position + 1) })

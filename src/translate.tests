@@ -1,5 +1,5 @@
-import ./condition { Answer, Condition }
-import ./form { Interview }
+import ./condition { Condition }
+import ./form { Interview, Question }
 import ./small_forms {
   choices, every_sheet, form_of, possible_answers, random_form, ticked, yes_no,
 }
