@@ -57,7 +57,10 @@ pub spec fn Condition.is_before(self, position: Int) -> Bool {
 
 // Later answers can't change whether a condition on earlier ones is true.
 pub proof fn Condition.ignores_later(self, sheet: [Answer], longer: [Answer]) {
+  about @is_true(sheet), @is_true(longer)
+
   require @is_before(sheet.size), sheet.is_prefix_of(longer)
+
   claim @is_true(sheet) == @is_true(longer)
 }
 

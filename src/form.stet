@@ -73,13 +73,36 @@ pub spec fn is_recordable(questions: [Question], sheet: [Answer]) -> Bool {
   }
 }
 
+// Says whether the sheet has the respondent's answer to each question that applies, and no other.
+pub spec fn is_filled_from(questions: [Question], sheet: [Answer], answers: [Answer]) -> Bool {
+  sheet.size <= answers.size and every position in 0..sheet.size {
+    sheet[position] == if is_asked(questions, sheet, position) { answers[position] } else { :blank }
+  }
+}
+
+// Lists the questions before `end` that apply, in the form's order.
+pub spec fn asked_before(questions: [Question], sheet: [Answer], end: Int) -> [Int] {
+  range_list(0, end).filter(position => is_asked(questions, sheet, position))
+}
+
 // Conducts an interview as a tablet does. `answers` has what the respondent would say to each
 // question. Later conditions see a skipped question as blank, whatever would have been said.
 pub fn Form.interview(self, answers: [Answer]) -> Interview {
   require answers.size == @questions.size
+  claim result.sheet.size == @questions.size and is_filled_from(@questions, result.sheet, answers)
+  claim result.asked == asked_before(@questions, result.sheet, @questions.size)
 
   var asked = List<Size>(), sheet = List<Answer>()
   for position, question in @questions {
+    invariant sheet.size == position
+    invariant every longer: [Answer] {
+      if sheet.is_prefix_of(longer) {
+        asked == asked_before(@questions, longer, position) and every done in 0..position {
+          sheet[done] == if is_asked(@questions, longer, done) { answers[done] } else { :blank }
+        }
+      }
+    }
+
     if question.relevance.holds(sheet) {
       asked.push(position)
       sheet.push(answers[position])

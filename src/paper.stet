@@ -1,6 +1,6 @@
 // The paper form's instructions, and how an interviewer follows them.
-import ./condition { Answer, Condition, Test }
-import ./form { Interview, Question, is_asked }
+import ./condition { Answer, Condition, Test, answer_at }
+import ./form { Interview, Question, asked_before, is_asked, is_filled_from }
 
 // Where to go next. A checkpoint has the position of the question that it stands in front of.
 pub type Target = question(Size) | checkpoint(Size) | end
@@ -70,6 +70,46 @@ pub spec fn Checkpoint.taken(self, position: Size, sheet: [Answer]) -> Target {
   if @condition.is_true(sheet) { :question(position) } else { @otherwise }
 }
 
+// Where an interviewer who's heading for `next` is heading once past this step's checkpoint. Here
+// and below, none means that they're lost.
+pub spec fn Step.past_checkpoint(self, position: Size, next: Target?, sheet: [Answer]) -> Target? {
+  if next != :checkpoint(position) { return next }
+  (try @checkpoint).taken(position, sheet)
+}
+
+// Where an interviewer is heading after reading the first `count` steps.
+pub spec fn course(start: Target, steps: [Step], count: Size, sheet: [Answer]) -> Target? {
+  if count == 0 or count > steps.size { return start }
+  position: Size = count - 1
+  next = steps[position].past_checkpoint(position, course(start, steps, position, sheet), sheet)
+  if next == :question(position) {
+    steps[position].exits.taken(answer_at(sheet, position))
+  } else {
+    next
+  }
+}
+
+// Says whether the first `count` steps ask just the questions that the tablet asks.
+pub spec fn keeps_pace(
+  start: Target,
+  steps: [Step],
+  count: Size,
+  questions: [Question],
+  sheet: [Answer],
+) -> Bool {
+  count <= steps.size and every position in 0..count {
+    next = steps[position].past_checkpoint(position, course(start, steps, position, sheet), sheet)
+    next is not none and (next == :question(position)) == is_asked(questions, sheet, position)
+  }
+}
+
+// Says whether the paper asks just the questions that the tablet asks, and then reaches its end.
+pub spec fn Paper.matches(self, questions: [Question], sheet: [Answer]) -> Bool {
+  keeps_pace(@start, @steps, @steps.size, questions, sheet)
+    and course(@start, @steps, @steps.size, sheet) == :end
+    and every position, step in @steps { step.looks_before(position) }
+}
+
 pub fn Exits.target(self, answer: Answer) -> Target? {
   claim result == @taken(answer)
 
@@ -116,13 +156,39 @@ pub fn Paper.unreached(self) -> Set<Size> {
   unreached
 }
 
+pub spec fn Paper.replays(self, questions: [Question], full: [Answer], answers: [Answer]) -> Bool {
+  full.size == @steps.size
+    and is_filled_from(questions, full, answers)
+    and @matches(questions, full)
+}
+
 // Conducts an interview by the printed instructions alone, reading down the page and passing over
 // whatever was jumped. Returns none if the instructions don't lead to the end.
 pub fn Paper.interview(self, answers: [Answer]) -> Interview? {
   require answers.size == @steps.size
+  claim every questions: [Question] {
+    every full: [Answer] {
+      if @replays(questions, full, answers) {
+        result is some(done)
+          and done.sheet == full
+          and done.asked == asked_before(questions, full, @steps.size)
+      }
+    }
+  }
 
   var asked = List<Size>(), sheet = List<Answer>(), next = @start
   for position, step in @steps {
+    invariant sheet.size == position
+    invariant every questions: [Question] {
+      every full: [Answer] {
+        if @replays(questions, full, answers) {
+          sheet.is_prefix_of(full)
+            and asked == asked_before(questions, full, position)
+            and course(@start, @steps, position, full) == next
+        }
+      }
+    }
+
     if next == :checkpoint(position) {
       checkpoint = try step.checkpoint
       next = if checkpoint.condition.holds(sheet) {

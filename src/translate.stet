@@ -5,7 +5,7 @@ import ./condition { Answer, Test }
 import ./diagram { Region, World, everywhere, nowhere, usual_effort }
 import ./form { Form, is_asked, is_recordable }
 import ./knowledge { Knowledge }
-import ./paper { Checkpoint, Exits, Paper, Route, Step, Target, first_fit }
+import ./paper { Checkpoint, Exits, Paper, Route, Step, Target, course, first_fit, keeps_pace }
 
 type Translator {
   knowledge: Knowledge,
@@ -48,6 +48,21 @@ spec fn Translator.follows(self, earlier: Translator, from: Int) -> Bool {
     }
 }
 
+// For any answers that a tablet would take, the paper form asks the same questions in the same
+// order, and records the same answers.
+pub proof fn asks_the_same(digital: Form, effort: Size, answers: [Answer]) {
+  require answers.size == digital.questions.size
+  require every position in digital.interview(answers).asked {
+    digital.questions[position].accepts(answers[position])
+  }
+
+  claim if translate(digital, effort) returns printed {
+    if printed.interview(answers) returns on_paper { on_paper == digital.interview(answers) }
+  }
+
+  prove is_recordable(digital.questions, digital.interview(answers).sheet)
+}
+
 pub fn translate(digital: Form, effort: Size = usual_effort) -> Paper {
   claim result.steps.size == digital.questions.size
 
@@ -61,6 +76,10 @@ pub fn translate(digital: Form, effort: Size = usual_effort) -> Paper {
 
   // A checkpoint only looks back.
   claim every position, step in result.steps { step.looks_before(position) }
+
+  claim every sheet: [Answer] {
+    if is_recordable(digital.questions, sheet) { result.matches(digital.questions, sheet) }
+  }
 
   // Every answer has a route. It passes over nothing that the tablet would ask, and it only goes
   // directly to a question if the tablet would ask that next, whatever the earlier answers were.
@@ -85,6 +104,15 @@ pub fn translate(digital: Form, effort: Size = usual_effort) -> Paper {
   for position, question in questions {
     invariant steps.size == position and translator.knowledge.questions == questions
     invariant translator.will_print(start, 0)
+    invariant every world: World {
+      if translator.knowledge.admits(world) {
+        keeps_pace(start, steps, position, questions, world.sheet)
+          and course(start, steps, position, world.sheet) is some(next)
+          and translator.will_print(next, position)
+          and translator.guides(next, world, position)
+      }
+    }
+
     invariant every done, step in steps {
       step.looks_before(done)
         and (step.checkpoint is none) == (translator.arrivals[done] is none)
