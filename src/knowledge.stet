@@ -63,9 +63,7 @@ pub fn Knowledge.new(questions: [Question], effort: Size) -> Knowledge {
     ranks: ordering.ranks(questions),
   }
 
-  for position, question in questions {
-    invariant knowledge.questions == questions and knowledge.asked.size == position
-
+  for question in questions {
     asked = knowledge.split(question.relevance)
     knowledge.asked.push(asked)
   }
@@ -116,7 +114,6 @@ pub fn Knowledge.destination(edit self, known: Region, from: Size) -> Target {
   }
 
   for position in from..@asked.size {
-    invariant @follows(old self)
     invariant every world: World {
       if @admits(world) and world.has(known) {
         every passed in from..position { not is_asked(@questions, world.sheet, passed) }

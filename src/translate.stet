@@ -199,8 +199,6 @@ fn Translator.exits(edit self, position: Size, tests: [Test]) -> Exits {
 
   var routes = List<Route>(), rest = @knowledge.asked[position].yes
   for test in tests {
-    invariant @follows(old self, position + 1)
-    invariant every route in routes { @will_print(route.to, position + 1) }
     invariant every world: World {
       if @knowledge.admits(world) and is_asked(@knowledge.questions, world.sheet, position) {
         match first_fit(routes, world.sheet[position]) {
