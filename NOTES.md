@@ -17,3 +17,29 @@
 3. An answer gets a direct jump to a question only when that question is certain to be next.
 4. The interviewer is never stuck: every answer has a route, and a checkpoint only looks back.
 5. A form that can't be translated faithfully is refused, with the row that's at fault.
+
+## Other rules that a user would notice
+- A skipped question counts as blank. A blank equals `''`. With any other value it passes `!=`, and
+  fails the other comparisons.
+- Checkpoints and questions share one run of numbers, so a question's number isn't its row.
+- A question is required only if `required` is yes, true or true(). If that cell has a condition,
+  the question is optional, so that a blank has a route.
+- `constraint`, `choice_filter`, `default` and `appearance` are ignored. Every choice is printed,
+  and every number has a route.
+- Metadata, calculations and disabled rows aren't printed. A visible question whose answer the
+  tablet calculates is refused.
+- A `select_multiple` is routed by one box at a time. If only a combination of its boxes decides
+  where to go, that's left to a checkpoint, even though the destination is certain.
+- Conditions that are too tangled to work out exactly may get a needless or a wordy checkpoint.
+- A value that matches no answer, such as a misspelled choice, gets a warning and never matches.
+- A question that can never be asked gets a warning from `print`. It keeps its number, and is
+  printed with no room for an answer.
+- Two questions can't share a name, and nor can two choices in one list. Choices that share a label
+  are printed with their names.
+- `${name}` in a label is printed as "[answer to 3]", or as "[name]" if it isn't a question.
+- Without `--language`, labels are in the language of the survey's first label column. Text that's
+  missing in that language is printed in another.
+- In `--interviews`, a choice is given by its name, and several by names with spaces between them.
+  Other columns are ignored, and a question with no column is blank, with a warning. An answer to a
+  skipped question is checked but not used. A row that a tablet wouldn't take is refused, and so is
+  a file with no interviews.
