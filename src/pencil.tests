@@ -1,0 +1,227 @@
+// An interviewer who has only the printed text, and shares no code with the program's own. They
+// panic at anything that would leave a person stuck, or in doubt about where to go.
+
+// What the respondent says. A box is given by its position under the question.
+pub type Reply = nothing | words | number(Text) | ticks(List<Size>)
+
+// A line under a question, with any lines that it was wrapped onto, and the jump beside it.
+pub data Row { words: Text, jump: Text? = none }
+
+// A line of a checkpoint's outline.
+pub data Point { indent: Int, words: Text }
+
+pub data Item {
+  title: Text,
+  points: List<Point> = [],
+  boxes: List<Row> = [],
+  rows: List<Row> = [],  // Whatever else is printed under the title.
+}
+
+pub data Booklet { start: Text?, items: List<Item> }
+
+const margin = 6
+
+const row_openings: List<Text> = [
+  "( ) ", "Tick all", "____", "Whole number: _", "Number: _", "Then go to ", "(No route",
+]
+
+pub fn read(text: Str) -> Booklet {
+  var booklet = Booklet { start: none, items: [] }
+  blocks = text.split_text("\n\n").list()
+  if blocks.last() != "END\n" { panic("the last line isn't END") }
+  for block in blocks[1..blocks.size - 1] {
+    if block.strip_prefix("Start: go to ") is some(to) {
+      booklet.start = to
+    } else if block.trim().starts_with("{booklet.items.size + 1}. ") {
+      booklet.items.push(read_item(block.lines().map(line => copy line[margin..])))
+    } else if not block.starts_with("=== ") {
+      panic("expected a heading or number {booklet.items.size + 1}: {block}")
+    }
+  }
+
+  booklet
+}
+
+fn read_item(lines: [Text]) -> Item {
+  end = lines.find_where(line => row_openings.any(opening => line.starts_with(opening)))
+    else lines.size
+  var item = if lines[0] == "CHECKPOINT. Is this true?" {
+    Item { title: lines[0], points: read_points(lines[1..end]) }
+  } else {
+    Item { title: lines[..end].join(" ") }
+  }
+
+  for row in read_rows(lines[end..]) {
+    match row.words.strip_prefix("( ) ") else row.words.strip_prefix("[ ] ") {
+      some(label) => item.boxes.push(Row { words: label, jump: row.jump })
+      none => item.rows.push(row)
+    }
+  }
+
+  item
+}
+
+// Only a point that ends in a colon has others under it, so any other deeper line was wrapped.
+fn read_points(lines: [Text]) -> List<Point> {
+  var points = List<Point>()
+  for line in lines {
+    indent = line.size - line.trim_start().size
+    if points.last() is some(last) and indent > last.indent and not is_list(last.words) {
+      points[points.size - 1].words += " {line.trim()}"
+    } else {
+      words = line.trim().strip_prefix("- ") else panic("not a point: {line}")
+      points.push(Point { indent, words })
+    }
+  }
+
+  points
+}
+
+fn is_list(words: Str) -> Bool {
+  words is "ALL of these hold:" | "AT LEAST ONE of these holds:"
+}
+
+// A wrapped choice is indented, and a line that begins with "If" goes on until its jump.
+fn read_rows(lines: [Text]) -> List<Row> {
+  var rows = List<Row>()
+  for line in lines {
+    (words, jump) = line.cut_text("  -> go to ")
+    var row = Row { words: words.trim(), jump }
+    if rows.last() is some(last) and last.jump is none {
+      if line.starts_with(" ") or last.words.starts_with("If ") {
+        row.words = "{last.words} {row.words}"
+        _ = rows.pop()
+      }
+    }
+
+    rows.push(row)
+  }
+
+  rows
+}
+
+// Returns the name in the last square brackets before any hint.
+pub fn Item.name(self) -> Text {
+  tag = @title.cut_text(" Hint: ").0.cut_last('[').1 else panic("no name in {@title}")
+  tag.cut(']').0
+}
+
+fn Item.has_row(self, opening: Str) -> Bool { @rows.any(row => row.words.starts_with(opening)) }
+
+fn Item.has_room_for(self, reply: Reply) -> Bool {
+  match reply {
+    :nothing => @title.contains("] (optional)")
+      or (@boxes.is_empty() and @rows.all(row => row.words.starts_with("Then go to ")))
+    :words => @has_row("____")
+    :number(number) =>
+      @has_row("Number: _") or (@has_row("Whole number: _") and not number.has('.'))
+    :ticks(ticks) =>
+      ticks.all(box => box < @boxes.size) and (ticks.size == 1 or @has_row("Tick all that apply."))
+  }
+}
+
+pub fn millionths(number: Str) -> Int {
+  (whole, fraction) = number.cut('.')
+  "{whole}{(fraction else "").pad_end(6, '0')}".to_int() else panic("not a number: {number}")
+}
+
+fn is_in_range(words: Str, reply: Reply) -> Bool {
+  :number(given) = reply else return false
+  number = millionths(given)
+  words.split_text(" and ").all(bound => match bound.words().list() {
+    ["a", "number"] => true
+    ["at", "least", limit] => number >= millionths(limit)
+    ["at", "most", limit] => number <= millionths(limit)
+    ["more", "than", limit] => number > millionths(limit)
+    ["less", "than", limit] => number < millionths(limit)
+    [limit] => number == millionths(limit)
+    else => panic("can't read {bound}")
+  })
+}
+
+fn Item.is_ticked(self, quoted: Str, reply: Reply) -> Bool {
+  named = @boxes.map(box => "\"{box.words}\"" == quoted)
+  if named.count(is_named => is_named) != 1 { panic("which box is {quoted}?") }
+  reply is :ticks(ticks) and ticks.any(box => named[box])
+}
+
+// Returns whether these words are true of what was written down under this item.
+fn Item.shows(self, words: Str, reply: Reply) -> Bool {
+  if words == "there's an answer" { return reply is not :nothing }
+  if words == "there's no answer" { return reply is :nothing }
+  if words.strip_suffix(" is ticked") is some(label) { return @is_ticked(label, reply) }
+  if words.strip_suffix(" is NOT ticked") is some(label) { return not @is_ticked(label, reply) }
+  if words.strip_prefix("the answer is blank, or is NOT ") is some(range) {
+    return not is_in_range(range, reply)
+  }
+
+  range = words.strip_prefix("it's ")
+    else words.strip_prefix("the answer is ")
+    else panic("can't read {words}")
+  is_in_range(range, reply)
+}
+
+// Works out the point that's at `at`, and moves past it. `marks` has a reply for each earlier item.
+fn Booklet.holds(self, points: [Point], edit at: Size, marks: [Reply]) -> Bool {
+  point = points[at]
+  at += 1
+  if point.words is "This is always true" | "This is never true" {
+    return point.words == "This is always true"
+  }
+
+  if point.words.strip_prefix("At ") is some(rest) and rest.cut_text(", ") is (digits, some(fact)) {
+    number = digits.to_int() else panic("not a number: {digits}")
+    if not @items[number - 1].points.is_empty() { panic("{number} is a checkpoint") }
+    return @items[number - 1].shows(fact, marks[number - 1])
+  }
+
+  if not is_list(point.words) { panic("can't read {point.words}") }
+  var results = List<Bool>()
+  while points.get(at)?.indent == point.indent + 2 { results.push(@holds(points, edit at, marks)) }
+  if point.words.starts_with("ALL") { not results.has(false) } else { results.has(true) }
+}
+
+// Only one jump may apply, unless the page says to take the first.
+fn Item.jump(self, reply: Reply) -> Text? {
+  var jumps = if reply is :ticks(ticks) { ticks.filter_map(box => @boxes[box].jump) } else { [] }
+  for row in @rows {
+    if row.words.strip_prefix("Then go to ") is some(to) { jumps.push(to) }
+    to = row.jump else continue
+    if row.words == "Otherwise" or @shows(row.words.trim_prefix("If "), reply) { jumps.push(to) }
+  }
+
+  if jumps.size > 1 and not @has_row("Follow the first line that fits:") {
+    panic("several jumps apply at {@title}")
+  }
+
+  jumps.first()
+}
+
+// Returns the names of the questions that get asked, given a reply for each name.
+pub fn Booklet.ask(self, replies: Map<Text, Reply>) -> List<Text> {
+  var marks = List.filled(@items.size, Reply.nothing), asked = List<Text>()
+  var number = 0, jump = @start
+  while jump != "END" and not (jump is none and number == @items.size) {
+    next = if jump is some(to) { to.to_int() else panic("not a number: {to}") } else { number + 1 }
+    if not (number < next <= @items.size) { panic("a jump from {number} to {next}") }
+    number = next
+    item = @items[number - 1]
+    if item.points.is_empty() {
+      reply = replies.get(item.name()) else panic("not a question: {item.title}")
+      if item.has_row("(No route") or not item.has_room_for(reply) {
+        panic("no room for {reply} at {item.title}")
+      }
+
+      asked.push(item.name())
+      marks[number - 1] = reply
+      jump = item.jump(reply)
+    } else {
+      var at: Size = 0
+      verdict = if @holds(item.points, edit at, marks[..number - 1]) { "True" } else { "False" }
+      if at != item.points.size { panic("checkpoint {number} has points left over") }
+      jump = (item.boxes.first_where(box => box.words == verdict) else panic("no {verdict}")).jump
+    }
+  }
+
+  asked
+}
