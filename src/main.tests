@@ -1,5 +1,8 @@
 // These tests run the real main on a simulated machine.
+import random
 import server/scenarios { CommandResult, run_command, write_file }
+import ./pencil
+import ./written_forms
 
 const survey_rows: Str = embed "../examples/survey.csv"
 const choice_rows: Str = embed "../examples/choices.csv"
@@ -127,5 +130,45 @@ test "labels are printed in the language that's asked for, or else in the first"
       exit_code: 2,
       stderr: "paperskips: survey, row 1: there's no label::Dari column\n",
     }
+  })
+}
+
+test "from written sheets to printed text, a pencil asks what a tablet asks" (seed: Int)
+    with scenarios {
+  var rng = random.new(seed)
+  written = written_forms.draw(edit rng)
+  with_tool(() => {
+    write_file("s.csv", written.survey)
+    write_file("c.csv", written.choices)
+    result = run_command("print s.csv c.csv")
+    expect result.exit_code == 0
+    booklet = pencil.read(result.stdout)
+    for _ in 0..50 {
+      replies = written.draw_replies(edit rng)
+      expect booklet.ask(replies) == written.ask(replies)
+    }
+  })
+}
+
+test "compare lists the numbers that a pencil visits" (seed: Int) with scenarios {
+  var rng = random.new(seed)
+  written = written_forms.draw(edit rng)
+  fields = written.fields()
+  with_tool(() => {
+    write_file("s.csv", written.survey)
+    write_file("c.csv", written.choices)
+    booklet = pencil.read(run_command("print s.csv c.csv").stdout)
+    var interviews = "id,{fields.map(field => field.name).join(",")}\n", expected = ""
+    for id in 1..=20 {
+      replies = written.draw_replies(edit rng)
+      interviews.add("{id},{fields.map(field => field.stored(replies)).join(",")}\n")
+      numbers = booklet.ask(replies).map(name => "{booklet.number_of(name)}").join(" ")
+      expected.add("Interview {id}: same\n  tablet: {numbers}\n  paper:  {numbers}\n")
+    }
+
+    write_file("in.csv", interviews)
+    result = run_command("compare s.csv c.csv --interviews in.csv --show")
+    expect result.exit_code == 0
+    expect result.stdout.cut_text("Both forms").0 == expected
   })
 }

@@ -101,9 +101,14 @@ fn read_rows(lines: [Text]) -> List<Row> {
 }
 
 // Returns the name in the last square brackets before any hint.
-pub fn Item.name(self) -> Text {
+fn Item.name(self) -> Text {
   tag = @title.cut_text(" Hint: ").0.cut_last('[').1 else panic("no name in {@title}")
   tag.cut(']').0
+}
+
+pub fn Booklet.number_of(self, name: Str) -> Int {
+  index = @items.find_where(item => item.points.is_empty() and item.name() == name)
+  1 + (index else panic("{name} isn't printed"))
 }
 
 fn Item.has_row(self, opening: Str) -> Bool { @rows.any(row => row.words.starts_with(opening)) }
@@ -120,7 +125,7 @@ fn Item.has_room_for(self, reply: Reply) -> Bool {
   }
 }
 
-pub fn millionths(number: Str) -> Int {
+fn millionths(number: Str) -> Int {
   (whole, fraction) = number.cut('.')
   "{whole}{(fraction else "").pad_end(6, '0')}".to_int() else panic("not a number: {number}")
 }

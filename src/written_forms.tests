@@ -1,0 +1,272 @@
+// Draws forms as their authors write them, with a tablet of their own. It reads each condition by
+// XPath's rules, on answers that are text, and shares no code with the program.
+import random { Rng }
+import ./pencil { Reply }
+
+pub data Option { name: Text, label: Text }
+
+// `limits` has the numbers that conditions compare the answer with, in millionths.
+pub data Field {
+  name: Text,
+  kind: Text,
+  is_required: Bool,
+  options: List<Option>,
+  limits: List<Int>,
+}
+
+pub data Literal { text: Text, is_quoted: Bool }
+
+pub type Rule =
+  | constant(Bool)
+  | comparison(name: Text, symbol: Text, Literal)
+  | selected(name: Text, Literal)
+  | opposite(Rule)
+  | all_of(List<Rule>)
+  | any_of(List<Rule>)
+
+pub type Row = question(Field, Rule?) | begin_group(Rule?) | end_group | calculation
+
+pub data WrittenForm { rows: List<Row>, survey: Text, choices: Text }
+
+const kinds: List<Text> = [
+  "select_one", "select_one", "select_one", "select_multiple", "select_multiple",
+  "integer", "integer", "decimal", "decimal", "text", "geopoint", "note", "acknowledge",
+]
+
+const names: List<Text> = ["yes", "no", "other", "1", "01", "2", "10", "-99", "0.5"]
+
+const labels: List<Text> = [
+  "Yes",
+  "No",
+  "Other",
+  "Don't know, or \"won't say\"",
+  "-5 to 0.5",
+  "Puits protégé",
+  "ماء",
+  "The same as $\{q0}",
+  "A borehole or a protected well - inside the compound, and shared with other households",
+  "A borehole or a protected well - inside the compound, and shared with other households nearby",
+]
+
+const limits: List<Int> = [
+  -99_000_000, -2_500_000, -1_000_000, -250_000, 0, 1, 100_000, 123_456, 500_000, 1_000_000,
+  2_000_000, 2_999_999, 18_000_000, 123_456_789_000_000,
+]
+
+const symbols: List<Text> = ["=", "!=", "<", "<=", ">", ">="]
+
+fn pick<T: Copy>(edit rng: Rng, items: [T]) -> T { items[rng.below(items.size)] }
+
+pub fn draw(edit rng: Rng) -> WrittenForm {
+  var rows = List<Row>(), fields = List<Field>(), depth = 0
+  for _ in 0..14 {
+    rule: Rule? = if rng.chance(0.3) { none } else { draw_rule(edit rng, fields, 3) }
+    match rng.below(12) {
+      0 | 1 => {
+        rows.push(:begin_group(rule))
+        depth += 1
+      }
+      2 | 3 if depth > 0 => {
+        rows.push(:end_group)
+        depth -= 1
+      }
+      4 => rows.push(:calculation)
+      else => {
+        field = draw_field(edit rng, "q{fields.size}")
+        rows.push(:question(field, rule))
+        fields.push(field)
+      }
+    }
+  }
+
+  rows.grow_by(depth, :end_group)
+  var choices = "list_name,name,label\n"
+  for field in fields {
+    for option in field.options {
+      choices.add(csv_row([field.name, option.name, option.label]))
+    }
+  }
+
+  WrittenForm { rows, survey: write_survey(edit rng, rows), choices }
+}
+
+fn draw_field(edit rng: Rng, name: Str) -> Field {
+  kind = pick(edit rng, kinds)
+  var options = List<Option>()
+  if kind == "acknowledge" { options.push(Option { name: "OK", label: "OK" }) }
+  if kind.starts_with("select") {
+    for option in rng.sample(names, rng.between(1, 4)) {
+      options.push(Option { name: option, label: pick(edit rng, labels) })
+    }
+  }
+
+  Field { name, kind, is_required: rng.chance(0.6), options, limits: rng.sample(limits, 2) }
+}
+
+fn draw_rule(edit rng: Rng, fields: [Field], depth: Int) -> Rule {
+  if fields.is_empty() or rng.chance(0.03) { return :constant(rng.chance(0.9)) }
+  if depth == 0 or rng.chance(0.5) { return draw_test(edit rng, pick(edit rng, fields)) }
+  if rng.chance(0.25) { return :opposite(draw_rule(edit rng, fields, depth - 1)) }
+  var parts = List<Rule>()
+  for _ in 0..rng.between(2, 3) { parts.push(draw_rule(edit rng, fields, depth - 1)) }
+  if rng.chance(0.4) { :all_of(parts) } else { :any_of(parts) }
+}
+
+// Draws any test that README.md allows for this kind of question.
+fn draw_test(edit rng: Rng, field: Field) -> Rule {
+  (equality, any_symbol) = (pick(edit rng, symbols[..2]), pick(edit rng, symbols))
+  is_number = field.kind is "integer" | "decimal"
+  if rng.chance(0.1) or (field.options.is_empty() and not is_number) {
+    return :comparison(field.name, equality, Literal { text: "", is_quoted: true })
+  }
+
+  if is_number {
+    limit = Literal { text: numeral(pick(edit rng, field.limits)), is_quoted: rng.chance(0.2) }
+    return :comparison(field.name, any_symbol, limit)
+  }
+
+  text = if rng.chance(0.95) { pick(edit rng, field.options).name } else { pick(edit rng, names) }
+  is_code = text.to_float() is not none
+  literal = Literal { text, is_quoted: not is_code or rng.chance(0.5) }
+  if rng.chance(0.4) { return :selected(field.name, literal) }
+  is_ordered = is_code and field.kind == "select_one"
+  :comparison(field.name, if is_ordered { any_symbol } else { equality }, literal)
+}
+
+fn numeral(millionths: Int) -> Text { "{F64(millionths) / 1_000_000.0}" }
+
+fn csv_row(cells: [Str]) -> Text {
+  cells.map(cell => "\"{cell.replace("\"", "\"\"")}\"").join(",") + "\n"
+}
+
+fn write_survey(edit rng: Rng, rows: [Row]) -> Text {
+  var survey = "type,name,label,hint,required,relevant\n"
+  for index, row in rows {
+    label = "{pick(edit rng, labels)}?"
+    survey.add(match row {
+      :question(field, rule) => csv_row([
+        if field.kind.starts_with("select") { "{field.kind} {field.name}" } else { field.kind },
+        field.name,
+        label,
+        if rng.chance(0.2) { label } else { "" },
+        if field.is_required { "yes" } else { "" },
+        if rule is some(whole) { write(edit rng, whole) } else { "" },
+      ])
+      :begin_group(rule) => {
+        relevant = if rule is some(whole) { write(edit rng, whole) } else { "" }
+        csv_row(["begin_group", "g{index}", label, "", "", relevant])
+      }
+      :end_group => "end_group,,,,,\n"
+      :calculation => "calculate,c{index},,,,\n"
+    })
+  }
+
+  survey
+}
+
+// Spells a rule in one of the ways that mean the same. Only an "or" in an "and" needs parentheses.
+fn write(edit rng: Rng, rule: Rule, is_in_and: Bool = false) -> Text {
+  space = pick(edit rng, ["", " ", " ", "\n "])
+  text = match rule {
+    :constant(value) => "{value}()"
+    :comparison(name, symbol, literal) if rng.chance(0.8) =>
+      "$\{{name}}{space}{symbol}{space}{write_literal(edit rng, literal)}"
+    :comparison(name, symbol, literal) => {
+      turned = if symbol.has('<') { symbol.replace("<", ">") } else { symbol.replace(">", "<") }
+      "{write_literal(edit rng, literal)}{space}{turned}{space}$\{{name}}"
+    }
+    :selected(name, literal) => "selected($\{{name}},{space}{write_literal(edit rng, literal)})"
+    :opposite(inner) => "not({write(edit rng, inner)})"
+    :all_of(parts) => parts.map(part => write(edit rng, part, is_in_and: true)).join(" and ")
+    :any_of(parts) => parts.map(part => write(edit rng, part)).join(" or ")
+  }
+
+  if (is_in_and and rule is :any_of(_)) or rng.chance(0.1) { "({space}{text})" } else { text }
+}
+
+fn write_literal(edit rng: Rng, literal: Literal) -> Text {
+  if not literal.is_quoted { return literal.text }
+  (open, close) = pick(edit rng, [("'", "'"), ("\"", "\""), ("‘", "’"), ("“", "”")])
+  "{open}{literal.text}{close}"
+}
+
+pub fn WrittenForm.fields(self) -> List<Field> {
+  @rows.filter_map(row => if row is :question(field, _) { field } else { none })
+}
+
+// Draws a reply to every question. A number is at or beside one that a condition may mention.
+pub fn WrittenForm.draw_replies(self, edit rng: Rng) -> Map<Text, Reply> {
+  var replies = Map<Text, Reply>()
+  for field in @fields() {
+    near = pick(edit rng, field.limits)
+    boxes = List.filled_by(field.options.size, box => Size(box))
+    replies[field.name] = match field.kind {
+      "note" => :nothing
+      _ if not field.is_required and rng.chance(0.2) => :nothing
+      "integer" => :number("{near / 1_000_000 + rng.between(-1, 1)}")
+      "decimal" => :number(numeral(near + pick(edit rng, [-500_000, -1, 0, 0, 1, 500_000])))
+      "select_multiple" => :ticks(rng.sample(boxes, rng.between(1, boxes.size)))
+      "select_one" | "acknowledge" => :ticks([pick(edit rng, boxes)])
+      else => :words
+    }
+  }
+
+  replies
+}
+
+// Returns the text that a tablet stores for this question's reply.
+pub fn Field.stored(self, replies: Map<Text, Reply>) -> Text {
+  match replies.get(@name) else panic("no reply to {@name}") {
+    :nothing => ""
+    :words => "some words"
+    :number(number) => number
+    :ticks(boxes) => boxes.map(box => @options[box].name).join(" ")
+  }
+}
+
+// Returns the names of the questions that a tablet asks.
+pub fn WrittenForm.ask(self, replies: Map<Text, Reply>) -> List<Text> {
+  var stored = Map<Text, Text>(), open_groups = List<Bool>()
+  for row in @rows {
+    match row {
+      :begin_group(rule) => open_groups.push(is_true(rule else :constant(true), stored))
+      :end_group => _ = open_groups.pop()
+      :calculation => {}
+      :question(field, rule) => if not open_groups.has(false)
+          and is_true(rule else :constant(true), stored) {
+        stored[field.name] = field.stored(replies)
+      }
+    }
+  }
+
+  stored.keys()
+}
+
+fn is_true(rule: Rule, stored: Map<Text, Text>) -> Bool {
+  match rule {
+    :constant(value) => value
+    :opposite(inner) => not is_true(inner, stored)
+    :all_of(parts) => parts.all(part => is_true(part, stored))
+    :any_of(parts) => parts.any(part => is_true(part, stored))
+    :selected(name, literal) => {
+      word = if literal.is_quoted { literal.text } else { "{as_number(literal.text)}" }
+      " {stored.get(name) else ""} ".contains(" {word} ")
+    }
+    :comparison(name, symbol, literal) => compares(stored.get(name) else "", symbol, literal)
+  }
+}
+
+fn as_number(text: Str) -> F64 { text.to_float() else F64.nan() }
+
+fn compares(answer: Str, symbol: Str, literal: Literal) -> Bool {
+  (left, right) = (as_number(answer), as_number(literal.text))
+  match symbol {
+    "=" => if literal.is_quoted { answer == literal.text } else { left == right }
+    "!=" => if literal.is_quoted { answer != literal.text } else { left != right }
+    "<" => left < right
+    "<=" => left <= right
+    ">" => left > right
+    ">=" => left >= right
+    else => panic("that's every symbol")
+  }
+}
