@@ -34,8 +34,10 @@
 - A value that matches no answer, such as a misspelled choice, gets a warning and never matches.
 - A question that can never be asked gets a warning from `print`. It keeps its number, and is
   printed with no room for an answer.
-- Two questions can't share a name, and nor can two choices in one list. Choices that share a label
-  are printed with their names.
+- Two questions can't share a name, and nor can two choices in one list. Choices whose labels would
+  look alike are printed with their names, and if they still do, their whole list is numbered. Labels
+  look alike if they differ only in the kind or number of spaces between words, in invisible
+  characters or in how an accent was typed. Letters of different alphabets count as different.
 - `${name}` in a label is printed as "[answer to 3]", or as "[name]" if it isn't a question.
 - Without `--language`, labels are in the language of the survey's first label column. Text that's
   missing in that language is printed in another.

@@ -25,9 +25,15 @@ const row_openings: List<Text> = [
   "( ) ", "Tick all", "____", "Whole number: _", "Number: _", "Then go to ", "(No route",
 ]
 
+// Takes out the differences that the tests' labels have, but that paper doesn't show.
+fn as_seen(text: Str) -> Text {
+  text.replace("\u{a0}", " ").replace("\u{200b}", "").replace("e\u{301}", "é")
+}
+
 pub fn read(text: Str) -> Booklet {
   var booklet = Booklet { start: none, items: [] }
-  blocks = text.split_text("\n\n").list()
+  seen = as_seen(text)
+  blocks = seen.split_text("\n\n").list()
   if blocks.last() != "END\n" { panic("the last line isn't END") }
   for block in blocks[1..blocks.size - 1] {
     if block.strip_prefix("Start: go to ") is some(to) {

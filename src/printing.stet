@@ -1,8 +1,8 @@
 // Lays out the paper form as plain text.
-import printf
 import unicode
 import unicode/wrapping
 import ./form { Form, Question }
+import ./labels
 import ./paper { Checkpoint, Exits, Paper, Target }
 import ./wording
 
@@ -17,24 +17,18 @@ const guidance = """
 // A line under a question, such as a choice, with the jump that's printed beside it.
 data Row { marker: Text = "", words: Text, jump: Target? }
 
-type Page {
-  questions: [Question],
-  numbers: List<Int>,
-  numbers_by_name: Map<Text, Int>,
-  text: Text = "",
-}
+type Page { questions: [Question], numbers: List<Int>, text: Text = "" }
 
 pub fn questionnaire(digital: Form, printed: Paper) -> Text {
   numbers = printed.numbers()
-  var numbers_by_name = Map<Text, Int>()
-  for position, question in digital.questions { numbers_by_name[question.name] = numbers[position] }
-  var page = Page { questions: digital.questions, numbers, numbers_by_name }
+  questions = labels.for_paper(digital.questions, numbers)
+  var page = Page { questions, numbers }
   page.add_wrapped("", guidance)
   if printed.start != :question(0) { page.text.add("\nStart: {page.jump(printed.start)}\n") }
 
   unreached = printed.unreached()
   for position, step in printed.steps {
-    for heading in digital.questions[position].headings {
+    for heading in questions[position].headings {
       page.text.add("\n")
       page.add_wrapped("=== ", heading)
     }
@@ -90,14 +84,11 @@ fn Page.add_answers(edit self, position: Size, exits: Exits, next: Target) {
     :select_one(choices) => for choice in 0..choices.size {
       target = exits.target(:choice(choice))
       jump = if is_uniform or target == next { none } else { target }
-      rows.push(Row { marker: "( ) ", words: wording.choice_label(kind, choice), jump })
+      rows.push(Row { marker: "( ) ", words: choices[choice].label, jump })
     }
     :select_multiple(choices) => {
       @add_wrapped(margin, "Tick all that apply.")
-      for choice in 0..choices.size {
-        @add_wrapped("{margin}[ ] ", wording.choice_label(kind, choice))
-      }
-
+      for choice in choices { @add_wrapped("{margin}[ ] ", choice.label) }
       if not is_uniform { @add_wrapped(margin, "Follow the first line that fits:") }
     }
   }
@@ -138,7 +129,7 @@ fn Page.add_item(edit self, number: Int, words: Str) {
 
 // Lines up the rows' jumps. A row that takes several lines has its jump on the last.
 fn Page.add_rows(edit self, rows: [Row]) {
-  blocks = rows.map(row => @wrap("{margin}{row.marker}", row.words, page_width - jump_width))
+  blocks = rows.map(row => wrap("{margin}{row.marker}", row.words, page_width - jump_width))
   widest = blocks.map(lines => unicode.display_width(lines[lines.size - 1])).max() else return
   for index, lines in blocks {
     for line in lines[..lines.size - 1] { @text.add("{line}\n") }
@@ -151,29 +142,15 @@ fn Page.add_rows(edit self, rows: [Row]) {
 }
 
 fn Page.add_wrapped(edit self, prefix: Str, words: Str) {
-  for line in @wrap(prefix, words, page_width) { @text.add("{line}\n") }
+  for line in wrap(prefix, words, page_width) { @text.add("{line}\n") }
 }
 
 // Returns at least one line. The first has the prefix, and the others are indented to match.
-fn Page.wrap(self, prefix: Str, words: Str, width: Int) -> List<Text> {
-  safe = printf.replace_control_chars(@with_references(words).words().list().join(" "))
+fn wrap(prefix: Str, words: Str, width: Int) -> List<Text> {
+  safe = labels.tidy(words)
   lines =
     wrapping.at_spaces(safe, F64(width - prefix.size), word => F64(unicode.display_width(word)))
   indent = " ".repeat(prefix.size)
   if lines.is_empty() { return [prefix] }
   List.filled_by(lines.size, index => "{if index == 0 { prefix } else { indent }}{lines[index]}")
-}
-
-// A tablet fills in an earlier answer for `${name}`. On paper, the interviewer looks it up.
-fn Page.with_references(self, words: Str) -> Text {
-  var text = "", rest = words
-  while rest.cut_text("$\{") is (before, some(after)) and after.cut('}') is (name, some(tail)) {
-    text.add(before)
-    text.add(
-      if @numbers_by_name.get(name) is some(number) { "[answer to {number}]" } else { "[{name}]" }
-    )
-    rest = tail
-  }
-
-  text + rest
 }

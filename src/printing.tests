@@ -55,6 +55,16 @@ test "a wrapped choice, route or checkpoint can be followed" {
   expect_pencil_agrees(digital, text, every_sheet(digital))
 }
 
+test "a checkpoint names one box, even if two labels only differ in their spaces" {
+  var options = choices(2)
+  options[0].label = "Well (open)"
+  options[1].label = each("Well (open)", "Well  (open)")
+  digital = with_follow_ups(Question { ..yes_no(), kind: :select_one(options) }, ticked(0, 1))
+  text = questionnaire(digital, translate(digital))
+  expect text.contains(`At 1, "Well (open) [c1]" is ticked`)
+  expect_pencil_agrees(digital, text, every_sheet(digital))
+}
+
 test "a range that's below zero, or has a fraction, can be followed" {
   range = Test { property: :between(-2_500_000, 499_999), expected: each(true, false) }
   digital = with_follow_ups(Question { name: "change", kind: :decimal }, :fact(0, range))

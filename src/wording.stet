@@ -52,15 +52,8 @@ fn negation(expected: Bool) -> Str {
   if expected { "" } else { "NOT " }
 }
 
-// Choices that share a label are told apart by their names.
-pub fn choice_label(kind: Kind, position: Size) -> Text {
-  choice = kind.choices()[position]
-  is_shared = kind.choices().count(other => other.label == choice.label) > 1
-  if is_shared { "{choice.label} [{choice.name}]" } else { choice.label }
-}
-
 fn tick(kind: Kind, choice: Size, expected: Bool) -> Text {
-  "\"{choice_label(kind, choice)}\" is {negation(expected)}ticked"
+  "\"{kind.choices()[choice].label}\" is {negation(expected)}ticked"
 }
 
 fn range(kind: Kind, low: Int, high: Int) -> Text {

@@ -1,4 +1,3 @@
-import ./form { Choice }
 import ./small_forms { ticked, yes_no }
 
 test "a range is worded with the numbers that the form's author wrote" {
@@ -28,10 +27,4 @@ test "a condition becomes an outline that uses the printed numbers" {
     (2, "At 3, the answer is blank, or is NOT at least 18"),
     (2, `At 1, "Choice 1" is NOT ticked`),
   ]
-}
-
-test "two choices with one label can be told apart" {
-  kind =
-    Kind.select_one([Choice { name: "n", label: "Other" }, Choice { name: "s", label: "Other" }])
-  expect tick(kind, 1, true) == `"Other [s]" is ticked`
 }

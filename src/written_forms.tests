@@ -39,11 +39,17 @@ const labels: List<Text> = [
   "Yes",
   "No",
   "Other",
+  "Other [other]",
+  "Well (open)",
+  "Well  (open)",
+  "Well\u{a0}(open)",
   "Don't know, or \"won't say\"",
   "-5 to 0.5",
   "Puits protégé",
+  "Puits prote\u{301}ge\u{301}\u{200b}",
   "ماء",
   "The same as $\{q0}",
+  "The same as [answer to 1]",
   "A borehole or a protected well - inside the compound, and shared with other households",
   "A borehole or a protected well - inside the compound, and shared with other households nearby",
 ]

@@ -1,0 +1,73 @@
+// Turns the text that a form's author wrote into the text that's printed.
+import printf
+import unicode
+import ./form { Choice, Choices, Question }
+
+// Returns the questions with their text as it's printed. `numbers` has each question's number.
+pub fn for_paper(questions: [Question], numbers: [Int]) -> List<Question> {
+  var by_name = Map<Text, Int>()
+  for position, question in questions { by_name[question.name] = numbers[position] }
+  questions.map(question => Question {
+    ..question,
+    kind: match question.kind {
+      :select_one(choices) => :select_one(told_apart(choices, by_name))
+      :select_multiple(choices) => :select_multiple(told_apart(choices, by_name))
+      :note | :write_in | :integer | :decimal => question.kind
+    },
+    label: with_references(question.label, by_name),
+    hint: with_references(question.hint, by_name),
+    headings: question.headings.map(heading => with_references(heading, by_name)),
+  })
+}
+
+// Puts one space between words, and takes out whatever could control a terminal.
+pub fn tidy(words: Str) -> Text { printf.replace_control_chars(words.words().list().join(" ")) }
+
+// A tablet fills in an earlier answer for `${name}`. On paper, the interviewer looks it up.
+fn with_references(words: Str, numbers: Map<Text, Int>) -> Text {
+  var text = "", rest = words
+  while rest.cut_text("$\{") is (before, some(after)) and after.cut('}') is (name, some(tail)) {
+    text.add(before)
+    text.add(if numbers.get(name) is some(number) { "[answer to {number}]" } else { "[{name}]" })
+    rest = tail
+  }
+
+  text + rest
+}
+
+// A checkpoint names a choice by its label, so no two in a list may look alike. Those that would
+// are given their names, and if even that doesn't tell them apart, the whole list is numbered.
+fn told_apart(choices: Choices, numbers: Map<Text, Int>) -> Choices {
+  var printed =
+    choices.map(choice => Choice { ..choice, label: with_references(choice.label, numbers) })
+  alike = find_alike(printed)
+  if alike.is_empty() { return printed }
+  for position in alike { printed[position].label += " [{choices[position].name}]" }
+  if find_alike(printed).is_empty() { return printed }
+  for position, edit choice in printed { choice.label = "{position + 1}) {choice.label}" }
+  printed
+}
+
+// Lists the choices whose labels look like another's.
+fn find_alike(choices: [Choice]) -> List<Size> {
+  looks = choices.map(choice => look_of(choice.label))
+  var counts = Map<Text, Int>(), alike = List<Size>()
+  for look in looks { counts.increment(look) }
+  for position, look in looks {
+    if counts.get(look) != 1 { alike.push(position) }
+  }
+
+  alike
+}
+
+// Paper doesn't show the kind or number of spaces, invisible characters, or how an accent was
+// typed.
+fn look_of(label: Str) -> Text {
+  if label.is_ascii() { return tidy(label) }
+  var visible = ""
+  for character in tidy(label).chars {
+    if not unicode.is_default_ignorable(character) { visible.push_char(character) }
+  }
+
+  unicode.nfc(unicode.words(visible).join(" "))
+}
