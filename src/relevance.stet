@@ -23,8 +23,7 @@ const number_bytes = ascii_set("0123456789.-")
 pub fn parse(text: Str, scope: Scope) -> Parsed {
   if text.is_blank() { return Parsed { condition: :constant(true), warnings: [] } }
 
-  // Spreadsheets curl quotes as they're typed, and the tools that build a form straighten them.
-  straight = text.replace("‘", "'").replace("’", "'").replace("“", "\"").replace("”", "\"")
+  straight = comparison.straightened(text)
   var parser = Parser { input: scan.new(straight), scope }
   whole = parser.expression() catch TooDeep(_) {
     fail Unsupported { reason: "the parentheses are nested too deeply" }

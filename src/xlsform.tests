@@ -73,6 +73,16 @@ test "a warning has its row" {
     == ["survey, row 3: no answer to a matches 'Yes'"]
 }
 
+test "a choice's name matches a condition, whichever of them has a curled apostrophe" {
+  (name, value) = (each("d'eau", "d’eau"), each("d'eau", "d’eau"))
+  relevant = each("$\{a} = “{value}”", "\"selected($\{a}, “{value}”)\"")
+  read = read_survey(
+    sheet.open("survey", "type,name,relevant\nselect_one need,a,\ntext,b,{relevant}"),
+    read_choices(sheet.open("choices", "list_name,name\nneed,savon\nneed,{name}")),
+  )
+  expect read.form.questions[1].relevance == ticked(0, 1)
+}
+
 test "a form that can't be translated faithfully is refused at its row" {
   expect refusal("text,a,$\{b} = ''\ntext,b,")
     == "survey, row 2: there's no question called b before this row"
