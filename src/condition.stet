@@ -108,6 +108,16 @@ pub fn Condition.negated(self) -> Condition {
   }
 }
 
+// Returns the same condition, with each question named by its entry in `numbers`.
+pub fn Condition.renumbered(self, numbers: [Size]) -> Condition {
+  match self {
+    :constant(_) => self
+    :fact(question, test) => :fact(numbers[question], test)
+    :both(left, right) => :both(left.renumbered(numbers), right.renumbered(numbers))
+    :either(left, right) => :either(left.renumbered(numbers), right.renumbered(numbers))
+  }
+}
+
 // Joins two conditions with "and", and leaves out any constant that it can.
 pub fn both(take left: Condition, take right: Condition) -> Condition {
   if left is :constant(value) {

@@ -4,8 +4,8 @@ import unicode
 import ./form { Choice, Choices, Question }
 
 // Returns the questions with their text as it's printed. `numbers` has each question's number.
-pub fn for_paper(questions: [Question], numbers: [Int]) -> List<Question> {
-  var by_name = Map<Text, Int>()
+pub fn for_paper(questions: [Question], numbers: [Size]) -> List<Question> {
+  var by_name = Map<Text, Size>()
   for position, question in questions { by_name[question.name] = numbers[position] }
   questions.map(question => Question {
     ..question,
@@ -24,7 +24,7 @@ pub fn for_paper(questions: [Question], numbers: [Int]) -> List<Question> {
 pub fn tidy(words: Str) -> Text { printf.replace_control_chars(words.words().list().join(" ")) }
 
 // A tablet fills in an earlier answer for `${name}`. On paper, the interviewer looks it up.
-fn with_references(words: Str, numbers: Map<Text, Int>) -> Text {
+fn with_references(words: Str, numbers: Map<Text, Size>) -> Text {
   var text = "", rest = words
   while rest.cut_text("$\{") is (before, some(after)) and after.cut('}') is (name, some(tail)) {
     text.add(before)
@@ -37,7 +37,7 @@ fn with_references(words: Str, numbers: Map<Text, Int>) -> Text {
 
 // A checkpoint names a choice by its label, so no two in a list may look alike. Those that would
 // are given their names, and if even that doesn't tell them apart, the whole list is numbered.
-fn told_apart(choices: Choices, numbers: Map<Text, Int>) -> Choices {
+fn told_apart(choices: Choices, numbers: Map<Text, Size>) -> Choices {
   var printed =
     choices.map(choice => Choice { ..choice, label: with_references(choice.label, numbers) })
   alike = find_alike(printed)

@@ -4,11 +4,11 @@ import io
 import system
 import ./form { Form }
 import ./languages
+import ./layout { lay_out }
 import ./printing
 import ./samples { Inventor }
 import ./sheet { Problem }
 import ./tally { Tally }
-import ./translate { translate }
 import ./xlsform
 
 // Turns an XLSForm's relevance conditions into go-to instructions for a paper form.
@@ -68,16 +68,18 @@ fn read_form(survey_file: cli.File, choices_file: cli.File?, wanted: Text? = non
 
 fn print(source: Source) -> Outcome {
   digital = read_form(source.survey, source.choices, source.language)
-  printed = translate(digital)
-  numbers = printed.numbers()
-  for position in printed.unreached() { warn("question {numbers[position]} is never asked") }
-  Outcome { output: printing.questionnaire(digital, printed) }
+  laid_out = lay_out(digital)
+  for section in laid_out.sections {
+    if section.directions is none { warn("question {section.number} is never asked") }
+  }
+
+  Outcome { output: printing.questionnaire(digital, laid_out) }
 }
 
 fn compare(options: Compare) -> Outcome {
   digital = read_form(options.survey, options.choices)
-  printed = translate(digital)
-  var tally = Tally(digital, printed, options.show)
+  laid_out = lay_out(digital)
+  var tally = Tally(digital, laid_out, options.show)
   if options.interviews is some(file) {
     add_interviews(edit tally, digital, io.read_text(file.path()))
   } else {

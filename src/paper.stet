@@ -126,15 +126,11 @@ pub fn Exits.targets(self) -> List<Target> {
   targets
 }
 
-// Returns each question's printed number. A checkpoint has the number before its question's.
-pub fn Paper.numbers(self) -> List<Int> {
-  var numbers = List<Int>(), last = 0
-  for step in @steps {
-    last += if step.checkpoint is none { 1 } else { 2 }
-    numbers.push(last)
-  }
-
-  numbers
+// Returns where every answer goes, if that's one place.
+pub fn Exits.only_target(self) -> Target? {
+  first = try (@routes.first()?.to else @otherwise)
+  is_shared = @routes.all(route => route.to == first) and (@otherwise else first) == first
+  if is_shared { first } else { none }
 }
 
 // Lists the questions that no instruction leads to.

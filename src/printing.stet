@@ -1,9 +1,10 @@
-// Lays out the paper form as plain text.
+// Writes out the page as plain text. Its numbers and jumps all come from the layout, where they're
+// proved, so none should be worked out or left out here.
 import unicode
 import unicode/wrapping
-import ./form { Form, Question }
+import ./form { Form, Kind, Question }
 import ./labels
-import ./paper { Checkpoint, Exits, Paper, Target }
+import ./layout { Checkpoint, Directions, Jump, Layout }
 import ./wording
 
 const page_width = 80
@@ -15,109 +16,92 @@ const guidance = """
   """
 
 // A line under a question, such as a choice, with the jump that's printed beside it.
-data Row { marker: Text = "", words: Text, jump: Target? }
+data Row { marker: Text = "", words: Text, jump: Jump? }
 
-type Page { questions: [Question], numbers: List<Int>, text: Text = "" }
+type Page {
+  kinds: Map<Size, Kind> = Map(),  // The questions that have been printed, by their numbers.
+  text: Text = "",
+}
 
-pub fn questionnaire(digital: Form, printed: Paper) -> Text {
-  numbers = printed.numbers()
-  questions = labels.for_paper(digital.questions, numbers)
-  var page = Page { questions, numbers }
+pub fn questionnaire(digital: Form, laid_out: Layout) -> Text {
+  var page = Page {}
   page.add_wrapped("", guidance)
-  if printed.start != :question(0) { page.text.add("\nStart: {page.jump(printed.start)}\n") }
+  if laid_out.start is some(jump) { page.text.add("\nStart: {go_to(jump)}\n") }
 
-  unreached = printed.unreached()
-  for position, step in printed.steps {
-    for heading in questions[position].headings {
+  for position, question in take labels.for_paper(digital.questions, laid_out.numbers()) {
+    for heading in question.headings {
       page.text.add("\n")
       page.add_wrapped("=== ", heading)
     }
 
-    if step.checkpoint is some(checkpoint) { page.add_checkpoint(position, checkpoint) }
-    page.add_question(position)
-    if unreached.has(position) {
-      page.add_wrapped(margin, "(No route leads here.)")
-    } else {
-      page.add_answers(position, step.exits, following(printed, position))
+    section = laid_out.sections[position]
+    if section.checkpoint is some(checkpoint) { page.add_checkpoint(checkpoint) }
+    page.add_question(section.number, question)
+    match section.directions {
+      some(directions) => page.add_answers(question.kind, directions)
+      none => page.add_wrapped(margin, "(No route leads here.)")
     }
+
+    page.kinds[section.number] = question.kind
   }
 
   page.text + "\nEND\n"
 }
 
-// Returns what's printed next after a question, which needs no instruction to get to.
-fn following(printed: Paper, position: Size) -> Target {
-  step = printed.steps.get(position + 1) else return :end
-  if step.checkpoint is none { :question(position + 1) } else { :checkpoint(position + 1) }
-}
-
-fn Page.add_checkpoint(edit self, position: Size, checkpoint: Checkpoint) {
-  @add_item(@numbers[position] - 1, "CHECKPOINT. Is this true?")
-  for (depth, line) in wording.outline(checkpoint.condition, @questions, @numbers) {
+fn Page.add_checkpoint(edit self, checkpoint: Checkpoint) {
+  @add_item(checkpoint.number, "CHECKPOINT. Is this true?")
+  for (depth, line) in wording.outline(checkpoint.condition, @kinds) {
     @add_wrapped("{margin}{"  ".repeat(depth)}- ", line)
   }
 
   @add_rows([
     Row { marker: "( ) ", words: "True", jump: none },
-    Row { marker: "( ) ", words: "False", jump: checkpoint.otherwise },
+    Row { marker: "( ) ", words: "False", jump: checkpoint.if_false },
   ])
 }
 
-fn Page.add_question(edit self, position: Size) {
-  question = @questions[position]
+fn Page.add_question(edit self, number: Size, question: Question) {
   tag = if question.name.is_empty() { "" } else { " [{question.name}]" }
   optional = if question.is_required or question.kind is :note { "" } else { " (optional)" }
-  @add_item(@numbers[position], "{question.label}{tag}{optional}")
+  @add_item(number, "{question.label}{tag}{optional}")
   if not question.hint.is_empty() { @add_wrapped(margin, "Hint: {question.hint}") }
 }
 
-fn Page.add_answers(edit self, position: Size, exits: Exits, next: Target) {
-  kind = @questions[position].kind
-  targets = exits.targets()
-  is_uniform = targets.all(target => target == targets[0])
+fn Page.add_answers(edit self, kind: Kind, directions: Directions) {
   var rows = List<Row>()
   match kind {
     :note => {}
     :write_in => @text.add("{margin}{"_".repeat(50)}\n")
     :integer => @text.add("{margin}Whole number: ____________\n")
     :decimal => @text.add("{margin}Number: ____________\n")
-    :select_one(choices) => for choice in 0..choices.size {
-      target = exits.target(:choice(choice))
-      jump = if is_uniform or target == next { none } else { target }
-      rows.push(Row { marker: "( ) ", words: choices[choice].label, jump })
+    :select_one(choices) => for position, choice in choices {
+      rows.push(Row { marker: "( ) ", words: choice.label, jump: directions.beside(position) })
     }
     :select_multiple(choices) => {
       @add_wrapped(margin, "Tick all that apply.")
       for choice in choices { @add_wrapped("{margin}[ ] ", choice.label) }
-      if not is_uniform { @add_wrapped(margin, "Follow the first line that fits:") }
+      if not directions.lines.is_empty() {
+        @add_wrapped(margin, "Follow the first line that fits:")
+      }
     }
   }
 
-  if is_uniform {
+  for line in directions.lines {
+    rows.push(Row { words: "If {wording.route(line.test, kind)}", jump: line.to })
+  }
+
+  jump = directions.otherwise else return @add_rows(rows)
+  if rows.any(row => row.jump is not none) {
+    @add_rows(rows + [Row { words: "Otherwise", jump }])
+  } else {
     @add_rows(rows)
-    if targets[0] != next { @text.add("{margin}Then {@jump(targets[0])}\n") }
-    return
+    @text.add("{margin}Then {go_to(jump)}\n")
   }
-
-  if kind is not :select_one(_) {
-    for route in exits.routes {
-      rows.push(Row { words: "If {wording.route(route.test, kind)}", jump: route.to })
-    }
-  }
-
-  // The routes of any other kind of question cover every answer but a blank.
-  if exits.otherwise is some(target) {
-    words = if kind is :select_multiple(_) { "Otherwise" } else { "If there's no answer" }
-    rows.push(Row { words, jump: target })
-  }
-
-  @add_rows(rows)
 }
 
-fn Page.jump(self, target: Target) -> Text {
-  match target {
-    :question(position) => "go to {@numbers[position]}"
-    :checkpoint(position) => "go to {@numbers[position] - 1}"
+fn go_to(jump: Jump) -> Text {
+  match jump {
+    :number(number) => "go to {number}"
     :end => "go to END"
   }
 }
@@ -135,7 +119,7 @@ fn Page.add_rows(edit self, rows: [Row]) {
     for line in lines[..lines.size - 1] { @text.add("{line}\n") }
     last = lines[lines.size - 1]
     @text.add(match rows[index].jump {
-      some(target) => "{unicode.pad_end(last, widest)}  -> {@jump(target)}\n"
+      some(jump) => "{unicode.pad_end(last, widest)}  -> {go_to(jump)}\n"
       none => "{last}\n"
     })
   }

@@ -1,8 +1,8 @@
 import ./condition { Answer, Condition, Test }
 import ./diagram { usual_effort }
+import ./layout { lay_out }
 import ./pencil { Reply }
 import ./small_forms { choices, every_sheet, form_of, random_form, ticked, yes_no }
-import ./translate { translate }
 
 fn reply_to(question: Question, answer: Answer) -> Reply {
   match answer {
@@ -30,7 +30,7 @@ fn expect_pencil_agrees(digital: Form, text: Str, sheets: [List<Answer>]) {
 
 test "following the printed text asks what the tablet asks" (seed: Int, is_hasty: Bool) {
   digital = random_form(seed, 6)
-  text = questionnaire(digital, translate(digital, if is_hasty { 1 } else { usual_effort }))
+  text = questionnaire(digital, lay_out(digital, if is_hasty { 1 } else { usual_effort }))
   expect_pencil_agrees(digital, text, every_sheet(digital))
 }
 
@@ -50,7 +50,7 @@ test "a wrapped choice, route or checkpoint can be followed" {
   options[1].label = "{options[0].label} at all"
   first = Question { ..yes_no(), kind: each(:select_one(options), :select_multiple(options)) }
   digital = with_follow_ups(first, ticked(0, each(0, 1)))
-  text = questionnaire(digital, translate(digital))
+  text = questionnaire(digital, lay_out(digital))
   expect text.contains("the household shares - but\n        isn't near")
   expect_pencil_agrees(digital, text, every_sheet(digital))
 }
@@ -60,7 +60,7 @@ test "a checkpoint names one box, even if two labels only differ in their spaces
   options[0].label = "Well (open)"
   options[1].label = each("Well (open)", "Well  (open)")
   digital = with_follow_ups(Question { ..yes_no(), kind: :select_one(options) }, ticked(0, 1))
-  text = questionnaire(digital, translate(digital))
+  text = questionnaire(digital, lay_out(digital))
   expect text.contains(`At 1, "Well (open) [c1]" is ticked`)
   expect_pencil_agrees(digital, text, every_sheet(digital))
 }
@@ -68,7 +68,7 @@ test "a checkpoint names one box, even if two labels only differ in their spaces
 test "a range that's below zero, or has a fraction, can be followed" {
   range = Test { property: :between(-2_500_000, 499_999), expected: each(true, false) }
   digital = with_follow_ups(Question { name: "change", kind: :decimal }, :fact(0, range))
-  text = questionnaire(digital, translate(digital))
+  text = questionnaire(digital, lay_out(digital))
   expect text.contains("If it's at least -2.5 and less than 0.5")
   answers = [-2_500_001, -2_500_000, 0, 499_999, 500_000].map(steps => Answer.number(steps))
   sheets = (answers + [:blank]).map(answer => [answer] + List.filled(3, Answer.choice(0)))
@@ -81,7 +81,7 @@ test "long labels wrap, and can't control the terminal" {
   options[1].label = long
   first = Question { ..yes_no(), label: "\u{1b}[2J\n{long}$\{total}", kind: :select_one(options) }
   digital = form_of([first, yes_no(ticked(0, 0))])
-  text = questionnaire(digital, translate(digital))
+  text = questionnaire(digital, lay_out(digital))
   expect text.lines().all(line => line.char_count() <= 80)
   expect text.contains("   1. \u{fffd}[2J word") and text.contains("[total] [q]")
   expect text.count("word") == 80 and text.contains("word  -> go to END\n")

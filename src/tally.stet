@@ -1,12 +1,12 @@
 // Puts sample interviews through both forms, and reports how they compare.
 import ./condition { Answer }
 import ./form { Form }
-import ./paper { Paper }
+import ./layout { Layout }
 
 pub type Tally {
   digital: read Form,
-  printed: read Paper,
-  numbers: List<Int>,
+  printed: read Layout,
+  numbers: List<Size>,
   shows_all: Bool,  // An interview on which the forms differ is always shown.
   shown: Text = "",
   reached: Set<Size> = Set(),
@@ -14,7 +14,7 @@ pub type Tally {
   pub readonly differences: Int = 0,
 }
 
-pub fn Tally.new(digital: Form, printed: Paper, shows_all: Bool) -> Tally {
+pub fn Tally.new(digital: Form, printed: Layout, shows_all: Bool) -> Tally {
   Tally { digital, printed, numbers: printed.numbers(), shows_all }
 }
 

@@ -1,11 +1,11 @@
+import ./layout { Directions, lay_out }
 import ./small_forms { form_of, ticked, yes_no }
-import ./translate { translate }
 
 test "a wrong jump and a dead end are both reported" {
   digital = form_of([yes_no(), yes_no(ticked(0, 0)), yes_no(ticked(1, 1))])
-  var printed = translate(digital)
-  printed.steps[0].exits.routes[1].to = :question(2)
-  printed.steps[1].exits.routes[1].to = :question(0)
+  var printed = lay_out(digital)
+  printed.sections[0].directions = Directions { beside_choices: [none, some(:number(3))] }
+  printed.sections[1].directions = Directions { beside_choices: [some(:end), some(:number(1))] }
   var tally = Tally(digital, printed, shows_all: false)
   tally.add([:choice(0), :choice(0), :choice(0)])
   tally.add([:choice(1), :choice(0), :choice(0)])
@@ -23,4 +23,22 @@ test "a wrong jump and a dead end are both reported" {
     "Both forms asked the same questions in the same order in 1 of 3 interviews.",
     "Every question came up.",
   ]
+}
+
+test "a slip in the page's numbers, its jumps or its room for answers is reported" {
+  digital = form_of([yes_no(), yes_no(), yes_no(ticked(0, 0)), yes_no(ticked(0, 1))])
+  var printed = lay_out(digital)
+  edit checkpoint = printed.sections[2].checkpoint else panic("the routes have merged")
+  match each(0..5) {
+    0 => checkpoint.condition = ticked(2, 0)
+    1 => checkpoint.if_false = :number(4)
+    2 => printed.sections[3].number = 6
+    3 => printed.sections[2].directions = Directions {}
+    else => printed.sections[3].directions = none
+  }
+
+  var tally = Tally(digital, printed, shows_all: false)
+  tally.add([:choice(0), :choice(0), :choice(0), :choice(0)])
+  tally.add([:choice(1), :choice(0), :choice(0), :choice(0)])
+  expect tally.differences == 1
 }

@@ -1,6 +1,6 @@
 // Puts tests and conditions into words for an interviewer.
 import ./condition { Condition, Test }
-import ./form { Kind, Question }
+import ./form { Kind }
 import ./number { Step }
 
 // Words a test of the answer that was just given.
@@ -12,20 +12,23 @@ pub fn route(test: Test, kind: Kind) -> Text {
   }
 }
 
-// Words a condition as an outline, with a line for each fact. `numbers` has each question's number.
-pub fn outline(whole: Condition, questions: [Question], numbers: [Int]) -> List<(Int, Text)> {
+// Words a condition as an outline, with a line for each fact. It names questions by their printed
+// numbers, and `kinds` has the kind of each.
+pub fn outline(whole: Condition, kinds: Map<Size, Kind>) -> List<(Int, Text)> {
   title = match whole {
     :constant(value) =>
       return [(0, if value { "This is always true" } else { "This is never true" })]
-    :fact(position, test) =>
-      return [(0, "At {numbers[position]}, {fact(test, questions[position].kind)}")]
+    :fact(number, test) => {
+      kind = kinds.get(number) else panic("a checkpoint only looks back at questions")
+      return [(0, "At {number}, {fact(test, kind)}")]
+    }
     :both(_, _) => "ALL of these hold:"
     :either(_, _) => "AT LEAST ONE of these holds:"
   }
 
   var lines: List<(Int, Text)> = [(0, title)]
   for part in parts(whole, is_both: whole is :both(_, _)) {
-    for (depth, line) in outline(part, questions, numbers) { lines.push((depth + 1, line)) }
+    for (depth, line) in outline(part, kinds) { lines.push((depth + 1, line)) }
   }
 
   lines

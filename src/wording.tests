@@ -12,14 +12,14 @@ test "a range is worded with the numbers that the form's author wrote" {
 }
 
 test "a condition becomes an outline that uses the printed numbers" {
-  questions = [yes_no(), Question { name: "age", kind: :integer }]
-  is_adult = Condition.fact(1, Test { property: :between(18, Int.max_value()) })
-  has_age = Condition.fact(1, Test { property: :answered })
+  kinds: Map<Size, Kind> = Map.of_pairs([(1, yes_no().kind), (3, Kind.integer)])
+  is_adult = Condition.fact(3, Test { property: :between(18, Int.max_value()) })
+  has_age = Condition.fact(3, Test { property: :answered })
   whole = Condition.both(
-    :both(ticked(0, 0), has_age),
-    :either(is_adult.negated(), ticked(0, 1).negated()),
+    :both(ticked(1, 0), has_age),
+    :either(is_adult.negated(), ticked(1, 1).negated()),
   )
-  expect outline(whole, questions, [1, 3]) == [
+  expect outline(whole, kinds) == [
     (0, "ALL of these hold:"),
     (1, `At 1, "Choice 0" is ticked`),
     (1, "At 3, there's an answer"),
