@@ -55,6 +55,14 @@ pub spec fn Condition.is_before(self, position: Int) -> Bool {
   }
 }
 
+pub spec fn Condition.mentions(self, wanted: Int) -> Bool {
+  match self {
+    :constant(_) => false
+    :fact(question, _) => question == wanted
+    :both(left, right) | :either(left, right) => left.mentions(wanted) or right.mentions(wanted)
+  }
+}
+
 // Later answers can't change whether a condition on earlier ones is true.
 pub proof fn Condition.ignores_later(self, sheet: [Answer], longer: [Answer]) {
   about @is_true(sheet), @is_true(longer)
@@ -110,6 +118,10 @@ pub fn Condition.negated(self) -> Condition {
 
 // Returns the same condition, with each question named by its entry in `numbers`.
 pub fn Condition.renumbered(self, numbers: [Size]) -> Condition {
+  claim every number: Size {
+    if result.mentions(number) { numbers.has(number) }
+  }
+
   match self {
     :constant(_) => self
     :fact(question, test) => :fact(numbers[question], test)

@@ -128,6 +128,8 @@ pub fn Exits.targets(self) -> List<Target> {
 
 // Returns where every answer goes, if that's one place.
 pub fn Exits.only_target(self) -> Target? {
+  claim if result is some(target) { @jumps_to(target) }
+
   first = try (@routes.first()?.to else @otherwise)
   is_shared = @routes.all(route => route.to == first) and (@otherwise else first) == first
   if is_shared { first } else { none }
