@@ -1,6 +1,7 @@
-// Chooses the cases of an answer that get routes of their own. Any choice gives a correct paper
-// form, since the routes are worked out afterward. A good one saves the interviewer a checkpoint.
-import ./condition { Property, Test }
+// Chooses the cases of an answer that get routes of their own. Any choice that leaves no answer
+// out gives a correct paper form, since the routes are worked out afterward. A good one saves the
+// interviewer a checkpoint.
+import ./condition { Answer, Property, Test }
 import ./diagram { Region, nowhere }
 import ./form { Question }
 import ./knowledge { Knowledge }
@@ -23,8 +24,13 @@ pub fn of(
   mentioned: Set<Property>,
 ) -> List<Test> {
   claim knowledge.follows(old knowledge)
+  claim every answer: Answer {
+    if question.needs_case(answer) {
+      any test in result { test.passes(answer) }
+    }
+  }
 
-  match question.kind {
+  tests: List<Test> = match question.kind {
     :note => []
     :write_in => [Test { property: :answered }]
     :select_one(choices) =>
@@ -32,11 +38,28 @@ pub fn of(
     :integer | :decimal => ranges(edit knowledge, position, mentioned)
     :select_multiple(_) => decisive_ticks(edit knowledge, position, mentioned)
   }
+
+  prove every answer: Answer {
+    if question.accepts(answer) and answer is :choice(chosen) { tests[chosen].passes(answer) }
+  }
+
+  prove if question.kind is :write_in { tests[0].passes(:written) }
+
+  tests
+}
+
+spec fn has_case(tests: [Test], number: Int) -> Bool {
+  any test in tests {
+    test.expected and test.property is :between(low, high) and low <= number <= high
+  }
 }
 
 // Divides the numbers wherever a later condition does, and joins neighbors that go to one place.
 fn ranges(edit knowledge: Knowledge, position: Size, mentioned: Set<Property>) -> List<Test> {
   claim knowledge.follows(old knowledge)
+  claim every answer: Answer {
+    if answer is :number(number) { has_case(result, number) }
+  }
 
   var ends = Set.of([Int.max_value()])
   for property in mentioned {
@@ -47,12 +70,45 @@ fn ranges(edit knowledge: Knowledge, position: Size, mentioned: Set<Property>) -
   }
 
   var cases = List<Test>(), low = Int.min_value(), start = low, previous: Target? = none
-  for high in ends.keys().sorted() {
+  highs = ends.keys().sorted()
+  prove highs.has(Int.max_value())
+  for index, high in highs {
+    invariant (previous is none) == (index == 0) and (if index == 0 { low == Int.min_value() })
+    invariant if index > 0 {
+      cases.last() == Test { property: :between(start, highs[index - 1]) }
+        and (highs[index - 1] == Int.max_value() or low == highs[index - 1] + 1)
+        and start <= highs[index - 1] + 1
+    }
+
+    invariant every number: Int {
+      if index > 0 and number <= highs[index - 1] { has_case(cases, number) }
+    }
+
     passes = knowledge.answer_passes(position, Test { property: :between(low, high) })
     known = knowledge.meet(knowledge.asked[position].yes, passes.yes)
     target = knowledge.destination(known, position + 1)
+    spec before = cases
     if previous == target { _ = cases.pop() } else { start = low }
     cases.push(Test { property: :between(start, high) })
+    prove every earlier in 0..cases.size - 1 { cases[earlier] == before[earlier] }
+    prove every number: Int {
+      if start <= number <= high { has_case(cases, number) }
+    }
+
+    prove every number: Int {
+      if has_case(before, number) { has_case(cases, number) }
+    }
+
+    prove every number: Int {
+      if number < start { has_case(before, number) }
+    }
+
+    prove every number: Int {
+      if number <= high { has_case(cases, number) }
+    } by {
+      cases number < start
+    }
+
     previous = target
     if high < Int.max_value() { low = high + 1 }
   }

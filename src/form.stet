@@ -58,6 +58,12 @@ pub fn Question.accepts(self, answer: Answer) -> Bool {
   }
 }
 
+// Says whether this answer has to have a route of its own. The page only has a line for whatever
+// is left over under a select_multiple. Under any other question, that line is for a blank.
+pub spec fn Question.needs_case(self, answer: Answer) -> Bool {
+  @accepts(answer) and answer is not :blank and @kind is not :select_multiple(_)
+}
+
 pub spec fn is_asked(questions: [Question], sheet: [Answer], position: Int) -> Bool {
   0 <= position < questions.size and questions[position].relevance.is_true(sheet)
 }

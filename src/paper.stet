@@ -66,6 +66,12 @@ pub spec fn Exits.taken(self, answer: Answer) -> Target? {
   first_fit(@routes, answer) else @otherwise
 }
 
+pub spec fn Exits.has_cases_for(self, question: Question) -> Bool {
+  every answer: Answer {
+    if question.needs_case(answer) { first_fit(@routes, answer) is not none }
+  }
+}
+
 pub spec fn Checkpoint.taken(self, position: Size, sheet: [Answer]) -> Target {
   if @condition.is_true(sheet) { :question(position) } else { @otherwise }
 }

@@ -77,6 +77,10 @@ pub fn translate(digital: Form, effort: Size = usual_effort) -> Paper {
   // A checkpoint only looks back.
   claim every position, step in result.steps { step.looks_before(position) }
 
+  claim every position, step in result.steps {
+    step.exits.has_cases_for(digital.questions[position])
+  }
+
   claim every sheet: [Answer] {
     if is_recordable(digital.questions, sheet) { result.matches(digital.questions, sheet) }
   }
@@ -104,6 +108,7 @@ pub fn translate(digital: Form, effort: Size = usual_effort) -> Paper {
   for position, question in questions {
     invariant steps.size == position and translator.knowledge.questions == questions
     invariant translator.will_print(start, 0)
+    invariant every done, step in steps { step.exits.has_cases_for(questions[done]) }
     invariant every world: World {
       if translator.knowledge.admits(world) {
         keeps_pace(start, steps, position, questions, world.sheet)
@@ -187,6 +192,8 @@ fn Translator.checkpoint(edit self, position: Size) -> Checkpoint? {
 // Gives each test a route, and one more to any answers that are left over.
 fn Translator.exits(edit self, position: Size, tests: [Test]) -> Exits {
   claim @follows(old self, position + 1)
+  claim result.routes.size == tests.size
+  claim every index, route in result.routes { route.test == tests[index] }
   claim every target: Target {
     if result.jumps_to(target) { @will_print(target, position + 1) }
   }
