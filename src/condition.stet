@@ -116,10 +116,21 @@ pub fn Condition.negated(self) -> Condition {
   }
 }
 
+// Says whether `marks` has each answer of the sheet under the question's entry in `numbers`.
+pub spec fn is_copied(sheet: [Answer], marks: [Answer], numbers: [Size]) -> Bool {
+  every question, number in numbers { answer_at(marks, number) == answer_at(sheet, question) }
+}
+
 // Returns the same condition, with each question named by its entry in `numbers`.
 pub fn Condition.renumbered(self, numbers: [Size]) -> Condition {
   claim every number: Size {
     if result.mentions(number) { numbers.has(number) }
+  }
+
+  claim every sheet: [Answer] {
+    every marks: [Answer] {
+      if is_copied(sheet, marks, numbers) { result.is_true(marks) == @is_true(sheet) }
+    }
   }
 
   match self {

@@ -1,9 +1,11 @@
 // Decides all that's on the page, apart from its words: the numbers, which jumps are printed and
 // where, and which questions have no room for an answer.
-import ./condition { Answer, Condition, Test }
+part proofs/layout
+
+import ./condition { Answer, Condition, Test, answer_at, is_copied }
 import ./diagram { usual_effort }
-import ./form { Form, Interview, Question }
-import ./paper { Paper, Step, Target }
+import ./form { Form, Interview, Question, asked_before, is_asked, is_filled_from, is_recordable }
+import ./paper { Paper, Step, Target, course, first_fit }
 import ./translate { translate }
 
 // A printed "go to". Where there's none, the interviewer reads on.
@@ -37,18 +39,10 @@ type Plan { questions: [Question], derived: Paper, numbers: List<Size> }
       if step.jumps_to(target) { @derived.has_ahead(target, position + 1) }
     }
   }
-
-// Returns the last number that's printed before the section at this position.
-spec fn number_before(numbers: [Size], position: Int) -> Int { numbers.get(position - 1) else 0 }
-
-spec fn is_numbering(numbers: [Size], steps: [Step]) -> Bool {
-  numbers.size <= steps.size and every position, number in numbers {
-    number
-        == number_before(numbers, position)
-          + (if steps[position].checkpoint is none { 1 } else { 2 })
-      and every earlier in 0..position { numbers[earlier] <= number_before(numbers, position) }
+  claim every position, step in @derived.steps { step.exits.has_cases_for(@questions[position]) }
+  claim every sheet: [Answer] {
+    if is_recordable(@questions, sheet) { @derived.matches(@questions, sheet) }
   }
-}
 
 // Says whether the section's numbers are the next after `last`.
 pub spec fn Section.counts_on_from(self, last: Int) -> Bool {
@@ -92,6 +86,8 @@ pub fn Directions.beside(self, choice: Size) -> Jump? {
 pub fn Layout.numbers(self) -> List<Size> { @sections.map(section => section.number) }
 
 fn Directions.jump(self, answer: Answer) -> Jump? {
+  claim result == @taken(answer)
+
   if answer is :choice(chosen) and @beside(chosen) is some(jump) { return jump }
   for line in @lines {
     if line.test.passes(answer) { return line.to }
@@ -107,11 +103,42 @@ fn stops_at(jump: Jump?, number: Size) -> Bool { jump is none or jump == :number
 // Returns none at a jump to nothing further down, or at a question with no room for an answer.
 pub fn Layout.interview(self, answers: [Answer]) -> Interview? {
   require answers.size == @sections.size
+  claim every plan: Plan {
+    every full: [Answer] {
+      if plan.replays(self, full, answers) {
+        result is some(done)
+          and done.sheet == full
+          and done.asked == asked_before(plan.questions, full, @sections.size)
+      }
+    }
+  }
 
   // What's been written beside each number.
   var marks = List.filled((@sections.last()?.number else 0) + 1, Answer.blank)
   var asked = List<Size>(), sheet = List<Answer>(), jump = @start
   for position, section in @sections {
+    invariant sheet.size == position
+    invariant every plan: Plan {
+      every full: [Answer] {
+        if plan.replays(self, full, answers) {
+          sheet.is_prefix_of(full)
+            and asked == asked_before(plan.questions, full, position)
+            and is_copied(full, marks, plan.numbers[..position])
+            and plan.is_on_course(jump, position, full)
+        }
+      }
+    }
+
+    prove every plan: Plan {
+      every full: [Answer] {
+        if plan.replays(self, full, answers) {
+          plan.keeps_pace_at(section, position, jump, marks, full)
+        }
+      }
+    } by {
+      plan.follows_section(section, position, jump, marks, full)
+    }
+
     if section.checkpoint is some(checkpoint) and stops_at(jump, checkpoint.number) {
       jump = if checkpoint.condition.holds(marks) { none } else { checkpoint.if_false }
     }
@@ -128,6 +155,21 @@ pub fn Layout.interview(self, answers: [Answer]) -> Interview? {
   }
 
   if jump is none or jump == :end { Interview { asked, sheet } } else { none }
+}
+
+// For any answers that a tablet would take, following the page asks the same questions in the same
+// order, records the same answers and reaches the end.
+pub proof fn asks_the_same(digital: Form, effort: Size, answers: [Answer]) {
+  require answers.size == digital.questions.size
+  require every position in digital.interview(answers).asked {
+    digital.questions[position].accepts(answers[position])
+  }
+
+  claim if lay_out(digital, effort) returns printed {
+    if printed.interview(answers) returns on_paper { on_paper == digital.interview(answers) }
+  }
+
+  prove is_recordable(digital.questions, digital.interview(answers).sheet)
 }
 
 pub fn lay_out(digital: Form, effort: Size = usual_effort) -> Layout {
@@ -147,6 +189,15 @@ pub fn lay_out(digital: Form, effort: Size = usual_effort) -> Layout {
     every number: Size {
       if section.checkpoint is some(checkpoint) and checkpoint.condition.mentions(number) {
         any earlier in 0..position { result.sections[earlier].number == number }
+      }
+    }
+  }
+
+  // A question has room for an answer if any interview asks it.
+  claim every sheet: [Answer] {
+    every position, section in result.sections {
+      if is_recordable(digital.questions, sheet) and is_asked(digital.questions, sheet, position) {
+        section.directions is not none
       }
     }
   }
@@ -179,22 +230,8 @@ fn number_questions(steps: [Step]) -> List<Size> {
   numbers
 }
 
-spec fn Plan.last_number(self) -> Int { number_before(@numbers, @numbers.size) }
-
-// Says whether the section has the right numbers, and only points the right way.
-spec fn Plan.has_in_order(self, section: Section, position: Int) -> Bool {
-  0 <= position < @numbers.size
-    and section.number == @numbers[position]
-    and section.counts_on_from(number_before(@numbers, position))
-    and section.only_jumps_ahead(@last_number())
-    and every number: Size {
-      if section.checkpoint is some(checkpoint) and checkpoint.condition.mentions(number) {
-        any earlier in 0..position { @numbers[earlier] == number }
-      }
-    }
-}
-
 fn Plan.layout(self) -> Layout {
+  claim @is_laid_out_as(result)
   claim result.sections.size == @questions.size
   claim every position, section in result.sections { @has_in_order(section, position) }
   claim if result.start is some(jump) { jump.is_within(0, @last_number()) }
@@ -204,7 +241,9 @@ fn Plan.layout(self) -> Layout {
   for position in 0..@questions.size {
     invariant sections.size == position
     invariant every done, section in sections { @has_in_order(section, done) }
+    invariant every done, section in sections { @is_shown_by(section, done) }
 
+    proof @reaches_what_is_needed(position)
     sections.push(@section(position, is_reached: not unreached.has(position)))
   }
 
@@ -216,6 +255,7 @@ fn Plan.layout(self) -> Layout {
 fn Plan.section(self, position: Size, is_reached: Bool) -> Section {
   require position < @questions.size
   claim @has_in_order(result, position)
+  claim if is_reached or not @is_needed(position) { @is_shown_by(result, position) }
 
   checkpoint = @derived.steps[position].checkpoint.map(made => Checkpoint {
     number: @numbers[position] - 1,
@@ -228,6 +268,7 @@ fn Plan.section(self, position: Size, is_reached: Bool) -> Section {
 }
 
 fn Plan.jump_to(self, target: Target) -> Jump {
+  claim @names(result, target)
   claim every from in 0..=@numbers.size {
     if @derived.has_ahead(target, from) {
       result.is_within(number_before(@numbers, from), @last_number())
@@ -254,6 +295,7 @@ fn Plan.jump_unless_next(self, target: Target, from: Size) -> Jump? {
 
 fn Plan.directions(self, position: Size) -> Directions {
   require position < @questions.size
+  claim @routes_like(result, position)
   claim every jump: Jump {
     if result.prints(jump) { jump.is_within(@numbers[position], @last_number()) }
   }
@@ -270,12 +312,11 @@ fn Plan.directions(self, position: Size) -> Directions {
     directions.lines = @lines(position)
   }
 
-  // The routes of any kind of question but a select_multiple cover every answer but a blank.
-  to = @jump_to(exits.otherwise else return directions)
   if kind is :select_multiple(_) {
-    directions.otherwise = to
-  } else {
-    directions.lines.push(Line { test: Test { property: :answered, expected: false }, to })
+    directions.otherwise = exits.otherwise.map(target => @jump_to(target))
+  } else if exits.target(:blank) is some(target) {
+    is_blank = Test { property: :answered, expected: false }
+    directions.lines.push(Line { test: is_blank, to: @jump_to(target) })
   }
 
   directions
@@ -283,6 +324,12 @@ fn Plan.directions(self, position: Size) -> Directions {
 
 fn Plan.beside_choices(self, position: Size, count: Size) -> List<Jump?> {
   require position < @questions.size
+  claim result.size == count
+  claim every choice, beside in result {
+    @derived.steps[position].exits.taken(:choice(choice)) is some(target)
+      and @heads_for(beside, target, position + 1)
+  }
+
   claim every beside in result {
     if beside is some(jump) { jump.is_within(@numbers[position], @last_number()) }
   }
@@ -299,6 +346,14 @@ fn Plan.beside_choices(self, position: Size, count: Size) -> List<Jump?> {
 
 fn Plan.lines(self, position: Size) -> List<Line> {
   require position < @questions.size
+  claim every answer: Answer {
+    match first_fit(@derived.steps[position].exits.routes, answer) {
+      some(target) =>
+        first_line(result, answer) is some(jump) and @heads_for(jump, target, position + 1)
+      none => first_line(result, answer) is none
+    }
+  }
+
   claim every line in result { line.to.is_within(@numbers[position], @last_number()) }
 
   var lines = List<Line>()

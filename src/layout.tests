@@ -1,5 +1,7 @@
 import ./form { Question }
-import ./small_forms { choices, form_of, ticked, yes_no }
+import ./small_forms {
+  choices, every_sheet, form_of, possible_answers, random_form, ticked, yes_no,
+}
 
 test "a checkpoint takes a number, and names questions by theirs" {
   laid_out =
@@ -43,4 +45,34 @@ test "a question that's never asked keeps its number, and has no room for an ans
 
 test "a form with no questions starts with a jump to its end" {
   expect lay_out(Form()) == Layout { start: :end, sections: [] }
+}
+
+// Has the respondent ready with an answer for each question that the tablet skips, too.
+fn with_unused_answers(digital: Form, sheet: [Answer]) -> List<Answer> {
+  List.filled_by(sheet.size, position => {
+    question = digital.questions[position]
+    if question.relevance.holds(sheet) { sheet[position] } else { possible_answers(question)[0] }
+  })
+}
+
+test "paper and tablet agree on every interview, however little effort is spent" (seed: Int) {
+  digital = random_form(seed, 6)
+  papers = [0, 2, usual_effort].map(effort => lay_out(digital, effort))
+  for sheet in every_sheet(digital) {
+    answers = with_unused_answers(digital, sheet)
+    for printed in papers {
+      expect printed.interview(answers) == digital.interview(answers)
+    }
+  }
+}
+
+test "an interviewer is lost at a backward jump, a missing number or a question with no room" {
+  directions: Directions? = each(
+    some(Directions { otherwise: :number(1) }),
+    some(Directions { otherwise: :number(3) }),
+    none,
+  )
+  first = Section { checkpoint: none, number: 1, directions }
+  last = Section { checkpoint: none, number: 2, directions: Directions {} }
+  expect Layout { start: none, sections: [first, last] }.interview([:written, :written]) is none
 }

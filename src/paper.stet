@@ -1,6 +1,6 @@
-// The paper form's instructions, and how an interviewer follows them.
+// The paper form's instructions, and where they lead.
 import ./condition { Answer, Condition, Test, answer_at }
-import ./form { Interview, Question, asked_before, is_asked, is_filled_from }
+import ./form { Question, is_asked }
 
 // Where to go next. A checkpoint has the position of the question that it stands in front of.
 pub type Target = question(Size) | checkpoint(Size) | end
@@ -127,6 +127,10 @@ pub fn Exits.target(self, answer: Answer) -> Target? {
 }
 
 pub fn Exits.targets(self) -> List<Target> {
+  claim every target: Target {
+    if @jumps_to(target) { result.has(target) }
+  }
+
   var targets = @routes.map(route => route.to)
   if @otherwise is some(target) { targets.push(target) }
   targets
@@ -135,16 +139,60 @@ pub fn Exits.targets(self) -> List<Target> {
 // Returns where every answer goes, if that's one place.
 pub fn Exits.only_target(self) -> Target? {
   claim if result is some(target) { @jumps_to(target) }
+  claim every answer: Answer {
+    if result is not none and @taken(answer) is some(target) { result == target }
+  }
 
   first = try (@routes.first()?.to else @otherwise)
   is_shared = @routes.all(route => route.to == first) and (@otherwise else first) == first
   if is_shared { first } else { none }
 }
 
+// Says whether the start, a jump or a checkpoint that holds can bring an interviewer to the target.
+pub spec fn Paper.leads_to(self, target: Target) -> Bool {
+  @start == target or any position, step in @steps { step.leads_to(position, target) }
+}
+
+pub spec fn Step.leads_to(self, position: Int, target: Target) -> Bool {
+  @jumps_to(target) or (@checkpoint is not none and target is :question(to) and to == position)
+}
+
+proof fn is_led(printed: Paper, count: Size, sheet: [Answer]) {
+  require count <= printed.steps.size
+  claim if course(printed.start, printed.steps, count, sheet) is some(next) {
+    printed.leads_to(next)
+  }
+
+  if count > 0 { is_led(printed, count - 1, sheet) }
+}
+
+pub proof fn leads_to_what_is_asked(
+  printed: Paper,
+  questions: [Question],
+  sheet: [Answer],
+  position: Size,
+) {
+  require position < printed.steps.size,
+    printed.matches(questions, sheet),
+    is_asked(questions, sheet, position)
+  claim printed.leads_to(:question(position))
+
+  is_led(printed, position, sheet)
+}
+
 // Lists the questions that no instruction leads to.
 pub fn Paper.unreached(self) -> Set<Size> {
+  claim every position in result { not @leads_to(:question(position)) }
+
   var targets = Set.of([@start])
   for position, step in @steps {
+    invariant targets.has(@start)
+    invariant every done in 0..position {
+      every target: Target {
+        if @steps[done].leads_to(done, target) { targets.has(target) }
+      }
+    }
+
     if step.checkpoint is some(checkpoint) {
       targets.extend([:question(position), checkpoint.otherwise])
     }
@@ -158,58 +206,4 @@ pub fn Paper.unreached(self) -> Set<Size> {
   }
 
   unreached
-}
-
-pub spec fn Paper.replays(self, questions: [Question], full: [Answer], answers: [Answer]) -> Bool {
-  full.size == @steps.size
-    and is_filled_from(questions, full, answers)
-    and @matches(questions, full)
-}
-
-// Conducts an interview by the printed instructions alone, reading down the page and passing over
-// whatever was jumped. Returns none if the instructions don't lead to the end.
-pub fn Paper.interview(self, answers: [Answer]) -> Interview? {
-  require answers.size == @steps.size
-  claim every questions: [Question] {
-    every full: [Answer] {
-      if @replays(questions, full, answers) {
-        result is some(done)
-          and done.sheet == full
-          and done.asked == asked_before(questions, full, @steps.size)
-      }
-    }
-  }
-
-  var asked = List<Size>(), sheet = List<Answer>(), next = @start
-  for position, step in @steps {
-    invariant sheet.size == position
-    invariant every questions: [Question] {
-      every full: [Answer] {
-        if @replays(questions, full, answers) {
-          sheet.is_prefix_of(full)
-            and asked == asked_before(questions, full, position)
-            and course(@start, @steps, position, full) == next
-        }
-      }
-    }
-
-    if next == :checkpoint(position) {
-      checkpoint = try step.checkpoint
-      next = if checkpoint.condition.holds(sheet) {
-        :question(position)
-      } else {
-        checkpoint.otherwise
-      }
-    }
-
-    if next == :question(position) {
-      asked.push(position)
-      sheet.push(answers[position])
-      next = try step.exits.target(answers[position])
-    } else {
-      sheet.push(:blank)
-    }
-  }
-
-  if next is :end { Interview { asked, sheet } } else { none }
 }

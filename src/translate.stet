@@ -48,21 +48,6 @@ spec fn Translator.follows(self, earlier: Translator, from: Int) -> Bool {
     }
 }
 
-// For any answers that a tablet would take, the paper form asks the same questions in the same
-// order, and records the same answers.
-pub proof fn asks_the_same(digital: Form, effort: Size, answers: [Answer]) {
-  require answers.size == digital.questions.size
-  require every position in digital.interview(answers).asked {
-    digital.questions[position].accepts(answers[position])
-  }
-
-  claim if translate(digital, effort) returns printed {
-    if printed.interview(answers) returns on_paper { on_paper == digital.interview(answers) }
-  }
-
-  prove is_recordable(digital.questions, digital.interview(answers).sheet)
-}
-
 pub fn translate(digital: Form, effort: Size = usual_effort) -> Paper {
   claim result.steps.size == digital.questions.size
 

@@ -49,32 +49,6 @@ test "a form with no questions ends at once" {
   expect translate(Form()) == Paper { start: :end, steps: [] }
 }
 
-// Has the respondent ready with an answer for each question that the tablet skips, too.
-fn with_unused_answers(digital: Form, sheet: [Answer]) -> List<Answer> {
-  List.filled_by(sheet.size, position => {
-    question = digital.questions[position]
-    if question.relevance.holds(sheet) { sheet[position] } else { possible_answers(question)[0] }
-  })
-}
-
-test "paper and tablet agree on every interview, however little effort is spent" (seed: Int) {
-  digital = random_form(seed, 6)
-  papers = [0, 2, usual_effort].map(effort => translate(digital, effort))
-  for sheet in every_sheet(digital) {
-    answers = with_unused_answers(digital, sheet)
-    for printed in papers {
-      expect printed.interview(answers) == digital.interview(answers)
-    }
-  }
-}
-
-test "an interviewer is lost at a backward jump, a missing checkpoint or a missing route" {
-  otherwise: Target? = each(some(:question(0)), some(:checkpoint(1)), none)
-  last = Step { checkpoint: none, exits: Exits { routes: [], otherwise: :end } }
-  first = Step { checkpoint: none, exits: Exits { routes: [], otherwise } }
-  expect Paper { start: :question(0), steps: [first, last] }.interview([:written, :written]) is none
-}
-
 fn between(question: Size, low: Int, high: Int) -> Condition {
   :fact(question, Test { property: :between(low, high) })
 }
