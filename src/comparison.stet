@@ -1,6 +1,6 @@
 // What a tablet means by comparing an answer with a value. It follows XPath, in which a blank isn't
 // equal to, less than or greater than any number.
-import ./condition { Condition, Property, Test }
+import ./condition { Answer, Condition, Property, Test, answer_at }
 import ./form { Choice, Kind }
 import ./number { Step }
 
@@ -30,8 +30,8 @@ pub fn compare(question: Size, kind: Kind, operator: Operator, value: Value) -> 
     :note | :write_in => fail Unsupported {
       reason: "a written answer can only be compared with ''",
     }
-    :integer => compare_number(question, :whole, operator, value)
-    :decimal => compare_number(question, :millionth, operator, value)
+    :integer => compare_number(question, :whole, operator, read_number(value))
+    :decimal => compare_number(question, :millionth, operator, read_number(value))
     :select_one(choices) =>
       condition.any_of(matching(choices, operator, value).map(c => has(question, :ticked(c))))
     :select_multiple(choices) => {
@@ -79,8 +79,29 @@ fn read_number(value: Value) -> number.Number {
     else fail Unsupported { reason: "'{value.text}' isn't {number.description}" }
 }
 
-fn compare_number(question: Size, step: Step, operator: Operator, value: Value) -> Condition {
-  limit = read_number(value)
+spec fn Operator.relates(self, left: Int, right: Int) -> Bool {
+  match self {
+    :equal => left == right
+    :at_most => left <= right
+    :at_least => left >= right
+    :less => left < right
+    :greater => left > right
+  }
+}
+
+fn compare_number(
+  question: Size,
+  step: Step,
+  operator: Operator,
+  limit: number.Number,
+) -> Condition {
+  // It's exact, even if the limit is below zero or between two steps, and a blank never passes.
+  claim every sheet: [Answer] {
+    result.is_true(sheet)
+      == (answer_at(sheet, question) is :number(steps)
+        and operator.relates(steps * step.millionths, limit.units))
+  }
+
   (low, high) = match operator {
     :equal => (step.ceiling(limit), step.floor(limit))
     :at_most => (Int.min_value(), step.floor(limit))

@@ -169,11 +169,19 @@ pub fn either(take left: Condition, take right: Condition) -> Condition {
 
 // These join a list by halves, so that a long one doesn't make a deep condition.
 pub fn all_of(parts: [Condition]) -> Condition {
+  claim every sheet: [Answer] {
+    result.is_true(sheet) == every part in parts { part.is_true(sheet) }
+  }
+
   if parts.size <= 1 { return parts.first() else :constant(true) }
   both(all_of(parts[..parts.size / 2]), all_of(parts[parts.size / 2..]))
 }
 
 pub fn any_of(parts: [Condition]) -> Condition {
+  claim every sheet: [Answer] {
+    result.is_true(sheet) == any part in parts { part.is_true(sheet) }
+  }
+
   if parts.size <= 1 { return parts.first() else :constant(false) }
   either(any_of(parts[..parts.size / 2]), any_of(parts[parts.size / 2..]))
 }

@@ -1,5 +1,5 @@
 // Reads an XLSForm's survey and choices sheets.
-import ./condition { Condition }
+import ./condition { Answer, Condition }
 import ./form { Choice, Choices, Form, Kind, Question }
 import ./languages { Translated }
 import ./relevance { Scope }
@@ -104,13 +104,23 @@ fn Builder.add_question(edit self, row: Sheet, columns: Columns, kind: Kind) {
     kind,
     // Anything else, such as a condition, makes it optional, so that a blank has a route.
     is_required: is_yes(row.cell(columns.required)),
-    relevance: condition.all_of(@open_groups.map(group => group.relevance) + [own]),
+    relevance: inside(@open_groups, own),
     label: if label.is_empty() { name } else { label },
     hint: columns.hint.cell(row),
     headings: @headings.filter(heading => not heading.is_empty()),
   })
 
   @headings.clear()
+}
+
+fn inside(groups: [Group], own: Condition) -> Condition {
+  // A question applies just when its own condition holds, and so does that of each group around it.
+  claim every sheet: [Answer] {
+    result.is_true(sheet)
+      == (own.is_true(sheet) and every group in groups { group.relevance.is_true(sheet) })
+  }
+
+  condition.all_of(groups.map(group => group.relevance) + [own])
 }
 
 fn Builder.declare(edit self, row: Sheet, name: Str, position: Size?) {
