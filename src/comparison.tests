@@ -59,6 +59,7 @@ test "what paper can't reproduce is refused" {
   expect compare(0, :integer, :less, quoted(each("", "ten"))) fails Unsupported { .. }
   expect compare(0, list, :equal, quoted("a b")) fails Unsupported { .. }
   expect compare(0, list, :less, bare("1")) fails Unsupported { .. }
+  expect compare(0, :select_one(named(["1"])), :less, quoted("a")) fails Unsupported { .. }
   expect selected(0, list, quoted(each("", "a b"))) fails Unsupported { .. }
   expect selected(0, :integer, quoted("1")) fails Unsupported { .. }
 }

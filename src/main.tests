@@ -138,7 +138,7 @@ test "from written sheets to printed text, a pencil asks what a tablet asks" (se
   var rng = random.new(seed)
   written = written_forms.draw(edit rng)
   with_tool(() => {
-    write_file("s.csv", written.survey)
+    write_file("s.csv", written.survey.join(""))
     write_file("c.csv", written.choices)
     result = run_command("print s.csv c.csv")
     expect result.exit_code == 0
@@ -155,7 +155,7 @@ test "compare lists the numbers that a pencil visits" (seed: Int) with scenarios
   written = written_forms.draw(edit rng)
   fields = written.fields()
   with_tool(() => {
-    write_file("s.csv", written.survey)
+    write_file("s.csv", written.survey.join(""))
     write_file("c.csv", written.choices)
     booklet = pencil.read(run_command("print s.csv c.csv").stdout)
     var interviews = "id,{fields.map(field => field.name).join(",")}\n", expected = ""
@@ -170,5 +170,37 @@ test "compare lists the numbers that a pencil visits" (seed: Int) with scenarios
     result = run_command("compare s.csv c.csv --interviews in.csv --show")
     expect result.exit_code == 0
     expect result.stdout.cut_text("Both forms").0 == expected
+  })
+}
+
+// Each of these follows an integer that's called n.
+const untranslatable: List<Text> = [
+  "begin_repeat,r,,,,",
+  "range,x,,,,",
+  "select_one missing,x,,,,",
+  "text,n,,,,",
+  `text,x,,,,${n} + 1 > 2`,
+  `text,x,,,,${n} = ${n}`,
+  `text,x,,,,${n} > 0.0000001`,
+  `text,x,,,,${n} > 1 or count(${n}) = 1`,
+  `text,x,,,,false() and ${x} = ''`,
+  `text,x,,,,selected(${n}, '1')`,
+  `begin_group,x,,,,${later} = 1`,
+]
+
+test "one row that paper can't follow has the whole form refused, at that row" (seed: Int)
+    with scenarios {
+  var rng = random.new(seed)
+  var written = written_forms.draw(edit rng)
+  at = rng.between(1, written.survey.size)
+  written.survey.insert(at, "integer,n,,,,\n{untranslatable[rng.below(untranslatable.size)]}\n")
+  with_tool(() => {
+    write_file("s.csv", written.survey.join("") + "integer,later,,,,\n")
+    write_file("c.csv", written.choices)
+    for command in ["print", "compare"] {
+      result = run_command("{command} s.csv c.csv")
+      expect result.exit_code == 2 and result.stdout == ""
+      expect result.stderr.starts_with("paperskips: survey, row {at + 2}: ")
+    }
   })
 }

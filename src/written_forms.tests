@@ -26,7 +26,8 @@ pub type Rule =
 
 pub type Row = question(Field, Rule?) | begin_group(Rule?) | end_group | calculation
 
-pub data WrittenForm { rows: List<Row>, survey: Text, choices: Text }
+// `survey` has the CSV of each row, after that of the columns' names.
+pub data WrittenForm { rows: List<Row>, survey: List<Text>, choices: Text }
 
 const kinds: List<Text> = [
   "select_one", "select_one", "select_one", "select_multiple", "select_multiple",
@@ -145,11 +146,11 @@ fn csv_row(cells: [Str]) -> Text {
   cells.map(cell => "\"{cell.replace("\"", "\"\"")}\"").join(",") + "\n"
 }
 
-fn write_survey(edit rng: Rng, rows: [Row]) -> Text {
-  var survey = "type,name,label,hint,required,relevant\n"
+fn write_survey(edit rng: Rng, rows: [Row]) -> List<Text> {
+  var survey: List<Text> = ["type,name,label,hint,required,relevant\n"]
   for index, row in rows {
     label = "{pick(edit rng, labels)}?"
-    survey.add(match row {
+    survey.push(match row {
       :question(field, rule) => csv_row([
         if field.kind.starts_with("select") { "{field.kind} {field.name}" } else { field.kind },
         field.name,

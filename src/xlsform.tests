@@ -68,6 +68,18 @@ test "rows that a tablet doesn't show are left out" {
   expect survey(rows, "type,name,calculation,disabled").form.questions.map(q => q.name) == ["day"]
 }
 
+test "dates, locations and media get a line to write on, and metadata gets nothing" {
+  seen =
+    "text date time datetime dateTime barcode geopoint geotrace geoshape image audio video file"
+  for written in seen.words() {
+    expect survey("{written},a,").form.questions.map(question => question.kind) == [:write_in]
+  }
+
+  unseen = "calculate hidden start end today audit start-geopoint background-audio "
+    + "deviceid username email phonenumber simserial subscriberid"
+  for written in unseen.words() { expect survey("{written},a,").form.questions.is_empty() }
+}
+
 test "a warning has its row" {
   expect survey("select_one yn,a,\ntext,b,$\{a} = 'Yes'").warnings.map(warning => warning.message())
     == ["survey, row 3: no answer to a matches 'Yes'"]
