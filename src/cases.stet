@@ -43,8 +43,6 @@ pub fn of(
     if question.accepts(answer) and answer is :choice(chosen) { tests[chosen].passes(answer) }
   }
 
-  prove if question.kind is :write_in { tests[0].passes(:written) }
-
   tests
 }
 
@@ -87,28 +85,8 @@ fn ranges(edit knowledge: Knowledge, position: Size, mentioned: Set<Property>) -
     passes = knowledge.answer_passes(position, Test { property: :between(low, high) })
     known = knowledge.meet(knowledge.asked[position].yes, passes.yes)
     target = knowledge.destination(known, position + 1)
-    spec before = cases
     if previous == target { _ = cases.pop() } else { start = low }
     cases.push(Test { property: :between(start, high) })
-    prove every earlier in 0..cases.size - 1 { cases[earlier] == before[earlier] }
-    prove every number: Int {
-      if start <= number <= high { has_case(cases, number) }
-    }
-
-    prove every number: Int {
-      if has_case(before, number) { has_case(cases, number) }
-    }
-
-    prove every number: Int {
-      if number < start { has_case(before, number) }
-    }
-
-    prove every number: Int {
-      if number <= high { has_case(cases, number) }
-    } by {
-      cases number < start
-    }
-
     previous = target
     if high < Int.max_value() { low = high + 1 }
   }

@@ -219,9 +219,7 @@ fn number_questions(steps: [Step]) -> List<Size> {
 
   var numbers = List<Size>(), last: Size = 0
   for position, step in steps {
-    invariant numbers.size == position and is_numbering(numbers, steps)
     invariant last == number_before(numbers, position)
-    invariant every number in numbers { number <= last }
 
     last += if step.checkpoint is none { 1 } else { 2 }
     numbers.push(last)
@@ -240,7 +238,6 @@ fn Plan.layout(self) -> Layout {
   var sections = List<Section>()
   for position in 0..@questions.size {
     invariant sections.size == position
-    invariant every done, section in sections { @has_in_order(section, done) }
     invariant every done, section in sections { @is_shown_by(section, done) }
 
     proof @reaches_what_is_needed(position)

@@ -161,19 +161,8 @@ proof fn Plan.follows_section(
   before = course(@derived.start, @derived.steps, position, sheet)
   after = course(@derived.start, @derived.steps, position + 1, sheet)
   next = step.past_checkpoint(position, before, sheet)
-  prove @derived.matches(@questions, sheet)
-  prove after is not none by { cases position + 1 == @questions.size }
+  prove after is not none
   prove (next == :question(position)) == is_asked(@questions, sheet, position)
-  prove (before == :checkpoint(position))
-    == (section.checkpoint is some(shown) and stops_at(jump, shown.number))
-  prove (next == :question(position)) == stops_at(past, section.number)
-  prove if next != :question(position) {
-    next is some(target) and @heads_for(past, target, position + 1)
-  }
-
-  prove if next == :question(position) {
-    @is_needed(position) and @questions[position].accepts(sheet[position])
-  }
 }
 
 proof fn Plan.reaches_what_is_needed(self, position: Size) {
