@@ -9,13 +9,17 @@
   copy of every checkpoint that follows it.
 - **What if a required question gets no answer?** A tablet won't go on, so there's no digital
   interview to match, and the paper gives no route. Only an optional question has one for no answer.
+- **Can a decimal answer have more than 6 places?** A tablet would take one, but here it's taken to
+  have at most 6. That only shows if a condition's own number has all 6: for `> 0.123456`, the page
+  has "at most 0.123456" and "at least 0.123457", and the interviewer has to round.
 
 ## Rules that must always hold
 1. For the same answers, the paper form asks exactly the questions that the tablet asks, in the
    same order.
 2. Every jump goes forward, to something that's printed on the form or to the end.
 3. An answer gets a direct jump to a question only when that question is certain to be next.
-4. The interviewer is never stuck: every answer has a route, and a checkpoint only looks back.
+4. The interviewer is never stuck: every answer has a route, a checkpoint only looks back, and a
+   choice that it names fits just one box.
 5. A form that can't be translated faithfully is refused, with the row that's at fault.
 
 ## Other rules that a user would notice
@@ -40,6 +44,7 @@
   look alike are printed with their names, and if they still do, their whole list is numbered. Labels
   look alike if they differ only in the kind or number of spaces between words, in invisible
   characters or in how an accent was typed. Letters of different alphabets count as different.
+- A label is printed in its author's words, even if they read like a jump, as "No -> go to 5" does.
 - `${name}` in a label is printed as "[answer to 3]", or as "[name]" if it isn't a question.
 - Without `--language`, labels are in the language of the survey's first label column. Text that's
   missing in that language is printed in another.

@@ -45,24 +45,49 @@ The exit code is 0 for success, 1 if the forms differ, 2 for bad input and 3 if 
   and a condition on a calculation or a later question.
 
 ## How sure it is
+The proofs run from a form that has been read to its *layout*: each item's number, the jumps that
+are printed and where, the numbers that a checkpoint names, and which questions have room for an
+answer. `print` puts that layout into words, and `compare` follows it.
+
 **Proved,** for every form once it has been read, in any run that finishes:
-- For any answers that a tablet would take, following the derived instructions asks the same
-  questions in the same order, and reaches the end.
-- Every jump goes forward, to a question or checkpoint that exists, or to the end.
+- For any answers that a tablet would take, following the layout asks the same questions in the same
+  order, and reaches the end. That's for an interviewer who takes the first jump that fits, and
+  reads on where none is printed.
+- The numbers count up from 1, with none missed or repeated. Every jump goes forward, to one of them
+  or to the end, and a checkpoint only names questions above it.
 - An answer jumps directly to a question, or to the end, only if the tablet would go there next
   whatever the earlier answers were.
-- Every answer that a tablet would take has a route, and a checkpoint only looks back.
+- Every answer that a tablet would take has a route, and a question that any interview asks has room
+  for its answer, in place of "(No route leads here.)".
+
+Three parts of reading are proved too, though what the parser passes to them is only tested:
+- A comparison of an `integer` or a `decimal` becomes exactly the range that passes it, and that
+  range never has a blank. (`!=` is the opposite of `=`.)
+- `and`, `or` and `not()` keep their meaning when their parts are joined.
+- A question applies just when its own condition holds, and so do those of the groups around it.
+
+The proofs count a decimal answer in millionths, so they don't cover one with more than 6 places.
+They don't rule out a crash, either.
 
 **Only tested:**
-- Reading the sheets, and what each condition means. That follows XPath's rules, and hasn't been run
-  against a real tablet.
-- The printed numbers and words. A test interviewer who sees only the text takes every possible
-  interview of small random forms. `compare` follows the instructions, and not their printed text.
+- Reading the sheets, finding each question's groups, parsing conditions, matching choices by name,
+  and refusing a form at the right row.
+- What a condition means to a tablet, such as whether an answer is in a range, or has a tick. The
+  proofs use one definition for both forms. It follows XPath's rules, and hasn't been run against a
+  real tablet.
+- Writing the layout out as text: its digits, its words and its wrapping, that only one of a number's
+  ranges fits, and that no two choices in a list look alike. `compare` doesn't read the text.
 - That no checkpoint is needless. NOTES.md has the two exceptions.
-- Reading and making up interviews, the report, and speed. A form of 20,000 simple questions takes
-  under a second.
+- Reading and making up interviews, the report, and speed. A form of 20,000 simple questions prints
+  in under a second.
+
+A test interviewer who sees only the text takes every possible interview of small random forms. They
+also take sample interviews of random sheets, which have written conditions, nested groups, labels
+that wrap or look alike, and numbers below zero or with fractions. Those are judged by a test tablet
+with its own reading of XPath. Neither shares any code with the program.
 
 ## The code
 `xlsform`, `relevance` and `comparison` read a `form`. `translate` derives the `paper` from the
-`knowledge` along each route, which is kept in a decision `diagram`. `printing` and `wording` lay it
-out, and `samples` and `tally` do the comparing. The main claims are in src/translate.stet.
+`knowledge` along each route, which is kept in a decision `diagram`. `layout` numbers it, and
+`printing`, `wording` and `labels` write it out. `samples` and `tally` do the comparing. The main
+claims are in src/layout.stet and src/translate.stet.
