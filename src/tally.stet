@@ -9,13 +9,14 @@ pub type Tally {
   numbers: List<Size>,
   shows_all: Bool,  // An interview on which the forms differ is always shown.
   shown: Text = "",
-  reached: Set<Size> = Set(),
+  is_reached: List<Bool>,
   interviews: Int = 0,
   pub readonly differences: Int = 0,
 }
 
 pub fn Tally.new(digital: Form, printed: Layout, shows_all: Bool) -> Tally {
-  Tally { digital, printed, numbers: printed.numbers(), shows_all }
+  is_reached = List.filled(digital.questions.size, false)
+  Tally { digital, printed, numbers: printed.numbers(), shows_all, is_reached }
 }
 
 pub fn Tally.add(edit self, answers: [Answer]) {
@@ -23,7 +24,7 @@ pub fn Tally.add(edit self, answers: [Answer]) {
   on_paper = @printed.interview(answers)?.asked
   is_same = on_paper == on_tablet
   @interviews += 1
-  @reached.extend(on_tablet)
+  for position in on_tablet { @is_reached[position] = true }
   if not is_same { @differences += 1 }
   if is_same and not @shows_all { return }
 
@@ -39,7 +40,7 @@ fn Tally.listed(self, positions: [Size]) -> Text {
 pub fn Tally.report(self) -> Text {
   var missed = List<Size>()
   for position in 0..@numbers.size {
-    if not @reached.has(position) { missed.push(position) }
+    if not @is_reached[position] { missed.push(position) }
   }
 
   agreed = (@interviews - @differences).with_commas()
