@@ -38,6 +38,12 @@ test "a question is optional unless it's always required" {
   expect not survey("text,b,{required}", "type,name,required").form.questions[0].is_required
 }
 
+test "conditions are read even if their column's name has spaces in it" {
+  column = each("bind :: relevant", "bind: relevant", "bind\u{a0}: relevant")
+  questions = survey("select_one yn,a,\ntext,b,$\{a} = 'yes'", "type,name,{column}").form.questions
+  expect questions[1].relevance == ticked(0, 0)
+}
+
 test "a group's condition applies to everything inside it" {
   rows = [
     "select_one yn,a,,",
