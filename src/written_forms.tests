@@ -87,7 +87,8 @@ pub fn draw(edit rng: Rng) -> WrittenForm {
   }
 
   rows.grow_by(depth, :end_group)
-  var choices = "list_name,name,label\n"
+  var choices =
+    "{write_column(edit rng, ["list_name"])},name,{write_column(edit rng, ["label", "English"])}\n"
   for field in fields {
     for option in field.options {
       choices.add(csv_row([field.name, option.name, option.label]))
@@ -146,8 +147,29 @@ fn csv_row(cells: [Str]) -> Text {
   cells.map(cell => "\"{cell.replace("\"", "\"\"")}\"").join(",") + "\n"
 }
 
+// Spells a column's name in one of the ways that mean the same.
+pub fn write_column(edit rng: Rng, parts: [Str]) -> Text {
+  spaces: List<Text> = ["", "", " ", "\u{a0}"]
+  var padded = List<Text>()
+  for part in parts {
+    padded.push("{pick(edit rng, spaces)}{part}{pick(edit rng, spaces)}")
+  }
+
+  name = padded.join(pick(edit rng, [":", "::"])).replace("_", pick(edit rng, ["_", " "]))
+  if rng.chance(0.2) { name.upper_ascii() } else { name }
+}
+
 fn write_survey(edit rng: Rng, rows: [Row]) -> List<Text> {
-  var survey: List<Text> = ["type,name,label,hint,required,relevant\n"]
+  var header = List<Text>()
+  for name in ["type", "name", "label", "hint"] { header.push(write_column(edit rng, [name])) }
+  for name in ["required", "relevant"] {
+    is_bound = rng.chance(0.5)
+    header.push(
+      if is_bound { write_column(edit rng, ["bind", name]) } else { write_column(edit rng, [name]) }
+    )
+  }
+
+  var survey: List<Text> = [header.join(",") + "\n"]
   for index, row in rows {
     label = "{pick(edit rng, labels)}?"
     survey.push(match row {
