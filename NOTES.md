@@ -52,3 +52,5 @@
   Other columns are ignored, and a question with no column is blank, with a warning. An answer to a
   skipped question is checked but not used. A row that a tablet wouldn't take is refused, and so is
   a file with no interviews.
+- A column is found whatever its name's case, with one colon or two, with spaces around those, and
+  with a space for an underscore. A row with no type and no name is passed over.

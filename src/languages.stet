@@ -7,9 +7,8 @@ pub type Translated { columns: List<Size> }
 
 // Returns the language of a column for this kind of text. It's empty for the untranslated column.
 fn language_of(column: Str, kind: Str) -> Str? {
-  (name, language) = column.cut(':')
-  if not name.trim().equals_no_case_ascii(kind) { return none }
-  (language else "").trim_prefix(":").trim()
+  (name, language) = sheet.name_parts(column)
+  if name == kind { language } else { none }
 }
 
 // A language can be asked for by its name, by its code, or by both as the column has them.

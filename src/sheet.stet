@@ -46,13 +46,24 @@ pub fn Sheet.column_where(self, accepts: fn(Str) -> Bool) -> Size? {
   first
 }
 
-// Finds a column by any of its spellings, which are in lower case.
-pub fn Sheet.column(self, spellings: [Str]) -> Size? {
-  @column_where(name => spellings.any(spelling => name.equals_no_case_ascii(spelling)))
+// Divides a column's name, such as `label::French`, at its one or two colons. The first part is
+// returned in lower case, with an underscore between its words.
+pub fn name_parts(column: Str) -> (Text, Str) {
+  (first, rest) = column.cut(':')
+  (unicode.words(first).join("_").lower_ascii(), unicode.trim((rest else "").trim_prefix(":")))
 }
 
-pub fn Sheet.required_column(self, spellings: [Str]) -> Size {
-  @column(spellings) else fail @problem("there's no {spellings[0]} column")
+// Finds a column by any of its names, which are written like `list_name` or `bind::relevant`.
+pub fn Sheet.column(self, names: [Str]) -> Size? {
+  @column_where(column => {
+    (first, rest) = name_parts(column)
+    usual = if rest.is_empty() { first } else { "{first}::{rest.lower_ascii()}" }
+    names.any(name => name == usual)
+  })
+}
+
+pub fn Sheet.required_column(self, names: [Str]) -> Size {
+  @column(names) else fail @problem("there's no {names[0]} column")
 }
 
 // A column that the sheet doesn't have is empty in every row.

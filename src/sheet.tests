@@ -16,6 +16,11 @@ test "a sheet is read however the spreadsheet saved it" {
   ) == ["x", "y"]
 }
 
+test "a column's name has the same parts however it's spaced" {
+  column = each("label::French", "Label:French", "label :: French", "label\u{a0}:\u{a0}French")
+  expect name_parts(column) == ("label", "French")
+}
+
 test "a damaged sheet is refused at its row" {
   expect refusal("") == "s.csv, row 1: the sheet is empty"
   expect refusal("a,c\n") == "s.csv, row 1: there's no b column"

@@ -32,7 +32,7 @@ type Builder {
 }
 
 pub fn read_choices(take rows: Sheet, language: Str? = none) -> Lists {
-  list_column = rows.required_column(["list_name", "list name"])
+  list_column = rows.required_column(["list_name"])
   name_column = rows.required_column(["name", "value"])
   labels = languages.find(rows, "label", language)
   var lists = Lists(), seen = Set<(Text, Text)>()
@@ -60,9 +60,9 @@ pub fn read_survey(take rows: Sheet, lists: Lists, language: Str? = none) -> Sur
   columns = Columns {
     row_type: rows.required_column(["type"]),
     name: rows.required_column(["name"]),
-    relevant: rows.column(["relevant", "relevance", "bind::relevant", "bind:relevant"]),
-    required: rows.column(["required", "bind::required", "bind:required"]),
-    calculation: rows.column(["calculation", "calculate", "bind::calculate", "bind:calculate"]),
+    relevant: rows.column(["relevant", "relevance", "bind::relevant"]),
+    required: rows.column(["required", "bind::required"]),
+    calculation: rows.column(["calculation", "calculate", "bind::calculate"]),
     disabled: rows.column(["disabled"]),
     label: languages.find(rows, "label", language),
     hint: languages.find(rows, "hint", language),
