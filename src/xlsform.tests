@@ -123,6 +123,14 @@ test "a form that can't be translated faithfully is refused at its row" {
     == "survey, row 2: the tablet calculates this answer, which paper can't do"
 }
 
+test "a condition on a read-only question is refused, since only the tablet has its answer" {
+  header =
+    "type,name,{each("read_only", "read only", "readonly", "bind::readonly")},default,relevant"
+  rows = "integer,round,{each("yes", "true()", "today() > 1")},2,\ntext,new,,,$\{round} = 2"
+  expect refusal(rows, header)
+    == "survey, row 3: round is read-only, so its answer comes from the tablet"
+}
+
 test "a list's choices need names of their own" {
   (rows, reason) = each(
     ("yn,yes\nyn,yes", "yn already has a choice called yes"),
