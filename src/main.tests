@@ -173,6 +173,31 @@ test "compare lists the numbers that a pencil visits" (seed: Int) with scenarios
   })
 }
 
+test "no route depends on an answer that a tablet lets nobody give" (seed: Int) with scenarios {
+  var rng = random.new(seed)
+  written = written_forms.draw(edit rng)
+  locked = (rng.choice(written.fields()) else return).name
+  defaults = written.draw_replies(edit rng)
+  with_tool(() => {
+    write_file("s.csv", written.survey_locking(edit rng, locked))
+    write_file("c.csv", written.choices)
+    result = run_command("print s.csv c.csv")
+    if written.first_to_mention(locked) is some(index) {
+      expect result.exit_code == 2 and result.stdout == ""
+      expect result.stderr.starts_with("paperskips: survey, row {index + 2}: ")
+      return
+    }
+
+    booklet = pencil.read(result.stdout)
+    for _ in 0..20 {
+      on_paper = written.draw_replies(edit rng)
+      var on_tablet = copy on_paper
+      on_tablet[locked] = defaults[locked]
+      expect booklet.ask(on_paper) == written.ask(on_tablet)
+    }
+  })
+}
+
 // Each of these follows an integer that's called n.
 const untranslatable: List<Text> = [
   "begin_repeat,r,,,,",

@@ -61,6 +61,8 @@ const limits: List<Int> = [
 ]
 
 const symbols: List<Text> = ["=", "!=", "<", "<=", ">", ">="]
+const yeses: List<Text> = ["yes", "Yes", "TRUE", "true()"]
+const noes: List<Text> = ["", "", "no", "No", "FALSE", "false()"]
 
 fn pick<T: Copy>(edit rng: Rng, items: [T]) -> T { items[rng.below(items.size)] }
 
@@ -221,6 +223,35 @@ fn write_literal(edit rng: Rng, literal: Literal) -> Text {
 
 pub fn WrittenForm.fields(self) -> List<Field> {
   @rows.filter_map(row => if row is :question(field, _) { field } else { none })
+}
+
+// Returns the survey's CSV, with one question made read-only.
+pub fn WrittenForm.survey_locking(self, edit rng: Rng, name: Str) -> Text {
+  var text = "{write_column(edit rng, ["read_only"])},{@survey[0]}"
+  for index, row in @rows {
+    is_locked = row is :question(field, _) and field.name == name
+    cell = pick(edit rng, if is_locked { yeses } else { noes })
+    text.add("{cell},{@survey[index + 1]}")
+  }
+
+  text
+}
+
+// Returns the first of `rows` whose own condition mentions this question.
+pub fn WrittenForm.first_to_mention(self, name: Str) -> Size? {
+  @rows.find_where(row => match row {
+    :question(_, some(rule)) | :begin_group(some(rule)) => mentions(rule, name)
+    else => false
+  })
+}
+
+fn mentions(rule: Rule, wanted: Str) -> Bool {
+  match rule {
+    :constant(_) => false
+    :comparison(name, _, _) | :selected(name, _) => name == wanted
+    :opposite(inner) => mentions(inner, wanted)
+    :all_of(parts) | :any_of(parts) => parts.any(part => mentions(part, wanted))
+  }
 }
 
 // Draws a reply to every question. A number is at or beside one that a condition may mention.
