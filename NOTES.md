@@ -32,6 +32,8 @@
   and every number has a route.
 - Metadata, calculations and disabled rows aren't printed. A visible question whose answer the
   tablet calculates is refused.
+- A question is read-only unless its `read_only` is empty, no, false or false(). It's printed like
+  any other, without its default, but no condition may mention it.
 - A `select_multiple` is routed by one box at a time. If only a combination of its boxes decides
   where to go, that's left to a checkpoint, even though the destination is certain.
 - Conditions that are too tangled to work out exactly may get a needless or a wordy checkpoint.

@@ -42,7 +42,7 @@ The exit code is 0 for success, 1 if the forms differ, 2 for bad input and 3 if 
   answer compared with a value by `=`, `!=`, `<`, `<=`, `>` or `>=`. A written answer can only be
   compared with `''`. A number has at most 12 digits before its point and 6 after it.
 - **Refused, with the row:** repeats, other types and functions, arithmetic, comparing two answers,
-  and a condition on a calculation or a later question.
+  and a condition on a calculation, a read-only question or a later question.
 
 ## How sure it is
 The proofs run from a form that has been read to its *layout*: each item's number, the jumps that

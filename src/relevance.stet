@@ -5,12 +5,14 @@ import ./condition { Condition }
 import ./form { Question }
 import ./number
 
+// What a row's name stands for.
+pub type Named =
+  | question(position: Size)
+  | read_only  // A question whose answer a tablet may not let anyone change.
+  | unseen     // A calculation or metadata.
+
 // What a condition can mention: the rows that come before it.
-pub data Scope {
-  questions: [Question],
-  // Each row's position among the questions, or none if it's a group, a calculation or metadata.
-  positions: read Map<Text, Size?>,
-}
+pub data Scope { questions: [Question], names: read Map<Text, Named> }
 
 pub data Parsed { condition: Condition, warnings: List<Text> }
 
@@ -123,11 +125,7 @@ fn Parser.operand(edit self) -> Operand {
   if @input.eat_token("$\{") {
     name = @input.eat_until('}')
     @expect_token("}")
-    row = @scope.positions.get(name)
-      else fail Unsupported { reason: "there's no question called {name} before this row" }
-    return :answer(row else fail Unsupported {
-      reason: "{name} isn't a question, so an interviewer can't look it up",
-    })
+    return :answer(@scope.position_of(name))
   }
 
   for quote in ["'", "\""] {
@@ -142,6 +140,17 @@ fn Parser.operand(edit self) -> Operand {
   if numeral.is_empty() { fail @expected("$\{question}, a quoted value or a number") }
   if not number.is_numeral(numeral) { fail Unsupported { reason: "'{numeral}' isn't a number" } }
   :value(Value { text: numeral, is_quoted: false })
+}
+
+fn Scope.position_of(self, name: Str) -> Size {
+  reason = match @names.get(name) {
+    some(:question(position)) => return position
+    some(:read_only) => "{name} is read-only, so its answer comes from the tablet"
+    some(:unseen) => "{name} isn't a question, so an interviewer can't look it up"
+    none => "there's no question called {name} before this row"
+  }
+
+  fail Unsupported { reason }
 }
 
 fn Parser.expect_token(edit self, token: Str) {

@@ -3,14 +3,14 @@ import ./small_forms { ticked, yes_no }
 
 fn parsed(text: Str) -> Parsed {
   questions = [yes_no(), yes_no(), yes_no(), Question { name: "age", kind: :integer }]
-  positions: Map<Text, Size?> = Map.of_pairs([
-    ("a", some(0)),
-    ("b", some(1)),
-    ("c", some(2)),
-    ("age", some(3)),
-    ("total", none),
+  names: Map<Text, Named> = Map.of_pairs([
+    ("a", :question(0)),
+    ("b", :question(1)),
+    ("c", :question(2)),
+    ("age", :question(3)),
+    ("total", :unseen),
   ])
-  parse(text, Scope { questions, positions })
+  parse(text, Scope { questions, names })
 }
 
 fn meaning(text: Str) -> Condition { parsed(text).condition }

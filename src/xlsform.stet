@@ -2,7 +2,7 @@
 import ./condition { Answer, Condition }
 import ./form { Choice, Choices, Form, Kind, Question }
 import ./languages { Translated }
-import ./relevance { Scope }
+import ./relevance { Named, Scope }
 import ./sheet { Problem, Sheet }
 
 pub type Lists = Map<Text, List<Choice>>
@@ -15,6 +15,7 @@ data Columns {
   name: Size,
   relevant: Size?,
   required: Size?,
+  read_only: Size?,
   calculation: Size?,
   disabled: Size?,
   label: Translated,
@@ -25,7 +26,7 @@ data Group { relevance: Condition, if_unclosed: Problem }
 
 type Builder {
   form: Form = Form(),
-  positions: Map<Text, Size?> = Map(),
+  names: Map<Text, Named> = Map(),
   open_groups: List<Group> = [],
   headings: List<Text> = [],  // One for each open group that has no questions yet.
   warnings: List<Problem> = [],
@@ -62,6 +63,7 @@ pub fn read_survey(take rows: Sheet, lists: Lists, language: Str? = none) -> Sur
     name: rows.required_column(["name"]),
     relevant: rows.column(["relevant", "relevance", "bind::relevant"]),
     required: rows.column(["required", "bind::required"]),
+    read_only: rows.column(["read_only", "readonly", "bind::readonly"]),
     calculation: rows.column(["calculation", "calculate", "bind::calculate"]),
     disabled: rows.column(["disabled"]),
     label: languages.find(rows, "label", language),
@@ -78,7 +80,7 @@ fn Builder.add_row(edit self, row: Sheet, columns: Columns, lists: Lists) {
   is_empty = row.cell(columns.row_type).is_empty() and row.cell(columns.name).is_empty()
   if is_empty or is_yes(row.cell(columns.disabled)) { return }
   match row_type(row, columns, lists) {
-    :unseen => @declare(row, row.cell(columns.name), none)
+    :unseen => @declare(row, row.cell(columns.name), :unseen)
     :begin_group => {
       relevance = @read_relevance(row, columns)
       @open_groups.push(Group { relevance, if_unclosed: row.problem("this group never ends") })
@@ -96,7 +98,8 @@ fn Builder.add_question(edit self, row: Sheet, columns: Columns, kind: Kind) {
   (name, label) = (row.cell(columns.name), columns.label.cell(row))
   if name.is_empty() and kind is not :note { fail row.problem("a question needs a name") }
   own = @read_relevance(row, columns)
-  @declare(row, name, @form.questions.size)
+  is_editable = is_no(row.cell(columns.read_only))
+  @declare(row, name, if is_editable { :question(@form.questions.size) } else { :read_only })
 
   // allow(slow-guard): it's one more walk of a condition that was just parsed.
   @form.add(Question {
@@ -123,20 +126,21 @@ fn inside(groups: [Group], own: Condition) -> Condition {
   condition.all_of(groups.map(group => group.relevance) + [own])
 }
 
-fn Builder.declare(edit self, row: Sheet, name: Str, position: Size?) {
+fn Builder.declare(edit self, row: Sheet, name: Str, named: Named) {
   if name.is_empty() { return }
-  if @positions.has(name) { fail row.problem("an earlier row is also called {name}") }
-  @positions[name] = position
+  if @names.has(name) { fail row.problem("an earlier row is also called {name}") }
+  @names[name] = named
 }
 
 fn Builder.read_relevance(edit self, row: Sheet, columns: Columns) -> Condition {
-  scope = Scope { questions: @form.questions, positions: @positions }
+  scope = Scope { questions: @form.questions, names: @names }
   parsed = relevance.parse(row.cell(columns.relevant), scope) catch e { fail row.problem(e.reason) }
   for warning in parsed.warnings { @warnings.push(row.problem(warning)) }
   parsed.condition
 }
 
 fn is_yes(cell: Str) -> Bool { cell.lower_ascii() is "yes" | "true" | "true()" }
+fn is_no(cell: Str) -> Bool { cell.lower_ascii() is "" | "no" | "false" | "false()" }
 
 fn row_type(row: Sheet, columns: Columns, lists: Lists) -> RowType {
   written = row.cell(columns.row_type)
