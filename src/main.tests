@@ -133,6 +133,18 @@ test "labels are printed in the language that's asked for, or else in the first"
   })
 }
 
+test "a form is printed in one language, even if only some columns have its code" with scenarios {
+  with_tool(() => {
+    write_file(
+      "s.csv",
+      "type,name,label::English (en),hint::French,hint::English\nselect_one yn,a,Well?,Lisez,Read\n",
+    )
+    write_file("c.csv", "list_name,name,label::French,label::English\nyn,y,Oui,Yes\n")
+    expect run_command("print s.csv c.csv {each("", "--language en")}").stdout
+      .contains("Well? [a] (optional)\n      Hint: Read\n      ( ) Yes\n")
+  })
+}
+
 test "from written sheets to printed text, a pencil asks what a tablet asks" (seed: Int)
     with scenarios {
   var rng = random.new(seed)
