@@ -145,6 +145,51 @@ test "a form is printed in one language, even if only some columns have its code
   })
 }
 
+// Two of these have one name, so only their codes tell them apart.
+const spoken: List<(Text, Text)> = [
+  ("English", "en"),
+  ("Français", "fr"),
+  ("Kurdish", "kmr"),
+  ("Kurdish", "ckb"),
+]
+
+fn spellings_of(language: (Text, Text)) -> List<Text> {
+  (name, code) = language
+  with_code: List<Text> = ["{name} ({code})", "{name.lower_ascii()}({code})", code]
+  if name == "Kurdish" { with_code } else { with_code + [name] }
+}
+
+// Returns a column for each language, in any order and any spelling, and a row's cells for them.
+fn translations(edit rng: random.Rng, kind: Str, is_in_full: Bool = false) -> (Text, Text) {
+  var columns = List<Text>(), cells = List<Text>()
+  for language in rng.sample(spoken, spoken.size) {
+    spellings = spellings_of(language)
+    columns.push("{kind}::{spellings[if is_in_full { 0 } else { rng.below(spellings.size) }]}")
+    cells.push("in-{language.1}")
+  }
+
+  (columns.join(","), cells.join(","))
+}
+
+test "text that's there in the form's language is never printed in another" (seed: Int)
+    with scenarios {
+  var rng = random.new(seed)
+  labels = translations(edit rng, "label", is_in_full: true)
+  hints = translations(edit rng, "hint")
+  choices = translations(edit rng, "label")
+  with_tool(() => {
+    write_file("s.csv", "type,name,{labels.0},{hints.0}\nselect_one l,a,{labels.1},{hints.1}\n")
+    write_file("c.csv", "list_name,name,{choices.0}\nl,x,{choices.1}\n")
+    expect run_command("print s.csv c.csv").stdout.count(labels.1.cut(',').0) == 3
+    for language in spoken {
+      for wanted in spellings_of(language)[1..] {
+        page = run_command("print s.csv c.csv --language '{wanted}'").stdout
+        expect page.count("in-{language.1}") == 3
+      }
+    }
+  })
+}
+
 test "from written sheets to printed text, a pencil asks what a tablet asks" (seed: Int)
     with scenarios {
   var rng = random.new(seed)
