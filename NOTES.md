@@ -49,7 +49,8 @@
 - A label is printed in its author's words, even if they read like a jump, as "No -> go to 5" does.
 - `${name}` in a label is printed as "[answer to 3]", or as "[name]" if it isn't a question.
 - Without `--language`, labels are in the language of the survey's first label column. Text that's
-  missing in that language is printed in another.
+  missing in that language is printed in another. A column of hints or choices is in that language
+  if it has its code or, failing that, its name, so `hint::English` goes with `label::English (en)`.
 - In `--interviews`, a choice is given by its name, and several by names with spaces between them.
   Other columns are ignored, and a question with no column is blank, with a warning. An answer to a
   skipped question is checked but not used. A row that a tablet wouldn't take is refused, and so is

@@ -11,41 +11,41 @@ fn language_of(column: Str, kind: Str) -> Str? {
   if name == kind { language } else { none }
 }
 
-// A language can be asked for by its name, by its code, or by both as the column has them.
-fn is_called(language: Str, wanted: Str) -> Bool {
-  (name, code) = language.cut('(')
-  unicode.equals_no_case(language, wanted)
-    or unicode.equals_no_case(name.trim(), wanted)
-    or (code is some(rest) and unicode.equals_no_case(rest.trim_suffix(")"), wanted))
+// How well a column's language matches the one that's wanted, from best to worst.
+type Likeness = same | same_code | same_name | different
+
+// A language is written as its name, its code or both. A lone word could be either.
+fn name_and_code(language: Str) -> (Str, Str) {
+  (name, some(rest)) = language.cut('(') else return (language, language)
+  (unicode.trim(name), unicode.trim(rest.trim_suffix(")")))
 }
 
-// Returns the language of the sheet's first labels.
-pub fn first(rows: Sheet) -> Text? {
-  for column in rows.columns {
-    if language_of(column, "label") is some(language) { return language }
-  }
-
-  none
+fn likeness(language: Str, wanted: Str) -> Likeness {
+  if unicode.equals_no_case(language, wanted) { return :same }
+  (name, code) = name_and_code(language)
+  (wanted_name, wanted_code) = name_and_code(wanted)
+  if unicode.equals_no_case(code, wanted_code) { return :same_code }
+  if unicode.equals_no_case(name, wanted_name) { :same_name } else { :different }
 }
 
-pub fn has_labels(rows: Sheet, wanted: Str) -> Bool {
-  rows.columns.any(
-    column => language_of(column, "label") is some(language) and is_called(language, wanted)
-  )
+// Returns the language to print in, as the survey's labels spell it. It's their first, unless
+// another is wanted.
+pub fn choose(survey: Sheet, wanted: Str?) -> Text? {
+  offered = survey.columns.filter_map(column => language_of(column, "label"))
+  name = wanted else return offered.first()
+  best = offered.min_by(language => Int(likeness(language, name)))
+  if best is some(language) and likeness(language, name) is not :different { return language }
+  fail survey.problem("there's no label::{name} column")
 }
 
 pub fn find(rows: Sheet, kind: Str, wanted: Str?) -> Translated {
-  var best = List<Size>(), others = List<Size>()
+  var found = List<(Likeness, Size)>()
   for index, column in rows.columns {
     language = language_of(column, kind) else continue
-    if wanted is some(name) and is_called(language, name) {
-      best.push(index)
-    } else {
-      others.push(index)
-    }
+    found.push((if wanted is some(name) { likeness(language, name) } else { :different }, index))
   }
 
-  Translated { columns: best + others }
+  Translated { columns: found.sorted_by(pair => Int(pair.0)).map(pair => pair.1) }
 }
 
 // Text that hasn't been translated is better printed in another language than left out.

@@ -55,7 +55,7 @@ fn warn(message: Str) { _ = report(0, "warning: {message}") }
 
 fn read_form(survey_file: cli.File, choices_file: cli.File?, wanted: Text? = none) -> Form {
   rows = sheet.open("survey", io.read_text(survey_file.path()))
-  language = wanted else languages.first(rows)
+  language = languages.choose(rows, wanted)
   var lists = xlsform.Lists()
   if choices_file is some(file) {
     lists = xlsform.read_choices(sheet.open("choices", io.read_text(file.path())), language)

@@ -54,10 +54,6 @@ pub fn read_choices(take rows: Sheet, language: Str? = none) -> Lists {
 }
 
 pub fn read_survey(take rows: Sheet, lists: Lists, language: Str? = none) -> Survey {
-  if language is some(name) and not languages.has_labels(rows, name) {
-    fail rows.problem("there's no label::{name} column")
-  }
-
   columns = Columns {
     row_type: rows.required_column(["type"]),
     name: rows.required_column(["name"]),
