@@ -32,6 +32,12 @@ test "a list is numbered if its names don't tell its choices apart" {
     == ["1) Other [n]", "2) Other [s]", "3) Other [s]"]
 }
 
+test "an Arabic label's direction marks, and a pasted line break, aren't printed as damage" {
+  expect tidy("نعم\u{200f}") == "نعم\u{200f}"
+  expect tidy("اتصل \u{202a}+963 11 123\u{202c}") == "اتصل \u{200e}+963 11 123"
+  expect tidy("One.{each("\u{b}", "\u{2028}", " \u{2029}")}Two.") == "One. Two."
+}
+
 const pieces: List<Text> = ["a", " ", "\n", "[a]", "1) ", "2) ", "$\{a}", "\u{1}", "\u{2}"]
 
 type Picks = List<u8> where it.size <= 3
