@@ -38,6 +38,29 @@ test "an Arabic label's direction marks, and a pasted line break, aren't printed
   expect tidy("One.{each("\u{b}", "\u{2028}", " \u{2029}")}Two.") == "One. Two."
 }
 
+// Says whether this could control a terminal, break a line, or turn the rest of the line around.
+fn is_disruptive(character: Char) -> Bool {
+  unicode.category(character) is :control | :line_separator | :paragraph_separator
+    or character is '\u{202a}'..='\u{202e}' | '\u{2066}'..='\u{2069}'
+}
+
+test "any character that people write is printed as it looks, and none can disrupt the page" {
+  // The planes above these are for private use.
+  for code in 0..0xf0000 {
+    character = Char.of(u32(code)) else continue
+    if unicode.category(character) is :unassigned { continue }
+    printed = tidy("a{character}b")
+    expect not printed.char_list().any(is_disruptive)
+    if not is_disruptive(character) {
+      expect printed == "a{character}b"
+    } else if character.is_space() {
+      expect printed == "a b"
+    } else if unicode.is_default_ignorable(character) {
+      expect printed.char_list().filter(c => not unicode.is_default_ignorable(c)) == ['a', 'b']
+    }
+  }
+}
+
 const pieces: List<Text> = ["a", " ", "\n", "[a]", "1) ", "2) ", "$\{a}", "\u{1}", "\u{2}"]
 
 type Picks = List<u8> where it.size <= 3
