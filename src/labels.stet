@@ -1,5 +1,4 @@
 // Turns the text that a form's author wrote into the text that's printed.
-import printf
 import unicode
 import ./form { Choice, Choices, Question }
 
@@ -21,7 +20,30 @@ pub fn for_paper(questions: [Question], numbers: [Size]) -> List<Question> {
 }
 
 // Puts one space between words, and takes out whatever could control a terminal.
-pub fn tidy(words: Str) -> Text { printf.replace_control_chars(words.words().list().join(" ")) }
+pub fn tidy(words: Str) -> Text {
+  var safe = ""
+  for character in words.chars {
+    if stand_in(character) is some(printed) { safe.push_char(printed) }
+  }
+
+  safe.words().list().join(" ")
+}
+
+const left_to_right_mark: Char = '\u{200e}'
+const right_to_left_mark: Char = '\u{200f}'
+
+// A direction mark is harmless, since it acts like an unseen letter. But a code that opens a run in
+// one direction lasts until it's closed, and could turn a jump around, so it's reduced to a mark.
+fn stand_in(character: Char) -> Char? {
+  if not character.is_unsafe_to_print() { return character }
+  match character {
+    '\u{200e}' | '\u{200f}' | '\u{61c}' => character  // These are the marks.
+    '\u{202a}' | '\u{202d}' | '\u{2066}' => left_to_right_mark
+    '\u{202b}' | '\u{202e}' | '\u{2067}' => right_to_left_mark
+    '\u{202c}' | '\u{2068}' | '\u{2069}' => none  // These have no direction of their own.
+    else => if character.is_space() { ' ' } else { '\u{fffd}' }
+  }
+}
 
 // A tablet fills in an earlier answer for `${name}`. On paper, the interviewer looks it up.
 fn with_references(words: Str, numbers: Map<Text, Size>) -> Text {

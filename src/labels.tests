@@ -14,6 +14,7 @@ test "so can two whose labels only differ in what paper doesn't show" {
     ("Well (open)", "Well\n\t(open)"),
     ("Well (open)", "Well \u{a0}(open)"),
     ("Well (open)", "Well \u{200b} (op\u{ad}en)"),
+    ("نعم", "\u{202b}نعم\u{202c}\u{200f}"),
     ("Café", "Cafe\u{301}"),
     ("Well\u{1}", "Well\u{2}"),
     ("Since $\{age}", "Since [answer to 3]"),
