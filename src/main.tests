@@ -80,6 +80,16 @@ test "the example's interviews are compared" with scenarios {
   })
 }
 
+test "an interview names a choice, whichever of them has a curled apostrophe" with scenarios {
+  with_tool(() => {
+    write_file("s.csv", "type,name\n{each("select_one", "select_multiple")} need,a\n")
+    write_file("c.csv", "list_name,name\nneed,savon\nneed,{each("d’eau", "d'eau")}\n")
+    write_file("in.csv", "a\n{each("d'eau", "d’eau")}\n")
+    result = run_command("compare s.csv c.csv --interviews in.csv")
+    expect result.stderr == "" and result.exit_code == 0
+  })
+}
+
 test "interviews are made up if none are given, and a seed repeats them" with scenarios {
   with_tool(() => {
     expect run_command("compare survey.csv choices.csv").stdout.lines() == [
