@@ -3,6 +3,7 @@
 import random { Rng }
 import ./pencil { Reply }
 
+// `name` is what a tablet stores. The sheets may curl its apostrophe.
 pub data Option { name: Text, label: Text }
 
 // `limits` has the numbers that conditions compare the answer with, in millionths.
@@ -34,7 +35,7 @@ const kinds: List<Text> = [
   "integer", "integer", "decimal", "decimal", "text", "geopoint", "note", "acknowledge",
 ]
 
-const names: List<Text> = ["yes", "no", "other", "1", "01", "2", "10", "-99", "0.5"]
+const names: List<Text> = ["yes", "no", "other", "d'eau", "1", "01", "2", "10", "-99", "0.5"]
 
 const labels: List<Text> = [
   "Yes",
@@ -93,7 +94,7 @@ pub fn draw(edit rng: Rng) -> WrittenForm {
     "{write_column(edit rng, ["list_name"])},name,{write_column(edit rng, ["label", "English"])}\n"
   for field in fields {
     for option in field.options {
-      choices.add(csv_row([field.name, option.name, option.label]))
+      choices.add(csv_row([field.name, as_typed(edit rng, option.name), option.label]))
     }
   }
 
@@ -144,6 +145,8 @@ fn draw_test(edit rng: Rng, field: Field) -> Rule {
 }
 
 fn numeral(millionths: Int) -> Text { "{F64(millionths) / 1_000_000.0}" }
+
+fn as_typed(edit rng: Rng, name: Str) -> Text { name.replace("'", pick(edit rng, ["'", "’"])) }
 
 fn csv_row(cells: [Str]) -> Text {
   cells.map(cell => "\"{cell.replace("\"", "\"\"")}\"").join(",") + "\n"
@@ -217,8 +220,9 @@ fn write(edit rng: Rng, rule: Rule, is_in_and: Bool = false) -> Text {
 
 fn write_literal(edit rng: Rng, literal: Literal) -> Text {
   if not literal.is_quoted { return literal.text }
-  (open, close) = pick(edit rng, [("'", "'"), ("\"", "\""), ("‘", "’"), ("“", "”")])
-  "{open}{literal.text}{close}"
+  quotes = [("\"", "\""), ("“", "”"), ("'", "'"), ("‘", "’")]
+  (open, close) = pick(edit rng, if literal.text.has('\'') { quotes[..2] } else { quotes[..] })
+  "{open}{as_typed(edit rng, literal.text)}{close}"
 }
 
 pub fn WrittenForm.fields(self) -> List<Field> {
