@@ -37,7 +37,7 @@
 - A `select_multiple` is routed by one box at a time. If only a combination of its boxes decides
   where to go, that's left to a checkpoint, even though the destination is certain.
 - Conditions that are too tangled to work out exactly may get a needless or a wordy checkpoint.
-- A curled quote counts as a straight one, in a condition and in the choice's name that it mentions.
+- A curled quote counts as a straight one, in a condition, a choice's name and an interview.
 - A number question's answer is compared as a number even with a quoted value, so 2.5 equals '2.50'.
 - A value that matches no answer, such as a misspelled choice, gets a warning and never matches.
 - A question that can never be asked gets a warning from `print`. It keeps its number, and is

@@ -17,13 +17,6 @@ pub data Value { text: Text, is_quoted: Bool }
 
 pub data Unsupported { reason: Text }
 
-// Spreadsheets curl quotes as they're typed, and the tools that build a form straighten them, both
-// in conditions and in choices' names.
-pub fn straightened(text: Str) -> Text {
-  if text.is_ascii() { return text }
-  text.replace("‘", "'").replace("’", "'").replace("“", "\"").replace("”", "\"")
-}
-
 pub fn compare(question: Size, kind: Kind, operator: Operator, value: Value) -> Condition {
   if operator is :equal and value.text.is_empty() { return has(question, :answered).negated() }
   match kind {
@@ -139,7 +132,7 @@ fn as_float(text: Str) -> F64? {
 fn positions_where(choices: [Choice], accepts: fn(Str) -> Bool) -> List<Size> {
   var positions = List<Size>()
   for position, choice in choices {
-    if accepts(straightened(choice.name)) { positions.push(position) }
+    if accepts(choice.name) { positions.push(position) }
   }
 
   positions

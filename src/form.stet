@@ -1,6 +1,7 @@
 // The digital form, and how a tablet goes through it.
 import ./condition { Answer, Condition }
 
+// `name` is what a tablet stores, so its quotes are straight.
 pub data Choice { name: Text, label: Text }
 pub type Choices = List<Choice> where it.size > 0
 

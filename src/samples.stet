@@ -20,7 +20,7 @@ pub fn read(digital: Form, row: Sheet, columns: [Size?]) -> List<Answer> {
   for position, question in digital.questions {
     cell = row.cell(columns[position])
     answers.push(
-      parse_answer(question.kind, cell)
+      parse_answer(question.kind, sheet.straightened(cell))
         else fail row.problem("{question.name} takes {expectation(question.kind)}, not \"{cell}\"")
     )
   }

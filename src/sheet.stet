@@ -69,6 +69,13 @@ pub fn Sheet.required_column(self, names: [Str]) -> Size {
 // A column that the sheet doesn't have is empty in every row.
 pub fn Sheet.cell(self, column: Size?) -> Str { unicode.trim(@reader.row[column else return ""]) }
 
+// Spreadsheets curl quotes as they're typed, and the tools that build a form straighten them, both
+// in conditions and in choices' names.
+pub fn straightened(text: Str) -> Text {
+  if text.is_ascii() { return text }
+  text.replace("‘", "'").replace("’", "'").replace("“", "\"").replace("”", "\"")
+}
+
 pub fn Sheet.problem(self, reason: Str) -> Problem {
   Problem { sheet: @name, row: @reader.row_number, reason }
 }

@@ -38,7 +38,8 @@ pub fn read_choices(take rows: Sheet, language: Str? = none) -> Lists {
   labels = languages.find(rows, "label", language)
   var lists = Lists(), seen = Set<(Text, Text)>()
   while rows.next() {
-    (list, name, label) = (rows.cell(list_column), rows.cell(name_column), labels.cell(rows))
+    (list, label) = (rows.cell(list_column), labels.cell(rows))
+    name = sheet.straightened(rows.cell(name_column))
     if list.is_empty() and name.is_empty() { continue }
     if list.is_empty() or name.is_empty() { fail rows.problem("a choice needs a list and a name") }
     if seen.has((list, name)) {

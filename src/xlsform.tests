@@ -134,6 +134,7 @@ test "a condition on a read-only question is refused, since only the tablet has 
 test "a list's choices need names of their own" {
   (rows, reason) = each(
     ("yn,yes\nyn,yes", "yn already has a choice called yes"),
+    ("yn,d'eau\nyn,d’eau", "yn already has a choice called d'eau"),
     ("yn,yes\nyn,", "a choice needs a list and a name"),
   )
   _ = read_choices(sheet.open("choices", "list_name,name\n{rows}")) catch e {
