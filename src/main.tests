@@ -90,6 +90,17 @@ test "an interview names a choice, whichever of them has a curled apostrophe" wi
   })
 }
 
+test "an answer may have more digits than a condition's number" with scenarios {
+  with_tool(() => {
+    write_file("s.csv", "type,name,relevant\ndecimal,a,\ntext,b,$\{a} > 0.123456\n")
+    write_file("in.csv", "a\n33.5138073\n0.1234561\n0.1234559\n2348012345678\n")
+    report = run_command("compare s.csv --interviews in.csv --show").stdout
+    expect report.lines().filter_map(line => line.strip_prefix("  paper:  "))
+      == ["1 2", "1 2", "1", "1 2"]
+    expect run_command("print s.csv").stdout.contains("If it's more than 0.123456  -> go to 2")
+  })
+}
+
 test "interviews are made up if none are given, and a seed repeats them" with scenarios {
   with_tool(() => {
     expect run_command("compare survey.csv choices.csv").stdout.lines() == [
