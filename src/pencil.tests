@@ -131,21 +131,21 @@ fn Item.has_room_for(self, reply: Reply) -> Bool {
   }
 }
 
-fn millionths(number: Str) -> Int {
+fn billionths(number: Str) -> Int {
   (whole, fraction) = number.cut('.')
-  "{whole}{(fraction else "").pad_end(6, '0')}".to_int() else panic("not a number: {number}")
+  "{whole}{(fraction else "").pad_end(9, '0')}".to_int() else panic("not a number: {number}")
 }
 
 fn is_in_range(words: Str, reply: Reply) -> Bool {
   :number(given) = reply else return false
-  number = millionths(given)
+  number = billionths(given)
   words.split_text(" and ").all(bound => match bound.words().list() {
     ["a", "number"] => true
-    ["at", "least", limit] => number >= millionths(limit)
-    ["at", "most", limit] => number <= millionths(limit)
-    ["more", "than", limit] => number > millionths(limit)
-    ["less", "than", limit] => number < millionths(limit)
-    [limit] => number == millionths(limit)
+    ["at", "least", limit] => number >= billionths(limit)
+    ["at", "most", limit] => number <= billionths(limit)
+    ["more", "than", limit] => number > billionths(limit)
+    ["less", "than", limit] => number < billionths(limit)
+    [limit] => number == billionths(limit)
     else => panic("can't read {bound}")
   })
 }

@@ -258,7 +258,8 @@ fn mentions(rule: Rule, wanted: Str) -> Bool {
   }
 }
 
-// Draws a reply to every question. A number is at or beside one that a condition may mention.
+// Draws a reply to every question. A number is at or beside one that a condition may mention, and
+// may have more places than a condition's can.
 pub fn WrittenForm.draw_replies(self, edit rng: Rng) -> Map<Text, Reply> {
   var replies = Map<Text, Reply>()
   for field in @fields() {
@@ -268,7 +269,10 @@ pub fn WrittenForm.draw_replies(self, edit rng: Rng) -> Map<Text, Reply> {
       "note" => :nothing
       _ if not field.is_required and rng.chance(0.2) => :nothing
       "integer" => :number("{near / 1_000_000 + rng.between(-1, 1)}")
-      "decimal" => :number(numeral(near + pick(edit rng, [-500_000, -1, 0, 0, 1, 500_000])))
+      "decimal" => {
+        nearby = F64(near + pick(edit rng, [-500_000, -1, 0, 0, 1, 500_000])) / 1_000_000.0
+        :number(if rng.chance(0.3) { "{nearby.to_fixed(6)}{rng.below(10)}" } else { "{nearby}" })
+      }
       "select_multiple" => :ticks(rng.sample(boxes, rng.between(1, boxes.size)))
       "select_one" | "acknowledge" => :ticks([pick(edit rng, boxes)])
       else => :words
@@ -283,7 +287,7 @@ pub fn Field.stored(self, replies: Map<Text, Reply>) -> Text {
   match replies.get(@name) else panic("no reply to {@name}") {
     :nothing => ""
     :words => "some words"
-    :number(number) => number
+    :number(number) => if number.has('.') { number.without_trailing_zeros() } else { number }
     :ticks(boxes) => boxes.map(box => @options[box].name).join(" ")
   }
 }
