@@ -9,9 +9,6 @@
   copy of every checkpoint that follows it.
 - **What if a required question gets no answer?** A tablet won't go on, so there's no digital
   interview to match, and the paper gives no route. Only an optional question has one for no answer.
-- **Can a decimal answer have more than 6 places?** A tablet would take one, but here it's taken to
-  have at most 6. That only shows if a condition's own number has all 6: for `> 0.123456`, the page
-  has "at most 0.123456" and "at least 0.123457", and the interviewer has to round.
 
 ## Rules that must always hold
 1. For the same answers, the paper form asks exactly the questions that the tablet asks, in the

@@ -40,7 +40,7 @@ The exit code is 0 for success, 1 if the forms differ, 2 for bad input and 3 if 
   Text, dates, locations and media get a line to write on. Groups can nest, and have conditions.
 - **Conditions:** `and`, `or`, `not()`, `true()`, `false()`, `selected(${q}, 'name')`, and an earlier
   answer compared with a value by `=`, `!=`, `<`, `<=`, `>` or `>=`. A written answer can only be
-  compared with `''`. A number has at most 12 digits before its point and 6 after it.
+  compared with `''`. A condition's number has at most 12 digits before its point and 6 after it.
 - **Refused, with the row:** repeats, other types and functions, arithmetic, comparing two answers,
   and a condition on a calculation, a read-only question or a later question.
 
@@ -66,8 +66,7 @@ Three parts of reading are proved too, though what the parser passes to them is 
 - `and`, `or` and `not()` keep their meaning when their parts are joined.
 - A question applies just when its own condition holds, and so do those of the groups around it.
 
-The proofs count a decimal answer in millionths, so they don't cover one with more than 6 places.
-They don't rule out a crash, either.
+The proofs don't rule out a crash.
 
 **Only tested:**
 - Reading the sheets, finding each question's groups, parsing conditions, matching choices by name,

@@ -24,7 +24,7 @@ pub fn compare(question: Size, kind: Kind, operator: Operator, value: Value) -> 
       reason: "a written answer can only be compared with ''",
     }
     :integer => compare_number(question, :whole, operator, read_number(value))
-    :decimal => compare_number(question, :millionth, operator, read_number(value))
+    :decimal => compare_number(question, :fine, operator, read_number(value))
     :select_one(choices) =>
       condition.any_of(matching(choices, operator, value).map(c => has(question, :ticked(c))))
     :select_multiple(choices) => {
@@ -45,11 +45,7 @@ pub fn selected(question: Size, kind: Kind, value: Value) -> Condition {
     fail Unsupported { reason: "selected() needs a question with choices" }
   }
 
-  word = if value.is_quoted {
-    copy value.text.trim()
-  } else {
-    Step.millionth.show(read_number(value).units)
-  }
+  word = if value.is_quoted { copy value.text.trim() } else { number.show(read_number(value)) }
 
   if word.is_empty() or word.has(' ') {
     fail Unsupported { reason: "selected() needs the name of one choice" }
@@ -92,7 +88,7 @@ fn compare_number(
   claim every sheet: [Answer] {
     result.is_true(sheet)
       == (answer_at(sheet, question) is :number(steps)
-        and operator.relates(steps * step.millionths, limit.units))
+        and operator.relates(steps * step.halves, 2 * limit.units))
   }
 
   (low, high) = match operator {

@@ -28,7 +28,7 @@ test "numbers compare as in arithmetic, and a blank passes no comparison" {
   expect not whole.holds([:blank]) and not decimal.holds([:blank])
   for near in -3..=3 {
     expect whole.holds([:number(near)]) == plainly(operator, near * 10, tenths)
-    expect decimal.holds([:number(tenths * 100_000 + near)]) == plainly(operator, near, 0)
+    expect decimal.holds([:number(tenths * 200_000 + near)]) == plainly(operator, near, 0)
     expect plainly(operator.mirrored, 0, near) == plainly(operator, near, 0)
   }
 }

@@ -8,7 +8,7 @@ fn reply_to(question: Question, answer: Answer) -> Reply {
   match answer {
     :blank => :nothing
     :written => :words
-    :number(steps) if question.kind is :decimal => :number((F64(steps) / 1_000_000.0).to_fixed(6))
+    :number(steps) if question.kind is :decimal => :number((F64(steps) / 2_000_000.0).to_fixed(7))
     :number(steps) => :number("{steps}")
     :choice(chosen) => :ticks([chosen])
     :choices(chosen) => :ticks(chosen)
@@ -66,11 +66,11 @@ test "a checkpoint names one box, even if two labels only differ in their spaces
 }
 
 test "a range that's below zero, or has a fraction, can be followed" {
-  range = Test { property: :between(-2_500_000, 499_999), expected: each(true, false) }
+  range = Test { property: :between(-5_000_000, 999_999), expected: each(true, false) }
   digital = with_follow_ups(Question { name: "change", kind: :decimal }, :fact(0, range))
   text = questionnaire(digital, lay_out(digital))
   expect text.contains("If it's at least -2.5 and less than 0.5")
-  answers = [-2_500_001, -2_500_000, 0, 499_999, 500_000].map(steps => Answer.number(steps))
+  answers = [-5_000_001, -5_000_000, 0, 999_999, 1_000_000].map(steps => Answer.number(steps))
   sheets = (answers + [:blank]).map(answer => [answer] + List.filled(3, Answer.choice(0)))
   expect_pencil_agrees(digital, text, sheets)
 }

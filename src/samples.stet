@@ -39,12 +39,8 @@ fn parse_answer(kind: Kind, cell: Str) -> Answer? {
   if cell.is_empty() { return :blank }
   match kind {
     :note | :write_in => :written
-    :integer => {
-      given = try number.read(cell)
-      if Step.whole.floor(given) != Step.whole.ceiling(given) { return none }
-      :number(Step.whole.floor(given))
-    }
-    :decimal => :number(Step.millionth.floor(try number.read(cell)))
+    :integer => :number(try Step.whole.count(cell))
+    :decimal => :number(try Step.fine.count(cell))
     :select_one(choices) => :choice(try choices.find_where(choice => choice.name == cell))
     :select_multiple(choices) => {
       var chosen = List<Size>()
@@ -60,8 +56,8 @@ fn parse_answer(kind: Kind, cell: Str) -> Answer? {
 fn expectation(kind: Kind) -> Str {
   match kind {
     :note | :write_in => "any text"
-    :integer => "a whole number of at most 12 digits"
-    :decimal => number.description
+    :integer => "a whole number"
+    :decimal => "a number"
     :select_one(_) => "the name of one of its choices"
     :select_multiple(_) => "names of its choices, with spaces between them"
   }

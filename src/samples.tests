@@ -22,14 +22,14 @@ fn refusal(cells: Str) -> Text {
 
 test "a row has an answer of each kind" {
   expect read_row("c0,-3,0.5,c2 c0,hello")
-    == [:choice(0), :number(-3), :number(500_000), :choices([2, 0]), :written]
+    == [:choice(0), :number(-3), :number(1_000_000), :choices([2, 0]), :written]
   expect read_row("c1,,,,") == [:choice(1), :blank, :blank, :blank, :blank]
 }
 
 test "a row that a tablet couldn't have recorded is refused" {
   expect refusal("c0,,,,") == "count is asked and required, but has no answer"
   expect refusal("c2,,,,") == `one takes the name of one of its choices, not "c2"`
-  expect refusal("c0,1.5,,,") == `count takes a whole number of at most 12 digits, not "1.5"`
+  expect refusal("c0,1.5,,,") == `count takes a whole number, not "1.5"`
   expect refusal("c1,,big,,").starts_with("size takes a number")
   expect refusal("c1,,,c0 c9,").starts_with("many takes names of its choices")
 }

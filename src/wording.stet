@@ -60,22 +60,22 @@ fn tick(kind: Kind, choice: Size, expected: Bool) -> Text {
 }
 
 fn range(kind: Kind, low: Int, high: Int) -> Text {
-  step = if kind is :decimal { Step.millionth } else { Step.whole }
-  if low == high { return step.show(low) }
+  step = if kind is :decimal { Step.fine } else { Step.whole }
+  if low == high and not step.is_gap(low) { return step.show(low) }
   var bounds = List<Text>()
-
-  // A decimal's bound reads better as "more than 2" than as "at least 2.000001".
   if low > Int.min_value() {
-    is_strict = kind is :decimal and (low - 1) % 10 == 0
     bounds.push(
-      if is_strict { "more than {step.show(low - 1)}" } else { "at least {step.show(low)}" }
+      if step.is_gap(low) { "more than {step.show(low - 1)}" } else { "at least {step.show(low)}" }
     )
   }
 
   if high < Int.max_value() {
-    is_strict = kind is :decimal and (high + 1) % 10 == 0
     bounds.push(
-      if is_strict { "less than {step.show(high + 1)}" } else { "at most {step.show(high)}" }
+      if step.is_gap(high) {
+        "less than {step.show(high + 1)}"
+      } else {
+        "at most {step.show(high)}"
+      }
     )
   }
 

@@ -6,9 +6,11 @@ test "a range is worded with the numbers that the form's author wrote" {
   expect range(:integer, 11, 49) == "at least 11 and at most 49"
   expect range(:integer, -1, -1) == "-1"
   expect range(:integer, least, most) == "a number"
-  expect range(:decimal, 500_001, 1_999_999) == "more than 0.5 and less than 2"
-  expect range(:decimal, -2_000_000, -500_001) == "at least -2 and less than -0.5"
-  expect range(:decimal, 1_250_000, most) == "at least 1.25"
+  expect range(:decimal, 1_000_001, 3_999_999) == "more than 0.5 and less than 2"
+  expect range(:decimal, -4_000_000, -1_000_001) == "at least -2 and less than -0.5"
+  expect range(:decimal, 2_500_000, most) == "at least 1.25"
+  expect range(:decimal, 2, most) == "at least 0.000001"
+  expect range(:decimal, 1, 1) == "more than 0 and less than 0.000001"
 }
 
 test "a condition becomes an outline that uses the printed numbers" {
