@@ -41,6 +41,17 @@ test "a question that's never asked is jumped over, with a warning" with scenari
   })
 }
 
+test "a label that reads like a jump gets a warning" with scenarios {
+  with_tool(() => {
+    write_file("s.csv", "type,name\nselect_one yn,a\n")
+    write_file("c.csv", "list_name,name,label\nyn,y,Yes\nyn,n,No -> go to 5\n")
+    result = run_command("print s.csv c.csv")
+    expect result.exit_code == 0 and result.stdout.contains("( ) No -> go to 5\n")
+    expect result.stderr
+      == "paperskips: warning: question 1 has words that read like a jump: No -> go to 5\n"
+  })
+}
+
 test "bad input prints no questionnaire" with scenarios {
   with_tool(() => {
     expect run_command("print survey.csv") == CommandResult {
