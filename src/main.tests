@@ -52,6 +52,29 @@ test "a label that reads like a jump gets a warning" with scenarios {
   })
 }
 
+test "a jump that the program didn't derive is never printed without a warning" with scenarios {
+  (words, is_jump) = each(
+    ("-> go to 12", true),
+    ("If not then GO\u{a0}TO\nEND.", true),
+    ("(skip to Q4)", true),
+    ("Skip to question 4", true),
+    ("Do they go to school?", false),
+    ("From 5 to 12", false),
+    ("Two years ago to 2 days ago", false),
+  )
+  var cells: List<Text> = ["Group", "Label", "Hint", "Choice"]
+  cells[each(0..4)] = "\"{words}\""
+  rows =
+    "begin_group,g,{cells[0]},\n{each("select_one", "select_multiple")} l,a,{cells[1]},{cells[2]}"
+  with_tool(() => {
+    write_file("s.csv", "type,name,label,hint\ntext,first,,\n{rows}\nend_group,,,\n")
+    write_file("c.csv", "list_name,name,label\nl,x,{cells[3]}\n")
+    result = run_command("print s.csv c.csv")
+    expect result.exit_code == 0 and result.stderr.lines().size == if is_jump { 1 } else { 0 }
+    expect result.stderr.contains("question 2 has words that read like a jump") == is_jump
+  })
+}
+
 test "bad input prints no questionnaire" with scenarios {
   with_tool(() => {
     expect run_command("print survey.csv") == CommandResult {
