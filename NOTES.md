@@ -44,6 +44,7 @@
   look alike if they differ only in the kind or number of spaces between words, in invisible
   characters or in how an accent was typed. Letters of different alphabets count as different.
 - A label is printed in its author's words, even if they read like a jump, as "No -> go to 5" does.
+  `print` warns of "go to" or "skip to" before a number, such as 5 or Q5, "question" or "end".
 - A label's line breaks become spaces, and its control codes become U+FFFD. Its direction marks are
   kept, and a code that sets the direction of a whole run of text becomes such a mark.
 - `${name}` in a label is printed as "[answer to 3]", or as "[name]" if it isn't a question.

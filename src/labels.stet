@@ -45,6 +45,33 @@ fn stand_in(character: Char) -> Char? {
   }
 }
 
+// Returns the first of a question's texts that an interviewer could take for one of the page's
+// jumps. Its number would be the author's own, and not the page's.
+pub fn false_jump(question: Question) -> Text? {
+  texts = question.headings
+    + [question.label, question.hint]
+    + question.kind.choices().map(choice => choice.label)
+  tidy(try texts.first_where(text => reads_like_jump(text)))
+}
+
+fn reads_like_jump(text: Str) -> Bool {
+  lower = text.lower_ascii()
+  words = unicode
+    .split_where(lower, c => not (unicode.is_letter(c) or c.is_digit()))
+    .filter(word => not word.is_empty())
+  for at in 2..words.size {
+    if words[at - 2] is "go" | "skip" and words[at - 1] == "to" and is_destination(words[at]) {
+      return true
+    }
+  }
+
+  false
+}
+
+fn is_destination(word: Str) -> Bool {
+  word is "end" | "question" or (word.trim_prefix("q").get(0) is some(first) and first.is_digit())
+}
+
 // A tablet fills in an earlier answer for `${name}`. On paper, the interviewer looks it up.
 fn with_references(words: Str, numbers: Map<Text, Size>) -> Text {
   var text = "", rest = words

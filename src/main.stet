@@ -3,6 +3,7 @@ import cli
 import io
 import system
 import ./form { Form }
+import ./labels
 import ./languages
 import ./layout { lay_out }
 import ./printing
@@ -69,8 +70,11 @@ fn read_form(survey_file: cli.File, choices_file: cli.File?, wanted: Text? = non
 fn print(source: Source) -> Outcome {
   digital = read_form(source.survey, source.choices, source.language)
   laid_out = lay_out(digital)
-  for section in laid_out.sections {
+  for position, section in laid_out.sections {
     if section.directions is none { warn("question {section.number} is never asked") }
+    if labels.false_jump(digital.questions[position]) is some(words) {
+      warn("question {section.number} has words that read like a jump: {words}")
+    }
   }
 
   Outcome { output: printing.questionnaire(digital, laid_out) }
