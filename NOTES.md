@@ -9,6 +9,19 @@
   copy of every checkpoint that follows it.
 - **What if a required question gets no answer?** A tablet won't go on, so there's no digital
   interview to match, and the paper gives no route. Only an optional question has one for no answer.
+- **Are needless checkpoints acceptable?** They never change what's asked, but an ordinary pattern
+  can bring them on: 12 questions, then a follow-up for each, then another for each, then a section
+  for "any of those is yes". At 16, every question of that section has a long checkpoint of its own,
+  where one would do. The alternative is a better order for the diagrams, or a warning.
+- **Should a label's own numbers be refused?** Labels are printed as written, so "4. Why?" can
+  come out as "2. 4. Why?", and "go to 4" then has two readings. Words like a jump get a warning, but
+  only in English. Markdown and HTML are printed as typed too. They could be refused, or taken out.
+- **Should the page show where a group ends?** Its title is printed once, above its first question.
+  A jump can pass over that, and a question after the group looks like part of it, which matters for
+  a title such as "About your youngest child". The alternative is a closing line.
+- **Should the page show what only the tablet knows?** It leaves out constraints, choice filters,
+  defaults and the calculations that a label quotes, so an interviewer can record an answer that a
+  tablet would refuse. They could be printed as hints, or the form refused.
 
 ## Rules that must always hold
 1. For the same answers, the paper form asks exactly the questions that the tablet asks, in the
@@ -33,7 +46,8 @@
   any other, without its default, but no condition may mention it.
 - A `select_multiple` is routed by one box at a time. If only a combination of its boxes decides
   where to go, that's left to a checkpoint, even though the destination is certain.
-- Conditions that are too tangled to work out exactly may get a needless or a wordy checkpoint.
+- Conditions that are too tangled to work out exactly may get a needless or a wordy checkpoint. A
+  question that they rule out may then be printed as usual, with no warning, though it's never asked.
 - A curled quote counts as a straight one, in a condition, a choice's name and an interview.
 - A number question's answer is compared as a number even with a quoted value, so 2.5 equals '2.50'.
 - A value that matches no answer, such as a misspelled choice, gets a warning and never matches.
@@ -54,6 +68,7 @@
 - In `--interviews`, a choice is given by its name, and several by names with spaces between them.
   Other columns are ignored, and a question with no column is blank, with a warning. An answer to a
   skipped question is checked but not used. A row that a tablet wouldn't take is refused, and so is
-  a file with no interviews.
+  a file with no interviews. An empty line isn't an interview, even in a file of one column, but a
+  row of empty cells is.
 - A column is found whatever its name's case, with one colon or two, with spaces around those, and
   with a space for an underscore. A row with no type and no name is passed over.

@@ -27,7 +27,8 @@ the water comes from a well or a river, but nobody with a tap gets as far as 7:
 
        8. Do you treat the water before your children drink it? [treats]
 
-`--language French` picks the labels in `label::French (fr)`.
+`--language French` picks the labels in `label::French (fr)`. Read any warnings before you make
+copies: they name questions that are never asked, and labels that read like a jump.
 
 `compare` puts interviews through both forms, and reports any that differ and any question that never
 came up. It makes up 1,000 (`--samples`, `--seed`), or reads them from `--interviews`, a CSV with a
@@ -69,16 +70,19 @@ Three parts of reading are proved too, though what the parser passes to them is 
 The proofs don't rule out a crash.
 
 **Only tested:**
-- Reading the sheets, finding each question's groups, parsing conditions, matching choices by name,
-  and refusing a form at the right row.
+- Reading the sheets, choosing the language, finding each question's groups, parsing conditions,
+  matching choices by name, and refusing a form at the right row.
 - What a condition means to a tablet, such as whether an answer is in a range, or has a tick. The
   proofs use one definition for both forms. It follows XPath's rules, and hasn't been run against a
   real tablet.
 - Writing the layout out as text: its digits, its words and its wrapping, that only one of a number's
   ranges fits, and that no two choices in a list look alike. `compare` doesn't read the text.
-- That no checkpoint is needless. NOTES.md has the two exceptions.
-- Reading and making up interviews, the report, and speed. A form of 20,000 simple questions prints
-  in under a second.
+- That no checkpoint is needless, on small forms and a few large ones. A condition on a dozen or
+  more follow-ups can get needless ones, and so can a `select_multiple` (NOTES.md).
+- Reading and making up interviews, and the report.
+
+A form of 20,000 questions that depend on one answer prints in under a second. A chain in which each
+depends on the one before is slower: 4,000 take a second or two, and 20,000 over 40 seconds.
 
 A test interviewer who sees only the text takes every possible interview of small random forms. They
 also take sample interviews of random sheets, which have written conditions, nested groups, labels
