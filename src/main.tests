@@ -200,6 +200,13 @@ test "a form is printed in one language, even if only some columns have its code
   })
 }
 
+test "a language's name isn't taken for what another has in parentheses" with scenarios {
+  with_tool(() => {
+    write_file("s.csv", "type,name,label::Kurdish (Arabic),label::Arabic (ar)\ntext,a,Ku,Ar\n")
+    expect run_command("print s.csv --language Arabic").stdout.contains("1. Ar [a]")
+  })
+}
+
 // Two of these have one name, so only their codes tell them apart.
 const spoken: List<(Text, Text)> = [
   ("English", "en"),
