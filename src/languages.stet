@@ -12,7 +12,7 @@ fn language_of(column: Str, kind: Str) -> Str? {
 }
 
 // How well a column's language matches the one that's wanted, from best to worst.
-type Likeness = same | same_code | same_name | different
+type Likeness = same | has_it_as_name | same_code | same_name | different
 
 // A language is written as its name, its code or both. A lone word could be either.
 fn name_and_code(language: Str) -> (Str, Str) {
@@ -23,6 +23,7 @@ fn name_and_code(language: Str) -> (Str, Str) {
 fn likeness(language: Str, wanted: Str) -> Likeness {
   if unicode.equals_no_case(language, wanted) { return :same }
   (name, code) = name_and_code(language)
+  if unicode.equals_no_case(name, wanted) { return :has_it_as_name }
   (wanted_name, wanted_code) = name_and_code(wanted)
   if unicode.equals_no_case(code, wanted_code) { return :same_code }
   if unicode.equals_no_case(name, wanted_name) { :same_name } else { :different }
