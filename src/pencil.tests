@@ -11,13 +11,15 @@ pub data Row { words: Text, jump: Text? = none }
 pub data Point { indent: Int, words: Text }
 
 pub data Item {
+  headings: List<Text> = [],  // The lines between this item and the one before, without "===".
   title: Text,
   points: List<Point> = [],
   boxes: List<Row> = [],
   rows: List<Row> = [],  // Whatever else is printed under the title.
 }
 
-pub data Booklet { start: Text?, items: List<Item> }
+// `headings` has those that are below the last item.
+pub data Booklet { start: Text?, items: List<Item>, headings: List<Text> = [] }
 
 const margin = 6
 
@@ -26,7 +28,7 @@ const row_openings: List<Text> = [
 ]
 
 // Takes out the differences that the tests' labels have, but that paper doesn't show.
-fn as_seen(text: Str) -> Text {
+pub fn as_seen(text: Str) -> Text {
   text.replace("\u{a0}", " ").replace("\u{200b}", "").replace("e\u{301}", "é")
 }
 
@@ -39,8 +41,11 @@ pub fn read(text: Str) -> Booklet {
     if block.strip_prefix("Start: go to ") is some(to) {
       booklet.start = to
     } else if block.trim().starts_with("{booklet.items.size + 1}. ") {
-      booklet.items.push(read_item(block.lines().map(line => copy line[margin..])))
-    } else if not block.starts_with("=== ") {
+      item = read_item(block.lines().map(line => copy line[margin..]))
+      booklet.items.push(Item { ..item, headings: replace(edit booklet.headings, []) })
+    } else if block.strip_prefix("=== ") is some(heading) {
+      booklet.headings.push(heading.replace("\n    ", " "))
+    } else {
       panic("expected a heading or number {booklet.items.size + 1}: {block}")
     }
   }
@@ -115,6 +120,19 @@ fn Item.name(self) -> Text {
 pub fn Booklet.number_of(self, name: Str) -> Int {
   index = @items.find_where(item => item.points.is_empty() and item.name() == name)
   1 + (index else panic("{name} isn't printed"))
+}
+
+// Lists every printed jump to an item, by the numbers that it goes from and to. The start is 0.
+pub fn Booklet.jumps(self) -> List<(Int, Int)> {
+  var jumps = List<(Int, Int)>()
+  if @start?.to_int() is some(to) { jumps.push((0, to)) }
+  for index, item in @items {
+    printed = (item.boxes + item.rows).filter_map(row => row.jump)
+      + item.rows.filter_map(row => copy row.words.strip_prefix("Then go to "))
+    for to in printed.filter_map(number => number.to_int()) { jumps.push((index + 1, to)) }
+  }
+
+  jumps
 }
 
 fn Item.has_row(self, opening: Str) -> Bool { @rows.any(row => row.words.starts_with(opening)) }

@@ -1,8 +1,12 @@
+import random
 import ./condition { Answer, Condition, Test }
 import ./diagram { usual_effort }
 import ./layout { lay_out }
-import ./pencil { Reply }
+import ./pencil { Booklet, Reply }
+import ./sheet { open }
 import ./small_forms { choices, every_sheet, form_of, random_form, ticked, yes_no }
+import ./written_forms { WrittenForm }
+import ./xlsform
 
 fn reply_to(question: Question, answer: Answer) -> Reply {
   match answer {
@@ -85,4 +89,69 @@ test "long labels wrap, and can't control the terminal" {
   expect text.lines().all(line => line.char_count() <= 80)
   expect text.contains("   1. \u{fffd}[2J word") and text.contains("[total] [q]")
   expect text.count("word") == 80 and text.contains("word  -> go to END\n")
+}
+
+fn booklet_of(written: WrittenForm) -> Booklet {
+  lists = xlsform.read_choices(open("choices", written.choices))
+  digital = xlsform.read_survey(open("survey", written.survey.join("")), lists).form
+  pencil.read(questionnaire(digital, lay_out(digital)))
+}
+
+// Returns an author's words as a reader should find them.
+fn as_read(words: Str, booklet: Booklet) -> Text {
+  seen = pencil.as_seen(words).words().list().join(" ")
+  seen.replace("$\{q0}", "[answer to {booklet.number_of("q0")}]")
+}
+
+// A titled group, with the numbers of its first and last items.
+data Span { title: Text, first: Int, last: Int }
+
+fn spans_of(written: WrittenForm, booklet: Booklet) -> List<Span> {
+  written.titled_groups().map(group => {
+    number = booklet.number_of(group.first)
+    has_checkpoint = number > 1 and not booklet.items[number - 2].points.is_empty()
+    Span {
+      title: as_read(group.title, booklet),
+      first: if has_checkpoint { number - 1 } else { number },
+      last: booklet.number_of(group.last),
+    }
+  })
+}
+
+test "whoever comes into a group finds its title just above where they land" (seed: Int) {
+  var rng = random.new(seed)
+  written = written_forms.draw(edit rng)
+  booklet = booklet_of(written)
+  moves = booklet.jumps() + List.filled_by(booklet.items.size, from => (Int(from), from + 1))
+  for span in spans_of(written, booklet) {
+    for (from, to) in moves {
+      if from < span.first <= to <= span.last {
+        expect booklet.items[to - 1].headings.any(
+          heading => heading.trim_suffix(" (continued)") == span.title
+        )
+      }
+    }
+  }
+}
+
+test "the lines between two items say just which groups finish, continue and begin" (seed: Int) {
+  var rng = random.new(seed)
+  written = written_forms.draw(edit rng)
+  booklet = booklet_of(written)
+  (spans, jumps) = (spans_of(written, booklet), booklet.jumps())
+  for number in 1..=booklet.items.size + 1 {
+    var lines = List<Text>()
+    for span in reverse spans {
+      if span.last == number - 1 { lines.push("{span.title} (finished)") }
+    }
+
+    for span in spans {
+      if span.first == number { lines.push(span.title) }
+      if jumps.any(((from, to)) => to == number and from < span.first < to <= span.last) {
+        lines.push("{span.title} (continued)")
+      }
+    }
+
+    expect (booklet.items.get(number - 1)?.headings else booklet.headings) == lines
+  }
 }

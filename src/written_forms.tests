@@ -25,7 +25,7 @@ pub type Rule =
   | all_of(List<Rule>)
   | any_of(List<Rule>)
 
-pub type Row = question(Field, Rule?) | begin_group(Rule?) | end_group | calculation
+pub type Row = question(Field, Rule?) | begin_group(title: Text, Rule?) | end_group | calculation
 
 // `survey` has the CSV of each row, after that of the columns' names.
 pub data WrittenForm { rows: List<Row>, survey: List<Text>, choices: Text }
@@ -73,7 +73,8 @@ pub fn draw(edit rng: Rng) -> WrittenForm {
     rule: Rule? = if rng.chance(0.3) { none } else { draw_rule(edit rng, fields, 3) }
     match rng.below(12) {
       0 | 1 => {
-        rows.push(:begin_group(rule))
+        title = if rng.chance(0.2) { "" } else { "{pick(edit rng, labels)}?" }
+        rows.push(:begin_group(title, rule))
         depth += 1
       }
       2 | 3 if depth > 0 => {
@@ -186,9 +187,9 @@ fn write_survey(edit rng: Rng, rows: [Row]) -> List<Text> {
         if field.is_required { "yes" } else { "" },
         if rule is some(whole) { write(edit rng, whole) } else { "" },
       ])
-      :begin_group(rule) => {
+      :begin_group(title, rule) => {
         relevant = if rule is some(whole) { write(edit rng, whole) } else { "" }
-        csv_row(["begin_group", "g{index}", label, "", "", relevant])
+        csv_row(["begin_group", "g{index}", title, "", "", relevant])
       }
       :end_group => "end_group,,,,,\n"
       :calculation => "calculate,c{index},,,,\n"
@@ -229,6 +230,30 @@ pub fn WrittenForm.fields(self) -> List<Field> {
   @rows.filter_map(row => if row is :question(field, _) { field } else { none })
 }
 
+// A group's title, and the names of its first and last questions.
+pub data Group { title: Text, first: Text, last: Text }
+
+// Lists the groups that have a title and a question, in the order that they begin.
+pub fn WrittenForm.titled_groups(self) -> List<Group> {
+  var groups = List<Group>()
+  for index, row in @rows {
+    :begin_group(title, _) = row else continue
+    var inside = List<Text>(), depth = 1
+    for later in @rows[index + 1..] {
+      if later is :begin_group(_, _) { depth += 1 }
+      if later is :end_group { depth -= 1 }
+      if depth == 0 { break }
+      if later is :question(field, _) { inside.push(field.name) }
+    }
+
+    if not title.is_empty() and inside.last() is some(last) {
+      groups.push(Group { title, first: inside[0], last })
+    }
+  }
+
+  groups
+}
+
 // Returns the survey's CSV, with one question made read-only.
 pub fn WrittenForm.survey_locking(self, edit rng: Rng, name: Str) -> Text {
   var text = "{write_column(edit rng, ["read_only"])},{@survey[0]}"
@@ -244,7 +269,7 @@ pub fn WrittenForm.survey_locking(self, edit rng: Rng, name: Str) -> Text {
 // Returns the first of `rows` whose own condition mentions this question.
 pub fn WrittenForm.first_to_mention(self, name: Str) -> Size? {
   @rows.find_where(row => match row {
-    :question(_, some(rule)) | :begin_group(some(rule)) => mentions(rule, name)
+    :question(_, some(rule)) | :begin_group(_, some(rule)) => mentions(rule, name)
     else => false
   })
 }
@@ -297,7 +322,7 @@ pub fn WrittenForm.ask(self, replies: Map<Text, Reply>) -> List<Text> {
   var stored = Map<Text, Text>(), open_groups = List<Bool>()
   for row in @rows {
     match row {
-      :begin_group(rule) => open_groups.push(is_true(rule else :constant(true), stored))
+      :begin_group(_, rule) => open_groups.push(is_true(rule else :constant(true), stored))
       :end_group => _ = open_groups.pop()
       :calculation => {}
       :question(field, rule) => if not open_groups.has(false)
