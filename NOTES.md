@@ -16,9 +16,6 @@
 - **Should a label's own numbers be refused?** Labels are printed as written, so "4. Why?" can
   come out as "2. 4. Why?", and "go to 4" then has two readings. Words like a jump get a warning, but
   only in English. Markdown and HTML are printed as typed too. They could be refused, or taken out.
-- **Should the page show where a group ends?** Its title is printed once, above its first question.
-  A jump can pass over that, and a question after the group looks like part of it, which matters for
-  a title such as "About your youngest child". The alternative is a closing line.
 - **Should the page show what only the tablet knows?** It leaves out constraints, choice filters,
   defaults and the calculations that a label quotes, so an interviewer can record an answer that a
   tablet would refuse. They could be printed as hints, or the form refused.
@@ -31,11 +28,18 @@
 4. The interviewer is never stuck: every answer has a route, a checkpoint only looks back, and a
    choice that it names fits just one box.
 5. A form that can't be translated faithfully is refused, with the row that's at fault.
+6. An interviewer who goes from before a titled group to any item in it finds that group's title
+   just above the item.
 
 ## Other rules that a user would notice
 - A skipped question counts as blank. A blank equals `''`. With any other value it passes `!=`, and
   fails the other comparisons.
 - Checkpoints and questions share one run of numbers, so a question's number isn't its row.
+- A checkpoint is an item of the groups of the question that it precedes. A group with no title, or
+  no questions, prints nothing.
+- Between two items, the "(finished)" lines come first, innermost group first. The "(continued)"
+  lines and new titles follow, outermost first. Each repeats the title as it was first printed, has
+  an empty line above it, and wraps as a title does.
 - A question is required only if `required` is yes, true or true(). If that cell has a condition,
   the question is optional, so that a blank has a route.
 - `constraint`, `choice_filter`, `default` and `appearance` are ignored. Every choice is printed,

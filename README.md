@@ -27,6 +27,10 @@ the water comes from a well or a river, but nobody with a tap gets as far as 7:
 
        8. Do you treat the water before your children drink it? [treats]
 
+A group begins with `=== TITLE`, and `=== TITLE (finished)` follows its last question. Where a jump
+from before the group, even the one at "Start", lands on any of its items but the first,
+`=== TITLE (continued)` is printed just above that item.
+
 `--language French` picks the labels in `label::French (fr)`. Read any warnings before you make
 copies: they name questions that are never asked, and labels that read like a jump.
 
@@ -60,6 +64,8 @@ answer. `print` puts that layout into words, and `compare` follows it.
   whatever the earlier answers were.
 - Every answer that a tablet would take has a route, and a question that any interview asks has room
   for its answer, in place of "(No route leads here.)".
+- The jumps that decide where a title is repeated are the layout's own: for each number, the first
+  item that jumps to it is found. Placing the titles from that is only tested.
 
 Three parts of reading are proved too, though what the parser passes to them is only tested:
 - A comparison of an `integer` or a `decimal` becomes exactly the range that passes it, and that

@@ -19,6 +19,8 @@ answers, so don't read it aloud.
       ( ) Yes
       ( ) No
 
+=== Household (finished)
+
 === Water
 
    4. Where do you get most of your drinking water? [source]
@@ -66,6 +68,8 @@ answers, so don't read it aloud.
   12. What else do you need? [other_need]
       __________________________________________________
       Then go to 14
+
+=== Water (finished)
 
   13. Why did the household decline? [refusal] (optional)
       __________________________________________________

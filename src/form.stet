@@ -21,6 +21,7 @@ pub data Question {
   label: Text = "",
   hint: Text = "",
   headings: List<Text> = [],  // The titles of the groups that begin here.
+  ongoing_groups: Size = 0,   // How many titled groups hold both this question and the one before.
 }
 
 pub type Form { pub readonly questions: List<Question> = [] }

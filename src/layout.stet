@@ -78,12 +78,77 @@ pub spec fn Layout.number_before(self, position: Int) -> Int {
 
 pub spec fn Layout.last_number(self) -> Int { @number_before(@sections.size) }
 
+// Says whether the item that's numbered `from` has a printed jump to `to`. The start counts as 0.
+pub spec fn Layout.has_jump(self, from: Int, to: Size) -> Bool {
+  (from == 0 and @start == :number(to)) or any section in @sections { section.has_jump(from, to) }
+}
+
+pub spec fn Section.has_jump(self, from: Int, to: Size) -> Bool {
+  (@checkpoint is some(checkpoint)
+      and checkpoint.number == from
+      and checkpoint.if_false == :number(to))
+    or (@number == from and @directions is some(directions) and directions.prints(:number(to)))
+}
+
 pub fn Directions.beside(self, choice: Size) -> Jump? {
   if choice < @beside_choices.size { @beside_choices[choice] } else { none }
 }
 
 // Returns each question's printed number.
 pub fn Layout.numbers(self) -> List<Size> { @sections.map(section => section.number) }
+
+// For each number that's jumped to, returns the number of the first item that jumps there.
+pub fn Layout.earliest_jumps(self) -> Map<Size, Size> {
+  claim every to, from in result { @has_jump(from, to) }
+  claim every from: Size {
+    every to: Size {
+      if @has_jump(from, to) { result.get(to) is some(earliest) and earliest <= from }
+    }
+  }
+
+  var earliest = Map<Size, Size>()
+  if @start is some(jump) { record_jumps(edit earliest, 0, [jump]) }
+  for position, section in @sections {
+    invariant if @start is some(jump) { is_recorded(earliest, 0, jump) }
+    invariant every done in 0..position {
+      every from: Size {
+        every to: Size {
+          if @sections[done].has_jump(from, to) { is_recorded(earliest, from, :number(to)) }
+        }
+      }
+    }
+
+    if section.checkpoint is some(checkpoint) {
+      record_jumps(edit earliest, checkpoint.number, [checkpoint.if_false])
+    }
+
+    if section.directions is some(directions) {
+      record_jumps(edit earliest, section.number, directions.jumps())
+    }
+  }
+
+  earliest
+}
+
+fn record_jumps(edit earliest: Map<Size, Size>, from: Size, jumps: [Jump]) {
+  claim every jump in jumps { is_recorded(earliest, from, jump) }
+  claim every to, first in old earliest { is_recorded(earliest, first, :number(to)) }
+  claim every to, first in earliest {
+    (old earliest).get(to) == first or (first == from and jumps.has(:number(to)))
+  }
+
+  for jump in jumps {
+    if jump is :number(to) { earliest[to] = min(from, earliest.get(to) else from) }
+  }
+}
+
+fn Directions.jumps(self) -> List<Jump> {
+  claim every jump: Jump { result.has(jump) == @prints(jump) }
+
+  var jumps = @beside_choices.filter_map(beside => beside) + @lines.map(line => line.to)
+  if @otherwise is some(jump) { jumps.push(jump) }
+  jumps
+}
 
 fn Directions.jump(self, answer: Answer) -> Jump? {
   claim result == @taken(answer)

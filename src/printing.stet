@@ -18,24 +18,32 @@ const guidance = """
 // A line under a question, such as a choice, with the jump that's printed beside it.
 data Row { marker: Text = "", words: Text, jump: Jump? }
 
+// `first` is the number of the group's first item.
+data Group { title: Text, first: Size }
+
 type Page {
+  earliest_jumps: Map<Size, Size>,
+  open_groups: List<Group> = [],   // The outermost is first. Those with no title are left out.
   kinds: Map<Size, Kind> = Map(),  // The questions that have been printed, by their numbers.
   text: Text = "",
 }
 
 pub fn questionnaire(digital: Form, laid_out: Layout) -> Text {
-  var page = Page {}
+  var page = Page { earliest_jumps: laid_out.earliest_jumps() }
   page.add_wrapped("", guidance)
   if laid_out.start is some(jump) { page.text.add("\nStart: {go_to(jump)}\n") }
 
   for position, question in take labels.for_paper(digital.questions, laid_out.numbers()) {
-    for heading in question.headings {
-      page.text.add("\n")
-      page.add_wrapped("=== ", heading)
+    section = laid_out.sections[position]
+    first = section.checkpoint?.number else section.number
+    page.finish_groups(keeping: question.ongoing_groups)
+    page.continue_groups(first)
+    for title in question.headings { page.begin_group(title, first) }
+    if section.checkpoint is some(checkpoint) {
+      page.add_checkpoint(checkpoint)
+      page.continue_groups(section.number)
     }
 
-    section = laid_out.sections[position]
-    if section.checkpoint is some(checkpoint) { page.add_checkpoint(checkpoint) }
     page.add_question(section.number, question)
     match section.directions {
       some(directions) => page.add_answers(question.kind, directions)
@@ -45,7 +53,30 @@ pub fn questionnaire(digital: Form, laid_out: Layout) -> Text {
     page.kinds[section.number] = question.kind
   }
 
+  page.finish_groups(keeping: 0)
   page.text + "\nEND\n"
+}
+
+fn Page.begin_group(edit self, title: Str, first: Size) {
+  @add_heading(title)
+  @open_groups.push(Group { title, first })
+}
+
+// Repeats each title that a jump to this number passes over.
+fn Page.continue_groups(edit self, number: Size) {
+  from = @earliest_jumps.get(number) else return
+  for group in @open_groups.filter(group => from < group.first) {
+    @add_heading("{group.title} (continued)")
+  }
+}
+
+fn Page.finish_groups(edit self, keeping: Size) {
+  for group in reverse @open_groups.split_off(keeping) { @add_heading("{group.title} (finished)") }
+}
+
+fn Page.add_heading(edit self, words: Str) {
+  @text.add("\n")
+  @add_wrapped("=== ", words)
 }
 
 fn Page.add_checkpoint(edit self, checkpoint: Checkpoint) {

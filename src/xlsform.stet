@@ -22,13 +22,13 @@ data Columns {
   hint: Translated,
 }
 
-data Group { relevance: Condition, if_unclosed: Problem }
+// `first` is the position of its first question, if it turns out to have any.
+data Group { title: Text, first: Size, relevance: Condition, if_unclosed: Problem }
 
 type Builder {
   form: Form = Form(),
   names: Map<Text, Named> = Map(),
   open_groups: List<Group> = [],
-  headings: List<Text> = [],  // One for each open group that has no questions yet.
   warnings: List<Problem> = [],
 }
 
@@ -80,13 +80,14 @@ fn Builder.add_row(edit self, row: Sheet, columns: Columns, lists: Lists) {
     :unseen => @declare(row, row.cell(columns.name), :unseen)
     :begin_group => {
       relevance = @read_relevance(row, columns)
-      @open_groups.push(Group { relevance, if_unclosed: row.problem("this group never ends") })
-      @headings.push(columns.label.cell(row))
+      @open_groups.push(Group {
+        title: columns.label.cell(row),
+        first: @form.questions.size,
+        relevance,
+        if_unclosed: row.problem("this group never ends"),
+      })
     }
-    :end_group => {
-      if @open_groups.pop() is none { fail row.problem("there's no group to end") }
-      _ = @headings.pop()
-    }
+    :end_group => if @open_groups.pop() is none { fail row.problem("there's no group to end") }
     :question(kind) => @add_question(row, columns, kind)
   }
 }
@@ -96,7 +97,8 @@ fn Builder.add_question(edit self, row: Sheet, columns: Columns, kind: Kind) {
   if name.is_empty() and kind is not :note { fail row.problem("a question needs a name") }
   own = @read_relevance(row, columns)
   is_editable = is_no(row.cell(columns.read_only))
-  @declare(row, name, if is_editable { :question(@form.questions.size) } else { :read_only })
+  position = @form.questions.size
+  @declare(row, name, if is_editable { :question(position) } else { :read_only })
 
   // allow(slow-guard): it's one more walk of a condition that was just parsed.
   @form.add(Question {
@@ -107,11 +109,14 @@ fn Builder.add_question(edit self, row: Sheet, columns: Columns, kind: Kind) {
     relevance: inside(@open_groups, own),
     label: if label.is_empty() { name } else { label },
     hint: columns.hint.cell(row),
-    headings: @headings.filter(heading => not heading.is_empty()),
+    headings: @open_groups
+      .filter(group => group.is_titled() and group.first == position)
+      .map(group => group.title),
+    ongoing_groups: @open_groups.count(group => group.is_titled() and group.first < position),
   })
-
-  @headings.clear()
 }
+
+fn Group.is_titled(self) -> Bool { not @title.is_empty() }
 
 fn inside(groups: [Group], own: Condition) -> Condition {
   // A question applies just when its own condition holds, and so does that of each group around it.

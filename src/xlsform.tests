@@ -67,6 +67,7 @@ test "a group's condition applies to everything inside it" {
     :constant(true),
   ]
   expect questions.map(question => question.headings.join("/")) == ["", "Outer", "Inner", "", ""]
+  expect questions.map(question => question.ongoing_groups) == [0, 0, 1, 1, 0]
 }
 
 test "rows that a tablet doesn't show are left out" {

@@ -177,3 +177,8 @@ proof fn Plan.reaches_what_is_needed(self, position: Size) {
     paper.leads_to_what_is_asked(@derived, @questions, sheet, position)
   }
 }
+
+// Says whether `earliest` has a jump to the same number, from this item or one before it.
+spec fn is_recorded(earliest: Map<Size, Size>, from: Int, jump: Jump) -> Bool {
+  if jump is :number(to) { earliest.get(to) is some(first) and first <= from }
+}
