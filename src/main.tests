@@ -520,3 +520,72 @@ test "a group continues below its first checkpoint, if a jump passes over that" 
     """
   with_tool(() => expect_page(survey, page))
 }
+
+test "a label's own number can't be taken for the page's" with scenarios {
+  survey = """
+    type,name,label,required,relevant
+    note,intro,Read the consent text.,,
+    select_one yn,water,1. Do you fetch water?,yes,
+    integer,minutes,2. How many minutes does it take?,yes,$\{water}='yes'
+    select_one yn,latrine,3. Do you have a latrine?,yes,
+    select_one yn,soap,4. Do you have soap?,yes,
+    """
+  page = """
+       1. Read the consent text. [intro]
+
+       2. Do you fetch water? [water] (1 on the tablet)
+          ( ) Yes
+          ( ) No   -> go to 4
+
+       3. How many minutes does it take? [minutes] (2 on the tablet)
+          Whole number: ____________
+
+       4. Do you have a latrine? [latrine] (3 on the tablet)
+          ( ) Yes
+          ( ) No
+
+       5. Do you have soap? [soap] (4 on the tablet)
+          ( ) Yes
+          ( ) No
+
+    END
+    """
+  with_tool(() => expect_page(survey, page))
+}
+
+test "only an opening number moves, and only from a label or a title" with scenarios {
+  survey = """
+    type,name,label,hint,required
+    begin_group,water,Q2. Water,,
+    text,why,q07) Why?,1. Probe twice.,
+    select_one coded,many,5 or more people?,,yes
+    note,can,2.5 litres fill one can.,,
+    note,part,1.2. Storage,,
+    note,lone,12.,,
+    end_group,,,,
+    """
+  page = """
+    === Water (Q2 on the tablet)
+
+       1. Why? [why] (optional) (q07 on the tablet)
+          Hint: 1. Probe twice.
+          __________________________________________________
+
+       2. 5 or more people? [many]
+          ( ) 1. Yes
+          ( ) 2. No
+
+       3. 2.5 litres fill one can. [can]
+
+       4. 1.2. Storage [part]
+
+       5. 12. [lone]
+
+    === Water (Q2 on the tablet) (finished)
+
+    END
+    """
+  with_tool(
+    () => expect_page(survey, page, "list_name,name,label\ncoded,1,1. Yes\ncoded,2,2. No\n")
+  )
+}
