@@ -29,7 +29,11 @@ const row_openings: List<Text> = [
 
 // Takes out the differences that the tests' labels have, but that paper doesn't show.
 pub fn as_seen(text: Str) -> Text {
-  text.replace("\u{a0}", " ").replace("\u{200b}", "").replace("e\u{301}", "é")
+  text
+    .replace("\u{a0}", " ")
+    .replace("\u{200b}", "")
+    .replace("\u{200f}", "")
+    .replace("e\u{301}", "é")
 }
 
 pub fn read(text: Str) -> Booklet {
@@ -44,7 +48,7 @@ pub fn read(text: Str) -> Booklet {
       item = read_item(block.lines().map(line => copy line[margin..]))
       booklet.items.push(Item { ..item, headings: replace(edit booklet.headings, []) })
     } else if block.strip_prefix("=== ") is some(heading) {
-      booklet.headings.push(heading.replace("\n    ", " "))
+      booklet.headings.push(heading.words().list().join(" "))
     } else {
       panic("expected a heading or number {booklet.items.size + 1}: {block}")
     }

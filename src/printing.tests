@@ -5,7 +5,7 @@ import ./layout { lay_out }
 import ./pencil { Booklet, Reply }
 import ./sheet { open }
 import ./small_forms { choices, every_sheet, form_of, random_form, ticked, yes_no }
-import ./written_forms { WrittenForm }
+import ./written_forms { Caption, WrittenForm }
 import ./xlsform
 
 fn reply_to(question: Question, answer: Answer) -> Reply {
@@ -103,6 +103,24 @@ fn as_read(words: Str, booklet: Booklet) -> Text {
   seen.replace("$\{q0}", "[answer to {booklet.number_of("q0")}]")
 }
 
+fn caption_as_read(caption: Caption, booklet: Booklet, tags: Str = "") -> Text {
+  last = if caption.number is some(number) { " ({number} on the tablet)" } else { "" }
+  as_read("{caption.words}{tags}{last}", booklet)
+}
+
+test "a question has all its words, and its own number comes after them" (seed: Int) {
+  var rng = random.new(seed)
+  written = written_forms.draw(edit rng)
+  booklet = booklet_of(written)
+  for field in written.fields() {
+    title = as_read(booklet.items[booklet.number_of(field.name) - 1].title, booklet)
+    (label, hint) = title.cut_text(" Hint: ")
+    optional = if field.is_required or field.kind == "note" { "" } else { " (optional)" }
+    expect label == caption_as_read(field.label, booklet, " [{field.name}]{optional}")
+    if hint is some(words) { expect words == as_read(field.label.typed, booklet) }
+  }
+}
+
 // A titled group, with the numbers of its first and last items.
 data Span { title: Text, first: Int, last: Int }
 
@@ -111,7 +129,7 @@ fn spans_of(written: WrittenForm, booklet: Booklet) -> List<Span> {
     number = booklet.number_of(group.first)
     has_checkpoint = number > 1 and not booklet.items[number - 2].points.is_empty()
     Span {
-      title: as_read(group.title, booklet),
+      title: caption_as_read(group.title, booklet),
       first: if has_checkpoint { number - 1 } else { number },
       last: booklet.number_of(group.last),
     }

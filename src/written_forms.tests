@@ -6,10 +6,14 @@ import ./pencil { Reply }
 // `name` is what a tablet stores. The sheets may curl its apostrophe.
 pub data Option { name: Text, label: Text }
 
+// A label or a title. If its author numbered it, `words` has what follows the number.
+pub data Caption { typed: Text, words: Text, number: Text? = none }
+
 // `limits` has the numbers that conditions compare the answer with, in millionths.
 pub data Field {
   name: Text,
   kind: Text,
+  label: Caption,
   is_required: Bool,
   options: List<Option>,
   limits: List<Int>,
@@ -25,7 +29,7 @@ pub type Rule =
   | all_of(List<Rule>)
   | any_of(List<Rule>)
 
-pub type Row = question(Field, Rule?) | begin_group(title: Text, Rule?) | end_group | calculation
+pub type Row = question(Field, Rule?) | begin_group(title: Caption, Rule?) | end_group | calculation
 
 // `survey` has the CSV of each row, after that of the columns' names.
 pub data WrittenForm { rows: List<Row>, survey: List<Text>, choices: Text }
@@ -73,7 +77,7 @@ pub fn draw(edit rng: Rng) -> WrittenForm {
     rule: Rule? = if rng.chance(0.3) { none } else { draw_rule(edit rng, fields, 3) }
     match rng.below(12) {
       0 | 1 => {
-        title = if rng.chance(0.2) { "" } else { "{pick(edit rng, labels)}?" }
+        title = if rng.chance(0.2) { unnumbered("") } else { draw_caption(edit rng) }
         rows.push(:begin_group(title, rule))
         depth += 1
       }
@@ -102,6 +106,30 @@ pub fn draw(edit rng: Rng) -> WrittenForm {
   WrittenForm { rows, survey: write_survey(edit rng, rows), choices }
 }
 
+fn unnumbered(typed: Str) -> Caption { Caption { typed, words: typed } }
+
+// Draws a caption that opens with a number, with something nearly like one, or with neither.
+fn draw_caption(edit rng: Rng) -> Caption {
+  words = "{pick(edit rng, ["", "", "", "4. "])}{pick(edit rng, labels)}?"
+  if rng.chance(0.3) { return unnumbered("{pick(edit rng, labels)}?") }
+  digits = pick(edit rng, ["3", "07", "120", "99999999999999999999", "٣"])
+  number = "{pick(edit rng, ["", "", "Q", "q"])}{digits}"
+  (mark, ending) = (pick(edit rng, ["", "", "\u{200f}"]), pick(edit rng, [".", ")"]))
+  gap = pick(edit rng, [" ", " ", "  ", "\n", "\u{a0}", "\u{200f} "])
+  if rng.chance(0.6) {
+    return Caption { typed: "{mark}{number}{ending}{gap}{words}", words, number }
+  }
+
+  unnumbered(pick(edit rng, [
+    "{number}{ending}",
+    "{number}{ending} \u{200f}",
+    "{number}{ending}Why {words}",
+    "{number}{pick(edit rng, ["", ":", ".)", "..", ".5", ".2.", "a."])}{gap}{words}",
+    "{pick(edit rng, ["(", "-", "A", "Qq", "No. "])}{number}{ending}{gap}{words}",
+    "{pick(edit rng, ["", "Q"])}{ending}{gap}{words}",
+  ]))
+}
+
 fn draw_field(edit rng: Rng, name: Str) -> Field {
   kind = pick(edit rng, kinds)
   var options = List<Option>()
@@ -112,7 +140,8 @@ fn draw_field(edit rng: Rng, name: Str) -> Field {
     }
   }
 
-  Field { name, kind, is_required: rng.chance(0.6), options, limits: rng.sample(limits, 2) }
+  label = draw_caption(edit rng)
+  Field { name, kind, label, is_required: rng.chance(0.6), options, limits: rng.sample(limits, 2) }
 }
 
 fn draw_rule(edit rng: Rng, fields: [Field], depth: Int) -> Rule {
@@ -177,19 +206,18 @@ fn write_survey(edit rng: Rng, rows: [Row]) -> List<Text> {
 
   var survey: List<Text> = [header.join(",") + "\n"]
   for index, row in rows {
-    label = "{pick(edit rng, labels)}?"
     survey.push(match row {
       :question(field, rule) => csv_row([
         if field.kind.starts_with("select") { "{field.kind} {field.name}" } else { field.kind },
         field.name,
-        label,
-        if rng.chance(0.2) { label } else { "" },
+        field.label.typed,
+        if rng.chance(0.2) { field.label.typed } else { "" },
         if field.is_required { "yes" } else { "" },
         if rule is some(whole) { write(edit rng, whole) } else { "" },
       ])
       :begin_group(title, rule) => {
         relevant = if rule is some(whole) { write(edit rng, whole) } else { "" }
-        csv_row(["begin_group", "g{index}", title, "", "", relevant])
+        csv_row(["begin_group", "g{index}", title.typed, "", "", relevant])
       }
       :end_group => "end_group,,,,,\n"
       :calculation => "calculate,c{index},,,,\n"
@@ -231,7 +259,7 @@ pub fn WrittenForm.fields(self) -> List<Field> {
 }
 
 // A group's title, and the names of its first and last questions.
-pub data Group { title: Text, first: Text, last: Text }
+pub data Group { title: Caption, first: Text, last: Text }
 
 // Lists the groups that have a title and a question, in the order that they begin.
 pub fn WrittenForm.titled_groups(self) -> List<Group> {
@@ -246,7 +274,7 @@ pub fn WrittenForm.titled_groups(self) -> List<Group> {
       if later is :question(field, _) { inside.push(field.name) }
     }
 
-    if not title.is_empty() and inside.last() is some(last) {
+    if not title.typed.is_empty() and inside.last() is some(last) {
       groups.push(Group { title, first: inside[0], last })
     }
   }
