@@ -13,9 +13,7 @@
   can bring them on: 12 questions, then a follow-up for each, then another for each, then a section
   for "any of those is yes". At 16, every question of that section has a long checkpoint of its own,
   where one would do. The alternative is a better order for the diagrams, or a warning.
-- **Should a label's own numbers be refused?** Labels are printed as written, so "4. Why?" can
-  come out as "2. 4. Why?", and "go to 4" then has two readings. Words like a jump get a warning, but
-  only in English. Markdown and HTML are printed as typed too. They could be refused, or taken out.
+- **Should markup be refused?** Markdown and HTML are printed as typed. They could be taken out.
 - **Should the page show what only the tablet knows?** It leaves out constraints, choice filters,
   defaults and the calculations that a label quotes, so an interviewer can record an answer that a
   tablet would refuse. They could be printed as hints, or the form refused.
@@ -30,6 +28,8 @@
 5. A form that can't be translated faithfully is refused, with the row that's at fault.
 6. An interviewer who goes from before a titled group to any item in it finds that group's title
    just above the item.
+7. A label's or title's opening number, as README.md defines it, is never printed where it could
+   pass for the page's.
 
 ## Other rules that a user would notice
 - A skipped question counts as blank. A blank equals `''`. With any other value it passes `!=`, and
@@ -61,6 +61,8 @@
   look alike are printed with their names, and if they still do, their whole list is numbered. Labels
   look alike if they differ only in the kind or number of spaces between words, in invisible
   characters or in how an accent was typed. Letters of different alphabets count as different.
+- An opening number is judged by how it looks. Its digits may be in any script, any kind of space
+  ends it, and invisible characters don't count. Direction marks stay at the front of the label.
 - A label is printed in its author's words, even if they read like a jump, as "No -> go to 5" does.
   `print` warns of "go to" or "skip to" before a number, such as 5 or Q5, "question" or "end".
 - A label's line breaks become spaces, and its control codes become U+FFFD. Its direction marks are

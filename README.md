@@ -31,6 +31,16 @@ A group begins with `=== TITLE`, and `=== TITLE (finished)` follows its last que
 from before the group, even the one at "Start", lands on any of its items but the first,
 `=== TITLE (continued)` is printed just above that item.
 
+A label's or a title's own number is printed last, so that it can't pass for the page's:
+
+    === Water (Q2 on the tablet)
+
+       4. Do you have a latrine? [latrine] (3 on the tablet)
+
+That's only for a first word of digits, perhaps after Q or q, that ends in "." or ")" and has more
+words after it. Only that one word moves. Other openings, such as "5 or more", "2.5 litres", "1.2.",
+"3a." and "3.Why?", stay as typed, and so do the numbers in hints and choices.
+
 `--language French` picks the labels in `label::French (fr)`. Read any warnings before you make
 copies: they name questions that are never asked, and labels that read like a jump.
 

@@ -19,6 +19,42 @@ pub fn for_paper(questions: [Question], numbers: [Size]) -> List<Question> {
   })
 }
 
+// Returns a label or a title, followed by its tags. If it opens with a number of its own, that goes
+// last, where it can't pass for the page's.
+pub fn with_number_last(text: Str, tags: Str = "") -> Text {
+  (number, words) = split_number(text) else return "{text}{tags}"
+  "{words}{tags} ({number} on the tablet)"
+}
+
+// Divides text such as "Q3. Why?" into "Q3" and "Why?". It goes by what a reader would see, and
+// leaves any direction marks at the front.
+fn split_number(text: Str) -> (Text, Text)? {
+  (before, from_word) = unicode.split_prefix_where(text, is_unseen)
+  (word, rest) = unicode.split_prefix_where(from_word, c => not c.is_space())
+  seen = visible(word)
+  number = try (seen.strip_suffix(".") else seen.strip_suffix(")"))
+  digits = number.strip_prefix("Q") else number.trim_prefix("q")
+  if digits.is_empty() or not digits.char_list().all(unicode.is_digit) { return none }
+  (gap, words) = unicode.split_prefix_where(rest, is_unseen)
+  if words.is_empty() { return none }
+  (number, only("{before}{word}{gap}", unicode.is_default_ignorable) + words)
+}
+
+fn is_unseen(character: Char) -> Bool {
+  character.is_space() or unicode.is_default_ignorable(character)
+}
+
+fn visible(text: Str) -> Text { only(text, c => not unicode.is_default_ignorable(c)) }
+
+fn only(text: Str, keeps: fn(Char) -> Bool) -> Text {
+  var kept = ""
+  for character in text.chars {
+    if keeps(character) { kept.push_char(character) }
+  }
+
+  kept
+}
+
 // Puts one space between words, and takes out whatever could control a terminal.
 pub fn tidy(words: Str) -> Text {
   var safe = ""
@@ -113,10 +149,5 @@ fn find_alike(choices: [Choice]) -> List<Size> {
 // typed.
 fn look_of(label: Str) -> Text {
   if label.is_ascii() { return tidy(label) }
-  var visible = ""
-  for character in tidy(label).chars {
-    if not unicode.is_default_ignorable(character) { visible.push_char(character) }
-  }
-
-  unicode.nfc(unicode.words(visible).join(" "))
+  unicode.nfc(unicode.words(visible(tidy(label))).join(" "))
 }

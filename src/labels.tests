@@ -39,6 +39,11 @@ test "an Arabic label's direction marks, and a pasted line break, aren't printed
   expect tidy("One.{each("\u{b}", "\u{2028}", " \u{2029}")}Two.") == "One. Two."
 }
 
+test "a label keeps its direction marks when its number moves" {
+  expect with_number_last("\u{200f}3.\u{61c} \u{200e}ماء")
+    == "\u{200f}\u{61c}\u{200e}ماء (3 on the tablet)"
+}
+
 // Says whether this could control a terminal, break a line, or turn the rest of the line around.
 fn is_disruptive(character: Char) -> Bool {
   unicode.category(character) is :control | :line_separator | :paragraph_separator

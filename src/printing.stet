@@ -38,7 +38,7 @@ pub fn questionnaire(digital: Form, laid_out: Layout) -> Text {
     first = section.checkpoint?.number else section.number
     page.finish_groups(keeping: question.ongoing_groups)
     page.continue_groups(first)
-    for title in question.headings { page.begin_group(title, first) }
+    for title in question.headings { page.begin_group(labels.with_number_last(title), first) }
     if section.checkpoint is some(checkpoint) {
       page.add_checkpoint(checkpoint)
       page.continue_groups(section.number)
@@ -94,7 +94,7 @@ fn Page.add_checkpoint(edit self, checkpoint: Checkpoint) {
 fn Page.add_question(edit self, number: Size, question: Question) {
   tag = if question.name.is_empty() { "" } else { " [{question.name}]" }
   optional = if question.is_required or question.kind is :note { "" } else { " (optional)" }
-  @add_item(number, "{question.label}{tag}{optional}")
+  @add_item(number, labels.with_number_last(question.label, "{tag}{optional}"))
   if not question.hint.is_empty() { @add_wrapped(margin, "Hint: {question.hint}") }
 }
 

@@ -91,6 +91,19 @@ test "long labels wrap, and can't control the terminal" {
   expect text.count("word") == 80 and text.contains("word  -> go to END\n")
 }
 
+test "a title wraps with its number, wherever it's printed" {
+  title = "1) About the youngest child who slept in this house on most nights last week"
+  digital = form_of([
+    Question { ..yes_no(:constant(false)), headings: [title] },
+    Question { ..yes_no(), ongoing_groups: 1 },
+  ])
+  text = questionnaire(digital, lay_out(digital))
+  wrapped = "=== {title[3..]} (1\n    on the tablet)"
+  expect text.contains("Start: go to 2\n\n{wrapped}\n\n   1. ")
+  expect text.contains("\n\n{wrapped} (continued)\n\n   2. ")
+  expect text.ends_with("\n\n{wrapped} (finished)\n\nEND\n")
+}
+
 fn booklet_of(written: WrittenForm) -> Booklet {
   lists = xlsform.read_choices(open("choices", written.choices))
   digital = xlsform.read_survey(open("survey", written.survey.join("")), lists).form
