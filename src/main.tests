@@ -589,3 +589,69 @@ test "only an opening number moves, and only from a label or a title" with scena
     () => expect_page(survey, page, "list_name,name,label\ncoded,1,1. Yes\ncoded,2,2. No\n")
   )
 }
+
+test "markup isn't printed, and what only looks like it is" with scenarios {
+  survey = """
+    type,name,label,hint,required
+    begin_group,g,<B>Livestock</B>,,
+    note,intro,"**Read aloud:** <span style=""color:red"">this is private</span>.<br/>Thanks",,
+    integer,goats,# of goats with age <5 and weight >20,<p>Count them.</p><p>Don't <em>guess</em>.</p>,yes
+    note,odd,**a*b** is <big>odd</big> **,,
+    note,blank,<br>,,
+    end_group,,,,
+    """
+  page = """
+    === Livestock
+
+       1. Read aloud: this is private. Thanks [intro]
+
+       2. # of goats with age <5 and weight >20 [goats]
+          Hint: Count them. Don't guess.
+          Whole number: ____________
+
+       3. a*b is <big>odd</big> ** [odd]
+
+       4. blank [blank]
+
+    === Livestock (finished)
+
+    END
+    """
+  with_tool(() => expect_page(survey, page))
+}
+
+test "numbers and look-alike choices are judged without their markup" with scenarios {
+  survey = """
+    type,name,label,hint,required,relevant
+    select_one src,src,**3.** Source?,,yes,
+    select_one yn,far,Is it far?,,yes,
+    text,why,Why?,,yes,$\{src}='open'
+    """
+  page = """
+       1. Source? [src] (3 on the tablet)
+          ( ) Well [safe]
+          ( ) Well [open]
+          ( ) Tap
+
+       2. Is it far? [far]
+          ( ) Yes
+          ( ) No
+
+       3. CHECKPOINT. Is this true?
+          - At 1, "Well [open]" is ticked
+          ( ) True
+          ( ) False  -> go to END
+
+       4. Why? [why]
+          __________________________________________________
+
+    END
+    """
+  with_tool(
+    () => expect_page(
+      survey,
+      page,
+      "list_name,name,label\nyn,yes,Yes\nyn,no,No\nsrc,safe,<b>Well</b>\nsrc,open,Well\nsrc,tap,**Tap**\n",
+    )
+  )
+}
