@@ -655,3 +655,21 @@ test "numbers and look-alike choices are judged without their markup" with scena
     )
   )
 }
+
+test "markup changes nothing that's printed, warned of or compared" (seed: Int) with scenarios {
+  var rng = random.new(seed)
+  plain = written_forms.draw(edit rng)
+  styled = plain.with_markup(edit rng)
+  with_tool(() => {
+    for (name, written) in [("plain", plain), ("styled", styled)] {
+      write_file("{name}.csv", written.survey.join(""))
+      write_file("{name}_choices.csv", written.choices)
+    }
+
+    for command in ["print", "compare --show --samples 5"] {
+      result = run_command("{command} styled.csv styled_choices.csv")
+      expect result.exit_code == 0
+        and result == run_command("{command} plain.csv plain_choices.csv")
+    }
+  })
+}

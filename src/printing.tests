@@ -126,11 +126,15 @@ test "a question has all its words, and its own number comes after them" (seed: 
   written = written_forms.draw(edit rng)
   booklet = booklet_of(written)
   for field in written.fields() {
-    title = as_read(booklet.items[booklet.number_of(field.name) - 1].title, booklet)
+    item = booklet.items[booklet.number_of(field.name) - 1]
+    title = as_read(item.title, booklet)
     (label, hint) = title.cut_text(" Hint: ")
     optional = if field.is_required or field.kind == "note" { "" } else { " (optional)" }
     expect label == caption_as_read(field.label, booklet, " [{field.name}]{optional}")
-    if hint is some(words) { expect words == as_read(field.label.typed, booklet) }
+    expect (hint else "") == as_read(field.hint, booklet)
+    for index, box in item.boxes {
+      expect as_read(box.words, booklet).contains(as_read(field.options[index].label, booklet))
+    }
   }
 }
 

@@ -14,6 +14,7 @@ pub data Field {
   name: Text,
   kind: Text,
   label: Caption,
+  hint: Text,
   is_required: Bool,
   options: List<Option>,
   limits: List<Int>,
@@ -54,6 +55,11 @@ const labels: List<Text> = [
   "Puits protégé",
   "Puits prote\u{301}ge\u{301}\u{200b}",
   "ماء",
+  "",
+  "# of goats aged <5 or >20, as a*b",
+  "<big>All</big> <input> < b> &amp; _both_, if a <b",
+  "<I don't know>",
+  "If not, go to 5",
   "The same as $\{q0}",
   "The same as [answer to 1]",
   "A borehole or a protected well - inside the compound, and shared with other households",
@@ -95,9 +101,14 @@ pub fn draw(edit rng: Rng) -> WrittenForm {
   }
 
   rows.grow_by(depth, :end_group)
+  write_form(edit rng, rows)
+}
+
+fn write_form(edit rng: Rng, rows: [Row]) -> WrittenForm {
   var choices =
     "{write_column(edit rng, ["list_name"])},name,{write_column(edit rng, ["label", "English"])}\n"
-  for field in fields {
+  for row in rows {
+    :question(field, _) = row else continue
     for option in field.options {
       choices.add(csv_row([field.name, as_typed(edit rng, option.name), option.label]))
     }
@@ -140,8 +151,17 @@ fn draw_field(edit rng: Rng, name: Str) -> Field {
     }
   }
 
-  label = draw_caption(edit rng)
-  Field { name, kind, label, is_required: rng.chance(0.6), options, limits: rng.sample(limits, 2) }
+  label = if rng.chance(0.1) { Caption { typed: "", words: name } } else { draw_caption(edit rng) }
+  hint = if rng.chance(0.2) { draw_caption(edit rng).typed } else { "" }
+  Field {
+    name,
+    kind,
+    label,
+    hint,
+    is_required: rng.chance(0.6),
+    options,
+    limits: rng.sample(limits, 2),
+  }
 }
 
 fn draw_rule(edit rng: Rng, fields: [Field], depth: Int) -> Rule {
@@ -211,7 +231,7 @@ fn write_survey(edit rng: Rng, rows: [Row]) -> List<Text> {
         if field.kind.starts_with("select") { "{field.kind} {field.name}" } else { field.kind },
         field.name,
         field.label.typed,
-        if rng.chance(0.2) { field.label.typed } else { "" },
+        field.hint,
         if field.is_required { "yes" } else { "" },
         if rule is some(whole) { write(edit rng, whole) } else { "" },
       ])
@@ -256,6 +276,57 @@ fn write_literal(edit rng: Rng, literal: Literal) -> Text {
 
 pub fn WrittenForm.fields(self) -> List<Field> {
   @rows.filter_map(row => if row is :question(field, _) { field } else { none })
+}
+
+// Returns the same form, with markup strewn through all its text, even where that's empty.
+pub fn WrittenForm.with_markup(self, edit rng: Rng) -> WrittenForm {
+  var rows = copy @rows
+  for edit row in rows {
+    if edit row is :begin_group(title, _) { title.typed = styled(edit rng, title.typed) }
+    if edit row is :question(field, _) {
+      field.label.typed = styled(edit rng, field.label.typed)
+      field.hint = styled(edit rng, field.hint)
+      for edit option in field.options { option.label = styled(edit rng, option.label) }
+    }
+  }
+
+  write_form(edit rng, rows)
+}
+
+fn styled(edit rng: Rng, text: Str) -> Text {
+  var pieces = List<Text>()
+  for character in " {text} ".char_list() {
+    is_break = character == ' ' and rng.chance(0.2)
+    pieces.push(if is_break { draw_tag(edit rng, ["br", "p"]) } else { "{character}" })
+  }
+
+  for _ in 0..2 * rng.below(3) { pieces.insert(rng.between(0, pieces.size), "**") }
+  for _ in 0..rng.below(4) {
+    tag = draw_tag(edit rng, ["span", "font", "b", "i", "u", "em", "strong"])
+    pieces.insert(rng.between(0, pieces.size), tag)
+  }
+
+  pieces.join("")
+}
+
+const attributes: List<Text> = [
+  "",
+  "",
+  "",
+  " ",
+  " hidden",
+  ` style="color:red"`,
+  " color=#ff0000 size = 2",
+  "\n  style=“font-size: 12px”;",
+  ` title="a > b, **c"`,
+  " data-x='<5' lang='it\"s'",
+]
+
+fn draw_tag(edit rng: Rng, tag_names: [Str]) -> Text {
+  name = pick(edit rng, tag_names)
+  cased = if rng.chance(0.3) { name.upper_ascii() } else { copy name }
+  (open, close) = pick(edit rng, [("<", ">"), ("</", ">"), ("<", "/>"), ("<", " />")])
+  "{open}{cased}{pick(edit rng, attributes)}{close}"
 }
 
 // A group's title, and the names of its first and last questions.
