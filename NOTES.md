@@ -13,7 +13,9 @@
   can bring them on: 12 questions, then a follow-up for each, then another for each, then a section
   for "any of those is yes". At 16, every question of that section has a long checkpoint of its own,
   where one would do. The alternative is a better order for the diagrams, or a warning.
-- **Should markup be refused?** Markdown and HTML are printed as typed. They could be taken out.
+- **Is `<b and c>` a tag in "a<b and c>d"?** It's taken for one, as it is in HTML, where an attribute
+  needs no value. So those words are dropped, and so is a choice's label such as `<I refuse>`. If an
+  attribute had to have an `=`, they would be printed, but so would `<span hidden>`.
 - **Should the page show what only the tablet knows?** It leaves out constraints, choice filters,
   defaults and the calculations that a label quotes, so an interviewer can record an answer that a
   tablet would refuse. They could be printed as hints, or the form refused.
@@ -30,6 +32,7 @@
    just above the item.
 7. A label's or title's opening number, as README.md defines it, is never printed where it could
    pass for the page's.
+8. Every word of a label that isn't markup reaches the page.
 
 ## Other rules that a user would notice
 - A skipped question counts as blank. A blank equals `''`. With any other value it passes `!=`, and
@@ -61,6 +64,11 @@
   look alike are printed with their names, and if they still do, their whole list is numbered. Labels
   look alike if they differ only in the kind or number of spaces between words, in invisible
   characters or in how an accent was typed. Letters of different alphabets count as different.
+- Markup is dropped once, tags before `**`, and every other rule about text applies to what's left.
+  Text that's only markup counts as empty: another language's is used, or else a question or a choice
+  gets its name. But a calculation whose label or hint is only markup is still visible.
+- A tag needs its `>`, can only have a `<` or `>` inside a quoted value, and has only attributes'
+  names before its first `=`. So `a <b 5 or >20` and `<I don't know>` stay as typed.
 - An opening number is judged by how it looks. Its digits may be in any script, any kind of space
   ends it, and invisible characters don't count. Direction marks stay at the front of the label.
 - A label is printed in its author's words, even if they read like a jump, as "No -> go to 5" does.

@@ -41,6 +41,12 @@ That's only for a first word of digits, perhaps after Q or q, that ends in "." o
 words after it. Only that one word moves. Other openings, such as "5 or more", "2.5 litres", "1.2.",
 "3a." and "3.Why?", stay as typed, and so do the numbers in hints and choices.
 
+Markup is taken out of labels, hints, titles and choices. The tags `span`, `font`, `b`, `i`, `u`, `em`
+and `strong` are dropped, and `br` and `p` become a space. That goes for opening, closing and
+self-closing tags, in either case, with or without attributes, so "a<b and c>d" has a tag too. `**` is
+dropped in pairs from the left, and an odd last one stays. All else is printed as typed, such as
+"Age <5", "# of goats", "a*b", `_this_`, `&nbsp;`, links and other tags.
+
 `--language French` picks the labels in `label::French (fr)`. Read any warnings before you make
 copies: they name questions that are never asked, and labels that read like a jump.
 
@@ -106,7 +112,7 @@ that wrap or look alike, and numbers below zero or with fractions. Those are jud
 with its own reading of XPath. Neither shares any code with the program.
 
 ## The code
-`xlsform`, `relevance` and `comparison` read a `form`. `translate` derives the `paper` from the
-`knowledge` along each route, which is kept in a decision `diagram`. `layout` numbers it, and
+`xlsform`, `markup`, `relevance` and `comparison` read a `form`. `translate` derives the `paper` from
+the `knowledge` along each route, which is kept in a decision `diagram`. `layout` numbers it, and
 `printing`, `wording` and `labels` write it out. `samples` and `tally` do the comparing. The main
 claims are in src/layout.stet and src/translate.stet.

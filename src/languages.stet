@@ -1,5 +1,6 @@
 // Chooses among a sheet's translations, which are in columns such as `label::French (fr)`.
 import unicode
+import ./markup
 import ./sheet { Sheet }
 
 // The columns that have one kind of text, with the best first.
@@ -49,7 +50,18 @@ pub fn find(rows: Sheet, kind: Str, wanted: Str?) -> Translated {
   Translated { columns: found.sorted_by(pair => Int(pair.0)).map(pair => pair.1) }
 }
 
-// Text that hasn't been translated is better printed in another language than left out.
-pub fn Translated.cell(self, row: Sheet) -> Str {
-  row.cell(@columns.first_where(column => not row.cell(column).is_empty()))
+// Returns the row's text without its markup. Text that hasn't been translated is better printed in
+// another language than left out.
+pub fn Translated.words(self, row: Sheet) -> Text {
+  for column in @columns {
+    words = markup.strip(row.cell(column))
+    if not words.is_empty() { return words }
+  }
+
+  ""
+}
+
+// Says whether nothing was typed in any language, not even markup.
+pub fn Translated.is_blank(self, row: Sheet) -> Bool {
+  @columns.all(column => row.cell(column).is_empty())
 }

@@ -325,7 +325,7 @@ const attributes: List<Text> = [
 fn draw_tag(edit rng: Rng, tag_names: [Str]) -> Text {
   name = pick(edit rng, tag_names)
   cased = if rng.chance(0.3) { name.upper_ascii() } else { copy name }
-  (open, close) = pick(edit rng, [("<", ">"), ("</", ">"), ("<", "/>"), ("<", " />")])
+  (open, close) = pick(edit rng, [("<", ">"), ("</", ">"), ("<", "/>"), ("<", " />"), ("<", "/ >")])
   "{open}{cased}{pick(edit rng, attributes)}{close}"
 }
 

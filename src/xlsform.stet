@@ -38,7 +38,7 @@ pub fn read_choices(take rows: Sheet, language: Str? = none) -> Lists {
   labels = languages.find(rows, "label", language)
   var lists = Lists(), seen = Set<(Text, Text)>()
   while rows.next() {
-    (list, label) = (rows.cell(list_column), labels.cell(rows))
+    (list, label) = (rows.cell(list_column), labels.words(rows))
     name = sheet.straightened(rows.cell(name_column))
     if list.is_empty() and name.is_empty() { continue }
     if list.is_empty() or name.is_empty() { fail rows.problem("a choice needs a list and a name") }
@@ -81,7 +81,7 @@ fn Builder.add_row(edit self, row: Sheet, columns: Columns, lists: Lists) {
     :begin_group => {
       relevance = @read_relevance(row, columns)
       @open_groups.push(Group {
-        title: columns.label.cell(row),
+        title: columns.label.words(row),
         first: @form.questions.size,
         relevance,
         if_unclosed: row.problem("this group never ends"),
@@ -93,7 +93,7 @@ fn Builder.add_row(edit self, row: Sheet, columns: Columns, lists: Lists) {
 }
 
 fn Builder.add_question(edit self, row: Sheet, columns: Columns, kind: Kind) {
-  (name, label) = (row.cell(columns.name), columns.label.cell(row))
+  (name, label) = (row.cell(columns.name), columns.label.words(row))
   if name.is_empty() and kind is not :note { fail row.problem("a question needs a name") }
   own = @read_relevance(row, columns)
   is_editable = is_no(row.cell(columns.read_only))
@@ -108,7 +108,7 @@ fn Builder.add_question(edit self, row: Sheet, columns: Columns, kind: Kind) {
     is_required: is_yes(row.cell(columns.required)),
     relevance: inside(@open_groups, own),
     label: if label.is_empty() { name } else { label },
-    hint: columns.hint.cell(row),
+    hint: columns.hint.words(row),
     headings: @open_groups
       .filter(group => group.is_titled() and group.first == position)
       .map(group => group.title),
@@ -178,7 +178,7 @@ fn row_type(row: Sheet, columns: Columns, lists: Lists) -> RowType {
   if row.cell(columns.calculation).is_empty() { return :question(kind) }
 
   // A tablet hides a calculated row that has nothing to show.
-  if columns.label.cell(row).is_empty() and columns.hint.cell(row).is_empty() { return :unseen }
+  if columns.label.is_blank(row) and columns.hint.is_blank(row) { return :unseen }
   fail row.problem("the tablet calculates this answer, which paper can't do")
 }
 

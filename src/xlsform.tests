@@ -87,6 +87,20 @@ test "dates, locations and media get a line to write on, and metadata gets nothi
   for written in unseen.words() { expect survey("{written},a,").form.questions.is_empty() }
 }
 
+test "a translation that's only markup is missing, so another is used" {
+  header = "type,name,label::English,label::French"
+  expect survey("text,a,<p></p>,**Nom**", header).form.questions[0].label == "Nom"
+}
+
+test "a name that stands in for a label has no markup to drop" {
+  expect survey("text,**a**,<br>", "type,name,label").form.questions[0].label == "**a**"
+}
+
+test "a tablet shows a calculated row even if its label is only markup" {
+  expect refusal("integer,a,<br>,1 + 2", "type,name,{each("label", "hint")},calculation")
+    == "survey, row 2: the tablet calculates this answer, which paper can't do"
+}
+
 test "a warning has its row" {
   expect survey("select_one yn,a,\ntext,b,$\{a} = 'Yes'").warnings.map(warning => warning.message())
     == ["survey, row 3: no answer to a matches 'Yes'"]

@@ -59,3 +59,22 @@ survey 'for (i = 0; i < 60; i++) ask(yn, "q" i, "")
     ask(yn, "z" step, any)
   }'
 check
+
+echo "20,000 numbered groups with markup, each of which can be entered halfway"
+awk 'BEGIN {
+  print "type,name,label,required,relevant"
+  for (i = 0; i < 20000; i++) {
+    print "select_one yn,c" i ",Any?,yes,\nbegin_group,g" i ",<b>" i ".</b> Child,,"
+    print "text,a" i ",**1.** Name,yes,${c" i "} = \047y\047\ntext,b" i ",2) Age,yes,\nend_group,,,,"
+  }
+}' > survey.csv
+check
+test "$(grep -c '^=== Child ([0-9]* on the tablet) (continued)$' paper.txt)" = 20000
+
+echo "a label of 200,000 tags that never close"
+awk 'BEGIN {
+  printf "type,name,label\nnote,n,<b"
+  for (i = 0; i < 200000; i++) printf " a=\047<b x=y \047 "
+  print ""
+}' > survey.csv
+check
