@@ -1,24 +1,9 @@
 # Notes
 
 ## Open questions about the spec
-- **Which form language?** The spec names none. This reads XLSForm, which KoboToolbox and ODK use,
-  with its sheets saved as CSV. Whatever it can't put on paper is refused, and never guessed at.
-- **May a jump land on a checkpoint?** The spec says that a jump goes to "an existing question or
-  the end". Here a checkpoint is a numbered question that the interviewer answers from the form, as
-  in the DHS questionnaires, so a jump may land on one. Otherwise each question would need its own
-  copy of every checkpoint that follows it.
-- **What if a required question gets no answer?** A tablet won't go on, so there's no digital
-  interview to match, and the paper gives no route. Only an optional question has one for no answer.
-- **Are needless checkpoints acceptable?** They never change what's asked, but an ordinary pattern
-  can bring them on: 12 questions, then a follow-up for each, then another for each, then a section
-  for "any of those is yes". At 16, every question of that section has a long checkpoint of its own,
-  where one would do. The alternative is a better order for the diagrams, or a warning.
 - **Is `<b and c>` a tag in "a<b and c>d"?** It's taken for one, as it is in HTML, where an attribute
   needs no value. So those words are dropped, and so is a choice's label such as `<I refuse>`. If an
   attribute had to have an `=`, they would be printed, but so would `<span hidden>`.
-- **Should the page show what only the tablet knows?** It leaves out constraints, choice filters,
-  defaults and the calculations that a label quotes, so an interviewer can record an answer that a
-  tablet would refuse. They could be printed as hints, or the form refused.
 
 ## Rules that must always hold
 1. For the same answers, the paper form asks exactly the questions that the tablet asks, in the
@@ -35,6 +20,10 @@
 8. Every word of a label that isn't markup reaches the page.
 
 ## Other rules that a user would notice
+- The form language is XLSForm, with its sheets saved as CSV.
+- A checkpoint is a numbered question that the interviewer answers from the form, so a jump may land
+  on one.
+- A required question has no route for no answer, since a tablet wouldn't go on. An optional one has.
 - A skipped question counts as blank. A blank equals `''`. With any other value it passes `!=`, and
   fails the other comparisons.
 - Checkpoints and questions share one run of numbers, so a question's number isn't its row.
@@ -45,16 +34,17 @@
   an empty line above it, and wraps as a title does.
 - A question is required only if `required` is yes, true or true(). If that cell has a condition,
   the question is optional, so that a blank has a route.
-- `constraint`, `choice_filter`, `default` and `appearance` are ignored. Every choice is printed,
-  and every number has a route.
+- Constraints, choice filters and defaults stay off the page for now, and `appearance` is ignored.
+  Every choice is printed, and every number has a route.
 - Metadata, calculations and disabled rows aren't printed. A visible question whose answer the
   tablet calculates is refused.
 - A question is read-only unless its `read_only` is empty, no, false or false(). It's printed like
   any other, without its default, but no condition may mention it.
 - A `select_multiple` is routed by one box at a time. If only a combination of its boxes decides
   where to go, that's left to a checkpoint, even though the destination is certain.
-- Conditions that are too tangled to work out exactly may get a needless or a wordy checkpoint. A
-  question that they rule out may then be printed as usual, with no warning, though it's never asked.
+- Conditions that are too tangled to work out exactly may get a needless or a wordy checkpoint, which
+  is acceptable, since it never changes what's asked. A question that they rule out may then be
+  printed as usual, with no warning, though it's never asked.
 - A curled quote counts as a straight one, in a condition, a choice's name and an interview.
 - A number question's answer is compared as a number even with a quoted value, so 2.5 equals '2.50'.
 - A value that matches no answer, such as a misspelled choice, gets a warning and never matches.

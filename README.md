@@ -62,6 +62,8 @@ The exit code is 0 for success, 1 if the forms differ, 2 for bad input and 3 if 
 - **Conditions:** `and`, `or`, `not()`, `true()`, `false()`, `selected(${q}, 'name')`, and an earlier
   answer compared with a value by `=`, `!=`, `<`, `<=`, `>` or `>=`. A written answer can only be
   compared with `''`. A condition's number has at most 12 digits before its point and 6 after it.
+- **Left off the page, for now:** constraints, choice filters and defaults. So an interviewer can
+  record an answer that a tablet would refuse.
 - **Refused, with the row:** repeats, other types and functions, arithmetic, comparing two answers,
   and a condition on a calculation, a read-only question or a later question.
 
