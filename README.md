@@ -101,6 +101,7 @@ The proofs don't rule out a crash.
   real tablet.
 - Writing the layout out as text: its digits, its words and its wrapping, that only one of a number's
   ranges fits, and that no two choices in a list look alike. `compare` doesn't read the text.
+- Where groups' titles are printed, moving a label's own number, and dropping markup but no words.
 - That no checkpoint is needless, on small forms and a few large ones. A condition on a dozen or
   more follow-ups can get needless ones, and so can a `select_multiple` (NOTES.md).
 - Reading and making up interviews, and the report.
@@ -111,7 +112,8 @@ depends on the one before is slower: 4,000 take a second or two, and 20,000 over
 A test interviewer who sees only the text takes every possible interview of small random forms. They
 also take sample interviews of random sheets, which have written conditions, nested groups, labels
 that wrap or look alike, and numbers below zero or with fractions. Those are judged by a test tablet
-with its own reading of XPath. Neither shares any code with the program.
+with its own reading of XPath. Neither shares any code with the program. On the same sheets, every
+label and title is read back from the text, and adding markup must change nothing.
 
 ## The code
 `xlsform`, `markup`, `relevance` and `comparison` read a `form`. `translate` derives the `paper` from
