@@ -284,6 +284,7 @@ fn number_questions(steps: [Step]) -> List<Size> {
 
   var numbers = List<Size>(), last: Size = 0
   for position, step in steps {
+    // Each section counts on from the number of the question before it.
     invariant last == number_before(numbers, position)
 
     last += if step.checkpoint is none { 1 } else { 2 }

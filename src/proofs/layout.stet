@@ -157,6 +157,7 @@ proof fn Plan.follows_section(
   require is_copied(sheet, marks, @numbers[..position]), @is_on_course(jump, position, sheet)
   claim @keeps_pace_at(section, position, jump, marks, sheet)
 
+  // The derived instructions stay on course, and reach this question just when the tablet asks it.
   (step, past) = (@derived.steps[position], section.past_checkpoint(jump, marks))
   before = course(@derived.start, @derived.steps, position, sheet)
   after = course(@derived.start, @derived.steps, position + 1, sheet)
