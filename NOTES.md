@@ -1,14 +1,15 @@
 # Notes
 
 ## Open questions about the spec
-- **Is `<b and c>` a tag in "a<b and c>d"?** It's taken for one, as it is in HTML, where an attribute
-  needs no value. So those words are dropped, and so is a choice's label such as `<I refuse>`. If an
-  attribute had to have an `=`, they would be printed, but so would `<span hidden>`.
+- **Should a sheet rely on its copy's number being at least 1, and at most the count?** It doesn't,
+  since that number is to be routed as any required integer is. So `position(..) = 1` prints a line
+  for "at most 0" that nobody will take, and `position(..) > 3` in a repeat of 3 gets no warning.
 
 ## Rules that must always hold
 1. For the same answers, the paper form asks exactly the questions that the tablet asks, in the
-   same order.
-2. Every jump goes forward, to something that's printed on the form or to the end.
+   same order. That goes for the main page with its sheets, however many copies a household needs.
+2. Every jump goes forward, to something that's printed on the main page or to its end, or else
+   within its own sheet. No jump enters or leaves a sheet.
 3. An answer gets a direct jump to a question only when that question is certain to be next.
 4. The interviewer is never stuck: every answer has a route, a checkpoint only looks back, and a
    choice that it names fits just one box.
@@ -18,6 +19,7 @@
 7. A label's or title's opening number, as README.md defines it, is never printed where it could
    pass for the page's.
 8. Every word of a label that isn't markup reaches the page.
+9. An answer on one copy of a sheet never changes what's asked on another, or on the main page.
 
 ## Other rules that a user would notice
 - The form language is XLSForm, with its sheets saved as CSV.
@@ -58,14 +60,16 @@
   Text that's only markup counts as empty: another language's is used, or else a question or a choice
   gets its name. But a calculation whose label or hint is only markup is still visible.
 - A tag needs its `>`, can only have a `<` or `>` inside a quoted value, and has only attributes'
-  names before its first `=`. So `a <b 5 or >20` and `<I don't know>` stay as typed.
+  names before its first `=`. So `a <b 5 or >20` and `<I don't know>` stay as typed. An attribute
+  needs no value, so `<b and c>` and `<I refuse>` are tags.
 - An opening number is judged by how it looks. Its digits may be in any script, any kind of space
   ends it, and invisible characters don't count. Direction marks stay at the front of the label.
 - A label is printed in its author's words, even if they read like a jump, as "No -> go to 5" does.
   `print` warns of "go to" or "skip to" before a number, such as 5 or Q5, "question" or "end".
 - A label's line breaks become spaces, and its control codes become U+FFFD. Its direction marks are
   kept, and a code that sets the direction of a whole run of text becomes such a mark.
-- `${name}` in a label is printed as "[answer to 3]", or as "[name]" if it isn't a question.
+- `${name}` in a label is printed as "[answer to 3]", or as "[name]" if it isn't a question, or
+  is on a sheet that the label isn't on. A repeat's label is on its sheet only at the sheet's top.
 - Without `--language`, labels are in the language of the survey's first label column. Text that's
   missing in that language is printed in another. A column of hints or choices is in that language
   if it has its code or, failing that, its name, so `hint::English` goes with `label::English (en)`.
@@ -76,3 +80,20 @@
   row of empty cells is.
 - A column is found whatever its name's case, with one colon or two, with spaces around those, and
   with a space for an underscore. A row with no type and no name is passed over.
+- A repeat needs a name, which no question or other repeat may have, and no condition may mention.
+  Its hint isn't printed. One with no questions takes no number and no letter, though its condition
+  and its count are still checked. A note counts as a question there.
+- `repeat_count` may also be headed `count`, `jr:count` or `control::jr:count`, as XLSForm allows.
+- A repeat that crosses a group's edge is refused at the row that ends one of them too early.
+- What's certain on reaching a sheet is the repeat's condition, those of the groups around it, that
+  a question which gives its count has an answer of at least 1, and whatever follows from those.
+- A repeat that's never reached has "(No route leads here.)" in place of its number of copies. Its
+  sheet is still printed, and its item and its questions each get a warning.
+- A sheet's title wraps under its first word. Sheets after Z are AA, AB and so on.
+- A label above the calculation that stands for `position(..)` prints its name, as "[name]".
+- In `--interviews`, a copy's column has a plain number from 1 up, so `m_age`, `m_age[0]` and
+  `m_age[01]` are other columns. A repeat's own column takes a whole number that isn't below 0, and
+  gets a warning if it's missing. A repeat that's skipped needs no copies, whatever its count.
+- Made-up interviews are drawn at random, but up to 1,000 are passed over to find those with no
+  copies, one and several of each sheet. A sheet that's very rarely reached can still be missed, and
+  its questions are then listed as never having come up.
