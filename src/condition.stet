@@ -72,15 +72,18 @@ pub proof fn Condition.ignores_later(self, sheet: [Answer], longer: [Answer]) {
   claim @is_true(sheet) == @is_true(longer)
 }
 
-// `sheet` is what has been recorded so far, with a blank for each question that was skipped.
-pub fn Condition.holds(self, sheet: [Answer]) -> Bool {
-  claim result == @is_true(sheet)
+// `sheet` is what has been recorded so far, with a blank for each question that was skipped. It
+// carries on from `earlier`, which has the answers from another page.
+pub fn Condition.holds(self, sheet: [Answer], earlier: [Answer] = []) -> Bool {
+  claim result == @is_true(earlier + sheet)
 
   match self {
     :constant(value) => value
-    :fact(question, test) => test.passes(sheet[question])
-    :both(left, right) => left.holds(sheet) and right.holds(sheet)
-    :either(left, right) => left.holds(sheet) or right.holds(sheet)
+    :fact(question, test) => test.passes(
+      if question < earlier.size { earlier[question] } else { sheet[question - earlier.size] }
+    )
+    :both(left, right) => left.holds(sheet, earlier) and right.holds(sheet, earlier)
+    :either(left, right) => left.holds(sheet, earlier) or right.holds(sheet, earlier)
   }
 }
 

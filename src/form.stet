@@ -81,10 +81,23 @@ pub spec fn is_recordable(questions: [Question], sheet: [Answer]) -> Bool {
   }
 }
 
-// Says whether the sheet has the respondent's answer to each question that applies, and no other.
-pub spec fn is_filled_from(questions: [Question], sheet: [Answer], answers: [Answer]) -> Bool {
+// Says whether a tablet could end up with this sheet, in an interview that comes to the page which
+// begins at `first`. Every interview comes to the main page, and another only if it asks that
+// question.
+pub spec fn comes_to(questions: [Question], sheet: [Answer], first: Int) -> Bool {
+  is_recordable(questions, sheet) and (first == 0 or is_asked(questions, sheet, first))
+}
+
+// Says whether `sheet` has the respondent's answer to each of a page's questions that applies, and
+// no other. `full` is what the conditions see, and also has the answers from before that page.
+pub spec fn is_filled_from(
+  questions: [Question],
+  full: [Answer],
+  sheet: [Answer],
+  answers: [Answer],
+) -> Bool {
   sheet.size <= answers.size and every position in 0..sheet.size {
-    sheet[position] == if is_asked(questions, sheet, position) { answers[position] } else { :blank }
+    sheet[position] == if is_asked(questions, full, position) { answers[position] } else { :blank }
   }
 }
 
@@ -97,7 +110,8 @@ pub spec fn asked_before(questions: [Question], sheet: [Answer], end: Int) -> [I
 // question. Later conditions see a skipped question as blank, whatever would have been said.
 pub fn Form.interview(self, answers: [Answer]) -> Interview {
   require answers.size == @questions.size
-  claim result.sheet.size == @questions.size and is_filled_from(@questions, result.sheet, answers)
+  claim result.sheet.size == @questions.size
+    and is_filled_from(@questions, result.sheet, result.sheet, answers)
   claim result.asked == asked_before(@questions, result.sheet, @questions.size)
 
   var asked = List<Size>(), sheet = List<Answer>()

@@ -1,11 +1,13 @@
-// Decides all that's on the page, apart from its words: the numbers, which jumps are printed and
+// Decides all that's on a page, apart from its words: the numbers, which jumps are printed and
 // where, and which questions have no room for an answer.
 part proofs/layout
 
 import ./condition { Answer, Condition, Test, answer_at, is_copied }
 import ./diagram { usual_effort }
-import ./form { Form, Interview, Question, asked_before, is_asked, is_filled_from, is_recordable }
-import ./paper { Paper, Step, Target, course, first_fit }
+import ./form {
+  Form, Interview, Question, asked_before, comes_to, is_asked, is_filled_from, is_recordable,
+}
+import ./paper { Paper, Target, course, first_fit }
 import ./translate { translate }
 
 // A printed "go to". Where there's none, the interviewer reads on.
@@ -27,21 +29,26 @@ pub data Directions {
 // A question, with any checkpoint before it. With no directions, it has no room for an answer.
 pub data Section { checkpoint: Checkpoint?, number: Size, directions: Directions? }
 
-pub data Layout { start: Jump?, sections: List<Section> }
+// `after` is the last number on the pages before this one.
+pub data Layout { start: Jump?, sections: List<Section>, after: Size = 0 }
 
-// What the page is made from: the derived instructions, and the number of each question.
-type Plan { questions: [Question], derived: Paper, numbers: List<Size> }
+// What the page is made from: the derived instructions, and the number of each question. These
+// include the questions before the page's first, which it may look back at.
+type Plan { questions: [Question], derived: Paper, numbers: List<Size>, after: Size }
+  claim @derived.first <= @questions.size
   claim @derived.steps.size == @questions.size and @numbers.size == @questions.size
-  claim is_numbering(@numbers, @derived.steps)
-  claim @derived.has_ahead(@derived.start, 0)
+  claim is_numbering(@numbers, @derived, @after)
+  claim @derived.has_ahead(@derived.start, @derived.first)
   claim every position, step in @derived.steps {
     every target: Target {
       if step.jumps_to(target) { @derived.has_ahead(target, position + 1) }
     }
   }
-  claim every position, step in @derived.steps { step.exits.has_cases_for(@questions[position]) }
+  claim every position, step in @derived.steps {
+    if position >= @derived.first { step.exits.has_cases_for(@questions[position]) }
+  }
   claim every sheet: [Answer] {
-    if is_recordable(@questions, sheet) { @derived.matches(@questions, sheet) }
+    if comes_to(@questions, sheet, @derived.first) { @derived.matches(@questions, sheet) }
   }
 
 // Says whether the section's numbers are the next after `last`.
@@ -73,10 +80,10 @@ pub spec fn Section.only_jumps_ahead(self, last: Int) -> Bool {
 }
 
 pub spec fn Layout.number_before(self, position: Int) -> Int {
-  if 0 < position <= @sections.size { @sections[position - 1].number } else { 0 }
+  if 0 < position <= @sections.size { @sections[position - 1].number } else { @after }
 }
 
-pub spec fn Layout.last_number(self) -> Int { @number_before(@sections.size) }
+pub fn Layout.last_number(self) -> Size { @sections.last()?.number else @after }
 
 // Says whether the item that's numbered `from` has a printed jump to `to`. The start counts as 0.
 pub spec fn Layout.has_jump(self, from: Int, to: Size) -> Bool {
@@ -166,46 +173,47 @@ fn stops_at(jump: Jump?, number: Size) -> Bool { jump is none or jump == :number
 
 // Conducts an interview by the page alone, reading down it and passing over whatever was jumped.
 // Returns none at a jump to nothing further down, or at a question with no room for an answer.
-pub fn Layout.interview(self, answers: [Answer]) -> Interview? {
+// `earlier` has what's been written beside each number on the pages before.
+pub fn Layout.interview(self, answers: [Answer], earlier: [Answer] = []) -> Interview? {
   require answers.size == @sections.size
   claim every plan: Plan {
     every full: [Answer] {
-      if plan.replays(self, full, answers) {
+      if plan.replays(self, full, answers, earlier) {
         result is some(done)
-          and done.sheet == full
-          and done.asked == asked_before(plan.questions, full, @sections.size)
+          and done.sheet == full[plan.derived.first..]
+          and done.asked == asked_before(plan.own_questions(), full, @sections.size)
       }
     }
   }
 
-  // What's been written beside each number.
-  var marks = List.filled((@sections.last()?.number else 0) + 1, Answer.blank)
+  // What's been written beside each number, carrying on from `earlier`.
+  var marks = List.filled(@last_number() + 1 - earlier.size, Answer.blank)
   var asked = List<Size>(), sheet = List<Answer>(), jump = @start
   for position, section in @sections {
     invariant sheet.size == position
     invariant every plan: Plan {
       every full: [Answer] {
-        if plan.replays(self, full, answers) {
-          sheet.is_prefix_of(full)
-            and asked == asked_before(plan.questions, full, position)
-            and is_copied(full, marks, plan.numbers[..position])
-            and plan.is_on_course(jump, position, full)
+        if plan.replays(self, full, answers, earlier) {
+          sheet.is_prefix_of(full[plan.derived.first..])
+            and asked == asked_before(plan.own_questions(), full, position)
+            and is_copied(full, earlier + marks, plan.numbers[..plan.derived.first + position])
+            and plan.is_on_course(jump, plan.derived.first + position, full)
         }
       }
     }
 
     prove every plan: Plan {
       every full: [Answer] {
-        if plan.replays(self, full, answers) {
-          plan.keeps_pace_at(section, position, jump, marks, full)
+        if plan.replays(self, full, answers, earlier) {
+          plan.keeps_pace_at(section, plan.derived.first + position, jump, earlier + marks, full)
         }
       }
     } by {
-      plan.follows_section(section, position, jump, marks, full)
+      plan.follows_section(section, plan.derived.first + position, jump, earlier + marks, full)
     }
 
     if section.checkpoint is some(checkpoint) and stops_at(jump, checkpoint.number) {
-      jump = if checkpoint.condition.holds(marks) { none } else { checkpoint.if_false }
+      jump = if checkpoint.condition.holds(marks, earlier) { none } else { checkpoint.if_false }
     }
 
     if stops_at(jump, section.number) {
@@ -216,7 +224,7 @@ pub fn Layout.interview(self, answers: [Answer]) -> Interview? {
       sheet.push(:blank)
     }
 
-    marks[section.number] = sheet[position]
+    marks[section.number - earlier.size] = sheet[position]
   }
 
   if jump is none or jump == :end { Interview { asked, sheet } } else { none }
@@ -237,23 +245,32 @@ pub proof fn asks_the_same(digital: Form, effort: Size, answers: [Answer]) {
   prove is_recordable(digital.questions, digital.interview(answers).sheet)
 }
 
-pub fn lay_out(digital: Form, effort: Size = usual_effort) -> Layout {
-  claim result.sections.size == digital.questions.size
+// Lays out the form's questions as a page. `earlier` has the numbers of any at its start that are
+// printed elsewhere, and `after` is the last number that has been printed.
+pub fn lay_out(
+  digital: Form,
+  effort: Size = usual_effort,
+  earlier: [Size] = [],
+  after: Size = 0,
+) -> Layout {
+  require earlier.is_empty() or earlier.size < digital.questions.size
+  proved require every number in earlier { number <= after }
+  claim earlier.size + result.sections.size == digital.questions.size and result.after == after
 
-  // The numbers count up from 1, with none missed or repeated.
+  // The numbers count up, with none missed or repeated.
   claim every position, section in result.sections {
     section.counts_on_from(result.number_before(position))
   }
 
   // Every printed jump goes forward, to one of those numbers or to the end.
-  claim if result.start is some(jump) { jump.is_within(0, result.last_number()) }
+  claim if result.start is some(jump) { jump.is_within(after, result.last_number()) }
   claim every section in result.sections { section.only_jumps_ahead(result.last_number()) }
 
   // A checkpoint only names questions that are printed above it.
   claim every position, section in result.sections {
     every number: Size {
       if section.checkpoint is some(checkpoint) and checkpoint.condition.mentions(number) {
-        any earlier in 0..position { result.sections[earlier].number == number }
+        earlier.has(number) or any above in 0..position { result.sections[above].number == number }
       }
     }
   }
@@ -261,33 +278,39 @@ pub fn lay_out(digital: Form, effort: Size = usual_effort) -> Layout {
   // A question has room for an answer if any interview asks it.
   claim every sheet: [Answer] {
     every position, section in result.sections {
-      if is_recordable(digital.questions, sheet) and is_asked(digital.questions, sheet, position) {
+      if comes_to(digital.questions, sheet, earlier.size)
+          and is_asked(digital.questions, sheet, earlier.size + position) {
         section.directions is not none
       }
     }
   }
 
-  Plan(digital, effort).layout()
+  Plan(digital, effort, earlier, after).layout()
 }
 
-fn Plan.new(digital: Form, effort: Size) -> Plan {
-  claim result.questions == digital.questions
+fn Plan.new(digital: Form, effort: Size, earlier: [Size], after: Size) -> Plan {
+  proved require every number in earlier { number <= after }
+  claim result.questions == digital.questions and result.after == after
+  claim result.derived.first == earlier.size and earlier.is_prefix_of(result.numbers)
 
-  derived = translate(digital, effort)
-  numbers = number_questions(derived.steps)
-  Plan { questions: digital.questions, derived, numbers }
+  derived = translate(digital, effort, first: earlier.size)
+  numbers = number_questions(derived, earlier, after)
+  Plan { questions: digital.questions, derived, numbers, after }
 }
 
 // A checkpoint has the number before its question's.
-fn number_questions(steps: [Step]) -> List<Size> {
-  claim result.size == steps.size and is_numbering(result, steps)
+fn number_questions(derived: Paper, earlier: [Size], after: Size) -> List<Size> {
+  require earlier.size == derived.first <= derived.steps.size
+  proved require every number in earlier { number <= after }
+  claim result.size == derived.steps.size and is_numbering(result, derived, after)
+  claim earlier.is_prefix_of(result)
 
-  var numbers = List<Size>(), last: Size = 0
-  for position, step in steps {
+  var numbers = copy earlier, last = after
+  for position in derived.first..derived.steps.size {
     // Each section counts on from the number of the question before it.
-    invariant last == number_before(numbers, position)
+    invariant last == number_before(numbers, derived.first, after, position)
 
-    last += if step.checkpoint is none { 1 } else { 2 }
+    last += if derived.steps[position].checkpoint is none { 1 } else { 2 }
     numbers.push(last)
   }
 
@@ -296,27 +319,26 @@ fn number_questions(steps: [Step]) -> List<Size> {
 
 fn Plan.layout(self) -> Layout {
   claim @is_laid_out_as(result)
-  claim result.sections.size == @questions.size
-  claim every position, section in result.sections { @has_in_order(section, position) }
-  claim if result.start is some(jump) { jump.is_within(0, @last_number()) }
+  claim every index, section in result.sections { @has_in_order(section, @derived.first + index) }
+  claim if result.start is some(jump) { jump.is_within(@after, @last_number()) }
 
-  unreached = @derived.unreached()
+  (first, unreached) = (@derived.first, @derived.unreached())
   var sections = List<Section>()
-  for position in 0..@questions.size {
-    invariant sections.size == position
-    invariant every done, section in sections { @is_shown_by(section, done) }
+  for position in first..@questions.size {
+    invariant first + sections.size == position
+    invariant every done, section in sections { @is_shown_by(section, first + done) }
 
     proof @reaches_what_is_needed(position)
     sections.push(@section(position, is_reached: not unreached.has(position)))
   }
 
   // A form with no questions says so, by its jump to the end.
-  start = if @derived.start is :end { :end } else { @jump_unless_next(@derived.start, 0) }
-  Layout { start, sections }
+  start = if @derived.start is :end { :end } else { @jump_unless_next(@derived.start, first) }
+  Layout { start, sections, after: @after }
 }
 
 fn Plan.section(self, position: Size, is_reached: Bool) -> Section {
-  require position < @questions.size
+  require @derived.first <= position < @questions.size
   claim @has_in_order(result, position)
   claim if is_reached or not @is_needed(position) { @is_shown_by(result, position) }
 
@@ -332,10 +354,8 @@ fn Plan.section(self, position: Size, is_reached: Bool) -> Section {
 
 fn Plan.jump_to(self, target: Target) -> Jump {
   claim @names(result, target)
-  claim every from in 0..=@numbers.size {
-    if @derived.has_ahead(target, from) {
-      result.is_within(number_before(@numbers, from), @last_number())
-    }
+  claim every from in @derived.first..=@numbers.size {
+    if @derived.has_ahead(target, from) { result.is_within(@number_before(from), @last_number()) }
   }
 
   match target {
@@ -357,7 +377,7 @@ fn Plan.jump_unless_next(self, target: Target, from: Size) -> Jump? {
 }
 
 fn Plan.directions(self, position: Size) -> Directions {
-  require position < @questions.size
+  require @derived.first <= position < @questions.size
   claim @routes_like(result, position)
   claim every jump: Jump {
     if result.prints(jump) { jump.is_within(@numbers[position], @last_number()) }
@@ -386,7 +406,7 @@ fn Plan.directions(self, position: Size) -> Directions {
 }
 
 fn Plan.beside_choices(self, position: Size, count: Size) -> List<Jump?> {
-  require position < @questions.size
+  require @derived.first <= position < @questions.size
   claim result.size == count
   claim every choice, beside in result {
     @derived.steps[position].exits.taken(:choice(choice)) is some(target)
@@ -408,7 +428,7 @@ fn Plan.beside_choices(self, position: Size, count: Size) -> List<Jump?> {
 }
 
 fn Plan.lines(self, position: Size) -> List<Line> {
-  require position < @questions.size
+  require @derived.first <= position < @questions.size
   claim every answer: Answer {
     match first_fit(@derived.steps[position].exits.routes, answer) {
       some(target) =>

@@ -76,3 +76,34 @@ test "an interviewer is lost at a backward jump, a missing number or a question 
   last = Section { checkpoint: none, number: 2, directions: Directions {} }
   expect Layout { start: none, sections: [first, last] }.interview([:written, :written]) is none
 }
+
+test "a later page numbers on, and only looks back for what its first question leaves open" {
+  consent = ticked(0, 0)
+  digital = form_of([
+    yes_no(),
+    yes_no(),
+    yes_no(consent),
+    yes_no(consent),
+    yes_no(:both(consent, ticked(1, 0))),
+  ])
+  laid_out = lay_out(digital, earlier: [1, 3], after: 7)
+  expect laid_out.start is none and laid_out.numbers() == [8, 9, 11]
+  expect laid_out.sections.filter_map(section => section.checkpoint)
+    == [Checkpoint { number: 10, condition: ticked(3, 0), if_false: :end }]
+}
+
+test "a later page asks what the tablet does, in every interview that comes to it" (seed: Int) {
+  digital = random_form(seed, 6)
+  papers = [0, usual_effort].map(effort => lay_out(digital, effort, earlier: [1, 3], after: 4))
+  for sheet in every_sheet(digital) {
+    on_tablet = digital.interview(sheet).asked
+    if not on_tablet.has(2) { continue }
+    earlier: List<Answer> = [:blank, sheet[0], :blank, sheet[1]]
+    for printed in papers {
+      on_paper =
+        printed.interview(with_unused_answers(digital, sheet)[2..], earlier) else panic("lost")
+      expect on_paper.asked.map(index => index + 2) == on_tablet.filter(position => position >= 2)
+      expect on_paper.sheet == sheet[2..]
+    }
+  }
+}

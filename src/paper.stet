@@ -17,7 +17,9 @@ pub data Exits { routes: List<Route>, otherwise: Target? }
 // All that's printed around one question.
 pub data Step { checkpoint: Checkpoint?, exits: Exits }
 
-pub data Paper { start: Target, steps: List<Step> }
+// One page's instructions. The questions before `first` are on another page, so their steps are
+// empty.
+pub data Paper { start: Target, steps: List<Step>, first: Size = 0 }
 
 // `count` is the number of questions, which is the position of the end.
 pub spec fn Target.position(self, count: Int) -> Int {
@@ -83,11 +85,18 @@ pub spec fn Step.past_checkpoint(self, position: Size, next: Target?, sheet: [An
   (try @checkpoint).taken(position, sheet)
 }
 
-// Where an interviewer is heading after reading the first `count` steps.
-pub spec fn course(start: Target, steps: [Step], count: Size, sheet: [Answer]) -> Target? {
-  if count == 0 or count > steps.size { return start }
+// Where an interviewer is heading after reading the steps from `first` up to `count`.
+pub spec fn course(
+  start: Target,
+  steps: [Step],
+  first: Size,
+  count: Size,
+  sheet: [Answer],
+) -> Target? {
+  if count <= first or count > steps.size { return start }
   position: Size = count - 1
-  next = steps[position].past_checkpoint(position, course(start, steps, position, sheet), sheet)
+  next =
+    steps[position].past_checkpoint(position, course(start, steps, first, position, sheet), sheet)
   if next == :question(position) {
     steps[position].exits.taken(answer_at(sheet, position))
   } else {
@@ -95,24 +104,26 @@ pub spec fn course(start: Target, steps: [Step], count: Size, sheet: [Answer]) -
   }
 }
 
-// Says whether the first `count` steps ask just the questions that the tablet asks.
+// Says whether the steps from `first` up to `count` ask just the questions that the tablet asks.
 pub spec fn keeps_pace(
   start: Target,
   steps: [Step],
+  first: Size,
   count: Size,
   questions: [Question],
   sheet: [Answer],
 ) -> Bool {
-  count <= steps.size and every position in 0..count {
-    next = steps[position].past_checkpoint(position, course(start, steps, position, sheet), sheet)
+  count <= steps.size and every position in first..count {
+    next =
+      steps[position].past_checkpoint(position, course(start, steps, first, position, sheet), sheet)
     next is not none and (next == :question(position)) == is_asked(questions, sheet, position)
   }
 }
 
 // Says whether the paper asks just the questions that the tablet asks, and then reaches its end.
 pub spec fn Paper.matches(self, questions: [Question], sheet: [Answer]) -> Bool {
-  keeps_pace(@start, @steps, @steps.size, questions, sheet)
-    and course(@start, @steps, @steps.size, sheet) == :end
+  keeps_pace(@start, @steps, @first, @steps.size, questions, sheet)
+    and course(@start, @steps, @first, @steps.size, sheet) == :end
     and every position, step in @steps { step.looks_before(position) }
 }
 
@@ -159,7 +170,7 @@ pub spec fn Step.leads_to(self, position: Int, target: Target) -> Bool {
 
 proof fn is_led(printed: Paper, count: Size, sheet: [Answer]) {
   require count <= printed.steps.size
-  claim if course(printed.start, printed.steps, count, sheet) is some(next) {
+  claim if course(printed.start, printed.steps, printed.first, count, sheet) is some(next) {
     printed.leads_to(next)
   }
 
@@ -172,7 +183,7 @@ pub proof fn leads_to_what_is_asked(
   sheet: [Answer],
   position: Size,
 ) {
-  require position < printed.steps.size,
+  require printed.first <= position < printed.steps.size,
     printed.matches(questions, sheet),
     is_asked(questions, sheet, position)
   claim printed.leads_to(:question(position))
@@ -201,7 +212,7 @@ pub fn Paper.unreached(self) -> Set<Size> {
   }
 
   var unreached = Set<Size>()
-  for position in 0..@steps.size {
+  for position in @first..@steps.size {
     if not targets.has(:question(position)) { unreached.add(position) }
   }
 

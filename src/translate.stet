@@ -3,7 +3,7 @@
 import ./cases
 import ./condition { Answer, Test }
 import ./diagram { Region, World, everywhere, nowhere, usual_effort }
-import ./form { Form, is_asked, is_recordable }
+import ./form { Form, comes_to, is_asked, is_recordable }
 import ./knowledge { Knowledge }
 import ./paper { Checkpoint, Exits, Paper, Route, Step, Target, course, first_fit, keeps_pace }
 
@@ -48,11 +48,15 @@ spec fn Translator.follows(self, earlier: Translator, from: Int) -> Bool {
     }
 }
 
-pub fn translate(digital: Form, effort: Size = usual_effort) -> Paper {
-  claim result.steps.size == digital.questions.size
+// Derives the page that begins at `first`. Unless that's the main page, an interviewer is only sent
+// there when its first question applies, so all that this question's condition says is known.
+pub fn translate(digital: Form, effort: Size = usual_effort, first: Size = 0) -> Paper {
+  require first == 0 or first < digital.questions.size
+  claim result.steps.size == digital.questions.size and result.first == first
+  claim if first > 0 { result.start == :question(first) }
 
   // Every jump goes forward, to something that's printed or to the end.
-  claim result.has_ahead(result.start, 0)
+  claim result.has_ahead(result.start, first)
   claim every position, step in result.steps {
     every target: Target {
       if step.jumps_to(target) { result.has_ahead(target, position + 1) }
@@ -63,18 +67,20 @@ pub fn translate(digital: Form, effort: Size = usual_effort) -> Paper {
   claim every position, step in result.steps { step.looks_before(position) }
 
   claim every position, step in result.steps {
-    step.exits.has_cases_for(digital.questions[position])
+    if position >= first { step.exits.has_cases_for(digital.questions[position]) }
   }
 
   claim every sheet: [Answer] {
-    if is_recordable(digital.questions, sheet) { result.matches(digital.questions, sheet) }
+    if comes_to(digital.questions, sheet, first) { result.matches(digital.questions, sheet) }
   }
 
   // Every answer has a route. It passes over nothing that the tablet would ask, and it only goes
   // directly to a question if the tablet would ask that next, whatever the earlier answers were.
   claim every sheet: [Answer] {
     every position, step in result.steps {
-      if is_recordable(digital.questions, sheet) and is_asked(digital.questions, sheet, position) {
+      if position >= first
+          and is_recordable(digital.questions, sheet)
+          and is_asked(digital.questions, sheet, position) {
         step.exits.taken(sheet[position]) is some(target)
           and target.is_on_course(digital.questions, sheet, position + 1)
       }
@@ -88,16 +94,20 @@ pub fn translate(digital: Form, effort: Size = usual_effort) -> Paper {
   }
 
   mentions = cases.mentions(questions)
-  start = translator.send(everywhere, 0)
-  var steps = List<Step>()
-  for position, question in questions {
+  start: Target = if first == 0 { translator.send(everywhere, 0) } else { :question(first) }
+  var steps =
+    List.filled(first, Step { checkpoint: none, exits: Exits { routes: [], otherwise: none } })
+  for position in first..questions.size {
     invariant steps.size == position and translator.knowledge.questions == questions
-    invariant translator.will_print(start, 0)
-    invariant every done, step in steps { step.exits.has_cases_for(questions[done]) }
+    invariant translator.will_print(start, first)
+    invariant every done, step in steps {
+      if done >= first { step.exits.has_cases_for(questions[done]) }
+    }
+
     invariant every world: World {
-      if translator.knowledge.admits(world) {
-        keeps_pace(start, steps, position, questions, world.sheet)
-          and course(start, steps, position, world.sheet) is some(next)
+      if translator.knowledge.admits(world) and comes_to(questions, world.sheet, first) {
+        keeps_pace(start, steps, first, position, questions, world.sheet)
+          and course(start, steps, first, position, world.sheet) is some(next)
           and translator.will_print(next, position)
           and translator.guides(next, world, position)
       }
@@ -113,7 +123,9 @@ pub fn translate(digital: Form, effort: Size = usual_effort) -> Paper {
 
     invariant every world: World {
       every done, step in steps {
-        if translator.knowledge.admits(world) and is_asked(questions, world.sheet, done) {
+        if done >= first
+            and translator.knowledge.admits(world)
+            and is_asked(questions, world.sheet, done) {
           step.exits.taken(world.sheet[done]) is some(target)
             and target.is_on_course(questions, world.sheet, done + 1)
         }
@@ -121,7 +133,7 @@ pub fn translate(digital: Form, effort: Size = usual_effort) -> Paper {
     }
 
     checkpoint = translator.checkpoint(position)
-    tests = cases.of(edit translator.knowledge, position, question, mentions[position])
+    tests = cases.of(edit translator.knowledge, position, questions[position], mentions[position])
     exits = translator.exits(position, tests)
     steps.push(Step { checkpoint, exits })
   }
@@ -132,7 +144,7 @@ pub fn translate(digital: Form, effort: Size = usual_effort) -> Paper {
     }
   }
 
-  Paper { start, steps }
+  Paper { start, steps, first }
 }
 
 // Returns where these interviews go next, and tells a checkpoint that they're coming.

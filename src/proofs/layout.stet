@@ -2,14 +2,20 @@
 part of layout
 
 // Returns the last number that's printed before the section at this position.
-spec fn number_before(numbers: [Size], position: Int) -> Int { numbers.get(position - 1) else 0 }
+spec fn number_before(numbers: [Size], first: Int, after: Int, position: Int) -> Int {
+  if first < position and numbers.get(position - 1) is some(number) { number } else { after }
+}
 
-spec fn is_numbering(numbers: [Size], steps: [Step]) -> Bool {
-  numbers.size <= steps.size and every position, number in numbers {
-    number
-        == number_before(numbers, position)
-          + (if steps[position].checkpoint is none { 1 } else { 2 })
-      and every earlier in 0..position { numbers[earlier] <= number_before(numbers, position) }
+spec fn is_numbering(numbers: [Size], derived: Paper, after: Int) -> Bool {
+  numbers.size <= derived.steps.size and every position, number in numbers {
+    last = number_before(numbers, derived.first, after, position)
+    if position < derived.first {
+      number <= after
+    } else {
+      number == last + (if derived.steps[position].checkpoint is none { 1 } else { 2 })
+        and after <= last
+        and every earlier in 0..position { numbers[earlier] <= last }
+    }
   }
 }
 
@@ -27,13 +33,19 @@ spec fn Directions.taken(self, answer: Answer) -> Jump? {
   first_line(@lines, answer) else @otherwise
 }
 
-spec fn Plan.last_number(self) -> Int { number_before(@numbers, @numbers.size) }
+spec fn Plan.number_before(self, position: Int) -> Int {
+  number_before(@numbers, @derived.first, @after, position)
+}
+
+spec fn Plan.last_number(self) -> Int { @number_before(@numbers.size) }
+
+spec fn Plan.own_questions(self) -> [Question] { @questions[@derived.first..] }
 
 // Says whether the section has the right numbers, and only points the right way.
 spec fn Plan.has_in_order(self, section: Section, position: Int) -> Bool {
   0 <= position < @numbers.size
     and section.number == @numbers[position]
-    and section.counts_on_from(number_before(@numbers, position))
+    and section.counts_on_from(@number_before(position))
     and section.only_jumps_ahead(@last_number())
     and every number: Size {
       if section.checkpoint is some(checkpoint) and checkpoint.condition.mentions(number) {
@@ -59,13 +71,13 @@ spec fn Plan.heads_for(self, jump: Jump?, target: Target, from: Size) -> Bool {
 }
 
 spec fn Plan.is_on_course(self, jump: Jump?, position: Size, sheet: [Answer]) -> Bool {
-  course(@derived.start, @derived.steps, position, sheet) is some(next)
+  course(@derived.start, @derived.steps, @derived.first, position, sheet) is some(next)
     and @heads_for(jump, next, position)
 }
 
 spec fn Plan.is_needed(self, position: Int) -> Bool {
   any sheet: [Answer] {
-    is_recordable(@questions, sheet) and is_asked(@questions, sheet, position)
+    comes_to(@questions, sheet, @derived.first) and is_asked(@questions, sheet, position)
   }
 }
 
@@ -79,8 +91,8 @@ spec fn Plan.routes_like(self, directions: Directions, position: Size) -> Bool {
   }
 }
 
-spec fn Plan.checks_like(self, checkpoint: Checkpoint?, position: Size) -> Bool {
-  position < @questions.size and match @derived.steps[position].checkpoint {
+spec fn Plan.checks_like(self, checkpoint: Checkpoint?, position: Int) -> Bool {
+  0 <= position < @questions.size and match @derived.steps[position].checkpoint {
     none => checkpoint is none
     some(made) => checkpoint is some(shown)
       and shown.number + 1 == @numbers[position]
@@ -95,7 +107,7 @@ spec fn Plan.checks_like(self, checkpoint: Checkpoint?, position: Size) -> Bool 
   }
 }
 
-spec fn Plan.is_shown_by(self, section: Section, position: Size) -> Bool {
+spec fn Plan.is_shown_by(self, section: Section, position: Int) -> Bool {
   @checks_like(section.checkpoint, position)
     and section.number == @numbers[position]
     and match section.directions {
@@ -105,15 +117,25 @@ spec fn Plan.is_shown_by(self, section: Section, position: Size) -> Bool {
 }
 
 spec fn Plan.is_laid_out_as(self, printed: Layout) -> Bool {
-  printed.sections.size == @questions.size
-    and @heads_for(printed.start, @derived.start, 0)
-    and every position, section in printed.sections { @is_shown_by(section, position) }
+  @derived.first + printed.sections.size == @questions.size
+    and printed.after == @after
+    and @heads_for(printed.start, @derived.start, @derived.first)
+    and every index, section in printed.sections { @is_shown_by(section, @derived.first + index) }
 }
 
-spec fn Plan.replays(self, printed: Layout, full: [Answer], answers: [Answer]) -> Bool {
+spec fn Plan.replays(
+  self,
+  printed: Layout,
+  full: [Answer],
+  answers: [Answer],
+  earlier: [Answer],
+) -> Bool {
   @is_laid_out_as(printed)
-    and is_recordable(@questions, full)
-    and is_filled_from(@questions, full, answers)
+    and comes_to(@questions, full, @derived.first)
+    and is_filled_from(@own_questions(), full, full[@derived.first..], answers)
+    and earlier.size <= @after + 1
+    and (every position in 0..@derived.first { @numbers[position] < earlier.size })
+    and is_copied(full, earlier, @numbers[..@derived.first])
 }
 
 spec fn Section.past_checkpoint(self, jump: Jump?, marks: [Answer]) -> Jump? {
@@ -153,25 +175,26 @@ proof fn Plan.follows_section(
   marks: [Answer],
   sheet: [Answer],
 ) {
-  require @is_shown_by(section, position), is_recordable(@questions, sheet)
+  require @derived.first <= position, @is_shown_by(section, position)
+  require comes_to(@questions, sheet, @derived.first)
   require is_copied(sheet, marks, @numbers[..position]), @is_on_course(jump, position, sheet)
   claim @keeps_pace_at(section, position, jump, marks, sheet)
 
   // The derived instructions stay on course, and reach this question just when the tablet asks it.
   (step, past) = (@derived.steps[position], section.past_checkpoint(jump, marks))
-  before = course(@derived.start, @derived.steps, position, sheet)
-  after = course(@derived.start, @derived.steps, position + 1, sheet)
+  before = course(@derived.start, @derived.steps, @derived.first, position, sheet)
+  after = course(@derived.start, @derived.steps, @derived.first, position + 1, sheet)
   next = step.past_checkpoint(position, before, sheet)
   prove after is not none
   prove (next == :question(position)) == is_asked(@questions, sheet, position)
 }
 
 proof fn Plan.reaches_what_is_needed(self, position: Size) {
-  require position < @questions.size
+  require @derived.first <= position < @questions.size
   claim if @is_needed(position) { @derived.leads_to(:question(position)) }
 
   prove every sheet: [Answer] {
-    if is_recordable(@questions, sheet) and is_asked(@questions, sheet, position) {
+    if comes_to(@questions, sheet, @derived.first) and is_asked(@questions, sheet, position) {
       @derived.leads_to(:question(position))
     }
   } by {
