@@ -24,12 +24,46 @@ pub data Question {
   ongoing_groups: Size = 0,   // How many titled groups hold both this question and the one before.
 }
 
-pub type Form { pub readonly questions: List<Question> = [] }
-  claim every position, question in @questions { question.relevance.is_before(position) }
+// How many copies of a repeat's questions are asked.
+pub type Count = answer_to(question: Size) | exactly(Size) | as_needed
+
+// `item` is the position of the note that stands for the repeat among the form's own questions. In
+// the repeat's conditions, the positions after that one are those of the same copy's questions.
+pub data Repeat {
+  item: Size,
+  count: Count,
+  questions: List<Question>,  // The first is `copy_number()`. They leave out the item's condition.
+}
+
+// `questions` has those that are outside every repeat.
+pub type Form {
+  pub readonly questions: List<Question> = [],
+  pub readonly repeats: List<Repeat> = [],
+}
+  claim is_in_order(@questions, 0)
+  claim every repeat in @repeats { repeat.item < @questions.size and repeat.is_in_order() }
+
+// Says whether each question only depends on those before it, if the first is at this position.
+pub spec fn is_in_order(questions: [Question], first: Int) -> Bool {
+  every index, question in questions { question.relevance.is_before(first + index) }
+}
+
+pub spec fn Repeat.is_in_order(self) -> Bool {
+  is_in_order(@questions, @item + 1)
+    and @questions.first()?.relevance == :constant(true)
+    and if @count is :answer_to(question) { question < @item }
+}
 
 // What an interview leaves behind: the questions that were asked, in order, and an answer for each
 // of the form's questions, which is blank if it was skipped.
 pub data Interview { asked: List<Size> = [], sheet: List<Answer> = [] }
+
+// What a household would say to each of the form's own questions, and on each copy of each repeat.
+// A repeat with no count of its own needs as many copies as it has here.
+pub data Household { answers: List<Answer>, copies: List<List<List<Answer>>> = [] }
+
+// What a visit to a household leaves behind. Each repeat's copies are asked in turn, at its item.
+pub data Visit { main: Interview, copies: List<List<Interview>> }
 
 pub fn Form.new() -> Form { Form {} }
 
@@ -37,6 +71,56 @@ pub fn Form.add(edit self, take question: Question) {
   require question.relevance.looks_before(@questions.size)
 
   @questions.push(question)
+}
+
+// Adds a repeat, with the note that stands for it. `questions` are those after the copy's number.
+pub fn Form.add_repeat(
+  edit self,
+  take item: Question,
+  count: Count,
+  take questions: List<Question>,
+) {
+  require if count is :answer_to(question) { question < @questions.size }
+  require every index, question in questions {
+    question.relevance.looks_before(@questions.size + 2 + index)
+  }
+
+  repeat = Repeat { item: @questions.size, count, questions: [copy_number()] + questions }
+  @add(item)
+  @repeats.push(repeat)
+}
+
+// A tablet knows which copy it's on. On paper that has to be written down, so it's a question.
+pub fn copy_number() -> Question {
+  Question {
+    name: "",
+    kind: :integer,
+    is_required: true,
+    label: "Which copy is this? Count from 1, and don't read this aloud.",
+  }
+}
+
+// Returns the number of copies, in an interview that reaches the repeat. `wanted` is how many the
+// household would have if nothing else said.
+pub fn Count.copies(self, sheet: [Answer], wanted: Int) -> Int {
+  match self {
+    :answer_to(question) => if sheet[question] is :number(number) and number >= 1 {
+      number
+    } else {
+      0
+    }
+    :exactly(number) => number
+    :as_needed => wanted
+  }
+}
+
+// `sheet` is what has been recorded for the form's own questions.
+pub fn Form.copies_needed(self, repeat: Repeat, sheet: [Answer], wanted: Int) -> Int {
+  if @questions[repeat.item].relevance.holds(sheet) {
+    repeat.count.copies(sheet, wanted)
+  } else {
+    0
+  }
 }
 
 pub fn Kind.choices(self) -> [Choice] {
@@ -106,26 +190,57 @@ pub spec fn asked_before(questions: [Question], sheet: [Answer], end: Int) -> [I
   range_list(0, end).filter(position => is_asked(questions, sheet, position))
 }
 
-// Conducts an interview as a tablet does. `answers` has what the respondent would say to each
-// question. Later conditions see a skipped question as blank, whatever would have been said.
+// Goes through the form's own questions as a tablet does. `answers` has what the respondent would
+// say to each. Later conditions see a skipped question as blank, whatever would have been said.
 pub fn Form.interview(self, answers: [Answer]) -> Interview {
   require answers.size == @questions.size
   claim result.sheet.size == @questions.size
     and is_filled_from(@questions, result.sheet, result.sheet, answers)
   claim result.asked == asked_before(@questions, result.sheet, @questions.size)
 
+  ask(@questions, answers, earlier: [])
+}
+
+// Conducts a whole visit as a tablet does. The household has to have answers for each copy that it
+// needs.
+pub fn Form.visit(self, household: Household) -> Visit {
+  require household.copies.size == @repeats.size
+
+  main = @interview(household.answers)
+  var copies = List<List<Interview>>()
+  for index, repeat in @repeats {
+    offered = household.copies[index]
+    var filled = List<Interview>()
+    for answers in offered[..@copies_needed(repeat, main.sheet, offered.size)] {
+      filled.push(ask(repeat.questions, answers, main.sheet[..repeat.item + 1]))
+    }
+
+    copies.push(filled)
+  }
+
+  Visit { main, copies }
+}
+
+// Goes through the form's own questions, or one copy's, which also see the `earlier` answers.
+fn ask(questions: [Question], answers: [Answer], earlier: [Answer]) -> Interview {
+  require answers.size == questions.size
+  proved require is_in_order(questions, earlier.size)
+  claim result.sheet.size == questions.size
+    and is_filled_from(questions, earlier + result.sheet, result.sheet, answers)
+  claim result.asked == asked_before(questions, earlier + result.sheet, questions.size)
+
   var asked = List<Size>(), sheet = List<Answer>()
-  for position, question in @questions {
+  for position, question in questions {
     invariant sheet.size == position
     invariant every longer: [Answer] {
-      if sheet.is_prefix_of(longer) {
-        asked == asked_before(@questions, longer, position) and every done in 0..position {
-          sheet[done] == if is_asked(@questions, longer, done) { answers[done] } else { :blank }
+      if (earlier + sheet).is_prefix_of(longer) {
+        asked == asked_before(questions, longer, position) and every done in 0..position {
+          sheet[done] == if is_asked(questions, longer, done) { answers[done] } else { :blank }
         }
       }
     }
 
-    if question.relevance.holds(sheet) {
+    if question.relevance.holds(sheet, earlier) {
       asked.push(position)
       sheet.push(answers[position])
     } else {

@@ -104,6 +104,13 @@ pub fn Directions.beside(self, choice: Size) -> Jump? {
 // Returns each question's printed number.
 pub fn Layout.numbers(self) -> List<Size> { @sections.map(section => section.number) }
 
+// Returns what's written beside each number up to `last`, when only this page has been filled in.
+pub fn Layout.marks(self, sheet: [Answer], last: Size) -> List<Answer> {
+  var marks = List.filled(last + 1, Answer.blank)
+  for position, section in @sections { marks[section.number] = sheet[position] }
+  marks
+}
+
 // For each number that's jumped to, returns the number of the first item that jumps there.
 pub fn Layout.earliest_jumps(self) -> Map<Size, Size> {
   claim every to, from in result { @has_jump(from, to) }

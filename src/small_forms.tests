@@ -1,7 +1,7 @@
 // Helpers that make forms for tests, and list every way of answering a small one.
 import random
 import ./condition { Answer, Condition, Property, Test }
-import ./form { Choice, Choices, Form, Kind, Question }
+import ./form { Choice, Choices, Count, Form, Household, Kind, Question, copy_number }
 
 pub fn choices(count: Size) -> Choices {
   List.filled_by(count, index => Choice { name: "c{index}", label: "Choice {index}" })
@@ -26,20 +26,76 @@ pub fn form_of(questions: [Question]) -> Form {
 pub fn random_form(seed: Int, size: Size) -> Form {
   var rng = random.new(seed), made = Form()
   for position in 0..size {
-    made.add(Question {
-      name: "q{position}",
-      label: "Ask q{position}?",
-      kind: random_kind(edit rng),
-      is_required: rng.chance(0.7),
-      relevance: if position == 0 or rng.chance(0.2) {
-        :constant(rng.chance(0.95))
-      } else {
-        random_condition(edit rng, made.questions, 3)
-      },
-    })
+    made.add(random_question(edit rng, "q{position}", made.questions))
   }
 
   made
+}
+
+fn random_question(edit rng: random.Rng, name: Str, earlier: [Question]) -> Question {
+  Question {
+    name,
+    label: "Ask {name}?",
+    kind: random_kind(edit rng),
+    is_required: rng.chance(0.7),
+    relevance: if earlier.is_empty() or rng.chance(0.2) {
+      :constant(rng.chance(0.95))
+    } else {
+      random_condition(edit rng, earlier, 3)
+    },
+  }
+}
+
+pub fn item(relevance: Condition = :constant(true)) -> Question {
+  Question { name: "r", kind: :note, relevance }
+}
+
+// Like `random_form`, but some of its questions are the items of repeats.
+pub fn random_form_with_repeats(seed: Int, size: Size) -> Form {
+  var rng = random.new(seed), made = Form()
+  for position in 0..size {
+    question = random_question(edit rng, "q{position}", made.questions)
+    if rng.chance(0.6) {
+      made.add(question)
+      continue
+    }
+
+    count: Count = match made.questions.find_last_where(earlier => earlier.kind is :integer) {
+      some(counted) if rng.chance(0.8) => :answer_to(counted)
+      else => if rng.chance(0.5) { :exactly(rng.between(1, 3)) } else { :as_needed }
+    }
+
+    note = Question { ..question, kind: :note }
+    var seen = made.questions + [note, copy_number()]
+    for index in 0..rng.between(1, 3) {
+      seen.push(random_question(edit rng, "q{position}_{index}", seen))
+    }
+
+    made.add_repeat(note, count, seen.split_off(position + 2))
+  }
+
+  made
+}
+
+fn random_answers(edit rng: random.Rng, questions: [Question]) -> List<Answer> {
+  questions.map(question => {
+    possible = possible_answers(question)
+    possible[rng.below(possible.size)]
+  })
+}
+
+// It has answers for every question, and for as many copies as a count can ask for.
+pub fn random_household(edit rng: random.Rng, digital: Form) -> Household {
+  answers = random_answers(edit rng, digital.questions)
+  copies = digital.repeats.map(repeat => {
+    offered = if repeat.count is :as_needed { rng.below(4) } else { 4 }
+    List.filled_by(
+      offered,
+      index => [Answer.number(index + 1)] + random_answers(edit rng, repeat.questions[1..]),
+    )
+  })
+
+  Household { answers, copies }
 }
 
 fn random_kind(edit rng: random.Rng) -> Kind {
