@@ -2,11 +2,10 @@
 import unicode
 import ./form { Choice, Choices, Question }
 
-// Returns the questions with their text as it's printed. `numbers` has each question's number.
-pub fn for_paper(questions: [Question], numbers: [Size]) -> List<Question> {
-  var by_name = Map<Text, Size>()
-  for position, question in questions { by_name[question.name] = numbers[position] }
-  questions.map(question => Question {
+// Returns the question with its text as it's printed. `by_name` has the number of each answer that
+// can be looked up from its page.
+pub fn for_paper(question: Question, by_name: Map<Text, Size>) -> Question {
+  Question {
     ..question,
     kind: match question.kind {
       :select_one(choices) => :select_one(told_apart(choices, by_name))
@@ -16,7 +15,7 @@ pub fn for_paper(questions: [Question], numbers: [Size]) -> List<Question> {
     label: with_references(question.label, by_name),
     hint: with_references(question.hint, by_name),
     headings: question.headings.map(heading => with_references(heading, by_name)),
-  })
+  }
 }
 
 // Returns a label or a title, followed by its tags. If it opens with a number of its own, that goes
@@ -109,7 +108,7 @@ fn is_destination(word: Str) -> Bool {
 }
 
 // A tablet fills in an earlier answer for `${name}`. On paper, the interviewer looks it up.
-fn with_references(words: Str, numbers: Map<Text, Size>) -> Text {
+pub fn with_references(words: Str, numbers: Map<Text, Size>) -> Text {
   var text = "", rest = words
   while rest.cut_text("$\{") is (before, some(after)) and after.cut('}') is (name, some(tail)) {
     text.add(before)

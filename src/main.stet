@@ -2,10 +2,11 @@
 import cli
 import io
 import system
-import ./form { Form }
+import ./form { Form, Question }
 import ./labels
 import ./languages
-import ./layout { lay_out }
+import ./layout { Layout, lay_out }
+import ./pages
 import ./printing
 import ./samples { Inventor }
 import ./sheet { Problem }
@@ -69,15 +70,22 @@ fn read_form(survey_file: cli.File, choices_file: cli.File?, wanted: Text? = non
 
 fn print(source: Source) -> Outcome {
   digital = read_form(source.survey, source.choices, source.language)
-  laid_out = lay_out(digital)
-  for position, section in laid_out.sections {
-    if section.directions is none { warn("question {section.number} is never asked") }
-    if labels.false_jump(digital.questions[position]) is some(words) {
-      warn("question {section.number} has words that read like a jump: {words}")
-    }
+  laid_out = pages.lay_out(digital)
+  warn_of_page(digital.questions, laid_out.main)
+  for index, roster in laid_out.rosters {
+    warn_of_page(digital.repeats[index].questions, roster.page)
   }
 
   Outcome { output: printing.questionnaire(digital, laid_out) }
+}
+
+fn warn_of_page(questions: [Question], laid_out: Layout) {
+  for position, section in laid_out.sections {
+    if section.directions is none { warn("question {section.number} is never asked") }
+    if labels.false_jump(questions[position]) is some(words) {
+      warn("question {section.number} has words that read like a jump: {words}")
+    }
+  }
 }
 
 fn compare(options: Compare) -> Outcome {

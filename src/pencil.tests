@@ -18,13 +18,31 @@ pub data Item {
   rows: List<Row> = [],  // Whatever else is printed under the title.
 }
 
-// `headings` has those that are below the last item.
-pub data Booklet { start: Text?, items: List<Item>, headings: List<Text> = [] }
+// The main page, which has no letter or title, or else a sheet. `first` and `last` are the numbers
+// of its items, and `headings` has those that are below the last. `back` is where to carry on from.
+pub data Page {
+  letter: Text = "",
+  title: Text = "",
+  first: Int,
+  last: Int,
+  headings: List<Text> = [],
+  back: Int = 0,
+}
+
+// `items` has those of every page.
+pub data Booklet { start: Text?, items: List<Item>, pages: List<Page> = [] }
 
 const margin = 6
 
 const row_openings: List<Text> = [
-  "( ) ", "Tick all", "____", "Whole number: _", "Number: _", "Then go to ", "(No route",
+  "( ) ",
+  "Tick all",
+  "____",
+  "Whole number: _",
+  "Number: _",
+  "Then go to ",
+  "(No route",
+  "Copies to fill in: ",
 ]
 
 // Takes out the differences that the tests' labels have, but that paper doesn't show.
@@ -39,22 +57,39 @@ pub fn as_seen(text: Str) -> Text {
 pub fn read(text: Str) -> Booklet {
   var booklet = Booklet { start: none, items: [] }
   seen = as_seen(text)
-  blocks = seen.split_text("\n\n").list()
-  if blocks.last() != "END\n" { panic("the last line isn't END") }
+  for page in seen.split_text("\u{c}\n") { booklet.read_page(page.split_text("\n\n").list()) }
+  booklet
+}
+
+fn Booklet.read_page(edit self, blocks: [Str]) {
+  var page = Page { first: @items.size + 1, last: @items.size }
+  ending = blocks[blocks.size - 1]
+  if @pages.is_empty() {
+    if ending != "END\n" { panic("the last line isn't END") }
+  } else {
+    top = blocks[0].strip_prefix("SHEET ")?.strip_suffix("\nInterview: ____________")
+      else panic("not a sheet: {blocks[0]}")
+    (letter, title) = top.cut(':')
+    page.letter = letter
+    page.title = (title else "").words().list().join(" ")
+    back = ending.strip_prefix("END {letter}. Start the next copy. After the last, carry on from ")
+    page.back = back?.strip_suffix(".\n")?.to_int() else panic("not a sheet's end: {ending}")
+  }
+
   for block in blocks[1..blocks.size - 1] {
-    if block.strip_prefix("Start: go to ") is some(to) {
-      booklet.start = to
-    } else if block.trim().starts_with("{booklet.items.size + 1}. ") {
+    if block.strip_prefix("Start: go to ") is some(to) and @pages.is_empty() {
+      @start = to
+    } else if block.trim().starts_with("{@items.size + 1}. ") {
       item = read_item(block.lines().map(line => copy line[margin..]))
-      booklet.items.push(Item { ..item, headings: replace(edit booklet.headings, []) })
+      @items.push(Item { ..item, headings: replace(edit page.headings, []) })
     } else if block.strip_prefix("=== ") is some(heading) {
-      booklet.headings.push(heading.words().list().join(" "))
+      page.headings.push(heading.words().list().join(" "))
     } else {
-      panic("expected a heading or number {booklet.items.size + 1}: {block}")
+      panic("expected a heading or number {@items.size + 1}: {block}")
     }
   }
 
-  booklet
+  @pages.push(Page { ..page, last: @items.size })
 }
 
 fn read_item(lines: [Text]) -> Item {
@@ -117,6 +152,7 @@ fn read_rows(lines: [Text]) -> List<Row> {
 
 // Returns the name in the last square brackets before any hint.
 fn Item.name(self) -> Text {
+  if @title == "Which copy is this? Count from 1, and don't read this aloud." { return "" }
   tag = @title.cut_text(" Hint: ").0.cut_last('[').1 else panic("no name in {@title}")
   tag.cut(']').0
 }
@@ -144,7 +180,10 @@ fn Item.has_row(self, opening: Str) -> Bool { @rows.any(row => row.words.starts_
 fn Item.has_room_for(self, reply: Reply) -> Bool {
   match reply {
     :nothing => @title.contains("] (optional)")
-      or (@boxes.is_empty() and @rows.all(row => row.words.starts_with("Then go to ")))
+      or (@boxes.is_empty()
+        and @rows.all(
+          row => row.words.starts_with("Then go to ") or row.words.starts_with("Copies ")
+        ))
     :words => @has_row("____")
     :number(number) =>
       @has_row("Number: _") or (@has_row("Whole number: _") and not number.has('.'))
@@ -194,8 +233,9 @@ fn Item.shows(self, words: Str, reply: Reply) -> Bool {
   is_in_range(range, reply)
 }
 
-// Works out the point that's at `at`, and moves past it. `marks` has a reply for each earlier item.
-fn Booklet.holds(self, points: [Point], edit at: Size, marks: [Reply]) -> Bool {
+// Works out the point that's at `at`, and moves past it. `marks` has a reply for each number
+// that's been passed, on the main page or on this copy.
+fn Booklet.holds(self, points: [Point], edit at: Size, marks: Map<Int, Reply>) -> Bool {
   point = points[at]
   at += 1
   if point.words is "This is always true" | "This is never true" {
@@ -205,7 +245,7 @@ fn Booklet.holds(self, points: [Point], edit at: Size, marks: [Reply]) -> Bool {
   if point.words.strip_prefix("At ") is some(rest) and rest.cut_text(", ") is (digits, some(fact)) {
     number = digits.to_int() else panic("not a number: {digits}")
     if not @items[number - 1].points.is_empty() { panic("{number} is a checkpoint") }
-    return @items[number - 1].shows(fact, marks[number - 1])
+    return @items[number - 1].shows(fact, marks[number])
   }
 
   if not is_list(point.words) { panic("can't read {point.words}") }
@@ -230,31 +270,86 @@ fn Item.jump(self, reply: Reply) -> Text? {
   jumps.first()
 }
 
-// Returns the names of the questions that get asked, given a reply for each name.
+// Returns the names of the items that get asked, given a reply for each name. On a second copy, q
+// is called `q[2]`, and the copy's number `[2]`. The reply to a sheet's item is how many are
+// needed.
 pub fn Booklet.ask(self, replies: Map<Text, Reply>) -> List<Text> {
-  var marks = List.filled(@items.size, Reply.nothing), asked = List<Text>()
-  var number = 0, jump = @start
-  while jump != "END" and not (jump is none and number == @items.size) {
+  @fill_in(@pages[0], replies, Map(), copy_number: 0)
+}
+
+fn Booklet.fill_in(
+  self,
+  page: Page,
+  replies: Map<Text, Reply>,
+  take marks: Map<Int, Reply>,
+  copy_number: Int,
+) -> List<Text> {
+  (end, suffix) = if copy_number == 0 {
+    ("END", "")
+  } else {
+    ("END {page.letter}", "[{copy_number}]")
+  }
+
+  var asked = List<Text>()
+  var number = page.first - 1
+  var jump: Text? = if copy_number == 0 { @start } else { none }
+  while jump != end and not (jump is none and number == page.last) {
     next = if jump is some(to) { to.to_int() else panic("not a number: {to}") } else { number + 1 }
-    if not (number < next <= @items.size) { panic("a jump from {number} to {next}") }
+    if not (number < next <= page.last) { panic("a jump from {number} to {next}") }
+    for passed in number + 1..next { marks[passed] = :nothing }
     number = next
     item = @items[number - 1]
-    if item.points.is_empty() {
-      reply = replies.get(item.name()) else panic("not a question: {item.title}")
-      if item.has_row("(No route") or not item.has_room_for(reply) {
-        panic("no room for {reply} at {item.title}")
-      }
-
-      asked.push(item.name())
-      marks[number - 1] = reply
-      jump = item.jump(reply)
-    } else {
-      var at: Size = 0
-      verdict = if @holds(item.points, edit at, marks[..number - 1]) { "True" } else { "False" }
-      if at != item.points.size { panic("checkpoint {number} has points left over") }
-      jump = (item.boxes.first_where(box => box.words == verdict) else panic("no {verdict}")).jump
+    if not item.points.is_empty() {
+      jump = @check(item, marks)
+      continue
     }
+
+    name = item.name() + suffix
+    reply: Reply = if number == page.first and copy_number > 0 {
+      :number("{copy_number}")
+    } else {
+      replies.get(name) else panic("not a question: {item.title}")
+    }
+
+    count = item.rows.first()?.words.strip_prefix("Copies to fill in: ")
+    marks[number] = if count is none { reply } else { :nothing }
+    if item.has_row("(No route") or not item.has_room_for(marks[number]) {
+      panic("no room for {reply} at {item.title}")
+    }
+
+    asked.push(name)
+    if count is some(words) {
+      sheet = @pages.first_where(other => item.title.starts_with("SHEET {other.letter}: "))
+        else panic("no sheet for {item.title}")
+      if sheet.back != number { panic("sheet {sheet.letter} leads back to {sheet.back}") }
+      for made in 1..=copies(words, reply, marks) {
+        asked.append(@fill_in(sheet, replies, marks, made))
+      }
+    }
+
+    jump = item.jump(reply)
   }
 
   asked
+}
+
+fn Booklet.check(self, checkpoint: Item, marks: Map<Int, Reply>) -> Text? {
+  var at: Size = 0
+  verdict = if @holds(checkpoint.points, edit at, marks) { "True" } else { "False" }
+  if at != checkpoint.points.size { panic("a checkpoint has points left over") }
+  (checkpoint.boxes.first_where(box => box.words == verdict) else panic("no {verdict}")).jump
+}
+
+fn copies(words: Str, needed: Reply, marks: Map<Int, Reply>) -> Int {
+  source = words.strip_prefix("the answer to ")?.strip_suffix(", or none if it's blank or below 1")
+  given: Reply = if source?.to_int() is some(number) {
+    marks[number]
+  } else if words == "as many as are needed" {
+    needed
+  } else {
+    :number(words)
+  }
+
+  :number(digits) = given else return 0
+  digits.to_int() else panic("can't read {words}")
 }

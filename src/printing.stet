@@ -1,10 +1,11 @@
-// Writes out the page as plain text. Its numbers and jumps all come from the layout, where they're
-// proved, so none should be worked out or left out here.
+// Writes out the pages as plain text. Their numbers and jumps all come from the layout, where
+// they're proved, so none should be worked out or left out here.
 import unicode
 import unicode/wrapping
-import ./form { Form, Kind, Question }
+import ./form { Count, Form, Kind, Question, Repeat }
 import ./labels
-import ./layout { Checkpoint, Directions, Jump, Layout }
+import ./layout { Checkpoint, Directions, Jump, Layout, Section }
+import ./pages { Pages }
 import ./wording
 
 const page_width = 80
@@ -21,40 +22,109 @@ data Row { marker: Text = "", words: Text, jump: Jump? }
 // `first` is the number of the group's first item.
 data Group { title: Text, first: Size }
 
+// A sheet, as the main page refers to it.
+data Sheet { letter: Text, count: Count }
+
 type Page {
+  end: Text = "END",  // What a jump to the end of the page that's being written is called.
   earliest_jumps: Map<Size, Size>,
   open_groups: List<Group> = [],   // The outermost is first. Those with no title are left out.
   kinds: Map<Size, Kind> = Map(),  // The questions that have been printed, by their numbers.
   text: Text = "",
 }
 
-pub fn questionnaire(digital: Form, laid_out: Layout) -> Text {
-  var page = Page { earliest_jumps: laid_out.earliest_jumps() }
+pub fn questionnaire(digital: Form, laid_out: Pages) -> Text {
+  var sheets = Map<Size, Size>(), by_name = Map<Text, Size>()
+  for index, roster in laid_out.rosters { sheets[roster.item] = index }
+  for position, question in digital.questions {
+    if not sheets.has(position) {
+      by_name[question.name] = laid_out.main.sections[position].number
+    }
+  }
+
+  var page = Page { earliest_jumps: laid_out.main.earliest_jumps() }
   page.add_wrapped("", guidance)
-  if laid_out.start is some(jump) { page.text.add("\nStart: {go_to(jump)}\n") }
+  if laid_out.main.start is some(jump) { page.text.add("\nStart: {page.go_to(jump)}\n") }
 
-  for position, question in take labels.for_paper(digital.questions, laid_out.numbers()) {
-    section = laid_out.sections[position]
-    first = section.checkpoint?.number else section.number
-    page.finish_groups(keeping: question.ongoing_groups)
-    page.continue_groups(first)
-    for title in question.headings { page.begin_group(labels.with_number_last(title), first) }
-    if section.checkpoint is some(checkpoint) {
-      page.add_checkpoint(checkpoint)
-      page.continue_groups(section.number)
-    }
-
-    page.add_question(section.number, question)
-    match section.directions {
-      some(directions) => page.add_answers(question.kind, directions)
-      none => page.add_wrapped(margin, "(No route leads here.)")
-    }
-
-    page.kinds[section.number] = question.kind
+  for position, section in laid_out.main.sections {
+    question = labels.for_paper(digital.questions[position], by_name)
+    sheet = sheets.get(position)
+      .map(index => Sheet { letter: letter(index), count: laid_out.rosters[index].count })
+    page.add_section(section, question, sheet)
   }
 
   page.finish_groups(keeping: 0)
-  page.text + "\nEND\n"
+  page.text.add("\nEND\n")
+  for index, roster in laid_out.rosters {
+    page.add_sheet(digital, digital.repeats[index], roster.page, letter(index), copy by_name)
+    item = laid_out.main.sections[roster.item].number
+    page.text.add("\n{page.end}. Start the next copy. After the last, carry on from {item}.\n")
+  }
+
+  page.text
+}
+
+// Sheets are lettered as a spreadsheet's columns are.
+fn letter(index: Size) -> Text {
+  last = "{Char(u8(index % 26) + 'A')}"
+  if index < 26 { last } else { letter(index / 26 - 1) + last }
+}
+
+// `by_name` has the numbers of the main page's questions.
+fn Page.add_sheet(
+  edit self,
+  digital: Form,
+  repeat: Repeat,
+  laid_out: Layout,
+  name: Str,
+  take by_name: Map<Text, Size>,
+) {
+  for index, question in repeat.questions {
+    by_name[question.name] = laid_out.sections[index].number
+  }
+
+  @end = "END {name}"
+  @earliest_jumps = laid_out.earliest_jumps()
+
+  title = labels.with_references(digital.questions[repeat.item].label, by_name)
+  @text.add("\u{c}\n")
+  @add_wrapped("SHEET {name}: ", labels.with_number_last(title))
+  @text.add("Interview: ____________\n")
+  for index, section in laid_out.sections {
+    @add_section(section, labels.for_paper(repeat.questions[index], by_name), sheet: none)
+  }
+
+  @finish_groups(keeping: 0)
+}
+
+// If the question is a repeat's item, `sheet` is what it sends for.
+fn Page.add_section(edit self, section: Section, question: Question, sheet: Sheet?) {
+  first = section.checkpoint?.number else section.number
+  @finish_groups(keeping: question.ongoing_groups)
+  @continue_groups(first)
+  for title in question.headings { @begin_group(labels.with_number_last(title), first) }
+  if section.checkpoint is some(checkpoint) {
+    @add_checkpoint(checkpoint)
+    @continue_groups(section.number)
+  }
+
+  @add_question(
+    section.number,
+    question,
+    if sheet is some(sent) { "SHEET {sent.letter}: " } else { "" },
+  )
+  match section.directions {
+    some(directions) => {
+      if sheet is some(sent) {
+        @add_wrapped(margin, "Copies to fill in: {wording.copies(sent.count)}")
+      }
+
+      @add_answers(question.kind, directions)
+    }
+    none => @add_wrapped(margin, "(No route leads here.)")
+  }
+
+  @kinds[section.number] = question.kind
 }
 
 fn Page.begin_group(edit self, title: Str, first: Size) {
@@ -91,10 +161,10 @@ fn Page.add_checkpoint(edit self, checkpoint: Checkpoint) {
   ])
 }
 
-fn Page.add_question(edit self, number: Size, question: Question) {
+fn Page.add_question(edit self, number: Size, question: Question, opening: Str) {
   tag = if question.name.is_empty() { "" } else { " [{question.name}]" }
   optional = if question.is_required or question.kind is :note { "" } else { " (optional)" }
-  @add_item(number, labels.with_number_last(question.label, "{tag}{optional}"))
+  @add_item(number, opening + labels.with_number_last(question.label, "{tag}{optional}"))
   if not question.hint.is_empty() { @add_wrapped(margin, "Hint: {question.hint}") }
 }
 
@@ -126,14 +196,14 @@ fn Page.add_answers(edit self, kind: Kind, directions: Directions) {
     @add_rows(rows + [Row { words: "Otherwise", jump }])
   } else {
     @add_rows(rows)
-    @text.add("{margin}Then {go_to(jump)}\n")
+    @text.add("{margin}Then {@go_to(jump)}\n")
   }
 }
 
-fn go_to(jump: Jump) -> Text {
+fn Page.go_to(self, jump: Jump) -> Text {
   match jump {
     :number(number) => "go to {number}"
-    :end => "go to END"
+    :end => "go to {@end}"
   }
 }
 
@@ -150,7 +220,7 @@ fn Page.add_rows(edit self, rows: [Row]) {
     for line in lines[..lines.size - 1] { @text.add("{line}\n") }
     last = lines[lines.size - 1]
     @text.add(match rows[index].jump {
-      some(jump) => "{unicode.pad_end(last, widest)}  -> {go_to(jump)}\n"
+      some(jump) => "{unicode.pad_end(last, widest)}  -> {@go_to(jump)}\n"
       none => "{last}\n"
     })
   }

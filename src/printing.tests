@@ -1,10 +1,13 @@
 import random
 import ./condition { Answer, Condition, Test }
 import ./diagram { usual_effort }
-import ./layout { lay_out }
+import ./pages { lay_out }
 import ./pencil { Booklet, Reply }
 import ./sheet { open }
-import ./small_forms { choices, every_sheet, form_of, random_form, ticked, yes_no }
+import ./small_forms {
+  choices, every_sheet, form_of, item, random_form, random_form_with_repeats, random_household,
+  ticked, yes_no,
+}
 import ./written_forms { Caption, WrittenForm }
 import ./xlsform
 
@@ -36,6 +39,48 @@ test "following the printed text asks what the tablet asks" (seed: Int, is_hasty
   digital = random_form(seed, 6)
   text = questionnaire(digital, lay_out(digital, if is_hasty { 1 } else { usual_effort }))
   expect_pencil_agrees(digital, text, every_sheet(digital))
+}
+
+test "following the main page and its sheets asks what the tablet asks" (
+  seed: Int,
+  is_hasty: Bool,
+) {
+  var rng = random.new(seed)
+  digital = random_form_with_repeats(seed, 6)
+  booklet =
+    pencil.read(questionnaire(digital, lay_out(digital, if is_hasty { 1 } else { usual_effort })))
+  for _ in 0..20 {
+    household = random_household(edit rng, digital)
+    visit = digital.visit(household)
+    var replies = Map<Text, Reply>(), asked = List<Text>()
+    for position, question in digital.questions {
+      replies[question.name] = reply_to(question, household.answers[position])
+      if visit.main.asked.has(position) { asked.push(question.name) }
+      index = digital.repeats.find_where(repeat => repeat.item == position) else continue
+      replies[question.name] = :number("{household.copies[index].size}")
+      for made, filled in visit.copies[index] {
+        for at, inner in digital.repeats[index].questions {
+          name = "{inner.name}[{made + 1}]"
+          replies[name] = reply_to(inner, household.copies[index][made][at])
+          if filled.asked.has(at) { asked.push(name) }
+        }
+      }
+    }
+
+    expect booklet.ask(replies) == asked
+  }
+}
+
+expect [0, 1, 25, 26, 27, 51, 52, 701, 702].map(index => letter(index))
+  == ["A", "B", "Z", "AA", "AB", "AZ", "BA", "ZZ", "AAA"]
+
+test "a sheet's title wraps, with its own number last" {
+  var digital = Form()
+  label = "4. Each of the children who slept in this house on most nights last week"
+  digital.add_repeat(Question { ..item(), label }, :exactly(2), [yes_no()])
+  text = questionnaire(digital, lay_out(digital))
+  expect text.contains("   1. SHEET A: {label[3..67]}\n      week [r] (4 on the tablet)\n")
+  expect text.contains("END\n\u{c}\nSHEET A: {label[3..]}\n         (4 on the tablet)\nInterview: ")
 }
 
 // The first question has a follow-up at once, and another that takes a checkpoint.
@@ -126,13 +171,13 @@ test "a question has all its words, and its own number comes after them" (seed: 
   written = written_forms.draw(edit rng)
   booklet = booklet_of(written)
   for field in written.fields() {
-    item = booklet.items[booklet.number_of(field.name) - 1]
-    title = as_read(item.title, booklet)
+    shown = booklet.items[booklet.number_of(field.name) - 1]
+    title = as_read(shown.title, booklet)
     (label, hint) = title.cut_text(" Hint: ")
     optional = if field.is_required or field.kind == "note" { "" } else { " (optional)" }
     expect label == caption_as_read(field.label, booklet, " [{field.name}]{optional}")
     expect (hint else "") == as_read(field.hint, booklet)
-    for index, box in item.boxes {
+    for index, box in shown.boxes {
       expect as_read(box.words, booklet).contains(as_read(field.options[index].label, booklet))
     }
   }
@@ -187,6 +232,6 @@ test "the lines between two items say just which groups finish, continue and beg
       }
     }
 
-    expect (booklet.items.get(number - 1)?.headings else booklet.headings) == lines
+    expect (booklet.items.get(number - 1)?.headings else booklet.pages[0].headings) == lines
   }
 }

@@ -1,6 +1,6 @@
 // Puts tests and conditions into words for an interviewer.
 import ./condition { Condition, Test }
-import ./form { Kind }
+import ./form { Count, Kind }
 import ./number { Step }
 
 // Words a test of the answer that was just given.
@@ -9,6 +9,15 @@ pub fn route(test: Test, kind: Kind) -> Text {
     :answered => if test.expected { "there's an answer" } else { "there's no answer" }
     :ticked(choice) => tick(kind, choice, test.expected)
     :between(low, high) => "it's {negation(test.expected)}{range(kind, low, high)}"
+  }
+}
+
+// Words how many copies of a sheet to fill in. The count names a question by its printed number.
+pub fn copies(count: Count) -> Text {
+  match count {
+    :answer_to(number) => "the answer to {number}, or none if it's blank or below 1"
+    :exactly(number) => "{number}"
+    :as_needed => "as many as are needed"
   }
 }
 
