@@ -8,8 +8,9 @@ import ./knowledge { Knowledge }
 import ./paper { Target }
 
 // Lists what the form's conditions look for in each question's answer, in the order that they do.
-pub fn mentions(questions: [Question]) -> List<Set<Property>> {
-  var found = List.filled(questions.size, Set<Property>())
+// If the questions begin at a later position than 0, the list has the earlier positions too.
+pub fn mentions(questions: [Question], first: Size = 0) -> List<Set<Property>> {
+  var found = List.filled(first + questions.size, Set<Property>())
   for question in questions {
     for (mentioned, property) in question.relevance.facts() { found[mentioned].add(property) }
   }

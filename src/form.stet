@@ -24,6 +24,9 @@ pub data Question {
   ongoing_groups: Size = 0,   // How many titled groups hold both this question and the one before.
 }
 
+// The most copies that a fixed count or a sample interview can ask for. The pages have no limit.
+pub const max_copies = 500
+
 // How many copies of a repeat's questions are asked.
 pub type Count = answer_to(question: Size) | exactly(Size) | as_needed
 

@@ -2,10 +2,10 @@
 import cli
 import io
 import system
-import ./form { Form, Question }
+import ./form { Form, Household, Question }
 import ./labels
 import ./languages
-import ./layout { Layout, lay_out }
+import ./layout { Layout }
 import ./pages
 import ./printing
 import ./samples { Inventor }
@@ -90,7 +90,7 @@ fn warn_of_page(questions: [Question], laid_out: Layout) {
 
 fn compare(options: Compare) -> Outcome {
   digital = read_form(options.survey, options.choices)
-  laid_out = lay_out(digital)
+  laid_out = pages.lay_out(digital)
   var tally = Tally(digital, laid_out, options.show)
   if options.interviews is some(file) {
     add_interviews(edit tally, digital, io.read_text(file.path()))
@@ -116,7 +116,7 @@ fn add_interviews(edit tally: Tally, digital: Form, text: Str) {
 
   if not rows.next() { fail rows.problem("there are no interviews to compare") }
   loop {
-    tally.add(samples.read(digital, rows, columns))
+    tally.add(Household { answers: samples.read(digital, rows, columns) })
     if not rows.next() { return }
   }
 }

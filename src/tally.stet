@@ -1,46 +1,86 @@
 // Puts sample interviews through both forms, and reports how they compare.
-import ./condition { Answer }
-import ./form { Form }
-import ./layout { Layout }
+import ./form { Form, Household, Visit }
+import ./pages { Pages }
 
 pub type Tally {
   digital: read Form,
-  printed: read Layout,
+  printed: read Pages,
   numbers: List<Size>,
-  shows_all: Bool,  // An interview on which the forms differ is always shown.
+  sheet_numbers: List<List<Size>>,
+  repeat_at: Map<Size, Size>,  // Which repeat each item stands for, by its position.
+  shows_all: Bool,             // An interview on which the forms differ is always shown.
   shown: Text = "",
   is_reached: List<Bool>,
+  is_reached_on_sheet: List<List<Bool>>,
   interviews: Int = 0,
   pub readonly differences: Int = 0,
 }
 
-pub fn Tally.new(digital: Form, printed: Layout, shows_all: Bool) -> Tally {
-  is_reached = List.filled(digital.questions.size, false)
-  Tally { digital, printed, numbers: printed.numbers(), shows_all, is_reached }
+pub fn Tally.new(digital: Form, printed: Pages, shows_all: Bool) -> Tally {
+  var repeat_at = Map<Size, Size>()
+  for index, repeat in digital.repeats { repeat_at[repeat.item] = index }
+  Tally {
+    digital,
+    printed,
+    numbers: printed.main.numbers(),
+    sheet_numbers: printed.rosters.map(roster => roster.page.numbers()),
+    repeat_at,
+    shows_all,
+    is_reached: List.filled(digital.questions.size, false),
+    is_reached_on_sheet: digital.repeats.map(repeat => List.filled(repeat.questions.size, false)),
+  }
 }
 
-pub fn Tally.add(edit self, answers: [Answer]) {
-  on_tablet = @digital.interview(answers).asked
-  on_paper = @printed.interview(answers)?.asked
+pub fn Tally.add(edit self, household: Household) {
+  on_tablet = @digital.visit(household)
+  on_paper = @printed.visit(household)
   is_same = on_paper == on_tablet
   @interviews += 1
-  for position in on_tablet { @is_reached[position] = true }
+  for position in on_tablet.main.asked { @is_reached[position] = true }
+  for index, copies in on_tablet.copies {
+    for filled in copies {
+      for position in filled.asked { @is_reached_on_sheet[index][position] = true }
+    }
+  }
+
   if not is_same { @differences += 1 }
   if is_same and not @shows_all { return }
 
-  paper_line = if on_paper is some(asked) { @listed(asked) } else { "doesn't reach the end" }
+  paper_line = if on_paper is some(visit) { @listed(visit) } else { "doesn't reach the end" }
   @shown.add("Interview {@interviews}: {if is_same { "same" } else { "DIFFERENT" }}\n")
   @shown.add("  tablet: {@listed(on_tablet)}\n  paper:  {paper_line}\n")
 }
 
-fn Tally.listed(self, positions: [Size]) -> Text {
-  positions.map(position => "{@numbers[position]}").join(" ")
+// Lists the questions that were asked, with a repeat's copies in place of its item.
+fn Tally.listed(self, visit: Visit) -> Text {
+  var parts = List<Text>()
+  for position in visit.main.asked {
+    if @repeat_at.get(position) is some(index) {
+      for filled in visit.copies[index] {
+        // The first is the copy's number.
+        numbers = filled.asked.filter(asked => asked > 0).map(asked => @sheet_numbers[index][asked])
+        parts.push("[{spaced(numbers)}]")
+      }
+    } else {
+      parts.push("{@numbers[position]}")
+    }
+  }
+
+  parts.join(" ")
 }
+
+fn spaced(numbers: [Size]) -> Text { numbers.map(number => "{number}").join(" ") }
 
 pub fn Tally.report(self) -> Text {
   var missed = List<Size>()
-  for position in 0..@numbers.size {
-    if not @is_reached[position] { missed.push(position) }
+  for position, number in @numbers {
+    if not @is_reached[position] and not @repeat_at.has(position) { missed.push(number) }
+  }
+
+  for index, numbers in @sheet_numbers {
+    for position in 1..numbers.size {
+      if not @is_reached_on_sheet[index][position] { missed.push(numbers[position]) }
+    }
   }
 
   agreed = (@interviews - @differences).with_commas()
@@ -48,7 +88,7 @@ pub fn Tally.report(self) -> Text {
   coverage = if missed.is_empty() {
     "Every question came up."
   } else {
-    "These questions never came up: {@listed(missed)}"
+    "These questions never came up: {spaced(missed)}"
   }
 
   "{@shown}Both forms asked the same questions in the same order in {agreed} of {total}.\n{coverage}\n"
