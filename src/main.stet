@@ -2,7 +2,7 @@
 import cli
 import io
 import system
-import ./form { Form, Household, Question }
+import ./form { Form, Question }
 import ./labels
 import ./languages
 import ./layout { Layout }
@@ -108,15 +108,13 @@ fn compare(options: Compare) -> Outcome {
 fn add_interviews(edit tally: Tally, digital: Form, text: Str) {
   var rows = sheet.open("interviews", text)
   columns = samples.columns(digital, rows)
-  for position, question in digital.questions {
-    if columns[position] is none and question.kind is not :note {
-      warn("the interviews have no column for {question.name}, so it's taken to be blank")
-    }
+  for name in columns.missing {
+    warn("the interviews have no column for {name}, so it's taken to be blank")
   }
 
   if not rows.next() { fail rows.problem("there are no interviews to compare") }
   loop {
-    tally.add(Household { answers: samples.read(digital, rows, columns) })
+    tally.add(samples.read(digital, rows, columns))
     if not rows.next() { return }
   }
 }

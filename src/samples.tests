@@ -15,7 +15,7 @@ fn read_row(cells: Str) -> List<Answer> {
   var rows = sheet.open("s", "one,count,size,many,words,_id\n{cells},7")
   found = columns(digital, rows)
   if not rows.next() { panic("there's a row") }
-  read(digital, rows, found)
+  read(digital, rows, found).answers
 }
 
 fn refusal(cells: Str) -> Text {
@@ -109,4 +109,63 @@ test "made-up numbers fall on both sides of the edges that only a sheet has" {
   expect Set.of(households.map(made => made.answers[1]))
     == Set.of([:blank, :number(0), :number(64), :number(65)])
   expect Set.of(households.map(made => made.copies[0].size)) == Set.of([0, 1, 2, 3, 11, 12])
+}
+
+// If `one` is c0, each copy asks for an age, and then has a note and an optional question.
+fn roster(count: Count) -> Form {
+  var digital = form_of([Question { ..yes_no(), name: "one" }, size])
+  digital.add_repeat(item(ticked(0, 0)), count, [
+    Question { name: "age", kind: :integer, is_required: true },
+    Question { name: "thanks", kind: :note },
+    Question { name: "job", kind: :write_in },
+  ])
+  digital
+}
+
+// Returns the ages that are read, or else why the row is refused.
+fn ages(count: Count, header: Str, cells: Str) -> Text {
+  var rows = sheet.open("s", "{header}\n{cells}")
+  found = columns(roster(count), rows) catch e { return e.message() }
+  if not rows.next() { panic("there's a row") }
+  household = read(roster(count), rows, found) catch e { return e.message() }
+  household.copies[0]
+    .map(answers => if answers[1] is :number(age) { "{age}" } else { "?" })
+    .join(" ")
+}
+
+test "each copy has columns of its own, in any order" {
+  header = "age[2],one,size,age[1],age[3],r,age,age[0],age[01],age[+1],age[x]"
+  cells = "20,c0,2,10,30,3,a,b,c,d,e"
+  expect ages(:answer_to(1), header, cells) == "10 20"
+  expect ages(:exactly(1), header, cells) == "10"
+  expect ages(:as_needed, header, cells) == "10 20 30"
+  expect ages(each(Count.answer_to(1), Count.as_needed), "one,size,r", "c0,,") == ""
+}
+
+test "a copy's answers are checked, even if it isn't needed" {
+  expect ages(:exactly(1), "one,age[1],age[600]", "{each("c0", "c1")},1,old")
+    == `s, row 2: age[600] takes a whole number, not "old"`
+  expect ages(:exactly(3), "one,age[1],age[3]", "c0,1,3")
+    == "s, row 2: age[2] is asked and required, but has no answer"
+  expect ages(:exactly(1), "one,age[1],age[1]", "c0,1,1")
+    == "s, row 1: the columns age[1] and age[1] are for the same thing"
+  count = each("-1", "1.5", "few")
+  expect ages(:as_needed, "one,r", "c1,{count}")
+    == "s, row 2: r takes a number of copies, not \"{count}\""
+}
+
+test "a row may need 500 copies, and no more" {
+  (count, name) = each((Count.answer_to(1), "size"), (Count.as_needed, "r"))
+  header = "one,{name},{List.filled_by(501, index => "age[{index + 1}]").join(",")}"
+  cells = ",7".repeat(501)
+  expect ages(count, header, "c0,500{cells}").count("7") == 500
+  expect ages(count, header, "c0,{each("501", "99999999999999999999")}{cells}")
+    == "s, row 2: r needs more than 500 copies"
+  expect ages(count, header, "c1,501{cells}") == ""
+}
+
+test "a question on a sheet is only missing if none of its copies has a column" {
+  rows = sheet.open("s", "one,age[2],job")
+  expect columns(roster(:answer_to(1)), rows).missing == ["size", "job"]
+  expect columns(roster(:as_needed), rows).missing == ["size", "r", "job"]
 }

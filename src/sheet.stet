@@ -40,10 +40,14 @@ fn Sheet.read_row(edit self) -> Bool {
 pub fn Sheet.column_where(self, accepts: fn(Str) -> Bool) -> Size? {
   first = try @columns.find_where(name => accepts(name))
   if @columns[first + 1..].first_where(name => accepts(name)) is some(second) {
-    fail @problem("the columns {@columns[first]} and {second} are for the same thing")
+    fail @duplicate(@columns[first], second)
   }
 
   first
+}
+
+pub fn Sheet.duplicate(self, first: Str, second: Str) -> Problem {
+  @problem("the columns {first} and {second} are for the same thing")
 }
 
 // Divides a column's name, such as `label::French`, at its one or two colons. The first part is
