@@ -84,7 +84,8 @@
   Its hint isn't printed. One with no questions takes no number and no letter, though its condition
   and its count are still checked. A note counts as a question there.
 - `repeat_count` may also be headed `count`, `jr:count` or `control::jr:count`, as XLSForm allows.
-- A repeat that crosses a group's edge is refused at the row that ends one of them too early.
+- A repeat that crosses a group's edge is refused at its first row, and the message also names the
+  row where one of them ends too early.
 - What's certain on reaching a sheet is the repeat's condition, those of the groups around it, that
   a question which gives its count has an answer of at least 1, and whatever follows from those.
 - A repeat that's never reached has "(No route leads here.)" in place of its number of copies. Its

@@ -673,3 +673,169 @@ test "markup changes nothing that's printed, warned of or compared" (seed: Int) 
     }
   })
 }
+
+const roster_choices = "list_name,name,label\nyn,yes,Yes\nyn,no,No\nsex,f,Female\nsex,m,Male\n"
+
+const members = """
+  type,name,label,required,relevant,repeat_count
+  select_one yn,consent,Do you agree to take part?,yes,,
+  integer,size,How many people live here?,yes,$\{consent}='yes',
+  begin_repeat,member,Household member,,$\{consent}='yes',$\{size}
+  text,m_name,First name,yes,,
+  select_one sex,m_sex,Sex of $\{m_name},yes,,
+  integer,m_age,Age in years,yes,,
+  select_one yn,m_pregnant,Is she pregnant?,yes,$\{m_sex}='f' and $\{m_age} >= 15,
+  end_repeat,,,,,
+  note,thanks,Thank you.,,,
+  """
+
+test "a repeat is printed once, as a sheet to copy" with scenarios {
+  page = """
+       1. Do you agree to take part? [consent]
+          ( ) Yes
+          ( ) No   -> go to 4
+
+       2. How many people live here? [size]
+          Whole number: ____________
+
+       3. SHEET A: Household member [member]
+          Copies to fill in: the answer to 2, or none if it's blank or below 1
+
+       4. Thank you. [thanks]
+
+    END
+    \u{c}
+    SHEET A: Household member
+    Interview: ____________
+
+       5. Which copy is this? Count from 1, and don't read this aloud.
+          Whole number: ____________
+
+       6. First name [m_name]
+          __________________________________________________
+
+       7. Sex of [answer to 6] [m_sex]
+          ( ) Female
+          ( ) Male
+
+       8. Age in years [m_age]
+          Whole number: ____________
+          If it's at most 14   -> go to END A
+          If it's at least 15  -> go to 9
+
+       9. CHECKPOINT. Is this true?
+          - At 7, "Female" is ticked
+          ( ) True
+          ( ) False  -> go to END A
+
+      10. Is she pregnant? [m_pregnant]
+          ( ) Yes
+          ( ) No
+
+    END A. Start the next copy. After the last, carry on from 3.
+    """
+  with_tool(() => expect_page(members, page, roster_choices))
+}
+
+fn compare_roster(survey: Str, interviews: Str) -> CommandResult {
+  write_file("s.csv", survey)
+  write_file("c.csv", roster_choices)
+  write_file("in.csv", interviews)
+  run_command("compare s.csv c.csv --interviews in.csv --show")
+}
+
+const member_columns =
+  "consent,size,m_name[1],m_sex[1],m_age[1],m_pregnant[1],m_name[2],m_sex[2],m_age[2],m_pregnant[2]"
+
+test "compare shows each copy in brackets" with scenarios {
+  rows = """
+    yes,2,Ana,f,15,no,Ben,m,40,
+    no,3,,,,,,,,
+    yes,0,,,,,,,,
+    yes,1,Eva,f,14,,Mia,f,20,yes
+    """
+  stdout = """
+    Interview 1: same
+      tablet: 1 2 [6 7 8 10] [6 7 8] 4
+      paper:  1 2 [6 7 8 10] [6 7 8] 4
+    Interview 2: same
+      tablet: 1 4
+      paper:  1 4
+    Interview 3: same
+      tablet: 1 2 4
+      paper:  1 2 4
+    Interview 4: same
+      tablet: 1 2 [6 7 8] 4
+      paper:  1 2 [6 7 8] 4
+    Both forms asked the same questions in the same order in 4 of 4 interviews.
+    Every question came up.
+
+    """
+  with_tool(() => {
+    expect compare_roster(members, "{member_columns}\n{rows}") == CommandResult { stdout }
+  })
+}
+
+test "an interview that lacks a copy's required answers is refused" with scenarios {
+  rows = "yes,1,Ana,f,15,no,,,,\nyes,3,Ana,f,15,no,Ben,m,40,\n"
+  with_tool(() => {
+    expect compare_roster(members, "{member_columns}\n{rows}") == CommandResult {
+      exit_code: 2,
+      stderr: "paperskips: interviews, row 3: m_name[3] is asked and required, but has no answer\n",
+    }
+  })
+}
+
+test "a copy that asks nothing has empty brackets" with scenarios {
+  survey = "type,name,relevant,repeat_count\ninteger,n,,\nbegin_repeat,r,,2\ntext,a,$\{n} > 1,\nend_repeat,,,"
+  with_tool(() => {
+    expect compare_roster(survey, "n,a[1]\n1,\n").stdout.contains("  paper:  1 [] []\n")
+  })
+}
+
+test "a condition on a copy's answer, or a repeat in a repeat, prints nothing" with scenarios {
+  (survey, row) = each(
+    (
+      members.replace(
+        "note,thanks,Thank you.,,,",
+        `note,refer,Refer her to the clinic.,,${m_pregnant}='yes',`,
+      ),
+      10,
+    ),
+    (
+      "type,name,label\nbegin_repeat,member,Member\ntext,m_name,First name\nbegin_repeat,illness,Illness\n"
+        + "text,which,Which illness?\nend_repeat,,\nend_repeat,,\n",
+      4,
+    ),
+  )
+  with_tool(() => {
+    write_file("s.csv", survey)
+    write_file("c.csv", roster_choices)
+    result = run_command("print s.csv c.csv")
+    expect result.exit_code == 2 and result.stdout == ""
+    expect result.stderr.starts_with("paperskips: survey, row {row}: ")
+  })
+}
+
+test "a sheet and its item get the same warnings as the main page" with scenarios {
+  survey = """
+    type,name,label,relevant
+    begin_repeat,never,Never,false()
+    note,a,Unused,
+    end_repeat,,,
+    begin_repeat,r,If none then go to 9,
+    note,b,Skip to the next or skip to END,
+    end_repeat,,,
+    """
+  with_tool(() => {
+    write_file("s.csv", survey)
+    result = run_command("print s.csv")
+    expect result.stdout.contains("   1. SHEET A: Never [never]\n      (No route leads here.)\n\n")
+    expect result.stderr.lines().map(line => line.trim_prefix("paperskips: warning: ")) == [
+      "question 1 is never asked",
+      "question 2 has words that read like a jump: If none then go to 9",
+      "question 4 is never asked",
+      "question 6 has words that read like a jump: Skip to the next or skip to END",
+    ]
+  })
+}

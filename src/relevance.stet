@@ -10,10 +10,12 @@ import ./sheet
 pub type Named =
   | question(position: Size)
   | read_only  // A question whose answer a tablet may not let anyone change.
-  | unseen     // A calculation or metadata.
+  | unseen     // A calculation, metadata or a repeat.
+  | repeated   // Anything in a repeat that has ended.
 
-// What a condition can mention: the rows that come before it.
-pub data Scope { questions: [Question], names: read Map<Text, Named> }
+// What a condition can mention: the rows that come before it. Inside a repeat, positions carry on
+// into `in_repeat`, which has its item and then its questions.
+pub data Scope { questions: [Question], names: read Map<Text, Named>, in_repeat: [Question] = [] }
 
 pub data Parsed { condition: Condition, warnings: List<Text> }
 
@@ -81,7 +83,7 @@ fn Parser.selected(edit self) -> Condition {
   @warn_if_impossible(
     question,
     value,
-    comparison.selected(question, @scope.questions[question].kind, value),
+    comparison.selected(question, @scope.question(question).kind, value),
   )
 }
 
@@ -95,7 +97,7 @@ fn Parser.comparison(edit self) -> Condition {
     else => fail Unsupported { reason: "a comparison has to be between a question and a value" }
   }
 
-  compared = comparison.compare(question, @scope.questions[question].kind, operator, value)
+  compared = comparison.compare(question, @scope.question(question).kind, operator, value)
   checked = @warn_if_impossible(question, value, compared)
   if is_negated { checked.negated() } else { checked }
 }
@@ -108,7 +110,7 @@ fn Parser.warn_if_impossible(
   take test: Condition,
 ) -> Condition {
   if test == :constant(false) {
-    @warnings.push("no answer to {@scope.questions[question].name} matches '{value.text}'")
+    @warnings.push("no answer to {@scope.question(question).name} matches '{value.text}'")
   }
 
   test
@@ -143,11 +145,20 @@ fn Parser.operand(edit self) -> Operand {
   :value(Value { text: numeral, is_quoted: false })
 }
 
-fn Scope.position_of(self, name: Str) -> Size {
+pub fn Scope.question(self, position: Size) -> read Question {
+  if position < @questions.size {
+    @questions[position]
+  } else {
+    @in_repeat[position - @questions.size]
+  }
+}
+
+pub fn Scope.position_of(self, name: Str) -> Size {
   reason = match @names.get(name) {
     some(:question(position)) => return position
     some(:read_only) => "{name} is read-only, so its answer comes from the tablet"
     some(:unseen) => "{name} isn't a question, so an interviewer can't look it up"
+    some(:repeated) => "{name} is inside a repeat, so it has no one answer here"
     none => "there's no question called {name} before this row"
   }
 

@@ -80,6 +80,8 @@ pub fn straightened(text: Str) -> Text {
   text.replace("‘", "'").replace("’", "'").replace("“", "\"").replace("”", "\"")
 }
 
+pub fn Sheet.number(self) -> Int { @reader.row_number }
+
 pub fn Sheet.problem(self, reason: Str) -> Problem {
-  Problem { sheet: @name, row: @reader.row_number, reason }
+  Problem { sheet: @name, row: @number(), reason }
 }

@@ -1,14 +1,15 @@
 // Reads an XLSForm's survey and choices sheets.
 import ./condition { Answer, Condition }
-import ./form { Choice, Choices, Form, Kind, Question }
+import ./form { Choice, Choices, Count, Form, Kind, Question, copy_number, max_copies }
 import ./languages { Translated }
+import ./number { Step }
 import ./relevance { Named, Scope }
 import ./sheet { Problem, Sheet }
 
 pub type Lists = Map<Text, List<Choice>>
 pub data Survey { form: Form, warnings: List<Problem> }
 
-type RowType = question(Kind) | begin_group | end_group | unseen
+type RowType = question(Kind) | begin_group | end_group | begin_repeat | end_repeat | unseen
 
 data Columns {
   row_type: Size,
@@ -25,10 +26,19 @@ data Columns {
 // `first` is the position of its first question, if it turns out to have any.
 data Group { title: Text, first: Size, relevance: Condition, if_unclosed: Problem }
 
+data OpenRepeat {
+  outer_groups: Size,  // How many of the open groups are around it.
+  count: Count,
+  questions: List<Question>,  // Its item comes first, and then the copy's number.
+  names: List<Text> = [],
+  if_unclosed: Problem,
+}
+
 type Builder {
   form: Form = Form(),
   names: Map<Text, Named> = Map(),
   open_groups: List<Group> = [],
+  open_repeat: OpenRepeat? = none,
   warnings: List<Problem> = [],
 }
 
@@ -69,6 +79,7 @@ pub fn read_survey(take rows: Sheet, lists: Lists, language: Str? = none) -> Sur
 
   var builder = Builder {}
   while rows.next() { builder.add_row(rows, columns, lists) }
+  if builder.open_repeat is some(repeat) { fail repeat.if_unclosed }
   if builder.open_groups.last() is some(group) { fail group.if_unclosed }
   Survey { form: builder.form, warnings: builder.warnings }
 }
@@ -82,39 +93,104 @@ fn Builder.add_row(edit self, row: Sheet, columns: Columns, lists: Lists) {
       relevance = @read_relevance(row, columns)
       @open_groups.push(Group {
         title: columns.label.words(row),
-        first: @form.questions.size,
+        first: @next_position(),
         relevance,
         if_unclosed: row.problem("this group never ends"),
       })
     }
-    :end_group => if @open_groups.pop() is none { fail row.problem("there's no group to end") }
+    :end_group => @end_group(row)
+    :begin_repeat => @begin_repeat(row, columns)
+    :end_repeat => @end_repeat(row)
     :question(kind) => @add_question(row, columns, kind)
   }
 }
 
-fn Builder.add_question(edit self, row: Sheet, columns: Columns, kind: Kind) {
-  (name, label) = (row.cell(columns.name), columns.label.words(row))
-  if name.is_empty() and kind is not :note { fail row.problem("a question needs a name") }
-  own = @read_relevance(row, columns)
-  is_editable = is_no(row.cell(columns.read_only))
-  position = @form.questions.size
-  @declare(row, name, if is_editable { :question(position) } else { :read_only })
+fn Builder.end_group(edit self, row: Sheet) {
+  if @open_groups.is_empty() { fail row.problem("there's no group to end") }
+  if @open_repeat is some(repeat) and @own_groups().is_empty() { fail repeat.crossing(row) }
+  _ = @open_groups.pop()
+}
 
-  // allow(slow-guard): it's one more walk of a condition that was just parsed.
-  @form.add(Question {
+fn Builder.begin_repeat(edit self, row: Sheet, columns: Columns) {
+  name = row.cell(columns.name)
+  if @open_repeat is not none { fail row.problem("a repeat can't be inside another") }
+  if name.is_empty() { fail row.problem("a repeat needs a name") }
+  item = Question { ..@read_question(row, columns, :note), hint: "" }
+  count = @read_count(row)
+  @declare(row, name, :unseen)
+  @open_repeat = OpenRepeat {
+    outer_groups: @open_groups.size,
+    count,
+    questions: [item, copy_number()],
+    if_unclosed: row.problem("this repeat never ends"),
+  }
+}
+
+fn Builder.read_count(self, row: Sheet) -> Count {
+  cell = row.cell(row.column(["repeat_count", "count", "jr::count", "control::jr:count"]))
+  if cell.is_empty() { return :as_needed }
+  if Step.whole.count(cell) is some(count) and 1 <= count <= max_copies { return :exactly(count) }
+  if cell.strip_prefix("$\{")?.cut('}') is some((name, some(""))) {
+    position = @scope().position_of(name) catch e { fail row.problem(e.reason) }
+    if @form.questions[position].kind is :integer { return :answer_to(position) }
+  }
+
+  fail row.problem(
+    "repeat_count has to be an integer question, a whole number from 1 to {max_copies} or empty"
+  )
+}
+
+fn Builder.end_repeat(edit self, row: Sheet) {
+  var repeat = @open_repeat.take() else fail row.problem("there's no repeat to end")
+  if @open_groups.size > repeat.outer_groups { fail repeat.crossing(row) }
+  for name in repeat.names { @names[name] = :repeated }
+  own = repeat.questions.split_off(2)
+  if not own.is_empty() { @form.add_repeat(repeat.questions[0], repeat.count, own) }
+}
+
+fn OpenRepeat.crossing(self, row: Sheet) -> Problem {
+  Problem { ..@if_unclosed, reason: "this repeat crosses a group's edge at row {row.number()}" }
+}
+
+fn Builder.add_question(edit self, row: Sheet, columns: Columns, kind: Kind) {
+  name = row.cell(columns.name)
+  if name.is_empty() and kind is not :note { fail row.problem("a question needs a name") }
+  question = @read_question(row, columns, kind)
+  is_editable = is_no(row.cell(columns.read_only))
+  @declare(row, name, if is_editable { :question(@next_position()) } else { :read_only })
+  if edit @open_repeat is some(repeat) {
+    repeat.questions.push(question)
+  } else {
+    // allow(slow-guard): it's one more walk of a condition that was just parsed.
+    @form.add(question)
+  }
+}
+
+fn Builder.read_question(edit self, row: Sheet, columns: Columns, kind: Kind) -> Question {
+  (name, label) = (row.cell(columns.name), columns.label.words(row))
+  own = @read_relevance(row, columns)
+  (position, groups) = (@next_position(), @own_groups())
+  Question {
     name,
     kind,
     // Anything else, such as a condition, makes it optional, so that a blank has a route.
     is_required: is_yes(row.cell(columns.required)),
-    relevance: inside(@open_groups, own),
+    relevance: inside(groups, own),
     label: if label.is_empty() { name } else { label },
     hint: columns.hint.words(row),
-    headings: @open_groups
+    headings: groups
       .filter(group => group.is_titled() and group.first == position)
       .map(group => group.title),
-    ongoing_groups: @open_groups.count(group => group.is_titled() and group.first < position),
-  })
+    ongoing_groups: groups.count(group => group.is_titled() and group.first < position),
+  }
 }
+
+fn Builder.next_position(self) -> Size {
+  @form.questions.size + (@open_repeat?.questions.size else 0)
+}
+
+// Inside a repeat, this leaves out the groups around it, since those belong to its item.
+fn Builder.own_groups(self) -> [Group] { @open_groups[(@open_repeat?.outer_groups else 0)..] }
 
 fn Group.is_titled(self) -> Bool { not @title.is_empty() }
 
@@ -132,13 +208,21 @@ fn Builder.declare(edit self, row: Sheet, name: Str, named: Named) {
   if name.is_empty() { return }
   if @names.has(name) { fail row.problem("an earlier row is also called {name}") }
   @names[name] = named
+  if edit @open_repeat is some(repeat) { repeat.names.push(name) }
 }
 
 fn Builder.read_relevance(edit self, row: Sheet, columns: Columns) -> Condition {
-  scope = Scope { questions: @form.questions, names: @names }
-  parsed = relevance.parse(row.cell(columns.relevant), scope) catch e { fail row.problem(e.reason) }
+  parsed = relevance.parse(row.cell(columns.relevant), @scope()) catch e {
+    fail row.problem(e.reason)
+  }
+
   for warning in parsed.warnings { @warnings.push(row.problem(warning)) }
   parsed.condition
+}
+
+fn Builder.scope(self) -> Scope {
+  in_repeat: [Question] = if @open_repeat is some(repeat) { repeat.questions } else { [] }
+  Scope { questions: @form.questions, names: @names, in_repeat }
 }
 
 fn is_yes(cell: Str) -> Bool { cell.lower_ascii() is "yes" | "true" | "true()" }
@@ -149,8 +233,8 @@ fn row_type(row: Sheet, columns: Columns, lists: Lists) -> RowType {
   kind: Kind = match written.words().list() {
     ["begin_group"] | ["begin", "group"] => return :begin_group
     ["end_group"] | ["end", "group"] => return :end_group
-    ["begin_repeat"] | ["begin", "repeat"] =>
-      fail row.problem("a repeat needs a jump backward, so give it a form of its own")
+    ["begin_repeat"] | ["begin", "repeat"] => return :begin_repeat
+    ["end_repeat"] | ["end", "repeat"] => return :end_repeat
     ["select_one", list] | ["select", "one", list] => :select_one(choices_of(row, lists, list))
     ["select_multiple", list] => {
       choices = choices_of(row, lists, list)

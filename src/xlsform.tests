@@ -127,8 +127,7 @@ test "a form that can't be translated faithfully is refused at its row" {
   expect refusal("text,,") == "survey, row 2: a question needs a name"
   expect refusal("begin_group,g,\ntext,a,") == "survey, row 2: this group never ends"
   expect refusal("end_group,,") == "survey, row 2: there's no group to end"
-  expect refusal("begin_repeat,r,")
-    == "survey, row 2: a repeat needs a jump backward, so give it a form of its own"
+  expect refusal("begin_repeat,r,") == "survey, row 2: this repeat never ends"
   expect refusal("select_one yn or_other,a,")
     == `survey, row 2: the type "select_one yn or_other" isn't supported`
   expect refusal("select_one ny,a,") == "survey, row 2: there are no choices in a list called ny"
@@ -158,4 +157,107 @@ test "a list's choices need names of their own" {
   }
 
   expect false
+}
+
+const with_count = "type,name,relevant,repeat_count"
+
+test "a repeat's item belongs to the groups around it, and its questions to those inside it" {
+  rows = [
+    "select_one yn,a,,,",
+    `begin_group,outer,Outer,,${a} = 'yes'`,
+    "begin_repeat,r,,A hint,",
+    "select_one yn,b,,,",
+    `begin_group,inner,Inner,,${b} = 'no'`,
+    "text,c,,,",
+    "text,d,,,",
+    "end_group,,,,",
+    "end_repeat,,,,",
+    "text,e,,,",
+    "end_group,,,,",
+  ]
+  digital = survey(rows.join("\n"), "type,name,label,hint,relevant").form
+  expect digital.questions[1]
+    == Question { name: "r", kind: :note, relevance: ticked(0, 0), label: "r", headings: ["Outer"] }
+  expect digital.questions[2].ongoing_groups == 1
+  expect digital.repeats[0].questions[1..].map(
+    q => (q.relevance, q.headings.size, q.ongoing_groups)
+  ) == [(:constant(true), 0, 0), (ticked(3, 1), 1, 0), (ticked(3, 1), 0, 1)]
+}
+
+test "a repeat with no questions leaves nothing behind" {
+  rows =
+    "begin_group,g,Group\nbegin_repeat,r,Repeat\ncalculate,c,\nend_repeat,,\ntext,a,\nend_group,,"
+  digital = survey(rows, "type,name,label").form
+  expect digital.repeats.is_empty()
+    and digital.questions.map(q => q.headings.join("/")) == ["Group"]
+}
+
+test "a count is an integer question, a number or empty" {
+  (cell, count) = each(
+    ("$\{n}", Count.answer_to(0)),
+    ("1", Count.exactly(1)),
+    ("500", Count.exactly(500)),
+    ("", Count.as_needed),
+  )
+  header =
+    "type,name,{each("repeat_count", "Repeat Count", "count", "jr:count", "control::jr:count")}"
+  expect survey(
+    "integer,n,\nbegin repeat,r,{cell}\ntext,a,\nend repeat,,",
+    header,
+  ).form.repeats[0].count == count
+}
+
+test "any other count is refused" {
+  (cell, reason) = each(
+    (
+      each("0", "501", "-1", "2.5", "two", `${d}`, `${n} + 1`, `${n}${n}`, "position(..)"),
+      "repeat_count has to be an integer question, a whole number from 1 to 500 or empty",
+    ),
+    (`${a}`, "there's no question called a before this row"),
+    (`${c}`, "c isn't a question, so an interviewer can't look it up"),
+    (`${locked}`, "locked is read-only, so its answer comes from the tablet"),
+  )
+  earlier = "integer,n,,\ndecimal,d,,\ncalculate,c,,\ninteger,locked,yes,"
+  expect refusal(
+    "{earlier}\nbegin_repeat,r,,{cell}\ninteger,a,,\nend_repeat,,,",
+    "type,name,read_only,repeat_count",
+  ) == "survey, row 6: {reason}"
+}
+
+test "a repeat has to have a name, and to nest properly" {
+  (rows, message) = each(
+    ("begin_repeat,r;begin_group,g;begin_repeat,s", "row 4: a repeat can't be inside another"),
+    (
+      "begin_group,g;begin_repeat,r;end_group,;end_repeat,",
+      "row 3: this repeat crosses a group's edge at row 4",
+    ),
+    (
+      "begin_repeat,r;begin_group,g;end_repeat,;end_group,",
+      "row 2: this repeat crosses a group's edge at row 4",
+    ),
+    ("begin_repeat,r;end_group,", "row 3: there's no group to end"),
+    ("begin_group,g;end_repeat,", "row 3: there's no repeat to end"),
+    ("begin_repeat,;end_repeat,", "row 2: a repeat needs a name"),
+    ("begin_repeat,r;text,r", "row 3: an earlier row is also called r"),
+    ("begin_repeat,r;text,a;end_repeat,;text,a", "row 5: an earlier row is also called a"),
+  )
+  expect refusal(rows.replace(";", "\n"), "type,name") == "survey, {message}"
+}
+
+test "nothing outside a repeat may mention what's in it" {
+  repeat = "begin_repeat,r,,\ninteger,a,,\nend_repeat,,,"
+  later = each(
+    `text,b,${a} = 1,`,
+    `begin_group,g,${a} = 1,`,
+    `begin_repeat,s,${a} = 1,`,
+    `begin_repeat,s,,${a}`,
+  )
+  reason = "a is inside a repeat, so it has no one answer here"
+  expect refusal("{repeat}\n{later}", with_count) == "survey, row 5: {reason}"
+  expect refusal("{repeat}\nbegin_repeat,s,,\ntext,b,$\{a} = 1,", with_count)
+    == "survey, row 6: {reason}"
+  expect refusal("{repeat}\ntext,b,$\{r} = '',", with_count)
+    == "survey, row 5: r isn't a question, so an interviewer can't look it up"
+  expect refusal("begin_repeat,r,$\{a} = 1,\ninteger,a,,", with_count)
+    == "survey, row 2: there's no question called a before this row"
 }
