@@ -36,6 +36,8 @@ pub data Repeat {
   item: Size,
   count: Count,
   questions: List<Question>,  // The first is `copy_number()`. They leave out the item's condition.
+  // The calculations that stand for the copy's number, each with how many questions are above it.
+  aliases: Map<Text, Size>,
 }
 
 // `questions` has those that are outside every repeat.
@@ -82,13 +84,14 @@ pub fn Form.add_repeat(
   take item: Question,
   count: Count,
   take questions: List<Question>,
+  take aliases: Map<Text, Size> = Map(),
 ) {
   require if count is :answer_to(question) { question < @questions.size }
   require every index, question in questions {
     question.relevance.looks_before(@questions.size + 2 + index)
   }
 
-  repeat = Repeat { item: @questions.size, count, questions: [copy_number()] + questions }
+  repeat = Repeat { item: @questions.size, count, questions: [copy_number()] + questions, aliases }
   @add(item)
   @repeats.push(repeat)
 }

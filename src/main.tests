@@ -839,3 +839,187 @@ test "a sheet and its item get the same warnings as the main page" with scenario
     ]
   })
 }
+
+const children = """
+  type,name,label,required,relevant,calculation
+  select_one yn,moved,Has the household been displaced?,yes,,
+  select_one yn,kids,Do any children live here?,yes,,
+  begin_repeat,child,Child,,$\{kids}='yes',
+  calculate,nth,,,,position(..)
+  begin_group,school,Schooling,,,
+  select_one yn,same,Same school as the first child?,yes,$\{nth} > 1,
+  select_one yn,likes,Does child $\{nth} like school?,yes,$\{kids}='yes',
+  end_group,,,,,
+  select_one yn,born,Born before you moved?,yes,$\{moved}='yes',
+  end_repeat,,,,,
+  """
+
+test "a sheet is routed by its copy's number, and by the main page's answers" with scenarios {
+  page = """
+       1. Has the household been displaced? [moved]
+          ( ) Yes
+          ( ) No
+
+       2. Do any children live here? [kids]
+          ( ) Yes
+          ( ) No   -> go to END
+
+       3. SHEET A: Child [child]
+          Copies to fill in: as many as are needed
+
+    END
+    \u{c}
+    SHEET A: Child
+    Interview: ____________
+
+       4. Which copy is this? Count from 1, and don't read this aloud.
+          Whole number: ____________
+          If it's at most 1   -> go to 6
+          If it's at least 2  -> go to 5
+
+    === Schooling
+
+       5. Same school as the first child? [same]
+          ( ) Yes
+          ( ) No
+
+    === Schooling (continued)
+
+       6. Does child [answer to 4] like school? [likes]
+          ( ) Yes
+          ( ) No
+
+    === Schooling (finished)
+
+       7. CHECKPOINT. Is this true?
+          - At 1, "Yes" is ticked
+          ( ) True
+          ( ) False  -> go to END A
+
+       8. Born before you moved? [born]
+          ( ) Yes
+          ( ) No
+
+    END A. Start the next copy. After the last, carry on from 3.
+    """
+  with_tool(() => expect_page(children, page))
+}
+
+test "a repeat with no count has a column for its number of copies" with scenarios {
+  interviews = """
+    moved,kids,child,likes[1],born[1],same[2],likes[2]
+    no,yes,2,yes,,no,no
+    yes,yes,,,,,
+    """
+  stdout = """
+    Interview 1: same
+      tablet: 1 2 [6] [5 6]
+      paper:  1 2 [6] [5 6]
+    Interview 2: same
+      tablet: 1 2
+      paper:  1 2
+    Both forms asked the same questions in the same order in 2 of 2 interviews.
+    These questions never came up: 8
+
+    """
+  with_tool(() => {
+    expect compare_roster(children, interviews) == CommandResult { stdout }
+  })
+}
+
+test "sheets follow in order, and their items are routed and grouped as notes are" with scenarios {
+  survey = """
+    type,name,label,required,relevant,repeat_count
+    select_one yn,farm,Do you farm?,yes,,
+    begin_group,work,Work,,,
+    begin repeat,plot,,,$\{farm}='yes',3
+    decimal,area,Area in hectares,,,
+    end repeat,,,,,
+    begin_repeat,job,2. **Job**,,$\{farm}='no',
+    text,main_job,Why is this your main job?,yes,position(..) <= 1,
+    text,employer,Employer,yes,,
+    end_repeat,,,,,
+    end_group,,,,,
+    note,bye,We have noted $\{area}.,,,
+    """
+  page = """
+       1. Do you farm? [farm]
+          ( ) Yes
+          ( ) No   -> go to 3
+
+    === Work
+
+       2. SHEET A: plot [plot]
+          Copies to fill in: 3
+          Then go to 4
+
+    === Work (continued)
+
+       3. SHEET B: Job [job] (2 on the tablet)
+          Copies to fill in: as many as are needed
+
+    === Work (finished)
+
+       4. We have noted [area]. [bye]
+
+    END
+    \u{c}
+    SHEET A: plot
+    Interview: ____________
+
+       5. Which copy is this? Count from 1, and don't read this aloud.
+          Whole number: ____________
+
+       6. Area in hectares [area] (optional)
+          Number: ____________
+
+    END A. Start the next copy. After the last, carry on from 2.
+    \u{c}
+    SHEET B: Job (2 on the tablet)
+    Interview: ____________
+
+       7. Which copy is this? Count from 1, and don't read this aloud.
+          Whole number: ____________
+          If it's at most 1   -> go to 8
+          If it's at least 2  -> go to 9
+
+       8. Why is this your main job? [main_job]
+          __________________________________________________
+
+       9. Employer [employer]
+          __________________________________________________
+
+    END B. Start the next copy. After the last, carry on from 3.
+    """
+  with_tool(() => expect_page(survey, page))
+}
+
+test "a label only points to an answer on the main page or on its own sheet" with scenarios {
+  all = `${head} ${r} ${a} ${nth} ${b}`
+  survey = """
+    type,name,label,calculation
+    text,head,{all},
+    begin_repeat,r,{all},
+    text,a,{all},
+    calculate,nth,,position(..)
+    note,later,{all},
+    end_repeat,,,
+    begin_repeat,s,,
+    text,b,{all},
+    end_repeat,,,
+    """
+  with_tool(() => {
+    write_file("s.csv", survey)
+    page = run_command("print s.csv").stdout
+    for line in [
+      "   1. [answer to 1] [r] [a] [nth] [b] [head] (optional)",
+      "   2. SHEET A: [answer to 1] [r] [a] [nth] [b] [r]",
+      "SHEET A: [answer to 1] [r] [answer to 5] [nth] [b]",
+      "   5. [answer to 1] [r] [answer to 5] [nth] [b] [a] (optional)",
+      "   6. [answer to 1] [r] [answer to 5] [answer to 4] [b] [later]",
+      "   8. [answer to 1] [r] [a] [nth] [answer to 8] [b] (optional)",
+    ] {
+      expect page.lines().has(line)
+    }
+  })
+}

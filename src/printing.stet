@@ -91,6 +91,10 @@ fn Page.add_sheet(
   @add_wrapped("SHEET {name}: ", labels.with_number_last(title))
   @text.add("Interview: ____________\n")
   for index, section in laid_out.sections {
+    for alias, above in repeat.aliases {
+      if above == index { by_name[alias] = laid_out.sections[0].number }
+    }
+
     @add_section(section, labels.for_paper(repeat.questions[index], by_name), sheet: none)
   }
 

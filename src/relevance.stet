@@ -14,8 +14,14 @@ pub type Named =
   | repeated   // Anything in a repeat that has ended.
 
 // What a condition can mention: the rows that come before it. Inside a repeat, positions carry on
-// into `in_repeat`, which has its item and then its questions.
-pub data Scope { questions: [Question], names: read Map<Text, Named>, in_repeat: [Question] = [] }
+// into `in_repeat`, which has its item and then its questions. There's only a `copy_number` in a
+// row that's directly inside, since `..` means a group in any other.
+pub data Scope {
+  questions: [Question],
+  names: read Map<Text, Named>,
+  in_repeat: [Question] = [],
+  copy_number: Size? = none,
+}
 
 pub data Parsed { condition: Condition, warnings: List<Text> }
 
@@ -38,6 +44,21 @@ pub fn parse(text: Str, scope: Scope) -> Parsed {
   Parsed { condition: whole, warnings: parser.warnings }
 }
 
+// Returns whether the text is `position(..)` and nothing else.
+pub fn is_position(text: Str) -> Bool {
+  var rest = past_position(scan.new(text)) else return false
+  rest.skip_to_token() is none
+}
+
+// Returns what follows `position(..)`, if that comes next.
+fn past_position(take input: Scanner) -> Scanner? {
+  is_next = input.eat_keyword("position", word_bytes)
+    and input.eat_token("(")
+    and input.eat_token("..")
+    and input.eat_token(")")
+  if is_next { input } else { none }
+}
+
 fn Parser.expression(edit self) -> Condition {
   max_depth 200
 
@@ -57,7 +78,8 @@ fn Parser.term(edit self) -> Condition {
     return inner
   }
 
-  if not (@input.skip_to_token() is some(first) and first.is_letter()) { return @comparison() }
+  is_word = @input.skip_to_token() is some(first) and first.is_letter()
+  if not is_word or past_position(copy @input) is not none { return @comparison() }
   function = @input.eat_word(word_bytes)
   if not @input.eat_token("(") {
     fail Unsupported { reason: "write $\{{function}} to mention a question" }
@@ -110,7 +132,11 @@ fn Parser.warn_if_impossible(
   take test: Condition,
 ) -> Condition {
   if test == :constant(false) {
-    @warnings.push("no answer to {@scope.question(question).name} matches '{value.text}'")
+    // The copy's number is the only question with no name that a condition can mention.
+    name = @scope.question(question).name
+    @warnings.push(
+      "no answer to {if name.is_empty() { "position(..)" } else { name }} matches '{value.text}'"
+    )
   }
 
   test
@@ -129,6 +155,13 @@ fn Parser.operand(edit self) -> Operand {
     name = @input.eat_until('}')
     @expect_token("}")
     return :answer(@scope.position_of(name))
+  }
+
+  if past_position(copy @input) is some(rest) {
+    @input = rest
+    return :answer(@scope.copy_number else fail Unsupported {
+      reason: "position(..) is only for a row that's directly inside a repeat",
+    })
   }
 
   for quote in ["'", "\""] {

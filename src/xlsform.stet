@@ -31,6 +31,7 @@ data OpenRepeat {
   count: Count,
   questions: List<Question>,  // Its item comes first, and then the copy's number.
   names: List<Text> = [],
+  aliases: Map<Text, Size> = Map(),
   if_unclosed: Problem,
 }
 
@@ -88,7 +89,7 @@ fn Builder.add_row(edit self, row: Sheet, columns: Columns, lists: Lists) {
   is_empty = row.cell(columns.row_type).is_empty() and row.cell(columns.name).is_empty()
   if is_empty or is_yes(row.cell(columns.disabled)) { return }
   match row_type(row, columns, lists) {
-    :unseen => @declare(row, row.cell(columns.name), :unseen)
+    :unseen => @add_unseen(row, columns)
     :begin_group => {
       relevance = @read_relevance(row, columns)
       @open_groups.push(Group {
@@ -102,6 +103,19 @@ fn Builder.add_row(edit self, row: Sheet, columns: Columns, lists: Lists) {
     :begin_repeat => @begin_repeat(row, columns)
     :end_repeat => @end_repeat(row)
     :question(kind) => @add_question(row, columns, kind)
+  }
+}
+
+fn Builder.add_unseen(edit self, row: Sheet, columns: Columns) {
+  name = row.cell(columns.name)
+  is_alias = not name.is_empty()
+    and relevance.is_position(row.cell(columns.calculation))
+    and row.cell(columns.relevant).is_empty()
+  if is_alias and @scope().copy_number is some(position) and edit @open_repeat is some(repeat) {
+    repeat.aliases[name] = repeat.questions.size - 1
+    @declare(row, name, :question(position))
+  } else {
+    @declare(row, name, :unseen)
   }
 }
 
@@ -145,7 +159,9 @@ fn Builder.end_repeat(edit self, row: Sheet) {
   if @open_groups.size > repeat.outer_groups { fail repeat.crossing(row) }
   for name in repeat.names { @names[name] = :repeated }
   own = repeat.questions.split_off(2)
-  if not own.is_empty() { @form.add_repeat(repeat.questions[0], repeat.count, own) }
+  if not own.is_empty() {
+    @form.add_repeat(repeat.questions[0], repeat.count, own, repeat.aliases)
+  }
 }
 
 fn OpenRepeat.crossing(self, row: Sheet) -> Problem {
@@ -221,8 +237,13 @@ fn Builder.read_relevance(edit self, row: Sheet, columns: Columns) -> Condition 
 }
 
 fn Builder.scope(self) -> Scope {
-  in_repeat: [Question] = if @open_repeat is some(repeat) { repeat.questions } else { [] }
-  Scope { questions: @form.questions, names: @names, in_repeat }
+  var scope = Scope { questions: @form.questions, names: @names }
+  if @open_repeat is some(repeat) {
+    scope.in_repeat = repeat.questions
+    if @own_groups().is_empty() { scope.copy_number = @form.questions.size + 1 }
+  }
+
+  scope
 }
 
 fn is_yes(cell: Str) -> Bool { cell.lower_ascii() is "yes" | "true" | "true()" }

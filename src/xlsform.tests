@@ -261,3 +261,54 @@ test "nothing outside a repeat may mention what's in it" {
   expect refusal("begin_repeat,r,$\{a} = 1,\ninteger,a,,", with_count)
     == "survey, row 2: there's no question called a before this row"
 }
+
+const with_calculation = "type,name,relevant,calculation"
+
+test "position(..) is the copy's number, and so is a calculation of just that" {
+  relevant = each(
+    "position(..) > 1",
+    "1 < position ( .. )",
+    "not(position(..)<=1) and position(..) >= 2",
+    `${nth} > '1'`,
+  )
+  calculation = "{each("calculate", "integer")},nth,,{each("position(..)", "position( .. )")}"
+  row = each("text,a,{relevant},", "begin_group,g,{relevant},\ntext,a,,\nend_group,,,")
+  digital = survey("begin_repeat,r,,\n{calculation}\n{row}\nend_repeat,,,", with_calculation).form
+  for number in 1..=3 {
+    expect digital.repeats[0].questions[1].relevance.holds([:blank, :number(number)])
+      == (number > 1)
+  }
+}
+
+test "position(..) is refused unless its row is directly inside a repeat" {
+  (above, row) = each(
+    ("text,a,\ntext,b,", "text"),
+    ("text,a,\ntext,b,", "begin_repeat"),
+    ("begin_repeat,r,\nend_repeat,,", "text"),
+    ("begin_repeat,r,\nbegin_group,g,", each("text", "begin_group")),
+  )
+  expect refusal("{above}\n{row},c,position(..) = 1")
+    == "survey, row 4: position(..) is only for a row that's directly inside a repeat"
+  expect refusal("begin_repeat,r,\ntext,a,position({each("", ".", "../..")}) = 1")
+    == "survey, row 3: the function position() isn't supported"
+}
+
+test "no other calculation stands for the copy's number" {
+  rows = each(
+    "note,n,,\nbegin_repeat,r,,\ncalculate,nth,,position(..) + 1",
+    "note,n,,\nbegin_repeat,r,,\ncalculate,nth,true(),position(..)",
+    "begin_repeat,r,,\nbegin_group,g,,\ncalculate,nth,,position(..)",
+    "note,n,,\ncalculate,nth,,position(..)\nbegin_repeat,r,,",
+  )
+  expect refusal("{rows}\ntext,a,$\{nth} = 1,", with_calculation)
+    == "survey, row 5: nth isn't a question, so an interviewer can't look it up"
+  ended = "begin_repeat,r,,\ncalculate,nth,,position(..)\nend_repeat,,,"
+  expect refusal("{ended}\ntext,a,$\{nth} = 1,", with_calculation)
+    == "survey, row 5: nth is inside a repeat, so it has no one answer here"
+}
+
+test "a copy's number that can't be gets a warning" {
+  expect survey("begin_repeat,r,\ntext,a,position(..) = 1.5\nend_repeat,,").warnings
+      .map(warning => warning.message())
+    == ["survey, row 3: no answer to position(..) matches '1.5'"]
+}
