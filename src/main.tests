@@ -255,7 +255,7 @@ test "text that's there in the form's language is never printed in another" (see
 test "from written sheets to printed text, a pencil asks what a tablet asks" (seed: Int)
     with scenarios {
   var rng = random.new(seed)
-  written = written_forms.draw(edit rng)
+  written = written_forms.draw(edit rng, has_repeats: each(false, true))
   with_tool(() => {
     write_file("s.csv", written.survey.join(""))
     write_file("c.csv", written.choices)
@@ -269,10 +269,30 @@ test "from written sheets to printed text, a pencil asks what a tablet asks" (se
   })
 }
 
+// Writes what a pencil asked as `--show` should.
+fn as_shown(asked: [Text], booklet: pencil.Booklet) -> Text {
+  var shown = ""
+  for name in asked {
+    if name.starts_with("[") {
+      shown.add(" []")
+      continue
+    }
+
+    number = booklet.number_of(name.cut('[').0)
+    if name.has('[') {
+      shown = "{shown.trim_suffix("]")} {number}]".replace("[ ", "[")
+    } else if not booklet.pages.any(page => page.back == number) {
+      shown.add(" {number}")
+    }
+  }
+
+  shown.trim()
+}
+
 test "compare lists the numbers that a pencil visits" (seed: Int) with scenarios {
   var rng = random.new(seed)
-  written = written_forms.draw(edit rng)
-  fields = written.fields()
+  written = written_forms.draw(edit rng, has_repeats: each(false, true))
+  fields = written.columns()
   with_tool(() => {
     write_file("s.csv", written.survey.join(""))
     write_file("c.csv", written.choices)
@@ -281,7 +301,7 @@ test "compare lists the numbers that a pencil visits" (seed: Int) with scenarios
     for id in 1..=20 {
       replies = written.draw_replies(edit rng)
       interviews.add("{id},{fields.map(field => field.stored(replies)).join(",")}\n")
-      numbers = booklet.ask(replies).map(name => "{booklet.number_of(name)}").join(" ")
+      numbers = as_shown(booklet.ask(replies), booklet)
       expected.add("Interview {id}: same\n  tablet: {numbers}\n  paper:  {numbers}\n")
     }
 
@@ -658,7 +678,7 @@ test "numbers and look-alike choices are judged without their markup" with scena
 
 test "markup changes nothing that's printed, warned of or compared" (seed: Int) with scenarios {
   var rng = random.new(seed)
-  plain = written_forms.draw(edit rng)
+  plain = written_forms.draw(edit rng, has_repeats: each(false, true))
   styled = plain.with_markup(edit rng)
   with_tool(() => {
     for (name, written) in [("plain", plain), ("styled", styled)] {

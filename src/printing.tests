@@ -168,7 +168,7 @@ fn caption_as_read(caption: Caption, booklet: Booklet, tags: Str = "") -> Text {
 
 test "a question has all its words, and its own number comes after them" (seed: Int) {
   var rng = random.new(seed)
-  written = written_forms.draw(edit rng)
+  written = written_forms.draw(edit rng, has_repeats: each(false, true))
   booklet = booklet_of(written)
   for field in written.fields() {
     shown = booklet.items[booklet.number_of(field.name) - 1]
@@ -200,7 +200,7 @@ fn spans_of(written: WrittenForm, booklet: Booklet) -> List<Span> {
 
 test "whoever comes into a group finds its title just above where they land" (seed: Int) {
   var rng = random.new(seed)
-  written = written_forms.draw(edit rng)
+  written = written_forms.draw(edit rng, has_repeats: each(false, true))
   booklet = booklet_of(written)
   moves = booklet.jumps() + List.filled_by(booklet.items.size, from => (Int(from), from + 1))
   for span in spans_of(written, booklet) {
@@ -216,22 +216,42 @@ test "whoever comes into a group finds its title just above where they land" (se
 
 test "the lines between two items say just which groups finish, continue and begin" (seed: Int) {
   var rng = random.new(seed)
-  written = written_forms.draw(edit rng)
+  written = written_forms.draw(edit rng, has_repeats: each(false, true))
   booklet = booklet_of(written)
   (spans, jumps) = (spans_of(written, booklet), booklet.jumps())
-  for number in 1..=booklet.items.size + 1 {
-    var lines = List<Text>()
-    for span in reverse spans {
-      if span.last == number - 1 { lines.push("{span.title} (finished)") }
-    }
-
-    for span in spans {
-      if span.first == number { lines.push(span.title) }
-      if jumps.any(((from, to)) => to == number and from < span.first < to <= span.last) {
-        lines.push("{span.title} (continued)")
+  for page in booklet.pages {
+    for number in page.first..=page.last + 1 {
+      var lines = List<Text>()
+      for span in reverse spans {
+        if page.first <= span.last and span.last == number - 1 {
+          lines.push("{span.title} (finished)")
+        }
       }
-    }
 
-    expect (booklet.items.get(number - 1)?.headings else booklet.pages[0].headings) == lines
+      for span in spans {
+        if span.first == number { lines.push(span.title) }
+        if jumps.any(((from, to)) => to == number and from < span.first < to <= span.last) {
+          lines.push("{span.title} (continued)")
+        }
+      }
+
+      expect (if number > page.last { page.headings } else { booklet.items[number - 1].headings })
+        == lines
+    }
+  }
+}
+
+test "a repeat's label has all its words, on its item and on its sheet" (seed: Int) {
+  var rng = random.new(seed)
+  written = written_forms.draw(edit rng, has_repeats: true)
+  booklet = booklet_of(written)
+  expect booklet.pages.size == 1 + written.repeats().size
+  for index, repeat in written.repeats() {
+    page = booklet.pages[index + 1]
+    expect page.letter == "ABCDEFGHIJKLMN"[index..index + 1]
+      and page.back == booklet.number_of(repeat.name)
+    expect page.title == caption_as_read(repeat.label, booklet)
+    expect as_read(booklet.items[page.back - 1].title, booklet)
+      == "SHEET {page.letter}: {caption_as_read(repeat.label, booklet, " [{repeat.name}]")}"
   }
 }

@@ -30,7 +30,17 @@ pub type Rule =
   | all_of(List<Rule>)
   | any_of(List<Rule>)
 
-pub type Row = question(Field, Rule?) | begin_group(title: Caption, Rule?) | end_group | calculation
+// `count` is a number or the name of a question, unless it's empty.
+pub data Repeat { name: Text, label: Caption, count: Text }
+
+pub type Row =
+  | question(Field, Rule?)
+  | begin_group(title: Caption, Rule?)
+  | end_group
+  | calculation
+  | begin_repeat(Repeat, Rule?)
+  | end_repeat
+  | alias(name: Text)  // A calculation of `position(..)`.
 
 // `survey` has the CSV of each row, after that of the columns' names.
 pub data WrittenForm { rows: List<Row>, survey: List<Text>, choices: Text }
@@ -77,10 +87,24 @@ const noes: List<Text> = ["", "", "no", "No", "FALSE", "false()"]
 
 fn pick<T: Copy>(edit rng: Rng, items: [T]) -> T { items[rng.below(items.size)] }
 
-pub fn draw(edit rng: Rng) -> WrittenForm {
-  var rows = List<Row>(), fields = List<Field>(), depth = 0
-  for _ in 0..14 {
-    rule: Rule? = if rng.chance(0.3) { none } else { draw_rule(edit rng, fields, 3) }
+const position = "position(..)"
+const most_copies = 3
+
+pub fn draw(edit rng: Rng, has_repeats: Bool = false) -> WrittenForm {
+  rows = draw_rows(edit rng, [], 14, if has_repeats { :main_with_repeats } else { :main })
+  write_form(edit rng, rows)
+}
+
+type Place = main | main_with_repeats | repeat(name: Text)
+
+// `fields` has what the first row's condition may mention.
+fn draw_rows(edit rng: Rng, take fields: List<Field>, count: Int, place: Place) -> List<Row> {
+  var rows = List<Row>(), depth = 0
+  prefix = if place is :repeat(name) { "{name}_" } else { "q" }
+  for step in 0..count {
+    is_directly_inside = place is :repeat(_) and depth == 0
+    mentionable = if is_directly_inside { fields + [counter(position)] } else { fields }
+    rule: Rule? = if rng.chance(0.3) { none } else { draw_rule(edit rng, mentionable, 3) }
     match rng.below(12) {
       0 | 1 => {
         title = if rng.chance(0.2) { unnumbered("") } else { draw_caption(edit rng) }
@@ -91,9 +115,40 @@ pub fn draw(edit rng: Rng) -> WrittenForm {
         rows.push(:end_group)
         depth -= 1
       }
+      4 if is_directly_inside => {
+        rows.push(:alias("{prefix}nth{step}"))
+        fields.push(counter("{prefix}nth{step}"))
+      }
       4 => rows.push(:calculation)
+      5 | 6 if place is :main_with_repeats and not fields.is_empty() => {
+        name = "r{step}"
+        label = if rng.chance(0.2) {
+          Caption { typed: "", words: name }
+        } else {
+          draw_caption(edit rng)
+        }
+
+        var repeat = Repeat { name, label, count: pick(edit rng, ["", "", "1", "{most_copies}"]) }
+        if rng.chance(0.5) {
+          size = Field {
+            ..counter("q{fields.size}"),
+            is_required: rng.chance(0.5),
+            limits: [0, 2_000_000],
+          }
+
+          rows.push(
+            :question(size, if rng.chance(0.5) { none } else { draw_rule(edit rng, fields, 1) })
+          )
+          fields.push(size)
+          repeat.count = size.name
+        }
+
+        rows.push(:begin_repeat(repeat, rule))
+        rows.append(draw_rows(edit rng, copy fields, rng.below(8), :repeat(name)))
+        rows.push(:end_repeat)
+      }
       else => {
-        field = draw_field(edit rng, "q{fields.size}")
+        field = draw_field(edit rng, "{prefix}{fields.size}")
         rows.push(:question(field, rule))
         fields.push(field)
       }
@@ -101,7 +156,20 @@ pub fn draw(edit rng: Rng) -> WrittenForm {
   }
 
   rows.grow_by(depth, :end_group)
-  write_form(edit rng, rows)
+  rows
+}
+
+// An integer that's never more than `most_copies`.
+fn counter(name: Str) -> Field {
+  Field {
+    name,
+    kind: "integer",
+    label: Caption { typed: "", words: name },
+    hint: "",
+    is_required: true,
+    options: [],
+    limits: [1_000_000, 2_000_000],
+  }
 }
 
 fn write_form(edit rng: Rng, rows: [Row]) -> WrittenForm {
@@ -241,10 +309,38 @@ fn write_survey(edit rng: Rng, rows: [Row]) -> List<Text> {
       }
       :end_group => "end_group,,,,,\n"
       :calculation => "calculate,c{index},,,,\n"
+      :begin_repeat(repeat, rule) => {
+        relevant = if rule is some(whole) { write(edit rng, whole) } else { "" }
+        csv_row([
+          pick(edit rng, ["begin_repeat", "begin repeat"]),
+          repeat.name,
+          repeat.label.typed,
+          "",
+          "",
+          relevant,
+        ])
+      }
+      :end_repeat => "{pick(edit rng, ["end_repeat", "end repeat"])},,,,,\n"
+      :alias(name) => "calculate,{name},,,,\n"
+    })
+  }
+
+  if not rows.has(:end_repeat) { return survey }
+  survey[0] = "{write_column(edit rng, ["repeat_count"])},calculation,{survey[0]}"
+  for index, row in rows {
+    survey[index + 1].insert(0, match row {
+      :begin_repeat(repeat, _) if repeat.count.starts_with("q") => "{mention(repeat.count)},,"
+      :begin_repeat(repeat, _) => "{repeat.count},,"
+      :alias(_) => ",{position},"
+      else => ",,"
     })
   }
 
   survey
+}
+
+fn mention(name: Str) -> Text {
+  if name == position { name } else { "$\{{name}}" }
 }
 
 // Spells a rule in one of the ways that mean the same. Only an "or" in an "and" needs parentheses.
@@ -253,10 +349,10 @@ fn write(edit rng: Rng, rule: Rule, is_in_and: Bool = false) -> Text {
   text = match rule {
     :constant(value) => "{value}()"
     :comparison(name, symbol, literal) if rng.chance(0.8) =>
-      "$\{{name}}{space}{symbol}{space}{write_literal(edit rng, literal)}"
+      "{mention(name)}{space}{symbol}{space}{write_literal(edit rng, literal)}"
     :comparison(name, symbol, literal) => {
       turned = if symbol.has('<') { symbol.replace("<", ">") } else { symbol.replace(">", "<") }
-      "{write_literal(edit rng, literal)}{space}{turned}{space}$\{{name}}"
+      "{write_literal(edit rng, literal)}{space}{turned}{space}{mention(name)}"
     }
     :selected(name, literal) => "selected($\{{name}},{space}{write_literal(edit rng, literal)})"
     :opposite(inner) => "not({write(edit rng, inner)})"
@@ -278,11 +374,57 @@ pub fn WrittenForm.fields(self) -> List<Field> {
   @rows.filter_map(row => if row is :question(field, _) { field } else { none })
 }
 
+// Lists all that an interview has a reply to: the main page's questions, those of each copy, which
+// are called such as `q[2]`, and how many copies each repeat would need.
+pub fn WrittenForm.columns(self) -> List<Field> {
+  var fields = List<Field>(), is_repeated = false
+  for row in @rows {
+    match row {
+      :begin_repeat(repeat, _) => {
+        fields.push(counter(repeat.name))
+        is_repeated = true
+      }
+      :end_repeat => is_repeated = false
+      :question(field, _) if is_repeated => for made in 1..=most_copies {
+        fields.push(Field { ..field, name: "{field.name}[{made}]" })
+      }
+      :question(field, _) => fields.push(field)
+      else => {}
+    }
+  }
+
+  fields
+}
+
+// Returns the rows inside the repeat that begins at `index`.
+fn inside_repeat(rows: [Row], index: Size) -> [Row] {
+  rest = rows[index + 1..]
+  rest[..rest.find(:end_repeat) else panic("every repeat ends")]
+}
+
+fn has_questions(rows: [Row]) -> Bool { rows.any(row => row is :question(_, _)) }
+
+// Lists the repeats that have a question.
+pub fn WrittenForm.repeats(self) -> List<Repeat> {
+  var repeats = List<Repeat>()
+  for index, row in @rows {
+    if row is :begin_repeat(repeat, _) and has_questions(inside_repeat(@rows, index)) {
+      repeats.push(repeat)
+    }
+  }
+
+  repeats
+}
+
 // Returns the same form, with markup strewn through all its text, even where that's empty.
 pub fn WrittenForm.with_markup(self, edit rng: Rng) -> WrittenForm {
   var rows = copy @rows
   for edit row in rows {
     if edit row is :begin_group(title, _) { title.typed = styled(edit rng, title.typed) }
+    if edit row is :begin_repeat(repeat, _) {
+      repeat.label.typed = styled(edit rng, repeat.label.typed)
+    }
+
     if edit row is :question(field, _) {
       field.label.typed = styled(edit rng, field.label.typed)
       field.hint = styled(edit rng, field.hint)
@@ -329,20 +471,23 @@ fn draw_tag(edit rng: Rng, tag_names: [Str]) -> Text {
   "{open}{cased}{pick(edit rng, attributes)}{close}"
 }
 
-// A group's title, and the names of its first and last questions.
+// A group's title, and the names of its first and last questions, or of repeats in their place.
 pub data Group { title: Caption, first: Text, last: Text }
 
 // Lists the groups that have a title and a question, in the order that they begin.
 pub fn WrittenForm.titled_groups(self) -> List<Group> {
   var groups = List<Group>()
+  repeats = @repeats()
   for index, row in @rows {
     :begin_group(title, _) = row else continue
-    var inside = List<Text>(), depth = 1
+    var inside = List<Text>(), depth = 1, is_repeated = false
     for later in @rows[index + 1..] {
       if later is :begin_group(_, _) { depth += 1 }
       if later is :end_group { depth -= 1 }
       if depth == 0 { break }
-      if later is :question(field, _) { inside.push(field.name) }
+      if later is :begin_repeat(repeat, _) and repeats.has(repeat) { inside.push(repeat.name) }
+      if later is :begin_repeat(_, _) | :end_repeat { is_repeated = not is_repeated }
+      if later is :question(field, _) and not is_repeated { inside.push(field.name) }
     }
 
     if not title.typed.is_empty() and inside.last() is some(last) {
@@ -386,7 +531,7 @@ fn mentions(rule: Rule, wanted: Str) -> Bool {
 // may have more places than a condition's can.
 pub fn WrittenForm.draw_replies(self, edit rng: Rng) -> Map<Text, Reply> {
   var replies = Map<Text, Reply>()
-  for field in @fields() {
+  for field in @columns() {
     near = pick(edit rng, field.limits)
     boxes = List.filled_by(field.options.size, box => Size(box))
     replies[field.name] = match field.kind {
@@ -416,22 +561,57 @@ pub fn Field.stored(self, replies: Map<Text, Reply>) -> Text {
   }
 }
 
-// Returns the names of the questions that a tablet asks.
+// Returns the names of the questions that a tablet asks. As a pencil does, it also lists each
+// repeat that's reached, and such as `[2]` where a copy begins.
 pub fn WrittenForm.ask(self, replies: Map<Text, Reply>) -> List<Text> {
-  var stored = Map<Text, Text>(), open_groups = List<Bool>()
-  for row in @rows {
+  ask_rows(@rows, replies, Map(), "")
+}
+
+fn ask_rows(
+  rows: [Row],
+  replies: Map<Text, Reply>,
+  take stored: Map<Text, Text>,
+  suffix: Str,
+) -> List<Text> {
+  var asked = List<Text>(), open_groups = List<Bool>(), next: Size = 0
+  for index, row in rows {
+    if index < next { continue }
     match row {
       :begin_group(_, rule) => open_groups.push(is_true(rule else :constant(true), stored))
       :end_group => _ = open_groups.pop()
-      :calculation => {}
+      :calculation | :end_repeat => {}
+      :alias(name) => stored[name] = copy stored[position]
       :question(field, rule) => if not open_groups.has(false)
           and is_true(rule else :constant(true), stored) {
-        stored[field.name] = field.stored(replies)
+        stored[field.name] = Field { ..field, name: field.name + suffix }.stored(replies)
+        asked.push(field.name + suffix)
+      }
+      :begin_repeat(repeat, rule) => {
+        inside = inside_repeat(rows, index)
+        next = index + 1 + inside.size
+        if open_groups.has(false)
+            or not is_true(rule else :constant(true), stored)
+            or not has_questions(inside) {
+          continue
+        }
+
+        asked.push(repeat.name)
+        count = if repeat.count.is_empty() {
+          counter(repeat.name).stored(replies)
+        } else {
+          stored.get(repeat.count) else repeat.count
+        }
+
+        for made in 1..=(count.to_int() else 0) {
+          stored[position] = "{made}"
+          asked.push("[{made}]")
+          asked.append(ask_rows(inside, replies, copy stored, "[{made}]"))
+        }
       }
     }
   }
 
-  stored.keys()
+  asked
 }
 
 fn is_true(rule: Rule, stored: Map<Text, Text>) -> Bool {
