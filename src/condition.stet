@@ -131,8 +131,12 @@ pub fn Condition.renumbered(self, numbers: [Size]) -> Condition {
   }
 
   claim every sheet: [Answer] {
-    every marks: [Answer] {
-      if is_copied(sheet, marks, numbers) { result.is_true(marks) == @is_true(sheet) }
+    every earlier: [Answer] {
+      every marks: [Answer] {
+        if is_copied(sheet, earlier + marks, numbers) {
+          result.is_true(earlier + marks) == @is_true(sheet)
+        }
+      }
     }
   }
 

@@ -1,5 +1,5 @@
 // The digital form, and how a tablet goes through it.
-import ./condition { Answer, Condition }
+import ./condition { Answer, Condition, answer_at }
 
 // `name` is what a tablet stores, so its quotes are straight.
 pub data Choice { name: Text, label: Text }
@@ -92,7 +92,7 @@ pub fn Form.add_repeat(
   }
 
   repeat = Repeat { item: @questions.size, count, questions: [copy_number()] + questions, aliases }
-  @add(item)
+  @add(item)  // allow(slow-guard): it's one more walk of the item's condition.
   @repeats.push(repeat)
 }
 
@@ -109,6 +109,8 @@ pub fn copy_number() -> Question {
 // Returns the number of copies, in an interview that reaches the repeat. `wanted` is how many the
 // household would have if nothing else said.
 pub fn Count.copies(self, sheet: [Answer], wanted: Int) -> Int {
+  claim result == @of(sheet, wanted)
+
   match self {
     :answer_to(question) => if sheet[question] is :number(number) and number >= 1 {
       number
@@ -196,6 +198,85 @@ pub spec fn asked_before(questions: [Question], sheet: [Answer], end: Int) -> [I
   range_list(0, end).filter(position => is_asked(questions, sheet, position))
 }
 
+pub proof fn is_listed_if_asked(questions: [Question], sheet: [Answer], position: Int) {
+  claim asked_before(questions, sheet, questions.size).has(position)
+    == is_asked(questions, sheet, position)
+
+  prove if 0 <= position < questions.size { range_list(0, questions.size)[position] == position }
+}
+
+// Says whether this is what a tablet records of a page's questions, after the `earlier` answers.
+pub spec fn Interview.is_of(
+  self,
+  questions: [Question],
+  answers: [Answer],
+  earlier: [Answer],
+) -> Bool {
+  @sheet.size == questions.size
+    and is_filled_from(questions, earlier + @sheet, @sheet, answers)
+    and @asked == asked_before(questions, earlier + @sheet, questions.size)
+}
+
+pub spec fn Interview.is_accepted(self, questions: [Question]) -> Bool {
+  every position in @asked {
+    position < questions.size
+      and position < @sheet.size
+      and questions[position].accepts(@sheet[position])
+  }
+}
+
+// Says whether this is what a tablet records of the household.
+pub spec fn Visit.is_of(self, digital: Form, household: Household) -> Bool {
+  @main.is_of(digital.questions, household.answers, [])
+    and @copies.size == digital.repeats.size
+    and household.copies.size == digital.repeats.size
+    and every index, repeat in digital.repeats {
+      are_copies_of(@copies[index], digital, repeat, household.copies[index], @main.sheet)
+    }
+}
+
+// Says whether these are the copies that a tablet fills in, if `sheet` has the form's own answers.
+pub spec fn are_copies_of(
+  copies: [Interview],
+  digital: Form,
+  repeat: Repeat,
+  offered: [List<Answer>],
+  sheet: [Answer],
+) -> Bool {
+  repeat.item < sheet.size
+    and copies.size <= offered.size
+    and copies.size
+      == (if is_asked(digital.questions, sheet, repeat.item) {
+        repeat.count.of(sheet, offered.size)
+      } else {
+        0
+      })
+    and every made, filled in copies {
+      filled.is_of(repeat.questions, offered[made], sheet[..repeat.item + 1])
+    }
+}
+
+pub spec fn Count.of(self, sheet: [Answer], wanted: Int) -> Int {
+  match self {
+    :answer_to(question) => if answer_at(sheet, question) is :number(number) {
+      max(number, 0)
+    } else {
+      0
+    }
+    :exactly(number) => number
+    :as_needed => wanted
+  }
+}
+
+// Says whether a tablet would take every answer that was given, on every copy.
+pub spec fn Visit.is_accepted(self, digital: Form) -> Bool {
+  @main.is_accepted(digital.questions)
+    and @copies.size == digital.repeats.size
+    and every index, repeat in digital.repeats {
+      every filled in @copies[index] { filled.is_accepted(repeat.questions) }
+    }
+}
+
 // Goes through the form's own questions as a tablet does. `answers` has what the respondent would
 // say to each. Later conditions see a skipped question as blank, whatever would have been said.
 pub fn Form.interview(self, answers: [Answer]) -> Interview {
@@ -211,39 +292,70 @@ pub fn Form.interview(self, answers: [Answer]) -> Interview {
 // needs.
 pub fn Form.visit(self, household: Household) -> Visit {
   require household.copies.size == @repeats.size
+  claim result.is_of(self, household)
 
   main = @interview(household.answers)
   var copies = List<List<Interview>>()
   for index, repeat in @repeats {
-    offered = household.copies[index]
-    var filled = List<Interview>()
-    for answers in offered[..@copies_needed(repeat, main.sheet, offered.size)] {
-      filled.push(ask(repeat.questions, answers, main.sheet[..repeat.item + 1]))
+    invariant copies.size == index
+    invariant every done in 0..index {
+      are_copies_of(copies[done], self, @repeats[done], household.copies[done], main.sheet)
     }
 
-    copies.push(filled)
+    copies.push(@ask_copies(repeat, household.copies[index], main.sheet))
   }
 
   Visit { main, copies }
+}
+
+fn Form.ask_copies(
+  self,
+  repeat: Repeat,
+  offered: [List<Answer>],
+  sheet: [Answer],
+) -> List<Interview> {
+  proved require repeat.is_in_order()
+  claim are_copies_of(result, self, repeat, offered, sheet)
+
+  earlier = sheet[..repeat.item + 1]
+  var copies = List<Interview>()
+  for made, answers in offered[..@copies_needed(repeat, sheet, offered.size)] {
+    invariant copies.size == made
+    invariant every done, filled in copies {
+      filled.is_of(repeat.questions, offered[done], earlier)
+    }
+
+    copies.push(ask(repeat.questions, answers, earlier))
+  }
+
+  copies
 }
 
 // Goes through the form's own questions, or one copy's, which also see the `earlier` answers.
 fn ask(questions: [Question], answers: [Answer], earlier: [Answer]) -> Interview {
   require answers.size == questions.size
   proved require is_in_order(questions, earlier.size)
-  claim result.sheet.size == questions.size
-    and is_filled_from(questions, earlier + result.sheet, result.sheet, answers)
-  claim result.asked == asked_before(questions, earlier + result.sheet, questions.size)
+  claim result.is_of(questions, answers, earlier)
 
   var asked = List<Size>(), sheet = List<Answer>()
   for position, question in questions {
     invariant sheet.size == position
     invariant every longer: [Answer] {
-      if (earlier + sheet).is_prefix_of(longer) {
-        asked == asked_before(questions, longer, position) and every done in 0..position {
-          sheet[done] == if is_asked(questions, longer, done) { answers[done] } else { :blank }
+      if sheet.is_prefix_of(longer) {
+        asked == asked_before(questions, earlier + longer, position) and every done in 0..position {
+          sheet[done]
+            == if is_asked(questions, earlier + longer, done) { answers[done] } else { :blank }
         }
       }
+    }
+
+    prove every longer: [Answer] {
+      if sheet.is_prefix_of(longer) {
+        is_asked(questions, earlier + longer, position)
+          == question.relevance.is_true(earlier + sheet)
+      }
+    } by {
+      question.relevance.ignores_later(earlier + sheet, earlier + longer)
     }
 
     if question.relevance.holds(sheet, earlier) {

@@ -85,6 +85,21 @@ pub spec fn Layout.number_before(self, position: Int) -> Int {
 
 pub fn Layout.last_number(self) -> Size { @sections.last()?.number else @after }
 
+// Says whether each question has a higher number than those above it, and than the pages before.
+pub spec fn Layout.counts_up(self) -> Bool {
+  every position, section in @sections {
+    @after < section.number <= @last_number()
+      and every above in 0..position { @sections[above].number < section.number }
+  }
+}
+
+// Says whether `marks` has each of the page's answers beside its question's number.
+pub spec fn Layout.is_written(self, sheet: [Answer], marks: [Answer]) -> Bool {
+  every position, section in @sections {
+    answer_at(marks, section.number) == answer_at(sheet, position)
+  }
+}
+
 // Says whether the item that's numbered `from` has a printed jump to `to`. The start counts as 0.
 pub spec fn Layout.has_jump(self, from: Int, to: Size) -> Bool {
   (from == 0 and @start == :number(to)) or any section in @sections { section.has_jump(from, to) }
@@ -106,8 +121,20 @@ pub fn Layout.numbers(self) -> List<Size> { @sections.map(section => section.num
 
 // Returns what's written beside each number up to `last`, when only this page has been filled in.
 pub fn Layout.marks(self, sheet: [Answer], last: Size) -> List<Answer> {
+  claim result.size == last + 1
+  claim if @counts_up() { @is_written(sheet, result) }
+
   var marks = List.filled(last + 1, Answer.blank)
-  for position, section in @sections { marks[section.number] = sheet[position] }
+  for position, section in @sections {
+    invariant if @counts_up() {
+      every done in 0..position {
+        answer_at(marks, @sections[done].number) == answer_at(sheet, done)
+      }
+    }
+
+    marks[section.number] = sheet[position]
+  }
+
   marks
 }
 
@@ -193,6 +220,10 @@ pub fn Layout.interview(self, answers: [Answer], earlier: [Answer] = []) -> Inte
     }
   }
 
+  claim every done: Interview {
+    if @leads_to(done, answers, earlier) { result == done }
+  }
+
   // What's been written beside each number, carrying on from `earlier`.
   var marks = List.filled(@last_number() + 1 - earlier.size, Answer.blank)
   var asked = List<Size>(), sheet = List<Answer>(), jump = @start
@@ -216,7 +247,10 @@ pub fn Layout.interview(self, answers: [Answer], earlier: [Answer] = []) -> Inte
         }
       }
     } by {
-      plan.follows_section(section, plan.derived.first + position, jump, earlier + marks, full)
+      prove plan.is_shown_by(section, plan.derived.first + position)
+      prove is_copied(full, earlier + marks, plan.numbers[..plan.derived.first + position])
+      prove plan.is_on_course(jump, plan.derived.first + position, full)
+      plan.follows_section(section, plan.derived.first + position, jump, earlier, marks, full)
     }
 
     if section.checkpoint is some(checkpoint) and stops_at(jump, checkpoint.number) {
@@ -263,6 +297,8 @@ pub fn lay_out(
   require earlier.is_empty() or earlier.size < digital.questions.size
   proved require every number in earlier { number <= after }
   claim earlier.size + result.sections.size == digital.questions.size and result.after == after
+  claim result.is_page_of(digital.questions, earlier) and result.counts_up()
+  claim if not earlier.is_empty() { result.start is none }
 
   // The numbers count up, with none missed or repeated.
   claim every position, section in result.sections {
@@ -299,6 +335,10 @@ fn Plan.new(digital: Form, effort: Size, earlier: [Size], after: Size) -> Plan {
   proved require every number in earlier { number <= after }
   claim result.questions == digital.questions and result.after == after
   claim result.derived.first == earlier.size and earlier.is_prefix_of(result.numbers)
+  claim if not earlier.is_empty() {
+    result.derived.start == :question(earlier.size)
+      and result.derived.steps[earlier.size].checkpoint is none
+  }
 
   derived = translate(digital, effort, first: earlier.size)
   numbers = number_questions(derived, earlier, after)
@@ -326,6 +366,10 @@ fn number_questions(derived: Paper, earlier: [Size], after: Size) -> List<Size> 
 
 fn Plan.layout(self) -> Layout {
   claim @is_laid_out_as(result)
+  claim if @derived.start is :question(_) and @derived.start == @first_at(@derived.first) {
+    result.start is none
+  }
+
   claim every index, section in result.sections { @has_in_order(section, @derived.first + index) }
   claim if result.start is some(jump) { jump.is_within(@after, @last_number()) }
 

@@ -1,7 +1,12 @@
 // Lays out the whole questionnaire: its main page, and a sheet to copy for each repeat.
-import ./condition { Answer, Condition, Test }
+part proofs/pages
+
+import ./condition { Answer, Condition, Test, answer_at, is_copied }
 import ./diagram { usual_effort }
-import ./form { Count, Form, Household, Interview, Question, Repeat, Visit }
+import ./form {
+  Count, Form, Household, Interview, Question, Repeat, Visit, are_copies_of, asked_before, comes_to,
+  is_asked, is_filled_from, is_in_order, is_recordable,
+}
 import ./layout { Layout }
 
 // A repeat's sheet. `item` is the position of the section on the main page that sends for it, and
@@ -10,32 +15,141 @@ pub data Roster { item: Size, count: Count, page: Layout }
 
 pub data Pages { main: Layout, rosters: List<Roster> }
 
+// However many copies a household needs, following the main page and its sheets asks the same
+// questions in the same order, and records the same answers, if a tablet would take them.
+pub proof fn asks_the_same(digital: Form, effort: Size, household: Household) {
+  require household.copies.size == digital.repeats.size
+  claim if digital.visit(household) returns on_tablet {
+    if lay_out(digital, effort) returns printed {
+      if printed.visit(household) returns on_paper {
+        if on_tablet.is_accepted(digital) { on_paper == on_tablet }
+      }
+    }
+  }
+}
+
+// Take two households that give the same answers on the main page, whatever they say on the copies.
+// They're asked the same there, and on any copy where their own answers are the same.
+pub proof fn copies_are_apart(
+  printed: Pages,
+  one: Household,
+  other: Household,
+  index: Size,
+  made: Size,
+) {
+  require one.copies.size == printed.rosters.size and other.copies.size == printed.rosters.size
+  require one.answers == other.answers and index < printed.rosters.size
+  require one.copies[index].size == other.copies[index].size
+  claim if printed.visit(one) returns some(a) {
+    if printed.visit(other) returns some(b) {
+      if Set.of(a.main.asked) returns _ {
+        a.main == b.main
+          and a.copies[index].size == b.copies[index].size
+          and if made < a.copies[index].size
+              and one.copies[index][made] == other.copies[index][made] {
+                a.copies[index][made] == b.copies[index][made]
+              }
+      }
+    }
+  }
+}
+
+// Says whether the page's numbers carry on from `after`, with none missed or repeated, and whether
+// its jumps go forward and stay on the page.
+spec fn keeps_to_itself(page: Layout, after: Int) -> Bool {
+  page.after == after
+    and (if page.start is some(jump) { jump.is_within(after, page.last_number()) })
+    and every position, section in page.sections {
+      section.counts_on_from(page.number_before(position))
+        and section.only_jumps_ahead(page.last_number())
+    }
+}
+
+// Says whether the sheet's checkpoints only name questions above them, or those on the main page as
+// far as its item.
+spec fn Roster.looks_back(self, main: Layout) -> Bool {
+  @item < main.sections.size and every position, section in @page.sections {
+    every number: Size {
+      if section.checkpoint is some(checkpoint) and checkpoint.condition.mentions(number) {
+        (any above in 0..position { @page.sections[above].number == number })
+          or any above in 0..@item + 1 { main.sections[above].number == number }
+      }
+    }
+  }
+}
+
 pub fn lay_out(digital: Form, effort: Size = usual_effort) -> Pages {
+  claim result.is_for(digital)
+  claim keeps_to_itself(result.main, 0)
+  claim every index, roster in result.rosters {
+    keeps_to_itself(roster.page, last_before(result.main, result.rosters, index))
+      and roster.page.start is none
+      and roster.looks_back(result.main)
+  }
+
   main = layout.lay_out(digital, effort)
-  numbers = main.numbers()
   var rosters = List<Roster>(), last = main.last_number()
-  for repeat in digital.repeats {
-    page = layout.lay_out(one_copy(digital, repeat), effort, numbers[..repeat.item + 1], last)
-    last = page.last_number()
-    count: Count = if repeat.count is :answer_to(question) {
-      :answer_to(numbers[question])
-    } else {
-      repeat.count
+  for index, repeat in digital.repeats {
+    invariant rosters.size == index and main.last_number() <= last
+    invariant last == last_before(main, rosters, index)
+    invariant every done, roster in rosters {
+      roster.is_for(digital, digital.repeats[done], main)
+        and keeps_to_itself(roster.page, last_before(main, rosters, done))
+        and roster.page.start is none
+        and roster.looks_back(main)
     }
 
-    rosters.push(Roster { item: repeat.item, count, page })
+    roster = lay_out_sheet(digital, repeat, effort, main, last)
+    last = roster.page.last_number()
+    rosters.push(roster)
   }
 
   Pages { main, rosters }
 }
 
+fn lay_out_sheet(digital: Form, repeat: Repeat, effort: Size, main: Layout, after: Size) -> Roster {
+  proved require main.counts_up() and main.last_number() <= after and repeat.is_in_order()
+  claim result.is_for(digital, repeat, main) and result.page.counts_up()
+  claim keeps_to_itself(result.page, after)
+    and result.page.start is none
+    and result.looks_back(main)
+
+  numbers = main.numbers()
+  page = layout.lay_out(one_copy(digital, repeat), effort, numbers[..repeat.item + 1], after)
+  count: Count = if repeat.count is :answer_to(question) {
+    :answer_to(numbers[question])
+  } else {
+    repeat.count
+  }
+
+  Roster { item: repeat.item, count, page }
+}
+
 // Returns a form with no repeats, which has the questions as far as this one's item and then those
 // of a single copy. Whatever is certain when there's a copy becomes part of their conditions.
 fn one_copy(digital: Form, repeat: Repeat) -> Form {
+  claim is_one_copy(result.questions, digital, repeat)
+
   has_copy = condition.both(digital.questions[repeat.item].relevance, at_least_one(repeat.count))
   var flat = Form()
-  for question in digital.questions[..repeat.item + 1] { flat.add(question) }
-  for question in repeat.questions {
+  for position, question in digital.questions[..repeat.item + 1] {
+    invariant flat.questions == digital.questions[..position]
+
+    // allow(slow-guard): copying the question walks its condition anyway.
+    flat.add(question)
+  }
+
+  for index, question in repeat.questions {
+    invariant flat.questions.size == repeat.item + 1 + index
+    invariant every position in 0..repeat.item + 1 {
+      flat.questions[position] == digital.questions[position]
+    }
+
+    invariant every done in 0..index {
+      stands_for(flat.questions[repeat.item + 1 + done], repeat.questions[done], digital, repeat)
+    }
+
+    // allow(slow-guard): and so it does here.
     flat.add(Question { ..question, relevance: condition.both(has_copy, question.relevance) })
   }
 
@@ -47,27 +161,111 @@ fn at_least_one(count: Count) -> Condition {
   :fact(question, Test { property: :between(1, Int.max_value()) })
 }
 
-// Conducts a visit by the pages alone, with a clean copy of a sheet each time. Returns none if the
-// interviewer gets lost, or is sent for a copy that the household has no answers for.
+// Conducts a visit by the pages alone. Returns none if the interviewer gets lost, or is sent for a
+// copy that the household has no answers for.
 pub fn Pages.visit(self, household: Household) -> Visit? {
   require household.copies.size == @rosters.size
+  claim every digital: Form {
+    every on_tablet: Visit {
+      if @replays(digital, household, on_tablet) { result == on_tablet }
+    }
+  }
+
+  claim if result is some(done) {
+    @main.interview(household.answers) == done.main
+      and done.copies.size == @rosters.size
+      and every index, roster in @rosters {
+        roster.fill_in(household.copies[index], Set.of(done.main.asked), @marks(done.main))
+          == done.copies[index]
+      }
+  }
+
+  prove every digital: Form {
+    every on_tablet: Visit {
+      if @replays(digital, household, on_tablet) {
+        @main.leads_to(on_tablet.main, household.answers, [])
+      }
+    }
+  } by {
+    main_keeps_pace(@main, digital, household.answers, on_tablet.main)
+  }
 
   main = try @main.interview(household.answers)
   if @rosters.is_empty() { return Visit { main, copies: [] } }
 
-  (marks, reached) =
-    (@main.marks(main.sheet, @rosters[@rosters.size - 1].page.after), Set.of(main.asked))
+  (marks, reached) = (@marks(main), Set.of(main.asked))
   var copies = List<List<Interview>>()
   for index, roster in @rosters {
-    offered = household.copies[index]
-    needed = if reached.has(roster.item) { roster.count.copies(marks, offered.size) } else { 0 }
-    var filled = List<Interview>()
-    for made in 0..needed {
-      filled.push(try roster.page.interview(try offered.get(made), marks[..roster.page.after + 1]))
+    invariant copies.size == index
+    invariant every done in 0..index {
+      @rosters[done].fill_in(household.copies[done], reached, marks) == copies[done]
     }
 
-    copies.push(filled)
+    invariant every digital: Form {
+      every on_tablet: Visit {
+        if @replays(digital, household, on_tablet) {
+          every done in 0..index { copies[done] == on_tablet.copies[done] }
+        }
+      }
+    }
+
+    prove every digital: Form {
+      every on_tablet: Visit {
+        if @replays(digital, household, on_tablet) {
+          roster.leads_to(on_tablet.copies[index], household.copies[index], reached, marks)
+        }
+      }
+    } by {
+      sheet_keeps_pace(self, digital, household, on_tablet, index, reached, marks)
+    }
+
+    copies.push(try roster.fill_in(household.copies[index], reached, marks))
   }
 
   Visit { main, copies }
+}
+
+// Returns what's written beside every number before the last sheet, when all the sheets are clean.
+fn Pages.marks(self, main: Interview) -> List<Answer> {
+  @main.marks(main.sheet, @rosters[@rosters.size - 1].page.after)
+}
+
+// Fills in a clean copy of the sheet each time. `reached` has the main page's items that were
+// reached.
+fn Roster.fill_in(
+  self,
+  offered: [List<Answer>],
+  reached: Set<Size>,
+  marks: [Answer],
+) -> List<Interview>? {
+  claim every expected: List<Interview> {
+    if @leads_to(expected, offered, reached, marks) { result == expected }
+  }
+
+  claim if result is some(copies) {
+    copies.size == max(@copies_needed(offered.size, reached, marks), 0)
+      and copies.size <= offered.size
+      and every made, filled in copies {
+        @page.interview(offered[made], marks[..@page.after + 1]) == filled
+      }
+  }
+
+  needed = if reached.has(@item) { @count.copies(marks, offered.size) } else { 0 }
+  var copies = List<Interview>()
+  for made in 0..needed {
+    invariant copies.size == made and made <= offered.size
+    invariant every done, filled in copies {
+      @page.interview(offered[done], marks[..@page.after + 1]) == filled
+    }
+
+    invariant every expected: List<Interview> {
+      if @leads_to(expected, offered, reached, marks) {
+        every done in 0..made { copies[done] == expected[done] }
+      }
+    }
+
+    copies.push(try @page.interview(try offered.get(made), marks[..@page.after + 1]))
+  }
+
+  copies
 }

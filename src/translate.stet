@@ -53,7 +53,9 @@ spec fn Translator.follows(self, earlier: Translator, from: Int) -> Bool {
 pub fn translate(digital: Form, effort: Size = usual_effort, first: Size = 0) -> Paper {
   require first == 0 or first < digital.questions.size
   claim result.steps.size == digital.questions.size and result.first == first
-  claim if first > 0 { result.start == :question(first) }
+  claim if first > 0 {
+    result.start == :question(first) and result.steps[first].checkpoint is none
+  }
 
   // Every jump goes forward, to something that's printed or to the end.
   claim result.has_ahead(result.start, first)
@@ -100,6 +102,7 @@ pub fn translate(digital: Form, effort: Size = usual_effort, first: Size = 0) ->
   for position in first..questions.size {
     invariant steps.size == position and translator.knowledge.questions == questions
     invariant translator.will_print(start, first)
+    invariant if first > 0 { translator.arrivals[first] is none }
     invariant every done, step in steps {
       if done >= first { step.exits.has_cases_for(questions[done]) }
     }

@@ -160,6 +160,7 @@ fn Builder.end_repeat(edit self, row: Sheet) {
   for name in repeat.names { @names[name] = :repeated }
   own = repeat.questions.split_off(2)
   if not own.is_empty() {
+    // allow(slow-guard): it's one more walk of the conditions that were just parsed.
     @form.add_repeat(repeat.questions[0], repeat.count, own, repeat.aliases)
   }
 }

@@ -98,9 +98,11 @@ spec fn Plan.checks_like(self, checkpoint: Checkpoint?, position: Int) -> Bool {
       and shown.number + 1 == @numbers[position]
       and @names(shown.if_false, made.otherwise)
       and every sheet: [Answer] {
-        every marks: [Answer] {
-          if is_copied(sheet, marks, @numbers[..position]) {
-            shown.condition.is_true(marks) == made.condition.is_true(sheet)
+        every earlier: [Answer] {
+          every marks: [Answer] {
+            if is_copied(sheet, earlier + marks, @numbers[..position]) {
+              shown.condition.is_true(earlier + marks) == made.condition.is_true(sheet)
+            }
           }
         }
       }
@@ -172,16 +174,18 @@ proof fn Plan.follows_section(
   section: Section,
   position: Size,
   jump: Jump?,
-  marks: [Answer],
+  earlier: List<Answer>,
+  marks: List<Answer>,
   sheet: [Answer],
 ) {
   require @derived.first <= position, @is_shown_by(section, position)
   require comes_to(@questions, sheet, @derived.first)
-  require is_copied(sheet, marks, @numbers[..position]), @is_on_course(jump, position, sheet)
-  claim @keeps_pace_at(section, position, jump, marks, sheet)
+  require is_copied(sheet, earlier + marks, @numbers[..position]),
+    @is_on_course(jump, position, sheet)
+  claim @keeps_pace_at(section, position, jump, earlier + marks, sheet)
 
   // The derived instructions stay on course, and reach this question just when the tablet asks it.
-  (step, past) = (@derived.steps[position], section.past_checkpoint(jump, marks))
+  (step, past) = (@derived.steps[position], section.past_checkpoint(jump, earlier + marks))
   before = course(@derived.start, @derived.steps, @derived.first, position, sheet)
   after = course(@derived.start, @derived.steps, @derived.first, position + 1, sheet)
   next = step.past_checkpoint(position, before, sheet)
@@ -205,4 +209,55 @@ proof fn Plan.reaches_what_is_needed(self, position: Size) {
 // Says whether `earliest` has a jump to the same number, from this item or one before it.
 spec fn is_recorded(earliest: Map<Size, Size>, from: Int, jump: Jump) -> Bool {
   if jump is :number(to) { earliest.get(to) is some(first) and first <= from }
+}
+
+// Says whether this is a page for the questions, of which any at the start are printed elsewhere,
+// with the numbers in `earlier`.
+pub spec fn Layout.is_page_of(self, questions: [Question], earlier: [Size]) -> Bool {
+  any plan: Plan {
+    plan.questions == questions
+      and plan.derived.first == earlier.size
+      and earlier.is_prefix_of(plan.numbers)
+      and plan.is_laid_out_as(self)
+  }
+}
+
+// Says whether `done` is what a tablet records, for some form that this is a page of.
+pub spec fn Layout.leads_to(self, done: Interview, answers: [Answer], earlier: [Answer]) -> Bool {
+  any plan: Plan {
+    any full: [Answer] {
+      plan.replays(self, full, answers, earlier)
+        and done.sheet == full[plan.derived.first..]
+        and done.asked == asked_before(plan.own_questions(), full, @sections.size)
+    }
+  }
+}
+
+// `full` has the tablet's answers to all the questions. `marks` has those from before the page,
+// beside their numbers.
+pub proof fn Layout.leads_to_tablets(
+  self,
+  done: Interview,
+  answers: [Answer],
+  marks: [Answer],
+  questions: [Question],
+  numbers: [Size],
+  full: [Answer],
+) {
+  require @is_page_of(questions, numbers), comes_to(questions, full, numbers.size)
+  require done.sheet == full[numbers.size..]
+  require is_filled_from(questions[numbers.size..], full, done.sheet, answers)
+  require done.asked == asked_before(questions[numbers.size..], full, done.sheet.size)
+  require marks.size <= @after + 1, every number in numbers { number < marks.size }
+  require is_copied(full, marks, numbers)
+  claim @leads_to(done, answers, marks)
+
+  prove every plan: Plan {
+    if plan.questions == questions
+        and plan.derived.first == numbers.size
+        and numbers.is_prefix_of(plan.numbers)
+        and plan.is_laid_out_as(self) {
+      plan.replays(self, full, answers, marks)
+    }
+  }
 }

@@ -1,0 +1,218 @@
+// Why following a sheet, copy after copy, is the same as going through a repeat on a tablet.
+part of pages
+
+// Returns the last number that's printed before the sheet at this index.
+spec fn last_before(main: Layout, rosters: [Roster], index: Int) -> Int {
+  if 0 < index <= rosters.size { rosters[index - 1].page.last_number() } else { main.last_number() }
+}
+
+// Says whether the main page's answers allow a copy of the repeat.
+spec fn allows_copy(digital: Form, repeat: Repeat, sheet: [Answer]) -> Bool {
+  is_asked(digital.questions, sheet, repeat.item)
+    and if repeat.count is :answer_to(question) {
+      answer_at(sheet, question) is :number(number) and number >= 1
+    }
+}
+
+// Says whether `flat` is the same as a repeat's own question, whenever there's a copy.
+spec fn stands_for(flat: Question, own: Question, digital: Form, repeat: Repeat) -> Bool {
+  flat.kind == own.kind and flat.is_required == own.is_required and every earlier: [Answer] {
+    every sheet: [Answer] {
+      if allows_copy(digital, repeat, earlier + sheet) {
+        flat.relevance.is_true(earlier + sheet) == own.relevance.is_true(earlier + sheet)
+      }
+    }
+  }
+}
+
+spec fn is_one_copy(flat: [Question], digital: Form, repeat: Repeat) -> Bool {
+  repeat.item < digital.questions.size
+    and flat.size == repeat.item + 1 + repeat.questions.size
+    and (every position in 0..repeat.item + 1 { flat[position] == digital.questions[position] })
+    and every index, own in repeat.questions {
+      stands_for(flat[repeat.item + 1 + index], own, digital, repeat)
+    }
+}
+
+spec fn Roster.is_for(self, digital: Form, repeat: Repeat, main: Layout) -> Bool {
+  @item == repeat.item
+    and @item < main.sections.size
+    and main.last_number() <= @page.after
+    and (match repeat.count {
+      :answer_to(question) =>
+        question < @item and @count == :answer_to(main.sections[question].number)
+      else => @count == repeat.count
+    })
+    and any flat: [Question] {
+      is_one_copy(flat, digital, repeat)
+        and @page.is_page_of(flat, main.sections.map(section => section.number)[..@item + 1])
+    }
+}
+
+spec fn Pages.is_for(self, digital: Form) -> Bool {
+  @main.is_page_of(digital.questions, [])
+    and @main.counts_up()
+    and @rosters.size == digital.repeats.size
+    and every index, roster in @rosters { roster.is_for(digital, digital.repeats[index], @main) }
+}
+
+spec fn Pages.replays(self, digital: Form, household: Household, on_tablet: Visit) -> Bool {
+  @is_for(digital) and on_tablet.is_of(digital, household) and on_tablet.is_accepted(digital)
+}
+
+spec fn Roster.copies_needed(self, wanted: Int, reached: Set<Size>, marks: [Answer]) -> Int {
+  if reached.has(@item) { @count.of(marks, wanted) } else { 0 }
+}
+
+// Says whether the sheet sends for just these copies, and leads to what's recorded on each.
+spec fn Roster.leads_to(
+  self,
+  copies: [Interview],
+  offered: [List<Answer>],
+  reached: Set<Size>,
+  marks: [Answer],
+) -> Bool {
+  copies.size == @copies_needed(offered.size, reached, marks)
+    and copies.size <= offered.size
+    and every made, filled in copies {
+      if @page.after < marks.size {
+        @page.leads_to(filled, offered[made], marks[..@page.after + 1])
+      }
+    }
+}
+
+proof fn main_keeps_pace(page: Layout, digital: Form, answers: [Answer], done: Interview) {
+  require page.is_page_of(digital.questions, [])
+  require done.is_of(digital.questions, answers, []), done.is_accepted(digital.questions)
+  claim is_recordable(digital.questions, done.sheet) and page.leads_to(done, answers, [])
+
+  prove is_recordable(digital.questions, done.sheet)
+
+  page.leads_to_tablets(done, answers, [], digital.questions, [], done.sheet)
+}
+
+proof fn sheet_keeps_pace(
+  printed: Pages,
+  digital: Form,
+  household: Household,
+  on_tablet: Visit,
+  index: Size,
+  reached: Set<Size>,
+  marks: [Answer],
+) {
+  require printed.replays(digital, household, on_tablet), index < printed.rosters.size
+  require printed.main.is_written(on_tablet.main.sheet, marks)
+  require every position: Size { reached.has(position) == on_tablet.main.asked.has(position) }
+  claim printed.rosters[index].leads_to(
+    on_tablet.copies[index],
+    household.copies[index],
+    reached,
+    marks,
+  )
+
+  (roster, repeat, sheet) = (printed.rosters[index], digital.repeats[index], on_tablet.main.sheet)
+  (copies, offered) = (on_tablet.copies[index], household.copies[index])
+  main_keeps_pace(printed.main, digital, household.answers, on_tablet.main)
+  prove are_copies_of(copies, digital, repeat, offered, sheet)
+  prove roster.is_for(digital, repeat, printed.main)
+  form.is_listed_if_asked(digital.questions, sheet, repeat.item)
+  prove reached.has(roster.item) == is_asked(digital.questions, sheet, repeat.item)
+  prove roster.count.of(marks, offered.size) == repeat.count.of(sheet, offered.size)
+  prove every made, filled in copies {
+    every flat: [Question] {
+      if roster.page.after < marks.size
+          and is_one_copy(flat, digital, repeat)
+          and roster.page.is_page_of(
+            flat,
+            printed.main.sections.map(section => section.number)[..roster.item + 1],
+          ) {
+        roster.page.leads_to(filled, offered[made], marks[..roster.page.after + 1])
+      }
+    }
+  } by {
+    numbers = printed.main.sections.map(section => section.number)[..roster.item + 1]
+    earlier = sheet[..repeat.item + 1]
+    prove repeat.is_in_order()
+    prove allows_copy(digital, repeat, sheet)
+    prove filled.is_of(repeat.questions, offered[made], earlier)
+    prove filled.is_accepted(repeat.questions)
+    copy_is_recordable(flat, digital, repeat, sheet, earlier, offered[made], filled)
+    prove every number in numbers { number <= roster.page.after }
+    prove every position, number in numbers {
+      answer_at(marks[..roster.page.after + 1], number)
+        == answer_at(earlier + filled.sheet, position)
+    } by {
+      prove number == printed.main.sections[position].number
+      prove answer_at(marks, number) == answer_at(sheet, position)
+    }
+
+    prove is_copied(earlier + filled.sheet, marks[..roster.page.after + 1], numbers)
+    roster.page.leads_to_tablets(
+      filled,
+      offered[made],
+      marks[..roster.page.after + 1],
+      flat,
+      numbers,
+      earlier + filled.sheet,
+    )
+  }
+}
+
+// The main page's answers as far as the item, with those of any one copy, are an interview of the
+// flat form.
+proof fn copy_is_recordable(
+  flat: [Question],
+  digital: Form,
+  repeat: Repeat,
+  sheet: List<Answer>,
+  earlier: List<Answer>,
+  answers: [Answer],
+  filled: Interview,
+) {
+  require is_one_copy(flat, digital, repeat), repeat.is_in_order()
+  require is_recordable(digital.questions, sheet), allows_copy(digital, repeat, sheet)
+  require earlier == sheet[..repeat.item + 1]
+  require filled.is_of(repeat.questions, answers, earlier), filled.is_accepted(repeat.questions)
+  claim comes_to(flat, earlier + filled.sheet, earlier.size)
+  claim is_filled_from(flat[earlier.size..], earlier + filled.sheet, filled.sheet, answers)
+  claim filled.asked
+    == asked_before(flat[earlier.size..], earlier + filled.sheet, filled.sheet.size)
+
+  full = earlier + filled.sheet
+  prove every position in 0..earlier.size {
+    is_asked(digital.questions, full, position) == is_asked(digital.questions, sheet, position)
+  } by {
+    digital.questions[position].relevance.ignores_later(sheet[..position], sheet)
+    digital.questions[position].relevance.ignores_later(sheet[..position], full)
+  }
+
+  prove allows_copy(digital, repeat, full)
+  prove every index in 0..repeat.questions.size {
+    is_asked(flat[earlier.size..], full, index) == is_asked(repeat.questions, full, index)
+  } by {
+    prove stands_for(flat[repeat.item + 1 + index], repeat.questions[index], digital, repeat)
+  }
+
+  prove every position in earlier.size..flat.size {
+    if is_asked(flat, full, position) {
+      flat[position].accepts(full[position])
+    } else {
+      full[position] == :blank
+    }
+  } by {
+    index = position - earlier.size
+    prove stands_for(flat[repeat.item + 1 + index], repeat.questions[index], digital, repeat)
+    prove is_asked(flat, full, position) == is_asked(repeat.questions, full, index)
+    prove full[position] == filled.sheet[index]
+    form.is_listed_if_asked(repeat.questions, full, index)
+    prove if is_asked(repeat.questions, full, index) { filled.asked.has(index) }
+  }
+
+  filter_same(
+    range_list(0, filled.sheet.size),
+    index => is_asked(flat[earlier.size..], full, index),
+    index => is_asked(repeat.questions, full, index),
+  )
+  prove is_asked(repeat.questions, full, 0)
+  prove is_asked(flat[earlier.size..], full, 0)
+}
