@@ -297,11 +297,6 @@ pub fn Form.visit(self, household: Household) -> Visit {
   main = @interview(household.answers)
   var copies = List<List<Interview>>()
   for index, repeat in @repeats {
-    invariant copies.size == index
-    invariant every done in 0..index {
-      are_copies_of(copies[done], self, @repeats[done], household.copies[done], main.sheet)
-    }
-
     copies.push(@ask_copies(repeat, household.copies[index], main.sheet))
   }
 
@@ -321,9 +316,6 @@ fn Form.ask_copies(
   var copies = List<Interview>()
   for made, answers in offered[..@copies_needed(repeat, sheet, offered.size)] {
     invariant copies.size == made
-    invariant every done, filled in copies {
-      filled.is_of(repeat.questions, offered[done], earlier)
-    }
 
     copies.push(ask(repeat.questions, answers, earlier))
   }
@@ -354,8 +346,6 @@ fn ask(questions: [Question], answers: [Answer], earlier: [Answer]) -> Interview
         is_asked(questions, earlier + longer, position)
           == question.relevance.is_true(earlier + sheet)
       }
-    } by {
-      question.relevance.ignores_later(earlier + sheet, earlier + longer)
     }
 
     if question.relevance.holds(sheet, earlier) {

@@ -125,15 +125,7 @@ pub fn Layout.marks(self, sheet: [Answer], last: Size) -> List<Answer> {
   claim if @counts_up() { @is_written(sheet, result) }
 
   var marks = List.filled(last + 1, Answer.blank)
-  for position, section in @sections {
-    invariant if @counts_up() {
-      every done in 0..position {
-        answer_at(marks, @sections[done].number) == answer_at(sheet, done)
-      }
-    }
-
-    marks[section.number] = sheet[position]
-  }
+  for position, section in @sections { marks[section.number] = sheet[position] }
 
   marks
 }

@@ -90,14 +90,7 @@ pub fn lay_out(digital: Form, effort: Size = usual_effort) -> Pages {
   main = layout.lay_out(digital, effort)
   var rosters = List<Roster>(), last = main.last_number()
   for index, repeat in digital.repeats {
-    invariant rosters.size == index and main.last_number() <= last
     invariant last == last_before(main, rosters, index)
-    invariant every done, roster in rosters {
-      roster.is_for(digital, digital.repeats[done], main)
-        and keeps_to_itself(roster.page, last_before(main, rosters, done))
-        and roster.page.start is none
-        and roster.looks_back(main)
-    }
 
     roster = lay_out_sheet(digital, repeat, effort, main, last)
     last = roster.page.last_number()
@@ -132,18 +125,13 @@ fn one_copy(digital: Form, repeat: Repeat) -> Form {
 
   has_copy = condition.both(digital.questions[repeat.item].relevance, at_least_one(repeat.count))
   var flat = Form()
-  for position, question in digital.questions[..repeat.item + 1] {
-    invariant flat.questions == digital.questions[..position]
-
+  for question in digital.questions[..repeat.item + 1] {
     // allow(slow-guard): copying the question walks its condition anyway.
     flat.add(question)
   }
 
   for index, question in repeat.questions {
     invariant flat.questions.size == repeat.item + 1 + index
-    invariant every position in 0..repeat.item + 1 {
-      flat.questions[position] == digital.questions[position]
-    }
 
     invariant every done in 0..index {
       stands_for(flat.questions[repeat.item + 1 + done], repeat.questions[done], digital, repeat)
@@ -256,12 +244,6 @@ fn Roster.fill_in(
     invariant copies.size == made and made <= offered.size
     invariant every done, filled in copies {
       @page.interview(offered[done], marks[..@page.after + 1]) == filled
-    }
-
-    invariant every expected: List<Interview> {
-      if @leads_to(expected, offered, reached, marks) {
-        every done in 0..made { copies[done] == expected[done] }
-      }
     }
 
     copies.push(try @page.interview(try offered.get(made), marks[..@page.after + 1]))

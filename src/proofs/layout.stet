@@ -251,13 +251,4 @@ pub proof fn Layout.leads_to_tablets(
   require marks.size <= @after + 1, every number in numbers { number < marks.size }
   require is_copied(full, marks, numbers)
   claim @leads_to(done, answers, marks)
-
-  prove every plan: Plan {
-    if plan.questions == questions
-        and plan.derived.first == numbers.size
-        and numbers.is_prefix_of(plan.numbers)
-        and plan.is_laid_out_as(self) {
-      plan.replays(self, full, answers, marks)
-    }
-  }
 }

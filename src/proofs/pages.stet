@@ -87,8 +87,6 @@ proof fn main_keeps_pace(page: Layout, digital: Form, answers: [Answer], done: I
   claim is_recordable(digital.questions, done.sheet) and page.leads_to(done, answers, [])
 
   prove is_recordable(digital.questions, done.sheet)
-
-  page.leads_to_tablets(done, answers, [], digital.questions, [], done.sheet)
 }
 
 proof fn sheet_keeps_pace(
@@ -116,8 +114,12 @@ proof fn sheet_keeps_pace(
   prove are_copies_of(copies, digital, repeat, offered, sheet)
   prove roster.is_for(digital, repeat, printed.main)
   form.is_listed_if_asked(digital.questions, sheet, repeat.item)
+
+  // The main page sends for as many copies as the tablet makes.
   prove reached.has(roster.item) == is_asked(digital.questions, sheet, repeat.item)
   prove roster.count.of(marks, offered.size) == repeat.count.of(sheet, offered.size)
+
+  // Each of them is one interview of the flat form that the sheet was laid out from.
   prove every made, filled in copies {
     every flat: [Question] {
       if roster.page.after < marks.size
@@ -132,21 +134,14 @@ proof fn sheet_keeps_pace(
   } by {
     numbers = printed.main.sections.map(section => section.number)[..roster.item + 1]
     earlier = sheet[..repeat.item + 1]
-    prove repeat.is_in_order()
-    prove allows_copy(digital, repeat, sheet)
-    prove filled.is_of(repeat.questions, offered[made], earlier)
-    prove filled.is_accepted(repeat.questions)
     copy_is_recordable(flat, digital, repeat, sheet, earlier, offered[made], filled)
-    prove every number in numbers { number <= roster.page.after }
     prove every position, number in numbers {
       answer_at(marks[..roster.page.after + 1], number)
         == answer_at(earlier + filled.sheet, position)
     } by {
-      prove number == printed.main.sections[position].number
       prove answer_at(marks, number) == answer_at(sheet, position)
     }
 
-    prove is_copied(earlier + filled.sheet, marks[..roster.page.after + 1], numbers)
     roster.page.leads_to_tablets(
       filled,
       offered[made],
@@ -183,14 +178,11 @@ proof fn copy_is_recordable(
     is_asked(digital.questions, full, position) == is_asked(digital.questions, sheet, position)
   } by {
     digital.questions[position].relevance.ignores_later(sheet[..position], sheet)
-    digital.questions[position].relevance.ignores_later(sheet[..position], full)
   }
 
   prove allows_copy(digital, repeat, full)
   prove every index in 0..repeat.questions.size {
     is_asked(flat[earlier.size..], full, index) == is_asked(repeat.questions, full, index)
-  } by {
-    prove stands_for(flat[repeat.item + 1 + index], repeat.questions[index], digital, repeat)
   }
 
   prove every position in earlier.size..flat.size {
@@ -201,11 +193,7 @@ proof fn copy_is_recordable(
     }
   } by {
     index = position - earlier.size
-    prove stands_for(flat[repeat.item + 1 + index], repeat.questions[index], digital, repeat)
-    prove is_asked(flat, full, position) == is_asked(repeat.questions, full, index)
-    prove full[position] == filled.sheet[index]
     form.is_listed_if_asked(repeat.questions, full, index)
-    prove if is_asked(repeat.questions, full, index) { filled.asked.has(index) }
   }
 
   filter_same(
@@ -213,6 +201,4 @@ proof fn copy_is_recordable(
     index => is_asked(flat[earlier.size..], full, index),
     index => is_asked(repeat.questions, full, index),
   )
-  prove is_asked(repeat.questions, full, 0)
-  prove is_asked(flat[earlier.size..], full, 0)
 }
