@@ -17,10 +17,11 @@ survey() {
   " > survey.csv
 }
 
-# Checks that the survey prints in full, and that both forms agree on made-up interviews.
+# Checks that the survey prints in full, and that both forms agree on made-up interviews. The page's
+# last line is END, unless another is given.
 check() {
   "$PROGRAM" print survey.csv choices.csv > paper.txt
-  test "$(tail -n 1 paper.txt)" = END
+  test "$(tail -n 1 paper.txt)" = "${1:-END}"
   "$PROGRAM" compare survey.csv choices.csv --samples 200 > report.txt
   grep -q 'in 200 of 200 interviews' report.txt
 }
@@ -78,3 +79,43 @@ awk 'BEGIN {
   print ""
 }' > survey.csv
 check
+
+# Writes a survey with this many repeats, questions in each and repeat_count. All need consent, and a
+# sheet's questions depend on its first.
+rosters() {
+  awk -v repeats="$1" -v size="$2" -v count="$3" 'BEGIN {
+    print "type,name,required,relevant,repeat_count\nselect_one yn,c,yes,,"
+    for (r = 0; r < repeats; r++) {
+      print "begin_repeat,r" r ",,${c} = \047y\047," count "\nselect_one yn,a" r ",yes,,"
+      for (i = 1; i < size; i++) print "text,b" r "_" i ",yes,${a" r "} = \047y\047,"
+      print "end_repeat,,,,"
+    }
+  }' > survey.csv
+}
+
+echo "a sheet of 20,000 questions"
+rosters 1 20000 ""
+check "END A. Start the next copy. After the last, carry on from 2."
+expect_checkpoints 0
+
+echo "1,000 sheets"
+rosters 1000 3 ""
+check "END ALL. Start the next copy. After the last, carry on from 1001."
+expect_checkpoints 0
+
+echo "500 copies of a sheet of 100 questions, made up and then read from 50,000 columns"
+rosters 1 100 500
+check "END A. Start the next copy. After the last, carry on from 2."
+awk 'BEGIN {
+  for (row = 0; row <= 20; row++) {
+    printf "%s", row ? "y" : "c"
+    for (copy = 1; copy <= 500; copy++) {
+      printf ",%s", row ? "y" : "a0[" copy "]"
+      for (i = 1; i < 100; i++) printf ",%s", row ? "x" : "b0_" i "[" copy "]"
+    }
+    print ""
+  }
+}' > interviews.csv
+"$PROGRAM" compare survey.csv choices.csv --interviews interviews.csv --show > report.txt
+grep -q 'in 20 of 20 interviews' report.txt
+test "$(grep -m 1 paper: report.txt | tr -cd '[' | wc -c)" -eq 500
