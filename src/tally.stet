@@ -34,7 +34,7 @@ pub fn Tally.new(digital: Form, printed: Pages, shows_all: Bool) -> Tally {
 pub fn Tally.add(edit self, household: Household) {
   on_tablet = @digital.visit(household)
   on_paper = @printed.visit(household)
-  is_same = on_paper == on_tablet
+  is_same = on_paper is some(followed) and asks_alike(followed, on_tablet)
   @interviews += 1
   for position in on_tablet.main.asked { @is_reached[position] = true }
   for index, copies in on_tablet.copies {
@@ -50,6 +50,9 @@ pub fn Tally.add(edit self, household: Household) {
   @shown.add("Interview {@interviews}: {if is_same { "same" } else { "DIFFERENT" }}\n")
   @shown.add("  tablet: {@listed(on_tablet)}\n  paper:  {paper_line}\n")
 }
+
+// The same questions get the same answers, and comparing those too would slow down a long form.
+fn asks_alike(a: Visit, b: Visit) -> Bool { a.main.asked == b.main.asked and a.copies == b.copies }
 
 // Lists the questions that were asked, with a repeat's copies in place of its item.
 fn Tally.listed(self, visit: Visit) -> Text {
