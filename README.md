@@ -56,6 +56,57 @@ column for each question's name. `--show` lists the questions that each intervie
 
 The exit code is 0 for success, 1 if the forms differ, 2 for bad input and 3 if output was lost.
 
+## Household rosters
+    paperskips print examples/roster.csv examples/choices.csv
+    paperskips compare examples/roster.csv examples/choices.csv --interviews examples/roster_interviews.csv --show
+
+A repeat (`begin_repeat` to `end_repeat`) is printed once, as a sheet to photocopy, so no household is
+too large. On the main page of [examples/roster.txt](examples/roster.txt) it's one item, which is
+routed and grouped as a note would be:
+
+       3. SHEET A: Household member [member]
+          Copies to fill in: the answer to 2, or none if it's blank or below 1
+
+Its `repeat_count` is an earlier integer question, a whole number from 1 to 500, or empty for "as many
+as are needed". A repeat with no label uses its name, and one with no questions prints nothing. The
+sheets follow END, each after a form feed, and their numbers carry on:
+
+    SHEET A: Household member
+    Interview: ____________
+
+       5. Which copy is this? Count from 1, and don't read this aloud.
+          Whole number: ____________
+          If it's at most 1   -> go to 7
+          If it's at least 2  -> go to 6
+
+       6. Is this person related to the first? [related]
+          ( ) Yes
+          ( ) No
+
+       7. Age in years [age]
+          Whole number: ____________
+          If it's at most 17   -> go to 8
+          If it's at least 18  -> go to END A
+
+       8. Does this child go to school? [school]
+          ( ) Yes
+          ( ) No
+
+    END A. Start the next copy. After the last, carry on from 3.
+
+A condition on a sheet may mention earlier answers on the same copy, and the main page's answers from
+before the repeat. What's certain on reaching the sheet needs no checkpoint. In a row that's directly
+inside the repeat, `position(..)` is the copy's number. A calculation there of just `position(..)`,
+with no condition, stands for it in the sheet's later conditions and labels, even inside a group. Only
+the groups inside a repeat print their titles on its sheet.
+
+`--show` puts each copy in brackets, as in `1 2 [7] [6 7 8] 4`, and leaves out the sheet's item and
+the copy's number. In `--interviews`, `age[2]` is the column for the second copy. A missing column is
+blank, with a warning if the question has none at all. If `repeat_count` is empty, the repeat's name
+heads a column with the number of copies, where blank means 0. Answers for copies that aren't needed
+are checked but not used, and a row that needs over 500 copies is refused. Made-up interviews stay
+within that, and include no copies, one and several.
+
 ## What a form can have
 - **Questions:** `select_one`, `select_multiple`, `integer`, `decimal`, `note` and `acknowledge`.
   Text, dates, locations and media get a line to write on. Groups can nest, and have conditions.
@@ -64,8 +115,10 @@ The exit code is 0 for success, 1 if the forms differ, 2 for bad input and 3 if 
   compared with `''`. A condition's number has at most 12 digits before its point and 6 after it.
 - **Left off the page, for now:** constraints, choice filters and defaults. So an interviewer can
   record an answer that a tablet would refuse.
-- **Refused, with the row:** repeats, other types and functions, arithmetic, comparing two answers,
-  and a condition on a calculation, a read-only question or a later question.
+- **Refused, with the row:** other types and functions, arithmetic, comparing two answers, and a
+  condition on a read-only question, a later question or any calculation but a copy's number. So are a
+  repeat that's inside another, never ends or crosses a group's edge, any other `repeat_count` or
+  `position(..)`, and a condition or count outside a repeat that mentions anything in it.
 
 ## How sure it is
 The proofs run from a form that has been read to its *layout*: each item's number, the jumps that
@@ -76,10 +129,14 @@ answer. `print` puts that layout into words, and `compare` follows it.
 - For any answers that a tablet would take, following the layout asks the same questions in the same
   order, and reaches the end. That's for an interviewer who takes the first jump that fits, and
   reads on where none is printed.
-- The numbers count up from 1, with none missed or repeated. Every jump goes forward, to one of them
-  or to the end, and a checkpoint only names questions above it.
-- An answer jumps directly to a question, or to the end, only if the tablet would go there next
-  whatever the earlier answers were.
+- That holds for rosters, however many copies a household needs: the main page sends for as many as
+  the tablet makes, at the same place, and each copy asks what the tablet's does.
+- No answer on a copy changes what's asked on the main page or on another copy, or how many there are.
+- The numbers count up from 1 through the main page and its sheets, with none missed or repeated.
+  Every jump goes forward, to a number on its own page or to that page's end. A checkpoint only names
+  questions above it, or from a sheet, those on the main page before the sheet's item.
+- An answer jumps directly to a question, or to the end, only if the tablet would go there next on
+  that page or copy, whatever the earlier answers were.
 - Every answer that a tablet would take has a route, and a question that any interview asks has room
   for its answer, in place of "(No route leads here.)".
 - The jumps that decide where a title is repeated are the layout's own: for each number, the first
@@ -89,34 +146,40 @@ Three parts of reading are proved too, though what the parser passes to them is 
 - A comparison of an `integer` or a `decimal` becomes exactly the range that passes it, and that
   range never has a blank. (`!=` is the opposite of `=`.)
 - `and`, `or` and `not()` keep their meaning when their parts are joined.
-- A question applies just when its own condition holds, and so do those of the groups around it.
+- A question applies just when its own condition holds, and so do those of the groups around it. The
+  groups around a repeat apply to its item.
 
 The proofs don't rule out a crash.
 
 **Only tested:**
-- Reading the sheets, choosing the language, finding each question's groups, parsing conditions,
-  matching choices by name, and refusing a form at the right row.
-- What a condition means to a tablet, such as whether an answer is in a range, or has a tick. The
-  proofs use one definition for both forms. It follows XPath's rules, and hasn't been run against a
-  real tablet.
-- Writing the layout out as text: its digits, its words and its wrapping, that only one of a number's
-  ranges fits, and that no two choices in a list look alike. `compare` doesn't read the text.
+- Reading the sheets, choosing the language, finding each question's groups and repeat, parsing
+  conditions and counts, matching choices by name, and refusing a form at the right row.
+- That `position(..)` is the copy's number. To the proofs, that's an answer like any other.
+- What a condition means to a tablet, such as whether an answer is in a range, or has a tick, and
+  that a count that's blank or below 1 means no copies. The proofs use one definition for both forms.
+  It follows XPath's rules, and hasn't been run against a real tablet.
+- Writing the layout out as text: its digits, its words and its wrapping, the sheets' letters and
+  where they say to carry on, that only one of a number's ranges fits, and that no two choices in a
+  list look alike. `compare` doesn't read the text.
 - Where groups' titles are printed, moving a label's own number, and dropping markup but no words.
 - That no checkpoint is needless, on small forms and a few large ones. A condition on a dozen or
   more follow-ups can get needless ones, and so can a `select_multiple` (NOTES.md).
 - Reading and making up interviews, and the report.
 
 A form of 20,000 questions that depend on one answer prints in under a second. A chain in which each
-depends on the one before is slower: 4,000 take a second or two, and 20,000 over 40 seconds.
+depends on the one before is slower: 4,000 take a second or two, and 20,000 over 40 seconds. Each
+sheet goes over the questions before its repeat again: 1,000 small sheets print in a tenth of a second,
+and 5,000 in about three seconds.
 
 A test interviewer who sees only the text takes every possible interview of small random forms. They
-also take sample interviews of random sheets, which have written conditions, nested groups, labels
-that wrap or look alike, and numbers below zero or with fractions. Those are judged by a test tablet
-with its own reading of XPath. Neither shares any code with the program. On the same sheets, every
-label and title is read back from the text, and adding markup must change nothing.
+also take sample interviews of random XLSForms, which have written conditions, nested groups, repeats,
+labels that wrap or look alike, and numbers below zero or with fractions. Those are judged by a test
+tablet with its own reading of XPath. Neither shares any code with the program. On the same forms,
+every label and title is read back from the text, and adding markup must change nothing.
 
 ## The code
 `xlsform`, `markup`, `relevance` and `comparison` read a `form`. `translate` derives the `paper` from
-the `knowledge` along each route, which is kept in a decision `diagram`. `layout` numbers it, and
-`printing`, `wording` and `labels` write it out. `samples` and `tally` do the comparing. The main
-claims are in src/layout.stet and src/translate.stet.
+the `knowledge` along each route, which is kept in a decision `diagram`. `layout` numbers one page,
+and `pages` lays out the main page and a sheet for each repeat. `printing`, `wording` and `labels`
+write them out. `samples` and `tally` do the comparing. The main claims are in src/pages.stet,
+src/layout.stet and src/translate.stet.

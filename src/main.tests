@@ -8,6 +8,9 @@ const survey_rows: Str = embed "../examples/survey.csv"
 const choice_rows: Str = embed "../examples/choices.csv"
 const interview_rows: Str = embed "../examples/interviews.csv"
 const questionnaire: Str = embed "../examples/questionnaire.txt"
+const roster_rows: Str = embed "../examples/roster.csv"
+const roster_interviews: Str = embed "../examples/roster_interviews.csv"
+const roster_pages: Str = embed "../examples/roster.txt"
 
 fn with_tool(scene: fn()) {
   scenarios.run(
@@ -21,6 +24,20 @@ fn with_tool(scene: fn()) {
 test "the example is printed" with scenarios {
   with_tool(() => {
     expect run_command("print survey.csv choices.csv") == CommandResult { stdout: questionnaire }
+  })
+}
+
+test "the example roster is printed and compared" with scenarios {
+  with_tool(() => {
+    write_file("s.csv", roster_rows)
+    write_file("in.csv", roster_interviews)
+    expect run_command("print s.csv choices.csv") == CommandResult { stdout: roster_pages }
+    shown = run_command("compare s.csv choices.csv --interviews in.csv --show")
+    expect shown.stderr == "" and shown.stdout.contains("  paper:  1 2 [7] [6 7 8] 4\n")
+    expect run_command("compare s.csv choices.csv").stdout.lines() == [
+      "Both forms asked the same questions in the same order in 1,000 of 1,000 interviews.",
+      "Every question came up.",
+    ]
   })
 }
 
