@@ -134,7 +134,7 @@ answer. `print` puts that layout into words, and `compare` follows it.
 - No answer on a copy changes what's asked on the main page or on another copy, or how many there are.
 - The numbers count up from 1 through the main page and its sheets, with none missed or repeated.
   Every jump goes forward, to a number on its own page or to that page's end. A checkpoint only names
-  questions above it, or from a sheet, those on the main page before the sheet's item.
+  questions above it, or from a sheet, those on the main page as far as its item.
 - An answer jumps directly to a question, or to the end, only if the tablet would go there next on
   that page or copy, whatever the earlier answers were.
 - Every answer that a tablet would take has a route, and a question that any interview asks has room
