@@ -168,8 +168,8 @@ The proofs don't rule out a crash.
 
 A form of 20,000 questions that depend on one answer prints in under a second. A chain in which each
 depends on the one before is slower: 4,000 take a second or two, and 20,000 over 40 seconds. Each
-sheet goes over the questions before its repeat again: 1,000 small sheets print in a tenth of a second,
-and 5,000 in about three seconds.
+sheet goes over the questions before its repeat again: 1,000 small sheets print in a tenth of a
+second, and 5,000 in about three seconds.
 
 A test interviewer who sees only the text takes every possible interview of small random forms. They
 also take sample interviews of random XLSForms, which have written conditions, nested groups, repeats,

@@ -83,7 +83,11 @@ pub spec fn Layout.number_before(self, position: Int) -> Int {
   if 0 < position <= @sections.size { @sections[position - 1].number } else { @after }
 }
 
-pub fn Layout.last_number(self) -> Size { @sections.last()?.number else @after }
+pub fn Layout.last_number(self) -> Size {
+  claim result == @number_before(@sections.size)
+
+  @sections.last()?.number else @after
+}
 
 // Says whether each question has a higher number than those above it, and than the pages before.
 pub spec fn Layout.counts_up(self) -> Bool {
