@@ -1,9 +1,7 @@
 # Notes
 
 ## Open questions about the spec
-- **Should a sheet rely on its copy's number being at least 1, and at most the count?** It doesn't,
-  since that number is to be routed as any required integer is. So `position(..) = 1` prints a line
-  for "at most 0" that nobody will take, and `position(..) > 3` in a repeat of 3 gets no warning.
+None.
 
 ## Rules that must always hold
 1. For the same answers, the paper form asks exactly the questions that the tablet asks, in the
@@ -20,6 +18,7 @@
    pass for the page's.
 8. Every word of a label that isn't markup reaches the page.
 9. An answer on one copy of a sheet never changes what's asked on another, or on the main page.
+10. To follow a line about the number of ticks, an interviewer only has to count those at one question.
 
 ## Other rules that a user would notice
 - The form language is XLSForm, with its sheets saved as CSV.
@@ -27,7 +26,8 @@
   on one.
 - A required question has no route for no answer, since a tablet wouldn't go on. An optional one has.
 - A skipped question counts as blank. A blank equals `''`. With any other value it passes `!=`, and
-  fails the other comparisons.
+  fails the other comparisons. But it has 0 ticks, as on a tablet, so it passes
+  `count-selected(${q}) < 2`.
 - Checkpoints and questions share one run of numbers, so a question's number isn't its row.
 - A checkpoint is an item of the groups of the question that it precedes. A group with no title, or
   no questions, prints nothing.
@@ -42,14 +42,21 @@
   tablet calculates is refused.
 - A question is read-only unless its `read_only` is empty, no, false or false(). It's printed like
   any other, without its default, but no condition may mention it.
-- A `select_multiple` is routed by one box at a time. If only a combination of its boxes decides
-  where to go, that's left to a checkpoint, even though the destination is certain.
+- A `select_multiple` is routed by one box at a time, or by its number of ticks if a condition counts
+  them. If only a combination of its boxes, or of boxes and that number, decides where to go, that's
+  left to a checkpoint, even though the destination is certain. A question that only boxes and that
+  number together rule out is printed as usual, with no warning, though it's never asked.
+- A line about the number of ticks has a condition's own comparison, less any `not()` and with `=`
+  for `!=`, as a box's line does. If that settles nothing, it has the opposite, or failing that a
+  range between two of the conditions' numbers, such as "at least 2 and at most 3".
+- For a number of ticks, the opposite of "at least 2" is worded "at most 1", and that of "2" is "NOT 2".
 - Conditions that are too tangled to work out exactly may get a needless or a wordy checkpoint, which
   is acceptable, since it never changes what's asked. A question that they rule out may then be
   printed as usual, with no warning, though it's never asked.
 - A curled quote counts as a straight one, in a condition, a choice's name and an interview.
 - A number question's answer is compared as a number even with a quoted value, so 2.5 equals '2.50'.
 - A value that matches no answer, such as a misspelled choice, gets a warning and never matches.
+  A number of ticks only gets that warning for being equal to a fraction, as an integer does.
 - A question that can never be asked gets a warning from `print`. It keeps its number, and is
   printed with no room for an answer.
 - Two questions can't share a name, and nor can two choices in one list. Choices whose labels would
@@ -88,6 +95,9 @@
   row where one of them ends too early.
 - What's certain on reaching a sheet is the repeat's condition, those of the groups around it, that
   a question which gives its count has an answer of at least 1, and whatever follows from those.
+- A copy's number is routed as any required integer is, so that a miswritten one still has a route.
+  So `position(..) = 1` prints a line for "at most 0", and `position(..) > 3` in a repeat of 3 gets
+  no warning.
 - A repeat that's never reached has "(No route leads here.)" in place of its number of copies. Its
   sheet is still printed, and its item and its questions each get a warning.
 - A sheet's title wraps under its first word. Sheets after Z are AA, AB and so on.
