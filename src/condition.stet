@@ -1,7 +1,8 @@
 // Answers, and the conditions on them that say when a question applies.
 
-// A choice is named by its position in its list. A number is a count of its question's
-// `number.Step`. Conditions never look inside a written answer, so its words aren't kept.
+// A choice is named by its position in its list, and at most once. A number is a count of its
+// question's `number.Step`. Conditions never look inside a written answer, so its words aren't
+// kept.
 pub type Answer = blank | written | number(Int) | choice(Size) | choices(List<Size>)
 
 // Something that can be seen in one answer. A blank answer has none of these.

@@ -159,7 +159,7 @@ fn parse_answer(kind: Kind, cell: Str) -> Answer? {
     :select_multiple(choices) => {
       var chosen = List<Size>()
       for name in cell.words() {
-        chosen.push(try choices.find_where(choice => choice.name == name))
+        chosen.push_unique(try choices.find_where(choice => choice.name == name))
       }
 
       :choices(chosen)

@@ -29,6 +29,10 @@ test "a row has an answer of each kind" {
   expect read_row("c1,,,,") == [:choice(1), :blank, :blank, :blank, :blank]
 }
 
+test "a name that's given twice in a cell is one tick" {
+  expect read_row("c1,,,c2 c0 c2 c2 c0,")[3] == :choices([2, 0])
+}
+
 test "a row that a tablet couldn't have recorded is refused" {
   expect refusal("c0,,,,") == "count is asked and required, but has no answer"
   expect refusal("c2,,,,") == `one takes the name of one of its choices, not "c2"`
