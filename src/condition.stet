@@ -5,8 +5,13 @@
 // kept.
 pub type Answer = blank | written | number(Int) | choice(Size) | choices(List<Size>)
 
-// Something that can be seen in one answer. A blank answer has none of these.
-pub type Property = answered | between(low: Int, high: Int) | ticked(Size)
+// Something that can be seen in one answer. A blank answer has a tick count of 0, and none of the
+// others.
+pub type Property =
+  | answered
+  | between(low: Int, high: Int)
+  | ticked(Size)
+  | tick_count(low: Int, high: Int)
 
 // A test of whether an answer has a property, or whether it lacks it.
 pub data Test { property: Property, expected: Bool = true }
@@ -28,7 +33,13 @@ pub fn Answer.has(self, property: Property) -> Bool {
       :choices(chosen) => chosen.has(choice)
       else => false
     }
+    :tick_count(low, high) => low <= @tick_count() <= high
   }
+}
+
+// Only a select_multiple's ticks are counted.
+pub fn Answer.tick_count(self) -> Size {
+  if self is :choices(chosen) { chosen.size } else { 0 }
 }
 
 pub fn Test.passes(self, answer: Answer) -> Bool { answer.has(@property) == @expected }

@@ -5,7 +5,8 @@ import ./condition { Answer, answer_at }
 // A number that can be read off a sheet of answers. For yes or no, it's 1 or 0.
 pub type Reading =
   | is_answered(question: Size)
-  | value(question: Size)  // The number that was given, or the position of the one choice.
+  // The number that was given, the one choice's position or the tick count.
+  | value(question: Size)
   | is_ticked(question: Size, choice: Size)
 
 // The test of whether a reading is at most `bound`. Each reading has a rank of its own, and a
@@ -65,6 +66,7 @@ pub spec fn Reading.of(self, sheet: [Answer]) -> Int {
     :value(question) => match answer_at(sheet, question) {
       :number(number) => number
       :choice(chosen) => chosen
+      :choices(chosen) => chosen.size
       else => 0
     }
     :is_ticked(question, choice) => if answer_at(sheet, question).has(:ticked(choice)) {

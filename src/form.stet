@@ -147,8 +147,9 @@ pub fn Question.accepts(self, answer: Answer) -> Bool {
     :written => @kind is :write_in
     :number(_) => @kind is :integer | :decimal
     :choice(chosen) => @kind is :select_one(choices) and chosen < choices.size
-    :choices(chosen) =>
-      @kind is :select_multiple(choices) and chosen.size > 0 and chosen.all(c => c < choices.size)
+    :choices(chosen) => @kind is :select_multiple(choices)
+      and 0 < chosen.size <= choices.size
+      and chosen.all(c => c < choices.size)
   }
 }
 

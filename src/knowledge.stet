@@ -167,7 +167,7 @@ fn Knowledge.split(edit self, whole: Condition) -> Split {
     :constant(value) => certainly(value)
     :fact(question, test) => {
       // Only a question that was asked can have an answer, so its own condition is known too.
-      has = @both(@asked[question], @answer_has(question, test.property))
+      has = @or_blank(@asked[question], @answer_has(question, test.property), test.property)
       if test.expected { has } else { has.negated() }
     }
     :both(left, right) => @both(@split(left), @split(right))
@@ -221,7 +221,7 @@ fn Knowledge.answer_has(edit self, question: Size, property: Property) -> Split 
   }
 
   asked = @questions[question]
-  if asked.kind is :note { return certainly(false) }
+  if asked.kind is :note { return certainly(Answer.blank.has(property)) }
   is_answered = if asked.is_required { certainly(true) } else { @above(:is_answered(question), 0) }
   if_answered = match property {
     :answered => certainly(true)
@@ -234,9 +234,19 @@ fn Knowledge.answer_has(edit self, question: Size, property: Property) -> Split 
       :select_multiple(all) if choice < all.size => @is_ticked(question, choice, all.size)
       else => certainly(false)
     }
+    :tick_count(low, high) => match asked.kind {
+      :select_multiple(all) => @has_tick_count(question, low, high, all.size)
+      else => certainly(low <= 0 <= high)
+    }
   }
 
-  @both(is_answered, if_answered)
+  @or_blank(is_answered, if_answered, property)
+}
+
+// Splits by whether an answer has a property. That's `has` where it's given, and elsewhere the
+// answer is blank.
+fn Knowledge.or_blank(edit self, is_given: Split, has: Split, property: Property) -> Split {
+  if Answer.blank.has(property) { @either(is_given.negated(), has) } else { @both(is_given, has) }
 }
 
 fn Knowledge.is_between(edit self, question: Size, low: Int, high: Int) -> Split {
@@ -296,6 +306,24 @@ fn Knowledge.is_ticked(edit self, question: Size, choice: Size, count: Size) -> 
   }
 
   @either(is_ticked, has_other.negated())
+}
+
+// An answer that isn't blank has from one tick to one in every box. Those counts are open-ended, so
+// that no value is left over for any other. Nothing ties the count to particular boxes.
+fn Knowledge.has_tick_count(edit self, question: Size, low: Int, high: Int, boxes: Size) -> Split {
+  claim @follows(old self)
+  claim every world: World {
+    if @admits(world)
+        and answer_at(world.sheet, question) is :choices(chosen)
+        and 1 <= chosen.size <= boxes {
+      result.covers(world, low <= chosen.size <= high)
+    }
+  }
+
+  if high < 1 or low > boxes { return certainly(false) }
+  least = if low <= 1 { Int.min_value() } else { low }
+  most = if high >= boxes { Int.max_value() } else { high }
+  @is_between(question, least, most)
 }
 
 fn Knowledge.above(edit self, reading: Reading, bound: Int) -> Split {

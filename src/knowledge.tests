@@ -1,5 +1,7 @@
 import ./diagram { usual_effort }
-import ./small_forms { choices, every_sheet, random_form, ticked, yes_no }
+import ./small_forms {
+  boxes, choices, every_sheet, random_counting_form, random_form, ticked, ticks, yes_no,
+}
 
 // Returns whether the last question is asked, if that follows from the one before it being asked.
 fn verdict_on_last(questions: [Question]) -> Bool? {
@@ -29,8 +31,19 @@ test "a required list has at least one tick" {
   expect verdict_on_last([list, yes_no(ticked(0, 0)), yes_no(ticked(0, 1))]) is none
 }
 
+test "a required list has from one tick to one in every box" {
+  expect verdict_on_last([boxes(4), yes_no(ticks(0, 1, 4))]) == true
+  expect verdict_on_last([boxes(4), yes_no(each(ticks(0, high: 0), ticks(0, low: 5)))]) == false
+  expect verdict_on_last([boxes(4), yes_no(each(ticks(0, high: 1), ticks(0, low: 4)))]) is none
+}
+
+test "a list that was skipped has no ticks" {
+  list = Question { ..boxes(4), relevance: ticked(0, 0) }
+  expect verdict_on_last([yes_no(), list, yes_no(ticked(0, 1)), yes_no(ticks(1, 0, 0))]) == true
+}
+
 test "a verdict is given exactly when every interview agrees" (seed: Int) {
-  digital = random_form(seed, 6)
+  digital = each(random_form(seed, 6), random_counting_form(seed, 6, names_boxes: false))
   verdict = verdict_on_last(digital.questions)
   outcomes = every_sheet(digital)
     .filter(sheet => digital.questions[4].relevance.holds(sheet))

@@ -227,6 +227,11 @@ fn Item.shows(self, words: Str, reply: Reply) -> Bool {
     return not is_in_range(range, reply)
   }
 
+  if words.strip_prefix("the number of ticks is ") is some(range) {
+    count = Reply.number(if reply is :ticks(ticks) { "{ticks.size}" } else { "0" })
+    return is_in_range(range.trim_prefix("NOT "), count) != range.starts_with("NOT ")
+  }
+
   range = words.strip_prefix("it's ")
     else words.strip_prefix("the answer is ")
     else panic("can't read {words}")

@@ -5,8 +5,8 @@ import ./pages { lay_out }
 import ./pencil { Booklet, Reply }
 import ./sheet { open }
 import ./small_forms {
-  choices, every_sheet, form_of, item, random_form, random_form_with_repeats, random_household,
-  ticked, yes_no,
+  choices, every_sheet, form_of, item, random_counting_form, random_form, random_form_with_repeats,
+  random_household, ticked, yes_no,
 }
 import ./written_forms { Caption, WrittenForm }
 import ./xlsform
@@ -36,7 +36,7 @@ fn expect_pencil_agrees(digital: Form, text: Str, sheets: [List<Answer>]) {
 }
 
 test "following the printed text asks what the tablet asks" (seed: Int, is_hasty: Bool) {
-  digital = random_form(seed, 6)
+  digital = each(random_form(seed, 6), random_counting_form(seed, 5, names_boxes: true))
   text = questionnaire(digital, lay_out(digital, if is_hasty { 1 } else { usual_effort }))
   expect_pencil_agrees(digital, text, every_sheet(digital))
 }

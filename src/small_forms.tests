@@ -11,9 +11,17 @@ pub fn ticked(question: Size, choice: Size) -> Condition {
   :fact(question, Test { property: :ticked(choice) })
 }
 
+pub fn ticks(question: Size, low: Int = Int.min_value(), high: Int = Int.max_value()) -> Condition {
+  :fact(question, Test { property: :tick_count(low, high) })
+}
+
 // A required question with two choices, of which the first stands for yes.
 pub fn yes_no(relevance: Condition = :constant(true)) -> Question {
   Question { name: "q", kind: :select_one(choices(2)), is_required: true, relevance }
+}
+
+pub fn boxes(count: Size) -> Question {
+  Question { ..yes_no(), kind: :select_multiple(choices(count)) }
 }
 
 pub fn form_of(questions: [Question]) -> Form {
@@ -44,6 +52,52 @@ fn random_question(edit rng: random.Rng, name: Str, earlier: [Question]) -> Ques
       random_condition(edit rng, earlier, 3)
     },
   }
+}
+
+// Makes a form of lists and yes-or-no questions, whose conditions count the lists' ticks. They only
+// mention a list's particular boxes if `names_boxes`.
+pub fn random_counting_form(seed: Int, size: Size, names_boxes: Bool) -> Form {
+  var rng = random.new(seed), made = Form()
+  for position in 0..size {
+    var question = if position is 1 | 3 { boxes(rng.between(1, 4)) } else { yes_no() }
+    question.name = "q{position}"
+    question.is_required = rng.chance(0.7)
+    if position > 0 and rng.chance(0.7) {
+      question.relevance = random_counting(edit rng, made.questions, 2, names_boxes)
+    }
+
+    made.add(question)
+  }
+
+  made
+}
+
+fn random_counting(
+  edit rng: random.Rng,
+  earlier: [Question],
+  depth: Int,
+  names_boxes: Bool,
+) -> Condition {
+  if depth > 0 and rng.chance(0.5) {
+    left = random_counting(edit rng, earlier, depth - 1, names_boxes)
+    right = random_counting(edit rng, earlier, depth - 1, names_boxes)
+    return if rng.chance(0.5) { :both(left, right) } else { :either(left, right) }
+  }
+
+  (question, count) = (rng.below(earlier.size), rng.between(-1, 5))
+  kind = earlier[question].kind
+  fact: Condition = if kind is :select_one(_) or (names_boxes and rng.chance(0.4)) {
+    ticked(question, rng.below(kind.choices().size))
+  } else {
+    match rng.below(7) {
+      0 | 1 => ticks(question, low: count)
+      2 | 3 => ticks(question, high: count)
+      4 | 5 => ticks(question, count, count)
+      else => :fact(question, Test { property: :answered })
+    }
+  }
+
+  if rng.chance(0.7) { fact } else { fact.negated() }
 }
 
 pub fn item(relevance: Condition = :constant(true)) -> Question {

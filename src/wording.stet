@@ -9,6 +9,7 @@ pub fn route(test: Test, kind: Kind) -> Text {
     :answered => if test.expected { "there's an answer" } else { "there's no answer" }
     :ticked(choice) => tick(kind, choice, test.expected)
     :between(low, high) => "it's {negation(test.expected)}{range(kind, low, high)}"
+    :tick_count(low, high) => "the number of ticks is {tick_range(low, high, test.expected)}"
   }
 }
 
@@ -66,6 +67,15 @@ fn negation(expected: Bool) -> Str {
 
 fn tick(kind: Kind, choice: Size, expected: Bool) -> Text {
   "\"{kind.choices()[choice].label}\" is {negation(expected)}ticked"
+}
+
+// Even a blank has a number of ticks, so the opposite of "at least 2" is simply "at most 1".
+fn tick_range(low: Int, high: Int, expected: Bool) -> Text {
+  match (expected, low > Int.min_value(), high < Int.max_value()) {
+    (false, true, false) => range(:integer, Int.min_value(), low - 1)
+    (false, false, true) => range(:integer, high + 1, Int.max_value())
+    else => "{negation(expected)}{range(:integer, low, high)}"
+  }
 }
 
 fn range(kind: Kind, low: Int, high: Int) -> Text {

@@ -1,4 +1,4 @@
-import ./small_forms { ticked, yes_no }
+import ./small_forms { boxes, ticked, yes_no }
 
 test "a range is worded with the numbers that the form's author wrote" {
   (least, most) = (Int.min_value(), Int.max_value())
@@ -11,6 +11,17 @@ test "a range is worded with the numbers that the form's author wrote" {
   expect range(:decimal, 2_500_000, most) == "at least 1.25"
   expect range(:decimal, 2, most) == "at least 0.000001"
   expect range(:decimal, 1, 1) == "more than 0 and less than 0.000001"
+}
+
+test "a number of ticks is worded as a whole number is, and so is its opposite" {
+  (low, high, words, opposite) = each(
+    (2, Int.max_value(), "at least 2", "at most 1"),
+    (Int.min_value(), 2, "at most 2", "at least 3"),
+    (3, 3, "3", "NOT 3"),
+  )
+  (counted, kind) = (Test { property: :tick_count(low, high) }, boxes(4).kind)
+  expect route(counted, kind) == "the number of ticks is {words}"
+  expect fact(counted.negated(), kind) == "the number of ticks is {opposite}"
 }
 
 test "a condition becomes an outline that uses the printed numbers" {
