@@ -95,8 +95,8 @@ fn ranges(edit knowledge: Knowledge, position: Size, mentioned: Set<Property>) -
   cases
 }
 
-// There are too many combinations of ticks to list. So this keeps picking a box that settles the
-// destination by being ticked or empty, until the answers that are left agree, or no box helps.
+// There are too many combinations of ticks to list. So this keeps picking a box or a range of tick
+// counts that settles the destination, until the answers that are left agree, or nothing helps.
 fn decisive_ticks(
   edit knowledge: Knowledge,
   position: Size,
@@ -108,6 +108,7 @@ fn decisive_ticks(
   var candidates = properties.map(property => Test { property })
     + properties.map(property => Test { property, expected: false })
     + [Test { property: :answered, expected: false }]
+    + tick_ranges(properties)
   var cases = List<Test>(), rest = knowledge.asked[position].yes
   while knowledge.destination(rest, position + 1) is :checkpoint(_) {
     found = find_decisive(edit knowledge, position, rest, candidates) else break
@@ -117,6 +118,22 @@ fn decisive_ticks(
   }
 
   cases
+}
+
+// Divides the tick counts from 1 up wherever a condition does, if any counts them. Such a range may
+// settle the destination where no single comparison does, as with "more than 1 and fewer than 4".
+fn tick_ranges(properties: [Property]) -> List<Test> {
+  var ends = Set.of([0])
+  for property in properties {
+    if property is :tick_count(low, high) {
+      if low > 0 { ends.add(low - 1) }
+      if high > 0 { ends.add(high) }
+      ends.add(Int.max_value())
+    }
+  }
+
+  highs = ends.keys().sorted()
+  List.filled_by(highs.size - 1, at => Test { property: :tick_count(highs[at] + 1, highs[at + 1]) })
 }
 
 fn find_decisive(edit knowledge: Knowledge, position: Size, rest: Region, tests: [Test]) -> Size? {

@@ -1,7 +1,8 @@
 import ./condition { Condition }
 import ./form { Interview, Question }
 import ./small_forms {
-  choices, every_sheet, form_of, possible_answers, random_form, ticked, yes_no,
+  boxes, choices, every_sheet, form_of, possible_answers, random_counting_form, random_form, ticked,
+  ticks, yes_no,
 }
 
 fn targets(step: Step) -> List<Target> { step.exits.targets() }
@@ -97,8 +98,8 @@ fn next_questions(
   found.keys()
 }
 
-test "an answer jumps directly only when its destination is certain, and then it does" (seed: Int) {
-  digital = random_form(seed, 6)
+// `is_excused` says which answers may go to a checkpoint even though their destination is certain.
+fn expect_direct_jumps(digital: Form, is_excused: fn(Answer) -> Bool) {
   printed = translate(digital)
   interviews = every_sheet(digital).map(sheet => digital.interview(sheet))
   for position, question in digital.questions {
@@ -107,12 +108,36 @@ test "an answer jumps directly only when its destination is certain, and then it
       if next.is_empty() { continue }
       match printed.steps[position].exits.target(answer) else panic("every answer has a route") {
         :question(to) => expect next == [to]
-        :end => expect next == [6]
-        // A combination of ticks may be left to a checkpoint, if no single one of them decides.
-        :checkpoint(_) => expect next.size > 1 or answer is :choices(_)
+        :end => expect next == [digital.questions.size]
+        :checkpoint(_) => expect next.size > 1 or is_excused(answer)
       }
     }
   }
+}
+
+test "an answer jumps directly only when its destination is certain, and then it does" (seed: Int) {
+  // A combination of ticks may be left to a checkpoint, if no single one of them decides.
+  expect_direct_jumps(random_form(seed, 6), answer => answer is :choices(_))
+}
+
+test "so does a number of ticks" (seed: Int) {
+  expect_direct_jumps(random_counting_form(seed, 5, names_boxes: false), _ => false)
+}
+
+test "a range of ticks gets a line, if no one comparison settles where to go" {
+  few = yes_no(:both(ticks(1, low: 2), ticks(1, high: 3)))
+  printed = translate(form_of([yes_no(), boxes(5), few, yes_no(ticked(0, 0))]))
+  expect printed.steps[1].exits == Exits {
+    routes: [Route { test: Test { property: :tick_count(2, 3) }, to: :question(2) }],
+    otherwise: :checkpoint(3),
+  }
+}
+
+test "and so do the ranges on each side of a number that settles nothing" {
+  many = yes_no(:both(ticks(1, low: 2), :either(ticks(1, 3, 3).negated(), ticked(0, 1))))
+  printed = translate(form_of([yes_no(), boxes(5), many, yes_no(ticked(0, 0))]))
+  expect printed.steps[1].exits.routes.map(route => route.test.property)
+    == [:tick_count(2, 2), :tick_count(4, Int.max_value())]
 }
 
 test "a checkpoint doesn't ask what its routes already know" {
