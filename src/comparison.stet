@@ -55,6 +55,15 @@ pub fn selected(question: Size, kind: Kind, value: Value) -> Condition {
   condition.any_of(named.map(choice => has(question, :ticked(choice))))
 }
 
+// XPath's `count-selected` counts the words in the answer, so unlike the answer it's never blank.
+pub fn count_selected(question: Size, kind: Kind, operator: Operator, value: Value) -> Condition {
+  if kind is not :select_multiple(_) {
+    fail Unsupported { reason: "count-selected() needs a select_multiple" }
+  }
+
+  compare_ticks(question, operator, read_number(value))
+}
+
 fn has(question: Size, property: Property) -> Condition { :fact(question, Test { property }) }
 
 fn only(question: Size, choice: Size, count: Size) -> Condition {
@@ -91,15 +100,30 @@ fn compare_number(
         and operator.relates(steps * step.halves, 2 * limit.units))
   }
 
-  (low, high) = match operator {
+  (low, high) = operator.range(step, limit)
+  if low > high { :constant(false) } else { has(question, :between(low, high)) }
+}
+
+fn compare_ticks(question: Size, operator: Operator, limit: number.Number) -> Condition {
+  // It's exact, even if the limit is below zero or has a fraction, and a blank has 0 ticks.
+  claim every sheet: [Answer] {
+    ticks = if answer_at(sheet, question) is :choices(chosen) { chosen.size } else { 0 }
+    result.is_true(sheet) == operator.relates(ticks * 1_000_000, limit.units)
+  }
+
+  (low, high) = operator.range(:whole, limit)
+  if low > high { :constant(false) } else { has(question, :tick_count(low, high)) }
+}
+
+// Returns the least and the most steps that pass the comparison.
+fn Operator.range(self, step: Step, limit: number.Number) -> (Int, Int) {
+  match self {
     :equal => (step.ceiling(limit), step.floor(limit))
     :at_most => (Int.min_value(), step.floor(limit))
     :less => (Int.min_value(), step.ceiling(limit) - 1)
     :at_least => (step.ceiling(limit), Int.max_value())
     :greater => (step.floor(limit) + 1, Int.max_value())
   }
-
-  if low > high { :constant(false) } else { has(question, :between(low, high)) }
 }
 
 // Lists the choices whose names pass. Names are compared as numbers, except by = with quoted text.

@@ -366,6 +366,7 @@ const untranslatable: List<Text> = [
   `text,x,,,,${n} > 1 or count(${n}) = 1`,
   `text,x,,,,false() and ${x} = ''`,
   `text,x,,,,selected(${n}, '1')`,
+  `text,x,,,,count-selected(${n}) > 1`,
   `begin_group,x,,,,${later} = 1`,
 ]
 

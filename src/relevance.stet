@@ -26,7 +26,7 @@ pub data Scope {
 pub data Parsed { condition: Condition, warnings: List<Text> }
 
 type Parser { input: Scanner, scope: Scope, warnings: List<Text> = [] }
-type Operand = answer(question: Size) | value(Value)
+type Operand = answer(question: Size) | tick_count(question: Size) | value(Value)
 
 const word_bytes = ascii_set_where(byte => byte.is_letter() or byte is '_' | '-')
 const number_bytes = ascii_set("0123456789.-")
@@ -59,6 +59,12 @@ fn past_position(take input: Scanner) -> Scanner? {
   if is_next { input } else { none }
 }
 
+// Returns what follows `count-selected(`, if that comes next.
+fn past_count_selected(take input: Scanner) -> Scanner? {
+  is_next = input.eat_keyword("count-selected", word_bytes) and input.eat_token("(")
+  if is_next { input } else { none }
+}
+
 fn Parser.expression(edit self) -> Condition {
   max_depth 200
 
@@ -79,7 +85,10 @@ fn Parser.term(edit self) -> Condition {
   }
 
   is_word = @input.skip_to_token() is some(first) and first.is_letter()
-  if not is_word or past_position(copy @input) is not none { return @comparison() }
+  is_operand = not is_word
+    or past_position(copy @input) is not none
+    or past_count_selected(copy @input) is not none
+  if is_operand { return @comparison() }
   function = @input.eat_word(word_bytes)
   if not @input.eat_token("(") {
     fail Unsupported { reason: "write $\{{function}} to mention a question" }
@@ -113,13 +122,21 @@ fn Parser.comparison(edit self) -> Condition {
   left = @operand()
   is_negated = @input.eat_token("!=")
   written = if is_negated { Operator.equal } else { @operator() }
-  (question, operator, value) = match (left, @operand()) {
-    (:answer(question), :value(value)) => (question, written, value)
-    (:value(value), :answer(question)) => (question, written.mirrored, value)
+  right = @operand()
+  (question, operator, value) = match (left, right) {
+    (:answer(question) | :tick_count(question), :value(value)) => (question, written, value)
+    (:value(value), :answer(question) | :tick_count(question)) =>
+      (question, written.mirrored, value)
     else => fail Unsupported { reason: "a comparison has to be between a question and a value" }
   }
 
-  compared = comparison.compare(question, @scope.question(question).kind, operator, value)
+  kind = @scope.question(question).kind
+  compared = if left is :tick_count(_) or right is :tick_count(_) {
+    comparison.count_selected(question, kind, operator, value)
+  } else {
+    comparison.compare(question, kind, operator, value)
+  }
+
   checked = @warn_if_impossible(question, value, compared)
   if is_negated { checked.negated() } else { checked }
 }
@@ -151,10 +168,13 @@ fn Parser.operator(edit self) -> Operator {
 }
 
 fn Parser.operand(edit self) -> Operand {
-  if @input.eat_token("$\{") {
-    name = @input.eat_until('}')
-    @expect_token("}")
-    return :answer(@scope.position_of(name))
+  if @mention() is some(question) { return :answer(question) }
+
+  if past_count_selected(copy @input) is some(rest) {
+    @input = rest
+    question = @mention() else fail @expected("$\{question}")
+    @expect_token(")")
+    return :tick_count(question)
   }
 
   if past_position(copy @input) is some(rest) {
@@ -176,6 +196,14 @@ fn Parser.operand(edit self) -> Operand {
   if numeral.is_empty() { fail @expected("$\{question}, a quoted value or a number") }
   if not number.is_numeral(numeral) { fail Unsupported { reason: "'{numeral}' isn't a number" } }
   :value(Value { text: numeral, is_quoted: false })
+}
+
+// Reads `${name}` if that comes next, and returns its question's position.
+fn Parser.mention(edit self) -> Size? {
+  if not @input.eat_token("$\{") { return none }
+  name = @input.eat_until('}')
+  @expect_token("}")
+  @scope.position_of(name)
 }
 
 pub fn Scope.question(self, position: Size) -> read Question {

@@ -1,13 +1,14 @@
 import ./condition { Test }
-import ./small_forms { ticked, yes_no }
+import ./small_forms { boxes, ticked, ticks, yes_no }
 
 fn parsed(text: Str) -> Parsed {
-  questions = [yes_no(), yes_no(), yes_no(), Question { name: "age", kind: :integer }]
+  questions = [yes_no(), yes_no(), yes_no(), Question { name: "age", kind: :integer }, boxes(4)]
   names: Map<Text, Named> = Map.of_pairs([
     ("a", :question(0)),
     ("b", :question(1)),
     ("c", :question(2)),
     ("age", :question(3)),
+    ("list", :question(4)),
     ("total", :unseen),
   ])
   parse(text, Scope { questions, names })
@@ -47,7 +48,7 @@ test "a refusal says what's wrong" {
   expect refusal(`${later} = 1`) == "there's no question called later before this row"
   expect refusal(`${total} = 1`) == "total isn't a question, so an interviewer can't look it up"
   expect refusal(`${a} = ${b}`) == "a comparison has to be between a question and a value"
-  expect refusal(`count-selected(${a}) > 1`) == "the function count-selected() isn't supported"
+  expect refusal(`string-length(${a}) > 1`) == "the function string-length() isn't supported"
   expect refusal(`selected('c0', ${a})`) == "selected() takes a question and then a value"
   expect refusal(`${age} + 1 > 2`) == `expected =, !=, <, <=, > or >= at "+ 1 > 2"`
   expect refusal(`${age} > 2 div 3`) == `expected "and" or "or" at "div 3"`
@@ -57,6 +58,35 @@ test "a refusal says what's wrong" {
   expect refusal(`${a} = 'c0`) == "expected ' at the end"
   expect refusal(`(${a} = 'c0'`) == "expected ) at the end"
   expect refusal("(".repeat(1000)) == "the parentheses are nested too deeply"
+}
+
+test "a number of ticks is compared as an integer's answer is" {
+  count = each(`count-selected(${list})`, `count-selected ( ${list} )`)
+  expect meaning(each("{count} > 1", "1<{count}", "{count}>='2'", "'1.5' <= {count}"))
+    == ticks(4, low: 2)
+  expect meaning(each("{count} < 3", "2 >= {count}")) == ticks(4, high: 2)
+  expect meaning(each("{count} != 3", "not('3.0' = {count})")) == ticks(4, 3, 3).negated()
+  expect parsed("{count} = 1.5")
+    == Parsed { condition: :constant(false), warnings: ["no answer to q matches '1.5'"] }
+}
+
+test "only a select_multiple's ticks are counted" {
+  expect refusal("count-selected({each(`${a}`, `${age}`)}) > 1")
+    == "count-selected() needs a select_multiple"
+  expect refusal(`count-selected(${total}) > 1`).starts_with("total isn't a question")
+  expect refusal(`count-selected(${list}, 'c0') > 1`) == `expected ) at ", 'c0') > 1"`
+  inner = each("", ".", "'c0 c1'", "2", "position(..)", "count-selected(".repeat(100_000))
+  expect refusal("count-selected({inner}) > 1").starts_with(`expected ${question} at `)
+}
+
+test "a number of ticks has to be compared with a number" {
+  (count, text) = (`count-selected(${list})`, each("", "c0"))
+  expect refusal("{count} {each("=", "!=", ">")} '{text}'").starts_with("'{text}' isn't a number")
+  expect refusal(each("{count} > $\{age}", "$\{age} = {count}", "{count} = {count}"))
+    == "a comparison has to be between a question and a value"
+  expect refusal(each("{count}", "not({count})", "{count} and true()", "{count} - 1 > 0"))
+    .starts_with("expected =, !=, <, <=, > or >= at ")
+  expect refusal("selected({count}, '1')") == "selected() takes a question and then a value"
 }
 
 const pieces: List<Text> = [
@@ -76,6 +106,8 @@ const pieces: List<Text> = [
   "(",
   ")",
   "selected(",
+  "count-selected(",
+  `${list}`,
   ",",
   "é",
 ]

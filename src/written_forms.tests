@@ -26,6 +26,7 @@ pub type Rule =
   | constant(Bool)
   | comparison(name: Text, symbol: Text, Literal)
   | selected(name: Text, Literal)
+  | count_selected(name: Text, symbol: Text, Literal)
   | opposite(Rule)
   | all_of(List<Rule>)
   | any_of(List<Rule>)
@@ -254,6 +255,14 @@ fn draw_test(edit rng: Rng, field: Field) -> Rule {
     return :comparison(field.name, any_symbol, limit)
   }
 
+  if field.kind == "select_multiple" and rng.chance(0.5) {
+    count = "{rng.between(-1, field.options.size + 1)}{pick(edit rng, ["", "", "", ".0", ".5"])}"
+    return :count_selected(field.name, any_symbol, Literal {
+      text: count,
+      is_quoted: rng.chance(0.2),
+    })
+  }
+
   text = if rng.chance(0.95) { pick(edit rng, field.options).name } else { pick(edit rng, names) }
   is_code = text.to_float() is not none
   literal = Literal { text, is_quoted: not is_code or rng.chance(0.5) }
@@ -348,12 +357,14 @@ fn write(edit rng: Rng, rule: Rule, is_in_and: Bool = false) -> Text {
   space = pick(edit rng, ["", " ", " ", "\n "])
   text = match rule {
     :constant(value) => "{value}()"
-    :comparison(name, symbol, literal) if rng.chance(0.8) =>
-      "{mention(name)}{space}{symbol}{space}{write_literal(edit rng, literal)}"
-    :comparison(name, symbol, literal) => {
-      turned = if symbol.has('<') { symbol.replace("<", ">") } else { symbol.replace(">", "<") }
-      "{write_literal(edit rng, literal)}{space}{turned}{space}{mention(name)}"
-    }
+    :comparison(name, symbol, literal) =>
+      write_comparison(edit rng, mention(name), symbol, literal).join(space)
+    :count_selected(name, symbol, literal) => write_comparison(
+      edit rng,
+      "count-selected({space}{mention(name)})",
+      symbol,
+      literal,
+    ).join(space)
     :selected(name, literal) => "selected($\{{name}},{space}{write_literal(edit rng, literal)})"
     :opposite(inner) => "not({write(edit rng, inner)})"
     :all_of(parts) => parts.map(part => write(edit rng, part, is_in_and: true)).join(" and ")
@@ -361,6 +372,13 @@ fn write(edit rng: Rng, rule: Rule, is_in_and: Bool = false) -> Text {
   }
 
   if (is_in_and and rule is :any_of(_)) or rng.chance(0.1) { "({space}{text})" } else { text }
+}
+
+// Returns the two sides of a comparison, in either order, with its symbol between them.
+fn write_comparison(edit rng: Rng, subject: Str, symbol: Str, literal: Literal) -> List<Text> {
+  if rng.chance(0.8) { return [subject, symbol, write_literal(edit rng, literal)] }
+  turned = if symbol.has('<') { symbol.replace("<", ">") } else { symbol.replace(">", "<") }
+  [write_literal(edit rng, literal), turned, subject]
 }
 
 fn write_literal(edit rng: Rng, literal: Literal) -> Text {
@@ -521,7 +539,7 @@ pub fn WrittenForm.first_to_mention(self, name: Str) -> Size? {
 fn mentions(rule: Rule, wanted: Str) -> Bool {
   match rule {
     :constant(_) => false
-    :comparison(name, _, _) | :selected(name, _) => name == wanted
+    :comparison(name, _, _) | :selected(name, _) | :count_selected(name, _, _) => name == wanted
     :opposite(inner) => mentions(inner, wanted)
     :all_of(parts) | :any_of(parts) => parts.any(part => mentions(part, wanted))
   }
@@ -625,6 +643,11 @@ fn is_true(rule: Rule, stored: Map<Text, Text>) -> Bool {
       " {stored.get(name) else ""} ".contains(" {word} ")
     }
     :comparison(name, symbol, literal) => compares(stored.get(name) else "", symbol, literal)
+    :count_selected(name, symbol, literal) => {
+      // A count is a number, so XPath makes one of the other side too.
+      count = (stored.get(name) else "").words().count()
+      compares("{count}", symbol, Literal { ..literal, is_quoted: false })
+    }
   }
 }
 

@@ -1,4 +1,4 @@
-import ./small_forms { ticked }
+import ./small_forms { ticked, ticks }
 
 const choice_rows = "list_name,name,label\nyn,yes,Yes\n,,\nyn,no,\nodd,a b,A\n"
 
@@ -222,6 +222,15 @@ test "any other count is refused" {
     "{earlier}\nbegin_repeat,r,,{cell}\ninteger,a,,\nend_repeat,,,",
     "type,name,read_only,repeat_count",
   ) == "survey, row 6: {reason}"
+}
+
+test "a number of ticks can be a repeat's condition, but not its count" {
+  (above, below) = ("select_multiple yn,m,,\nbegin_repeat,r", "text,a,,\nend_repeat,,,")
+  count = `count-selected(${m})`
+  expect survey("{above},{count} > 1,\n{below}", with_count).form.questions[1].relevance
+    == ticks(0, low: 2)
+  expect refusal("{above},,{count}\n{below}", with_count)
+    .starts_with("survey, row 3: repeat_count has to be an integer question")
 }
 
 test "a repeat has to have a name, and to nest properly" {
