@@ -1316,3 +1316,18 @@ test "counting a select_one's ticks, or comparing with an answer, prints nothing
       == CommandResult { exit_code: 2, stderr: "paperskips: survey, {message}\n" }
   })
 }
+
+test "a seed makes up the interviews that it always did, if no condition counts ticks"
+    with scenarios {
+  survey = """
+    type,name,relevant
+    select_multiple need,got,
+    note,a,"selected($\{got}, 'food')"
+    note,b,"selected($\{got}, 'cash')"
+    """
+  with_tool(() => {
+    shown = run_on_needs("compare --samples 10 --show", survey).stdout
+    expect shown.lines().filter_map(line => line.strip_prefix("  paper:  "))
+      == ["1 2 4", "1 4", "1", "1", "1 2", "1", "1", "1", "1 4", "1 2 4"]
+  })
+}

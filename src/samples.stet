@@ -215,10 +215,11 @@ pub fn Inventor.new(digital: Form, seed: Int) -> Inventor {
 }
 
 // A wrong jump would show at the edge of a range, so these are the numbers on each side of one.
+// For a select_multiple, they're numbers of ticks.
 fn telling_numbers(mentioned: Set<Property>) -> List<Int> {
   var numbers = Set.of([0])
   for property in mentioned {
-    if property is :between(low, high) {
+    if property is :between(low, high) | :tick_count(low, high) {
       if low > Int.min_value() { numbers.extend([low - 1, low]) }
       if high < Int.max_value() { numbers.extend([high, high + 1]) }
     }
@@ -298,6 +299,14 @@ fn invent(edit rng: Rng, question: Question, numbers: [Int]) -> Answer {
     :integer | :decimal => :number(pick(edit rng, numbers))
     :select_one(choices) => :choice(rng.below(choices.size))
     :select_multiple(choices) => {
+      // A long list would seldom have just the number of ticks that a condition looks for. Nothing
+      // is drawn here unless one does, so that a seed keeps its interviews for any other form.
+      counts = numbers.filter(count => 1 <= count <= choices.size)
+      if not counts.is_empty() and rng.chance(0.5) {
+        count = pick(edit rng, counts)
+        return :choices(rng.sample(List.filled_by(choices.size, choice => Size(choice)), count))
+      }
+
       // The share varies, so that some answers have one tick and some have nearly all.
       (first, share) = (rng.below(choices.size), rng.float())
       var chosen = List<Size>()

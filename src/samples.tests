@@ -1,7 +1,8 @@
 import ./condition { Condition, Test }
 import ./form { Count }
 import ./small_forms {
-  choices, form_of, item, random_form, random_form_with_repeats, ticked, yes_no,
+  boxes, choices, form_of, item, random_counting_form, random_form, random_form_with_repeats,
+  ticked, ticks, yes_no,
 }
 
 fn read_row(cells: Str) -> List<Answer> {
@@ -42,10 +43,11 @@ test "a row that a tablet couldn't have recorded is refused" {
 }
 
 test "a tablet takes every answer that's made up" (seed: Int) {
-  digital = random_form(seed, 12)
+  digital = each(random_form(seed, 12), random_counting_form(seed, 12, names_boxes: true))
   var inventor = Inventor(digital, seed)
   for position, answer in inventor.next().answers {
     expect digital.questions[position].accepts(answer)
+    if answer is :choices(chosen) { expect Set.of(chosen).size == chosen.size }
   }
 }
 
@@ -113,6 +115,18 @@ test "made-up numbers fall on both sides of the edges that only a sheet has" {
   expect Set.of(households.map(made => made.answers[1]))
     == Set.of([:blank, :number(0), :number(64), :number(65)])
   expect Set.of(households.map(made => made.copies[0].size)) == Set.of([0, 1, 2, 3, 11, 12])
+}
+
+test "made-up ticks fall on both sides of each edge, even in a long list or for a sheet" {
+  var digital = form_of([boxes(500), yes_no(ticks(0, high: 1))])
+  digital.add_repeat(item(), :exactly(1), [
+    yes_no(ticks(0, low: 500)),
+    boxes(500),
+    yes_no(ticks(5, 7, 7)),
+  ])
+  households = made_up(digital, 1, 100)
+  expect Set.of(households.map(made => made.answers[0].tick_count())).has(each(1, 2, 499, 500))
+  expect Set.of(households.map(made => made.copies[0][0][2].tick_count())).has(each(6, 7, 8))
 }
 
 // If `one` is c0, each copy asks for an age, and then has a note and an optional question.
