@@ -52,6 +52,26 @@ survey 'ask("select_multiple asset", "m", "")
 check
 expect_checkpoints 199
 
+echo "200 boxes, with a follow-up for each number of ticks"
+survey 'ask("select_multiple asset", "m", "")
+  for (i = 1; i <= 200; i++) ask(yn, "q" i, "count-selected(${m}) = " i)'
+check
+expect_checkpoints 0
+
+echo "5,000 boxes, with follow-ups for one tick, for half of them and for all"
+survey 'ask("select_multiple village", "m", ""); split("1 2500 5000", counts)
+  for (i = 1; i <= 3; i++) ask(yn, "q" i, "count-selected(${m}) = " counts[i])'
+check
+expect_checkpoints 0
+grep -q 'Every question came up' report.txt
+
+echo "10,000 lists, each with a follow-up for several ticks"
+survey 'for (i = 0; i < 10000; i++) {
+    ask("select_multiple yn", "m" i, ""); ask(yn, "q" i, "count-selected(${m" i "}) > 1")
+  }'
+check
+expect_checkpoints 0
+
 echo "conditions that no order of a diagram suits"
 survey 'for (i = 0; i < 60; i++) ask(yn, "q" i, "")
   for (step = 1; step < 60; step += 7) {
