@@ -27,6 +27,13 @@ the water comes from a well or a river, but nobody with a tap gets as far as 7:
 
        8. Do you treat the water before your children drink it? [treats]
 
+A follow-up whose condition is `count-selected(${needs}) > 1` is routed by counting the ticks at that
+one question. A checkpoint for it would say "At 1, the number of ticks is at least 2".
+
+          Follow the first line that fits:
+          If the number of ticks is at least 2  -> go to 2
+          Otherwise                             -> go to 3
+
 A group begins with `=== TITLE`, and `=== TITLE (finished)` follows its last question. Where a jump
 from before the group, even the one at "Start", lands on any of its items but the first,
 `=== TITLE (continued)` is printed just above that item.
@@ -52,7 +59,9 @@ copies: they name questions that are never asked, and labels that read like a ju
 
 `compare` puts interviews through both forms, and reports any that differ and any question that never
 came up. It makes up 1,000 (`--samples`, `--seed`), or reads them from `--interviews`, a CSV with a
-column for each question's name. `--show` lists the questions that each interview asks.
+column for each question's name. `--show` lists the questions that each interview asks. A name that's
+given twice in one cell is one tick. Made-up interviews tick few boxes and many, and favor the numbers
+of ticks on each side of a condition's.
 
 The exit code is 0 for success, 1 if the forms differ, 2 for bad input and 3 if output was lost.
 
@@ -113,12 +122,15 @@ within that, and include no copies, one and several.
 - **Conditions:** `and`, `or`, `not()`, `true()`, `false()`, `selected(${q}, 'name')`, and an earlier
   answer compared with a value by `=`, `!=`, `<`, `<=`, `>` or `>=`. A written answer can only be
   compared with `''`. A condition's number has at most 12 digits before its point and 6 after it.
+- **Counting ticks:** `count-selected(${q})` of an earlier `select_multiple` can be compared with a
+  number, as an integer's answer can. A question that's blank or was skipped has 0 ticks.
 - **Left off the page, for now:** constraints, choice filters and defaults. So an interviewer can
   record an answer that a tablet would refuse.
 - **Refused, with the row:** other types and functions, arithmetic, comparing two answers, and a
   condition on a read-only question, a later question or any calculation but a copy's number. So are a
   repeat that's inside another, never ends or crosses a group's edge, any other `repeat_count` or
-  `position(..)`, and a condition or count outside a repeat that mentions anything in it.
+  `position(..)`, and a condition or count outside a repeat that mentions anything in it. So is
+  `count-selected()` of anything else, as a `repeat_count`, or where it isn't compared with a number.
 
 ## How sure it is
 The proofs run from a form that has been read to its *layout*: each item's number, the jumps that
@@ -142,9 +154,11 @@ answer. `print` puts that layout into words, and `compare` follows it.
 - The jumps that decide where a title is repeated are the layout's own: for each number, the first
   item that jumps to it is found. Placing the titles from that is only tested.
 
-Three parts of reading are proved too, though what the parser passes to them is only tested:
+Four parts of reading are proved too, though what the parser passes to them is only tested:
 - A comparison of an `integer` or a `decimal` becomes exactly the range that passes it, and that
   range never has a blank. (`!=` is the opposite of `=`.)
+- A comparison of `count-selected()` holds for exactly the numbers of ticks that pass it, and a blank
+  counts as 0.
 - `and`, `or` and `not()` keep their meaning when their parts are joined.
 - A question applies just when its own condition holds, and so do those of the groups around it. The
   groups around a repeat apply to its item.
@@ -164,7 +178,9 @@ The proofs don't rule out a crash.
 - Where groups' titles are printed, moving a label's own number, and dropping markup but no words.
 - That no checkpoint is needless, on small forms and a few large ones. A condition on a dozen or
   more follow-ups can get needless ones, and so can a `select_multiple` (NOTES.md).
-- Reading and making up interviews, and the report.
+- That a number of ticks gets a line wherever it settles the route, and that a question which needs
+  more ticks than there are boxes gets its warning.
+- Reading and making up interviews, including that no box is ticked twice, and the report.
 
 A form of 20,000 questions that depend on one answer prints in under a second. A chain in which each
 depends on the one before is slower: 4,000 take a second or two, and 20,000 over 40 seconds. Each
