@@ -133,11 +133,15 @@ within that, and include no copies, one and several.
   `count-selected()` of anything else, as a `repeat_count`, or where it isn't compared with a number.
 
 ## How sure it is
-The proofs run from a form that has been read to its *layout*: each item's number, the jumps that
-are printed and where, the numbers that a checkpoint names, and which questions have room for an
-answer. `print` puts that layout into words, and `compare` follows it.
+The program reads a form, works out its *layout*, and puts that into words. The layout is each item's
+number, the jumps that are printed and where, what each checkpoint tests, and which questions have room
+for an answer. The proofs are about that layout, and don't rule out a crash. Most of the reading, and
+all of the wording, is only tested.
 
-**Proved,** for every form once it has been read, in any run that finishes:
+`compare` follows the layout, and uses one reading of the form for both the tablet and the paper. So
+it can't catch a condition that was misread, or a mistake in the printed words.
+
+**Proved,** for every form once it has been read:
 - For any answers that a tablet would take, following the layout asks the same questions in the same
   order, and reaches the end. That's for an interviewer who takes the first jump that fits, and
   reads on where none is printed.
@@ -145,36 +149,38 @@ answer. `print` puts that layout into words, and `compare` follows it.
   the tablet makes, at the same place, and each copy asks what the tablet's does.
 - No answer on a copy changes what's asked on the main page or on another copy, or how many there are.
 - The numbers count up from 1 through the main page and its sheets, with none missed or repeated.
-  Every jump goes forward, to a number on its own page or to that page's end. A checkpoint only names
-  questions above it, or from a sheet, those on the main page as far as its item.
+- Every jump goes forward, to a number on its own page or to that page's end.
+- A checkpoint only names questions above it. On a sheet, it may also name those on the main page, as
+  far as the item that sends for the sheet.
 - An answer jumps directly to a question, or to the end, only if the tablet would go there next on
   that page or copy, whatever the earlier answers were.
-- Every answer that a tablet would take has a route, and a question that any interview asks has room
-  for its answer, in place of "(No route leads here.)".
-- The jumps that decide where a title is repeated are the layout's own: for each number, the first
-  item that jumps to it is found. Placing the titles from that is only tested.
+- Every answer that a tablet would take has a route. A question is marked "(No route leads here.)"
+  only if no interview asks it.
+- No jump is overlooked in deciding where to repeat a group's title. Printing the title in the right
+  place is only tested.
 
-Four parts of reading are proved too, though what the parser passes to them is only tested:
-- A comparison of an `integer` or a `decimal` becomes exactly the range that passes it, and that
-  range never has a blank. (`!=` is the opposite of `=`.)
-- A comparison of `count-selected()` holds for exactly the numbers of ticks that pass it, and a blank
-  counts as 0.
+Four steps in reading a condition are proved too, once its text has been taken apart:
+- Comparing an `integer` or a `decimal` with a number, by `=`, `<`, `<=`, `>` or `>=`, passes exactly
+  the right answers, and never a blank.
+- Comparing `count-selected()` in those ways passes exactly the right numbers of ticks, with a blank
+  as 0.
 - `and`, `or` and `not()` keep their meaning when their parts are joined.
-- A question applies just when its own condition holds, and so do those of the groups around it. The
-  groups around a repeat apply to its item.
-
-The proofs don't rule out a crash.
+- A question applies just when its own condition holds, and so do those of the groups that were found
+  around it.
 
 **Only tested:**
-- Reading the sheets, choosing the language, finding each question's groups and repeat, parsing
-  conditions and counts, matching choices by name, and refusing a form at the right row.
+- Reading the sheets, choosing the language, and refusing a form at the right row.
+- Finding each question's groups and repeat, and applying the groups around a repeat to its item.
+- Taking conditions and counts apart: reading their numbers, turning `3 < ${q}` around, matching
+  choices by name, and comparing with `''`. That includes reading `!=` as the opposite of `=`, so that
+  a blank passes `${age} != 5`.
 - That `position(..)` is the copy's number. To the proofs, that's an answer like any other.
 - What a condition means to a tablet, such as whether an answer is in a range, or has a tick, and
   that a count that's blank or below 1 means no copies. The proofs use one definition for both forms.
   It follows XPath's rules, and hasn't been run against a real tablet.
 - Writing the layout out as text: its digits, its words and its wrapping, the sheets' letters and
   where they say to carry on, that only one of a number's ranges fits, and that no two choices in a
-  list look alike. `compare` doesn't read the text.
+  list look alike.
 - Where groups' titles are printed, moving a label's own number, and dropping markup but no words.
 - That no checkpoint is needless, on small forms and a few large ones. A condition on a dozen or
   more follow-ups can get needless ones, and so can a `select_multiple` (NOTES.md).
