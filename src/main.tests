@@ -224,6 +224,48 @@ test "a language's name isn't taken for what another has in parentheses" with sc
   })
 }
 
+test "a dialect is printed in full, by its name, its code or both" with scenarios {
+  survey = """
+    type,name,label::Kurdish (Kurmanji) (kmr),label::Kurdish (Sorani) (ckb),hint::Kurdish (Kurmanji),hint::Kurdish (Sorani)
+    select_one yn,a,Kurmanji question,Sorani question,Kurmanji hint,Sorani hint
+    """
+  choices = """
+    list_name,name,label::Kurdish (Kurmanji),label::Kurdish (Sorani)
+    yn,y,Kurmanji yes,Sorani yes
+    yn,n,Kurmanji no,
+    """
+  page = """
+       1. Sorani question [a] (optional)
+          Hint: Sorani hint
+          ( ) Sorani yes
+          ( ) Kurmanji no
+
+    END
+    """
+  wanted = each("Kurdish (Sorani)", "Kurdish (Sorani) (ckb)", "ckb")
+  with_tool(() => expect_page(survey, page, choices, "--language '{wanted}'"))
+}
+
+test "a dialect that the form lacks, or a language that fits several, is refused" with scenarios {
+  (columns, wanted, reason) = each(
+    (
+      "label::Kurdish (Kurmanji),hint",
+      "Kurdish (Sorani)",
+      "there's no label::Kurdish (Sorani) column",
+    ),
+    (
+      "label::Kurdish (kmr),label::Kurdish (ckb)",
+      "Kurdish",
+      "Kurdish could be label::Kurdish (kmr) or label::Kurdish (ckb)",
+    ),
+  )
+  with_tool(() => {
+    write_file("s.csv", "type,name,{columns}\ntext,a,One,Other\n")
+    expect run_command("print s.csv --language '{wanted}'")
+      == CommandResult { exit_code: 2, stderr: "paperskips: survey, row 1: {reason}\n" }
+  })
+}
+
 // Two of these have one name, so only their codes tell them apart.
 const spoken: List<(Text, Text)> = [
   ("English", "en"),
@@ -390,11 +432,12 @@ test "one row that paper can't follow has the whole form refused, at that row" (
 const yes_or_no = "list_name,name,label\nyn,yes,Yes\nyn,no,No\n"
 
 // `page` is all that's printed below the guidance.
-fn expect_page(survey: Str, page: Str, choices: Str = yes_or_no) {
+fn expect_page(survey: Str, page: Str, choices: Str = yes_or_no, options: Str = "") {
   write_file("s.csv", survey)
   write_file("c.csv", choices)
   guidance = questionnaire.cut_text("\n\n").0
-  expect run_command("print s.csv c.csv") == CommandResult { stdout: "{guidance}\n\n{page}\n" }
+  expect run_command("print s.csv c.csv {options}")
+    == CommandResult { stdout: "{guidance}\n\n{page}\n" }
 }
 
 test "a jump into a group finds its title, and the page shows where the group ends" with scenarios {
