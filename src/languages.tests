@@ -1,0 +1,112 @@
+import random { Rng }
+
+// A name may have a dialect or a script in it. Some languages share a name or a code, and some have
+// another's name in their parentheses.
+data Tongue { name: Text, code: Text }
+
+const tongues: List<Tongue> = [
+  Tongue { name: "Kurdish (Kurmanji)", code: "kmr" },
+  Tongue { name: "Kurdish (Sorani)", code: "ckb" },
+  Tongue { name: "Kurdish (Arabic)", code: "ku-Arab" },
+  Tongue { name: "Arabic", code: "ar" },
+  Tongue { name: "Portuguese", code: "pt" },
+  Tongue { name: "Portuguese (Brazil)", code: "pt-BR" },
+  Tongue { name: "Serbian (Latin)", code: "sr" },
+  Tongue { name: "Uzbek (Latin)", code: "uz" },
+  Tongue { name: "Chinese (Simplified)", code: "zh" },
+  Tongue { name: "Chinese (Traditional)", code: "zh" },
+  Tongue { name: "Fula", code: "fuv" },
+  Tongue { name: "Fula", code: "fuf" },
+]
+
+fn Tongue.in_full(self) -> Text { "{@name} ({@code})" }
+
+// Lists the ways to write it that fit no other.
+fn Tongue.spellings(self) -> List<Text> {
+  var all: List<Text> = [@in_full()]
+  if tongues.count(other => other.name == @name) == 1 { all.push(@name) }
+  if tongues.count(other => other.code == @code) == 1 { all.push(@code) }
+  all
+}
+
+fn Tongue.draw_spelling(self, edit rng: Rng) -> Text {
+  all = @spellings()
+  spelling = all[rng.below(all.size)]
+  match rng.below(4) {
+    0 => spelling.upper_ascii()
+    1 => spelling.lower_ascii().replace(" (", "(")
+    else => spelling
+  }
+}
+
+// Returns a sheet of one row, in which each language's text is its name in full.
+fn sheet_in(offered: [Tongue], spelling: fn(Tongue) -> Text) -> Text {
+  header = offered.map(tongue => "label::{spelling(tongue)}").join(",")
+  "{header}\n{offered.map(tongue => tongue.in_full()).join(",")}"
+}
+
+// Returns the text that's printed from one sheet, once the language has been chosen from `labels`.
+fn printed(text: Str, labels: Str, wanted: Str?) -> Text {
+  language = choose(sheet.open("survey", labels), wanted)
+  var rows = sheet.open("choices", text)
+  translated = find(rows, "label", language)
+  _ = rows.next()
+  translated.words(rows)
+}
+
+fn draw_tongues(edit rng: Rng) -> List<Tongue> { rng.sample(tongues, rng.between(1, tongues.size)) }
+
+test "text that's there in the language that's asked for is printed in it" (seed: Int) {
+  var rng = random.new(seed)
+  offered = draw_tongues(edit rng)
+  labels = sheet_in(offered, tongue => tongue.in_full())
+  choices = sheet_in(rng.sample(offered, offered.size), tongue => tongue.draw_spelling(edit rng))
+  for tongue in offered {
+    wanted = tongue.draw_spelling(edit rng)
+    expect printed(labels, labels, wanted) == tongue.in_full()
+    expect printed(choices, labels, wanted) == tongue.in_full()
+  }
+
+  expect printed(choices, labels, none) == offered[0].in_full()
+}
+
+test "so it is if only the command line has both its name and its code" (seed: Int) {
+  var rng = random.new(seed)
+  offered = draw_tongues(edit rng)
+  labels = sheet_in(offered, tongue => tongue.draw_spelling(edit rng))
+  choices = sheet_in(rng.sample(offered, offered.size), tongue => tongue.draw_spelling(edit rng))
+  for tongue in offered {
+    wanted = tongue.in_full()
+    expect printed(labels, labels, wanted) == tongue.in_full()
+    expect printed(choices, labels, wanted) == tongue.in_full()
+  }
+}
+
+test "no other language is printed in place of one that the form lacks" (seed: Int) {
+  var rng = random.new(seed)
+  offered = draw_tongues(edit rng)
+  labels = sheet_in(offered, tongue => tongue.in_full())
+  for tongue in tongues.filter(tongue => not offered.has(tongue)) {
+    // A name with no dialect in it does fit that language's only dialect.
+    for wanted in tongue.spellings().filter(spelling => spelling != "Portuguese") {
+      expect printed(labels, labels, wanted) fails sheet.Problem { .. }
+    }
+  }
+}
+
+test "a language that fits several columns is refused, and one that fits just one isn't" (
+  seed: Int,
+) {
+  var rng = random.new(seed)
+  offered = draw_tongues(edit rng)
+  labels = sheet_in(offered, tongue => tongue.in_full())
+  wanted = each("Kurdish", "Chinese", "zh", "Fula")
+  fitting = offered.filter(tongue => tongue.name.starts_with(wanted) or tongue.code == wanted)
+  words = printed(labels, labels, wanted) catch e {
+    expect fitting.size != 1
+    expect offered.filter(tongue => e.reason.contains(tongue.in_full())) == fitting
+    return
+  }
+
+  expect [words] == fitting.map(tongue => tongue.in_full())
+}
