@@ -19,6 +19,7 @@ None.
 8. Every word of a label that isn't markup reaches the page.
 9. An answer on one copy of a sheet never changes what's asked on another, or on the main page.
 10. To follow a line about the number of ticks, an interviewer only has to count those at one question.
+11. Text that the form has in the language that was asked for is printed in that language.
 
 ## Other rules that a user would notice
 - The form language is XLSForm, with its sheets saved as CSV.
@@ -78,8 +79,15 @@ None.
 - `${name}` in a label is printed as "[answer to 3]", or as "[name]" if it isn't a question, or
   is on a sheet that the label isn't on. A repeat's label is on its sheet only at the sheet's top.
 - Without `--language`, labels are in the language of the survey's first label column. Text that's
-  missing in that language is printed in another. A column of hints or choices is in that language
-  if it has its code or, failing that, its name, so `hint::English` goes with `label::English (en)`.
+  missing in that language is printed in another, and in a dialect of it if there's one.
+- A language's code is its last parentheses, if they have two or three letters and perhaps a suffix,
+  as in `(ckb)` or `(pt-BR)`. Any others are part of its name, so two names that differ there are two
+  languages, even with one code. So are `Kurdish (kmr)` and `Kurdish (ckb)`.
+- `--language` prefers a language's whole name to the start of one, so `French` picks `French (fr)`
+  over `French (Canada)`. It takes `Kurdish` for `Kurdish (ckb)`, if the labels have nothing closer.
+- A column of hints or choices is in the chosen language if it has its code or its name, as the labels
+  or `--language` spell them, so `hint::English` goes with `label::English (en)`. That's unless it
+  fits another label column better.
 - In `--interviews`, a choice is given by its name, and several by names with spaces between them.
   Other columns are ignored, and a question with no column is blank, with a warning. An answer to a
   skipped question is checked but not used. A row that a tablet wouldn't take is refused, and so is

@@ -54,8 +54,14 @@ self-closing tags, in either case, with or without attributes, so "a<b and c>d" 
 dropped in pairs from the left, and an odd last one stays. All else is printed as typed, such as
 "Age <5", "# of goats", "a*b", `_this_`, `&nbsp;`, links and other tags.
 
-`--language French` picks the labels in `label::French (fr)`. Read any warnings before you make
-copies: they name questions that are never asked, and labels that read like a jump.
+`--language French` or `--language fr` picks the labels in `label::French (fr)`, and the hints and
+choices that go with them. A dialect is part of a name, so `"Kurdish (Sorani)"` or `ckb` picks
+`label::Kurdish (Sorani) (ckb)`. A language is refused if the labels only have another dialect of it,
+or if it fits several of their columns equally, as `Kurdish` would. Text that's missing in the chosen
+language comes from another.
+
+Read any warnings before you make copies: they name questions that are never asked, and labels that
+read like a jump.
 
 `compare` puts interviews through both forms, and reports any that differ and any question that never
 came up. It makes up 1,000 (`--samples`, `--seed`), or reads them from `--interviews`, a CSV with a

@@ -12,42 +12,110 @@ fn language_of(column: Str, kind: Str) -> Str? {
   if name == kind { language } else { none }
 }
 
-// How well a column's language matches the one that's wanted, from best to worst.
-type Likeness = same | has_it_as_name | same_code | same_name | different
+// One way to write a language, in lower case. `Kurdish (Sorani) (ckb)` has three parts.
+type Spelling = List<Text> where it.size > 0
 
-// A language is written as its name, its code or both. A lone word could be either.
-fn name_and_code(language: Str) -> (Str, Str) {
-  (name, some(rest)) = language.cut('(') else return (language, language)
-  (unicode.trim(name), unicode.trim(rest.trim_suffix(")")))
+fn spelling_of(language: Str) -> Spelling {
+  language.split('(')
+    .map(part => unicode.fold_simple(unicode.trim(unicode.trim(part).trim_suffix(")"))))
 }
 
-fn likeness(language: Str, wanted: Str) -> Likeness {
-  if unicode.equals_no_case(language, wanted) { return :same }
-  (name, code) = name_and_code(language)
-  if unicode.equals_no_case(name, wanted) { return :has_it_as_name }
-  (wanted_name, wanted_code) = name_and_code(wanted)
-  if unicode.equals_no_case(code, wanted_code) { return :same_code }
-  if unicode.equals_no_case(name, wanted_name) { :same_name } else { :different }
+// A code is such as `ckb` or `pt-BR`. Any other words in parentheses are a dialect or a script.
+fn has_code(language: Spelling) -> Bool {
+  (letters, rest) = unicode.split_prefix_where(language[language.size - 1], c => c is 'a'..='z')
+  language.size > 1 and letters.size is 2 | 3 and rest.get(0) is none | some('-' | '_')
 }
 
-// Returns the language to print in, as the survey's labels spell it. It's their first, unless
-// another is wanted.
-pub fn choose(survey: Sheet, wanted: Str?) -> Text? {
-  offered = survey.columns.filter_map(column => language_of(column, "label"))
-  name = wanted else return offered.first()
-  best = offered.min_by(language => Int(likeness(language, name)))
-  if best is some(language) and likeness(language, name) is not :different { return language }
-  fail survey.problem("there's no label::{name} column")
+fn name_of(language: Spelling) -> [Text] {
+  if has_code(language) { language[..language.size - 1] } else { language }
 }
 
-pub fn find(rows: Sheet, kind: Str, wanted: Str?) -> Translated {
-  var found = List<(Likeness, Size)>()
-  for index, column in rows.columns {
-    language = language_of(column, kind) else continue
-    found.push((if wanted is some(name) { likeness(language, name) } else { :different }, index))
+// How well a column's language matches the one that's wanted, from best to worst. Those that don't
+// fit are only used for text that's missing.
+table Likeness  | fits: Bool {
+  same          | true
+  same_name     | true   // `Kurdish (Sorani) (ckb)` for `Kurdish (Sorani)`, or the other way round.
+  narrower      | true   // `Kurdish (Sorani)` for `Kurdish`.
+  same_code     | true   // `ckb` for `Kurdish (ckb)`.
+  broader       | true   // `Kurdish` for `Kurdish (ckb)`.
+  its_dialect   | false  // `Sorani` for `Kurdish (Sorani) (ckb)`.
+  other_dialect | false  // `Kurdish (kmr)` for `Kurdish (ckb)`.
+  different     | false
+}
+
+fn likeness(language: Spelling, wanted: Spelling) -> Likeness {
+  (name, wanted_name) = (name_of(language), name_of(wanted))
+  is_related = language[0] == wanted[0]
+  if language == wanted { return :same }
+  if name == wanted or (name.size > 1 and name == wanted_name) { return :same_name }
+  if language.starts_with(wanted) { return :narrower }
+  if language.size > 1 and language == wanted_name { return :same_name }
+
+  // Two dialects may share a code.
+  if is_related and not (name.starts_with(wanted_name) or wanted_name.starts_with(name)) {
+    return :other_dialect
   }
 
-  Translated { columns: found.sorted_by(pair => Int(pair.0)).map(pair => pair.1) }
+  // A lone word could be a code of any shape.
+  is_code = has_code(wanted) or language.size == 1 or wanted.size == 1
+  if is_code and language.last() == wanted.last() { return :same_code }
+  if wanted.starts_with(language) { return :broader }
+  if language.size == 1 and wanted.has(language[0]) { return :its_dialect }
+  if is_related { :other_dialect } else { :different }
+}
+
+// The language to print in, as the survey's labels and the command line spell it, and the other
+// languages that the survey has labels in.
+pub type Language { spellings: List<Spelling>, others: List<Spelling> }
+
+// Returns the language of the survey's first labels, unless another is wanted.
+pub fn choose(survey: Sheet, wanted: Str?) -> Language? {
+  offered = survey.columns.filter_map(column => language_of(column, "label"))
+  var others = offered.map(language => spelling_of(language))
+  if wanted is none and offered.is_empty() { return none }
+  chosen = others.remove(if wanted is some(name) { best_fit(survey, offered, name) } else { 0 })
+  asked = if wanted is some(name) { spelling_of(name) } else { copy chosen }
+
+  // A spelling that only leaves out the end of the other would let in other dialects.
+  if chosen.starts_with(asked) { return Language { spellings: [chosen], others } }
+  Language { spellings: if asked.starts_with(chosen) { [asked] } else { [chosen, asked] }, others }
+}
+
+// Returns the position of the one language that fits best.
+fn best_fit(survey: Sheet, offered: [Str], wanted: Str) -> Size {
+  ranks = offered.map(language => likeness(spelling_of(language), spelling_of(wanted)))
+  best = ranks.find_min_by(rank => Int(rank))
+  if best is some(position) and ranks[position].fits {
+    var tied = List<Text>()
+    for other, language in offered {
+      if ranks[other] == ranks[position] { tied.push("label::{language}") }
+    }
+
+    if tied.size == 1 { return position }
+    fail survey.problem("{wanted} could be {tied.join(" or ")}")
+  }
+
+  fail survey.problem("there's no label::{wanted} column")
+}
+
+// Ranks a column of hints or choices. One that better fits another of the labels' languages is in
+// that one, as `Arabic` is where the labels have both `Kurdish (Arabic)` and `Arabic (ar)`.
+fn Language.rank(self, column: Spelling) -> Int {
+  rank = @spellings.map(own => Int(likeness(column, own))).min() else panic("it has a spelling")
+  is_taken = @others.any(
+    other => @spellings.all(own => Int(likeness(other, column)) < Int(likeness(own, column)))
+  )
+  if is_taken { max(rank, Int(Likeness.other_dialect)) } else { rank }
+}
+
+pub fn find(rows: Sheet, kind: Str, wanted: Language?) -> Translated {
+  var found = List<(Int, Size)>()
+  for index, column in rows.columns {
+    language = language_of(column, kind) else continue
+    found.push((wanted?.rank(spelling_of(language)) else 0, index))
+  }
+
+  Translated { columns: found.sorted().map(pair => pair.1) }
 }
 
 // Returns the row's text without its markup. Text that hasn't been translated is better printed in

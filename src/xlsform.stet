@@ -1,7 +1,7 @@
 // Reads an XLSForm's survey and choices sheets.
 import ./condition { Answer, Condition }
 import ./form { Choice, Choices, Count, Form, Kind, Question, copy_number, max_copies }
-import ./languages { Translated }
+import ./languages { Language, Translated }
 import ./number { Step }
 import ./relevance { Named, Scope }
 import ./sheet { Problem, Sheet }
@@ -43,7 +43,7 @@ type Builder {
   warnings: List<Problem> = [],
 }
 
-pub fn read_choices(take rows: Sheet, language: Str? = none) -> Lists {
+pub fn read_choices(take rows: Sheet, language: Language? = none) -> Lists {
   list_column = rows.required_column(["list_name"])
   name_column = rows.required_column(["name", "value"])
   labels = languages.find(rows, "label", language)
@@ -65,7 +65,7 @@ pub fn read_choices(take rows: Sheet, language: Str? = none) -> Lists {
   lists
 }
 
-pub fn read_survey(take rows: Sheet, lists: Lists, language: Str? = none) -> Survey {
+pub fn read_survey(take rows: Sheet, lists: Lists, language: Language? = none) -> Survey {
   columns = Columns {
     row_type: rows.required_column(["type"]),
     name: rows.required_column(["name"]),
