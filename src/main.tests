@@ -1374,3 +1374,41 @@ test "a seed makes up the interviews that it always did, if no condition counts 
       == ["1 2 4", "1 4", "1", "1", "1 2", "1", "1", "1", "1 4", "1 2 4"]
   })
 }
+
+test "Chinese text wraps, and a long choice leaves room for another's jump" with scenarios {
+  survey = """
+    type,name,label,required,relevant
+    select_one s,a,您家的食物够吃吗？,yes,
+    text,b,过去三十天里您家为什么没有足够的食物请告诉我们最主要的原因以及你们采取了哪些办法来应对,yes,$\{a}='no'
+    """
+  choices = """
+    list_name,name,label
+    s,yes,够
+    s,no,不够，过去三十天里我们不得不减少每天的用餐次数，或者向亲戚朋友借钱借粮食
+    """
+  page = """
+       1. 您家的食物够吃吗？ [a]
+          ( ) 够                    -> go to END
+          ( ) 不够，过去三十天里我们不得不减少每天的用餐次数，或者
+              向亲戚朋友借钱借粮食
+
+       2. 过去三十天里您家为什么没有足够的食物请告诉我们最主要的原因以及你们采取了哪
+          些办法来应对 [b]
+          __________________________________________________
+
+    END
+    """
+  with_tool(() => expect_page(survey, page, choices))
+}
+
+test "Khmer text wraps at its zero-width spaces" with scenarios {
+  word = "គ្រួសារ\u{200b}"  // This takes five columns.
+  page = """
+       1. Family:
+          {word.repeat(14)}
+          {word.repeat(6)} [a]
+
+    END
+    """
+  with_tool(() => expect_page("type,name,label\nnote,a,Family: {word.repeat(20)}", page))
+}
