@@ -255,3 +255,97 @@ test "a repeat's label has all its words, on its item and on its sheet" (seed: I
       == "SHEET {page.letter}: {caption_as_read(repeat.label, booklet, " [{repeat.name}]")}"
   }
 }
+
+// What a reader takes for one character, with the columns that it takes.
+const glyphs: List<(Text, Int)> = [
+  ("x", 1),
+  ("e\u{301}\u{323}", 1),
+  ("够", 2),
+  ("का", 2),
+  ("ក្រ", 2),
+  ("👨\u{200d}👩\u{200d}👧", 2),
+  ("\u{200b}", 0),
+]
+
+// Draws words of any length, as positions in `glyphs`. Each begins with something visible.
+fn draw_words(edit rng: random.Rng) -> List<List<Size>> {
+  List.filled_by(rng.between(1, 5), _ => {
+    (kinds, longest) = (rng.between(1, glyphs.size), if rng.chance(0.5) { 8 } else { 150 })
+    [Size(rng.below(glyphs.size - 1))]
+      + List.filled_by(rng.below(longest), _ => Size(rng.below(kinds)))
+  })
+}
+
+fn spelled(word: [Size]) -> Text { word.map(glyph => glyphs[glyph].0).join("") }
+fn columns(word: [Size]) -> Int { word.sum(glyph => glyphs[glyph].1) }
+
+// Wraps by README.md's rule, slowly.
+fn plainly_wrapped(words: [List<Size>], room: Int) -> List<Text> {
+  var lines = List<Text>(), used = room
+  for word in words {
+    if used + 1 + columns(word) <= room {
+      lines[lines.size - 1] += " {spelled(word)}"
+      used += 1 + columns(word)
+      continue
+    }
+
+    var rest = word[..]
+    while columns(rest) > room {
+      var end = rest.size
+      while columns(rest[..end]) > room { end -= 1 }
+      if rest[..end].find_last_where(glyph => glyphs[glyph].1 == 0) is some(space) {
+        end = space + 1
+      }
+
+      lines.push(spelled(rest[..end]))
+      rest = rest[end..]
+    }
+
+    lines.push(spelled(rest))
+    used = columns(rest)
+  }
+
+  lines
+}
+
+type Room = Int where 2 <= it <= 76
+
+test "words of any width wrap as a plain model's do" (seed: Int, room: Room) {
+  var rng = random.new(seed)
+  words = draw_words(edit rng)
+  expect wrap("", words.map(word => spelled(word)).join(" "), room) == plainly_wrapped(words, room)
+}
+
+// Draws text that may have anything in it, even a letter whose marks are wider than a line.
+fn draw_text(edit rng: random.Rng) -> Text {
+  odd: List<Text> = ["", "", "\u{200b}", "\u{301}", "\u{a0}", "\u{3000}", "क{"ा".repeat(90)}"]
+  draw_words(edit rng).map(word => odd[rng.below(odd.size)] + spelled(word)).join(" ")
+}
+
+fn with_any_text(edit rng: random.Rng, question: Question) -> Question {
+  var worded = Question { ..question, label: draw_text(edit rng), hint: draw_text(edit rng) }
+  if edit worded.kind is :select_one(options) | :select_multiple(options) {
+    for edit option in options { option.label = draw_text(edit rng) }
+  }
+
+  worded.headings = [draw_text(edit rng)]
+  worded
+}
+
+test "whatever its text, the page is 80 columns wide and has every character" (seed: Int) {
+  var rng = random.new(seed)
+  questions = random_form(seed, 6).questions.map(question => with_any_text(edit rng, question))
+  var digital = form_of(questions)
+  digital.add_repeat(with_any_text(edit rng, item()), :as_needed, questions[..1])
+  text = questionnaire(digital, lay_out(digital))
+  expect text.lines().all(line => unicode.display_width(line) <= 80)
+
+  unwrapped = text.words().list().join("")
+  for position, question in questions {
+    is_reached = lay_out(digital).main.sections[position].directions is not none
+    options = if is_reached { question.kind.choices().map(option => option.label) } else { [] }
+    for words in question.headings + [question.label, question.hint] + options {
+      expect unwrapped.contains(words.replace(" ", ""))
+    }
+  }
+}
