@@ -20,6 +20,7 @@ None.
 9. An answer on one copy of a sheet never changes what's asked on another, or on the main page.
 10. To follow a line about the number of ticks, an interviewer only has to count those at one question.
 11. Text that the form has in the language that was asked for is printed in that language.
+12. Every jump is printed within 80 columns, and wrapping loses no visible character.
 
 ## Other rules that a user would notice
 - The form language is XLSForm, with its sheets saved as CSV.
@@ -64,6 +65,10 @@ None.
   look alike are printed with their names, and if they still do, their whole list is numbered. Labels
   look alike if they differ only in the kind or number of spaces between words, in invisible
   characters or in how an accent was typed. Letters of different alphabets count as different.
+  If one has a word of over 52 columns, which a line's end may break, no spaces count at all.
+- A zero-width space at the start of a word isn't a place to break it. A letter is only parted from
+  its marks if together they're wider than a line. A checkpoint's words stay whole where it's nested
+  so deep that fewer than two columns are left.
 - Markup is dropped once, tags before `**`, and every other rule about text applies to what's left.
   Text that's only markup counts as empty: another language's is used, or else a question or a choice
   gets its name. But a calculation whose label or hint is only markup is still visible.

@@ -54,6 +54,11 @@ self-closing tags, in either case, with or without attributes, so "a<b and c>d" 
 dropped in pairs from the left, and an odd last one stays. All else is printed as typed, such as
 "Age <5", "# of goats", "a*b", `_this_`, `&nbsp;`, links and other tags.
 
+Lines wrap at spaces, to keep within 80 columns. A word that's too wide for a whole line, as Chinese or
+Khmer text often is, starts a line. It's broken after the last zero-width space that fits, or else
+after the last character that does, with no hyphen. A letter keeps its marks, and a Chinese character
+takes two columns. Only a checkpoint that's nested over 35 deep can run off the page.
+
 `--language French` or `--language fr` picks the labels in `label::French (fr)`, and the hints and
 choices that go with them. A dialect is part of a name, so `"Kurdish (Sorani)"` or `ckb` picks
 `label::Kurdish (Sorani) (ckb)`. A language is refused if the labels only have another dialect of it,

@@ -134,7 +134,19 @@ fn told_apart(choices: Choices, numbers: Map<Text, Size>) -> Choices {
 
 // Lists the choices whose labels look like another's.
 fn find_alike(choices: [Choice]) -> List<Size> {
-  looks = choices.map(choice => look_of(choice.label))
+  var looks = choices.map(choice => look_of(choice.label))
+
+  // A word that's broken at the end of a line looks as if it had a space there.
+  broken = Set.of(
+    choices
+      .filter(choice => may_be_broken(choice.label))
+      .map(choice => look_of(choice.label).replace(" ", ""))
+  )
+  for edit look in looks {
+    unspaced = look.replace(" ", "")
+    if broken.has(unspaced) { look = unspaced }
+  }
+
   var counts = Map<Text, Int>(), alike = List<Size>()
   for look in looks { counts.increment(look) }
   for position, look in looks {
@@ -142,6 +154,13 @@ fn find_alike(choices: [Choice]) -> List<Size> {
   }
 
   alike
+}
+
+// The columns that a choice has on a line that keeps room for a jump.
+pub const choice_width = 52
+
+fn may_be_broken(label: Str) -> Bool {
+  tidy(label).words().any(word => unicode.display_width(word) > choice_width)
 }
 
 // Paper doesn't show the kind or number of spaces, invisible characters, or how an accent was

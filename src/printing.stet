@@ -10,7 +10,9 @@ import ./wording
 
 const page_width = 80
 const margin = "      "
-const jump_width = 18  // The room that's kept at the end of a line for its jump.
+const arrow = "  -> "
+const jump_width = 18  // The least room that's kept at the end of a line for its jump.
+const widest_character = 2
 
 const guidance = """
   Go down the page in order, unless an instruction sends you further on. Leave blank whatever you jump over. A checkpoint is for you to answer from earlier answers, so don't read it aloud.
@@ -218,13 +220,14 @@ fn Page.add_item(edit self, number: Int, words: Str) {
 
 // Lines up the rows' jumps. A row that takes several lines has its jump on the last.
 fn Page.add_rows(edit self, rows: [Row]) {
-  blocks = rows.map(row => wrap("{margin}{row.marker}", row.words, page_width - jump_width))
+  width = page_width - max(jump_width, "{arrow}{@go_to(:end)}".size)
+  blocks = rows.map(row => wrap("{margin}{row.marker}", row.words, width))
   widest = blocks.map(lines => unicode.display_width(lines[lines.size - 1])).max() else return
   for index, lines in blocks {
     for line in lines[..lines.size - 1] { @text.add("{line}\n") }
     last = lines[lines.size - 1]
     @text.add(match rows[index].jump {
-      some(jump) => "{unicode.pad_end(last, widest)}  -> {@go_to(jump)}\n"
+      some(jump) => "{unicode.pad_end(last, widest)}{arrow}{@go_to(jump)}\n"
       none => "{last}\n"
     })
   }
@@ -236,10 +239,60 @@ fn Page.add_wrapped(edit self, prefix: Str, words: Str) {
 
 // Returns at least one line. The first has the prefix, and the others are indented to match.
 fn wrap(prefix: Str, words: Str, width: Int) -> List<Text> {
-  safe = labels.tidy(words)
-  lines =
-    wrapping.at_spaces(safe, F64(width - prefix.size), word => F64(unicode.display_width(word)))
+  room = width - prefix.size
+  broken = with_breaks(labels.tidy(words), room)
+  lines = wrapping.at_spaces(broken, F64(room), word => F64(unicode.display_width(word)))
   indent = " ".repeat(prefix.size)
   if lines.is_empty() { return [prefix] }
   List.filled_by(lines.size, index => "{if index == 0 { prefix } else { indent }}{lines[index]}")
+}
+
+// Puts a line break before each piece of a word that's too wide for a line.
+fn with_breaks(words: Str, room: Int) -> Text {
+  // A checkpoint can be nested so deep that not even one character fits.
+  if room < widest_character { return words }
+  var text = ""
+  for word in words.words() {
+    is_too_wide = unicode.display_width(word) > room
+    if not text.is_empty() {
+      text.push(if is_too_wide { '\n' } else { ' ' })
+    }
+
+    if is_too_wide { text.add(pieces(word, room).join("\n")) } else { text.add(word) }
+  }
+
+  text
+}
+
+fn pieces(word: Str, room: Int) -> List<Text> {
+  var letters = List<Text>()
+  for letter in unicode.graphemes(word) {
+    if unicode.display_width(letter) <= room {
+      letters.push(letter)
+    } else {
+      // No language has so many marks on a letter, but they mustn't push a jump off the page.
+      for character in letter.chars { letters.push("{character}") }
+    }
+  }
+
+  var found = List<Text>(), rest = letters[..]
+  while not rest.is_empty() {
+    end = end_of_piece(rest, room)
+    found.push(rest[..end].join(""))
+    rest = rest[end..]
+  }
+
+  found
+}
+
+// A piece ends after the last zero-width space that fits, unless that would leave its line blank.
+fn end_of_piece(letters: [Text], room: Int) -> Size {
+  var used = 0, after_space: Size? = none
+  for index, letter in letters {
+    used += unicode.display_width(letter)
+    if used > room { return after_space else index }
+    if letter == "\u{200b}" and used > 0 { after_space = index + 1 }
+  }
+
+  letters.size
 }

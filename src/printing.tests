@@ -349,3 +349,29 @@ test "whatever its text, the page is 80 columns wide and has every character" (s
     }
   }
 }
+
+test "a word that's broken can't make two choices look alike" {
+  (first, last) = ("够".repeat(labels.choice_width / 2), "不够")
+  var options = choices(2)
+  options[0].label = "{first} {last}"
+  options[1].label = "{first}{each("", "\u{200b}")}{last}"
+  digital = with_follow_ups(Question { ..yes_no(), kind: :select_one(options) }, ticked(0, 1))
+  text = pencil.as_seen(questionnaire(digital, lay_out(digital)))
+  for name in ["c0", "c1"] {
+    expect text.contains("( ) {first}\n          {last} [{name}]")
+  }
+}
+
+test "a word that opens with a zero-width space leaves no blank line" {
+  expect wrap("", "\u{200b}abcde", 3) == ["\u{200b}abc", "de"]
+}
+
+test "a checkpoint that's too deep for the page keeps its words whole" {
+  expect wrap("- ", "At 12, 不够", each(-5, 2, 3)) == ["- At", "  12,", "  不够"]
+}
+
+test "a jump to the end of any sheet is within 80 columns" {
+  var page = Page { end: "END {letter(each(0, 18_277, 18_278))}", earliest_jumps: Map() }
+  page.add_rows([Row { marker: "( ) ", words: "x".repeat(52), jump: :end }])
+  expect page.text.lines().all(line => line.size <= 80)
+}

@@ -100,6 +100,15 @@ awk 'BEGIN {
 }' > survey.csv
 check
 
+echo "a label of one word with 1,000,000 letters"
+awk 'BEGIN {
+  printf "type,name,label\nnote,n,"
+  for (i = 0; i < 1000000; i++) printf "x"
+  print ""
+}' > survey.csv
+check
+test "$(grep -c xx paper.txt)" = 13514
+
 # Writes a survey with this many repeats, questions in each and repeat_count. All need consent, and a
 # sheet's questions depend on its first.
 rosters() {
