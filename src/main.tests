@@ -1412,3 +1412,29 @@ test "Khmer text wraps at its zero-width spaces" with scenarios {
     """
   with_tool(() => expect_page("type,name,label\nnote,a,Family: {word.repeat(20)}", page))
 }
+
+test "a hint with no label is the label" with scenarios {
+  survey = """
+    type,name,label,hint,required
+    note,nn,,Ask the next part in private.,
+    integer,age,<b></b>,Q7. Age in years,yes
+    text,job,Your work?,Paid or not,yes
+    text,other,,,yes
+    """
+  page = """
+       1. Ask the next part in private. [nn]
+
+       2. Age in years [age] (Q7 on the tablet)
+          Whole number: ____________
+
+       3. Your work? [job]
+          Hint: Paid or not
+          __________________________________________________
+
+       4. other [other]
+          __________________________________________________
+
+    END
+    """
+  with_tool(() => expect_page(survey, page))
+}
