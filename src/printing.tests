@@ -175,8 +175,10 @@ test "a question has all its words, and its own number comes after them" (seed: 
     title = as_read(shown.title, booklet)
     (label, hint) = title.cut_text(" Hint: ")
     optional = if field.is_required or field.kind == "note" { "" } else { " (optional)" }
-    expect label == caption_as_read(field.label, booklet, " [{field.name}]{optional}")
-    expect (hint else "") == as_read(field.hint, booklet)
+    captions = field.captions()
+    first = captions.first() else Caption { typed: "", words: field.name }
+    expect label == caption_as_read(first, booklet, " [{field.name}]{optional}")
+    expect hint == captions.get(1).map(second => as_read(second.typed, booklet))
     for index, box in shown.boxes {
       expect as_read(box.words, booklet).contains(as_read(field.options[index].label, booklet))
     }

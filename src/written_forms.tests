@@ -14,7 +14,7 @@ pub data Field {
   name: Text,
   kind: Text,
   label: Caption,
-  hint: Text,
+  hint: Caption,
   is_required: Bool,
   options: List<Option>,
   limits: List<Int>,
@@ -165,8 +165,8 @@ fn counter(name: Str) -> Field {
   Field {
     name,
     kind: "integer",
-    label: Caption { typed: "", words: name },
-    hint: "",
+    label: unnumbered(""),
+    hint: unnumbered(""),
     is_required: true,
     options: [],
     limits: [1_000_000, 2_000_000],
@@ -220,8 +220,8 @@ fn draw_field(edit rng: Rng, name: Str) -> Field {
     }
   }
 
-  label = if rng.chance(0.1) { Caption { typed: "", words: name } } else { draw_caption(edit rng) }
-  hint = if rng.chance(0.2) { draw_caption(edit rng).typed } else { "" }
+  label = if rng.chance(0.2) { unnumbered("") } else { draw_caption(edit rng) }
+  hint = if rng.chance(0.3) { draw_caption(edit rng) } else { unnumbered("") }
   Field {
     name,
     kind,
@@ -308,7 +308,7 @@ fn write_survey(edit rng: Rng, rows: [Row]) -> List<Text> {
         if field.kind.starts_with("select") { "{field.kind} {field.name}" } else { field.kind },
         field.name,
         field.label.typed,
-        field.hint,
+        field.hint.typed,
         if field.is_required { "yes" } else { "" },
         if rule is some(whole) { write(edit rng, whole) } else { "" },
       ])
@@ -445,7 +445,7 @@ pub fn WrittenForm.with_markup(self, edit rng: Rng) -> WrittenForm {
 
     if edit row is :question(field, _) {
       field.label.typed = styled(edit rng, field.label.typed)
-      field.hint = styled(edit rng, field.hint)
+      field.hint.typed = styled(edit rng, field.hint.typed)
       for edit option in field.options { option.label = styled(edit rng, option.label) }
     }
   }
@@ -567,6 +567,11 @@ pub fn WrittenForm.draw_replies(self, edit rng: Rng) -> Map<Text, Reply> {
   }
 
   replies
+}
+
+// Lists what a tablet shows of a question, from the top.
+pub fn Field.captions(self) -> List<Caption> {
+  [@label, @hint].filter(caption => not caption.typed.is_empty())
 }
 
 // Returns the text that a tablet stores for this question's reply.
