@@ -70,8 +70,9 @@ None.
   its marks if together they're wider than a line. A checkpoint's words stay whole where it's nested
   so deep that fewer than two columns are left.
 - Markup is dropped once, tags before `**`, and every other rule about text applies to what's left.
-  Text that's only markup counts as empty: another language's is used, or else a question or a choice
-  gets its name. But a calculation whose label or hint is only markup is still visible.
+  Text that's only markup counts as empty: another language's is used, or else a question's hint, or
+  else a question's or a choice's name. But a calculation whose label or hint is only markup is still
+  visible.
 - A tag needs its `>`, can only have a `<` or `>` inside a quoted value, and has only attributes'
   names before its first `=`. So `a <b 5 or >20` and `<I don't know>` stay as typed. An attribute
   needs no value, so `<b and c>` and `<I refuse>` are tags.

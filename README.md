@@ -48,6 +48,9 @@ That's only for a first word of digits, perhaps after Q or q, that ends in "." o
 words after it. Only that one word moves. Other openings, such as "5 or more", "2.5 litres", "1.2.",
 "3a." and "3.Why?", stay as typed, and so do the numbers in hints and choices.
 
+If a question or a note has a hint and no label in any language, the hint is its label, by all the
+rules for labels. With neither, it gets its name. A group's or a repeat's hint isn't printed.
+
 Markup is taken out of labels, hints, titles and choices. The tags `span`, `font`, `b`, `i`, `u`, `em`
 and `strong` are dropped, and `br` and `p` become a space. That goes for opening, closing and
 self-closing tags, in either case, with or without attributes, so "a<b and c>d" has a tag too. `**` is

@@ -129,7 +129,7 @@ fn Builder.begin_repeat(edit self, row: Sheet, columns: Columns) {
   name = row.cell(columns.name)
   if @open_repeat is not none { fail row.problem("a repeat can't be inside another") }
   if name.is_empty() { fail row.problem("a repeat needs a name") }
-  item = Question { ..@read_question(row, columns, :note), hint: "" }
+  item = @read_question(row, columns, :note, hint: "")
   count = @read_count(row)
   @declare(row, name, :unseen)
   @open_repeat = OpenRepeat {
@@ -172,7 +172,7 @@ fn OpenRepeat.crossing(self, row: Sheet) -> Problem {
 fn Builder.add_question(edit self, row: Sheet, columns: Columns, kind: Kind) {
   name = row.cell(columns.name)
   if name.is_empty() and kind is not :note { fail row.problem("a question needs a name") }
-  question = @read_question(row, columns, kind)
+  question = @read_question(row, columns, kind, columns.hint.words(row))
   is_editable = is_no(row.cell(columns.read_only))
   @declare(row, name, if is_editable { :question(@next_position()) } else { :read_only })
   if edit @open_repeat is some(repeat) {
@@ -183,8 +183,17 @@ fn Builder.add_question(edit self, row: Sheet, columns: Columns, kind: Kind) {
   }
 }
 
-fn Builder.read_question(edit self, row: Sheet, columns: Columns, kind: Kind) -> Question {
-  (name, label) = (row.cell(columns.name), columns.label.words(row))
+fn Builder.read_question(
+  edit self,
+  row: Sheet,
+  columns: Columns,
+  kind: Kind,
+  hint: Str,
+) -> Question {
+  name = row.cell(columns.name)
+
+  // A tablet shows a hint alone if there's no label, so then it serves as one.
+  shown = [columns.label.words(row), copy hint].filter(text => not text.is_empty())
   own = @read_relevance(row, columns)
   (position, groups) = (@next_position(), @own_groups())
   Question {
@@ -193,8 +202,8 @@ fn Builder.read_question(edit self, row: Sheet, columns: Columns, kind: Kind) ->
     // Anything else, such as a condition, makes it optional, so that a blank has a route.
     is_required: is_yes(row.cell(columns.required)),
     relevance: inside(groups, own),
-    label: if label.is_empty() { name } else { label },
-    hint: columns.hint.words(row),
+    label: shown.first() else name,
+    hint: shown.get(1) else "",
     headings: groups
       .filter(group => group.is_titled() and group.first == position)
       .map(group => group.title),

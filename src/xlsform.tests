@@ -92,6 +92,12 @@ test "a translation that's only markup is missing, so another is used" {
   expect survey("text,a,<p></p>,**Nom**", header).form.questions[0].label == "Nom"
 }
 
+test "a label in any language comes before a hint in any" {
+  header = "type,name,label::English,label::French,hint::English,hint::French"
+  questions = survey("text,a,,Nom,Ask,\ntext,b,,,<br>,Lisez", header).form.questions
+  expect questions.map(question => "{question.label}/{question.hint}") == ["Nom/Ask", "Lisez/"]
+}
+
 test "a name that stands in for a label has no markup to drop" {
   expect survey("text,**a**,<br>", "type,name,label").form.questions[0].label == "**a**"
 }
