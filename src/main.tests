@@ -1438,3 +1438,54 @@ test "a hint with no label is the label" with scenarios {
     """
   with_tool(() => expect_page(survey, page))
 }
+
+test "a list says how many ticks its constraint allows" with scenarios {
+  survey = """
+    type,name,label,required,relevant,constraint
+    select_multiple need,needs,What do you need?,yes,,count-selected(.) <= 3
+    select_one yn,alike,Are they equally urgent?,yes,count-selected($\{needs}) > 1,
+    select_multiple need,got,What did you receive?,yes,,"not(selected(., 'none') and count-selected(.) > 1) and count-selected(.)<3"
+    """
+  page = """
+       1. What do you need? [needs]
+          Tick at most 3.
+          [ ] Food
+          [ ] Water
+          [ ] Cash
+          [ ] Nothing
+          Follow the first line that fits:
+          If the number of ticks is at least 2  -> go to 2
+          Otherwise                             -> go to 3
+
+       2. Are they equally urgent? [alike]
+          ( ) Yes
+          ( ) No
+
+       3. What did you receive? [got]
+          Tick at most 2.
+          [ ] Food
+          [ ] Water
+          [ ] Cash
+          [ ] Nothing
+
+    END
+    """
+  choices = "{yes_or_no}need,food,Food\nneed,water,Water\nneed,cash,Cash\nneed,none,Nothing\n"
+  with_tool(() => expect_page(survey, page, choices))
+}
+
+const unprinted_limit =
+  "the page can't show this constraint's count-selected(), so it says to tick all that apply"
+
+test "any other constraint that counts ticks gets a warning" with scenarios {
+  survey = """
+    type,name,label,required,constraint
+    integer,size,How many live here?,yes,. > 0
+    select_multiple need,needs,What do you need?,yes,count-selected(.) <= 2 or $\{size} > 5
+    """
+  with_tool(() => {
+    result = run_on_needs("print", survey)
+    expect result.exit_code == 0 and result.stdout.contains("[needs]\n      Tick all that apply.\n")
+    expect result.stderr == "paperskips: warning: survey, row 3: {unprinted_limit}\n"
+  })
+}
