@@ -1474,6 +1474,8 @@ test "a list says how many ticks its constraint allows" with scenarios {
   with_tool(() => expect_page(survey, page, choices))
 }
 
+const tick_all = "Tick all that apply."
+
 const unprinted_limit =
   "the page can't show this constraint's count-selected(), so it says to tick all that apply"
 
@@ -1487,5 +1489,98 @@ test "any other constraint that counts ticks gets a warning" with scenarios {
     result = run_on_needs("print", survey)
     expect result.exit_code == 0 and result.stdout.contains("[needs]\n      Tick all that apply.\n")
     expect result.stderr == "paperskips: warning: survey, row 3: {unprinted_limit}\n"
+  })
+}
+
+// Parts of a constraint that set no limit, though some have one inside them or come close to one.
+const other_parts: List<Text> = [
+  `${floor} != 'a or b'`,
+  `${or} > 1`,
+  "../or = ../and-or",
+  `. != "it's ("`,
+  ". != ‘) and count-selected(.) < 2 and (’",
+  "(selected(., 'a') or selected(., 'b'))",
+  "/data/a[b and count-selected(.) < 2 and c or d]",
+  "regex(., '^[a-z]+$')",
+  "not(selected(., 'a') and count-selected(.) <= 1 and true())",
+  "(count-selected(.) <= 1)",
+  "1 >= count-selected(.)",
+  "count-selected(.) >= 2",
+  "count-selected(.) = 2",
+  "count-selected(.) < 1",
+  "count-selected(.) <= 0",
+  "count-selected(.) <= -2",
+  "count-selected(.) <= 1.5",
+  "count-selected(.) <= 1 + 1",
+  "count-selected(.) <= 1 2",
+  "1 + count-selected(.) <= 2",
+  "count-selected(..) <= 1",
+  `count-selected(${q0}) <= 1`,
+  `count-selected(.) <= ${q0}`,
+]
+
+// Draws a constraint, with the limit that the page should give for it.
+fn draw_constraint(edit rng: random.Rng) -> (Text, Int?) {
+  spaces: List<Text> = ["", "", " ", "  ", "\n", "\t", "\u{a0}"]
+  var parts = List<Text>(), limits = List<Int>()
+  for _ in 0..rng.below(4) {
+    if rng.chance(0.5) {
+      parts.push(other_parts[rng.below(other_parts.size)] + " ")
+      continue
+    }
+
+    limit = rng.between(1, 12)
+    bound: List<Text> = if rng.chance(0.5) { ["<=", "{limit}"] } else { ["<", "{limit + 1}"] }
+    var part = ""
+    for token in ["count-selected", "(", ".", ")", bound[0], bound[1]] {
+      part.add(token + spaces[rng.below(spaces.size)])
+    }
+
+    parts.push(part)
+    limits.push(limit)
+  }
+
+  joined = parts.join("and ")
+  match rng.below(10) {
+    0 => ("{joined}or true()", none)
+    1 => ("false() or {joined}", none)
+    else => (joined, limits.min())
+  }
+}
+
+test "a constraint gives a list its limit or a warning, and changes nothing else" (seed: Int)
+    with scenarios {
+  var rng = random.new(seed)
+  written = written_forms.draw(edit rng, has_repeats: each(false, true))
+  column = written_forms.write_column(edit rng, ["bind", "constraint"][rng.below(2)..])
+  var survey = "{column},{written.survey[0]}", lines = Map<Text, Text>(), warnings = ""
+  for index, row in written.rows {
+    (constraint, limit) = draw_constraint(edit rng)
+    survey.add("\"{constraint.replace("\"", "\"\"")}\",{written.survey[index + 1]}")
+    if row is :question(field, _) and field.kind == "select_multiple" {
+      lines[field.name] = if limit is some(most) { "Tick at most {most}." } else { tick_all }
+      if limit is none and constraint.contains("count-selected") {
+        warnings.add("paperskips: warning: survey, row {index + 2}: {unprinted_limit}\n")
+      }
+    }
+  }
+
+  with_tool(() => {
+    write_file("plain.csv", written.survey.join(""))
+    write_file("s.csv", survey)
+    write_file("c.csv", written.choices)
+    (plain, result) = (run_command("print plain.csv c.csv"), run_command("print s.csv c.csv"))
+    expect result.exit_code == 0
+    expect result.stderr.lines().sorted() == (plain.stderr + warnings).lines().sorted()
+
+    var booklet = pencil.read(plain.stdout)
+    for name, line in lines {
+      edit rows = booklet.items[booklet.number_of(name) - 1].rows
+      if rows[0].words == tick_all { rows[0].words = line }
+    }
+
+    expect pencil.read(result.stdout) == booklet
+    expect run_command("compare s.csv c.csv --show --samples 5")
+      == run_command("compare plain.csv c.csv --show --samples 5")
   })
 }

@@ -37,6 +37,7 @@ const margin = 6
 const row_openings: List<Text> = [
   "( ) ",
   "Tick all",
+  "Tick at most ",
   "____",
   "Whole number: _",
   "Number: _",
