@@ -38,8 +38,10 @@ None.
   an empty line above it, and wraps as a title does.
 - A question is required only if `required` is yes, true or true(). If that cell has a condition,
   the question is optional, so that a blank has a route.
-- Constraints, choice filters and defaults stay off the page for now, and `appearance` is ignored.
-  Every choice is printed, and every number has a route.
+- Apart from a limit on ticks, constraints, choice filters and defaults stay off the page for now, and
+  `appearance` is ignored. Every choice is printed, and every number has a route.
+- A limit on ticks may be written `3.0` or `03`, and is printed even if the list has fewer boxes. If a
+  sheet has several columns of constraints, the lowest limit in any of them is printed.
 - Metadata, calculations and disabled rows aren't printed. A visible question whose answer the
   tablet calculates is refused.
 - A question is read-only unless its `read_only` is empty, no, false or false(). It's printed like

@@ -68,8 +68,8 @@ choices that go with them. A dialect is part of a name, so `"Kurdish (Sorani)"` 
 or if it fits several of their columns equally, as `Kurdish` would. Text that's missing in the chosen
 language comes from another.
 
-Read any warnings before you make copies: they name questions that are never asked, and labels that
-read like a jump.
+Read any warnings before you make copies: they name questions that are never asked, labels that read
+like a jump, and limits on ticks that the page can't show.
 
 `compare` puts interviews through both forms, and reports any that differ and any question that never
 came up. It makes up 1,000 (`--samples`, `--seed`), or reads them from `--interviews`, a CSV with a
@@ -138,8 +138,16 @@ within that, and include no copies, one and several.
   compared with `''`. A condition's number has at most 12 digits before its point and 6 after it.
 - **Counting ticks:** `count-selected(${q})` of an earlier `select_multiple` can be compared with a
   number, as an integer's answer can. A question that's blank or was skipped has 0 ticks.
-- **Left off the page, for now:** constraints, choice filters and defaults. So an interviewer can
-  record an answer that a tablet would refuse.
+- **A limit on ticks:** a `select_multiple` says "Tick at most 3." if its constraint is
+  `count-selected(.) <= 3` or `count-selected(.) < 4`, however it's spaced, for any whole limit from 1
+  up. So it does if that's one of the parts that `and` joins at the constraint's top level, and of
+  several limits it gives the lowest. The other parts are left off, with no warning.
+  Any other constraint keeps "Tick all that apply.", and `print` warns of it, with the row, if it has
+  `count-selected`. That includes a minimum, an exact number, a limit that's in parentheses, beside an
+  `or` or taken from an answer, and `3 >= count-selected(.)`. No constraint gets a form refused, or
+  changes a route or `compare`, so more ticks than the limit still have a route.
+- **Left off the page, for now:** all other constraints, choice filters and defaults. So an interviewer
+  can record an answer that a tablet would refuse.
 - **Refused, with the row:** other types and functions, arithmetic, comparing two answers, and a
   condition on a read-only question, a later question or any calculation but a copy's number. So are a
   repeat that's inside another, never ends or crosses a group's edge, any other `repeat_count` or
@@ -214,8 +222,8 @@ tablet with its own reading of XPath. Neither shares any code with the program. 
 every label and title is read back from the text, and adding markup must change nothing.
 
 ## The code
-`xlsform`, `markup`, `relevance` and `comparison` read a `form`. `translate` derives the `paper` from
-the `knowledge` along each route, which is kept in a decision `diagram`. `layout` numbers one page,
-and `pages` lays out the main page and a sheet for each repeat. `printing`, `wording` and `labels`
-write them out. `samples` and `tally` do the comparing. The main claims are in src/pages.stet,
-src/layout.stet and src/translate.stet.
+`xlsform`, `languages`, `markup`, `constraint`, `relevance` and `comparison` read a `form`.
+`translate` derives the `paper` from the `knowledge` along each route, which is kept in a decision
+`diagram`. `layout` numbers one page, and `pages` lays out the main page and a sheet for each repeat.
+`printing`, `wording` and `labels` write them out. `samples` and `tally` do the comparing. The main
+claims are in src/pages.stet, src/layout.stet and src/translate.stet.

@@ -1,4 +1,5 @@
 // The digital form, and how a tablet goes through it.
+import big { Nat }
 import ./condition { Answer, Condition, answer_at }
 
 // `name` is what a tablet stores, so its quotes are straight.
@@ -20,6 +21,7 @@ pub data Question {
   relevance: Condition = :constant(true),  // This includes the conditions of its groups.
   label: Text = "",
   hint: Text = "",
+  most_ticks: Nat? = none,    // This is only printed. An answer with more still has a route.
   headings: List<Text> = [],  // The titles of the groups that begin here.
   ongoing_groups: Size = 0,   // How many titled groups hold both this question and the one before.
 }

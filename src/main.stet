@@ -11,7 +11,7 @@ import ./printing
 import ./samples { Inventor }
 import ./sheet { Problem }
 import ./tally { Tally }
-import ./xlsform
+import ./xlsform { Survey }
 
 // Turns an XLSForm's relevance conditions into go-to instructions for a paper form.
 data Options { command: Command }
@@ -55,7 +55,7 @@ fn report(exit_code: u8, message: Str) -> u8 {
 
 fn warn(message: Str) { _ = report(0, "warning: {message}") }
 
-fn read_form(survey_file: cli.File, choices_file: cli.File?, wanted: Text? = none) -> Form {
+fn read_survey(survey_file: cli.File, choices_file: cli.File?, wanted: Text? = none) -> Survey {
   rows = sheet.open("survey", io.read_text(survey_file.path()))
   language = languages.choose(rows, wanted)
   var lists = xlsform.Lists()
@@ -65,11 +65,13 @@ fn read_form(survey_file: cli.File, choices_file: cli.File?, wanted: Text? = non
 
   survey = xlsform.read_survey(rows, lists, language)
   for warning in survey.warnings { warn(warning.message()) }
-  survey.form
+  survey
 }
 
 fn print(source: Source) -> Outcome {
-  digital = read_form(source.survey, source.choices, source.language)
+  survey = read_survey(source.survey, source.choices, source.language)
+  for warning in survey.page_warnings { warn(warning.message()) }
+  digital = survey.form
   laid_out = pages.lay_out(digital)
   warn_of_page(digital.questions, laid_out.main)
   for index, roster in laid_out.rosters {
@@ -89,7 +91,7 @@ fn warn_of_page(questions: [Question], laid_out: Layout) {
 }
 
 fn compare(options: Compare) -> Outcome {
-  digital = read_form(options.survey, options.choices)
+  digital = read_survey(options.survey, options.choices).form
   laid_out = pages.lay_out(digital)
   var tally = Tally(digital, laid_out, options.show)
   if options.interviews is some(file) {

@@ -125,7 +125,7 @@ fn Page.add_section(edit self, section: Section, question: Question, sheet: Shee
         @add_wrapped(margin, "Copies to fill in: {wording.copies(sent.count)}")
       }
 
-      @add_answers(question.kind, directions)
+      @add_answers(question, directions)
     }
     none => @add_wrapped(margin, "(No route leads here.)")
   }
@@ -174,7 +174,8 @@ fn Page.add_question(edit self, number: Size, question: Question, opening: Str) 
   if not question.hint.is_empty() { @add_wrapped(margin, "Hint: {question.hint}") }
 }
 
-fn Page.add_answers(edit self, kind: Kind, directions: Directions) {
+fn Page.add_answers(edit self, question: Question, directions: Directions) {
+  kind = question.kind
   var rows = List<Row>()
   match kind {
     :note => {}
@@ -185,7 +186,11 @@ fn Page.add_answers(edit self, kind: Kind, directions: Directions) {
       rows.push(Row { marker: "( ) ", words: choice.label, jump: directions.beside(position) })
     }
     :select_multiple(choices) => {
-      @add_wrapped(margin, "Tick all that apply.")
+      @add_wrapped(margin, match question.most_ticks {
+        some(limit) => "Tick at most {limit.decimal()}."
+        none => "Tick all that apply."
+      })
+
       for choice in choices { @add_wrapped("{margin}[ ] ", choice.label) }
       if not directions.lines.is_empty() {
         @add_wrapped(margin, "Follow the first line that fits:")

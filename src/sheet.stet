@@ -59,11 +59,23 @@ pub fn name_parts(column: Str) -> (Text, Str) {
 
 // Finds a column by any of its names, which are written like `list_name` or `bind::relevant`.
 pub fn Sheet.column(self, names: [Str]) -> Size? {
-  @column_where(column => {
-    (first, rest) = name_parts(column)
-    usual = if rest.is_empty() { first } else { "{first}::{rest.lower_ascii()}" }
-    names.any(name => name == usual)
-  })
+  @column_where(column => is_called(column, names))
+}
+
+// Like `column`, but a sheet may have several of these.
+pub fn Sheet.columns_called(self, names: [Str]) -> List<Size> {
+  var found = List<Size>()
+  for index, column in @columns {
+    if is_called(column, names) { found.push(index) }
+  }
+
+  found
+}
+
+fn is_called(column: Str, names: [Str]) -> Bool {
+  (first, rest) = name_parts(column)
+  usual = if rest.is_empty() { first } else { "{first}::{rest.lower_ascii()}" }
+  names.any(name => name == usual)
 }
 
 pub fn Sheet.required_column(self, names: [Str]) -> Size {

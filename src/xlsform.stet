@@ -1,5 +1,7 @@
 // Reads an XLSForm's survey and choices sheets.
+import big { Nat }
 import ./condition { Answer, Condition }
+import ./constraint
 import ./form { Choice, Choices, Count, Form, Kind, Question, copy_number, max_copies }
 import ./languages { Language, Translated }
 import ./number { Step }
@@ -7,7 +9,9 @@ import ./relevance { Named, Scope }
 import ./sheet { Problem, Sheet }
 
 pub type Lists = Map<Text, List<Choice>>
-pub data Survey { form: Form, warnings: List<Problem> }
+
+// `page_warnings` are about what's printed, and have no bearing on what's asked.
+pub data Survey { form: Form, warnings: List<Problem>, page_warnings: List<Problem> }
 
 type RowType = question(Kind) | begin_group | end_group | begin_repeat | end_repeat | unseen
 
@@ -19,6 +23,7 @@ data Columns {
   read_only: Size?,
   calculation: Size?,
   disabled: Size?,
+  constraints: List<Size>,
   label: Translated,
   hint: Translated,
 }
@@ -41,6 +46,7 @@ type Builder {
   open_groups: List<Group> = [],
   open_repeat: OpenRepeat? = none,
   warnings: List<Problem> = [],
+  page_warnings: List<Problem> = [],
 }
 
 pub fn read_choices(take rows: Sheet, language: Language? = none) -> Lists {
@@ -74,6 +80,7 @@ pub fn read_survey(take rows: Sheet, lists: Lists, language: Language? = none) -
     read_only: rows.column(["read_only", "readonly", "bind::readonly"]),
     calculation: rows.column(["calculation", "calculate", "bind::calculate"]),
     disabled: rows.column(["disabled"]),
+    constraints: rows.columns_called(["constraint", "bind::constraint"]),
     label: languages.find(rows, "label", language),
     hint: languages.find(rows, "hint", language),
   }
@@ -82,7 +89,7 @@ pub fn read_survey(take rows: Sheet, lists: Lists, language: Language? = none) -
   while rows.next() { builder.add_row(rows, columns, lists) }
   if builder.open_repeat is some(repeat) { fail repeat.if_unclosed }
   if builder.open_groups.last() is some(group) { fail group.if_unclosed }
-  Survey { form: builder.form, warnings: builder.warnings }
+  Survey { form: builder.form, warnings: builder.warnings, page_warnings: builder.page_warnings }
 }
 
 fn Builder.add_row(edit self, row: Sheet, columns: Columns, lists: Lists) {
@@ -172,7 +179,8 @@ fn OpenRepeat.crossing(self, row: Sheet) -> Problem {
 fn Builder.add_question(edit self, row: Sheet, columns: Columns, kind: Kind) {
   name = row.cell(columns.name)
   if name.is_empty() and kind is not :note { fail row.problem("a question needs a name") }
-  question = @read_question(row, columns, kind, columns.hint.words(row))
+  var question = @read_question(row, columns, kind, columns.hint.words(row))
+  if kind is :select_multiple(_) { question.most_ticks = @read_most_ticks(row, columns) }
   is_editable = is_no(row.cell(columns.read_only))
   @declare(row, name, if is_editable { :question(@next_position()) } else { :read_only })
   if edit @open_repeat is some(repeat) {
@@ -209,6 +217,20 @@ fn Builder.read_question(
       .map(group => group.title),
     ongoing_groups: groups.count(group => group.is_titled() and group.first < position),
   }
+}
+
+fn Builder.read_most_ticks(edit self, row: Sheet, columns: Columns) -> Nat? {
+  cells = columns.constraints.map(column => row.cell(column))
+  limit = constraint.most_ticks(cells)
+  if limit is none and cells.any(cell => cell.contains("count-selected")) {
+    @page_warnings.push(
+      row.problem(
+        "the page can't show this constraint's count-selected(), so it says to tick all that apply"
+      )
+    )
+  }
+
+  limit
 }
 
 fn Builder.next_position(self) -> Size {

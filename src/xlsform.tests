@@ -107,6 +107,12 @@ test "a tablet shows a calculated row even if its label is only markup" {
     == "survey, row 2: the tablet calculates this answer, which paper can't do"
 }
 
+test "a second column of constraints doesn't get a form refused" {
+  header = "type,name,constraint,constraint_message,bind::constraint"
+  row = "select_multiple yn,a,count-selected(.) <= 3,count-selected(.) <= 1,count-selected(.) <= 2"
+  expect survey(row, header).form.questions[0].most_ticks == Nat.from_u64(2)
+}
+
 test "a warning has its row" {
   expect survey("select_one yn,a,\ntext,b,$\{a} = 'Yes'").warnings.map(warning => warning.message())
     == ["survey, row 3: no answer to a matches 'Yes'"]
