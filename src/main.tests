@@ -1584,3 +1584,32 @@ test "a constraint gives a list its limit or a warning, and changes nothing else
       == run_command("compare plain.csv c.csv --show --samples 5")
   })
 }
+
+test "a group that applies if any need is unmet gets one checkpoint" with scenarios {
+  (kinds, size) = each((12, 20), (14, 200), (20, 200))
+  var survey = "type,name,required,relevant\nselect_multiple aid,need,yes,\n"
+  var choices = "list_name,name\nyn,y\nyn,n\n", unmet = List<Text>()
+  var checkpoint = "CHECKPOINT. Is this true?\n      - AT LEAST ONE of these holds:\n"
+  for kind in 0..kinds {
+    choices.add("aid,{kind}\n")
+    survey.add("text,why{kind},yes,\"selected($\{need},'{kind}')\"\n")
+    unmet.push("(selected($\{need},'{kind}') and not(selected($\{got},'{kind}')))")
+    checkpoint.add("        - ALL of these hold:\n          - At 1, \"{kind}\" is ticked\n")
+    checkpoint.add("          - At {2 * kinds + 1}, \"{kind}\" is NOT ticked\n")
+  }
+
+  survey.add("select_multiple aid,got,yes,\nbegin_group,unmet,,\"{unmet.join(" or ")}\"\n")
+  var ending = "{2 * kinds + 2}. {checkpoint}      ( ) True\n      ( ) False  -> go to END\n\n"
+  for index in 0..size {
+    survey.add("select_one yn,q{index},yes,\n")
+    number = "{2 * kinds + 3 + index}".pad_start(4)
+    ending.add("{number}. q{index} [q{index}]\n      ( ) y\n      ( ) n\n\n")
+  }
+
+  with_tool(() => {
+    write_file("s.csv", "{survey}end_group,,,\n")
+    write_file("c.csv", choices)
+    page = run_command("print s.csv c.csv").stdout
+    expect page.count("CHECKPOINT") == kinds and page.ends_with("{ending}END\n")
+  })
+}
