@@ -75,6 +75,19 @@ pub spec fn Condition.mentions(self, wanted: Int) -> Bool {
   }
 }
 
+// Says whether `part` is one of the conditions that "and" joins to make this one.
+pub spec fn Condition.requires(self, part: Condition) -> Bool {
+  match self {
+    :both(left, right) => left.requires(part) or right.requires(part)
+    else => self == part
+  }
+}
+
+// Says whether "and" joins the same conditions in both, in whatever order and grouping.
+pub spec fn Condition.is_same_as(self, other: Condition) -> Bool {
+  every part: Condition { @requires(part) == other.requires(part) }
+}
+
 // Later answers can't change whether a condition on earlier ones is true.
 pub proof fn Condition.ignores_later(self, sheet: [Answer], longer: [Answer]) {
   about @is_true(sheet), @is_true(longer)

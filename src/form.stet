@@ -165,6 +165,12 @@ pub spec fn is_asked(questions: [Question], sheet: [Answer], position: Int) -> B
   0 <= position < questions.size and questions[position].relevance.is_true(sheet)
 }
 
+// Says whether a question has the same conditions as the one before it.
+pub spec fn is_like_previous(questions: [Question], position: Int) -> Bool {
+  0 < position < questions.size
+    and questions[position].relevance.is_same_as(questions[position - 1].relevance)
+}
+
 // Says whether a tablet could end up with this sheet.
 pub spec fn is_recordable(questions: [Question], sheet: [Answer]) -> Bool {
   sheet.size == questions.size and every position in 0..questions.size {

@@ -1,6 +1,8 @@
 import random
 import ./form { copy_number }
-import ./small_forms { form_of, item, random_form_with_repeats, random_household, ticked, yes_no }
+import ./small_forms {
+  boxes, form_of, item, random_form, random_form_with_repeats, random_household, ticked, yes_no,
+}
 
 fn at_least(question: Size, low: Int) -> Condition {
   :fact(question, Test { property: :between(low, Int.max_value()) })
@@ -94,4 +96,88 @@ test "other answers on one copy change nothing on the other pages" (seed: Int) {
       expect after == before
     }
   }
+}
+
+type Effort = Int where 0 <= it <= 20
+
+test "neighbors with the same conditions need one checkpoint at most, on any page" (
+  seed: Int,
+  effort: Effort,
+) {
+  var rng = random.new(seed)
+  drawn = random_form(seed, 6).questions
+  conditions = drawn[3..].map(question => question.relevance)
+  neighbors = drawn.map(question => {
+    Question { ..question, relevance: condition.all_of(rng.sample(conditions, conditions.size)) }
+  })
+
+  var digital = form_of(drawn + neighbors)
+  digital.add_repeat(item(drawn[2].relevance), :as_needed, neighbors)
+  printed = lay_out(digital, effort)
+  for sections in [printed.main.sections[7..12], printed.rosters[0].page.sections[2..]] {
+    expect sections.all(section => section.checkpoint is none)
+  }
+}
+
+// Asks which kinds of aid are needed and which were received, and then has a group that applies if
+// any need is unmet, or else if none is. The seed alone decides what's in and after that group.
+fn unmet_needs(seed: Int, kinds: Size) -> (Form, Size) {
+  var rng = random.new(seed), digital = Form(), lists = List<Size>()
+  for _ in 0..rng.between(2, 3) {
+    list = digital.questions.size
+    digital.add(Question { ..boxes(kinds), is_required: rng.chance(0.5) })
+    if lists.is_empty() or rng.chance(0.5) {
+      for kind in 0..kinds { digital.add(yes_no(ticked(list, kind))) }
+    }
+
+    lists.push(list)
+  }
+
+  is_by_follow_up = rng.chance(0.3)
+  unmet = condition.any_of(List.filled_by(kinds, kind => {
+    need = if is_by_follow_up { ticked(1 + kind, 0) } else { ticked(0, kind) }
+    condition.all_of([need] + lists[1..].map(list => ticked(list, kind).negated()))
+  }))
+
+  group = if rng.chance(0.7) { unmet } else { unmet.negated() }
+  digital.add(yes_no())
+  first = digital.questions.size
+  digital.add(yes_no(group))
+  for _ in 0..10 {
+    next = digital.questions.size
+    match rng.below(6) {
+      0 => digital.add(yes_no(:both(group, ticked(next - 1, 0))))
+      1 => digital.add(yes_no(:both(group, ticked(first, 1))))
+      2 => digital.add(yes_no(:both(group, ticked(lists[rng.below(lists.size)], 1))))
+      3 => digital.add_repeat(item(group), :as_needed, [yes_no(), yes_no(ticked(first, 0))])
+      else => digital.add(yes_no(group))
+    }
+  }
+
+  digital.add(yes_no(if rng.chance(0.5) { group.negated() } else { :constant(true) }))
+  (digital, first)
+}
+
+// Lists how far each checkpoint jumps, from the group on. A jump to the end counts as 0.
+fn group_checkpoints(seed: Int, kinds: Size) -> List<Int?> {
+  (digital, first) = unmet_needs(seed, kinds)
+  printed = lay_out(digital)
+  sections =
+    printed.main.sections[first..] + printed.rosters.flat_map(roster => roster.page.sections)
+  sections.map(
+    section => section.checkpoint.map(checkpoint => if checkpoint.if_false is :number(to) {
+      to - checkpoint.number
+    } else {
+      0
+    })
+  )
+}
+
+type Kinds = Int where 5 <= it <= 24
+
+test "a group gets the same checkpoints, however many kinds of need it depends on" (
+  seed: Int,
+  kinds: Kinds,
+) {
+  expect group_checkpoints(seed, kinds) == group_checkpoints(seed, 4)
 }

@@ -3,7 +3,7 @@
 import ./cases
 import ./condition { Answer, Test }
 import ./diagram { Region, World, everywhere, nowhere, usual_effort }
-import ./form { Form, comes_to, is_asked, is_recordable }
+import ./form { Form, comes_to, is_asked, is_like_previous, is_recordable }
 import ./knowledge { Knowledge }
 import ./paper { Checkpoint, Exits, Paper, Route, Step, Target, course, first_fit, keeps_pace }
 
@@ -67,6 +67,11 @@ pub fn translate(digital: Form, effort: Size = usual_effort, first: Size = 0) ->
 
   // A checkpoint only looks back.
   claim every position, step in result.steps { step.looks_before(position) }
+
+  // Neighbors with the same conditions need one checkpoint at most, however little effort is spent.
+  claim every position, step in result.steps {
+    if is_like_previous(digital.questions, position) { step.checkpoint is none }
+  }
 
   claim every position, step in result.steps {
     if position >= first { step.exits.has_cases_for(digital.questions[position]) }
