@@ -21,6 +21,8 @@ None.
 10. To follow a line about the number of ticks, an interviewer only has to count those at one question.
 11. Text that the form has in the language that was asked for is printed in that language.
 12. Every jump is printed within 80 columns, and wrapping loses no visible character.
+13. Neighboring questions on a page that have the same conditions need one checkpoint at most, however
+    tangled those are.
 
 ## Other rules that a user would notice
 - The form language is XLSForm, with its sheets saved as CSV.
@@ -57,6 +59,8 @@ None.
 - Conditions that are too tangled to work out exactly may get a needless or a wordy checkpoint, which
   is acceptable, since it never changes what's asked. A question that they rule out may then be
   printed as usual, with no warning, though it's never asked.
+- Two questions have the same conditions if `and` joins the same ones, in any order, whether they're
+  a group's or the question's own.
 - A curled quote counts as a straight one, in a condition, a choice's name and an interview.
 - A number question's answer is compared as a number even with a quoted value, so 2.5 equals '2.50'.
 - A value that matches no answer, such as a misspelled choice, gets a warning and never matches.

@@ -178,6 +178,8 @@ it can't catch a condition that was misread, or a mistake in the printed words.
   that page or copy, whatever the earlier answers were.
 - Every answer that a tablet would take has a route. A question is marked "(No route leads here.)"
   only if no interview asks it.
+- A question on the main page has no checkpoint if it has the same conditions as the one above it,
+  however tangled they are. On a sheet, that's only tested.
 - No jump is overlooked in deciding where to repeat a group's title. Printing the title in the right
   place is only tested.
 

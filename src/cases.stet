@@ -85,7 +85,7 @@ fn ranges(edit knowledge: Knowledge, position: Size, mentioned: Set<Property>) -
 
     passes = knowledge.answer_passes(position, Test { property: :between(low, high) })
     known = knowledge.meet(knowledge.asked[position].yes, passes.yes)
-    target = knowledge.destination(known, position + 1)
+    target = knowledge.destination(known, position + 1, has_asked: true)
     if previous == target { _ = cases.pop() } else { start = low }
     cases.push(Test { property: :between(start, high) })
     previous = target
@@ -110,7 +110,7 @@ fn decisive_ticks(
     + [Test { property: :answered, expected: false }]
     + tick_ranges(properties)
   var cases = List<Test>(), rest = knowledge.asked[position].yes
-  while knowledge.destination(rest, position + 1) is :checkpoint(_) {
+  while knowledge.destination(rest, position + 1, has_asked: true) is :checkpoint(_) {
     found = find_decisive(edit knowledge, position, rest, candidates) else break
     test = candidates.remove(found)
     rest = knowledge.meet(rest, knowledge.answer_passes(position, test).no)
@@ -141,7 +141,8 @@ fn find_decisive(edit knowledge: Knowledge, position: Size, rest: Region, tests:
 
   for index, test in tests {
     known = knowledge.meet(rest, knowledge.answer_passes(position, test).yes)
-    if known != nowhere and knowledge.destination(known, position + 1) is not :checkpoint(_) {
+    if known != nowhere
+        and knowledge.destination(known, position + 1, has_asked: true) is not :checkpoint(_) {
       return index
     }
   }

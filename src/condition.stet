@@ -88,6 +88,27 @@ pub spec fn Condition.is_same_as(self, other: Condition) -> Bool {
   every part: Condition { @requires(part) == other.requires(part) }
 }
 
+proof fn Condition.is_true_by_parts(self, sheet: [Answer]) {
+  claim @is_true(sheet) == every part: Condition {
+    if @requires(part) { part.is_true(sheet) }
+  }
+
+  if self is :both(left, right) {
+    left.is_true_by_parts(sheet)
+    right.is_true_by_parts(sheet)
+  } else {
+    prove @requires(self)
+  }
+}
+
+pub proof fn Condition.agrees_with_same(self, other: Condition, sheet: [Answer]) {
+  require @is_same_as(other)
+  claim @is_true(sheet) == other.is_true(sheet)
+
+  @is_true_by_parts(sheet)
+  other.is_true_by_parts(sheet)
+}
+
 // Later answers can't change whether a condition on earlier ones is true.
 pub proof fn Condition.ignores_later(self, sheet: [Answer], longer: [Answer]) {
   about @is_true(sheet), @is_true(longer)
@@ -131,6 +152,25 @@ pub fn Condition.facts(self) -> List<(Size, Property)> {
     :fact(question, test) => [(question, test.property)]
     :both(left, right) | :either(left, right) => left.facts() + right.facts()
   }
+}
+
+// Flattens a run of "and", or a run of "or", into one list.
+pub fn Condition.parts(self, is_both: Bool) -> List<Condition> {
+  claim if is_both {
+    every part: Condition { result.has(part) == @requires(part) }
+  }
+
+  match self {
+    :both(left, right) if is_both => left.parts(is_both) + right.parts(is_both)
+    :either(left, right) if not is_both => left.parts(is_both) + right.parts(is_both)
+    else => [self]
+  }
+}
+
+pub fn Condition.has_same_parts(self, other: Condition) -> Bool {
+  claim result == @is_same_as(other)
+
+  self == other or Set.of(@parts(is_both: true)) == Set.of(other.parts(is_both: true))
 }
 
 pub fn Condition.negated(self) -> Condition {

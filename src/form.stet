@@ -171,6 +171,15 @@ pub spec fn is_like_previous(questions: [Question], position: Int) -> Bool {
     and questions[position].relevance.is_same_as(questions[position - 1].relevance)
 }
 
+pub proof fn is_asked_like_previous(questions: [Question], position: Int) {
+  require is_like_previous(questions, position)
+  claim every sheet: [Answer] {
+    is_asked(questions, sheet, position) == is_asked(questions, sheet, position - 1)
+  } by {
+    questions[position].relevance.agrees_with_same(questions[position - 1].relevance, sheet)
+  }
+}
+
 // Says whether a tablet could end up with this sheet.
 pub spec fn is_recordable(questions: [Question], sheet: [Answer]) -> Bool {
   sheet.size == questions.size and every position in 0..questions.size {

@@ -2,7 +2,7 @@
 // interviews that may have taken it.
 import ./condition { Answer, Condition, Property, Test, answer_at }
 import ./diagram { Cut, Diagram, Reading, Region, World, everywhere, nowhere }
-import ./form { Question, is_asked, is_recordable }
+import ./form { Question, is_asked, is_asked_like_previous, is_like_previous, is_recordable }
 import ./ordering
 import ./paper { Target }
 
@@ -14,9 +14,15 @@ pub type Knowledge {
   pub readonly questions: [Question],
   diagram: Diagram,
   ranks: Map<Reading, Int>,
+  // Whether each question has the same conditions as the one before. That's known without the
+  // diagram, so it holds however tangled they are.
+  like_previous: List<Bool>,
   pub readonly asked: List<Split> = [],  // Whether each question is asked.
 }
-  claim @asked.size <= @questions.size
+  claim @asked.size <= @questions.size and @like_previous.size == @questions.size
+  claim every position, is_like in @like_previous {
+    is_like == is_like_previous(@questions, position)
+  }
   claim every world: World {
     if @diagram.admits(world) and is_recordable(@questions, world.sheet) {
       every position, split in @asked {
@@ -61,10 +67,20 @@ pub fn Knowledge.new(questions: [Question], effort: Size) -> Knowledge {
     questions,
     diagram: Diagram(effort),
     ranks: ordering.ranks(questions),
+    like_previous: List.filled_by(
+      questions.size,
+      at => at > 0 and questions[at].relevance.has_same_parts(questions[at - 1].relevance),
+    ),
   }
 
-  for question in questions {
-    asked = knowledge.split(question.relevance)
+  for position, question in questions {
+    asked = if knowledge.like_previous[position] {
+      proof is_asked_like_previous(questions, position)
+      knowledge.asked[position - 1]
+    } else {
+      knowledge.split(question.relevance)
+    }
+
     knowledge.asked.push(asked)
   }
 
@@ -105,19 +121,33 @@ pub fn Knowledge.verdict(edit self, known: Region, split: Split) -> Bool? {
 
 // Passes over the questions that none of these interviews ask, starting at `from`. If they all ask
 // the next one, it's their destination. If only some do, it takes a checkpoint to tell them apart.
-pub fn Knowledge.destination(edit self, known: Region, from: Size) -> Target {
+// `has_asked` says whether they asked the question before `from`, or passed over it.
+pub fn Knowledge.destination(edit self, known: Region, from: Size, has_asked: Bool) -> Target {
   require @asked.size == @questions.size
   claim @follows(old self)
   claim result.is_ahead(from, @questions.size)
+  claim if result is :checkpoint(position) { not is_like_previous(@questions, position) }
   claim every world: World {
-    if @admits(world) and world.has(known) { result.is_on_course(@questions, world.sheet, from) }
+    if @admits(world)
+        and world.has(known)
+        and is_asked(@questions, world.sheet, from - 1) == has_asked {
+      result.is_on_course(@questions, world.sheet, from)
+    }
   }
 
   for position in from..@asked.size {
     invariant every world: World {
-      if @admits(world) and world.has(known) {
+      if @admits(world)
+          and world.has(known)
+          and is_asked(@questions, world.sheet, from - 1) == has_asked {
         every passed in from..position { not is_asked(@questions, world.sheet, passed) }
       }
+    }
+
+    if @like_previous[position] {
+      proof is_asked_like_previous(@questions, position)
+      if position == from and has_asked and known != nowhere { return :question(position) }
+      continue
     }
 
     all_ask = @verdict(known, @asked[position]) else return :checkpoint(position)

@@ -5,7 +5,8 @@ part proofs/layout
 import ./condition { Answer, Condition, Test, answer_at, is_copied }
 import ./diagram { usual_effort }
 import ./form {
-  Form, Interview, Question, asked_before, comes_to, is_asked, is_filled_from, is_recordable,
+  Form, Interview, Question, asked_before, comes_to, is_asked, is_filled_from, is_like_previous,
+  is_recordable,
 }
 import ./paper { Paper, Target, course, first_fit }
 import ./translate { translate }
@@ -314,6 +315,11 @@ pub fn lay_out(
     }
   }
 
+  // Neighbors with the same conditions need one checkpoint at most.
+  claim every position, section in result.sections {
+    if is_like_previous(digital.questions, earlier.size + position) { section.checkpoint is none }
+  }
+
   // A question has room for an answer if any interview asks it.
   claim every sheet: [Answer] {
     every position, section in result.sections {
@@ -330,6 +336,10 @@ pub fn lay_out(
 fn Plan.new(digital: Form, effort: Size, earlier: [Size], after: Size) -> Plan {
   proved require every number in earlier { number <= after }
   claim result.questions == digital.questions and result.after == after
+  claim every position, step in result.derived.steps {
+    if is_like_previous(digital.questions, position) { step.checkpoint is none }
+  }
+
   claim result.derived.first == earlier.size and earlier.is_prefix_of(result.numbers)
   claim if not earlier.is_empty() {
     result.derived.start == :question(earlier.size)

@@ -5,7 +5,7 @@ import ./condition { Answer, Condition, Test, answer_at, is_copied }
 import ./diagram { usual_effort }
 import ./form {
   Count, Form, Household, Interview, Question, Repeat, Visit, are_copies_of, asked_before, comes_to,
-  is_asked, is_filled_from, is_in_order, is_recordable,
+  is_asked, is_filled_from, is_in_order, is_like_previous, is_recordable,
 }
 import ./layout { Layout }
 
@@ -81,6 +81,10 @@ spec fn Roster.looks_back(self, main: Layout) -> Bool {
 pub fn lay_out(digital: Form, effort: Size = usual_effort) -> Pages {
   claim result.is_for(digital)
   claim keeps_to_itself(result.main, 0)
+  claim every position, section in result.main.sections {
+    if is_like_previous(digital.questions, position) { section.checkpoint is none }
+  }
+
   claim every index, roster in result.rosters {
     keeps_to_itself(roster.page, last_before(result.main, result.rosters, index))
       and roster.page.start is none

@@ -13,6 +13,9 @@ type Translator {
   arrivals: List<Region?>,
 }
   claim @arrivals.size == @knowledge.questions.size and @arrivals.size == @knowledge.asked.size
+  claim every position, arriving in @arrivals {
+    if is_like_previous(@knowledge.questions, position) { arriving is none }
+  }
 
 // Says whether a checkpoint has been told that this interview is coming.
 spec fn Translator.expects(self, position: Int, world: World) -> Bool {
@@ -101,7 +104,12 @@ pub fn translate(digital: Form, effort: Size = usual_effort, first: Size = 0) ->
   }
 
   mentions = cases.mentions(questions)
-  start: Target = if first == 0 { translator.send(everywhere, 0) } else { :question(first) }
+  start: Target = if first == 0 {
+    translator.send(everywhere, 0, has_asked: false)
+  } else {
+    :question(first)
+  }
+
   var steps =
     List.filled(first, Step { checkpoint: none, exits: Exits { routes: [], otherwise: none } })
   for position in first..questions.size {
@@ -156,13 +164,17 @@ pub fn translate(digital: Form, effort: Size = usual_effort, first: Size = 0) ->
 }
 
 // Returns where these interviews go next, and tells a checkpoint that they're coming.
-fn Translator.send(edit self, known: Region, from: Size) -> Target {
+fn Translator.send(edit self, known: Region, from: Size, has_asked: Bool) -> Target {
   claim @follows(old self, from) and @will_print(result, from)
   claim every world: World {
-    if @knowledge.admits(world) and world.has(known) { @guides(result, world, from) }
+    if @knowledge.admits(world)
+        and world.has(known)
+        and is_asked(@knowledge.questions, world.sheet, from - 1) == has_asked {
+      @guides(result, world, from)
+    }
   }
 
-  target = @knowledge.destination(known, from)
+  target = @knowledge.destination(known, from, has_asked)
   if target is :checkpoint(position) {
     @arrivals[position] = @knowledge.join(@arrivals[position] else nowhere, known)
   }
@@ -190,7 +202,7 @@ fn Translator.checkpoint(edit self, position: Size) -> Checkpoint? {
   turned_away = @knowledge.meet(known, @knowledge.asked[position].no)
   Checkpoint {
     condition: @knowledge.simplify(known, @knowledge.questions[position].relevance),
-    otherwise: @send(turned_away, position + 1),
+    otherwise: @send(turned_away, position + 1, has_asked: false),
   }
 }
 
@@ -222,9 +234,12 @@ fn Translator.exits(edit self, position: Size, tests: [Test]) -> Exits {
 
     passes = @knowledge.answer_passes(position, test)
     known = @knowledge.meet(rest, passes.yes)
-    routes.push(Route { test, to: @send(known, position + 1) })
+    routes.push(Route { test, to: @send(known, position + 1, has_asked: true) })
     rest = @knowledge.meet(rest, passes.no)
   }
 
-  Exits { routes, otherwise: if rest == nowhere { none } else { @send(rest, position + 1) } }
+  Exits {
+    routes,
+    otherwise: if rest == nowhere { none } else { @send(rest, position + 1, has_asked: true) },
+  }
 }

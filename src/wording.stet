@@ -37,20 +37,11 @@ pub fn outline(whole: Condition, kinds: Map<Size, Kind>) -> List<(Int, Text)> {
   }
 
   var lines: List<(Int, Text)> = [(0, title)]
-  for part in parts(whole, is_both: whole is :both(_, _)) {
+  for part in whole.parts(is_both: whole is :both(_, _)) {
     for (depth, line) in outline(part, kinds) { lines.push((depth + 1, line)) }
   }
 
   lines
-}
-
-// Flattens a run of "and", or a run of "or", into one list.
-fn parts(whole: Condition, is_both: Bool) -> List<Condition> {
-  match whole {
-    :both(left, right) if is_both => parts(left, is_both) + parts(right, is_both)
-    :either(left, right) if not is_both => parts(left, is_both) + parts(right, is_both)
-    else => [whole]
-  }
 }
 
 fn fact(test: Test, kind: Kind) -> Text {
