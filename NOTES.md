@@ -57,8 +57,11 @@ None.
   range between two of the conditions' numbers, such as "at least 2 and at most 3".
 - For a number of ticks, the opposite of "at least 2" is worded "at most 1", and that of "2" is "NOT 2".
 - Conditions that are too tangled to work out exactly may get a needless or a wordy checkpoint, which
-  is acceptable, since it never changes what's asked. A question that they rule out may then be
-  printed as usual, with no warning, though it's never asked.
+  is acceptable, since it never changes what's asked. A group with such a condition may have it
+  checked again at and after each follow-up. A question that they rule out may then be printed as
+  usual, with no warning, though it's never asked.
+- A condition that pairs up two lists' boxes, such as "any need is unmet", isn't too tangled. Its
+  group gets one checkpoint, whose False jumps past it, with or without follow-ups and rosters.
 - Two questions have the same conditions if `and` joins the same ones, in any order, whether they're
   a group's or the question's own.
 - A curled quote counts as a straight one, in a condition, a choice's name and an interview.

@@ -206,8 +206,9 @@ Four steps in reading a condition are proved too, once its text has been taken a
   where they say to carry on, that only one of a number's ranges fits, and that no two choices in a
   list look alike.
 - Where groups' titles are printed, moving a label's own number, and dropping markup but no words.
-- That no checkpoint is needless, on small forms and a few large ones. A condition on a dozen or
-  more follow-ups can get needless ones, and so can a `select_multiple` (NOTES.md).
+- That no checkpoint is needless, on small forms and a few large ones, such as a group that applies
+  if any of 100 needs is unmet. A condition that ties a dozen or more answers together in several ways
+  can get needless ones, and so can a `select_multiple` (NOTES.md).
 - That a number of ticks gets a line wherever it settles the route, and that a question which needs
   more ticks than there are boxes gets its warning.
 - Reading and making up interviews, including that no box is ticked twice, and the report.

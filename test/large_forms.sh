@@ -81,6 +81,37 @@ survey 'for (i = 0; i < 60; i++) ask(yn, "q" i, "")
   }'
 check
 
+echo "a group of 2,000 questions under such a condition"
+survey 'for (i = 0; i < 60; i++) ask(yn, "q" i, "")
+  any = "false()"
+  for (step = 1; step < 60; step += 13) {
+    for (i = 0; i < 60; i++) any = any " or " is("q" i, "y") " and " is("q" (i + step) % 60, "y")
+  }
+  ask("begin_group", "g", any)
+  for (i = 0; i < 2000; i++) ask(yn, "z" i, "")
+  ask("end_group", "", "")'
+check
+expect_checkpoints 1
+
+for kinds in 12 14 20 100; do
+  echo "a group with 200 questions, follow-ups and rosters, for any of $kinds needs that's unmet"
+  survey 'ask("select_multiple asset", "need", ""); unmet = "false()"
+    for (i = 0; i < '$kinds'; i++) {
+      needed = "selected(${need}, \047c" i "\047)"; ask("text", "why" i, needed)
+      unmet = unmet " or " needed " and not(selected(${got}, \047c" i "\047))"
+    }
+    ask("select_multiple asset", "got", ""); ask("begin_group", "g", unmet)
+    for (i = 0; i < 200; i++) {
+      ask(yn, "q" i, ""); ask("text", "f" i, is("q" i, "y"))
+      if (i % 20 == 0) { ask("begin_repeat", "r" i, ""); ask(yn, "a" i, ""); ask("end_repeat", "", "") }
+    }
+    ask("end_group", "", "")'
+  "$PROGRAM" print survey.csv choices.csv > paper.txt
+  expect_checkpoints "$kinds"
+  test "$(grep -c 'False  -> go to END$' paper.txt)" = 1
+  "$PROGRAM" compare survey.csv choices.csv --samples 200 | grep -q 'in 200 of 200 interviews'
+done
+
 echo "20,000 numbered groups with markup, each of which can be entered halfway"
 awk 'BEGIN {
   print "type,name,label,required,relevant"
