@@ -1,7 +1,11 @@
 # Notes
 
 ## Open questions about the spec
-None.
+- Should `(count-selected(.) <= 3)`, in parentheses, or `3 >= count-selected(.)` print a limit? They
+  weren't among the forms that were asked for, so for now they get the warning.
+- In a checkpoint that's nested ten or more deep, a word of 52 columns or fewer can be broken too. If
+  another choice differs only by a space just there, the checkpoint seems to name either. Should all
+  choices that differ only by a space, such as "Ice cream" and "Icecream", get their names?
 
 ## Rules that must always hold
 1. For the same answers, the paper form asks exactly the questions that the tablet asks, in the
@@ -77,7 +81,7 @@ None.
   If one has a word of over 52 columns, which a line's end may break, no spaces count at all.
 - A zero-width space at the start of a word isn't a place to break it. A letter is only parted from
   its marks if together they're wider than a line. A checkpoint's words stay whole where it's nested
-  so deep that fewer than two columns are left.
+  so deep that fewer than six columns are left.
 - Markup is dropped once, tags before `**`, and every other rule about text applies to what's left.
   Text that's only markup counts as empty: another language's is used, or else a question's hint, or
   else a question's or a choice's name. But a calculation whose label or hint is only markup is still

@@ -60,7 +60,7 @@ dropped in pairs from the left, and an odd last one stays. All else is printed a
 Lines wrap at spaces, to keep within 80 columns. A word that's too wide for a whole line, as Chinese or
 Khmer text often is, starts a line. It's broken after the last zero-width space that fits, or else
 after the last character that does, with no hyphen. A letter keeps its marks, and a Chinese character
-takes two columns. Only a checkpoint that's nested over 35 deep can run off the page.
+takes two columns. Only a checkpoint that's nested over 33 deep can run off the page.
 
 `--language French` or `--language fr` picks the labels in `label::French (fr)`, and the hints and
 choices that go with them. A dialect is part of a name, so `"Kurdish (Sorani)"` or `ckb` picks

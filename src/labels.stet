@@ -142,9 +142,11 @@ fn find_alike(choices: [Choice]) -> List<Size> {
       .filter(choice => may_be_broken(choice.label))
       .map(choice => look_of(choice.label).replace(" ", ""))
   )
-  for edit look in looks {
-    unspaced = look.replace(" ", "")
-    if broken.has(unspaced) { look = unspaced }
+  if not broken.is_empty() {
+    for edit look in looks {
+      unspaced = look.replace(" ", "")
+      if broken.has(unspaced) { look = unspaced }
+    }
   }
 
   var counts = Map<Text, Int>(), alike = List<Size>()
@@ -160,7 +162,8 @@ fn find_alike(choices: [Choice]) -> List<Size> {
 pub const choice_width = 52
 
 fn may_be_broken(label: Str) -> Bool {
-  tidy(label).words().any(word => unicode.display_width(word) > choice_width)
+  label.size > choice_width
+    and tidy(label).words().any(word => unicode.display_width(word) > choice_width)
 }
 
 // Paper doesn't show the kind or number of spaces, invisible characters, or how an accent was

@@ -12,7 +12,7 @@ const page_width = 80
 const margin = "      "
 const arrow = "  -> "
 const jump_width = 18  // The least room that's kept at the end of a line for its jump.
-const widest_character = 2
+const least_room = 6   // A checkpoint that leaves less, for a word like "ticked", is too deep.
 
 const guidance = """
   Go down the page in order, unless an instruction sends you further on. Leave blank whatever you jump over. A checkpoint is for you to answer from earlier answers, so don't read it aloud.
@@ -254,8 +254,8 @@ fn wrap(prefix: Str, words: Str, width: Int) -> List<Text> {
 
 // Puts a line break before each piece of a word that's too wide for a line.
 fn with_breaks(words: Str, room: Int) -> Text {
-  // A checkpoint can be nested so deep that not even one character fits.
-  if room < widest_character { return words }
+  // No text has more columns than bytes.
+  if words.size <= room or room < least_room { return words }
   var text = ""
   for word in words.words() {
     is_too_wide = unicode.display_width(word) > room

@@ -310,7 +310,7 @@ fn plainly_wrapped(words: [List<Size>], room: Int) -> List<Text> {
   lines
 }
 
-type Room = Int where 2 <= it <= 76
+type Room = Int where least_room <= it <= 76
 
 test "words of any width wrap as a plain model's do" (seed: Int, room: Room) {
   var rng = random.new(seed)
@@ -365,11 +365,11 @@ test "a word that's broken can't make two choices look alike" {
 }
 
 test "a word that opens with a zero-width space leaves no blank line" {
-  expect wrap("", "\u{200b}abcde", 3) == ["\u{200b}abc", "de"]
+  expect wrap("", "\u{200b}abcdefgh", 6) == ["\u{200b}abcdef", "gh"]
 }
 
 test "a checkpoint that's too deep for the page keeps its words whole" {
-  expect wrap("- ", "At 12, 不够", each(-5, 2, 3)) == ["- At", "  12,", "  不够"]
+  expect wrap("- ", "At 123, ticked", each(-5, 2, 3, 7)) == ["- At", "  123,", "  ticked"]
 }
 
 test "a jump to the end of any sheet is within 80 columns" {
