@@ -170,7 +170,13 @@ pub fn Condition.parts(self, is_both: Bool) -> List<Condition> {
 pub fn Condition.has_same_parts(self, other: Condition) -> Bool {
   claim result == @is_same_as(other)
 
-  self == other or Set.of(@parts(is_both: true)) == Set.of(other.parts(is_both: true))
+  if self == other { return true }
+  if self is not :both(_, _) and other is not :both(_, _) {
+    prove @requires(self) and not other.requires(self)
+    return false
+  }
+
+  Set.of(@parts(is_both: true)) == Set.of(other.parts(is_both: true))
 }
 
 pub fn Condition.negated(self) -> Condition {
