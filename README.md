@@ -194,6 +194,7 @@ Four steps in reading a condition are proved too, once its text has been taken a
 
 **Only tested:**
 - Reading the sheets, choosing the language, and refusing a form at the right row.
+- Finding a constraint's limit on ticks, and using a hint as a label.
 - Finding each question's groups and repeat, and applying the groups around a repeat to its item.
 - Taking conditions and counts apart: reading their numbers, turning `3 < ${q}` around, matching
   choices by name, and comparing with `''`. That includes reading `!=` as the opposite of `=`, so that
@@ -204,7 +205,7 @@ Four steps in reading a condition are proved too, once its text has been taken a
   It follows XPath's rules, and hasn't been run against a real tablet.
 - Writing the layout out as text: its digits, its words and its wrapping, the sheets' letters and
   where they say to carry on, that only one of a number's ranges fits, and that no two choices in a
-  list look alike.
+  list look alike. That includes keeping every jump within 80 columns, and losing no character.
 - Where groups' titles are printed, moving a label's own number, and dropping markup but no words.
 - That no checkpoint is needless, on small forms and a few large ones, such as a group that applies
   if any of 100 needs is unmet. A condition that ties a dozen or more answers together in several ways

@@ -1,4 +1,6 @@
 # Reviews
+The three bugs below have since been fixed. So have two of the gaps: a limit on ticks is printed, and a
+language that fits several columns is refused.
 
 ## 2027-01-07, of 2691ccb (after `count-selected()`)
 One bug, in choosing the language. I found no wrong route.
