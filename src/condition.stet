@@ -96,8 +96,6 @@ proof fn Condition.is_true_by_parts(self, sheet: [Answer]) {
   if self is :both(left, right) {
     left.is_true_by_parts(sheet)
     right.is_true_by_parts(sheet)
-  } else {
-    prove @requires(self)
   }
 }
 
@@ -105,6 +103,7 @@ pub proof fn Condition.agrees_with_same(self, other: Condition, sheet: [Answer])
   require @is_same_as(other)
   claim @is_true(sheet) == other.is_true(sheet)
 
+  // Each is true just when all of the parts that they share are.
   @is_true_by_parts(sheet)
   other.is_true_by_parts(sheet)
 }
@@ -171,10 +170,7 @@ pub fn Condition.has_same_parts(self, other: Condition) -> Bool {
   claim result == @is_same_as(other)
 
   if self == other { return true }
-  if self is not :both(_, _) and other is not :both(_, _) {
-    prove @requires(self) and not other.requires(self)
-    return false
-  }
+  if self is not :both(_, _) and other is not :both(_, _) { return false }
 
   Set.of(@parts(is_both: true)) == Set.of(other.parts(is_both: true))
 }
