@@ -27,6 +27,26 @@ test "the example is printed" with scenarios {
   })
 }
 
+const readme: Str = embed "../README.md"
+const small_survey: Str = embed "../examples/small/survey.csv"
+const small_choices: Str = embed "../examples/small/choices.csv"
+
+// Says whether README.md has just this text as one of its indented blocks.
+fn is_in_readme(text: Str) -> Bool {
+  block = text.lines().map(line => if line.is_empty() { "\n" } else { "    {line}\n" }).join("")
+  readme.cut_text(":\n\n{block}\n").1 is some(after) and not after.starts_with(" ")
+}
+
+test "README.md shows its first example's files, and all that's printed for them" with scenarios {
+  expect is_in_readme(small_survey) and is_in_readme(small_choices)
+  with_tool(() => {
+    write_file("s.csv", small_survey)
+    write_file("c.csv", small_choices)
+    result = run_command("{each("print", "compare")} s.csv c.csv")
+    expect result.exit_code == 0 and result.stderr == "" and is_in_readme(result.stdout)
+  })
+}
+
 test "the example roster is printed and compared" with scenarios {
   with_tool(() => {
     write_file("s.csv", roster_rows)

@@ -1,0 +1,3 @@
+list_name,name,label
+yes_no,yes,Yes
+yes_no,no,No
