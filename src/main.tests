@@ -2,6 +2,7 @@
 import random
 import server/scenarios { CommandResult, run_command, write_file }
 import ./pencil
+import ./tally { paper_lines }
 import ./written_forms
 
 const survey_rows: Str = embed "../examples/survey.csv"
@@ -12,19 +13,58 @@ const roster_rows: Str = embed "../examples/roster.csv"
 const roster_interviews: Str = embed "../examples/roster_interviews.csv"
 const roster_pages: Str = embed "../examples/roster.txt"
 
-fn with_tool(scene: fn()) {
-  scenarios.run(
-    main,
-    autostart: false,
-    files: [("survey.csv", survey_rows), ("choices.csv", choice_rows)],
-    scene,
-  )
+with scenarios
+
+fn run_with_files(arguments: Str, files: [(Str, Str)]) -> CommandResult {
+  var result = CommandResult {}
+  scenarios.run(main, autostart: false, () => {
+    for (name, text) in files { write_file(name, text) }
+    result = run_command(arguments)
+  })
+
+  result
 }
 
-test "the example is printed" with scenarios {
-  with_tool(() => {
-    expect run_command("print survey.csv choices.csv") == CommandResult { stdout: questionnaire }
-  })
+// Runs a command, such as "compare --show", on files with these contents.
+pub fn run_on(
+  command: Str,
+  survey: Str,
+  choices: Str? = none,
+  interviews: Str? = none,
+) -> CommandResult {
+  var arguments = "{command} survey.csv", files: List<(Str, Str)> = [("survey.csv", survey)]
+  if choices is some(text) {
+    arguments.add(" choices.csv")
+    files.push(("choices.csv", text))
+  }
+
+  if interviews is some(text) {
+    arguments.add(" --interviews interviews.csv")
+    files.push(("interviews.csv", text))
+  }
+
+  run_with_files(arguments, files)
+}
+
+pub const yes_or_no = "list_name,name,label\nyn,yes,Yes\nyn,no,No\n"
+
+// `page` is all that's printed below the guidance.
+pub fn expect_page(
+  survey: Str,
+  page: Str,
+  choices: Str = yes_or_no,
+  options: Str = "",
+  warnings: [Str] = [],
+) {
+  guidance = questionnaire.cut_text("\n\n").0
+  expect run_on("print {options}", survey, choices) == CommandResult {
+    stdout: "{guidance}\n\n{page}\n",
+    stderr: warnings.map(warning => "paperskips: warning: {warning}\n").join(""),
+  }
+}
+
+test "the example is printed" {
+  expect run_on("print", survey_rows, choice_rows) == CommandResult { stdout: questionnaire }
 }
 
 const readme: Str = embed "../README.md"
@@ -37,59 +77,47 @@ fn is_in_readme(text: Str) -> Bool {
   readme.cut_text(":\n\n{block}\n").1 is some(after) and not after.starts_with(" ")
 }
 
-test "README.md shows its first example's files, and all that's printed for them" with scenarios {
+test "README.md shows its first example's files, and all that's printed for them" {
   expect is_in_readme(small_survey) and is_in_readme(small_choices)
-  with_tool(() => {
-    write_file("s.csv", small_survey)
-    write_file("c.csv", small_choices)
-    result = run_command("{each("print", "compare")} s.csv c.csv")
-    expect result.exit_code == 0 and result.stderr == "" and is_in_readme(result.stdout)
-  })
+  result = run_on("{each("print", "compare")}", small_survey, small_choices)
+  expect result.exit_code == 0 and result.stderr == "" and is_in_readme(result.stdout)
 }
 
-test "the example roster is printed and compared" with scenarios {
-  with_tool(() => {
-    write_file("s.csv", roster_rows)
-    write_file("in.csv", roster_interviews)
-    expect run_command("print s.csv choices.csv") == CommandResult { stdout: roster_pages }
-    shown = run_command("compare s.csv choices.csv --interviews in.csv --show")
-    expect shown.stderr == "" and shown.stdout.contains("  paper:  1 2 [7] [6 7 8] 4\n")
-    expect run_command("compare s.csv choices.csv").stdout.lines() == [
-      "Both forms asked the same questions in the same order in 1,000 of 1,000 interviews.",
-      "Every question came up.",
-    ]
-  })
+test "the example roster is printed and compared" {
+  expect run_on("print", roster_rows, choice_rows) == CommandResult { stdout: roster_pages }
+  shown = run_on("compare --show", roster_rows, choice_rows, roster_interviews)
+  expect shown.stderr == "" and shown.stdout.contains("  paper:  1 2 [7] [6 7 8] 4\n")
+  expect run_on("compare", roster_rows, choice_rows).stdout.lines() == [
+    "Both forms asked the same questions in the same order in 1,000 of 1,000 interviews.",
+    "Every question came up.",
+  ]
 }
 
-test "a question that's never asked is jumped over, with a warning" with scenarios {
-  with_tool(() => {
-    write_file("s.csv", "type,name,relevant\ntext,a,false()\ninteger,b,\ntext,c,$\{b} = 0.5\n")
-    result = run_command("print s.csv")
-    expect result.exit_code == 0
-    expect result.stderr.lines() == [
-      "paperskips: warning: survey, row 4: no answer to b matches '0.5'",
-      "paperskips: warning: question 1 is never asked",
-      "paperskips: warning: question 3 is never asked",
-    ]
-    expect result.stdout.contains(
-      "Start: go to 2\n\n   1. a [a] (optional)\n      (No route leads here.)\n"
-    )
-    expect result.stdout.contains("____\n      Then go to END\n")
-  })
+test "a question that's never asked is jumped over, with a warning" {
+  survey = "type,name,relevant\ntext,a,false()\ninteger,b,\ntext,c,$\{b} = 0.5\n"
+  result = run_on("print", survey)
+  expect result.exit_code == 0
+  expect result.stderr.lines() == [
+    "paperskips: warning: survey, row 4: no answer to b matches '0.5'",
+    "paperskips: warning: question 1 is never asked",
+    "paperskips: warning: question 3 is never asked",
+  ]
+  expect result.stdout.contains(
+    "Start: go to 2\n\n   1. a [a] (optional)\n      (No route leads here.)\n"
+  )
+  expect result.stdout.contains("____\n      Then go to END\n")
 }
 
-test "a label that reads like a jump gets a warning" with scenarios {
-  with_tool(() => {
-    write_file("s.csv", "type,name\nselect_one yn,a\n")
-    write_file("c.csv", "list_name,name,label\nyn,y,Yes\nyn,n,No -> go to 5\n")
-    result = run_command("print s.csv c.csv")
-    expect result.exit_code == 0 and result.stdout.contains("( ) No -> go to 5\n")
-    expect result.stderr
-      == "paperskips: warning: question 1 has words that read like a jump: No -> go to 5\n"
-  })
+test "a label that reads like a jump gets a warning" {
+  survey = "type,name\nselect_one yn,a\n"
+  choices = "list_name,name,label\nyn,y,Yes\nyn,n,No -> go to 5\n"
+  result = run_on("print", survey, choices)
+  expect result.exit_code == 0 and result.stdout.contains("( ) No -> go to 5\n")
+  expect result.stderr
+    == "paperskips: warning: question 1 has words that read like a jump: No -> go to 5\n"
 }
 
-test "a jump that the program didn't derive is never printed without a warning" with scenarios {
+test "a jump that the program didn't derive is never printed without a warning" {
   (words, is_jump) = each(
     ("-> go to 12", true),
     ("If not then GO\u{a0}TO\nEND.", true),
@@ -103,148 +131,117 @@ test "a jump that the program didn't derive is never printed without a warning" 
   cells[each(0..4)] = "\"{words}\""
   rows =
     "begin_group,g,{cells[0]},\n{each("select_one", "select_multiple")} l,a,{cells[1]},{cells[2]}"
-  with_tool(() => {
-    write_file("s.csv", "type,name,label,hint\ntext,first,,\n{rows}\nend_group,,,\n")
-    write_file("c.csv", "list_name,name,label\nl,x,{cells[3]}\n")
-    result = run_command("print s.csv c.csv")
-    expect result.exit_code == 0 and result.stderr.lines().size == if is_jump { 1 } else { 0 }
-    expect result.stderr.contains("question 2 has words that read like a jump") == is_jump
-  })
+  survey = "type,name,label,hint\ntext,first,,\n{rows}\nend_group,,,\n"
+  choices = "list_name,name,label\nl,x,{cells[3]}\n"
+  result = run_on("print", survey, choices)
+  expect result.exit_code == 0 and result.stderr.lines().size == if is_jump { 1 } else { 0 }
+  expect result.stderr.contains("question 2 has words that read like a jump") == is_jump
 }
 
-test "bad input prints no questionnaire" with scenarios {
-  with_tool(() => {
-    expect run_command("print survey.csv") == CommandResult {
-      exit_code: 2,
-      stderr: "paperskips: survey, row 3: there are no choices in a list called yes_no\n",
-    }
+test "bad input prints no questionnaire" {
+  expect run_on("print", survey_rows) == CommandResult {
+    exit_code: 2,
+    stderr: "paperskips: survey, row 3: there are no choices in a list called yes_no\n",
+  }
 
-    expect run_command("print nothing.csv") == CommandResult {
-      exit_code: 2,
-      stderr: "paperskips: \"nothing.csv\": no such file or folder\n",
-    }
+  expect run_with_files("print nothing.csv", []) == CommandResult {
+    exit_code: 2,
+    stderr: "paperskips: \"nothing.csv\": no such file or folder\n",
+  }
 
-    expect run_command("").exit_code == 2
-  })
+  expect run_with_files("", []).exit_code == 2
 }
 
-test "the example's interviews are compared" with scenarios {
-  with_tool(() => {
-    write_file("in.csv", interview_rows)
-    expect run_command("compare survey.csv choices.csv --interviews in.csv --show")
-      == CommandResult {
-        stdout: """
-          Interview 1: same
-            tablet: 1 2 3 4 5 6 8 9 10 14
-            paper:  1 2 3 4 5 6 8 9 10 14
-          Interview 2: same
-            tablet: 1 2 4 9 12 14
-            paper:  1 2 4 9 12 14
-          Interview 3: same
-            tablet: 1 13 14
-            paper:  1 13 14
-          Both forms asked the same questions in the same order in 3 of 3 interviews.
-          Every question came up.
+test "the example's interviews are compared" {
+  expect run_on("compare --show", survey_rows, choice_rows, interview_rows) == CommandResult {
+    stdout: """
+      Interview 1: same
+        tablet: 1 2 3 4 5 6 8 9 10 14
+        paper:  1 2 3 4 5 6 8 9 10 14
+      Interview 2: same
+        tablet: 1 2 4 9 12 14
+        paper:  1 2 4 9 12 14
+      Interview 3: same
+        tablet: 1 13 14
+        paper:  1 13 14
+      Both forms asked the same questions in the same order in 3 of 3 interviews.
+      Every question came up.
 
-          """,
-      }
-  })
+      """,
+  }
 }
 
-test "an interview names a choice, whichever of them has a curled apostrophe" with scenarios {
-  with_tool(() => {
-    write_file("s.csv", "type,name\n{each("select_one", "select_multiple")} need,a\n")
-    write_file("c.csv", "list_name,name\nneed,savon\nneed,{each("d’eau", "d'eau")}\n")
-    write_file("in.csv", "a\n{each("d'eau", "d’eau")}\n")
-    result = run_command("compare s.csv c.csv --interviews in.csv")
-    expect result.stderr == "" and result.exit_code == 0
-  })
+test "an interview names a choice, whichever of them has a curled apostrophe" {
+  survey = "type,name\n{each("select_one", "select_multiple")} need,a\n"
+  choices = "list_name,name\nneed,savon\nneed,{each("d’eau", "d'eau")}\n"
+  interviews = "a\n{each("d'eau", "d’eau")}\n"
+  result = run_on("compare", survey, choices, interviews)
+  expect result.stderr == "" and result.exit_code == 0
 }
 
-test "an answer may have more digits than a condition's number" with scenarios {
-  with_tool(() => {
-    write_file("s.csv", "type,name,relevant\ndecimal,a,\ntext,b,$\{a} > 0.123456\n")
-    write_file("in.csv", "a\n33.5138073\n0.1234561\n0.1234559\n2348012345678\n")
-    report = run_command("compare s.csv --interviews in.csv --show").stdout
-    expect report.lines().filter_map(line => line.strip_prefix("  paper:  "))
-      == ["1 2", "1 2", "1", "1 2"]
-    expect run_command("print s.csv").stdout.contains("If it's more than 0.123456  -> go to 2")
-  })
+test "an answer may have more digits than a condition's number" {
+  survey = "type,name,relevant\ndecimal,a,\ntext,b,$\{a} > 0.123456\n"
+  interviews = "a\n33.5138073\n0.1234561\n0.1234559\n2348012345678\n"
+  report = run_on("compare --show", survey, interviews: interviews).stdout
+  expect paper_lines(report) == ["1 2", "1 2", "1", "1 2"]
+  expect run_on("print", survey).stdout.contains("If it's more than 0.123456  -> go to 2")
 }
 
-test "interviews are made up if none are given, and a seed repeats them" with scenarios {
-  with_tool(() => {
-    expect run_command("compare survey.csv choices.csv").stdout.lines() == [
-      "Both forms asked the same questions in the same order in 1,000 of 1,000 interviews.",
-      "Every question came up.",
-    ]
-    command = "compare survey.csv choices.csv --show --samples 20 --seed"
-    expect run_command("{command} 5") == run_command("{command} 5")
-    expect run_command("{command} 5") != run_command("{command} 6")
-  })
+test "interviews are made up if none are given, and a seed repeats them" {
+  expect run_on("compare", survey_rows, choice_rows).stdout.lines() == [
+    "Both forms asked the same questions in the same order in 1,000 of 1,000 interviews.",
+    "Every question came up.",
+  ]
+  shown = [5, 5, 6].map(
+    seed => run_on("compare --show --samples 20 --seed {seed}", survey_rows, choice_rows)
+  )
+  expect shown[0] == shown[1] and shown[0] != shown[2]
 }
 
-test "a comparison of nothing, or of impossible interviews, isn't a success" with scenarios {
-  with_tool(() => {
-    command = "compare survey.csv choices.csv --interviews in.csv"
-    write_file("in.csv", "consent\nno\nyes\n")
-    result = run_command(command)
-    expect result.exit_code == 2 and result.stdout == ""
-    expect result.stderr.contains("no column for children, so it's taken to be blank")
-    expect result.stderr.ends_with(
-      "interviews, row 3: children is asked and required, but has no answer\n"
-    )
+test "a comparison of nothing, or of impossible interviews, isn't a success" {
+  result = run_on("compare", survey_rows, choice_rows, "consent\nno\nyes\n")
+  expect result.exit_code == 2 and result.stdout == ""
+  expect result.stderr.contains("no column for children, so it's taken to be blank")
+  expect result.stderr.ends_with(
+    "interviews, row 3: children is asked and required, but has no answer\n"
+  )
 
-    write_file("in.csv", "consent\n")
-    expect run_command(command).stderr.ends_with("there are no interviews to compare\n")
-    expect run_command("{command} --samples 5").stderr.contains("but not both")
-    expect run_command("compare survey.csv choices.csv --samples 0").exit_code == 2
-  })
+  expect run_on("compare", survey_rows, choice_rows, "consent\n").stderr
+    .ends_with("there are no interviews to compare\n")
+  expect run_on("compare --samples 5", survey_rows, choice_rows, "consent\n").stderr
+    .contains("but not both")
+  expect run_on("compare --samples 0", survey_rows, choice_rows).exit_code == 2
 }
 
-test "labels are printed in the language that's asked for, or else in the first" with scenarios {
-  with_tool(() => {
-    write_file(
-      "s.csv",
-      "type,name,label::English (en),label::Français (fr)\nselect_one yn,a,Well?,Alors ?\n",
-    )
-    write_file(
-      "c.csv",
-      "list_name,name,label::Français (fr),label::English (en)\nyn,y,Oui,Yes\nyn,n,,No\n",
-    )
-    expect run_command("print s.csv c.csv").stdout.contains("Well? [a] (optional)\n      ( ) Yes\n")
-    for language in ["FRANÇAIS", "fr"] {
-      expect run_command("print s.csv c.csv --language {language}").stdout
-        .contains("Alors ? [a] (optional)\n      ( ) Oui\n      ( ) No\n")
-    }
+test "labels are printed in the language that's asked for, or else in the first" {
+  survey = "type,name,label::English (en),label::Français (fr)\nselect_one yn,a,Well?,Alors ?\n"
+  choices = "list_name,name,label::Français (fr),label::English (en)\nyn,y,Oui,Yes\nyn,n,,No\n"
+  expect run_on("print", survey, choices).stdout.contains("Well? [a] (optional)\n      ( ) Yes\n")
+  for language in ["FRANÇAIS", "fr"] {
+    expect run_on("print --language {language}", survey, choices).stdout
+      .contains("Alors ? [a] (optional)\n      ( ) Oui\n      ( ) No\n")
+  }
 
-    expect run_command("print s.csv c.csv --language Dari") == CommandResult {
-      exit_code: 2,
-      stderr: "paperskips: survey, row 1: there's no label::Dari column\n",
-    }
-  })
+  expect run_on("print --language Dari", survey, choices) == CommandResult {
+    exit_code: 2,
+    stderr: "paperskips: survey, row 1: there's no label::Dari column\n",
+  }
 }
 
-test "a form is printed in one language, even if only some columns have its code" with scenarios {
-  with_tool(() => {
-    write_file(
-      "s.csv",
-      "type,name,label::English (en),hint::French,hint::English\nselect_one yn,a,Well?,Lisez,Read\n",
-    )
-    write_file("c.csv", "list_name,name,label::French,label::English\nyn,y,Oui,Yes\n")
-    expect run_command("print s.csv c.csv {each("", "--language en")}").stdout
-      .contains("Well? [a] (optional)\n      Hint: Read\n      ( ) Yes\n")
-  })
+test "a form is printed in one language, even if only some columns have its code" {
+  survey =
+    "type,name,label::English (en),hint::French,hint::English\nselect_one yn,a,Well?,Lisez,Read\n"
+  choices = "list_name,name,label::French,label::English\nyn,y,Oui,Yes\n"
+  expect run_on("print {each("", "--language en")}", survey, choices).stdout
+    .contains("Well? [a] (optional)\n      Hint: Read\n      ( ) Yes\n")
 }
 
-test "a language's name isn't taken for what another has in parentheses" with scenarios {
-  with_tool(() => {
-    write_file("s.csv", "type,name,label::Kurdish (Arabic),label::Arabic (ar)\ntext,a,Ku,Ar\n")
-    expect run_command("print s.csv --language Arabic").stdout.contains("1. Ar [a]")
-  })
+test "a language's name isn't taken for what another has in parentheses" {
+  survey = "type,name,label::Kurdish (Arabic),label::Arabic (ar)\ntext,a,Ku,Ar\n"
+  expect run_on("print --language Arabic", survey).stdout.contains("1. Ar [a]")
 }
 
-test "a dialect is printed in full, by its name, its code or both" with scenarios {
+test "a dialect is printed in full, by its name, its code or both" {
   survey = """
     type,name,label::Kurdish (Kurmanji) (kmr),label::Kurdish (Sorani) (ckb),hint::Kurdish (Kurmanji),hint::Kurdish (Sorani)
     select_one yn,a,Kurmanji question,Sorani question,Kurmanji hint,Sorani hint
@@ -263,10 +260,10 @@ test "a dialect is printed in full, by its name, its code or both" with scenario
     END
     """
   wanted = each("Kurdish (Sorani)", "Kurdish (Sorani) (ckb)", "ckb")
-  with_tool(() => expect_page(survey, page, choices, "--language '{wanted}'"))
+  expect_page(survey, page, choices, "--language '{wanted}'")
 }
 
-test "a dialect that the form lacks, or a language that fits several, is refused" with scenarios {
+test "a dialect that the form lacks, or a language that fits several, is refused" {
   (columns, wanted, reason) = each(
     (
       "label::Kurdish (Kurmanji),hint",
@@ -279,11 +276,9 @@ test "a dialect that the form lacks, or a language that fits several, is refused
       "Kurdish could be label::Kurdish (kmr) or label::Kurdish (ckb)",
     ),
   )
-  with_tool(() => {
-    write_file("s.csv", "type,name,{columns}\ntext,a,One,Other\n")
-    expect run_command("print s.csv --language '{wanted}'")
-      == CommandResult { exit_code: 2, stderr: "paperskips: survey, row 1: {reason}\n" }
-  })
+  survey = "type,name,{columns}\ntext,a,One,Other\n"
+  expect run_on("print --language '{wanted}'", survey)
+    == CommandResult { exit_code: 2, stderr: "paperskips: survey, row 1: {reason}\n" }
 }
 
 // Two of these have one name, so only their codes tell them apart.
@@ -312,40 +307,33 @@ fn translations(edit rng: random.Rng, kind: Str, is_in_full: Bool = false) -> (T
   (columns.join(","), cells.join(","))
 }
 
-test "text that's there in the form's language is never printed in another" (seed: Int)
-    with scenarios {
+test "text that's there in the form's language is never printed in another" (seed: Int) {
   var rng = random.new(seed)
   labels = translations(edit rng, "label", is_in_full: true)
   hints = translations(edit rng, "hint")
-  choices = translations(edit rng, "label")
-  with_tool(() => {
-    write_file("s.csv", "type,name,{labels.0},{hints.0}\nselect_one l,a,{labels.1},{hints.1}\n")
-    write_file("c.csv", "list_name,name,{choices.0}\nl,x,{choices.1}\n")
-    expect run_command("print s.csv c.csv").stdout.count(labels.1.cut(',').0) == 3
-    for language in spoken {
-      for wanted in spellings_of(language)[1..] {
-        page = run_command("print s.csv c.csv --language '{wanted}'").stdout
-        expect page.count("in-{language.1}") == 3
-      }
+  options = translations(edit rng, "label")
+  survey = "type,name,{labels.0},{hints.0}\nselect_one l,a,{labels.1},{hints.1}\n"
+  choices = "list_name,name,{options.0}\nl,x,{options.1}\n"
+  expect run_on("print", survey, choices).stdout.count(labels.1.cut(',').0) == 3
+  for language in spoken {
+    for wanted in spellings_of(language)[1..] {
+      page = run_on("print --language '{wanted}'", survey, choices).stdout
+      expect page.count("in-{language.1}") == 3
     }
-  })
+  }
 }
 
-test "from written sheets to printed text, a pencil asks what a tablet asks" (seed: Int)
-    with scenarios {
+test "from written sheets to printed text, a pencil asks what a tablet asks" (seed: Int) {
   var rng = random.new(seed)
   written = written_forms.draw(edit rng, has_repeats: each(false, true))
-  with_tool(() => {
-    write_file("s.csv", written.survey.join(""))
-    write_file("c.csv", written.choices)
-    result = run_command("print s.csv c.csv")
-    expect result.exit_code == 0
-    booklet = pencil.read(result.stdout)
-    for _ in 0..50 {
-      replies = written.draw_replies(edit rng)
-      expect booklet.ask(replies) == written.ask(replies)
-    }
-  })
+  survey = written.survey.join("")
+  result = run_on("print", survey, written.choices)
+  expect result.exit_code == 0
+  booklet = pencil.read(result.stdout)
+  for _ in 0..50 {
+    replies = written.draw_replies(edit rng)
+    expect booklet.ask(replies) == written.ask(replies)
+  }
 }
 
 // Writes what a pencil asked as `--show` should.
@@ -368,52 +356,45 @@ fn as_shown(asked: [Text], booklet: pencil.Booklet) -> Text {
   shown.trim()
 }
 
-test "compare lists the numbers that a pencil visits" (seed: Int) with scenarios {
+test "compare lists the numbers that a pencil visits" (seed: Int) {
   var rng = random.new(seed)
   written = written_forms.draw(edit rng, has_repeats: each(false, true))
   fields = written.columns()
-  with_tool(() => {
-    write_file("s.csv", written.survey.join(""))
-    write_file("c.csv", written.choices)
-    booklet = pencil.read(run_command("print s.csv c.csv").stdout)
-    var interviews = "id,{fields.map(field => field.name).join(",")}\n", expected = ""
-    for id in 1..=20 {
-      replies = written.draw_replies(edit rng)
-      interviews.add("{id},{fields.map(field => field.stored(replies)).join(",")}\n")
-      numbers = as_shown(booklet.ask(replies), booklet)
-      expected.add("Interview {id}: same\n  tablet: {numbers}\n  paper:  {numbers}\n")
-    }
+  survey = written.survey.join("")
+  booklet = pencil.read(run_on("print", survey, written.choices).stdout)
+  var interviews = "id,{fields.map(field => field.name).join(",")}\n", expected = ""
+  for id in 1..=20 {
+    replies = written.draw_replies(edit rng)
+    interviews.add("{id},{fields.map(field => field.stored(replies)).join(",")}\n")
+    numbers = as_shown(booklet.ask(replies), booklet)
+    expected.add("Interview {id}: same\n  tablet: {numbers}\n  paper:  {numbers}\n")
+  }
 
-    write_file("in.csv", interviews)
-    result = run_command("compare s.csv c.csv --interviews in.csv --show")
-    expect result.exit_code == 0
-    expect result.stdout.cut_text("Both forms").0 == expected
-  })
+  result = run_on("compare --show", survey, written.choices, interviews)
+  expect result.exit_code == 0
+  expect result.stdout.cut_text("Both forms").0 == expected
 }
 
-test "no route depends on an answer that a tablet lets nobody give" (seed: Int) with scenarios {
+test "no route depends on an answer that a tablet lets nobody give" (seed: Int) {
   var rng = random.new(seed)
   written = written_forms.draw(edit rng)
   locked = (rng.choice(written.fields()) else return).name
   defaults = written.draw_replies(edit rng)
-  with_tool(() => {
-    write_file("s.csv", written.survey_locking(edit rng, locked))
-    write_file("c.csv", written.choices)
-    result = run_command("print s.csv c.csv")
-    if written.first_to_mention(locked) is some(index) {
-      expect result.exit_code == 2 and result.stdout == ""
-      expect result.stderr.starts_with("paperskips: survey, row {index + 2}: ")
-      return
-    }
+  survey = written.survey_locking(edit rng, locked)
+  result = run_on("print", survey, written.choices)
+  if written.first_to_mention(locked) is some(index) {
+    expect result.exit_code == 2 and result.stdout == ""
+    expect result.stderr.starts_with("paperskips: survey, row {index + 2}: ")
+    return
+  }
 
-    booklet = pencil.read(result.stdout)
-    for _ in 0..20 {
-      on_paper = written.draw_replies(edit rng)
-      var on_tablet = copy on_paper
-      on_tablet[locked] = defaults[locked]
-      expect booklet.ask(on_paper) == written.ask(on_tablet)
-    }
-  })
+  booklet = pencil.read(result.stdout)
+  for _ in 0..20 {
+    on_paper = written.draw_replies(edit rng)
+    var on_tablet = copy on_paper
+    on_tablet[locked] = defaults[locked]
+    expect booklet.ask(on_paper) == written.ask(on_tablet)
+  }
 }
 
 // Each of these follows an integer that's called n.
@@ -432,35 +413,20 @@ const untranslatable: List<Text> = [
   `begin_group,x,,,,${later} = 1`,
 ]
 
-test "one row that paper can't follow has the whole form refused, at that row" (seed: Int)
-    with scenarios {
+test "one row that paper can't follow has the whole form refused, at that row" (seed: Int) {
   var rng = random.new(seed)
   var written = written_forms.draw(edit rng)
   at = rng.between(1, written.survey.size)
   written.survey.insert(at, "integer,n,,,,\n{untranslatable[rng.below(untranslatable.size)]}\n")
-  with_tool(() => {
-    write_file("s.csv", written.survey.join("") + "integer,later,,,,\n")
-    write_file("c.csv", written.choices)
-    for command in ["print", "compare"] {
-      result = run_command("{command} s.csv c.csv")
-      expect result.exit_code == 2 and result.stdout == ""
-      expect result.stderr.starts_with("paperskips: survey, row {at + 2}: ")
-    }
-  })
+  survey = written.survey.join("") + "integer,later,,,,\n"
+  for command in ["print", "compare"] {
+    result = run_on(command, survey, written.choices)
+    expect result.exit_code == 2 and result.stdout == ""
+    expect result.stderr.starts_with("paperskips: survey, row {at + 2}: ")
+  }
 }
 
-const yes_or_no = "list_name,name,label\nyn,yes,Yes\nyn,no,No\n"
-
-// `page` is all that's printed below the guidance.
-fn expect_page(survey: Str, page: Str, choices: Str = yes_or_no, options: Str = "") {
-  write_file("s.csv", survey)
-  write_file("c.csv", choices)
-  guidance = questionnaire.cut_text("\n\n").0
-  expect run_command("print s.csv c.csv {options}")
-    == CommandResult { stdout: "{guidance}\n\n{page}\n" }
-}
-
-test "a jump into a group finds its title, and the page shows where the group ends" with scenarios {
+test "a jump into a group finds its title, and the page shows where the group ends" {
   survey = """
     type,name,label,required,relevant
     select_one yn,school,Does any child here go to school?,yes,
@@ -494,26 +460,24 @@ test "a jump into a group finds its title, and the page shows where the group en
 
     END
     """
-  with_tool(() => {
-    expect_page(survey, page)
-    write_file("in.csv", "school,young_school,age,ill\nyes,no,7,no\nno,,3,yes\n")
-    expect run_command("compare s.csv c.csv --interviews in.csv --show") == CommandResult {
-      stdout: """
-        Interview 1: same
-          tablet: 1 2 3 4
-          paper:  1 2 3 4
-        Interview 2: same
-          tablet: 1 3 4
-          paper:  1 3 4
-        Both forms asked the same questions in the same order in 2 of 2 interviews.
-        Every question came up.
+  expect_page(survey, page)
+  interviews = "school,young_school,age,ill\nyes,no,7,no\nno,,3,yes\n"
+  expect run_on("compare --show", survey, yes_or_no, interviews) == CommandResult {
+    stdout: """
+      Interview 1: same
+        tablet: 1 2 3 4
+        paper:  1 2 3 4
+      Interview 2: same
+        tablet: 1 3 4
+        paper:  1 3 4
+      Both forms asked the same questions in the same order in 2 of 2 interviews.
+      Every question came up.
 
-        """,
-    }
-  })
+      """,
+  }
 }
 
-test "groups continue from the outside in, and finish from the inside out" with scenarios {
+test "groups continue from the outside in, and finish from the inside out" {
   survey = """
     type,name,label,required,relevant
     select_one yn,kids,Do children live here?,yes,
@@ -572,10 +536,10 @@ test "groups continue from the outside in, and finish from the inside out" with 
 
     END
     """
-  with_tool(() => expect_page(survey, page))
+  expect_page(survey, page)
 }
 
-test "a group continues below its first checkpoint, if a jump passes over that" with scenarios {
+test "a group continues below its first checkpoint, if a jump passes over that" {
   survey = """
     type,name,label,required,relevant
     select_one yn,kids,Do children live here?,yes,
@@ -619,10 +583,10 @@ test "a group continues below its first checkpoint, if a jump passes over that" 
 
     END
     """
-  with_tool(() => expect_page(survey, page))
+  expect_page(survey, page)
 }
 
-test "a label's own number can't be taken for the page's" with scenarios {
+test "a label's own number can't be taken for the page's" {
   survey = """
     type,name,label,required,relevant
     note,intro,Read the consent text.,,
@@ -651,10 +615,10 @@ test "a label's own number can't be taken for the page's" with scenarios {
 
     END
     """
-  with_tool(() => expect_page(survey, page))
+  expect_page(survey, page)
 }
 
-test "only an opening number moves, and only from a label or a title" with scenarios {
+test "only an opening number moves, and only from a label or a title" {
   survey = """
     type,name,label,hint,required
     begin_group,water,Q2. Water,,
@@ -686,12 +650,10 @@ test "only an opening number moves, and only from a label or a title" with scena
 
     END
     """
-  with_tool(
-    () => expect_page(survey, page, "list_name,name,label\ncoded,1,1. Yes\ncoded,2,2. No\n")
-  )
+  expect_page(survey, page, "list_name,name,label\ncoded,1,1. Yes\ncoded,2,2. No\n")
 }
 
-test "markup isn't printed, and what only looks like it is" with scenarios {
+test "markup isn't printed, and what only looks like it is" {
   survey = """
     type,name,label,hint,required
     begin_group,g,<B>Livestock</B>,,
@@ -718,10 +680,10 @@ test "markup isn't printed, and what only looks like it is" with scenarios {
 
     END
     """
-  with_tool(() => expect_page(survey, page))
+  expect_page(survey, page)
 }
 
-test "numbers and look-alike choices are judged without their markup" with scenarios {
+test "numbers and look-alike choices are judged without their markup" {
   survey = """
     type,name,label,hint,required,relevant
     select_one src,src,**3.** Source?,,yes,
@@ -748,31 +710,21 @@ test "numbers and look-alike choices are judged without their markup" with scena
 
     END
     """
-  with_tool(
-    () => expect_page(
-      survey,
-      page,
-      "list_name,name,label\nyn,yes,Yes\nyn,no,No\nsrc,safe,<b>Well</b>\nsrc,open,Well\nsrc,tap,**Tap**\n",
-    )
+  expect_page(
+    survey,
+    page,
+    "list_name,name,label\nyn,yes,Yes\nyn,no,No\nsrc,safe,<b>Well</b>\nsrc,open,Well\nsrc,tap,**Tap**\n",
   )
 }
 
-test "markup changes nothing that's printed, warned of or compared" (seed: Int) with scenarios {
+test "markup changes nothing that's printed, warned of or compared" (seed: Int) {
   var rng = random.new(seed)
   plain = written_forms.draw(edit rng, has_repeats: each(false, true))
   styled = plain.with_markup(edit rng)
-  with_tool(() => {
-    for (name, written) in [("plain", plain), ("styled", styled)] {
-      write_file("{name}.csv", written.survey.join(""))
-      write_file("{name}_choices.csv", written.choices)
-    }
-
-    for command in ["print", "compare --show --samples 5"] {
-      result = run_command("{command} styled.csv styled_choices.csv")
-      expect result.exit_code == 0
-        and result == run_command("{command} plain.csv plain_choices.csv")
-    }
-  })
+  for command in ["print", "compare --show --samples 5"] {
+    result = run_on(command, styled.survey.join(""), styled.choices)
+    expect result.exit_code == 0 and result == run_on(command, plain.survey.join(""), plain.choices)
+  }
 }
 
 const roster_choices = "list_name,name,label\nyn,yes,Yes\nyn,no,No\nsex,f,Female\nsex,m,Male\n"
@@ -790,7 +742,7 @@ const members = """
   note,thanks,Thank you.,,,
   """
 
-test "a repeat is printed once, as a sheet to copy" with scenarios {
+test "a repeat is printed once, as a sheet to copy" {
   page = """
        1. Do you agree to take part? [consent]
           ( ) Yes
@@ -835,20 +787,13 @@ test "a repeat is printed once, as a sheet to copy" with scenarios {
 
     END A. Start the next copy. After the last, carry on from 3.
     """
-  with_tool(() => expect_page(members, page, roster_choices))
-}
-
-fn compare_roster(survey: Str, interviews: Str) -> CommandResult {
-  write_file("s.csv", survey)
-  write_file("c.csv", roster_choices)
-  write_file("in.csv", interviews)
-  run_command("compare s.csv c.csv --interviews in.csv --show")
+  expect_page(members, page, roster_choices)
 }
 
 const member_columns =
   "consent,size,m_name[1],m_sex[1],m_age[1],m_pregnant[1],m_name[2],m_sex[2],m_age[2],m_pregnant[2]"
 
-test "compare shows each copy in brackets" with scenarios {
+test "compare shows each copy in brackets" {
   rows = """
     yes,2,Ana,f,15,no,Ben,m,40,
     no,3,,,,,,,,
@@ -872,29 +817,26 @@ test "compare shows each copy in brackets" with scenarios {
     Every question came up.
 
     """
-  with_tool(() => {
-    expect compare_roster(members, "{member_columns}\n{rows}") == CommandResult { stdout }
-  })
+  expect run_on("compare --show", members, roster_choices, "{member_columns}\n{rows}")
+    == CommandResult { stdout }
 }
 
-test "an interview that lacks a copy's required answers is refused" with scenarios {
+test "an interview that lacks a copy's required answers is refused" {
   rows = "yes,1,Ana,f,15,no,,,,\nyes,3,Ana,f,15,no,Ben,m,40,\n"
-  with_tool(() => {
-    expect compare_roster(members, "{member_columns}\n{rows}") == CommandResult {
+  expect run_on("compare --show", members, roster_choices, "{member_columns}\n{rows}")
+    == CommandResult {
       exit_code: 2,
       stderr: "paperskips: interviews, row 3: m_name[3] is asked and required, but has no answer\n",
     }
-  })
 }
 
-test "a copy that asks nothing has empty brackets" with scenarios {
+test "a copy that asks nothing has empty brackets" {
   survey = "type,name,relevant,repeat_count\ninteger,n,,\nbegin_repeat,r,,2\ntext,a,$\{n} > 1,\nend_repeat,,,"
-  with_tool(() => {
-    expect compare_roster(survey, "n,a[1]\n1,\n").stdout.contains("  paper:  1 [] []\n")
-  })
+  expect run_on("compare --show", survey, roster_choices, "n,a[1]\n1,\n").stdout
+    .contains("  paper:  1 [] []\n")
 }
 
-test "a condition on a copy's answer, or a repeat in a repeat, prints nothing" with scenarios {
+test "a condition on a copy's answer, or a repeat in a repeat, prints nothing" {
   (survey, row) = each(
     (
       members.replace(
@@ -909,16 +851,12 @@ test "a condition on a copy's answer, or a repeat in a repeat, prints nothing" w
       4,
     ),
   )
-  with_tool(() => {
-    write_file("s.csv", survey)
-    write_file("c.csv", roster_choices)
-    result = run_command("print s.csv c.csv")
-    expect result.exit_code == 2 and result.stdout == ""
-    expect result.stderr.starts_with("paperskips: survey, row {row}: ")
-  })
+  result = run_on("print", survey, roster_choices)
+  expect result.exit_code == 2 and result.stdout == ""
+  expect result.stderr.starts_with("paperskips: survey, row {row}: ")
 }
 
-test "a sheet and its item get the same warnings as the main page" with scenarios {
+test "a sheet and its item get the same warnings as the main page" {
   survey = """
     type,name,label,relevant
     begin_repeat,never,Never,false()
@@ -928,17 +866,14 @@ test "a sheet and its item get the same warnings as the main page" with scenario
     note,b,Skip to the next or skip to END,
     end_repeat,,,
     """
-  with_tool(() => {
-    write_file("s.csv", survey)
-    result = run_command("print s.csv")
-    expect result.stdout.contains("   1. SHEET A: Never [never]\n      (No route leads here.)\n\n")
-    expect result.stderr.lines().map(line => line.trim_prefix("paperskips: warning: ")) == [
-      "question 1 is never asked",
-      "question 2 has words that read like a jump: If none then go to 9",
-      "question 4 is never asked",
-      "question 6 has words that read like a jump: Skip to the next or skip to END",
-    ]
-  })
+  result = run_on("print", survey)
+  expect result.stdout.contains("   1. SHEET A: Never [never]\n      (No route leads here.)\n\n")
+  expect result.stderr.lines().map(line => line.trim_prefix("paperskips: warning: ")) == [
+    "question 1 is never asked",
+    "question 2 has words that read like a jump: If none then go to 9",
+    "question 4 is never asked",
+    "question 6 has words that read like a jump: Skip to the next or skip to END",
+  ]
 }
 
 const children = """
@@ -955,7 +890,7 @@ const children = """
   end_repeat,,,,,
   """
 
-test "a sheet is routed by its copy's number, and by the main page's answers" with scenarios {
+test "a sheet is routed by its copy's number, and by the main page's answers" {
   page = """
        1. Has the household been displaced? [moved]
           ( ) Yes
@@ -1003,10 +938,10 @@ test "a sheet is routed by its copy's number, and by the main page's answers" wi
 
     END A. Start the next copy. After the last, carry on from 3.
     """
-  with_tool(() => expect_page(children, page))
+  expect_page(children, page)
 }
 
-test "a repeat with no count has a column for its number of copies" with scenarios {
+test "a repeat with no count has a column for its number of copies" {
   interviews = """
     moved,kids,child,likes[1],born[1],same[2],likes[2]
     no,yes,2,yes,,no,no
@@ -1023,12 +958,10 @@ test "a repeat with no count has a column for its number of copies" with scenari
     These questions never came up: 8
 
     """
-  with_tool(() => {
-    expect compare_roster(children, interviews) == CommandResult { stdout }
-  })
+  expect run_on("compare --show", children, roster_choices, interviews) == CommandResult { stdout }
 }
 
-test "sheets follow in order, and their items are routed and grouped as notes are" with scenarios {
+test "sheets follow in order, and their items are routed and grouped as notes are" {
   survey = """
     type,name,label,required,relevant,repeat_count
     select_one yn,farm,Do you farm?,yes,,
@@ -1092,10 +1025,10 @@ test "sheets follow in order, and their items are routed and grouped as notes ar
 
     END B. Start the next copy. After the last, carry on from 3.
     """
-  with_tool(() => expect_page(survey, page))
+  expect_page(survey, page)
 }
 
-test "a label only points to an answer on the main page or on its own sheet" with scenarios {
+test "a label only points to an answer on the main page or on its own sheet" {
   all = `${head} ${r} ${a} ${nth} ${b}`
   survey = """
     type,name,label,calculation
@@ -1109,26 +1042,23 @@ test "a label only points to an answer on the main page or on its own sheet" wit
     text,b,{all},
     end_repeat,,,
     """
-  with_tool(() => {
-    write_file("s.csv", survey)
-    page = run_command("print s.csv").stdout
-    for line in [
-      "   1. [answer to 1] [r] [a] [nth] [b] [head] (optional)",
-      "   2. SHEET A: [answer to 1] [r] [a] [nth] [b] [r]",
-      "SHEET A: [answer to 1] [r] [answer to 5] [nth] [b]",
-      "   5. [answer to 1] [r] [answer to 5] [nth] [b] [a] (optional)",
-      "   6. [answer to 1] [r] [answer to 5] [answer to 4] [b] [later]",
-      "   8. [answer to 1] [r] [a] [nth] [answer to 8] [b] (optional)",
-    ] {
-      expect page.lines().has(line)
-    }
-  })
+  page = run_on("print", survey).stdout
+  for line in [
+    "   1. [answer to 1] [r] [a] [nth] [b] [head] (optional)",
+    "   2. SHEET A: [answer to 1] [r] [a] [nth] [b] [r]",
+    "SHEET A: [answer to 1] [r] [answer to 5] [nth] [b]",
+    "   5. [answer to 1] [r] [answer to 5] [nth] [b] [a] (optional)",
+    "   6. [answer to 1] [r] [answer to 5] [answer to 4] [b] [later]",
+    "   8. [answer to 1] [r] [a] [nth] [answer to 8] [b] (optional)",
+  ] {
+    expect page.lines().has(line)
+  }
 }
 
 const need_choices =
   "{yes_or_no}need,food,Food\nneed,water,Water\nneed,shelter,Shelter\nneed,cash,Cash\n"
 
-test "a list gets a line for its number of ticks" with scenarios {
+test "a list gets a line for its number of ticks" {
   survey = """
     type,name,label,required,relevant
     select_multiple need,needs,What do you need?,yes,
@@ -1156,10 +1086,10 @@ test "a list gets a line for its number of ticks" with scenarios {
 
     END
     """
-  with_tool(() => expect_page(survey, page, need_choices))
+  expect_page(survey, page, need_choices)
 }
 
-test "a checkpoint counts the ticks at an earlier list" with scenarios {
+test "a checkpoint counts the ticks at an earlier list" {
   survey = """
     type,name,label,required,relevant
     select_multiple need,needs,What do you need?,yes,
@@ -1188,10 +1118,10 @@ test "a checkpoint counts the ticks at an earlier list" with scenarios {
 
     END
     """
-  with_tool(() => expect_page(survey, page, need_choices))
+  expect_page(survey, page, need_choices)
 }
 
-test "a line about ticks has its condition's own test" with scenarios {
+test "a line about ticks has its condition's own test" {
   survey = """
     type,name,label,required,relevant
     select_multiple need,got,What did you receive?,yes,
@@ -1228,10 +1158,10 @@ test "a line about ticks has its condition's own test" with scenarios {
 
     END
     """
-  with_tool(() => expect_page(survey, page, need_choices))
+  expect_page(survey, page, need_choices)
 }
 
-test "ticks are counted on a sheet, and for a group" with scenarios {
+test "ticks are counted on a sheet, and for a group" {
   survey = """
     type,name,label,required,relevant
     begin_repeat,member,Member,,
@@ -1268,16 +1198,10 @@ test "ticks are counted on a sheet, and for a group" with scenarios {
 
     END A. Start the next copy. After the last, carry on from 1.
     """
-  with_tool(() => expect_page(survey, page, need_choices))
+  expect_page(survey, page, need_choices)
 }
 
-fn run_on_needs(command: Str, survey: Str) -> CommandResult {
-  write_file("s.csv", survey)
-  write_file("c.csv", need_choices)
-  run_command("{command} s.csv c.csv")
-}
-
-test "a question that needs more ticks than there are boxes is never asked" with scenarios {
+test "a question that needs more ticks than there are boxes is never asked" {
   survey = """
     type,name,label,required,relevant
     select_multiple need,needs,What do you need?,yes,
@@ -1299,17 +1223,11 @@ test "a question that needs more ticks than there are boxes is never asked" with
        3. Thank you. [thanks]
 
     END
-
     """
-  with_tool(() => {
-    expect run_on_needs("print", survey) == CommandResult {
-      stdout: "{questionnaire.cut_text("\n\n").0}\n\n{page}",
-      stderr: "paperskips: warning: question 2 is never asked\n",
-    }
-  })
+  expect_page(survey, page, need_choices, warnings: ["question 2 is never asked"])
 }
 
-test "compare counts ticks, and a name that's given twice as one" with scenarios {
+test "compare counts ticks, and a name that's given twice as one" {
   survey = """
     type,name,label,required,relevant
     select_multiple need,needs,What do you need?,yes,
@@ -1333,32 +1251,24 @@ test "compare counts ticks, and a name that's given twice as one" with scenarios
     Every question came up.
 
     """
-  with_tool(() => {
-    write_file(
-      "in.csv",
-      "needs,top\nwater,\ncash food,cash\nfood water shelter cash,food\nfood food,\n",
-    )
-    expect run_on_needs("compare --interviews in.csv --show", survey) == CommandResult { stdout }
-  })
+  interviews = "needs,top\nwater,\ncash food,cash\nfood water shelter cash,food\nfood food,\n"
+  expect run_on("compare --show", survey, need_choices, interviews) == CommandResult { stdout }
 }
 
-test "a list that's blank or skipped has 0 ticks" with scenarios {
+test "a list that's blank or skipped has 0 ticks" {
   survey = """
     type,name,required,relevant
     select_one yn,aid,yes,
     select_multiple need,got,,$\{aid} = 'yes'
     note,sorry,,count-selected($\{got}) < 2
     """
-  with_tool(() => {
-    write_file("in.csv", "aid,got\nyes,\nno,food cash\nyes,food cash\n")
-    result = run_on_needs("compare --interviews in.csv --show", survey)
-    expect result.exit_code == 0
-    expect result.stdout.lines().filter_map(line => line.strip_prefix("  paper:  "))
-      == ["1 2 3", "1 3", "1 2"]
-  })
+  interviews = "aid,got\nyes,\nno,food cash\nyes,food cash\n"
+  result = run_on("compare --show", survey, need_choices, interviews)
+  expect result.exit_code == 0
+  expect paper_lines(result.stdout) == ["1 2 3", "1 3", "1 2"]
 }
 
-test "counting a select_one's ticks, or comparing with an answer, prints nothing" with scenarios {
+test "counting a select_one's ticks, or comparing with an answer, prints nothing" {
   of_one = """
     type,name,label,required,relevant
     select_one need,top,Which do you need most?,yes,
@@ -1374,28 +1284,22 @@ test "counting a select_one's ticks, or comparing with an answer, prints nothing
     (of_one, "row 3: count-selected() needs a select_multiple"),
     (with_answer, "row 4: a comparison has to be between a question and a value"),
   )
-  with_tool(() => {
-    expect run_on_needs("print", survey)
-      == CommandResult { exit_code: 2, stderr: "paperskips: survey, {message}\n" }
-  })
+  expect run_on("print", survey, need_choices)
+    == CommandResult { exit_code: 2, stderr: "paperskips: survey, {message}\n" }
 }
 
-test "a seed makes up the interviews that it always did, if no condition counts ticks"
-    with scenarios {
+test "a seed makes up the interviews that it always did, if no condition counts ticks" {
   survey = """
     type,name,relevant
     select_multiple need,got,
     note,a,"selected($\{got}, 'food')"
     note,b,"selected($\{got}, 'cash')"
     """
-  with_tool(() => {
-    shown = run_on_needs("compare --samples 10 --show", survey).stdout
-    expect shown.lines().filter_map(line => line.strip_prefix("  paper:  "))
-      == ["1 2 4", "1 4", "1", "1", "1 2", "1", "1", "1", "1 4", "1 2 4"]
-  })
+  shown = run_on("compare --samples 10 --show", survey, need_choices).stdout
+  expect paper_lines(shown) == ["1 2 4", "1 4", "1", "1", "1 2", "1", "1", "1", "1 4", "1 2 4"]
 }
 
-test "Chinese text wraps, and a long choice leaves room for another's jump" with scenarios {
+test "Chinese text wraps, and a long choice leaves room for another's jump" {
   survey = """
     type,name,label,required,relevant
     select_one s,a,您家的食物够吃吗？,yes,
@@ -1418,10 +1322,10 @@ test "Chinese text wraps, and a long choice leaves room for another's jump" with
 
     END
     """
-  with_tool(() => expect_page(survey, page, choices))
+  expect_page(survey, page, choices)
 }
 
-test "Khmer text wraps at its zero-width spaces" with scenarios {
+test "Khmer text wraps at its zero-width spaces" {
   word = "គ្រួសារ\u{200b}"  // This takes five columns.
   page = """
        1. Family:
@@ -1430,10 +1334,10 @@ test "Khmer text wraps at its zero-width spaces" with scenarios {
 
     END
     """
-  with_tool(() => expect_page("type,name,label\nnote,a,Family: {word.repeat(20)}", page))
+  expect_page("type,name,label\nnote,a,Family: {word.repeat(20)}", page)
 }
 
-test "a hint with no label is the label" with scenarios {
+test "a hint with no label is the label" {
   survey = """
     type,name,label,hint,required
     note,nn,,Ask the next part in private.,
@@ -1456,10 +1360,10 @@ test "a hint with no label is the label" with scenarios {
 
     END
     """
-  with_tool(() => expect_page(survey, page))
+  expect_page(survey, page)
 }
 
-test "a list says how many ticks its constraint allows" with scenarios {
+test "a list says how many ticks its constraint allows" {
   survey = """
     type,name,label,required,relevant,constraint
     select_multiple need,needs,What do you need?,yes,,count-selected(.) <= 3
@@ -1491,7 +1395,7 @@ test "a list says how many ticks its constraint allows" with scenarios {
     END
     """
   choices = "{yes_or_no}need,food,Food\nneed,water,Water\nneed,cash,Cash\nneed,none,Nothing\n"
-  with_tool(() => expect_page(survey, page, choices))
+  expect_page(survey, page, choices)
 }
 
 const tick_all = "Tick all that apply."
@@ -1499,17 +1403,15 @@ const tick_all = "Tick all that apply."
 const unprinted_limit =
   "the page can't show this constraint's count-selected(), so it says to tick all that apply"
 
-test "any other constraint that counts ticks gets a warning" with scenarios {
+test "any other constraint that counts ticks gets a warning" {
   survey = """
     type,name,label,required,constraint
     integer,size,How many live here?,yes,. > 0
     select_multiple need,needs,What do you need?,yes,count-selected(.) <= 2 or $\{size} > 5
     """
-  with_tool(() => {
-    result = run_on_needs("print", survey)
-    expect result.exit_code == 0 and result.stdout.contains("[needs]\n      Tick all that apply.\n")
-    expect result.stderr == "paperskips: warning: survey, row 3: {unprinted_limit}\n"
-  })
+  result = run_on("print", survey, need_choices)
+  expect result.exit_code == 0 and result.stdout.contains("[needs]\n      Tick all that apply.\n")
+  expect result.stderr == "paperskips: warning: survey, row 3: {unprinted_limit}\n"
 }
 
 // Parts of a constraint that set no limit, though some have one inside them or come close to one.
@@ -1568,8 +1470,7 @@ fn draw_constraint(edit rng: random.Rng) -> (Text, Int?) {
   }
 }
 
-test "a constraint gives a list its limit or a warning, and changes nothing else" (seed: Int)
-    with scenarios {
+test "a constraint gives a list its limit or a warning, and changes nothing else" (seed: Int) {
   var rng = random.new(seed)
   written = written_forms.draw(edit rng, has_repeats: each(false, true))
   column = written_forms.write_column(edit rng, ["bind", "constraint"][rng.below(2)..])
@@ -1585,27 +1486,24 @@ test "a constraint gives a list its limit or a warning, and changes nothing else
     }
   }
 
-  with_tool(() => {
-    write_file("plain.csv", written.survey.join(""))
-    write_file("s.csv", survey)
-    write_file("c.csv", written.choices)
-    (plain, result) = (run_command("print plain.csv c.csv"), run_command("print s.csv c.csv"))
-    expect result.exit_code == 0
-    expect result.stderr.lines().sorted() == (plain.stderr + warnings).lines().sorted()
+  unconstrained = written.survey.join("")
+  plain = run_on("print", unconstrained, written.choices)
+  result = run_on("print", survey, written.choices)
+  expect result.exit_code == 0
+  expect result.stderr.lines().sorted() == (plain.stderr + warnings).lines().sorted()
 
-    var booklet = pencil.read(plain.stdout)
-    for name, line in lines {
-      edit rows = booklet.items[booklet.number_of(name) - 1].rows
-      if rows[0].words == tick_all { rows[0].words = line }
-    }
+  var booklet = pencil.read(plain.stdout)
+  for name, line in lines {
+    edit rows = booklet.items[booklet.number_of(name) - 1].rows
+    if rows[0].words == tick_all { rows[0].words = line }
+  }
 
-    expect pencil.read(result.stdout) == booklet
-    expect run_command("compare s.csv c.csv --show --samples 5")
-      == run_command("compare plain.csv c.csv --show --samples 5")
-  })
+  expect pencil.read(result.stdout) == booklet
+  expect run_on("compare --show --samples 5", survey, written.choices)
+    == run_on("compare --show --samples 5", unconstrained, written.choices)
 }
 
-test "a group that applies if any need is unmet gets one checkpoint" with scenarios {
+test "a group that applies if any need is unmet gets one checkpoint" {
   (kinds, size) = each((12, 20), (14, 200), (20, 200))
   var survey = "type,name,required,relevant\nselect_multiple aid,need,yes,\n"
   var choices = "list_name,name\nyn,y\nyn,n\n", unmet = List<Text>()
@@ -1626,10 +1524,7 @@ test "a group that applies if any need is unmet gets one checkpoint" with scenar
     ending.add("{number}. q{index} [q{index}]\n      ( ) y\n      ( ) n\n\n")
   }
 
-  with_tool(() => {
-    write_file("s.csv", "{survey}end_group,,,\n")
-    write_file("c.csv", choices)
-    page = run_command("print s.csv c.csv").stdout
-    expect page.count("CHECKPOINT") == kinds and page.ends_with("{ending}END\n")
-  })
+  survey.add("end_group,,,\n")
+  page = run_on("print", survey, choices).stdout
+  expect page.count("CHECKPOINT") == kinds and page.ends_with("{ending}END\n")
 }

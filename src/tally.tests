@@ -3,6 +3,11 @@ import ./layout { Directions }
 import ./pages { lay_out }
 import ./small_forms { form_of, item, ticked, yes_no }
 
+// Lists what the paper form asked, in each interview that a report shows.
+pub fn paper_lines(report: Str) -> List<Text> {
+  report.lines().filter_map(line => copy line.strip_prefix("  paper:  "))
+}
+
 test "a wrong jump and a dead end are both reported" {
   digital = form_of([yes_no(), yes_no(ticked(0, 0)), yes_no(ticked(1, 1))])
   var printed = lay_out(digital)
@@ -73,8 +78,7 @@ test "a repeat's item and a copy's number are never listed" {
   expect tally.report().ends_with("These questions never came up: 5 6\n")
 
   tally.add(household(0, [1, 0]))
-  expect tally.report().lines().filter_map(line => line.strip_prefix("  paper:  "))
-    == ["1 3", "1 [5 6] [5] 3"]
+  expect paper_lines(tally.report()) == ["1 3", "1 [5 6] [5] 3"]
   expect tally.report().ends_with("Every question came up.\n")
 }
 
