@@ -2,9 +2,11 @@ import random { Rng }
 
 // A name may have a dialect or a script in it. Some languages share a name or a code, and some have
 // another's name in their parentheses.
-data Tongue { name: Text, code: Text }
+pub data Tongue { name: Text, code: Text }
 
-const tongues: List<Tongue> = [
+pub const tongues: List<Tongue> = [
+  Tongue { name: "English", code: "en" },
+  Tongue { name: "Français", code: "fr" },
   Tongue { name: "Kurdish (Kurmanji)", code: "kmr" },
   Tongue { name: "Kurdish (Sorani)", code: "ckb" },
   Tongue { name: "Kurdish (Arabic)", code: "ku-Arab" },
@@ -19,19 +21,23 @@ const tongues: List<Tongue> = [
   Tongue { name: "Fula", code: "fuf" },
 ]
 
-fn Tongue.in_full(self) -> Text { "{@name} ({@code})" }
+pub fn Tongue.in_full(self) -> Text { "{@name} ({@code})" }
 
 // Lists the ways to write it that fit no other.
-fn Tongue.spellings(self) -> List<Text> {
+pub fn Tongue.spellings(self) -> List<Text> {
   var all: List<Text> = [@in_full()]
   if tongues.count(other => other.name == @name) == 1 { all.push(@name) }
   if tongues.count(other => other.code == @code) == 1 { all.push(@code) }
   all
 }
 
-fn Tongue.draw_spelling(self, edit rng: Rng) -> Text {
+pub fn Tongue.draw_spelling(self, edit rng: Rng) -> Text {
   all = @spellings()
-  spelling = all[rng.below(all.size)]
+  written_anyhow(edit rng, all[rng.below(all.size)])
+}
+
+// Varies a spelling's case and spaces.
+pub fn written_anyhow(edit rng: Rng, spelling: Str) -> Text {
   match rng.below(4) {
     0 => spelling.upper_ascii()
     1 => spelling.lower_ascii().replace(" (", "(")

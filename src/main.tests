@@ -1,6 +1,7 @@
 // These tests run the real main on a simulated machine.
 import random
 import server/scenarios { CommandResult, run_command, write_file }
+import ./languages { tongues, written_anyhow }
 import ./pencil
 import ./tally { paper_lines }
 import ./written_forms
@@ -281,27 +282,14 @@ test "a dialect that the form lacks, or a language that fits several, is refused
     == CommandResult { exit_code: 2, stderr: "paperskips: survey, row 1: {reason}\n" }
 }
 
-// Two of these have one name, so only their codes tell them apart.
-const spoken: List<(Text, Text)> = [
-  ("English", "en"),
-  ("Français", "fr"),
-  ("Kurdish", "kmr"),
-  ("Kurdish", "ckb"),
-]
-
-fn spellings_of(language: (Text, Text)) -> List<Text> {
-  (name, code) = language
-  with_code: List<Text> = ["{name} ({code})", "{name.lower_ascii()}({code})", code]
-  if name == "Kurdish" { with_code } else { with_code + [name] }
-}
-
 // Returns a column for each language, in any order and any spelling, and a row's cells for them.
 fn translations(edit rng: random.Rng, kind: Str, is_in_full: Bool = false) -> (Text, Text) {
   var columns = List<Text>(), cells = List<Text>()
-  for language in rng.sample(spoken, spoken.size) {
-    spellings = spellings_of(language)
-    columns.push("{kind}::{spellings[if is_in_full { 0 } else { rng.below(spellings.size) }]}")
-    cells.push("in-{language.1}")
+  for tongue in rng.sample(tongues, tongues.size) {
+    columns.push(
+      "{kind}::{if is_in_full { tongue.in_full() } else { tongue.draw_spelling(edit rng) }}"
+    )
+    cells.push("in {tongue.in_full()}")
   }
 
   (columns.join(","), cells.join(","))
@@ -315,10 +303,11 @@ test "text that's there in the form's language is never printed in another" (see
   survey = "type,name,{labels.0},{hints.0}\nselect_one l,a,{labels.1},{hints.1}\n"
   choices = "list_name,name,{options.0}\nl,x,{options.1}\n"
   expect run_on("print", survey, choices).stdout.count(labels.1.cut(',').0) == 3
-  for language in spoken {
-    for wanted in spellings_of(language)[1..] {
+  for tongue in tongues {
+    for spelling in tongue.spellings() {
+      wanted = written_anyhow(edit rng, spelling)
       page = run_on("print --language '{wanted}'", survey, choices).stdout
-      expect page.count("in-{language.1}") == 3
+      expect page.count("in {tongue.in_full()}") == 3
     }
   }
 }

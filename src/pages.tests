@@ -1,18 +1,13 @@
 import random
 import ./form { copy_number }
 import ./small_forms {
-  boxes, form_of, item, random_form, random_form_with_repeats, random_household, ticked, yes_no,
+  at_least, boxes, form_of, household_size, item, random_form, random_form_with_repeats,
+  random_household, ticked, yes_no,
 }
-
-fn at_least(question: Size, low: Int) -> Condition {
-  :fact(question, Test { property: :between(low, Int.max_value()) })
-}
-
-const size = Question { name: "size", kind: :integer }
 
 // Asks two questions of each member, if the household agrees. The second needs a yes to the first.
 fn members() -> Form {
-  var digital = form_of([yes_no(), size])
+  var digital = form_of([yes_no(), household_size])
   digital.add_repeat(item(ticked(0, 0)), :answer_to(1), [yes_no(), yes_no(ticked(4, 0))])
   digital.add(yes_no())
   digital
@@ -60,7 +55,7 @@ test "what's certain on reaching a sheet needs no checkpoint there" {
     (at_least(2, 1), true),
     (at_least(2, 2), false),
   )
-  var digital = form_of([yes_no(), yes_no(ticked(0, 0)), size])
+  var digital = form_of([yes_no(), yes_no(ticked(0, 0)), household_size])
   digital.add_repeat(item(ticked(1, 0)), :answer_to(2), [yes_no(), yes_no(relevance)])
   expect lay_out(digital).rosters[0].page.sections.all(section => section.checkpoint is none)
     == is_certain

@@ -1,8 +1,8 @@
 import ./condition { Condition, Test }
 import ./form { Count }
 import ./small_forms {
-  boxes, choices, form_of, item, random_counting_form, random_form, random_form_with_repeats,
-  ticked, ticks, yes_no,
+  at_least, boxes, choices, form_of, household_size, item, random_counting_form, random_form,
+  random_form_with_repeats, ticked, ticks, yes_no,
 }
 
 fn read_row(cells: Str) -> List<Answer> {
@@ -77,12 +77,6 @@ test "a made-up household has just the copies that it needs, and a tablet takes 
   }
 }
 
-fn at_least(question: Size, low: Int) -> Condition {
-  :fact(question, Test { property: :between(low, Int.max_value()) })
-}
-
-const size = Question { name: "size", kind: :integer }
-
 fn made_up(digital: Form, seed: Int, count: Size) -> List<Household> {
   var inventor = Inventor(digital, seed), households = List<Household>()
   for _ in 0..count { households.push(inventor.next()) }
@@ -90,13 +84,13 @@ fn made_up(digital: Form, seed: Int, count: Size) -> List<Household> {
 }
 
 test "the first made-up households have no copies, one and several" (seed: Int) {
-  var digital = form_of([size, yes_no(), yes_no(ticked(1, 0))])
+  var digital = form_of([household_size, yes_no(), yes_no(ticked(1, 0))])
   digital.add_repeat(item(ticked(2, 0)), each(Count.answer_to(0), Count.as_needed), [yes_no()])
   expect made_up(digital, seed, 3).map(made => min(made.copies[0].size, 2)).sorted() == [0, 1, 2]
 }
 
 test "a made-up count only passes 500 where its repeat is skipped" {
-  var digital = form_of([size, yes_no(), size])
+  var digital = form_of([household_size, yes_no(), household_size])
   digital.add_repeat(item(at_least(0, 1000).negated()), :answer_to(2), [yes_no()])
   digital.add_repeat(item(ticked(1, 0)), :answer_to(0), [yes_no(at_least(2, 501))])
   households = made_up(digital, 1, 300)
@@ -108,7 +102,7 @@ test "a made-up count only passes 500 where its repeat is skipped" {
 }
 
 test "made-up numbers fall on both sides of the edges that only a sheet has" {
-  var digital = form_of([size, size])
+  var digital = form_of([household_size, household_size])
   count = each(Count.answer_to(0), Count.as_needed)
   digital.add_repeat(item(), count, [yes_no(at_least(1, 65)), yes_no(at_least(3, 12))])
   households = made_up(digital, 1, 200)
@@ -131,7 +125,7 @@ test "made-up ticks fall on both sides of each edge, even in a long list or for 
 
 // If `one` is c0, each copy asks for an age, and then has a note and an optional question.
 fn roster(count: Count) -> Form {
-  var digital = form_of([Question { ..yes_no(), name: "one" }, size])
+  var digital = form_of([Question { ..yes_no(), name: "one" }, household_size])
   digital.add_repeat(item(ticked(0, 0)), count, [
     Question { name: "age", kind: :integer, is_required: true },
     Question { name: "thanks", kind: :note },

@@ -15,6 +15,12 @@ pub fn ticks(question: Size, low: Int = Int.min_value(), high: Int = Int.max_val
   :fact(question, Test { property: :tick_count(low, high) })
 }
 
+pub fn at_least(question: Size, low: Int) -> Condition {
+  :fact(question, Test { property: :between(low, Int.max_value()) })
+}
+
+pub const household_size = Question { name: "size", kind: :integer }
+
 // A required question with two choices, of which the first stands for yes.
 pub fn yes_no(relevance: Condition = :constant(true)) -> Question {
   Question { name: "q", kind: :select_one(choices(2)), is_required: true, relevance }
