@@ -322,3 +322,6 @@ takes two columns.
 `diagram`. `layout` numbers one page, and `pages` lays out the main page and a sheet for each repeat.
 `printing`, `wording` and `labels` write them out. `samples` and `tally` do the comparing. The main
 claims are in src/pages.stet, src/layout.stet and src/translate.stet.
+
+A module's own tests are beside it. The tests that run whole commands are in src/commands/, with a file
+for each subject, and their helpers are in src/main.tests.
