@@ -3,7 +3,7 @@
 import big { Nat }
 import scan { Scanner }
 import unicode
-import ./sheet
+import ./csv_file
 
 // Returns the lowest limit in any of a row's constraints.
 pub fn most_ticks(constraints: [Str]) -> Nat? {
@@ -15,7 +15,7 @@ pub fn most_ticks(constraints: [Str]) -> Nat? {
 
 // Lists the tokens of each part that `and` joins at the top level.
 fn parts_of(constraint: Str) -> List<List<Text>> {
-  straight = sheet.straightened(constraint)
+  straight = csv_file.straightened(constraint)
   var input = scan.new(straight), parts: List<List<Text>> = [[]], depth = 0
   while next_token(edit input) is some(token) {
     if token is "(" | "[" { depth += 1 }

@@ -1,14 +1,14 @@
-// Chooses among a sheet's translations, which are in columns such as `label::French (fr)`.
+// Chooses among a file's translations, which are in columns such as `label::French (fr)`.
 import unicode
 import ./markup
-import ./sheet { Sheet }
+import ./csv_file { CsvFile }
 
 // The columns that have one kind of text, with the best first.
 pub type Translated { columns: List<Size> }
 
 // Returns the language of a column for this kind of text. It's empty for the untranslated column.
 fn language_of(column: Str, kind: Str) -> Str? {
-  (name, language) = sheet.name_parts(column)
+  (name, language) = csv_file.name_parts(column)
   if name == kind { language } else { none }
 }
 
@@ -69,7 +69,7 @@ fn likeness(language: Spelling, wanted: Spelling) -> Likeness {
 pub type Language { spellings: List<Spelling>, others: List<Spelling> }
 
 // Returns the language of the survey's first labels, unless another is wanted.
-pub fn choose(survey: Sheet, wanted: Str?) -> Language? {
+pub fn choose(survey: CsvFile, wanted: Str?) -> Language? {
   offered = survey.columns.filter_map(column => language_of(column, "label"))
   var others = offered.map(language => spelling_of(language))
   if wanted is none and offered.is_empty() { return none }
@@ -82,7 +82,7 @@ pub fn choose(survey: Sheet, wanted: Str?) -> Language? {
 }
 
 // Returns the position of the one language that fits best.
-fn best_fit(survey: Sheet, offered: [Str], wanted: Str) -> Size {
+fn best_fit(survey: CsvFile, offered: [Str], wanted: Str) -> Size {
   ranks = offered.map(language => likeness(spelling_of(language), spelling_of(wanted)))
   best = ranks.find_min_by(rank => Int(rank))
   if best is some(position) and ranks[position].fits {
@@ -108,7 +108,7 @@ fn Language.rank(self, column: Spelling) -> Int {
   if is_taken { max(rank, Int(Likeness.other_dialect)) } else { rank }
 }
 
-pub fn find(rows: Sheet, kind: Str, wanted: Language?) -> Translated {
+pub fn find(rows: CsvFile, kind: Str, wanted: Language?) -> Translated {
   var found = List<(Int, Size)>()
   for index, column in rows.columns {
     language = language_of(column, kind) else continue
@@ -120,7 +120,7 @@ pub fn find(rows: Sheet, kind: Str, wanted: Language?) -> Translated {
 
 // Returns the row's text without its markup. Text that hasn't been translated is better printed in
 // another language than left out.
-pub fn Translated.words(self, row: Sheet) -> Text {
+pub fn Translated.words(self, row: CsvFile) -> Text {
   for column in @columns {
     words = markup.strip(row.cell(column))
     if not words.is_empty() { return words }
@@ -130,6 +130,6 @@ pub fn Translated.words(self, row: Sheet) -> Text {
 }
 
 // Says whether nothing was typed in any language, not even markup.
-pub fn Translated.is_blank(self, row: Sheet) -> Bool {
+pub fn Translated.is_blank(self, row: CsvFile) -> Bool {
   @columns.all(column => row.cell(column).is_empty())
 }

@@ -45,16 +45,16 @@ pub fn written_anyhow(edit rng: Rng, spelling: Str) -> Text {
   }
 }
 
-// Returns a sheet of one row, in which each language's text is its name in full.
-fn sheet_in(offered: [Tongue], spelling: fn(Tongue) -> Text) -> Text {
+// Returns a file of one row, in which each language's text is its name in full.
+fn file_in(offered: [Tongue], spelling: fn(Tongue) -> Text) -> Text {
   header = offered.map(tongue => "label::{spelling(tongue)}").join(",")
   "{header}\n{offered.map(tongue => tongue.in_full()).join(",")}"
 }
 
-// Returns the text that's printed from one sheet, once the language has been chosen from `labels`.
+// Returns the text that's printed from one file, once the language has been chosen from `labels`.
 fn printed(text: Str, labels: Str, wanted: Str?) -> Text {
-  language = choose(sheet.open("survey", labels), wanted)
-  var rows = sheet.open("choices", text)
+  language = choose(csv_file.open("survey", labels), wanted)
+  var rows = csv_file.open("choices", text)
   translated = find(rows, "label", language)
   _ = rows.next()
   translated.words(rows)
@@ -65,8 +65,8 @@ fn draw_tongues(edit rng: Rng) -> List<Tongue> { rng.sample(tongues, rng.between
 test "text that's there in the language that's asked for is printed in it" (seed: Int) {
   var rng = random.new(seed)
   offered = draw_tongues(edit rng)
-  labels = sheet_in(offered, tongue => tongue.in_full())
-  choices = sheet_in(rng.sample(offered, offered.size), tongue => tongue.draw_spelling(edit rng))
+  labels = file_in(offered, tongue => tongue.in_full())
+  choices = file_in(rng.sample(offered, offered.size), tongue => tongue.draw_spelling(edit rng))
   for tongue in offered {
     wanted = tongue.draw_spelling(edit rng)
     expect printed(labels, labels, wanted) == tongue.in_full()
@@ -79,8 +79,8 @@ test "text that's there in the language that's asked for is printed in it" (seed
 test "so it is if only the command line has both its name and its code" (seed: Int) {
   var rng = random.new(seed)
   offered = draw_tongues(edit rng)
-  labels = sheet_in(offered, tongue => tongue.draw_spelling(edit rng))
-  choices = sheet_in(rng.sample(offered, offered.size), tongue => tongue.draw_spelling(edit rng))
+  labels = file_in(offered, tongue => tongue.draw_spelling(edit rng))
+  choices = file_in(rng.sample(offered, offered.size), tongue => tongue.draw_spelling(edit rng))
   for tongue in offered {
     wanted = tongue.in_full()
     expect printed(labels, labels, wanted) == tongue.in_full()
@@ -91,11 +91,11 @@ test "so it is if only the command line has both its name and its code" (seed: I
 test "no other language is printed in place of one that the form lacks" (seed: Int) {
   var rng = random.new(seed)
   offered = draw_tongues(edit rng)
-  labels = sheet_in(offered, tongue => tongue.in_full())
+  labels = file_in(offered, tongue => tongue.in_full())
   for tongue in tongues.filter(tongue => not offered.has(tongue)) {
     // A name with no dialect in it does fit that language's only dialect.
     for wanted in tongue.spellings().filter(spelling => spelling != "Portuguese") {
-      expect printed(labels, labels, wanted) fails sheet.Problem { .. }
+      expect printed(labels, labels, wanted) fails csv_file.Problem { .. }
     }
   }
 }
@@ -105,7 +105,7 @@ test "a language that fits several columns is refused, and one that fits just on
 ) {
   var rng = random.new(seed)
   offered = draw_tongues(edit rng)
-  labels = sheet_in(offered, tongue => tongue.in_full())
+  labels = file_in(offered, tongue => tongue.in_full())
   wanted = each("Kurdish", "Chinese", "zh", "Fula")
   fitting = offered.filter(tongue => tongue.name.starts_with(wanted) or tongue.code == wanted)
   words = printed(labels, labels, wanted) catch e {

@@ -9,7 +9,7 @@ import ./layout { Layout }
 import ./pages
 import ./printing
 import ./samples { Inventor }
-import ./sheet { Problem }
+import ./csv_file { Problem }
 import ./tally { Tally }
 import ./xlsform { Survey }
 
@@ -56,11 +56,11 @@ fn report(exit_code: u8, message: Str) -> u8 {
 fn warn(message: Str) { _ = report(0, "warning: {message}") }
 
 fn read_survey(survey_file: cli.File, choices_file: cli.File?, wanted: Text? = none) -> Survey {
-  rows = sheet.open("survey", io.read_text(survey_file.path()))
+  rows = csv_file.open("survey", io.read_text(survey_file.path()))
   language = languages.choose(rows, wanted)
   var lists = xlsform.Lists()
   if choices_file is some(file) {
-    lists = xlsform.read_choices(sheet.open("choices", io.read_text(file.path())), language)
+    lists = xlsform.read_choices(csv_file.open("choices", io.read_text(file.path())), language)
   }
 
   survey = xlsform.read_survey(rows, lists, language)
@@ -108,7 +108,7 @@ fn compare(options: Compare) -> Outcome {
 }
 
 fn add_interviews(edit tally: Tally, digital: Form, text: Str) {
-  var rows = sheet.open("interviews", text)
+  var rows = csv_file.open("interviews", text)
   columns = samples.columns(digital, rows)
   for name in columns.missing {
     warn("the interviews have no column for {name}, so it's taken to be blank")

@@ -3,7 +3,7 @@ import ./condition { Answer, Condition, Test }
 import ./diagram { usual_effort }
 import ./pages { lay_out }
 import ./pencil { Booklet, Reply }
-import ./sheet { open }
+import ./csv_file { open }
 import ./small_forms {
   choices, every_sheet, form_of, item, random_counting_form, random_form, random_form_with_repeats,
   random_household, ticked, yes_no,

@@ -4,7 +4,7 @@ import ./comparison { Operator, Unsupported, Value }
 import ./condition { Condition }
 import ./form { Question }
 import ./number
-import ./sheet
+import ./csv_file
 
 // What a row's name stands for.
 pub type Named =
@@ -34,7 +34,7 @@ const number_bytes = ascii_set("0123456789.-")
 pub fn parse(text: Str, scope: Scope) -> Parsed {
   if text.is_blank() { return Parsed { condition: :constant(true), warnings: [] } }
 
-  straight = sheet.straightened(text)
+  straight = csv_file.straightened(text)
   var parser = Parser { input: scan.new(straight), scope }
   whole = parser.expression() catch TooDeep(_) {
     fail Unsupported { reason: "the parentheses are nested too deeply" }

@@ -1,13 +1,13 @@
-// Sample interviews, read from a sheet or made up. Each has an answer for every question, which is
+// Sample interviews, read from a file or made up. Each has an answer for every question, which is
 // only used if the question is asked.
 import random { Rng }
 import ./cases
 import ./condition { Answer, Property }
 import ./form { Form, Household, Interview, Kind, Question, Repeat, max_copies }
 import ./number { Step }
-import ./sheet { Problem, Sheet }
+import ./csv_file { Problem, CsvFile }
 
-// Where a sheet of interviews has each answer. `missing` names whatever has no column at all.
+// Where a file of interviews has each answer. `missing` names whatever has no column at all.
 pub type Columns {
   main: List<Size?>,
   repeats: List<RepeatColumns>,
@@ -21,7 +21,7 @@ data RepeatColumns { count: Size?, cells: List<CopyColumn> = [] }
 data CopyColumn { question: Size, copy_number: Size, column: Size }
 
 // A question's column is headed by its name, and on a sheet also by the copy's number.
-pub fn columns(digital: Form, rows: Sheet) -> Columns {
+pub fn columns(digital: Form, rows: CsvFile) -> Columns {
   var found = Columns { main: [], repeats: [], missing: [] }
   for question in digital.questions {
     found.main.push(if question.kind is :note { none } else { found.find(rows, question.name) })
@@ -59,14 +59,14 @@ pub fn columns(digital: Form, rows: Sheet) -> Columns {
   found
 }
 
-fn Columns.find(edit self, rows: Sheet, name: Str) -> Size? {
+fn Columns.find(edit self, rows: CsvFile, name: Str) -> Size? {
   column = rows.column_where(heading => heading == name)
   if column is none { @missing.push(name) }
   column
 }
 
 // Lists the columns such as `age[2]` by their names, each with its number and its position.
-fn numbered_columns(rows: Sheet) -> Map<Text, List<(Size, Size)>> {
+fn numbered_columns(rows: CsvFile) -> Map<Text, List<(Size, Size)>> {
   var numbered = Map<Text, List<(Size, Size)>>()
   for column, heading in rows.columns {
     (name, some(rest)) = heading.cut_last('[') else continue
@@ -81,8 +81,8 @@ fn numbered_columns(rows: Sheet) -> Map<Text, List<(Size, Size)>> {
   numbered
 }
 
-// Reads the sheet's current row, and refuses one that a tablet couldn't have recorded.
-pub fn read(digital: Form, row: Sheet, found: Columns) -> Household {
+// Reads the file's current row, and refuses one that a tablet couldn't have recorded.
+pub fn read(digital: Form, row: CsvFile, found: Columns) -> Household {
   var household = Household { answers: [] }
   for position, question in digital.questions {
     household.answers.push(read_answer(question.kind, row, found.main[position]))
@@ -118,11 +118,11 @@ fn unanswered(questions: [Question], done: Interview) -> Text? {
   questions[position].name
 }
 
-fn no_answer(row: Sheet, name: Str) -> Problem {
+fn no_answer(row: CsvFile, name: Str) -> Problem {
   row.problem("{name} is asked and required, but has no answer")
 }
 
-fn read_count(row: Sheet, column: Size?) -> Int {
+fn read_count(row: CsvFile, column: Size?) -> Int {
   at = column else return 0
   cell = row.cell(at)
   if cell.is_empty() { return 0 }
@@ -131,7 +131,12 @@ fn read_count(row: Sheet, column: Size?) -> Int {
 }
 
 // The answers for copies that aren't needed are still checked.
-fn read_copies(repeat: Repeat, needed: Int, row: Sheet, cells: [CopyColumn]) -> List<List<Answer>> {
+fn read_copies(
+  repeat: Repeat,
+  needed: Int,
+  row: CsvFile,
+  cells: [CopyColumn],
+) -> List<List<Answer>> {
   var copies = List.filled(needed, List.filled(repeat.questions.size, Answer.blank))
   for index, edit answers in copies { answers[0] = :number(index + 1) }
   for cell in cells {
@@ -142,10 +147,10 @@ fn read_copies(repeat: Repeat, needed: Int, row: Sheet, cells: [CopyColumn]) -> 
   copies
 }
 
-fn read_answer(kind: Kind, row: Sheet, column: Size?) -> Answer {
+fn read_answer(kind: Kind, row: CsvFile, column: Size?) -> Answer {
   at = column else return :blank
   cell = row.cell(at)
-  parse_answer(kind, sheet.straightened(cell))
+  parse_answer(kind, csv_file.straightened(cell))
     else fail row.problem("{row.columns[at]} takes {expectation(kind)}, not \"{cell}\"")
 }
 

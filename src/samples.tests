@@ -13,7 +13,7 @@ fn read_row(cells: Str) -> List<Answer> {
     Question { name: "many", kind: :select_multiple(choices(3)) },
     Question { name: "words", kind: :write_in },
   ])
-  var rows = sheet.open("s", "one,count,size,many,words,_id\n{cells},7")
+  var rows = csv_file.open("s", "one,count,size,many,words,_id\n{cells},7")
   found = columns(digital, rows)
   if not rows.next() { panic("there's a row") }
   read(digital, rows, found).answers
@@ -136,7 +136,7 @@ fn roster(count: Count) -> Form {
 
 // Returns the ages that are read, or else why the row is refused.
 fn ages(count: Count, header: Str, cells: Str) -> Text {
-  var rows = sheet.open("s", "{header}\n{cells}")
+  var rows = csv_file.open("s", "{header}\n{cells}")
   found = columns(roster(count), rows) catch e { return e.message() }
   if not rows.next() { panic("there's a row") }
   household = read(roster(count), rows, found) catch e { return e.message() }
@@ -177,7 +177,7 @@ test "a row may need 500 copies, and no more" {
 }
 
 test "a question on a sheet is only missing if none of its copies has a column" {
-  rows = sheet.open("s", "one,age[2],job")
+  rows = csv_file.open("s", "one,age[2],job")
   expect columns(roster(:answer_to(1)), rows).missing == ["size", "job"]
   expect columns(roster(:as_needed), rows).missing == ["size", "r", "job"]
 }

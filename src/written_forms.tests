@@ -3,7 +3,7 @@
 import random { Rng }
 import ./pencil { Reply }
 
-// `name` is what a tablet stores. The sheets may curl its apostrophe.
+// `name` is what a tablet stores. The files may curl its apostrophe.
 pub data Option { name: Text, label: Text }
 
 // A label or a title. If its author numbered it, `words` has what follows the number.

@@ -1,4 +1,4 @@
-// Reads an XLSForm's survey and choices sheets.
+// Reads an XLSForm's survey and choices.
 import big { Nat }
 import ./condition { Answer, Condition }
 import ./constraint
@@ -6,7 +6,7 @@ import ./form { Choice, Choices, Count, Form, Kind, Question, copy_number, max_c
 import ./languages { Language, Translated }
 import ./number { Step }
 import ./relevance { Named, Scope }
-import ./sheet { Problem, Sheet }
+import ./csv_file { Problem, CsvFile }
 
 pub type Lists = Map<Text, List<Choice>>
 
@@ -49,14 +49,14 @@ type Builder {
   page_warnings: List<Problem> = [],
 }
 
-pub fn read_choices(take rows: Sheet, language: Language? = none) -> Lists {
+pub fn read_choices(take rows: CsvFile, language: Language? = none) -> Lists {
   list_column = rows.required_column(["list_name"])
   name_column = rows.required_column(["name", "value"])
   labels = languages.find(rows, "label", language)
   var lists = Lists(), seen = Set<(Text, Text)>()
   while rows.next() {
     (list, label) = (rows.cell(list_column), labels.words(rows))
-    name = sheet.straightened(rows.cell(name_column))
+    name = csv_file.straightened(rows.cell(name_column))
     if list.is_empty() and name.is_empty() { continue }
     if list.is_empty() or name.is_empty() { fail rows.problem("a choice needs a list and a name") }
     if seen.has((list, name)) {
@@ -71,7 +71,7 @@ pub fn read_choices(take rows: Sheet, language: Language? = none) -> Lists {
   lists
 }
 
-pub fn read_survey(take rows: Sheet, lists: Lists, language: Language? = none) -> Survey {
+pub fn read_survey(take rows: CsvFile, lists: Lists, language: Language? = none) -> Survey {
   columns = Columns {
     row_type: rows.required_column(["type"]),
     name: rows.required_column(["name"]),
@@ -92,7 +92,7 @@ pub fn read_survey(take rows: Sheet, lists: Lists, language: Language? = none) -
   Survey { form: builder.form, warnings: builder.warnings, page_warnings: builder.page_warnings }
 }
 
-fn Builder.add_row(edit self, row: Sheet, columns: Columns, lists: Lists) {
+fn Builder.add_row(edit self, row: CsvFile, columns: Columns, lists: Lists) {
   is_empty = row.cell(columns.row_type).is_empty() and row.cell(columns.name).is_empty()
   if is_empty or is_yes(row.cell(columns.disabled)) { return }
   match row_type(row, columns, lists) {
@@ -113,7 +113,7 @@ fn Builder.add_row(edit self, row: Sheet, columns: Columns, lists: Lists) {
   }
 }
 
-fn Builder.add_unseen(edit self, row: Sheet, columns: Columns) {
+fn Builder.add_unseen(edit self, row: CsvFile, columns: Columns) {
   name = row.cell(columns.name)
   is_alias = not name.is_empty()
     and relevance.is_position(row.cell(columns.calculation))
@@ -126,13 +126,13 @@ fn Builder.add_unseen(edit self, row: Sheet, columns: Columns) {
   }
 }
 
-fn Builder.end_group(edit self, row: Sheet) {
+fn Builder.end_group(edit self, row: CsvFile) {
   if @open_groups.is_empty() { fail row.problem("there's no group to end") }
   if @open_repeat is some(repeat) and @own_groups().is_empty() { fail repeat.crossing(row) }
   _ = @open_groups.pop()
 }
 
-fn Builder.begin_repeat(edit self, row: Sheet, columns: Columns) {
+fn Builder.begin_repeat(edit self, row: CsvFile, columns: Columns) {
   name = row.cell(columns.name)
   if @open_repeat is not none { fail row.problem("a repeat can't be inside another") }
   if name.is_empty() { fail row.problem("a repeat needs a name") }
@@ -147,7 +147,7 @@ fn Builder.begin_repeat(edit self, row: Sheet, columns: Columns) {
   }
 }
 
-fn Builder.read_count(self, row: Sheet) -> Count {
+fn Builder.read_count(self, row: CsvFile) -> Count {
   cell = row.cell(row.column(["repeat_count", "count", "jr::count", "control::jr:count"]))
   if cell.is_empty() { return :as_needed }
   if Step.whole.count(cell) is some(count) and 1 <= count <= max_copies { return :exactly(count) }
@@ -161,7 +161,7 @@ fn Builder.read_count(self, row: Sheet) -> Count {
   )
 }
 
-fn Builder.end_repeat(edit self, row: Sheet) {
+fn Builder.end_repeat(edit self, row: CsvFile) {
   var repeat = @open_repeat.take() else fail row.problem("there's no repeat to end")
   if @open_groups.size > repeat.outer_groups { fail repeat.crossing(row) }
   for name in repeat.names { @names[name] = :repeated }
@@ -172,11 +172,11 @@ fn Builder.end_repeat(edit self, row: Sheet) {
   }
 }
 
-fn OpenRepeat.crossing(self, row: Sheet) -> Problem {
+fn OpenRepeat.crossing(self, row: CsvFile) -> Problem {
   Problem { ..@if_unclosed, reason: "this repeat crosses a group's edge at row {row.number()}" }
 }
 
-fn Builder.add_question(edit self, row: Sheet, columns: Columns, kind: Kind) {
+fn Builder.add_question(edit self, row: CsvFile, columns: Columns, kind: Kind) {
   name = row.cell(columns.name)
   if name.is_empty() and kind is not :note { fail row.problem("a question needs a name") }
   var question = @read_question(row, columns, kind, columns.hint.words(row))
@@ -193,7 +193,7 @@ fn Builder.add_question(edit self, row: Sheet, columns: Columns, kind: Kind) {
 
 fn Builder.read_question(
   edit self,
-  row: Sheet,
+  row: CsvFile,
   columns: Columns,
   kind: Kind,
   hint: Str,
@@ -219,7 +219,7 @@ fn Builder.read_question(
   }
 }
 
-fn Builder.read_most_ticks(edit self, row: Sheet, columns: Columns) -> Nat? {
+fn Builder.read_most_ticks(edit self, row: CsvFile, columns: Columns) -> Nat? {
   cells = columns.constraints.map(column => row.cell(column))
   limit = constraint.most_ticks(cells)
   if limit is none and cells.any(cell => cell.contains("count-selected")) {
@@ -252,14 +252,14 @@ fn inside(groups: [Group], own: Condition) -> Condition {
   condition.all_of(groups.map(group => group.relevance) + [own])
 }
 
-fn Builder.declare(edit self, row: Sheet, name: Str, named: Named) {
+fn Builder.declare(edit self, row: CsvFile, name: Str, named: Named) {
   if name.is_empty() { return }
   if @names.has(name) { fail row.problem("an earlier row is also called {name}") }
   @names[name] = named
   if edit @open_repeat is some(repeat) { repeat.names.push(name) }
 }
 
-fn Builder.read_relevance(edit self, row: Sheet, columns: Columns) -> Condition {
+fn Builder.read_relevance(edit self, row: CsvFile, columns: Columns) -> Condition {
   parsed = relevance.parse(row.cell(columns.relevant), @scope()) catch e {
     fail row.problem(e.reason)
   }
@@ -281,7 +281,7 @@ fn Builder.scope(self) -> Scope {
 fn is_yes(cell: Str) -> Bool { cell.lower_ascii() is "yes" | "true" | "true()" }
 fn is_no(cell: Str) -> Bool { cell.lower_ascii() is "" | "no" | "false" | "false()" }
 
-fn row_type(row: Sheet, columns: Columns, lists: Lists) -> RowType {
+fn row_type(row: CsvFile, columns: Columns, lists: Lists) -> RowType {
   written = row.cell(columns.row_type)
   kind: Kind = match written.words().list() {
     ["begin_group"] | ["begin", "group"] => return :begin_group
@@ -319,6 +319,6 @@ fn row_type(row: Sheet, columns: Columns, lists: Lists) -> RowType {
   fail row.problem("the tablet calculates this answer, which paper can't do")
 }
 
-fn choices_of(row: Sheet, lists: Lists, list: Str) -> Choices {
+fn choices_of(row: CsvFile, lists: Lists, list: Str) -> Choices {
   lists.get(list) else fail row.problem("there are no choices in a list called {list}")
 }

@@ -4,8 +4,8 @@ const choice_rows = "list_name,name,label\nyn,yes,Yes\n,,\nyn,no,\nodd,a b,A\n"
 
 fn survey(rows: Str, header: Str = "type,name,relevant") -> Survey {
   read_survey(
-    sheet.open("survey", "{header}\n{rows}"),
-    read_choices(sheet.open("choices", choice_rows)),
+    csv_file.open("survey", "{header}\n{rows}"),
+    read_choices(csv_file.open("choices", choice_rows)),
   )
 }
 
@@ -122,8 +122,8 @@ test "a choice's name matches a condition, whichever of them has a curled apostr
   (name, value) = (each("d'eau", "d’eau"), each("d'eau", "d’eau"))
   relevant = each("$\{a} = “{value}”", "\"selected($\{a}, “{value}”)\"")
   read = read_survey(
-    sheet.open("survey", "type,name,relevant\nselect_one need,a,\ntext,b,{relevant}"),
-    read_choices(sheet.open("choices", "list_name,name\nneed,savon\nneed,{name}")),
+    csv_file.open("survey", "type,name,relevant\nselect_one need,a,\ntext,b,{relevant}"),
+    read_choices(csv_file.open("choices", "list_name,name\nneed,savon\nneed,{name}")),
   )
   expect read.form.questions[1].relevance == ticked(0, 1)
 }
@@ -163,8 +163,8 @@ test "a list's choices need names of their own" {
     ("yn,d'eau\nyn,d’eau", "yn already has a choice called d'eau"),
     ("yn,yes\nyn,", "a choice needs a list and a name"),
   )
-  _ = read_choices(sheet.open("choices", "list_name,name\n{rows}")) catch e {
-    expect e == Problem { sheet: "choices", row: 3, reason }
+  _ = read_choices(csv_file.open("choices", "list_name,name\n{rows}")) catch e {
+    expect e == Problem { file: "choices", row: 3, reason }
     return
   }
 

@@ -8,7 +8,7 @@ awk 'BEGIN {
   for (i = 0; i < 5000; i++) print "village,v" i
 }' > choices.csv
 
-# Writes a survey sheet from the awk statements that it's given.
+# Writes a survey from the awk statements that it's given.
 survey() {
   awk "
     function ask(type, name, relevant) { print type \",\" name \",yes,\\\"\" relevant \"\\\"\" }

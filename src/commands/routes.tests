@@ -7,7 +7,7 @@ import ../written_forms
 
 with scenarios
 
-test "from written sheets to printed text, a pencil asks what a tablet asks" (seed: Int) {
+test "from written forms to printed text, a pencil asks what a tablet asks" (seed: Int) {
   var rng = random.new(seed)
   written = written_forms.draw(edit rng, has_repeats: each(false, true))
   survey = written.survey.join("")

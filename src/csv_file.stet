@@ -1,23 +1,24 @@
-// Reads a spreadsheet that was saved as CSV, a row at a time.
+// Reads a spreadsheet that was saved as CSV, a row at a time. XLSForm's authors call that a sheet,
+// and so do the messages to them. In the code, a sheet is only ever a repeat's printed page.
 import csv
 import unicode
 
 // `row` is the number that a spreadsheet shows beside the row.
-pub data Problem { sheet: Text, row: Int, reason: Text }
+pub data Problem { file: Text, row: Int, reason: Text }
 
-pub fn Problem.message(self) -> Text { "{@sheet}, row {@row}: {@reason}" }
+pub fn Problem.message(self) -> Text { "{@file}, row {@row}: {@reason}" }
 
-pub type Sheet { name: Text, reader: csv.Reader, pub readonly columns: List<Text> = [] }
+pub type CsvFile { name: Text, reader: csv.Reader, pub readonly columns: List<Text> = [] }
 
-// `name` is what messages call the sheet. Its first row has the names of its columns.
-pub fn open(name: Str, text: Str) -> Sheet {
-  var sheet = Sheet { name, reader: csv.reader(text, csv.guess_separator(text)) }
-  if not sheet.read_row() { fail sheet.problem("the sheet is empty") }
-  sheet.columns = sheet.reader.row.map(cell => copy unicode.trim(cell))
-  sheet
+// `name` is what messages call the file. Its first row has the names of its columns.
+pub fn open(name: Str, text: Str) -> CsvFile {
+  var file = CsvFile { name, reader: csv.reader(text, csv.guess_separator(text)) }
+  if not file.read_row() { fail file.problem("the sheet is empty") }
+  file.columns = file.reader.row.map(cell => copy unicode.trim(cell))
+  file
 }
 
-pub fn Sheet.next(edit self) -> Bool {
+pub fn CsvFile.next(edit self) -> Bool {
   if not @read_row() { return false }
 
   // This is often the only sign that a condition was cut in two at a comma.
@@ -30,14 +31,14 @@ pub fn Sheet.next(edit self) -> Bool {
   true
 }
 
-fn Sheet.read_row(edit self) -> Bool {
+fn CsvFile.read_row(edit self) -> Bool {
   @reader.next() catch e {
     fail @problem("{e.kind.message()} (line {e.line} of the file)")
   }
 }
 
 // Returns the one column whose name is accepted, if there is one.
-pub fn Sheet.column_where(self, accepts: fn(Str) -> Bool) -> Size? {
+pub fn CsvFile.column_where(self, accepts: fn(Str) -> Bool) -> Size? {
   first = try @columns.find_where(name => accepts(name))
   if @columns[first + 1..].first_where(name => accepts(name)) is some(second) {
     fail @duplicate(@columns[first], second)
@@ -46,7 +47,7 @@ pub fn Sheet.column_where(self, accepts: fn(Str) -> Bool) -> Size? {
   first
 }
 
-pub fn Sheet.duplicate(self, first: Str, second: Str) -> Problem {
+pub fn CsvFile.duplicate(self, first: Str, second: Str) -> Problem {
   @problem("the columns {first} and {second} are for the same thing")
 }
 
@@ -58,12 +59,12 @@ pub fn name_parts(column: Str) -> (Text, Str) {
 }
 
 // Finds a column by any of its names, which are written like `list_name` or `bind::relevant`.
-pub fn Sheet.column(self, names: [Str]) -> Size? {
+pub fn CsvFile.column(self, names: [Str]) -> Size? {
   @column_where(column => is_called(column, names))
 }
 
-// Like `column`, but a sheet may have several of these.
-pub fn Sheet.columns_called(self, names: [Str]) -> List<Size> {
+// Like `column`, but a file may have several of these.
+pub fn CsvFile.columns_called(self, names: [Str]) -> List<Size> {
   var found = List<Size>()
   for index, column in @columns {
     if is_called(column, names) { found.push(index) }
@@ -78,12 +79,12 @@ fn is_called(column: Str, names: [Str]) -> Bool {
   names.any(name => name == usual)
 }
 
-pub fn Sheet.required_column(self, names: [Str]) -> Size {
+pub fn CsvFile.required_column(self, names: [Str]) -> Size {
   @column(names) else fail @problem("there's no {names[0]} column")
 }
 
-// A column that the sheet doesn't have is empty in every row.
-pub fn Sheet.cell(self, column: Size?) -> Str { unicode.trim(@reader.row[column else return ""]) }
+// A column that the file doesn't have is empty in every row.
+pub fn CsvFile.cell(self, column: Size?) -> Str { unicode.trim(@reader.row[column else return ""]) }
 
 // Spreadsheets curl quotes as they're typed, and the tools that build a form straighten them, both
 // in conditions and in choices' names.
@@ -92,8 +93,8 @@ pub fn straightened(text: Str) -> Text {
   text.replace("‘", "'").replace("’", "'").replace("“", "\"").replace("”", "\"")
 }
 
-pub fn Sheet.number(self) -> Int { @reader.row_number }
+pub fn CsvFile.number(self) -> Int { @reader.row_number }
 
-pub fn Sheet.problem(self, reason: Str) -> Problem {
-  Problem { sheet: @name, row: @number(), reason }
+pub fn CsvFile.problem(self, reason: Str) -> Problem {
+  Problem { file: @name, row: @number(), reason }
 }

@@ -1,7 +1,7 @@
 fn column_b(text: Str) -> List<Text> {
-  var sheet = open("s.csv", text), cells = List<Text>()
-  column = sheet.required_column(["b", "bee"])
-  while sheet.next() { cells.push(sheet.cell(column)) }
+  var file = open("s.csv", text), cells = List<Text>()
+  column = file.required_column(["b", "bee"])
+  while file.next() { cells.push(file.cell(column)) }
   cells
 }
 
@@ -10,7 +10,7 @@ fn refusal(text: Str) -> Text {
   "accepted"
 }
 
-test "a sheet is read however the spreadsheet saved it" {
+test "a file is read however the spreadsheet saved it" {
   expect column_b(
     each("a,b\n1,x\n\n2, y \n", "\u{feff}a; B\r\n1;x\r\n2;\"y\"", "bee\ta\nx\t1\ny\t2")
   ) == ["x", "y"]
@@ -21,7 +21,7 @@ test "a column's name has the same parts however it's spaced" {
   expect name_parts(column) == ("label", "French")
 }
 
-test "a damaged sheet is refused at its row" {
+test "a damaged file is refused at its row" {
   expect refusal("") == "s.csv, row 1: the sheet is empty"
   expect refusal("a,c\n") == "s.csv, row 1: there's no b column"
   expect refusal("b,Bee\n") == "s.csv, row 1: the columns b and Bee are for the same thing"
