@@ -94,9 +94,9 @@ fn compare_number(
   limit: number.Number,
 ) -> Condition {
   // It's exact, even if the limit is below zero or between two steps, and a blank never passes.
-  claim every sheet: [Answer] {
-    result.is_true(sheet)
-      == (answer_at(sheet, question) is :number(steps)
+  claim every recorded: [Answer] {
+    result.is_true(recorded)
+      == (answer_at(recorded, question) is :number(steps)
         and operator.relates(steps * step.halves, 2 * limit.units))
   }
 
@@ -106,9 +106,9 @@ fn compare_number(
 
 fn compare_ticks(question: Size, operator: Operator, limit: number.Number) -> Condition {
   // It's exact, even if the limit is below zero or has a fraction, and a blank has 0 ticks.
-  claim every sheet: [Answer] {
-    ticks = if answer_at(sheet, question) is :choices(chosen) { chosen.size } else { 0 }
-    result.is_true(sheet) == operator.relates(ticks * 1_000_000, limit.units)
+  claim every recorded: [Answer] {
+    ticks = if answer_at(recorded, question) is :choices(chosen) { chosen.size } else { 0 }
+    result.is_true(recorded) == operator.relates(ticks * 1_000_000, limit.units)
   }
 
   (low, high) = operator.range(:whole, limit)

@@ -46,15 +46,17 @@ pub fn Test.passes(self, answer: Answer) -> Bool { answer.has(@property) == @exp
 
 pub fn Test.negated(self) -> Test { Test { property: @property, expected: not @expected } }
 
-pub spec fn answer_at(sheet: [Answer], question: Int) -> Answer { sheet.get(question) else :blank }
+pub spec fn answer_at(recorded: [Answer], question: Int) -> Answer {
+  recorded.get(question) else :blank
+}
 
-// What a condition means. A question that the sheet hasn't reached is blank.
-pub spec fn Condition.is_true(self, sheet: [Answer]) -> Bool {
+// What a condition means. A question that the interview hasn't reached is blank.
+pub spec fn Condition.is_true(self, recorded: [Answer]) -> Bool {
   match self {
     :constant(value) => value
-    :fact(question, test) => test.passes(answer_at(sheet, question))
-    :both(left, right) => left.is_true(sheet) and right.is_true(sheet)
-    :either(left, right) => left.is_true(sheet) or right.is_true(sheet)
+    :fact(question, test) => test.passes(answer_at(recorded, question))
+    :both(left, right) => left.is_true(recorded) and right.is_true(recorded)
+    :either(left, right) => left.is_true(recorded) or right.is_true(recorded)
   }
 }
 
@@ -88,47 +90,47 @@ pub spec fn Condition.is_same_as(self, other: Condition) -> Bool {
   every part: Condition { @requires(part) == other.requires(part) }
 }
 
-proof fn Condition.is_true_by_parts(self, sheet: [Answer]) {
-  claim @is_true(sheet) == every part: Condition {
-    if @requires(part) { part.is_true(sheet) }
+proof fn Condition.is_true_by_parts(self, recorded: [Answer]) {
+  claim @is_true(recorded) == every part: Condition {
+    if @requires(part) { part.is_true(recorded) }
   }
 
   if self is :both(left, right) {
-    left.is_true_by_parts(sheet)
-    right.is_true_by_parts(sheet)
+    left.is_true_by_parts(recorded)
+    right.is_true_by_parts(recorded)
   }
 }
 
-pub proof fn Condition.agrees_with_same(self, other: Condition, sheet: [Answer]) {
+pub proof fn Condition.agrees_with_same(self, other: Condition, recorded: [Answer]) {
   require @is_same_as(other)
-  claim @is_true(sheet) == other.is_true(sheet)
+  claim @is_true(recorded) == other.is_true(recorded)
 
   // Each is true just when all of the parts that they share are.
-  @is_true_by_parts(sheet)
-  other.is_true_by_parts(sheet)
+  @is_true_by_parts(recorded)
+  other.is_true_by_parts(recorded)
 }
 
 // Later answers can't change whether a condition on earlier ones is true.
-pub proof fn Condition.ignores_later(self, sheet: [Answer], longer: [Answer]) {
-  about @is_true(sheet), @is_true(longer)
+pub proof fn Condition.ignores_later(self, recorded: [Answer], longer: [Answer]) {
+  about @is_true(recorded), @is_true(longer)
 
-  require @is_before(sheet.size), sheet.is_prefix_of(longer)
+  require @is_before(recorded.size), recorded.is_prefix_of(longer)
 
-  claim @is_true(sheet) == @is_true(longer)
+  claim @is_true(recorded) == @is_true(longer)
 }
 
-// `sheet` is what has been recorded so far, with a blank for each question that was skipped. It
+// `recorded` has the answers so far, with a blank for each question that was skipped. It
 // carries on from `earlier`, which has the answers from another page.
-pub fn Condition.holds(self, sheet: [Answer], earlier: [Answer] = []) -> Bool {
-  claim result == @is_true(earlier + sheet)
+pub fn Condition.holds(self, recorded: [Answer], earlier: [Answer] = []) -> Bool {
+  claim result == @is_true(earlier + recorded)
 
   match self {
     :constant(value) => value
     :fact(question, test) => test.passes(
-      if question < earlier.size { earlier[question] } else { sheet[question - earlier.size] }
+      if question < earlier.size { earlier[question] } else { recorded[question - earlier.size] }
     )
-    :both(left, right) => left.holds(sheet, earlier) and right.holds(sheet, earlier)
-    :either(left, right) => left.holds(sheet, earlier) or right.holds(sheet, earlier)
+    :both(left, right) => left.holds(recorded, earlier) and right.holds(recorded, earlier)
+    :either(left, right) => left.holds(recorded, earlier) or right.holds(recorded, earlier)
   }
 }
 
@@ -176,7 +178,7 @@ pub fn Condition.has_same_parts(self, other: Condition) -> Bool {
 }
 
 pub fn Condition.negated(self) -> Condition {
-  claim every sheet: [Answer] { result.is_true(sheet) == not @is_true(sheet) }
+  claim every recorded: [Answer] { result.is_true(recorded) == not @is_true(recorded) }
 
   match self {
     :constant(value) => :constant(not value)
@@ -186,9 +188,9 @@ pub fn Condition.negated(self) -> Condition {
   }
 }
 
-// Says whether `marks` has each answer of the sheet under the question's entry in `numbers`.
-pub spec fn is_copied(sheet: [Answer], marks: [Answer], numbers: [Size]) -> Bool {
-  every question, number in numbers { answer_at(marks, number) == answer_at(sheet, question) }
+// Says whether `marks` has each recorded answer under the question's entry in `numbers`.
+pub spec fn is_copied(recorded: [Answer], marks: [Answer], numbers: [Size]) -> Bool {
+  every question, number in numbers { answer_at(marks, number) == answer_at(recorded, question) }
 }
 
 // Returns the same condition, with each question named by its entry in `numbers`.
@@ -197,11 +199,11 @@ pub fn Condition.renumbered(self, numbers: [Size]) -> Condition {
     if result.mentions(number) { numbers.has(number) }
   }
 
-  claim every sheet: [Answer] {
+  claim every recorded: [Answer] {
     every earlier: [Answer] {
       every marks: [Answer] {
-        if is_copied(sheet, earlier + marks, numbers) {
-          result.is_true(earlier + marks) == @is_true(sheet)
+        if is_copied(recorded, earlier + marks, numbers) {
+          result.is_true(earlier + marks) == @is_true(recorded)
         }
       }
     }
@@ -243,8 +245,8 @@ pub fn either(take left: Condition, take right: Condition) -> Condition {
 
 // These join a list by halves, so that a long one doesn't make a deep condition.
 pub fn all_of(parts: [Condition]) -> Condition {
-  claim every sheet: [Answer] {
-    result.is_true(sheet) == every part in parts { part.is_true(sheet) }
+  claim every recorded: [Answer] {
+    result.is_true(recorded) == every part in parts { part.is_true(recorded) }
   }
 
   if parts.size <= 1 { return parts.first() else :constant(true) }
@@ -252,8 +254,8 @@ pub fn all_of(parts: [Condition]) -> Condition {
 }
 
 pub fn any_of(parts: [Condition]) -> Condition {
-  claim every sheet: [Answer] {
-    result.is_true(sheet) == any part in parts { part.is_true(sheet) }
+  claim every recorded: [Answer] {
+    result.is_true(recorded) == any part in parts { part.is_true(recorded) }
   }
 
   if parts.size <= 1 { return parts.first() else :constant(false) }

@@ -2,7 +2,7 @@
 // sets that matter share their structure, and a diagram stores each shared part once.
 import ./condition { Answer, answer_at }
 
-// A number that can be read off a sheet of answers. For yes or no, it's 1 or 0.
+// A number that can be read off an interview's answers. For yes or no, it's 1 or 0.
 pub type Reading =
   | is_answered(question: Size)
   // The number that was given, the one choice's position or the tick count.
@@ -53,23 +53,23 @@ pub type Diagram {
 
 // One interview, and whether each node's region has it. Claims are about any world that a diagram
 // admits. A diagram only admits fewer as it grows, so what was proved of a region stays true.
-pub spec data World { sheet: List<Answer>, is_inside: List<Bool> }
+pub spec data World { recorded: List<Answer>, is_inside: List<Bool> }
 
 pub spec fn World.has(self, region: Int) -> Bool {
   region == everywhere
     or (0 <= region - first_node < @is_inside.size and @is_inside[region - first_node])
 }
 
-pub spec fn Reading.of(self, sheet: [Answer]) -> Int {
+pub spec fn Reading.of(self, recorded: [Answer]) -> Int {
   match self {
-    :is_answered(question) => if answer_at(sheet, question) is :blank { 0 } else { 1 }
-    :value(question) => match answer_at(sheet, question) {
+    :is_answered(question) => if answer_at(recorded, question) is :blank { 0 } else { 1 }
+    :value(question) => match answer_at(recorded, question) {
       :number(number) => number
       :choice(chosen) => chosen
       :choices(chosen) => chosen.size
       else => 0
     }
-    :is_ticked(question, choice) => if answer_at(sheet, question).has(:ticked(choice)) {
+    :is_ticked(question, choice) => if answer_at(recorded, question).has(:ticked(choice)) {
       1
     } else {
       0
@@ -77,7 +77,7 @@ pub spec fn Reading.of(self, sheet: [Answer]) -> Int {
   }
 }
 
-pub spec fn Cut.passes(self, world: World) -> Bool { @reading.of(world.sheet) <= @bound }
+pub spec fn Cut.passes(self, world: World) -> Bool { @reading.of(world.recorded) <= @bound }
 
 spec fn Node.has(self, world: World) -> Bool {
   if @cut.passes(world) { world.has(@at_most) } else { world.has(@above) }
@@ -108,20 +108,20 @@ pub spec fn Diagram.follows(self, earlier: Diagram) -> Bool {
   }
 }
 
-// Every sheet has a world, so no claim about worlds holds just for want of one.
-pub spec fn Diagram.world_of(self, sheet: [Answer]) -> World {
-  claim result.sheet == sheet and @admits(result)
+// Every interview has a world, so no claim about worlds holds just for want of one.
+pub spec fn Diagram.world_of(self, recorded: [Answer]) -> World {
+  claim result.recorded == recorded and @admits(result)
 
-  World { sheet, is_inside: regions_with(@nodes, sheet) }
+  World { recorded, is_inside: regions_with(@nodes, recorded) }
 }
 
-spec fn regions_with(nodes: [Node], sheet: [Answer]) -> [Bool] {
+spec fn regions_with(nodes: [Node], recorded: [Answer]) -> [Bool] {
   claim result.size == nodes.size
-  claim if is_layered(nodes) { fits(nodes, World { sheet, is_inside: result }) }
+  claim if is_layered(nodes) { fits(nodes, World { recorded, is_inside: result }) }
 
   last = nodes.last() else return []
-  before = regions_with(nodes[..nodes.size - 1], sheet)
-  before + [last.has(World { sheet, is_inside: before })]
+  before = regions_with(nodes[..nodes.size - 1], recorded)
+  before + [last.has(World { recorded, is_inside: before })]
 }
 
 pub fn Diagram.new(effort: Size) -> Diagram { Diagram { effort } }

@@ -63,7 +63,7 @@ pub spec fn Repeat.is_in_order(self) -> Bool {
 
 // What an interview leaves behind: the questions that were asked, in order, and an answer for each
 // of the form's questions, which is blank if it was skipped.
-pub data Interview { asked: List<Size> = [], sheet: List<Answer> = [] }
+pub data Interview { asked: List<Size> = [], recorded: List<Answer> = [] }
 
 // What a household would say to each of the form's own questions, and on each copy of each repeat.
 // A repeat with no count of its own needs as many copies as it has here.
@@ -110,11 +110,11 @@ pub fn copy_number() -> Question {
 
 // Returns the number of copies, in an interview that reaches the repeat. `wanted` is how many the
 // household would have if nothing else said.
-pub fn Count.copies(self, sheet: [Answer], wanted: Int) -> Int {
-  claim result == @of(sheet, wanted)
+pub fn Count.copies(self, recorded: [Answer], wanted: Int) -> Int {
+  claim result == @of(recorded, wanted)
 
   match self {
-    :answer_to(question) => if sheet[question] is :number(number) and number >= 1 {
+    :answer_to(question) => if recorded[question] is :number(number) and number >= 1 {
       number
     } else {
       0
@@ -124,10 +124,10 @@ pub fn Count.copies(self, sheet: [Answer], wanted: Int) -> Int {
   }
 }
 
-// `sheet` is what has been recorded for the form's own questions.
-pub fn Form.copies_needed(self, repeat: Repeat, sheet: [Answer], wanted: Int) -> Int {
-  if @questions[repeat.item].relevance.holds(sheet) {
-    repeat.count.copies(sheet, wanted)
+// `recorded` has the answers to the form's own questions.
+pub fn Form.copies_needed(self, repeat: Repeat, recorded: [Answer], wanted: Int) -> Int {
+  if @questions[repeat.item].relevance.holds(recorded) {
+    repeat.count.copies(recorded, wanted)
   } else {
     0
   }
@@ -161,8 +161,8 @@ pub spec fn Question.needs_case(self, answer: Answer) -> Bool {
   @accepts(answer) and answer is not :blank and @kind is not :select_multiple(_)
 }
 
-pub spec fn is_asked(questions: [Question], sheet: [Answer], position: Int) -> Bool {
-  0 <= position < questions.size and questions[position].relevance.is_true(sheet)
+pub spec fn is_asked(questions: [Question], recorded: [Answer], position: Int) -> Bool {
+  0 <= position < questions.size and questions[position].relevance.is_true(recorded)
 }
 
 // Says whether a question has the same conditions as the one before it.
@@ -173,52 +173,53 @@ pub spec fn is_like_previous(questions: [Question], position: Int) -> Bool {
 
 pub proof fn is_asked_like_previous(questions: [Question], position: Int) {
   require is_like_previous(questions, position)
-  claim every sheet: [Answer] {
-    is_asked(questions, sheet, position) == is_asked(questions, sheet, position - 1)
+  claim every recorded: [Answer] {
+    is_asked(questions, recorded, position) == is_asked(questions, recorded, position - 1)
   } by {
-    questions[position].relevance.agrees_with_same(questions[position - 1].relevance, sheet)
+    questions[position].relevance.agrees_with_same(questions[position - 1].relevance, recorded)
   }
 }
 
-// Says whether a tablet could end up with this sheet.
-pub spec fn is_recordable(questions: [Question], sheet: [Answer]) -> Bool {
-  sheet.size == questions.size and every position in 0..questions.size {
-    if is_asked(questions, sheet, position) {
-      questions[position].accepts(sheet[position])
+// Says whether a tablet could record these answers.
+pub spec fn is_recordable(questions: [Question], recorded: [Answer]) -> Bool {
+  recorded.size == questions.size and every position in 0..questions.size {
+    if is_asked(questions, recorded, position) {
+      questions[position].accepts(recorded[position])
     } else {
-      sheet[position] == :blank
+      recorded[position] == :blank
     }
   }
 }
 
-// Says whether a tablet could end up with this sheet, in an interview that comes to the page which
+// Says whether a tablet could record these answers, in an interview that comes to the page which
 // begins at `first`. Every interview comes to the main page, and another only if it asks that
 // question.
-pub spec fn comes_to(questions: [Question], sheet: [Answer], first: Int) -> Bool {
-  is_recordable(questions, sheet) and (first == 0 or is_asked(questions, sheet, first))
+pub spec fn comes_to(questions: [Question], recorded: [Answer], first: Int) -> Bool {
+  is_recordable(questions, recorded) and (first == 0 or is_asked(questions, recorded, first))
 }
 
-// Says whether `sheet` has the respondent's answer to each of a page's questions that applies, and
-// no other. `full` is what the conditions see, and also has the answers from before that page.
+// Says whether `recorded` has the respondent's answer to each of a page's questions that applies,
+// and no other. `full` is what the conditions see, and also has the answers from before that page.
 pub spec fn is_filled_from(
   questions: [Question],
   full: [Answer],
-  sheet: [Answer],
+  recorded: [Answer],
   answers: [Answer],
 ) -> Bool {
-  sheet.size <= answers.size and every position in 0..sheet.size {
-    sheet[position] == if is_asked(questions, full, position) { answers[position] } else { :blank }
+  recorded.size <= answers.size and every position in 0..recorded.size {
+    recorded[position]
+      == if is_asked(questions, full, position) { answers[position] } else { :blank }
   }
 }
 
 // Lists the questions before `end` that apply, in the form's order.
-pub spec fn asked_before(questions: [Question], sheet: [Answer], end: Int) -> [Int] {
-  range_list(0, end).filter(position => is_asked(questions, sheet, position))
+pub spec fn asked_before(questions: [Question], recorded: [Answer], end: Int) -> [Int] {
+  range_list(0, end).filter(position => is_asked(questions, recorded, position))
 }
 
-pub proof fn is_listed_if_asked(questions: [Question], sheet: [Answer], position: Int) {
-  claim asked_before(questions, sheet, questions.size).has(position)
-    == is_asked(questions, sheet, position)
+pub proof fn is_listed_if_asked(questions: [Question], recorded: [Answer], position: Int) {
+  claim asked_before(questions, recorded, questions.size).has(position)
+    == is_asked(questions, recorded, position)
 
   prove if 0 <= position < questions.size { range_list(0, questions.size)[position] == position }
 }
@@ -230,16 +231,16 @@ pub spec fn Interview.is_of(
   answers: [Answer],
   earlier: [Answer],
 ) -> Bool {
-  @sheet.size == questions.size
-    and is_filled_from(questions, earlier + @sheet, @sheet, answers)
-    and @asked == asked_before(questions, earlier + @sheet, questions.size)
+  @recorded.size == questions.size
+    and is_filled_from(questions, earlier + @recorded, @recorded, answers)
+    and @asked == asked_before(questions, earlier + @recorded, questions.size)
 }
 
 pub spec fn Interview.is_accepted(self, questions: [Question]) -> Bool {
   every position in @asked {
     position < questions.size
-      and position < @sheet.size
-      and questions[position].accepts(@sheet[position])
+      and position < @recorded.size
+      and questions[position].accepts(@recorded[position])
   }
 }
 
@@ -249,34 +250,35 @@ pub spec fn Visit.is_of(self, digital: Form, household: Household) -> Bool {
     and @copies.size == digital.repeats.size
     and household.copies.size == digital.repeats.size
     and every index, repeat in digital.repeats {
-      are_copies_of(@copies[index], digital, repeat, household.copies[index], @main.sheet)
+      are_copies_of(@copies[index], digital, repeat, household.copies[index], @main.recorded)
     }
 }
 
-// Says whether these are the copies that a tablet fills in, if `sheet` has the form's own answers.
+// Says whether these are the copies that a tablet fills in, if `recorded` has the form's own
+// answers.
 pub spec fn are_copies_of(
   copies: [Interview],
   digital: Form,
   repeat: Repeat,
   offered: [List<Answer>],
-  sheet: [Answer],
+  recorded: [Answer],
 ) -> Bool {
-  repeat.item < sheet.size
+  repeat.item < recorded.size
     and copies.size <= offered.size
     and copies.size
-      == (if is_asked(digital.questions, sheet, repeat.item) {
-        repeat.count.of(sheet, offered.size)
+      == (if is_asked(digital.questions, recorded, repeat.item) {
+        repeat.count.of(recorded, offered.size)
       } else {
         0
       })
     and every made, filled in copies {
-      filled.is_of(repeat.questions, offered[made], sheet[..repeat.item + 1])
+      filled.is_of(repeat.questions, offered[made], recorded[..repeat.item + 1])
     }
 }
 
-pub spec fn Count.of(self, sheet: [Answer], wanted: Int) -> Int {
+pub spec fn Count.of(self, recorded: [Answer], wanted: Int) -> Int {
   match self {
-    :answer_to(question) => if answer_at(sheet, question) is :number(number) {
+    :answer_to(question) => if answer_at(recorded, question) is :number(number) {
       max(number, 0)
     } else {
       0
@@ -299,9 +301,9 @@ pub spec fn Visit.is_accepted(self, digital: Form) -> Bool {
 // say to each. Later conditions see a skipped question as blank, whatever would have been said.
 pub fn Form.interview(self, answers: [Answer]) -> Interview {
   require answers.size == @questions.size
-  claim result.sheet.size == @questions.size
-    and is_filled_from(@questions, result.sheet, result.sheet, answers)
-  claim result.asked == asked_before(@questions, result.sheet, @questions.size)
+  claim result.recorded.size == @questions.size
+    and is_filled_from(@questions, result.recorded, result.recorded, answers)
+  claim result.asked == asked_before(@questions, result.recorded, @questions.size)
 
   ask(@questions, answers, earlier: [])
 }
@@ -315,7 +317,7 @@ pub fn Form.visit(self, household: Household) -> Visit {
   main = @interview(household.answers)
   var copies = List<List<Interview>>()
   for index, repeat in @repeats {
-    copies.push(@ask_copies(repeat, household.copies[index], main.sheet))
+    copies.push(@ask_copies(repeat, household.copies[index], main.recorded))
   }
 
   Visit { main, copies }
@@ -325,14 +327,14 @@ fn Form.ask_copies(
   self,
   repeat: Repeat,
   offered: [List<Answer>],
-  sheet: [Answer],
+  recorded: [Answer],
 ) -> List<Interview> {
   proved require repeat.is_in_order()
-  claim are_copies_of(result, self, repeat, offered, sheet)
+  claim are_copies_of(result, self, repeat, offered, recorded)
 
-  earlier = sheet[..repeat.item + 1]
+  earlier = recorded[..repeat.item + 1]
   var copies = List<Interview>()
-  for made, answers in offered[..@copies_needed(repeat, sheet, offered.size)] {
+  for made, answers in offered[..@copies_needed(repeat, recorded, offered.size)] {
     invariant copies.size == made
 
     copies.push(ask(repeat.questions, answers, earlier))
@@ -347,32 +349,32 @@ fn ask(questions: [Question], answers: [Answer], earlier: [Answer]) -> Interview
   proved require is_in_order(questions, earlier.size)
   claim result.is_of(questions, answers, earlier)
 
-  var asked = List<Size>(), sheet = List<Answer>()
+  var asked = List<Size>(), recorded = List<Answer>()
   for position, question in questions {
-    invariant sheet.size == position
+    invariant recorded.size == position
     invariant every longer: [Answer] {
-      if sheet.is_prefix_of(longer) {
+      if recorded.is_prefix_of(longer) {
         asked == asked_before(questions, earlier + longer, position) and every done in 0..position {
-          sheet[done]
+          recorded[done]
             == if is_asked(questions, earlier + longer, done) { answers[done] } else { :blank }
         }
       }
     }
 
     prove every longer: [Answer] {
-      if sheet.is_prefix_of(longer) {
+      if recorded.is_prefix_of(longer) {
         is_asked(questions, earlier + longer, position)
-          == question.relevance.is_true(earlier + sheet)
+          == question.relevance.is_true(earlier + recorded)
       }
     }
 
-    if question.relevance.holds(sheet, earlier) {
+    if question.relevance.holds(recorded, earlier) {
       asked.push(position)
-      sheet.push(answers[position])
+      recorded.push(answers[position])
     } else {
-      sheet.push(:blank)
+      recorded.push(:blank)
     }
   }
 
-  Interview { asked, sheet }
+  Interview { asked, recorded }
 }

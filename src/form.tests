@@ -1,4 +1,4 @@
-import ./small_forms { every_sheet, form_of, random_form, ticked, yes_no }
+import ./small_forms { every_recording, form_of, random_form, ticked, yes_no }
 
 test "a question is asked only when its condition holds" {
   digital = form_of([yes_no(), yes_no(ticked(0, 0)), yes_no()])
@@ -10,7 +10,7 @@ test "a skipped question counts as blank, whatever would have been said" {
   digital =
     form_of([yes_no(), yes_no(ticked(0, 0)), yes_no(ticked(1, 0)), yes_no(ticked(1, 0).negated())])
   expect digital.interview([:choice(1), :choice(0), :choice(0), :choice(0)])
-    == Interview { asked: [0, 3], sheet: [:choice(1), :blank, :blank, :choice(0)] }
+    == Interview { asked: [0, 3], recorded: [:choice(1), :blank, :blank, :choice(0)] }
 }
 
 test "a tablet refuses an answer that's missing, or isn't one of the choices" {
@@ -22,7 +22,7 @@ test "a tablet refuses an answer that's missing, or isn't one of the choices" {
 test "negating a condition gives its opposite" (seed: Int) {
   digital = random_form(seed, 4)
   relevance = digital.questions[3].relevance
-  for sheet in every_sheet(digital) {
-    expect relevance.negated().holds(sheet) == not relevance.holds(sheet)
+  for recorded in every_recording(digital) {
+    expect relevance.negated().holds(recorded) == not relevance.holds(recorded)
   }
 }

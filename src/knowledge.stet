@@ -24,9 +24,9 @@ pub type Knowledge {
     is_like == is_like_previous(@questions, position)
   }
   claim every world: World {
-    if @diagram.admits(world) and is_recordable(@questions, world.sheet) {
+    if @diagram.admits(world) and is_recordable(@questions, world.recorded) {
       every position, split in @asked {
-        split.covers(world, is_asked(@questions, world.sheet, position))
+        split.covers(world, is_asked(@questions, world.recorded, position))
       }
     }
   }
@@ -37,17 +37,17 @@ pub spec fn Split.covers(self, world: World, is_true: Bool) -> Bool {
 }
 
 pub spec fn Knowledge.admits(self, world: World) -> Bool {
-  @diagram.admits(world) and is_recordable(@questions, world.sheet)
+  @diagram.admits(world) and is_recordable(@questions, world.recorded)
 }
 
 pub spec fn Knowledge.follows(self, earlier: Knowledge) -> Bool {
   @questions == earlier.questions and @asked == earlier.asked and @diagram.follows(earlier.diagram)
 }
 
-pub spec fn Knowledge.world_of(self, sheet: [Answer]) -> World {
-  claim result.sheet == sheet and if is_recordable(@questions, sheet) { @admits(result) }
+pub spec fn Knowledge.world_of(self, recorded: [Answer]) -> World {
+  claim result.recorded == recorded and if is_recordable(@questions, recorded) { @admits(result) }
 
-  @diagram.world_of(sheet)
+  @diagram.world_of(recorded)
 }
 
 fn certainly(value: Bool) -> Split {
@@ -130,8 +130,8 @@ pub fn Knowledge.destination(edit self, known: Region, from: Size, has_asked: Bo
   claim every world: World {
     if @admits(world)
         and world.has(known)
-        and is_asked(@questions, world.sheet, from - 1) == has_asked {
-      result.is_on_course(@questions, world.sheet, from)
+        and is_asked(@questions, world.recorded, from - 1) == has_asked {
+      result.is_on_course(@questions, world.recorded, from)
     }
   }
 
@@ -139,8 +139,8 @@ pub fn Knowledge.destination(edit self, known: Region, from: Size, has_asked: Bo
     invariant every world: World {
       if @admits(world)
           and world.has(known)
-          and is_asked(@questions, world.sheet, from - 1) == has_asked {
-        every passed in from..position { not is_asked(@questions, world.sheet, passed) }
+          and is_asked(@questions, world.recorded, from - 1) == has_asked {
+        every passed in from..position { not is_asked(@questions, world.recorded, passed) }
       }
     }
 
@@ -166,7 +166,7 @@ pub fn Knowledge.simplify(edit self, known: Region, whole: Condition) -> Conditi
 
   claim every world: World {
     if @admits(world) and world.has(known) {
-      result.is_true(world.sheet) == whole.is_true(world.sheet)
+      result.is_true(world.recorded) == whole.is_true(world.recorded)
     }
   }
 
@@ -190,7 +190,7 @@ pub fn Knowledge.simplify(edit self, known: Region, whole: Condition) -> Conditi
 fn Knowledge.split(edit self, whole: Condition) -> Split {
   claim @follows(old self)
   claim every world: World {
-    if @admits(world) { result.covers(world, whole.is_true(world.sheet)) }
+    if @admits(world) { result.covers(world, whole.is_true(world.recorded)) }
   }
 
   match whole {
@@ -209,8 +209,8 @@ fn Knowledge.split(edit self, whole: Condition) -> Split {
 pub fn Knowledge.answer_passes(edit self, question: Size, test: Test) -> Split {
   claim @follows(old self)
   claim every world: World {
-    if @admits(world) and is_asked(@questions, world.sheet, question) {
-      result.covers(world, test.passes(world.sheet[question]))
+    if @admits(world) and is_asked(@questions, world.recorded, question) {
+      result.covers(world, test.passes(world.recorded[question]))
     }
   }
 
@@ -245,8 +245,8 @@ fn Knowledge.either(edit self, a: Split, b: Split) -> Split {
 fn Knowledge.answer_has(edit self, question: Size, property: Property) -> Split {
   claim @follows(old self)
   claim every world: World {
-    if @admits(world) and is_asked(@questions, world.sheet, question) {
-      result.covers(world, world.sheet[question].has(property))
+    if @admits(world) and is_asked(@questions, world.recorded, question) {
+      result.covers(world, world.recorded[question].has(property))
     }
   }
 
@@ -283,7 +283,7 @@ fn Knowledge.is_between(edit self, question: Size, low: Int, high: Int) -> Split
   claim @follows(old self)
   claim every world: World {
     if @admits(world) {
-      result.covers(world, low <= Reading.value(question).of(world.sheet) <= high)
+      result.covers(world, low <= Reading.value(question).of(world.recorded) <= high)
     }
   }
 
@@ -296,7 +296,9 @@ fn Knowledge.is_between(edit self, question: Size, low: Int, high: Int) -> Split
 fn Knowledge.is_chosen(edit self, question: Size, choice: Size, count: Size) -> Split {
   claim @follows(old self)
   claim every world: World {
-    if @admits(world) and answer_at(world.sheet, question) is :choice(chosen) and chosen < count {
+    if @admits(world)
+        and answer_at(world.recorded, question) is :choice(chosen)
+        and chosen < count {
       result.covers(world, chosen == choice)
     }
   }
@@ -312,7 +314,7 @@ fn Knowledge.is_ticked(edit self, question: Size, choice: Size, count: Size) -> 
   claim @follows(old self)
   claim every world: World {
     if @admits(world)
-        and answer_at(world.sheet, question) is :choices(chosen)
+        and answer_at(world.recorded, question) is :choices(chosen)
         and chosen.size > 0
         and chosen[0] < count {
       result.covers(world, chosen.has(choice))
@@ -326,7 +328,7 @@ fn Knowledge.is_ticked(edit self, question: Size, choice: Size, count: Size) -> 
   for other in 0..choice {
     invariant @follows(old self)
     invariant every world: World {
-      if @admits(world) and answer_at(world.sheet, question) is :choices(chosen) {
+      if @admits(world) and answer_at(world.recorded, question) is :choices(chosen) {
         is_ticked.covers(world, chosen.has(choice))
           and has_other.covers(world, chosen.any(ticked => ticked < other))
       }
@@ -344,7 +346,7 @@ fn Knowledge.has_tick_count(edit self, question: Size, low: Int, high: Int, boxe
   claim @follows(old self)
   claim every world: World {
     if @admits(world)
-        and answer_at(world.sheet, question) is :choices(chosen)
+        and answer_at(world.recorded, question) is :choices(chosen)
         and 1 <= chosen.size <= boxes {
       result.covers(world, low <= chosen.size <= high)
     }
@@ -359,7 +361,7 @@ fn Knowledge.has_tick_count(edit self, question: Size, low: Int, high: Int, boxe
 fn Knowledge.above(edit self, reading: Reading, bound: Int) -> Split {
   claim @follows(old self)
   claim every world: World {
-    if @admits(world) { result.covers(world, reading.of(world.sheet) > bound) }
+    if @admits(world) { result.covers(world, reading.of(world.recorded) > bound) }
   }
 
   // A reading that no condition mentions is tested first, where it adds least to a region.

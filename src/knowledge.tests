@@ -1,6 +1,6 @@
 import ./diagram { usual_effort }
 import ./small_forms {
-  boxes, choices, every_sheet, random_counting_form, random_form, ticked, ticks, yes_no,
+  boxes, choices, every_recording, random_counting_form, random_form, ticked, ticks, yes_no,
 }
 
 // Returns whether the last question is asked, if that follows from the one before it being asked.
@@ -45,9 +45,9 @@ test "a list that was skipped has no ticks" {
 test "a verdict is given exactly when every interview agrees" (seed: Int) {
   digital = each(random_form(seed, 6), random_counting_form(seed, 6, names_boxes: false))
   verdict = verdict_on_last(digital.questions)
-  outcomes = every_sheet(digital)
-    .filter(sheet => digital.questions[4].relevance.holds(sheet))
-    .map(sheet => digital.questions[5].relevance.holds(sheet))
+  outcomes = every_recording(digital)
+    .filter(recorded => digital.questions[4].relevance.holds(recorded))
+    .map(recorded => digital.questions[5].relevance.holds(recorded))
   expect verdict
     == if not outcomes.has(true) { false } else if not outcomes.has(false) { true } else { none }
 }

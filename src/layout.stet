@@ -48,8 +48,8 @@ type Plan { questions: [Question], derived: Paper, numbers: List<Size>, after: S
   claim every position, step in @derived.steps {
     if position >= @derived.first { step.exits.has_cases_for(@questions[position]) }
   }
-  claim every sheet: [Answer] {
-    if comes_to(@questions, sheet, @derived.first) { @derived.matches(@questions, sheet) }
+  claim every recorded: [Answer] {
+    if comes_to(@questions, recorded, @derived.first) { @derived.matches(@questions, recorded) }
   }
 
 // Says whether the section's numbers are the next after `last`.
@@ -99,9 +99,9 @@ pub spec fn Layout.counts_up(self) -> Bool {
 }
 
 // Says whether `marks` has each of the page's answers beside its question's number.
-pub spec fn Layout.is_written(self, sheet: [Answer], marks: [Answer]) -> Bool {
+pub spec fn Layout.is_written(self, recorded: [Answer], marks: [Answer]) -> Bool {
   every position, section in @sections {
-    answer_at(marks, section.number) == answer_at(sheet, position)
+    answer_at(marks, section.number) == answer_at(recorded, position)
   }
 }
 
@@ -125,12 +125,12 @@ pub fn Directions.beside(self, choice: Size) -> Jump? {
 pub fn Layout.numbers(self) -> List<Size> { @sections.map(section => section.number) }
 
 // Returns what's written beside each number up to `last`, when only this page has been filled in.
-pub fn Layout.marks(self, sheet: [Answer], last: Size) -> List<Answer> {
+pub fn Layout.marks(self, recorded: [Answer], last: Size) -> List<Answer> {
   claim result.size == last + 1
-  claim if @counts_up() { @is_written(sheet, result) }
+  claim if @counts_up() { @is_written(recorded, result) }
 
   var marks = List.filled(last + 1, Answer.blank)
-  for position, section in @sections { marks[section.number] = sheet[position] }
+  for position, section in @sections { marks[section.number] = recorded[position] }
 
   marks
 }
@@ -211,7 +211,7 @@ pub fn Layout.interview(self, answers: [Answer], earlier: [Answer] = []) -> Inte
     every full: [Answer] {
       if plan.replays(self, full, answers, earlier) {
         result is some(done)
-          and done.sheet == full[plan.derived.first..]
+          and done.recorded == full[plan.derived.first..]
           and done.asked == asked_before(plan.own_questions(), full, @sections.size)
       }
     }
@@ -223,13 +223,13 @@ pub fn Layout.interview(self, answers: [Answer], earlier: [Answer] = []) -> Inte
 
   // What's been written beside each number, carrying on from `earlier`.
   var marks = List.filled(@last_number() + 1 - earlier.size, Answer.blank)
-  var asked = List<Size>(), sheet = List<Answer>(), jump = @start
+  var asked = List<Size>(), recorded = List<Answer>(), jump = @start
   for position, section in @sections {
-    invariant sheet.size == position
+    invariant recorded.size == position
     invariant every plan: Plan {
       every full: [Answer] {
         if plan.replays(self, full, answers, earlier) {
-          sheet.is_prefix_of(full[plan.derived.first..])
+          recorded.is_prefix_of(full[plan.derived.first..])
             and asked == asked_before(plan.own_questions(), full, position)
             and is_copied(full, earlier + marks, plan.numbers[..plan.derived.first + position])
             and plan.is_on_course(jump, plan.derived.first + position, full)
@@ -256,16 +256,16 @@ pub fn Layout.interview(self, answers: [Answer], earlier: [Answer] = []) -> Inte
 
     if stops_at(jump, section.number) {
       asked.push(position)
-      sheet.push(answers[position])
+      recorded.push(answers[position])
       jump = (try section.directions).jump(answers[position])
     } else {
-      sheet.push(:blank)
+      recorded.push(:blank)
     }
 
-    marks[section.number - earlier.size] = sheet[position]
+    marks[section.number - earlier.size] = recorded[position]
   }
 
-  if jump is none or jump == :end { Interview { asked, sheet } } else { none }
+  if jump is none or jump == :end { Interview { asked, recorded } } else { none }
 }
 
 // For any answers that a tablet would take, following the page asks the same questions in the same
@@ -280,7 +280,7 @@ pub proof fn asks_the_same(digital: Form, effort: Size, answers: [Answer]) {
     if printed.interview(answers) returns on_paper { on_paper == digital.interview(answers) }
   }
 
-  prove is_recordable(digital.questions, digital.interview(answers).sheet)
+  prove is_recordable(digital.questions, digital.interview(answers).recorded)
 }
 
 // Lays out the form's questions as a page. `earlier` has the numbers of any at its start that are
@@ -321,10 +321,10 @@ pub fn lay_out(
   }
 
   // A question has room for an answer if any interview asks it.
-  claim every sheet: [Answer] {
+  claim every recorded: [Answer] {
     every position, section in result.sections {
-      if comes_to(digital.questions, sheet, earlier.size)
-          and is_asked(digital.questions, sheet, earlier.size + position) {
+      if comes_to(digital.questions, recorded, earlier.size)
+          and is_asked(digital.questions, recorded, earlier.size + position) {
         section.directions is not none
       }
     }

@@ -1,6 +1,6 @@
 import ./form { Question }
 import ./small_forms {
-  choices, every_sheet, form_of, possible_answers, random_form, ticked, yes_no,
+  choices, every_recording, form_of, possible_answers, random_form, ticked, yes_no,
 }
 
 test "a checkpoint takes a number, and names questions by theirs" {
@@ -48,18 +48,22 @@ test "a form with no questions starts with a jump to its end" {
 }
 
 // Has the respondent ready with an answer for each question that the tablet skips, too.
-fn with_unused_answers(digital: Form, sheet: [Answer]) -> List<Answer> {
-  List.filled_by(sheet.size, position => {
+fn with_unused_answers(digital: Form, recorded: [Answer]) -> List<Answer> {
+  List.filled_by(recorded.size, position => {
     question = digital.questions[position]
-    if question.relevance.holds(sheet) { sheet[position] } else { possible_answers(question)[0] }
+    if question.relevance.holds(recorded) {
+      recorded[position]
+    } else {
+      possible_answers(question)[0]
+    }
   })
 }
 
 test "paper and tablet agree on every interview, however little effort is spent" (seed: Int) {
   digital = random_form(seed, 6)
   papers = [0, 2, usual_effort].map(effort => lay_out(digital, effort))
-  for sheet in every_sheet(digital) {
-    answers = with_unused_answers(digital, sheet)
+  for recorded in every_recording(digital) {
+    answers = with_unused_answers(digital, recorded)
     for printed in papers {
       expect printed.interview(answers) == digital.interview(answers)
     }
@@ -95,15 +99,15 @@ test "a later page numbers on, and only looks back for what its first question l
 test "a later page asks what the tablet does, in every interview that comes to it" (seed: Int) {
   digital = random_form(seed, 6)
   papers = [0, usual_effort].map(effort => lay_out(digital, effort, earlier: [1, 3], after: 4))
-  for sheet in every_sheet(digital) {
-    on_tablet = digital.interview(sheet).asked
+  for recorded in every_recording(digital) {
+    on_tablet = digital.interview(recorded).asked
     if not on_tablet.has(2) { continue }
-    earlier: List<Answer> = [:blank, sheet[0], :blank, sheet[1]]
+    earlier: List<Answer> = [:blank, recorded[0], :blank, recorded[1]]
     for printed in papers {
       on_paper =
-        printed.interview(with_unused_answers(digital, sheet)[2..], earlier) else panic("lost")
+        printed.interview(with_unused_answers(digital, recorded)[2..], earlier) else panic("lost")
       expect on_paper.asked.map(index => index + 2) == on_tablet.filter(position => position >= 2)
-      expect on_paper.sheet == sheet[2..]
+      expect on_paper.recorded == recorded[2..]
     }
   }
 }

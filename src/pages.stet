@@ -219,7 +219,7 @@ pub fn Pages.visit(self, household: Household) -> Visit? {
 
 // Returns what's written beside every number before the last sheet, when all the sheets are clean.
 fn Pages.marks(self, main: Interview) -> List<Answer> {
-  @main.marks(main.sheet, @rosters[@rosters.size - 1].page.after)
+  @main.marks(main.recorded, @rosters[@rosters.size - 1].page.after)
 }
 
 // Fills in a clean copy of the sheet each time. `reached` has the main page's items that were

@@ -36,9 +36,15 @@ pub spec fn Target.is_ahead(self, from: Int, count: Int) -> Bool {
 
 // Says whether going from `from` to the target passes over nothing that the tablet would ask, and,
 // if the target is a question, whether the tablet would ask it.
-pub spec fn Target.is_on_course(self, questions: [Question], sheet: [Answer], from: Int) -> Bool {
-  (every position in from..@position(questions.size) { not is_asked(questions, sheet, position) })
-    and if self is :question(position) { is_asked(questions, sheet, position) }
+pub spec fn Target.is_on_course(
+  self,
+  questions: [Question],
+  recorded: [Answer],
+  from: Int,
+) -> Bool {
+  (every position in from..@position(questions.size) {
+    not is_asked(questions, recorded, position)
+  }) and if self is :question(position) { is_asked(questions, recorded, position) }
 }
 
 // Says whether the target is further down than `from`, and is really printed there.
@@ -74,15 +80,20 @@ pub spec fn Exits.has_cases_for(self, question: Question) -> Bool {
   }
 }
 
-pub spec fn Checkpoint.taken(self, position: Size, sheet: [Answer]) -> Target {
-  if @condition.is_true(sheet) { :question(position) } else { @otherwise }
+pub spec fn Checkpoint.taken(self, position: Size, recorded: [Answer]) -> Target {
+  if @condition.is_true(recorded) { :question(position) } else { @otherwise }
 }
 
 // Where an interviewer who's heading for `next` is heading once past this step's checkpoint. Here
 // and below, none means that they're lost.
-pub spec fn Step.past_checkpoint(self, position: Size, next: Target?, sheet: [Answer]) -> Target? {
+pub spec fn Step.past_checkpoint(
+  self,
+  position: Size,
+  next: Target?,
+  recorded: [Answer],
+) -> Target? {
   if next != :checkpoint(position) { return next }
-  (try @checkpoint).taken(position, sheet)
+  (try @checkpoint).taken(position, recorded)
 }
 
 // Where an interviewer is heading after reading the steps from `first` up to `count`.
@@ -91,14 +102,17 @@ pub spec fn course(
   steps: [Step],
   first: Size,
   count: Size,
-  sheet: [Answer],
+  recorded: [Answer],
 ) -> Target? {
   if count <= first or count > steps.size { return start }
   position: Size = count - 1
-  next =
-    steps[position].past_checkpoint(position, course(start, steps, first, position, sheet), sheet)
+  next = steps[position].past_checkpoint(
+    position,
+    course(start, steps, first, position, recorded),
+    recorded,
+  )
   if next == :question(position) {
-    steps[position].exits.taken(answer_at(sheet, position))
+    steps[position].exits.taken(answer_at(recorded, position))
   } else {
     next
   }
@@ -111,19 +125,22 @@ pub spec fn keeps_pace(
   first: Size,
   count: Size,
   questions: [Question],
-  sheet: [Answer],
+  recorded: [Answer],
 ) -> Bool {
   count <= steps.size and every position in first..count {
-    next =
-      steps[position].past_checkpoint(position, course(start, steps, first, position, sheet), sheet)
-    next is not none and (next == :question(position)) == is_asked(questions, sheet, position)
+    next = steps[position].past_checkpoint(
+      position,
+      course(start, steps, first, position, recorded),
+      recorded,
+    )
+    next is not none and (next == :question(position)) == is_asked(questions, recorded, position)
   }
 }
 
 // Says whether the paper asks just the questions that the tablet asks, and then reaches its end.
-pub spec fn Paper.matches(self, questions: [Question], sheet: [Answer]) -> Bool {
-  keeps_pace(@start, @steps, @first, @steps.size, questions, sheet)
-    and course(@start, @steps, @first, @steps.size, sheet) == :end
+pub spec fn Paper.matches(self, questions: [Question], recorded: [Answer]) -> Bool {
+  keeps_pace(@start, @steps, @first, @steps.size, questions, recorded)
+    and course(@start, @steps, @first, @steps.size, recorded) == :end
     and every position, step in @steps { step.looks_before(position) }
 }
 
@@ -168,27 +185,27 @@ pub spec fn Step.leads_to(self, position: Int, target: Target) -> Bool {
   @jumps_to(target) or (@checkpoint is not none and target is :question(to) and to == position)
 }
 
-proof fn is_led(printed: Paper, count: Size, sheet: [Answer]) {
+proof fn is_led(printed: Paper, count: Size, recorded: [Answer]) {
   require count <= printed.steps.size
-  claim if course(printed.start, printed.steps, printed.first, count, sheet) is some(next) {
+  claim if course(printed.start, printed.steps, printed.first, count, recorded) is some(next) {
     printed.leads_to(next)
   }
 
-  if count > 0 { is_led(printed, count - 1, sheet) }
+  if count > 0 { is_led(printed, count - 1, recorded) }
 }
 
 pub proof fn leads_to_what_is_asked(
   printed: Paper,
   questions: [Question],
-  sheet: [Answer],
+  recorded: [Answer],
   position: Size,
 ) {
   require printed.first <= position < printed.steps.size,
-    printed.matches(questions, sheet),
-    is_asked(questions, sheet, position)
+    printed.matches(questions, recorded),
+    is_asked(questions, recorded, position)
   claim printed.leads_to(:question(position))
 
-  is_led(printed, position, sheet)
+  is_led(printed, position, recorded)
 }
 
 // Lists the questions that no instruction leads to.

@@ -5,8 +5,8 @@ import ./pages { lay_out }
 import ./pencil { Booklet, Reply }
 import ./csv_file { open }
 import ./small_forms {
-  choices, every_sheet, form_of, item, random_counting_form, random_form, random_form_with_repeats,
-  random_household, ticked, yes_no,
+  choices, every_recording, form_of, item, random_counting_form, random_form,
+  random_form_with_repeats, random_household, ticked, yes_no,
 }
 import ./written_forms { Caption, WrittenForm }
 import ./xlsform
@@ -22,23 +22,23 @@ fn reply_to(question: Question, answer: Answer) -> Reply {
   }
 }
 
-fn expect_pencil_agrees(digital: Form, text: Str, sheets: [List<Answer>]) {
+fn expect_pencil_agrees(digital: Form, text: Str, recordings: [List<Answer>]) {
   booklet = pencil.read(text)
-  for sheet in sheets {
+  for recorded in recordings {
     var replies = Map<Text, Reply>()
     for position, question in digital.questions {
-      replies[question.name] = reply_to(question, sheet[position])
+      replies[question.name] = reply_to(question, recorded[position])
     }
 
     expect booklet.ask(replies)
-      == digital.interview(sheet).asked.map(position => digital.questions[position].name)
+      == digital.interview(recorded).asked.map(position => digital.questions[position].name)
   }
 }
 
 test "following the printed text asks what the tablet asks" (seed: Int, is_hasty: Bool) {
   digital = each(random_form(seed, 6), random_counting_form(seed, 5, names_boxes: true))
   text = questionnaire(digital, lay_out(digital, if is_hasty { 1 } else { usual_effort }))
-  expect_pencil_agrees(digital, text, every_sheet(digital))
+  expect_pencil_agrees(digital, text, every_recording(digital))
 }
 
 test "following the main page and its sheets asks what the tablet asks" (
@@ -101,7 +101,7 @@ test "a wrapped choice, route or checkpoint can be followed" {
   digital = with_follow_ups(first, ticked(0, each(0, 1)))
   text = questionnaire(digital, lay_out(digital))
   expect text.contains("the household shares - but\n        isn't near")
-  expect_pencil_agrees(digital, text, every_sheet(digital))
+  expect_pencil_agrees(digital, text, every_recording(digital))
 }
 
 test "a checkpoint names one box, even if two labels only differ in their spaces" {
@@ -111,7 +111,7 @@ test "a checkpoint names one box, even if two labels only differ in their spaces
   digital = with_follow_ups(Question { ..yes_no(), kind: :select_one(options) }, ticked(0, 1))
   text = questionnaire(digital, lay_out(digital))
   expect text.contains(`At 1, "Well (open) [c1]" is ticked`)
-  expect_pencil_agrees(digital, text, every_sheet(digital))
+  expect_pencil_agrees(digital, text, every_recording(digital))
 }
 
 test "a range that's below zero, or has a fraction, can be followed" {
@@ -120,8 +120,8 @@ test "a range that's below zero, or has a fraction, can be followed" {
   text = questionnaire(digital, lay_out(digital))
   expect text.contains("If it's at least -2.5 and less than 0.5")
   answers = [-5_000_001, -5_000_000, 0, 999_999, 1_000_000].map(steps => Answer.number(steps))
-  sheets = (answers + [:blank]).map(answer => [answer] + List.filled(3, Answer.choice(0)))
-  expect_pencil_agrees(digital, text, sheets)
+  recordings = (answers + [:blank]).map(answer => [answer] + List.filled(3, Answer.choice(0)))
+  expect_pencil_agrees(digital, text, recordings)
 }
 
 test "long labels wrap, and can't control the terminal" {

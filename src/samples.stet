@@ -93,7 +93,8 @@ pub fn read(digital: Form, row: CsvFile, found: Columns) -> Household {
   if digital.repeats.is_empty() { return household }
 
   for index, repeat in digital.repeats {
-    needed = digital.copies_needed(repeat, main.sheet, read_count(row, found.repeats[index].count))
+    needed =
+      digital.copies_needed(repeat, main.recorded, read_count(row, found.repeats[index].count))
     if needed > max_copies {
       fail row.problem("{digital.questions[repeat.item].name} needs more than {max_copies} copies")
     }
@@ -114,7 +115,7 @@ pub fn read(digital: Form, row: CsvFile, found: Columns) -> Household {
 
 // Returns the name of the first question that was asked, and wouldn't take its answer.
 fn unanswered(questions: [Question], done: Interview) -> Text? {
-  position = try done.asked.first_where(asked => not questions[asked].accepts(done.sheet[asked]))
+  position = try done.asked.first_where(asked => not questions[asked].accepts(done.recorded[asked]))
   questions[position].name
 }
 
@@ -255,7 +256,7 @@ pub fn Inventor.next(edit self) -> Household {
 // many.
 fn Inventor.count_copies(edit self, edit answers: List<Answer>) -> List<Int> {
   if @sheets.is_empty() { return [] }
-  var recorded = @digital.interview(answers).sheet, counts = List<Int>()
+  var recorded = @digital.interview(answers).recorded, counts = List<Int>()
   while @digital.repeats.get(counts.size) is some(repeat) {
     wanted = pick(edit @rng, @sheets[counts.size].counts)
     needed = @digital.copies_needed(repeat, recorded, wanted)
@@ -264,7 +265,7 @@ fn Inventor.count_copies(edit self, edit answers: List<Answer>) -> List<Int> {
         :number(pick(edit @rng, @numbers[position].filter(count => count <= max_copies)))
 
       // That answer may also decide whether an earlier repeat is reached.
-      recorded = @digital.interview(answers).sheet
+      recorded = @digital.interview(answers).recorded
       counts.clear()
     } else {
       counts.push(needed)

@@ -218,20 +218,20 @@ pub fn possible_answers(question: Question) -> List<Answer> {
   answers
 }
 
-// Lists every sheet that a tablet could record.
-pub fn every_sheet(digital: Form) -> List<List<Answer>> {
-  var sheets: List<List<Answer>> = [[]]
+// Lists the answers of every interview that a tablet could record.
+pub fn every_recording(digital: Form) -> List<List<Answer>> {
+  var recordings: List<List<Answer>> = [[]]
   for question in digital.questions {
-    sheets = sheets.flat_map(sheet => {
-      answers: List<Answer> = if question.relevance.holds(sheet) {
+    recordings = recordings.flat_map(recorded => {
+      answers: List<Answer> = if question.relevance.holds(recorded) {
         possible_answers(question)
       } else {
         [:blank]
       }
 
-      answers.map(answer => sheet + [answer])
+      answers.map(answer => recorded + [answer])
     })
   }
 
-  sheets
+  recordings
 }

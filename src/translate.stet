@@ -24,7 +24,7 @@ spec fn Translator.expects(self, position: Int, world: World) -> Bool {
 
 // Says whether the target is the right place to send this interview, once it has got to `from`.
 spec fn Translator.guides(self, target: Target, world: World, from: Int) -> Bool {
-  target.is_on_course(@knowledge.questions, world.sheet, from)
+  target.is_on_course(@knowledge.questions, world.recorded, from)
     and if target is :checkpoint(position) { @expects(position, world) }
 }
 
@@ -80,19 +80,19 @@ pub fn translate(digital: Form, effort: Size = usual_effort, first: Size = 0) ->
     if position >= first { step.exits.has_cases_for(digital.questions[position]) }
   }
 
-  claim every sheet: [Answer] {
-    if comes_to(digital.questions, sheet, first) { result.matches(digital.questions, sheet) }
+  claim every recorded: [Answer] {
+    if comes_to(digital.questions, recorded, first) { result.matches(digital.questions, recorded) }
   }
 
   // Every answer has a route. It passes over nothing that the tablet would ask, and it only goes
   // directly to a question if the tablet would ask that next, whatever the earlier answers were.
-  claim every sheet: [Answer] {
+  claim every recorded: [Answer] {
     every position, step in result.steps {
       if position >= first
-          and is_recordable(digital.questions, sheet)
-          and is_asked(digital.questions, sheet, position) {
-        step.exits.taken(sheet[position]) is some(target)
-          and target.is_on_course(digital.questions, sheet, position + 1)
+          and is_recordable(digital.questions, recorded)
+          and is_asked(digital.questions, recorded, position) {
+        step.exits.taken(recorded[position]) is some(target)
+          and target.is_on_course(digital.questions, recorded, position + 1)
       }
     }
   }
@@ -121,9 +121,9 @@ pub fn translate(digital: Form, effort: Size = usual_effort, first: Size = 0) ->
     }
 
     invariant every world: World {
-      if translator.knowledge.admits(world) and comes_to(questions, world.sheet, first) {
-        keeps_pace(start, steps, first, position, questions, world.sheet)
-          and course(start, steps, first, position, world.sheet) is some(next)
+      if translator.knowledge.admits(world) and comes_to(questions, world.recorded, first) {
+        keeps_pace(start, steps, first, position, questions, world.recorded)
+          and course(start, steps, first, position, world.recorded) is some(next)
           and translator.will_print(next, position)
           and translator.guides(next, world, position)
       }
@@ -141,9 +141,9 @@ pub fn translate(digital: Form, effort: Size = usual_effort, first: Size = 0) ->
       every done, step in steps {
         if done >= first
             and translator.knowledge.admits(world)
-            and is_asked(questions, world.sheet, done) {
-          step.exits.taken(world.sheet[done]) is some(target)
-            and target.is_on_course(questions, world.sheet, done + 1)
+            and is_asked(questions, world.recorded, done) {
+          step.exits.taken(world.recorded[done]) is some(target)
+            and target.is_on_course(questions, world.recorded, done + 1)
         }
       }
     }
@@ -154,9 +154,9 @@ pub fn translate(digital: Form, effort: Size = usual_effort, first: Size = 0) ->
     steps.push(Step { checkpoint, exits })
   }
 
-  prove every sheet: [Answer] {
-    if is_recordable(questions, sheet) {
-      translator.knowledge.admits(translator.knowledge.world_of(sheet))
+  prove every recorded: [Answer] {
+    if is_recordable(questions, recorded) {
+      translator.knowledge.admits(translator.knowledge.world_of(recorded))
     }
   }
 
@@ -169,7 +169,7 @@ fn Translator.send(edit self, known: Region, from: Size, has_asked: Bool) -> Tar
   claim every world: World {
     if @knowledge.admits(world)
         and world.has(known)
-        and is_asked(@knowledge.questions, world.sheet, from - 1) == has_asked {
+        and is_asked(@knowledge.questions, world.recorded, from - 1) == has_asked {
       @guides(result, world, from)
     }
   }
@@ -193,8 +193,9 @@ fn Translator.checkpoint(edit self, position: Size) -> Checkpoint? {
 
   claim every world: World {
     if @knowledge.admits(world) and @expects(position, world) and result is some(made) {
-      made.condition.is_true(world.sheet) == is_asked(@knowledge.questions, world.sheet, position)
-        and (made.condition.is_true(world.sheet) or @guides(made.otherwise, world, position + 1))
+      made.condition.is_true(world.recorded)
+          == is_asked(@knowledge.questions, world.recorded, position)
+        and (made.condition.is_true(world.recorded) or @guides(made.otherwise, world, position + 1))
     }
   }
 
@@ -216,16 +217,17 @@ fn Translator.exits(edit self, position: Size, tests: [Test]) -> Exits {
   }
 
   claim every world: World {
-    if @knowledge.admits(world) and is_asked(@knowledge.questions, world.sheet, position) {
-      result.taken(world.sheet[position]) is some(target) and @guides(target, world, position + 1)
+    if @knowledge.admits(world) and is_asked(@knowledge.questions, world.recorded, position) {
+      result.taken(world.recorded[position]) is some(target)
+        and @guides(target, world, position + 1)
     }
   }
 
   var routes = List<Route>(), rest = @knowledge.asked[position].yes
   for test in tests {
     invariant every world: World {
-      if @knowledge.admits(world) and is_asked(@knowledge.questions, world.sheet, position) {
-        match first_fit(routes, world.sheet[position]) {
+      if @knowledge.admits(world) and is_asked(@knowledge.questions, world.recorded, position) {
+        match first_fit(routes, world.recorded[position]) {
           some(target) => @guides(target, world, position + 1)
           none => world.has(rest)
         }

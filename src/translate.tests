@@ -1,8 +1,8 @@
 import ./condition { Condition }
 import ./form { Interview, Question }
 import ./small_forms {
-  boxes, choices, every_sheet, form_of, possible_answers, random_counting_form, random_form, ticked,
-  ticks, yes_no,
+  boxes, choices, every_recording, form_of, possible_answers, random_counting_form, random_form,
+  ticked, ticks, yes_no,
 }
 
 fn targets(step: Step) -> List<Target> { step.exits.targets() }
@@ -90,7 +90,7 @@ fn next_questions(
 ) -> List<Size> {
   var found = Set<Size>()
   for interview in interviews {
-    if interview.asked.has(position) and interview.sheet[position] == answer {
+    if interview.asked.has(position) and interview.recorded[position] == answer {
       found.add(interview.asked.first_where(later => later > position) else digital.questions.size)
     }
   }
@@ -101,7 +101,7 @@ fn next_questions(
 // `is_excused` says which answers may go to a checkpoint even though their destination is certain.
 fn expect_direct_jumps(digital: Form, is_excused: fn(Answer) -> Bool) {
   printed = translate(digital)
-  interviews = every_sheet(digital).map(sheet => digital.interview(sheet))
+  interviews = every_recording(digital).map(recorded => digital.interview(recorded))
   for position, question in digital.questions {
     for answer in possible_answers(question) {
       next = next_questions(digital, interviews, position, answer)

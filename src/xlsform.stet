@@ -244,9 +244,9 @@ fn Group.is_titled(self) -> Bool { not @title.is_empty() }
 
 fn inside(groups: [Group], own: Condition) -> Condition {
   // A question applies just when its own condition holds, and so does that of each group around it.
-  claim every sheet: [Answer] {
-    result.is_true(sheet)
-      == (own.is_true(sheet) and every group in groups { group.relevance.is_true(sheet) })
+  claim every recorded: [Answer] {
+    result.is_true(recorded)
+      == (own.is_true(recorded) and every group in groups { group.relevance.is_true(recorded) })
   }
 
   condition.all_of(groups.map(group => group.relevance) + [own])

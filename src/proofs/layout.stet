@@ -70,14 +70,14 @@ spec fn Plan.heads_for(self, jump: Jump?, target: Target, from: Size) -> Bool {
   }
 }
 
-spec fn Plan.is_on_course(self, jump: Jump?, position: Size, sheet: [Answer]) -> Bool {
-  course(@derived.start, @derived.steps, @derived.first, position, sheet) is some(next)
+spec fn Plan.is_on_course(self, jump: Jump?, position: Size, recorded: [Answer]) -> Bool {
+  course(@derived.start, @derived.steps, @derived.first, position, recorded) is some(next)
     and @heads_for(jump, next, position)
 }
 
 spec fn Plan.is_needed(self, position: Int) -> Bool {
-  any sheet: [Answer] {
-    comes_to(@questions, sheet, @derived.first) and is_asked(@questions, sheet, position)
+  any recorded: [Answer] {
+    comes_to(@questions, recorded, @derived.first) and is_asked(@questions, recorded, position)
   }
 }
 
@@ -97,11 +97,11 @@ spec fn Plan.checks_like(self, checkpoint: Checkpoint?, position: Int) -> Bool {
     some(made) => checkpoint is some(shown)
       and shown.number + 1 == @numbers[position]
       and @names(shown.if_false, made.otherwise)
-      and every sheet: [Answer] {
+      and every recorded: [Answer] {
         every earlier: [Answer] {
           every marks: [Answer] {
-            if is_copied(sheet, earlier + marks, @numbers[..position]) {
-              shown.condition.is_true(earlier + marks) == made.condition.is_true(sheet)
+            if is_copied(recorded, earlier + marks, @numbers[..position]) {
+              shown.condition.is_true(earlier + marks) == made.condition.is_true(recorded)
             }
           }
         }
@@ -156,16 +156,16 @@ spec fn Plan.keeps_pace_at(
   position: Size,
   jump: Jump?,
   marks: [Answer],
-  sheet: [Answer],
+  recorded: [Answer],
 ) -> Bool {
   past = section.past_checkpoint(jump, marks)
   position < @questions.size
-    and if is_asked(@questions, sheet, position) {
+    and if is_asked(@questions, recorded, position) {
       stops_at(past, section.number)
         and section.directions is some(directions)
-        and @is_on_course(directions.taken(answer_at(sheet, position)), position + 1, sheet)
+        and @is_on_course(directions.taken(answer_at(recorded, position)), position + 1, recorded)
     } else {
-      not stops_at(past, section.number) and @is_on_course(past, position + 1, sheet)
+      not stops_at(past, section.number) and @is_on_course(past, position + 1, recorded)
     }
 }
 
@@ -176,33 +176,33 @@ proof fn Plan.follows_section(
   jump: Jump?,
   earlier: List<Answer>,
   marks: List<Answer>,
-  sheet: [Answer],
+  recorded: [Answer],
 ) {
   require @derived.first <= position, @is_shown_by(section, position)
-  require comes_to(@questions, sheet, @derived.first)
-  require is_copied(sheet, earlier + marks, @numbers[..position]),
-    @is_on_course(jump, position, sheet)
-  claim @keeps_pace_at(section, position, jump, earlier + marks, sheet)
+  require comes_to(@questions, recorded, @derived.first)
+  require is_copied(recorded, earlier + marks, @numbers[..position]),
+    @is_on_course(jump, position, recorded)
+  claim @keeps_pace_at(section, position, jump, earlier + marks, recorded)
 
   // The derived instructions stay on course, and reach this question just when the tablet asks it.
   (step, past) = (@derived.steps[position], section.past_checkpoint(jump, earlier + marks))
-  before = course(@derived.start, @derived.steps, @derived.first, position, sheet)
-  after = course(@derived.start, @derived.steps, @derived.first, position + 1, sheet)
-  next = step.past_checkpoint(position, before, sheet)
+  before = course(@derived.start, @derived.steps, @derived.first, position, recorded)
+  after = course(@derived.start, @derived.steps, @derived.first, position + 1, recorded)
+  next = step.past_checkpoint(position, before, recorded)
   prove after is not none
-  prove (next == :question(position)) == is_asked(@questions, sheet, position)
+  prove (next == :question(position)) == is_asked(@questions, recorded, position)
 }
 
 proof fn Plan.reaches_what_is_needed(self, position: Size) {
   require @derived.first <= position < @questions.size
   claim if @is_needed(position) { @derived.leads_to(:question(position)) }
 
-  prove every sheet: [Answer] {
-    if comes_to(@questions, sheet, @derived.first) and is_asked(@questions, sheet, position) {
+  prove every recorded: [Answer] {
+    if comes_to(@questions, recorded, @derived.first) and is_asked(@questions, recorded, position) {
       @derived.leads_to(:question(position))
     }
   } by {
-    paper.leads_to_what_is_asked(@derived, @questions, sheet, position)
+    paper.leads_to_what_is_asked(@derived, @questions, recorded, position)
   }
 }
 
@@ -227,7 +227,7 @@ pub spec fn Layout.leads_to(self, done: Interview, answers: [Answer], earlier: [
   any plan: Plan {
     any full: [Answer] {
       plan.replays(self, full, answers, earlier)
-        and done.sheet == full[plan.derived.first..]
+        and done.recorded == full[plan.derived.first..]
         and done.asked == asked_before(plan.own_questions(), full, @sections.size)
     }
   }
@@ -245,9 +245,9 @@ pub proof fn Layout.leads_to_tablets(
   full: [Answer],
 ) {
   require @is_page_of(questions, numbers), comes_to(questions, full, numbers.size)
-  require done.sheet == full[numbers.size..]
-  require is_filled_from(questions[numbers.size..], full, done.sheet, answers)
-  require done.asked == asked_before(questions[numbers.size..], full, done.sheet.size)
+  require done.recorded == full[numbers.size..]
+  require is_filled_from(questions[numbers.size..], full, done.recorded, answers)
+  require done.asked == asked_before(questions[numbers.size..], full, done.recorded.size)
   require marks.size <= @after + 1, every number in numbers { number < marks.size }
   require is_copied(full, marks, numbers)
   claim @leads_to(done, answers, marks)

@@ -7,19 +7,19 @@ spec fn last_before(main: Layout, rosters: [Roster], index: Int) -> Int {
 }
 
 // Says whether the main page's answers allow a copy of the repeat.
-spec fn allows_copy(digital: Form, repeat: Repeat, sheet: [Answer]) -> Bool {
-  is_asked(digital.questions, sheet, repeat.item)
+spec fn allows_copy(digital: Form, repeat: Repeat, recorded: [Answer]) -> Bool {
+  is_asked(digital.questions, recorded, repeat.item)
     and if repeat.count is :answer_to(question) {
-      answer_at(sheet, question) is :number(number) and number >= 1
+      answer_at(recorded, question) is :number(number) and number >= 1
     }
 }
 
 // Says whether `flat` is the same as a repeat's own question, whenever there's a copy.
 spec fn stands_for(flat: Question, own: Question, digital: Form, repeat: Repeat) -> Bool {
   flat.kind == own.kind and flat.is_required == own.is_required and every earlier: [Answer] {
-    every sheet: [Answer] {
-      if allows_copy(digital, repeat, earlier + sheet) {
-        flat.relevance.is_true(earlier + sheet) == own.relevance.is_true(earlier + sheet)
+    every recorded: [Answer] {
+      if allows_copy(digital, repeat, earlier + recorded) {
+        flat.relevance.is_true(earlier + recorded) == own.relevance.is_true(earlier + recorded)
       }
     }
   }
@@ -84,9 +84,9 @@ spec fn Roster.leads_to(
 proof fn main_keeps_pace(page: Layout, digital: Form, answers: [Answer], done: Interview) {
   require page.is_page_of(digital.questions, [])
   require done.is_of(digital.questions, answers, []), done.is_accepted(digital.questions)
-  claim is_recordable(digital.questions, done.sheet) and page.leads_to(done, answers, [])
+  claim is_recordable(digital.questions, done.recorded) and page.leads_to(done, answers, [])
 
-  prove is_recordable(digital.questions, done.sheet)
+  prove is_recordable(digital.questions, done.recorded)
 }
 
 proof fn sheet_keeps_pace(
@@ -99,7 +99,7 @@ proof fn sheet_keeps_pace(
   marks: [Answer],
 ) {
   require printed.replays(digital, household, on_tablet), index < printed.rosters.size
-  require printed.main.is_written(on_tablet.main.sheet, marks)
+  require printed.main.is_written(on_tablet.main.recorded, marks)
   require every position: Size { reached.has(position) == on_tablet.main.asked.has(position) }
   claim printed.rosters[index].leads_to(
     on_tablet.copies[index],
@@ -108,16 +108,17 @@ proof fn sheet_keeps_pace(
     marks,
   )
 
-  (roster, repeat, sheet) = (printed.rosters[index], digital.repeats[index], on_tablet.main.sheet)
+  (roster, repeat, recorded) =
+    (printed.rosters[index], digital.repeats[index], on_tablet.main.recorded)
   (copies, offered) = (on_tablet.copies[index], household.copies[index])
   main_keeps_pace(printed.main, digital, household.answers, on_tablet.main)
-  prove are_copies_of(copies, digital, repeat, offered, sheet)
+  prove are_copies_of(copies, digital, repeat, offered, recorded)
   prove roster.is_for(digital, repeat, printed.main)
-  form.is_listed_if_asked(digital.questions, sheet, repeat.item)
+  form.is_listed_if_asked(digital.questions, recorded, repeat.item)
 
   // The main page sends for as many copies as the tablet makes.
-  prove reached.has(roster.item) == is_asked(digital.questions, sheet, repeat.item)
-  prove roster.count.of(marks, offered.size) == repeat.count.of(sheet, offered.size)
+  prove reached.has(roster.item) == is_asked(digital.questions, recorded, repeat.item)
+  prove roster.count.of(marks, offered.size) == repeat.count.of(recorded, offered.size)
 
   // Each of them is one interview of the flat form that the sheet was laid out from.
   prove every made, filled in copies {
@@ -133,13 +134,13 @@ proof fn sheet_keeps_pace(
     }
   } by {
     numbers = printed.main.sections.map(section => section.number)[..roster.item + 1]
-    earlier = sheet[..repeat.item + 1]
-    copy_is_recordable(flat, digital, repeat, sheet, earlier, offered[made], filled)
+    earlier = recorded[..repeat.item + 1]
+    copy_is_recordable(flat, digital, repeat, recorded, earlier, offered[made], filled)
     prove every position, number in numbers {
       answer_at(marks[..roster.page.after + 1], number)
-        == answer_at(earlier + filled.sheet, position)
+        == answer_at(earlier + filled.recorded, position)
     } by {
-      prove answer_at(marks, number) == answer_at(sheet, position)
+      prove answer_at(marks, number) == answer_at(recorded, position)
     }
 
     roster.page.leads_to_tablets(
@@ -148,7 +149,7 @@ proof fn sheet_keeps_pace(
       marks[..roster.page.after + 1],
       flat,
       numbers,
-      earlier + filled.sheet,
+      earlier + filled.recorded,
     )
   }
 }
@@ -159,25 +160,25 @@ proof fn copy_is_recordable(
   flat: [Question],
   digital: Form,
   repeat: Repeat,
-  sheet: List<Answer>,
+  recorded: List<Answer>,
   earlier: List<Answer>,
   answers: [Answer],
   filled: Interview,
 ) {
   require is_one_copy(flat, digital, repeat), repeat.is_in_order()
-  require is_recordable(digital.questions, sheet), allows_copy(digital, repeat, sheet)
-  require earlier == sheet[..repeat.item + 1]
+  require is_recordable(digital.questions, recorded), allows_copy(digital, repeat, recorded)
+  require earlier == recorded[..repeat.item + 1]
   require filled.is_of(repeat.questions, answers, earlier), filled.is_accepted(repeat.questions)
-  claim comes_to(flat, earlier + filled.sheet, earlier.size)
-  claim is_filled_from(flat[earlier.size..], earlier + filled.sheet, filled.sheet, answers)
+  claim comes_to(flat, earlier + filled.recorded, earlier.size)
+  claim is_filled_from(flat[earlier.size..], earlier + filled.recorded, filled.recorded, answers)
   claim filled.asked
-    == asked_before(flat[earlier.size..], earlier + filled.sheet, filled.sheet.size)
+    == asked_before(flat[earlier.size..], earlier + filled.recorded, filled.recorded.size)
 
-  full = earlier + filled.sheet
+  full = earlier + filled.recorded
   prove every position in 0..earlier.size {
-    is_asked(digital.questions, full, position) == is_asked(digital.questions, sheet, position)
+    is_asked(digital.questions, full, position) == is_asked(digital.questions, recorded, position)
   } by {
-    digital.questions[position].relevance.ignores_later(sheet[..position], sheet)
+    digital.questions[position].relevance.ignores_later(recorded[..position], recorded)
   }
 
   prove allows_copy(digital, repeat, full)
@@ -197,7 +198,7 @@ proof fn copy_is_recordable(
   }
 
   filter_same(
-    range_list(0, filled.sheet.size),
+    range_list(0, filled.recorded.size),
     index => is_asked(flat[earlier.size..], full, index),
     index => is_asked(repeat.questions, full, index),
   )
