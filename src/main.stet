@@ -74,9 +74,7 @@ fn print(source: Source) -> Outcome {
   digital = survey.form
   laid_out = pages.lay_out(digital)
   warn_of_page(digital.questions, laid_out.main)
-  for index, roster in laid_out.rosters {
-    warn_of_page(digital.repeats[index].questions, roster.page)
-  }
+  for index, sheet in laid_out.sheets { warn_of_page(digital.repeats[index].questions, sheet.page) }
 
   Outcome { output: printing.questionnaire(digital, laid_out) }
 }

@@ -11,9 +11,9 @@ import ./layout { Layout }
 
 // A repeat's sheet. `item` is the position of the section on the main page that sends for it, and
 // `count` names a question by its printed number.
-pub data Roster { item: Size, count: Count, page: Layout }
+pub data Sheet { item: Size, count: Count, page: Layout }
 
-pub data Pages { main: Layout, rosters: List<Roster> }
+pub data Pages { main: Layout, sheets: List<Sheet> }
 
 // However many copies a household needs, following the main page and its sheets asks the same
 // questions in the same order, and records the same answers, if a tablet would take them.
@@ -37,8 +37,8 @@ pub proof fn copies_are_apart(
   index: Size,
   made: Size,
 ) {
-  require one.copies.size == printed.rosters.size and other.copies.size == printed.rosters.size
-  require one.answers == other.answers and index < printed.rosters.size
+  require one.copies.size == printed.sheets.size and other.copies.size == printed.sheets.size
+  require one.answers == other.answers and index < printed.sheets.size
   require one.copies[index].size == other.copies[index].size
   claim if printed.visit(one) returns some(a) {
     if printed.visit(other) returns some(b) {
@@ -67,7 +67,7 @@ spec fn keeps_to_itself(page: Layout, after: Int) -> Bool {
 
 // Says whether the sheet's checkpoints only name questions above them, or those on the main page as
 // far as its item.
-spec fn Roster.looks_back(self, main: Layout) -> Bool {
+spec fn Sheet.looks_back(self, main: Layout) -> Bool {
   @item < main.sections.size and every position, section in @page.sections {
     every number: Size {
       if section.checkpoint is some(checkpoint) and checkpoint.condition.mentions(number) {
@@ -85,26 +85,26 @@ pub fn lay_out(digital: Form, effort: Size = usual_effort) -> Pages {
     if is_like_previous(digital.questions, position) { section.checkpoint is none }
   }
 
-  claim every index, roster in result.rosters {
-    keeps_to_itself(roster.page, last_before(result.main, result.rosters, index))
-      and roster.page.start is none
-      and roster.looks_back(result.main)
+  claim every index, sheet in result.sheets {
+    keeps_to_itself(sheet.page, last_before(result.main, result.sheets, index))
+      and sheet.page.start is none
+      and sheet.looks_back(result.main)
   }
 
   main = layout.lay_out(digital, effort)
-  var rosters = List<Roster>(), last = main.last_number()
+  var sheets = List<Sheet>(), last = main.last_number()
   for index, repeat in digital.repeats {
-    invariant last == last_before(main, rosters, index)
+    invariant last == last_before(main, sheets, index)
 
-    roster = lay_out_sheet(digital, repeat, effort, main, last)
-    last = roster.page.last_number()
-    rosters.push(roster)
+    sheet = lay_out_sheet(digital, repeat, effort, main, last)
+    last = sheet.page.last_number()
+    sheets.push(sheet)
   }
 
-  Pages { main, rosters }
+  Pages { main, sheets }
 }
 
-fn lay_out_sheet(digital: Form, repeat: Repeat, effort: Size, main: Layout, after: Size) -> Roster {
+fn lay_out_sheet(digital: Form, repeat: Repeat, effort: Size, main: Layout, after: Size) -> Sheet {
   proved require main.counts_up() and main.last_number() <= after and repeat.is_in_order()
   claim result.is_for(digital, repeat, main) and result.page.counts_up()
   claim keeps_to_itself(result.page, after)
@@ -119,7 +119,7 @@ fn lay_out_sheet(digital: Form, repeat: Repeat, effort: Size, main: Layout, afte
     repeat.count
   }
 
-  Roster { item: repeat.item, count, page }
+  Sheet { item: repeat.item, count, page }
 }
 
 // Returns a form with no repeats, which has the questions as far as this one's item and then those
@@ -156,7 +156,7 @@ fn at_least_one(count: Count) -> Condition {
 // Conducts a visit by the pages alone. Returns none if the interviewer gets lost, or is sent for a
 // copy that the household has no answers for.
 pub fn Pages.visit(self, household: Household) -> Visit? {
-  require household.copies.size == @rosters.size
+  require household.copies.size == @sheets.size
   claim every digital: Form {
     every on_tablet: Visit {
       if @replays(digital, household, on_tablet) { result == on_tablet }
@@ -165,9 +165,9 @@ pub fn Pages.visit(self, household: Household) -> Visit? {
 
   claim if result is some(done) {
     @main.interview(household.answers) == done.main
-      and done.copies.size == @rosters.size
-      and every index, roster in @rosters {
-        roster.fill_in(household.copies[index], Set.of(done.main.asked), @marks(done.main))
+      and done.copies.size == @sheets.size
+      and every index, sheet in @sheets {
+        sheet.fill_in(household.copies[index], Set.of(done.main.asked), @marks(done.main))
           == done.copies[index]
       }
   }
@@ -183,14 +183,14 @@ pub fn Pages.visit(self, household: Household) -> Visit? {
   }
 
   main = try @main.interview(household.answers)
-  if @rosters.is_empty() { return Visit { main, copies: [] } }
+  if @sheets.is_empty() { return Visit { main, copies: [] } }
 
   (marks, reached) = (@marks(main), Set.of(main.asked))
   var copies = List<List<Interview>>()
-  for index, roster in @rosters {
+  for index, sheet in @sheets {
     invariant copies.size == index
     invariant every done in 0..index {
-      @rosters[done].fill_in(household.copies[done], reached, marks) == copies[done]
+      @sheets[done].fill_in(household.copies[done], reached, marks) == copies[done]
     }
 
     invariant every digital: Form {
@@ -204,14 +204,14 @@ pub fn Pages.visit(self, household: Household) -> Visit? {
     prove every digital: Form {
       every on_tablet: Visit {
         if @replays(digital, household, on_tablet) {
-          roster.leads_to(on_tablet.copies[index], household.copies[index], reached, marks)
+          sheet.leads_to(on_tablet.copies[index], household.copies[index], reached, marks)
         }
       }
     } by {
       sheet_keeps_pace(self, digital, household, on_tablet, index, reached, marks)
     }
 
-    copies.push(try roster.fill_in(household.copies[index], reached, marks))
+    copies.push(try sheet.fill_in(household.copies[index], reached, marks))
   }
 
   Visit { main, copies }
@@ -219,12 +219,12 @@ pub fn Pages.visit(self, household: Household) -> Visit? {
 
 // Returns what's written beside every number before the last sheet, when all the sheets are clean.
 fn Pages.marks(self, main: Interview) -> List<Answer> {
-  @main.marks(main.recorded, @rosters[@rosters.size - 1].page.after)
+  @main.marks(main.recorded, @sheets[@sheets.size - 1].page.after)
 }
 
 // Fills in a clean copy of the sheet each time. `reached` has the main page's items that were
 // reached.
-fn Roster.fill_in(
+fn Sheet.fill_in(
   self,
   offered: [List<Answer>],
   reached: Set<Size>,

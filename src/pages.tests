@@ -44,8 +44,8 @@ test "sheets number on from the main page, and name their counts by number" {
   digital.add_repeat(item(), :as_needed, [yes_no()])
   printed = lay_out(digital)
   expect printed.main.numbers() == [1, 2, 4, 5, 6]
-  expect printed.rosters.map(roster => roster.page.numbers()) == [[7, 8, 9], [10, 11]]
-  expect printed.rosters.map(roster => roster.count) == [:answer_to(2), :as_needed]
+  expect printed.sheets.map(sheet => sheet.page.numbers()) == [[7, 8, 9], [10, 11]]
+  expect printed.sheets.map(sheet => sheet.count) == [:answer_to(2), :as_needed]
 }
 
 test "what's certain on reaching a sheet needs no checkpoint there" {
@@ -57,7 +57,7 @@ test "what's certain on reaching a sheet needs no checkpoint there" {
   )
   var digital = form_of([yes_no(), yes_no(ticked(0, 0)), household_size])
   digital.add_repeat(item(ticked(1, 0)), :answer_to(2), [yes_no(), yes_no(relevance)])
-  expect lay_out(digital).rosters[0].page.sections.all(section => section.checkpoint is none)
+  expect lay_out(digital).sheets[0].page.sections.all(section => section.checkpoint is none)
     == is_certain
 }
 
@@ -109,7 +109,7 @@ test "neighbors with the same conditions need one checkpoint at most, on any pag
   var digital = form_of(drawn + neighbors)
   digital.add_repeat(item(drawn[2].relevance), :as_needed, neighbors)
   printed = lay_out(digital, effort)
-  for sections in [printed.main.sections[7..12], printed.rosters[0].page.sections[2..]] {
+  for sections in [printed.main.sections[7..12], printed.sheets[0].page.sections[2..]] {
     expect sections.all(section => section.checkpoint is none)
   }
 }
@@ -157,8 +157,7 @@ fn unmet_needs(seed: Int, kinds: Size) -> (Form, Size) {
 fn group_checkpoints(seed: Int, kinds: Size) -> List<Int?> {
   (digital, first) = unmet_needs(seed, kinds)
   printed = lay_out(digital)
-  sections =
-    printed.main.sections[first..] + printed.rosters.flat_map(roster => roster.page.sections)
+  sections = printed.main.sections[first..] + printed.sheets.flat_map(sheet => sheet.page.sections)
   sections.map(
     section => section.checkpoint.map(checkpoint => if checkpoint.if_false is :number(to) {
       to - checkpoint.number

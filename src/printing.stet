@@ -24,8 +24,8 @@ data Row { marker: Text = "", words: Text, jump: Jump? }
 // `first` is the number of the group's first item.
 data Group { title: Text, first: Size }
 
-// A sheet, as the main page refers to it.
-data Sheet { letter: Text, count: Count }
+// What a repeat's item on the main page sends for.
+data CopiesWanted { letter: Text, count: Count }
 
 type Page {
   end: Text = "END",  // What a jump to the end of the page that's being written is called.
@@ -36,10 +36,10 @@ type Page {
 }
 
 pub fn questionnaire(digital: Form, laid_out: Pages) -> Text {
-  var sheets = Map<Size, Size>(), by_name = Map<Text, Size>()
-  for index, roster in laid_out.rosters { sheets[roster.item] = index }
+  var sheet_at = Map<Size, Size>(), by_name = Map<Text, Size>()
+  for index, sheet in laid_out.sheets { sheet_at[sheet.item] = index }
   for position, question in digital.questions {
-    if not sheets.has(position) {
+    if not sheet_at.has(position) {
       by_name[question.name] = laid_out.main.sections[position].number
     }
   }
@@ -50,16 +50,16 @@ pub fn questionnaire(digital: Form, laid_out: Pages) -> Text {
 
   for position, section in laid_out.main.sections {
     question = labels.for_paper(digital.questions[position], by_name)
-    sheet = sheets.get(position)
-      .map(index => Sheet { letter: letter(index), count: laid_out.rosters[index].count })
-    page.add_section(section, question, sheet)
+    copies = sheet_at.get(position)
+      .map(index => CopiesWanted { letter: letter(index), count: laid_out.sheets[index].count })
+    page.add_section(section, question, copies)
   }
 
   page.finish_groups(keeping: 0)
   page.text.add("\nEND\n")
-  for index, roster in laid_out.rosters {
-    page.add_sheet(digital, digital.repeats[index], roster.page, letter(index), copy by_name)
-    item = laid_out.main.sections[roster.item].number
+  for index, sheet in laid_out.sheets {
+    page.add_sheet(digital, digital.repeats[index], sheet.page, letter(index), copy by_name)
+    item = laid_out.main.sections[sheet.item].number
     page.text.add("\n{page.end}. Start the next copy. After the last, carry on from {item}.\n")
   }
 
@@ -97,14 +97,14 @@ fn Page.add_sheet(
       if above == index { by_name[alias] = laid_out.sections[0].number }
     }
 
-    @add_section(section, labels.for_paper(repeat.questions[index], by_name), sheet: none)
+    @add_section(section, labels.for_paper(repeat.questions[index], by_name), copies: none)
   }
 
   @finish_groups(keeping: 0)
 }
 
-// If the question is a repeat's item, `sheet` is what it sends for.
-fn Page.add_section(edit self, section: Section, question: Question, sheet: Sheet?) {
+// There are only `copies` if the question is a repeat's item.
+fn Page.add_section(edit self, section: Section, question: Question, copies: CopiesWanted?) {
   first = section.checkpoint?.number else section.number
   @finish_groups(keeping: question.ongoing_groups)
   @continue_groups(first)
@@ -117,12 +117,12 @@ fn Page.add_section(edit self, section: Section, question: Question, sheet: Shee
   @add_question(
     section.number,
     question,
-    if sheet is some(sent) { "SHEET {sent.letter}: " } else { "" },
+    if copies is some(wanted) { "SHEET {wanted.letter}: " } else { "" },
   )
   match section.directions {
     some(directions) => {
-      if sheet is some(sent) {
-        @add_wrapped(margin, "Copies to fill in: {wording.copies(sent.count)}")
+      if copies is some(wanted) {
+        @add_wrapped(margin, "Copies to fill in: {wording.copies(wanted.count)}")
       }
 
       @add_answers(question, directions)

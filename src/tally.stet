@@ -1,19 +1,28 @@
 // Puts sample interviews through both forms, and reports how they compare.
-import ./form { Form, Household, Visit }
+import ./form { Form, Household, Interview, Visit }
 import ./pages { Pages }
 
 pub type Tally {
   digital: read Form,
   printed: read Pages,
-  numbers: List<Size>,
-  sheet_numbers: List<List<Size>>,
+  main: Coverage,
+  sheets: List<Coverage>,
   repeat_at: Map<Size, Size>,  // Which repeat each item stands for, by its position.
   shows_all: Bool,             // An interview on which the forms differ is always shown.
   shown: Text = "",
-  is_reached: List<Bool>,
-  is_reached_on_sheet: List<List<Bool>>,
   interviews: Int = 0,
   pub readonly differences: Int = 0,
+}
+
+// A page's questions: the number that each is printed with, and whether a tablet has asked it yet.
+data Coverage { printed_numbers: List<Size>, is_reached: List<Bool> }
+
+fn Coverage.new(take printed_numbers: List<Size>) -> Coverage {
+  Coverage { is_reached: List.filled(printed_numbers.size, false), printed_numbers }
+}
+
+fn Coverage.add(edit self, done: Interview) {
+  for position in done.asked { @is_reached[position] = true }
 }
 
 pub fn Tally.new(digital: Form, printed: Pages, shows_all: Bool) -> Tally {
@@ -22,12 +31,10 @@ pub fn Tally.new(digital: Form, printed: Pages, shows_all: Bool) -> Tally {
   Tally {
     digital,
     printed,
-    numbers: printed.main.numbers(),
-    sheet_numbers: printed.rosters.map(roster => roster.page.numbers()),
+    main: Coverage(printed.main.numbers()),
+    sheets: printed.sheets.map(sheet => Coverage(sheet.page.numbers())),
     repeat_at,
     shows_all,
-    is_reached: List.filled(digital.questions.size, false),
-    is_reached_on_sheet: digital.repeats.map(repeat => List.filled(repeat.questions.size, false)),
   }
 }
 
@@ -36,11 +43,9 @@ pub fn Tally.add(edit self, household: Household) {
   on_paper = @printed.visit(household)
   is_same = on_paper is some(followed) and asks_alike(followed, on_tablet)
   @interviews += 1
-  for position in on_tablet.main.asked { @is_reached[position] = true }
+  @main.add(on_tablet.main)
   for index, copies in on_tablet.copies {
-    for filled in copies {
-      for position in filled.asked { @is_reached_on_sheet[index][position] = true }
-    }
+    for filled in copies { @sheets[index].add(filled) }
   }
 
   if not is_same { @differences += 1 }
@@ -61,11 +66,13 @@ fn Tally.listed(self, visit: Visit) -> Text {
     if @repeat_at.get(position) is some(index) {
       for filled in visit.copies[index] {
         // The first is the copy's number.
-        numbers = filled.asked.filter(asked => asked > 0).map(asked => @sheet_numbers[index][asked])
+        numbers = filled.asked
+          .filter(asked => asked > 0)
+          .map(asked => @sheets[index].printed_numbers[asked])
         parts.push("[{spaced(numbers)}]")
       }
     } else {
-      parts.push("{@numbers[position]}")
+      parts.push("{@main.printed_numbers[position]}")
     }
   }
 
@@ -76,13 +83,13 @@ fn spaced(numbers: [Size]) -> Text { numbers.map(number => "{number}").join(" ")
 
 pub fn Tally.report(self) -> Text {
   var missed = List<Size>()
-  for position, number in @numbers {
-    if not @is_reached[position] and not @repeat_at.has(position) { missed.push(number) }
+  for position, number in @main.printed_numbers {
+    if not @main.is_reached[position] and not @repeat_at.has(position) { missed.push(number) }
   }
 
-  for index, numbers in @sheet_numbers {
-    for position in 1..numbers.size {
-      if not @is_reached_on_sheet[index][position] { missed.push(numbers[position]) }
+  for sheet in @sheets {
+    for position in 1..sheet.printed_numbers.size {
+      if not sheet.is_reached[position] { missed.push(sheet.printed_numbers[position]) }
     }
   }
 

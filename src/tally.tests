@@ -85,18 +85,18 @@ test "a repeat's item and a copy's number are never listed" {
 test "a slip on a sheet, or in its count, is reported" {
   digital = with_repeat()
   var printed = lay_out(digital)
-  edit roster = printed.rosters[0]
+  edit sheet = printed.sheets[0]
   on_paper = match each(0..3) {
     0 => {
-      roster.page.sections[1].directions = Directions {}
+      sheet.page.sections[1].directions = Directions {}
       "1 [5 6] [5 6] 3"
     }
     1 => {
-      roster.count = :exactly(1)
+      sheet.count = :exactly(1)
       "1 [5 6] 3"
     }
     else => {
-      roster.count = :exactly(3)
+      sheet.count = :exactly(3)
       "doesn't reach the end"
     }
   }

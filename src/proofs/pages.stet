@@ -2,8 +2,8 @@
 part of pages
 
 // Returns the last number that's printed before the sheet at this index.
-spec fn last_before(main: Layout, rosters: [Roster], index: Int) -> Int {
-  if 0 < index <= rosters.size { rosters[index - 1].page.last_number() } else { main.last_number() }
+spec fn last_before(main: Layout, sheets: [Sheet], index: Int) -> Int {
+  if 0 < index <= sheets.size { sheets[index - 1].page.last_number() } else { main.last_number() }
 }
 
 // Says whether the main page's answers allow a copy of the repeat.
@@ -34,7 +34,7 @@ spec fn is_one_copy(flat: [Question], digital: Form, repeat: Repeat) -> Bool {
     }
 }
 
-spec fn Roster.is_for(self, digital: Form, repeat: Repeat, main: Layout) -> Bool {
+spec fn Sheet.is_for(self, digital: Form, repeat: Repeat, main: Layout) -> Bool {
   @item == repeat.item
     and @item < main.sections.size
     and main.last_number() <= @page.after
@@ -52,20 +52,20 @@ spec fn Roster.is_for(self, digital: Form, repeat: Repeat, main: Layout) -> Bool
 spec fn Pages.is_for(self, digital: Form) -> Bool {
   @main.is_page_of(digital.questions, [])
     and @main.counts_up()
-    and @rosters.size == digital.repeats.size
-    and every index, roster in @rosters { roster.is_for(digital, digital.repeats[index], @main) }
+    and @sheets.size == digital.repeats.size
+    and every index, sheet in @sheets { sheet.is_for(digital, digital.repeats[index], @main) }
 }
 
 spec fn Pages.replays(self, digital: Form, household: Household, on_tablet: Visit) -> Bool {
   @is_for(digital) and on_tablet.is_of(digital, household) and on_tablet.is_accepted(digital)
 }
 
-spec fn Roster.copies_needed(self, wanted: Int, reached: Set<Size>, marks: [Answer]) -> Int {
+spec fn Sheet.copies_needed(self, wanted: Int, reached: Set<Size>, marks: [Answer]) -> Int {
   if reached.has(@item) { @count.of(marks, wanted) } else { 0 }
 }
 
 // Says whether the sheet sends for just these copies, and leads to what's recorded on each.
-spec fn Roster.leads_to(
+spec fn Sheet.leads_to(
   self,
   copies: [Interview],
   offered: [List<Answer>],
@@ -98,55 +98,55 @@ proof fn sheet_keeps_pace(
   reached: Set<Size>,
   marks: [Answer],
 ) {
-  require printed.replays(digital, household, on_tablet), index < printed.rosters.size
+  require printed.replays(digital, household, on_tablet), index < printed.sheets.size
   require printed.main.is_written(on_tablet.main.recorded, marks)
   require every position: Size { reached.has(position) == on_tablet.main.asked.has(position) }
-  claim printed.rosters[index].leads_to(
+  claim printed.sheets[index].leads_to(
     on_tablet.copies[index],
     household.copies[index],
     reached,
     marks,
   )
 
-  (roster, repeat, recorded) =
-    (printed.rosters[index], digital.repeats[index], on_tablet.main.recorded)
+  (sheet, repeat, recorded) =
+    (printed.sheets[index], digital.repeats[index], on_tablet.main.recorded)
   (copies, offered) = (on_tablet.copies[index], household.copies[index])
   main_keeps_pace(printed.main, digital, household.answers, on_tablet.main)
   prove are_copies_of(copies, digital, repeat, offered, recorded)
-  prove roster.is_for(digital, repeat, printed.main)
+  prove sheet.is_for(digital, repeat, printed.main)
   form.is_listed_if_asked(digital.questions, recorded, repeat.item)
 
   // The main page sends for as many copies as the tablet makes.
-  prove reached.has(roster.item) == is_asked(digital.questions, recorded, repeat.item)
-  prove roster.count.of(marks, offered.size) == repeat.count.of(recorded, offered.size)
+  prove reached.has(sheet.item) == is_asked(digital.questions, recorded, repeat.item)
+  prove sheet.count.of(marks, offered.size) == repeat.count.of(recorded, offered.size)
 
   // Each of them is one interview of the flat form that the sheet was laid out from.
   prove every made, filled in copies {
     every flat: [Question] {
-      if roster.page.after < marks.size
+      if sheet.page.after < marks.size
           and is_one_copy(flat, digital, repeat)
-          and roster.page.is_page_of(
+          and sheet.page.is_page_of(
             flat,
-            printed.main.sections.map(section => section.number)[..roster.item + 1],
+            printed.main.sections.map(section => section.number)[..sheet.item + 1],
           ) {
-        roster.page.leads_to(filled, offered[made], marks[..roster.page.after + 1])
+        sheet.page.leads_to(filled, offered[made], marks[..sheet.page.after + 1])
       }
     }
   } by {
-    numbers = printed.main.sections.map(section => section.number)[..roster.item + 1]
+    numbers = printed.main.sections.map(section => section.number)[..sheet.item + 1]
     earlier = recorded[..repeat.item + 1]
     copy_is_recordable(flat, digital, repeat, recorded, earlier, offered[made], filled)
     prove every position, number in numbers {
-      answer_at(marks[..roster.page.after + 1], number)
+      answer_at(marks[..sheet.page.after + 1], number)
         == answer_at(earlier + filled.recorded, position)
     } by {
       prove answer_at(marks, number) == answer_at(recorded, position)
     }
 
-    roster.page.leads_to_tablets(
+    sheet.page.leads_to_tablets(
       filled,
       offered[made],
-      marks[..roster.page.after + 1],
+      marks[..sheet.page.after + 1],
       flat,
       numbers,
       earlier + filled.recorded,
