@@ -1,7 +1,7 @@
 // Chooses among a file's translations, which are in columns such as `label::French (fr)`.
 import unicode
-import ./markup
 import ./csv_file { CsvFile }
+import ./markup
 
 // The columns that have one kind of text, with the best first.
 pub type Translated { columns: List<Size> }

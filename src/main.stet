@@ -2,14 +2,15 @@
 import cli
 import io
 import system
+import ./csv_file { Problem }
 import ./form { Form, Question }
+import ./interview_file
+import ./inventor { Inventor }
 import ./labels
 import ./languages
 import ./layout { Layout }
 import ./pages
 import ./printing
-import ./samples { Inventor }
-import ./csv_file { Problem }
 import ./tally { Tally }
 import ./xlsform { Survey }
 
@@ -107,14 +108,14 @@ fn compare(options: Compare) -> Outcome {
 
 fn add_interviews(edit tally: Tally, digital: Form, text: Str) {
   var rows = csv_file.open("interviews", text)
-  columns = samples.columns(digital, rows)
+  columns = interview_file.columns(digital, rows)
   for name in columns.missing {
     warn("the interviews have no column for {name}, so it's taken to be blank")
   }
 
   if not rows.next() { fail rows.problem("there are no interviews to compare") }
   loop {
-    tally.add(samples.read(digital, rows, columns))
+    tally.add(interview_file.read(digital, rows, columns))
     if not rows.next() { return }
   }
 }

@@ -1,9 +1,9 @@
 import random
 import ./condition { Answer, Condition, Test }
+import ./csv_file { open }
 import ./diagram { usual_effort }
 import ./pages { lay_out }
 import ./pencil { Booklet, Reply }
-import ./csv_file { open }
 import ./small_forms {
   choices, every_recording, form_of, item, random_counting_form, random_form,
   random_form_with_repeats, random_household, ticked, yes_no,

@@ -2,9 +2,9 @@
 import scan { Scanner }
 import ./comparison { Operator, Unsupported, Value }
 import ./condition { Condition }
+import ./csv_file
 import ./form { Question }
 import ./number
-import ./csv_file
 
 // What a row's name stands for.
 pub type Named =

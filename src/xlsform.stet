@@ -2,11 +2,11 @@
 import big { Nat }
 import ./condition { Answer, Condition }
 import ./constraint
+import ./csv_file { CsvFile, Problem }
 import ./form { Choice, Choices, Count, Form, Kind, Question, copy_number, max_copies }
 import ./languages { Language, Translated }
 import ./number { Step }
 import ./relevance { Named, Scope }
-import ./csv_file { Problem, CsvFile }
 
 pub type Lists = Map<Text, List<Choice>>
 
