@@ -1,7 +1,7 @@
 // How `compare` reads interviews, makes them up and lists what they ask.
 import random
 import server/scenarios
-import ../main { choice_rows, need_choices, run_on, survey_rows }
+import ../main { choice_rows, need_choices, run_on, survey_rows, yes_or_no }
 import ../pencil
 import ../tally { paper_lines }
 import ../written_forms
@@ -98,4 +98,16 @@ test "a seed makes up the interviews that it always did, if no condition counts 
     """
   shown = run_on("compare --samples 10 --show", survey, need_choices).stdout
   expect paper_lines(shown) == ["1 2 4", "1 4", "1", "1", "1 2", "1", "1", "1", "1 4", "1 2 4"]
+}
+
+test "a seed makes up the copies that it always did" {
+  survey = """
+    type,name,required,relevant
+    begin_repeat,r,,
+    select_one yn,a,yes,
+    note,b,,$\{a} = 'yes' and position(..) != 2
+    end_repeat,,,
+    """
+  expect paper_lines(run_on("compare --samples 8 --show", survey, yes_or_no).stdout)
+    == ["[3 5] [3]", "[3 5]", "", "[3]", "[3 5] [3] [3 5]", "[3 5] [3] [3]", "[3] [3] [3]", ""]
 }

@@ -1,6 +1,6 @@
 // How a repeat is printed as a sheet, and how its copies are compared.
 import server/scenarios { CommandResult }
-import ../main { expect_page, run_on }
+import ../main { expect_page, run_on, yes_or_no }
 
 with scenarios
 
@@ -226,6 +226,11 @@ test "a label only points to an answer on the main page or on its own sheet" {
   }
 }
 
+test "an empty reference on a sheet points to the copy's number" {
+  survey = "type,name,label\nbegin_repeat,r,\nnote,a,Child $\{}\nend_repeat,,"
+  expect run_on("print", survey).stdout.contains("   3. Child [answer to 2] [a]\n")
+}
+
 test "a sheet and its item get the same warnings as the main page" {
   survey = """
     type,name,label,relevant
@@ -295,6 +300,51 @@ test "compare shows each copy in brackets" {
     """
   expect run_on("compare --show", members, roster_choices, "{member_columns}\n{rows}")
     == CommandResult { stdout }
+}
+
+test "compare numbers the copies, and a number that can't be gets a warning" {
+  survey = """
+    type,name,label,required,relevant,repeat_count
+    integer,n,How many?,yes,,
+    begin_repeat,r,Member,,,$\{n}
+    select_one yn,kin,Related?,yes,position(..) > 1,
+    text,half,Never,yes,position(..) = 1.5,
+    end_repeat,,,,,
+    note,bye,Thank you.,,,
+    """
+  stdout = """
+    Interview 1: same
+      tablet: 1 [] [5] 3
+      paper:  1 [] [5] 3
+    Interview 2: same
+      tablet: 1 3
+      paper:  1 3
+    Both forms asked the same questions in the same order in 2 of 2 interviews.
+    These questions never came up: 6
+
+    """
+  stderr = "paperskips: warning: survey, row 5: no answer to position(..) matches '1.5'\n"
+  expect run_on("compare --show", survey, yes_or_no, "n,kin[2],half[1]\n2,no,\n-1,,\n")
+    == CommandResult { stdout, stderr }
+  expect run_on("compare --show", survey, yes_or_no, "n,kin[2],half[1]\n1,,\n501,no,\n")
+    == CommandResult {
+      exit_code: 2,
+      stderr: "{stderr}paperskips: interviews, row 3: r needs more than 500 copies\n",
+    }
+}
+
+test "made-up interviews reach a question that's only on the 40th copy" {
+  survey = """
+    type,name,required,relevant
+    begin_repeat,r,,
+    select_one yn,a,yes,
+    text,b,yes,position(..) = 40
+    end_repeat,,,
+    """
+  expect run_on("compare", survey, yes_or_no).stdout.lines() == [
+    "Both forms asked the same questions in the same order in 1,000 of 1,000 interviews.",
+    "Every question came up.",
+  ]
 }
 
 test "a copy that asks nothing has empty brackets" {
