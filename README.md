@@ -135,7 +135,7 @@ Four steps in reading a condition are proved too, once its text has been taken a
 - It takes conditions and counts apart correctly. That means reading their numbers, turning `3 < ${q}`
   around, matching choices by name, and comparing with `''`. It also means reading `!=` as the opposite
   of `=`, so that a blank passes `${age} != 5`.
-- `position(..)` is the copy's number. To the proofs, that's an answer like any other.
+- It reads `position(..)`, and a calculation that stands for it, as the copy's number.
 - A condition means what it does to a tablet, such as whether an answer is in a range or has a tick,
   and a count that's blank or below 1 means no copies. The proofs use one definition for both forms.
   It follows XPath's rules, and hasn't been run against a real tablet.

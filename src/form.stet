@@ -32,15 +32,20 @@ pub const max_copies = 500
 // How many copies of a repeat's questions are asked.
 pub type Count = answer_to(question: Size) | exactly(Size) | as_needed
 
-// `item` is the position of the note that stands for the repeat among the form's own questions. In
-// the repeat's conditions, the positions after that one are those of the same copy's questions.
+// `item` is the position of the note that stands for the repeat among the form's own questions.
 pub data Repeat {
   item: Size,
   count: Count,
-  questions: List<Question>,  // The first is `copy_number()`. They leave out the item's condition.
+  questions: List<Question> = [],  // Their conditions leave out the item's.
   // The calculations that stand for the copy's number, each with how many questions are above it.
-  aliases: Map<Text, Size>,
+  aliases: Map<Text, Size> = Map(),
 }
+
+// A repeat's conditions name what they test by position, as any others do. The positions run
+// through the form's own questions as far as the item, then the copy's number, and then the
+// questions of the same copy.
+pub fn Repeat.copy_number_position(self) -> Int { @item + 1 }
+pub fn Repeat.first_position(self) -> Int { @copy_number_position() + 1 }
 
 // `questions` has those that are outside every repeat.
 pub type Form {
@@ -56,8 +61,7 @@ pub spec fn is_in_order(questions: [Question], first: Int) -> Bool {
 }
 
 pub spec fn Repeat.is_in_order(self) -> Bool {
-  is_in_order(@questions, @item + 1)
-    and @questions.first()?.relevance == :constant(true)
+  is_in_order(@questions, @first_position())
     and if @count is :answer_to(question) { question < @item }
 }
 
@@ -80,7 +84,7 @@ pub fn Form.add(edit self, take question: Question) {
   @questions.push(question)
 }
 
-// Adds a repeat, with the note that stands for it. `questions` are those after the copy's number.
+// Adds a repeat, with the note that stands for it.
 pub fn Form.add_repeat(
   edit self,
   take item: Question,
@@ -90,22 +94,14 @@ pub fn Form.add_repeat(
 ) {
   require if count is :answer_to(question) { question < @questions.size }
   require every index, question in questions {
-    question.relevance.looks_before(@questions.size + 2 + index)
+    question.relevance.looks_before(
+      Repeat { item: @questions.size, count }.first_position() + index
+    )
   }
 
-  repeat = Repeat { item: @questions.size, count, questions: [copy_number()] + questions, aliases }
+  repeat = Repeat { item: @questions.size, count, questions, aliases }
   @add(item)  // allow(slow-guard): it's one more walk of the item's condition.
   @repeats.push(repeat)
-}
-
-// A tablet knows which copy it's on. On paper that has to be written down, so it's a question.
-pub fn copy_number() -> Question {
-  Question {
-    name: "",
-    kind: :integer,
-    is_required: true,
-    label: "Which copy is this? Count from 1, and don't read this aloud.",
-  }
 }
 
 // Returns the number of copies, in an interview that reaches the repeat. `wanted` is how many the
@@ -272,7 +268,11 @@ pub spec fn are_copies_of(
         0
       })
     and every made, filled in copies {
-      filled.is_of(repeat.questions, offered[made], recorded[..repeat.item + 1])
+      filled.is_of(
+        repeat.questions,
+        offered[made],
+        recorded[..repeat.item + 1] + [:number(made + 1)],
+      )
     }
 }
 
@@ -337,44 +337,57 @@ fn Form.ask_copies(
   for made, answers in offered[..@copies_needed(repeat, recorded, offered.size)] {
     invariant copies.size == made
 
-    copies.push(ask(repeat.questions, answers, earlier))
+    copies.push(ask(repeat.questions, answers, earlier, unasked: [:number(made + 1)]))
   }
 
   copies
 }
 
-// Goes through the form's own questions, or one copy's, which also see the `earlier` answers.
-fn ask(questions: [Question], answers: [Answer], earlier: [Answer]) -> Interview {
+// Goes through the form's own questions, or one copy's. The conditions of a copy's also see the
+// `earlier` answers, and then its number, which a tablet knows `unasked`.
+fn ask(
+  questions: [Question],
+  answers: [Answer],
+  earlier: [Answer],
+  unasked: [Answer] = [],
+) -> Interview {
   require answers.size == questions.size
-  proved require is_in_order(questions, earlier.size)
-  claim result.is_of(questions, answers, earlier)
+  proved require is_in_order(questions, earlier.size + unasked.size)
+  claim result.is_of(questions, answers, earlier + unasked)
 
-  var asked = List<Size>(), recorded = List<Answer>()
+  // Joining `unasked` to `earlier` instead would copy the main page's answers for every repeat.
+  var asked = List<Size>(), known = List<Answer>()
+  known.reserve(unasked.size + questions.size)
+  known.extend(unasked)
+  spec before = earlier + unasked
   for position, question in questions {
-    invariant recorded.size == position
+    invariant known.size == unasked.size + position and unasked.is_prefix_of(known)
     invariant every longer: [Answer] {
-      if recorded.is_prefix_of(longer) {
-        asked == asked_before(questions, earlier + longer, position) and every done in 0..position {
-          recorded[done]
-            == if is_asked(questions, earlier + longer, done) { answers[done] } else { :blank }
+      if known[unasked.size..].is_prefix_of(longer) {
+        asked == asked_before(questions, before + longer, position) and every done in 0..position {
+          known[unasked.size + done]
+            == if is_asked(questions, before + longer, done) { answers[done] } else { :blank }
         }
       }
     }
 
     prove every longer: [Answer] {
-      if recorded.is_prefix_of(longer) {
-        is_asked(questions, earlier + longer, position)
-          == question.relevance.is_true(earlier + recorded)
+      if known[unasked.size..].is_prefix_of(longer) {
+        is_asked(questions, before + longer, position)
+          == question.relevance.is_true(earlier + known)
       }
+    } by {
+      question.relevance.ignores_later(earlier + known, before + longer)
     }
 
-    if question.relevance.holds(recorded, earlier) {
+    if question.relevance.holds(known, earlier) {
       asked.push(position)
-      recorded.push(answers[position])
+      known.push(answers[position])
     } else {
-      recorded.push(:blank)
+      known.push(:blank)
     }
   }
 
-  Interview { asked, recorded }
+  known.remove_range(0, unasked.size)
+  Interview { asked, recorded: known }
 }

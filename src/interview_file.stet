@@ -31,8 +31,7 @@ pub fn columns(digital: Form, rows: CsvFile) -> Columns {
       count: if repeat.count is :as_needed { found.find(rows, name) } else { none },
     }
 
-    for position in 1..repeat.questions.size {
-      question = repeat.questions[position]
+    for position, question in repeat.questions {
       if question.kind is :note { continue }
       copies = numbered.get(question.name) else {
         found.missing.push(question.name)
@@ -136,7 +135,6 @@ fn read_copies(
   cells: [CopyColumn],
 ) -> List<List<Answer>> {
   var copies = List.filled(needed, List.filled(repeat.questions.size, Answer.blank))
-  for index, edit answers in copies { answers[0] = :number(index + 1) }
   for cell in cells {
     answer = read_answer(repeat.questions[cell.question].kind, row, cell.column)
     if cell.copy_number <= needed { copies[cell.copy_number - 1][cell.question] = answer }

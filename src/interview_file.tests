@@ -56,7 +56,7 @@ fn ages(count: Count, header: Str, cells: Str) -> Text {
   if not rows.next() { panic("there's a row") }
   household = read(roster(count), rows, found) catch e { return e.message() }
   household.copies[0]
-    .map(answers => if answers[1] is :number(age) { "{age}" } else { "?" })
+    .map(answers => if answers[0] is :number(age) { "{age}" } else { "?" })
     .join(" ")
 }
 

@@ -17,26 +17,30 @@ pub type Inventor {
   passed_over: Int = 0,
 }
 
-// What to try for a repeat: its numbers of copies, and the numbers for each of its questions.
-data RepeatTrials { counts: List<Int>, numbers: List<List<Int>> }
+// The numbers to try for a repeat.
+data RepeatTrials {
+  counts: List<Int>,
+  copy_numbers: List<Int>,   // Those that are telling for `position(..)`.
+  numbers: List<List<Int>>,  // Those for each of its questions.
+}
 
 pub fn Inventor.new(digital: Form, seed: Int) -> Inventor {
   var numbers = cases.mentions(digital.questions).map(telling_numbers)
   var repeats = List<RepeatTrials>()
   for repeat in digital.repeats {
-    first = repeat.item + 1
-    telling = cases.mentions(repeat.questions, first).map(telling_numbers)
-    for position in 0..first {
+    telling = cases.mentions(repeat.questions, repeat.first_position()).map(telling_numbers)
+    for position in 0..repeat.item {
       for number in telling[position] { numbers[position].push_unique(number) }
     }
 
     // There have to be enough copies to reach the numbers that are telling for the copy's own.
-    counts = Set.of([0, 1, 2, 3] + telling[first].filter(count => 0 <= count <= max_copies)).keys()
+    copy_numbers = telling[repeat.copy_number_position()]
+    counts = Set.of([0, 1, 2, 3] + copy_numbers.filter(count => 0 <= count <= max_copies)).keys()
     if repeat.count is :answer_to(position) {
       for count in counts { numbers[position].push_unique(count) }
     }
 
-    repeats.push(RepeatTrials { counts, numbers: telling[first..] })
+    repeats.push(RepeatTrials { counts, copy_numbers, numbers: telling[repeat.first_position()..] })
   }
 
   Inventor { digital, numbers, repeats, rng: random.new(seed) }
@@ -99,10 +103,10 @@ fn Inventor.count_copies(edit self, edit answers: List<Answer>) -> List<Int> {
 
 fn Inventor.invent_copies(edit self, index: Size, count: Int) -> List<List<Answer>> {
   var copies = List<List<Answer>>()
-  for number in 1..=count {
-    var answers = invent_all(edit @rng, @digital.repeats[index].questions, @repeats[index].numbers)
-    answers[0] = :number(number)
-    copies.push(answers)
+  for _ in 0..count {
+    // This number isn't used, but without the draw every seed would make up other interviews.
+    _ = pick(edit @rng, @repeats[index].copy_numbers)
+    copies.push(invent_all(edit @rng, @digital.repeats[index].questions, @repeats[index].numbers))
   }
 
   copies

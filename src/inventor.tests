@@ -31,8 +31,8 @@ test "a made-up household has just the copies that it needs, and a tablet takes 
   visit = digital.visit(household)
   for index, copies in household.copies {
     expect copies.size == visit.copies[index].size
-    for made, answers in copies {
-      expect answers[0] == :number(made + 1)
+    for answers in copies {
+      expect answers.size == digital.repeats[index].questions.size
       for position, answer in answers {
         expect digital.repeats[index].questions[position].accepts(answer)
       }
@@ -83,5 +83,5 @@ test "made-up ticks fall on both sides of each edge, even in a long list or for 
   ])
   households = made_up(digital, 1, 100)
   expect Set.of(households.map(made => made.answers[0].tick_count())).has(each(1, 2, 499, 500))
-  expect Set.of(households.map(made => made.copies[0][0][2].tick_count())).has(each(6, 7, 8))
+  expect Set.of(households.map(made => made.copies[0][0][1].tick_count())).has(each(6, 7, 8))
 }

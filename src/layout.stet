@@ -204,12 +204,18 @@ fn stops_at(jump: Jump?, number: Size) -> Bool { jump is none or jump == :number
 
 // Conducts an interview by the page alone, reading down it and passing over whatever was jumped.
 // Returns none at a jump to nothing further down, or at a question with no room for an answer.
-// `earlier` has what's been written beside each number on the pages before.
-pub fn Layout.interview(self, answers: [Answer], earlier: [Answer] = []) -> Interview? {
-  require answers.size == @sections.size
+// `earlier` has what's been written beside each number on the pages before. `opening` has the
+// answers to any questions at the top of the page that `answers` leaves out.
+pub fn Layout.interview(
+  self,
+  answers: [Answer],
+  earlier: [Answer] = [],
+  opening: [Answer] = [],
+) -> Interview? {
+  require opening.size + answers.size == @sections.size
   claim every plan: Plan {
     every full: [Answer] {
-      if plan.replays(self, full, answers, earlier) {
+      if plan.replays(self, full, opening + answers, earlier) {
         result is some(done)
           and done.recorded == full[plan.derived.first..]
           and done.asked == asked_before(plan.own_questions(), full, @sections.size)
@@ -217,18 +223,24 @@ pub fn Layout.interview(self, answers: [Answer], earlier: [Answer] = []) -> Inte
     }
   }
 
-  claim every done: Interview {
-    if @leads_to(done, answers, earlier) { result == done }
+  claim every on_tablet: [Int] {
+    every given: [Answer] {
+      if @leads_to(on_tablet, given, opening + answers, earlier) {
+        result is some(done) and done.asked == on_tablet and done.recorded == given
+      }
+    }
   }
 
   // What's been written beside each number, carrying on from `earlier`.
   var marks = List.filled(@last_number() + 1 - earlier.size, Answer.blank)
   var asked = List<Size>(), recorded = List<Answer>(), jump = @start
+  asked.reserve(@sections.size)
+  recorded.reserve(@sections.size)
   for position, section in @sections {
     invariant recorded.size == position
     invariant every plan: Plan {
       every full: [Answer] {
-        if plan.replays(self, full, answers, earlier) {
+        if plan.replays(self, full, opening + answers, earlier) {
           recorded.is_prefix_of(full[plan.derived.first..])
             and asked == asked_before(plan.own_questions(), full, position)
             and is_copied(full, earlier + marks, plan.numbers[..plan.derived.first + position])
@@ -239,7 +251,7 @@ pub fn Layout.interview(self, answers: [Answer], earlier: [Answer] = []) -> Inte
 
     prove every plan: Plan {
       every full: [Answer] {
-        if plan.replays(self, full, answers, earlier) {
+        if plan.replays(self, full, opening + answers, earlier) {
           plan.keeps_pace_at(section, plan.derived.first + position, jump, earlier + marks, full)
         }
       }
@@ -255,9 +267,15 @@ pub fn Layout.interview(self, answers: [Answer], earlier: [Answer] = []) -> Inte
     }
 
     if stops_at(jump, section.number) {
+      answer = if position < opening.size {
+        opening[position]
+      } else {
+        answers[position - opening.size]
+      }
+
       asked.push(position)
-      recorded.push(answers[position])
-      jump = (try section.directions).jump(answers[position])
+      recorded.push(answer)
+      jump = (try section.directions).jump(answer)
     } else {
       recorded.push(:blank)
     }

@@ -8,7 +8,7 @@ import ./interview_file
 import ./inventor { Inventor }
 import ./labels
 import ./languages
-import ./layout { Layout }
+import ./layout { Section }
 import ./pages
 import ./printing
 import ./tally { Tally }
@@ -74,14 +74,16 @@ fn print(source: Source) -> Outcome {
   for warning in survey.page_warnings { warn(warning.message()) }
   digital = survey.form
   laid_out = pages.lay_out(digital)
-  warn_of_page(digital.questions, laid_out.main)
-  for index, sheet in laid_out.sheets { warn_of_page(digital.repeats[index].questions, sheet.page) }
+  warn_of_page(digital.questions, laid_out.main.sections)
+  for index, sheet in laid_out.sheets {
+    warn_of_page(digital.repeats[index].questions, sheet.question_sections())
+  }
 
   Outcome { output: printing.questionnaire(digital, laid_out) }
 }
 
-fn warn_of_page(questions: [Question], laid_out: Layout) {
-  for position, section in laid_out.sections {
+fn warn_of_page(questions: [Question], sections: [Section]) {
+  for position, section in sections {
     if section.directions is none { warn("question {section.number} is never asked") }
     if labels.false_jump(questions[position]) is some(words) {
       warn("question {section.number} has words that read like a jump: {words}")

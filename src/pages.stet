@@ -7,11 +7,25 @@ import ./form {
   Count, Form, Household, Interview, Question, Repeat, Visit, are_copies_of, asked_before, comes_to,
   is_asked, is_filled_from, is_in_order, is_like_previous, is_recordable,
 }
-import ./layout { Layout }
+import ./layout { Layout, Section }
 
 // A repeat's sheet. `item` is the position of the section on the main page that sends for it, and
 // `count` names a question by its printed number.
 pub data Sheet { item: Size, count: Count, page: Layout }
+
+// A tablet knows which copy it's on, but on paper that has to be written down. So a sheet opens
+// with this question, before the repeat's own. It has no name, since it isn't one of the form's.
+pub const copy_number_question = Question {
+  name: "",
+  kind: :integer,
+  is_required: true,
+  label: "Which copy is this? Count from 1, and don't read this aloud.",
+}
+
+pub fn Sheet.copy_number_section(self) -> read Section { @page.sections[0] }
+
+// Returns a section for each of the repeat's questions.
+pub fn Sheet.question_sections(self) -> [Section] { @page.sections[1..] }
 
 pub data Pages { main: Layout, sheets: List<Sheet> }
 
@@ -122,8 +136,9 @@ fn lay_out_sheet(digital: Form, repeat: Repeat, effort: Size, main: Layout, afte
   Sheet { item: repeat.item, count, page }
 }
 
-// Returns a form with no repeats, which has the questions as far as this one's item and then those
-// of a single copy. Whatever is certain when there's a copy becomes part of their conditions.
+// Returns a form with no repeats, which has the questions as far as this one's item, then the
+// copy's number, and then those of a single copy. Whatever is certain when there's a copy becomes
+// part of their conditions.
 fn one_copy(digital: Form, repeat: Repeat) -> Form {
   claim is_one_copy(result.questions, digital, repeat)
 
@@ -134,14 +149,21 @@ fn one_copy(digital: Form, repeat: Repeat) -> Form {
     flat.add(question)
   }
 
+  // allow(slow-guard): it's one more walk of the item's condition.
+  flat.add(Question { ..copy_number_question, relevance: has_copy })
   for index, question in repeat.questions {
-    invariant flat.questions.size == repeat.item + 1 + index
+    invariant flat.questions.size == repeat.first_position() + index
 
     invariant every done in 0..index {
-      stands_for(flat.questions[repeat.item + 1 + done], repeat.questions[done], digital, repeat)
+      stands_for(
+        flat.questions[repeat.first_position() + done],
+        repeat.questions[done],
+        digital,
+        repeat,
+      )
     }
 
-    // allow(slow-guard): and so it does here.
+    // allow(slow-guard): copying the question walks its condition anyway.
     flat.add(Question { ..question, relevance: condition.both(has_copy, question.relevance) })
   }
 
@@ -175,7 +197,7 @@ pub fn Pages.visit(self, household: Household) -> Visit? {
   prove every digital: Form {
     every on_tablet: Visit {
       if @replays(digital, household, on_tablet) {
-        @main.leads_to(on_tablet.main, household.answers, [])
+        @main.leads_to(on_tablet.main.asked, on_tablet.main.recorded, household.answers, [])
       }
     }
   } by {
@@ -237,9 +259,7 @@ fn Sheet.fill_in(
   claim if result is some(copies) {
     copies.size == max(@copies_needed(offered.size, reached, marks), 0)
       and copies.size <= offered.size
-      and every made, filled in copies {
-        @page.interview(offered[made], marks[..@page.after + 1]) == filled
-      }
+      and every made, filled in copies { @fill_in_copy(made + 1, offered[made], marks) == filled }
   }
 
   needed = if reached.has(@item) { @count.copies(marks, offered.size) } else { 0 }
@@ -247,11 +267,26 @@ fn Sheet.fill_in(
   for made in 0..needed {
     invariant copies.size == made and made <= offered.size
     invariant every done, filled in copies {
-      @page.interview(offered[done], marks[..@page.after + 1]) == filled
+      @fill_in_copy(done + 1, offered[done], marks) == filled
     }
 
-    copies.push(try @page.interview(try offered.get(made), marks[..@page.after + 1]))
+    copies.push(try @fill_in_copy(made + 1, try offered.get(made), marks))
   }
 
   copies
+}
+
+// Writes the copy's number and goes on down the sheet. As on a tablet, the interview that's
+// returned only has the repeat's own questions.
+fn Sheet.fill_in_copy(self, number: Int, answers: [Answer], marks: [Answer]) -> Interview? {
+  claim every filled: Interview {
+    if @leads_to_copy(filled, number, answers, marks) { result == filled }
+  }
+
+  var done = try @page.interview(answers, marks[..@page.after + 1], opening: [:number(number)])
+  if done.asked.first() != 0 { return none }
+  _ = done.asked.remove(0)
+  _ = done.recorded.remove(0)
+  for edit position in done.asked { position -= 1 }
+  done
 }

@@ -1,5 +1,4 @@
 import random
-import ./form { copy_number }
 import ./small_forms {
   at_least, boxes, form_of, household_size, item, random_form, random_form_with_repeats,
   random_household, ticked, yes_no,
@@ -24,19 +23,22 @@ test "each copy is asked by its own answers, as many times as the count says" {
   )
   household = Household {
     answers: [consent, count, :blank, :choice(0)],
-    copies: [
-      [
-        [:number(1), :choice(0), :choice(0)],
-        [:number(2), :choice(1), :choice(0)],
-        [:number(3), :choice(0), :choice(1)],
-      ],
-    ],
+    copies: [[[:choice(0), :choice(0)], [:choice(1), :choice(0)], [:choice(0), :choice(1)]]],
   }
 
   on_tablet = members().visit(household)
-  asked: List<List<Size>> = [[0, 1, 2], [0, 1], [0, 1, 2]]
+  asked: List<List<Size>> = [[0, 1], [0], [0, 1]]
   expect on_tablet.copies[0].map(filled => filled.asked) == asked[..needed]
   expect lay_out(members()).visit(household) == on_tablet
+}
+
+test "on the tablet and on paper, the copies are numbered from 1" {
+  var digital = Form()
+  digital.add_repeat(item(), :exactly(3), [yes_no(at_least(1, 2)), yes_no(at_least(1, 3))])
+  household = Household { answers: [:blank], copies: [List.filled(3, [:choice(0), :choice(0)])] }
+  on_tablet = digital.visit(household)
+  expect on_tablet.copies[0].map(filled => filled.asked) == [[], [0], [0, 1]]
+  expect lay_out(digital).visit(household) == on_tablet
 }
 
 test "sheets number on from the main page, and name their counts by number" {

@@ -4,8 +4,8 @@ import unicode
 import unicode/wrapping
 import ./form { Count, Form, Kind, Question, Repeat }
 import ./labels
-import ./layout { Checkpoint, Directions, Jump, Layout, Section }
-import ./pages { Pages }
+import ./layout { Checkpoint, Directions, Jump, Section }
+import ./pages { Pages, Sheet, copy_number_question }
 import ./wording
 
 const page_width = 80
@@ -58,7 +58,7 @@ pub fn questionnaire(digital: Form, laid_out: Pages) -> Text {
   page.finish_groups(keeping: 0)
   page.text.add("\nEND\n")
   for index, sheet in laid_out.sheets {
-    page.add_sheet(digital, digital.repeats[index], sheet.page, letter(index), copy by_name)
+    page.add_sheet(digital, digital.repeats[index], sheet, letter(index), copy by_name)
     item = laid_out.main.sections[sheet.item].number
     page.text.add("\n{page.end}. Start the next copy. After the last, carry on from {item}.\n")
   }
@@ -77,24 +77,25 @@ fn Page.add_sheet(
   edit self,
   digital: Form,
   repeat: Repeat,
-  laid_out: Layout,
+  sheet: Sheet,
   name: Str,
   take by_name: Map<Text, Size>,
 ) {
-  for index, question in repeat.questions {
-    by_name[question.name] = laid_out.sections[index].number
-  }
+  (copy_number, sections) = (sheet.copy_number_section(), sheet.question_sections())
+  by_name[copy_number_question.name] = copy_number.number
+  for index, question in repeat.questions { by_name[question.name] = sections[index].number }
 
   @end = "END {name}"
-  @earliest_jumps = laid_out.earliest_jumps()
+  @earliest_jumps = sheet.page.earliest_jumps()
 
   title = labels.with_references(digital.questions[repeat.item].label, by_name)
   @text.add("\u{c}\n")
   @add_wrapped("SHEET {name}: ", labels.with_number_last(title))
   @text.add("Interview: ____________\n")
-  for index, section in laid_out.sections {
+  @add_section(copy_number, copy_number_question, copies: none)
+  for index, section in sections {
     for alias, above in repeat.aliases {
-      if above == index { by_name[alias] = laid_out.sections[0].number }
+      if above == index { by_name[alias] = copy_number.number }
     }
 
     @add_section(section, labels.for_paper(repeat.questions[index], by_name), copies: none)

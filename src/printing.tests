@@ -59,6 +59,7 @@ test "following the main page and its sheets asks what the tablet asks" (
       index = digital.repeats.find_where(repeat => repeat.item == position) else continue
       replies[question.name] = :number("{household.copies[index].size}")
       for made, filled in visit.copies[index] {
+        asked.push("[{made + 1}]")
         for at, inner in digital.repeats[index].questions {
           name = "{inner.name}[{made + 1}]"
           replies[name] = reply_to(inner, household.copies[index][made][at])

@@ -3,7 +3,7 @@ import scan { Scanner }
 import ./comparison { Operator, Unsupported, Value }
 import ./condition { Condition }
 import ./csv_file
-import ./form { Question }
+import ./form { Question, Repeat }
 import ./number
 
 // What a row's name stands for.
@@ -13,15 +13,17 @@ pub type Named =
   | unseen     // A calculation, metadata or a repeat.
   | repeated   // Anything in a repeat that has ended.
 
-// What a condition can mention: the rows that come before it. Inside a repeat, positions carry on
-// into `in_repeat`, which has its item and then its questions. There's only a `copy_number` in a
-// row that's directly inside, since `..` means a group in any other.
+// What a condition can mention: the rows that come before it. Inside a repeat, `repeat` has those
+// of its own.
 pub data Scope {
   questions: [Question],
   names: read Map<Text, Named>,
-  in_repeat: [Question] = [],
-  copy_number: Size? = none,
+  repeat: read Repeat? = none,
+  is_directly_in_repeat: Bool = false,
 }
+
+// To a condition, the copy's number is like an integer's answer.
+const copy_number = Question { name: "position(..)", kind: :integer }
 
 pub data Parsed { condition: Condition, warnings: List<Text> }
 
@@ -149,11 +151,7 @@ fn Parser.warn_if_impossible(
   take test: Condition,
 ) -> Condition {
   if test == :constant(false) {
-    // The copy's number is the only question with no name that a condition can mention.
-    name = @scope.question(question).name
-    @warnings.push(
-      "no answer to {if name.is_empty() { "position(..)" } else { name }} matches '{value.text}'"
-    )
+    @warnings.push("no answer to {@scope.question(question).name} matches '{value.text}'")
   }
 
   test
@@ -179,7 +177,7 @@ fn Parser.operand(edit self) -> Operand {
 
   if past_position(copy @input) is some(rest) {
     @input = rest
-    return :answer(@scope.copy_number else fail Unsupported {
+    return :answer(@scope.position_of_copy_number() else fail Unsupported {
       reason: "position(..) is only for a row that's directly inside a repeat",
     })
   }
@@ -206,12 +204,16 @@ fn Parser.mention(edit self) -> Size? {
   @scope.position_of(name)
 }
 
-pub fn Scope.question(self, position: Size) -> read Question {
-  if position < @questions.size {
-    @questions[position]
-  } else {
-    @in_repeat[position - @questions.size]
-  }
+fn Scope.question(self, position: Size) -> read Question {
+  if position < @questions.size { return @questions[position] }
+  repeat = @repeat else panic("only a repeat has later positions")
+  if position == repeat.copy_number_position() { return copy_number }
+  repeat.questions[position - repeat.first_position()]
+}
+
+// In any row but one that's directly inside a repeat, the `..` of `position(..)` means a group.
+pub fn Scope.position_of_copy_number(self) -> Size? {
+  if @is_directly_in_repeat { (try @repeat).copy_number_position() } else { none }
 }
 
 pub fn Scope.position_of(self, name: Str) -> Size {

@@ -1,7 +1,7 @@
 // Helpers that make forms for tests, and list every way of answering a small one.
 import random
 import ./condition { Answer, Condition, Property, Test }
-import ./form { Choice, Choices, Count, Form, Household, Kind, Question, copy_number }
+import ./form { Choice, Choices, Count, Form, Household, Kind, Question }
 
 pub fn choices(count: Size) -> Choices {
   List.filled_by(count, index => Choice { name: "c{index}", label: "Choice {index}" })
@@ -126,7 +126,10 @@ pub fn random_form_with_repeats(seed: Int, size: Size) -> Form {
     }
 
     note = Question { ..question, kind: :note }
-    var seen = made.questions + [note, copy_number()]
+
+    // These are what a condition in the repeat sees, by their positions.
+    copy_number = Question { name: "position(..)", kind: :integer }
+    var seen = made.questions + [note, copy_number]
     for index in 0..rng.between(1, 3) {
       seen.push(random_question(edit rng, "q{position}_{index}", seen))
     }
@@ -149,10 +152,7 @@ pub fn random_household(edit rng: random.Rng, digital: Form) -> Household {
   answers = random_answers(edit rng, digital.questions)
   copies = digital.repeats.map(repeat => {
     offered = if repeat.count is :as_needed { rng.below(4) } else { 4 }
-    List.filled_by(
-      offered,
-      index => [Answer.number(index + 1)] + random_answers(edit rng, repeat.questions[1..]),
-    )
+    List.filled_by(offered, _ => random_answers(edit rng, repeat.questions))
   })
 
   Household { answers, copies }

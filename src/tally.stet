@@ -32,7 +32,9 @@ pub fn Tally.new(digital: Form, printed: Pages, shows_all: Bool) -> Tally {
     digital,
     printed,
     main: Coverage(printed.main.numbers()),
-    sheets: printed.sheets.map(sheet => Coverage(sheet.page.numbers())),
+    sheets: printed.sheets.map(
+      sheet => Coverage(sheet.question_sections().map(section => section.number))
+    ),
     repeat_at,
     shows_all,
   }
@@ -65,10 +67,7 @@ fn Tally.listed(self, visit: Visit) -> Text {
   for position in visit.main.asked {
     if @repeat_at.get(position) is some(index) {
       for filled in visit.copies[index] {
-        // The first is the copy's number.
-        numbers = filled.asked
-          .filter(asked => asked > 0)
-          .map(asked => @sheets[index].printed_numbers[asked])
+        numbers = filled.asked.map(asked => @sheets[index].printed_numbers[asked])
         parts.push("[{spaced(numbers)}]")
       }
     } else {
@@ -88,8 +87,8 @@ pub fn Tally.report(self) -> Text {
   }
 
   for sheet in @sheets {
-    for position in 1..sheet.printed_numbers.size {
-      if not sheet.is_reached[position] { missed.push(sheet.printed_numbers[position]) }
+    for position, number in sheet.printed_numbers {
+      if not sheet.is_reached[position] { missed.push(number) }
     }
   }
 

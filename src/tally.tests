@@ -62,11 +62,7 @@ fn with_repeat() -> Form {
 }
 
 fn household(first: Size, on_copies: [Size]) -> Household {
-  copies: List<List<Answer>> = List.filled_by(on_copies.size, index => [
-    :number(index + 1),
-    :choice(on_copies[index]),
-    :choice(0),
-  ])
+  copies: List<List<Answer>> = on_copies.map(chosen => [:choice(chosen), :choice(0)])
   Household { answers: [:choice(first), :blank, :choice(0)], copies: [copies] }
 }
 
@@ -86,7 +82,7 @@ test "a slip on a sheet, or in its count, is reported" {
   digital = with_repeat()
   var printed = lay_out(digital)
   edit sheet = printed.sheets[0]
-  on_paper = match each(0..3) {
+  on_paper = match each(0..4) {
     0 => {
       sheet.page.sections[1].directions = Directions {}
       "1 [5 6] [5 6] 3"
@@ -94,6 +90,10 @@ test "a slip on a sheet, or in its count, is reported" {
     1 => {
       sheet.count = :exactly(1)
       "1 [5 6] 3"
+    }
+    2 => {
+      sheet.page.start = :number(5)
+      "doesn't reach the end"
     }
     else => {
       sheet.count = :exactly(3)

@@ -3,7 +3,7 @@ import big { Nat }
 import ./condition { Answer, Condition }
 import ./constraint
 import ./csv_file { CsvFile, Problem }
-import ./form { Choice, Choices, Count, Form, Kind, Question, copy_number, max_copies }
+import ./form { Choice, Choices, Count, Form, Kind, Question, Repeat, max_copies }
 import ./languages { Language, Translated }
 import ./number { Step }
 import ./relevance { Named, Scope }
@@ -33,10 +33,9 @@ data Group { title: Text, first: Size, relevance: Condition, if_unclosed: Proble
 
 data OpenRepeat {
   outer_groups: Size,  // How many of the open groups are around it.
-  count: Count,
-  questions: List<Question>,  // Its item comes first, and then the copy's number.
+  item: Question,
+  so_far: Repeat,
   names: List<Text> = [],
-  aliases: Map<Text, Size> = Map(),
   if_unclosed: Problem,
 }
 
@@ -118,8 +117,10 @@ fn Builder.add_unseen(edit self, row: CsvFile, columns: Columns) {
   is_alias = not name.is_empty()
     and relevance.is_position(row.cell(columns.calculation))
     and row.cell(columns.relevant).is_empty()
-  if is_alias and @scope().copy_number is some(position) and edit @open_repeat is some(repeat) {
-    repeat.aliases[name] = repeat.questions.size - 1
+  if is_alias
+      and @scope().position_of_copy_number() is some(position)
+      and edit @open_repeat is some(repeat) {
+    repeat.so_far.aliases[name] = repeat.so_far.questions.size
     @declare(row, name, :question(position))
   } else {
     @declare(row, name, :unseen)
@@ -141,8 +142,8 @@ fn Builder.begin_repeat(edit self, row: CsvFile, columns: Columns) {
   @declare(row, name, :unseen)
   @open_repeat = OpenRepeat {
     outer_groups: @open_groups.size,
-    count,
-    questions: [item, copy_number()],
+    item,
+    so_far: Repeat { item: @form.questions.size, count },
     if_unclosed: row.problem("this repeat never ends"),
   }
 }
@@ -162,13 +163,13 @@ fn Builder.read_count(self, row: CsvFile) -> Count {
 }
 
 fn Builder.end_repeat(edit self, row: CsvFile) {
-  var repeat = @open_repeat.take() else fail row.problem("there's no repeat to end")
+  repeat = @open_repeat.take() else fail row.problem("there's no repeat to end")
   if @open_groups.size > repeat.outer_groups { fail repeat.crossing(row) }
   for name in repeat.names { @names[name] = :repeated }
-  own = repeat.questions.split_off(2)
-  if not own.is_empty() {
+  Repeat { count, questions, aliases, .. } = take repeat.so_far
+  if not questions.is_empty() {
     // allow(slow-guard): it's one more walk of the conditions that were just parsed.
-    @form.add_repeat(repeat.questions[0], repeat.count, own, repeat.aliases)
+    @form.add_repeat(repeat.item, count, questions, aliases)
   }
 }
 
@@ -184,7 +185,7 @@ fn Builder.add_question(edit self, row: CsvFile, columns: Columns, kind: Kind) {
   is_editable = is_no(row.cell(columns.read_only))
   @declare(row, name, if is_editable { :question(@next_position()) } else { :read_only })
   if edit @open_repeat is some(repeat) {
-    repeat.questions.push(question)
+    repeat.so_far.questions.push(question)
   } else {
     // allow(slow-guard): it's one more walk of a condition that was just parsed.
     @form.add(question)
@@ -234,7 +235,8 @@ fn Builder.read_most_ticks(edit self, row: CsvFile, columns: Columns) -> Nat? {
 }
 
 fn Builder.next_position(self) -> Size {
-  @form.questions.size + (@open_repeat?.questions.size else 0)
+  repeat = @open_repeat?.so_far else return @form.questions.size
+  repeat.first_position() + repeat.questions.size
 }
 
 // Inside a repeat, this leaves out the groups around it, since those belong to its item.
@@ -269,13 +271,12 @@ fn Builder.read_relevance(edit self, row: CsvFile, columns: Columns) -> Conditio
 }
 
 fn Builder.scope(self) -> Scope {
-  var scope = Scope { questions: @form.questions, names: @names }
-  if @open_repeat is some(repeat) {
-    scope.in_repeat = repeat.questions
-    if @own_groups().is_empty() { scope.copy_number = @form.questions.size + 1 }
+  Scope {
+    questions: @form.questions,
+    names: @names,
+    repeat: @open_repeat?.so_far,
+    is_directly_in_repeat: @open_repeat is not none and @own_groups().is_empty(),
   }
-
-  scope
 }
 
 fn is_yes(cell: Str) -> Bool { cell.lower_ascii() is "yes" | "true" | "true()" }

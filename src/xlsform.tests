@@ -191,9 +191,8 @@ test "a repeat's item belongs to the groups around it, and its questions to thos
   expect digital.questions[1]
     == Question { name: "r", kind: :note, relevance: ticked(0, 0), label: "r", headings: ["Outer"] }
   expect digital.questions[2].ongoing_groups == 1
-  expect digital.repeats[0].questions[1..].map(
-    q => (q.relevance, q.headings.size, q.ongoing_groups)
-  ) == [(:constant(true), 0, 0), (ticked(3, 1), 1, 0), (ticked(3, 1), 0, 1)]
+  expect digital.repeats[0].questions.map(q => (q.relevance, q.headings.size, q.ongoing_groups))
+    == [(:constant(true), 0, 0), (ticked(3, 1), 1, 0), (ticked(3, 1), 0, 1)]
 }
 
 test "a repeat with no questions leaves nothing behind" {
@@ -296,7 +295,7 @@ test "position(..) is the copy's number, and so is a calculation of just that" {
   row = each("text,a,{relevant},", "begin_group,g,{relevant},\ntext,a,,\nend_group,,,")
   digital = survey("begin_repeat,r,,\n{calculation}\n{row}\nend_repeat,,,", with_calculation).form
   for number in 1..=3 {
-    expect digital.repeats[0].questions[1].relevance.holds([:blank, :number(number)])
+    expect digital.repeats[0].questions[0].relevance.holds([:blank, :number(number)])
       == (number > 1)
   }
 }

@@ -222,13 +222,19 @@ pub spec fn Layout.is_page_of(self, questions: [Question], earlier: [Size]) -> B
   }
 }
 
-// Says whether `done` is what a tablet records, for some form that this is a page of.
-pub spec fn Layout.leads_to(self, done: Interview, answers: [Answer], earlier: [Answer]) -> Bool {
+// Says whether this is what a tablet asks and records, for some form that this is a page of.
+pub spec fn Layout.leads_to(
+  self,
+  asked: [Int],
+  recorded: [Answer],
+  answers: [Answer],
+  earlier: [Answer],
+) -> Bool {
   any plan: Plan {
     any full: [Answer] {
       plan.replays(self, full, answers, earlier)
-        and done.recorded == full[plan.derived.first..]
-        and done.asked == asked_before(plan.own_questions(), full, @sections.size)
+        and recorded == full[plan.derived.first..]
+        and asked == asked_before(plan.own_questions(), full, @sections.size)
     }
   }
 }
@@ -237,7 +243,8 @@ pub spec fn Layout.leads_to(self, done: Interview, answers: [Answer], earlier: [
 // beside their numbers.
 pub proof fn Layout.leads_to_tablets(
   self,
-  done: Interview,
+  asked: [Int],
+  recorded: [Answer],
   answers: [Answer],
   marks: [Answer],
   questions: [Question],
@@ -245,10 +252,10 @@ pub proof fn Layout.leads_to_tablets(
   full: [Answer],
 ) {
   require @is_page_of(questions, numbers), comes_to(questions, full, numbers.size)
-  require done.recorded == full[numbers.size..]
-  require is_filled_from(questions[numbers.size..], full, done.recorded, answers)
-  require done.asked == asked_before(questions[numbers.size..], full, done.recorded.size)
+  require recorded == full[numbers.size..]
+  require is_filled_from(questions[numbers.size..], full, recorded, answers)
+  require asked == asked_before(questions[numbers.size..], full, recorded.size)
   require marks.size <= @after + 1, every number in numbers { number < marks.size }
   require is_copied(full, marks, numbers)
-  claim @leads_to(done, answers, marks)
+  claim @leads_to(asked, recorded, answers, marks)
 }
