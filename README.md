@@ -320,9 +320,9 @@ takes two columns.
 `xlsform`, `languages`, `markup`, `constraint`, `relevance` and `comparison` read a `form`.
 `translate` derives the `paper` from the `knowledge` along each route, which is kept in a decision
 `diagram`. `layout` numbers one page, and `pages` lays out the main page and a sheet for each repeat.
-`printing`, `wording` and `labels` write them out. `interview_file` reads sample interviews,
-`inventor` makes them up, and `tally` compares the two forms on them. The main claims are in
-src/pages.stet, src/layout.stet and src/translate.stet.
+`printing`, `wording` and `labels` write them out, and `lines` wraps the text. `interview_file` reads
+sample interviews, `inventor` makes them up, and `tally` compares the two forms on them. The main
+claims are in src/pages.stet, src/layout.stet and src/translate.stet.
 
 A module's own tests are beside it. The tests that run whole commands are in src/commands/, with a file
 for each subject, and their helpers are in src/main.tests.

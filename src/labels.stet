@@ -1,6 +1,7 @@
 // Turns the text that a form's author wrote into the text that's printed.
 import unicode
 import ./form { Choice, Choices, Question }
+import ./lines { tidy }
 
 // Returns the question with its text as it's printed. `by_name` has the number of each answer that
 // can be looked up from its page.
@@ -52,32 +53,6 @@ fn only(text: Str, keeps: fn(Char) -> Bool) -> Text {
   }
 
   kept
-}
-
-// Puts one space between words, and takes out whatever could control a terminal.
-pub fn tidy(words: Str) -> Text {
-  var safe = ""
-  for character in words.chars {
-    if stand_in(character) is some(printed) { safe.push_char(printed) }
-  }
-
-  safe.words().list().join(" ")
-}
-
-const left_to_right_mark: Char = '\u{200e}'
-const right_to_left_mark: Char = '\u{200f}'
-
-// A direction mark is harmless, since it acts like an unseen letter. But a code that opens a run in
-// one direction lasts until it's closed, and could turn a jump around, so it's reduced to a mark.
-fn stand_in(character: Char) -> Char? {
-  if not character.is_unsafe_to_print() { return character }
-  match character {
-    '\u{200e}' | '\u{200f}' | '\u{61c}' => character  // These are the marks.
-    '\u{202a}' | '\u{202d}' | '\u{2066}' => left_to_right_mark
-    '\u{202b}' | '\u{202e}' | '\u{2067}' => right_to_left_mark
-    '\u{202c}' | '\u{2068}' | '\u{2069}' => none  // These have no direction of their own.
-    else => if character.is_space() { ' ' } else { '\u{fffd}' }
-  }
 }
 
 // Returns the first of a question's texts that an interviewer could take for one of the page's
@@ -139,7 +114,7 @@ fn find_alike(choices: [Choice]) -> List<Size> {
   // A word that's broken at the end of a line looks as if it had a space there.
   broken = Set.of(
     choices
-      .filter(choice => may_be_broken(choice.label))
+      .filter(choice => lines.may_break_choice(choice.label))
       .map(choice => look_of(choice.label).replace(" ", ""))
   )
   if not broken.is_empty() {
@@ -156,14 +131,6 @@ fn find_alike(choices: [Choice]) -> List<Size> {
   }
 
   alike
-}
-
-// The columns that a choice has on a line that keeps room for a jump.
-pub const choice_width = 52
-
-fn may_be_broken(label: Str) -> Bool {
-  label.size > choice_width
-    and tidy(label).words().any(word => unicode.display_width(word) > choice_width)
 }
 
 // Paper doesn't show the kind or number of spaces, invisible characters, or how an accent was

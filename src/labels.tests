@@ -33,38 +33,9 @@ test "a list is numbered if its names don't tell its choices apart" {
     == ["1) Other [n]", "2) Other [s]", "3) Other [s]"]
 }
 
-test "an Arabic label's direction marks, and a pasted line break, aren't printed as damage" {
-  expect tidy("نعم\u{200f}") == "نعم\u{200f}"
-  expect tidy("اتصل \u{202a}+963 11 123\u{202c}") == "اتصل \u{200e}+963 11 123"
-  expect tidy("One.{each("\u{b}", "\u{2028}", " \u{2029}")}Two.") == "One. Two."
-}
-
 test "a label keeps its direction marks when its number moves" {
   expect with_number_last("\u{200f}3.\u{61c} \u{200e}ماء")
     == "\u{200f}\u{61c}\u{200e}ماء (3 on the tablet)"
-}
-
-// Says whether this could control a terminal, break a line, or turn the rest of the line around.
-fn is_disruptive(character: Char) -> Bool {
-  unicode.category(character) is :control | :line_separator | :paragraph_separator
-    or character is '\u{202a}'..='\u{202e}' | '\u{2066}'..='\u{2069}'
-}
-
-test "any character that people write is printed as it looks, and none can disrupt the page" {
-  // The planes above these are for private use.
-  for code in 0..0xf0000 {
-    character = Char.of(u32(code)) else continue
-    if unicode.category(character) is :unassigned { continue }
-    printed = tidy("a{character}b")
-    expect not printed.char_list().any(is_disruptive)
-    if not is_disruptive(character) {
-      expect printed == "a{character}b"
-    } else if character.is_space() {
-      expect printed == "a b"
-    } else if unicode.is_default_ignorable(character) {
-      expect printed.char_list().filter(c => not unicode.is_default_ignorable(c)) == ['a', 'b']
-    }
-  }
 }
 
 const pieces: List<Text> = ["a", " ", "\n", "[a]", "1) ", "2) ", "$\{a}", "\u{1}", "\u{2}"]

@@ -1,18 +1,14 @@
 // Writes out the pages as plain text. Their numbers and jumps all come from the layout, where
 // they're proved, so none should be worked out or left out here.
 import unicode
-import unicode/wrapping
 import ./form { Count, Form, Kind, Question, Repeat }
 import ./labels
 import ./layout { Checkpoint, Directions, Jump, Section }
+import ./lines { choice_marker, margin }
 import ./pages { Pages, Sheet, copy_number_question }
 import ./wording
 
-const page_width = 80
-const margin = "      "
 const arrow = "  -> "
-const jump_width = 18  // The least room that's kept at the end of a line for its jump.
-const least_room = 6   // A checkpoint that leaves less, for a word like "ticked", is too deep.
 
 const guidance = """
   Go down the page in order, unless an instruction sends you further on. Leave blank whatever you jump over. A checkpoint is for you to answer from earlier answers, so don't read it aloud.
@@ -163,8 +159,8 @@ fn Page.add_checkpoint(edit self, checkpoint: Checkpoint) {
   }
 
   @add_rows([
-    Row { marker: "( ) ", words: "True", jump: none },
-    Row { marker: "( ) ", words: "False", jump: checkpoint.if_false },
+    Row { marker: choice_marker, words: "True", jump: none },
+    Row { marker: choice_marker, words: "False", jump: checkpoint.if_false },
   ])
 }
 
@@ -184,7 +180,11 @@ fn Page.add_answers(edit self, question: Question, directions: Directions) {
     :integer => @text.add("{margin}Whole number: ____________\n")
     :decimal => @text.add("{margin}Number: ____________\n")
     :select_one(choices) => for position, choice in choices {
-      rows.push(Row { marker: "( ) ", words: choice.label, jump: directions.beside(position) })
+      rows.push(Row {
+        marker: choice_marker,
+        words: choice.label,
+        jump: directions.beside(position),
+      })
     }
     :select_multiple(choices) => {
       @add_wrapped(margin, match question.most_ticks {
@@ -226,12 +226,12 @@ fn Page.add_item(edit self, number: Int, words: Str) {
 
 // Lines up the rows' jumps. A row that takes several lines has its jump on the last.
 fn Page.add_rows(edit self, rows: [Row]) {
-  width = page_width - max(jump_width, "{arrow}{@go_to(:end)}".size)
-  blocks = rows.map(row => wrap("{margin}{row.marker}", row.words, width))
-  widest = blocks.map(lines => unicode.display_width(lines[lines.size - 1])).max() else return
-  for index, lines in blocks {
-    for line in lines[..lines.size - 1] { @text.add("{line}\n") }
-    last = lines[lines.size - 1]
+  jump_width = "{arrow}{@go_to(:end)}".size
+  blocks = rows.map(row => lines.wrap_beside_jump(row.marker, row.words, jump_width))
+  widest = blocks.map(block => unicode.display_width(block[block.size - 1])).max() else return
+  for index, block in blocks {
+    for line in block[..block.size - 1] { @text.add("{line}\n") }
+    last = block[block.size - 1]
     @text.add(match rows[index].jump {
       some(jump) => "{unicode.pad_end(last, widest)}{arrow}{@go_to(jump)}\n"
       none => "{last}\n"
@@ -240,65 +240,5 @@ fn Page.add_rows(edit self, rows: [Row]) {
 }
 
 fn Page.add_wrapped(edit self, prefix: Str, words: Str) {
-  for line in wrap(prefix, words, page_width) { @text.add("{line}\n") }
-}
-
-// Returns at least one line. The first has the prefix, and the others are indented to match.
-fn wrap(prefix: Str, words: Str, width: Int) -> List<Text> {
-  room = width - prefix.size
-  broken = with_breaks(labels.tidy(words), room)
-  lines = wrapping.at_spaces(broken, F64(room), word => F64(unicode.display_width(word)))
-  indent = " ".repeat(prefix.size)
-  if lines.is_empty() { return [prefix] }
-  List.filled_by(lines.size, index => "{if index == 0 { prefix } else { indent }}{lines[index]}")
-}
-
-// Puts a line break before each piece of a word that's too wide for a line.
-fn with_breaks(words: Str, room: Int) -> Text {
-  // No text has more columns than bytes.
-  if words.size <= room or room < least_room { return words }
-  var text = ""
-  for word in words.words() {
-    is_too_wide = unicode.display_width(word) > room
-    if not text.is_empty() {
-      text.push(if is_too_wide { '\n' } else { ' ' })
-    }
-
-    if is_too_wide { text.add(pieces(word, room).join("\n")) } else { text.add(word) }
-  }
-
-  text
-}
-
-fn pieces(word: Str, room: Int) -> List<Text> {
-  var letters = List<Text>()
-  for letter in unicode.graphemes(word) {
-    if unicode.display_width(letter) <= room {
-      letters.push(letter)
-    } else {
-      // No language has so many marks on a letter, but they mustn't push a jump off the page.
-      for character in letter.chars { letters.push("{character}") }
-    }
-  }
-
-  var found = List<Text>(), rest = letters[..]
-  while not rest.is_empty() {
-    end = end_of_piece(rest, room)
-    found.push(rest[..end].join(""))
-    rest = rest[end..]
-  }
-
-  found
-}
-
-// A piece ends after the last zero-width space that fits, unless that would leave its line blank.
-fn end_of_piece(letters: [Text], room: Int) -> Size {
-  var used = 0, after_space: Size? = none
-  for index, letter in letters {
-    used += unicode.display_width(letter)
-    if used > room { return after_space else index }
-    if letter == "\u{200b}" and used > 0 { after_space = index + 1 }
-  }
-
-  letters.size
+  for line in lines.wrap(prefix, words) { @text.add("{line}\n") }
 }

@@ -2,6 +2,7 @@ import random
 import ./condition { Answer, Condition, Test }
 import ./csv_file { open }
 import ./diagram { usual_effort }
+import ./lines { draw_text }
 import ./pages { lay_out }
 import ./pencil { Booklet, Reply }
 import ./small_forms {
@@ -224,22 +225,22 @@ test "the lines between two items say just which groups finish, continue and beg
   (spans, jumps) = (spans_of(written, booklet), booklet.jumps())
   for page in booklet.pages {
     for number in page.first..=page.last + 1 {
-      var lines = List<Text>()
+      var expected = List<Text>()
       for span in reverse spans {
         if page.first <= span.last and span.last == number - 1 {
-          lines.push("{span.title} (finished)")
+          expected.push("{span.title} (finished)")
         }
       }
 
       for span in spans {
-        if span.first == number { lines.push(span.title) }
+        if span.first == number { expected.push(span.title) }
         if jumps.any(((from, to)) => to == number and from < span.first < to <= span.last) {
-          lines.push("{span.title} (continued)")
+          expected.push("{span.title} (continued)")
         }
       }
 
       expect (if number > page.last { page.headings } else { booklet.items[number - 1].headings })
-        == lines
+        == expected
     }
   }
 }
@@ -257,72 +258,6 @@ test "a repeat's label has all its words, on its item and on its sheet" (seed: I
     expect as_read(booklet.items[page.back - 1].title, booklet)
       == "SHEET {page.letter}: {caption_as_read(repeat.label, booklet, " [{repeat.name}]")}"
   }
-}
-
-// What a reader takes for one character, with the columns that it takes.
-const glyphs: List<(Text, Int)> = [
-  ("x", 1),
-  ("e\u{301}\u{323}", 1),
-  ("够", 2),
-  ("का", 2),
-  ("ក្រ", 2),
-  ("👨\u{200d}👩\u{200d}👧", 2),
-  ("\u{200b}", 0),
-]
-
-// Draws words of any length, as positions in `glyphs`. Each begins with something visible.
-fn draw_words(edit rng: random.Rng) -> List<List<Size>> {
-  List.filled_by(rng.between(1, 5), _ => {
-    (kinds, longest) = (rng.between(1, glyphs.size), if rng.chance(0.5) { 8 } else { 150 })
-    [Size(rng.below(glyphs.size - 1))]
-      + List.filled_by(rng.below(longest), _ => Size(rng.below(kinds)))
-  })
-}
-
-fn spelled(word: [Size]) -> Text { word.map(glyph => glyphs[glyph].0).join("") }
-fn columns(word: [Size]) -> Int { word.sum(glyph => glyphs[glyph].1) }
-
-// Wraps by README.md's rule, slowly.
-fn plainly_wrapped(words: [List<Size>], room: Int) -> List<Text> {
-  var lines = List<Text>(), used = room
-  for word in words {
-    if used + 1 + columns(word) <= room {
-      lines[lines.size - 1] += " {spelled(word)}"
-      used += 1 + columns(word)
-      continue
-    }
-
-    var rest = word[..]
-    while columns(rest) > room {
-      var end = rest.size
-      while columns(rest[..end]) > room { end -= 1 }
-      if rest[..end].find_last_where(glyph => glyphs[glyph].1 == 0) is some(space) {
-        end = space + 1
-      }
-
-      lines.push(spelled(rest[..end]))
-      rest = rest[end..]
-    }
-
-    lines.push(spelled(rest))
-    used = columns(rest)
-  }
-
-  lines
-}
-
-type Room = Int where least_room <= it <= 76
-
-test "words of any width wrap as a plain model's do" (seed: Int, room: Room) {
-  var rng = random.new(seed)
-  words = draw_words(edit rng)
-  expect wrap("", words.map(word => spelled(word)).join(" "), room) == plainly_wrapped(words, room)
-}
-
-// Draws text that may have anything in it, even a letter whose marks are wider than a line.
-fn draw_text(edit rng: random.Rng) -> Text {
-  odd: List<Text> = ["", "", "\u{200b}", "\u{301}", "\u{a0}", "\u{3000}", "क{"ा".repeat(90)}"]
-  draw_words(edit rng).map(word => odd[rng.below(odd.size)] + spelled(word)).join(" ")
 }
 
 fn with_any_text(edit rng: random.Rng, question: Question) -> Question {
@@ -354,7 +289,7 @@ test "whatever its text, the page is 80 columns wide and has every character" (s
 }
 
 test "a word that's broken can't make two choices look alike" {
-  (first, last) = ("够".repeat(labels.choice_width / 2), "不够")
+  (first, last) = ("够".repeat(26), "不够")  // The first just fills a choice's 52 columns.
   var options = choices(2)
   options[0].label = "{first} {last}"
   options[1].label = "{first}{each("", "\u{200b}")}{last}"
@@ -363,14 +298,6 @@ test "a word that's broken can't make two choices look alike" {
   for name in ["c0", "c1"] {
     expect text.contains("( ) {first}\n          {last} [{name}]")
   }
-}
-
-test "a word that opens with a zero-width space leaves no blank line" {
-  expect wrap("", "\u{200b}abcdefgh", 6) == ["\u{200b}abcdef", "gh"]
-}
-
-test "a checkpoint that's too deep for the page keeps its words whole" {
-  expect wrap("- ", "At 123, ticked", each(-5, 2, 3, 7)) == ["- At", "  123,", "  ticked"]
 }
 
 test "a jump to the end of any sheet is within 80 columns" {
