@@ -107,30 +107,20 @@ fn told_apart(choices: Choices, numbers: Map<Text, Size>) -> Choices {
   printed
 }
 
-// Lists the choices whose labels look like another's.
+// Lists the choices whose labels look like another's. Of those with the same letters, only spaces
+// can tell one from another. But a word that's broken at the end of a line looks as if it had a
+// space there, so if any of them may be broken, they all look alike.
 fn find_alike(choices: [Choice]) -> List<Size> {
-  var looks = choices.map(choice => look_of(choice.label))
+  positions = List.filled_by(choices.size, position => Size(position))
+  sharing(positions, at => look_of(choices[at].label).replace(" ", "")).flat_map(same_letters => {
+    if same_letters.any(at => lines.may_break_choice(choices[at].label)) { return same_letters }
+    sharing(same_letters, at => look_of(choices[at].label)).flat_map(same_words => same_words)
+  })
+}
 
-  // A word that's broken at the end of a line looks as if it had a space there.
-  broken = Set.of(
-    choices
-      .filter(choice => lines.may_break_choice(choice.label))
-      .map(choice => look_of(choice.label).replace(" ", ""))
-  )
-  if not broken.is_empty() {
-    for edit look in looks {
-      unspaced = look.replace(" ", "")
-      if broken.has(unspaced) { look = unspaced }
-    }
-  }
-
-  var counts = Map<Text, Int>(), alike = List<Size>()
-  for look in looks { counts.increment(look) }
-  for position, look in looks {
-    if counts.get(look) != 1 { alike.push(position) }
-  }
-
-  alike
+// Returns each group of two or more positions that have the same text.
+fn sharing(positions: [Size], text_at: fn(Size) -> Text) -> List<List<Size>> {
+  positions.group_by(text_at).filter_map((_, group) => if group.size > 1 { group } else { none })
 }
 
 // Paper doesn't show the kind or number of spaces, invisible characters, or how an accent was

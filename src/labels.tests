@@ -27,6 +27,16 @@ test "labels that look different are left as they are" {
   expect printed([("a", "Cafe"), ("b", "Café"), ("c", "cafe")]) == ["Cafe", "Café", "cafe"]
 }
 
+test "a space tells two choices apart, unless one with their letters may be broken" {
+  expect printed([("a", "Ice cream"), ("b", "Icecream")]) == ["Ice cream", "Icecream"]
+
+  long = "x".repeat(52)
+  spaced: List<(Str, Str)> = [("a", "{long} y"), ("b", "x {long[1..]}y"), ("c", long)]
+  expect printed(spaced) == ["{long} y", "x {long[1..]}y", long]
+  expect printed(spaced + [("d", "{long}y")])
+    == ["{long} y [a]", "x {long[1..]}y [b]", long, "{long}y [d]"]
+}
+
 test "a list is numbered if its names don't tell its choices apart" {
   expect printed([("a b", "Well"), ("a  b", "Well")]) == ["1) Well [a b]", "2) Well [a b]"]
   expect printed([("n", "Other"), ("s", "Other"), ("t", "Other [s]")])

@@ -86,6 +86,7 @@ fn end_of_piece(letters: [Text], room: Int) -> Size {
 // Puts one space between words, and takes out whatever could control a terminal.
 pub fn tidy(words: Str) -> Text {
   var safe = ""
+  safe.reserve(words.size)
   for character in words.chars {
     if stand_in(character) is some(printed) { safe.push_char(printed) }
   }
