@@ -12,26 +12,42 @@ fn language_of(column: Str, kind: Str) -> Str? {
   if name == kind { language } else { none }
 }
 
-// One way to write a language, in lower case. `Kurdish (Sorani) (ckb)` has three parts.
-type Spelling = List<Text> where it.size > 0
+// One way to write a language, in lower case. `Kurdish (Sorani) (ckb)` has three parts, of which
+// the first two are its name and the last is its code.
+type Spelling { parts: List<Text> where it.size > 0, name: List<Text>, code: Text? }
 
-fn spelling_of(language: Str) -> Spelling {
-  language.split('(')
+// A lone word could be a name or a code of any shape, so it counts as both.
+fn Spelling.new(language: Str) -> Spelling {
+  parts = language.split('(')
     .map(part => unicode.fold_simple(unicode.trim(unicode.trim(part).trim_suffix(")"))))
+  last = parts.size - 1
+  if last == 0 {
+    return Spelling { name: copy parts, code: copy parts[0], parts }
+  }
+
+  if is_code(parts[last]) {
+    return Spelling { name: parts[..last], code: copy parts[last], parts }
+  }
+
+  Spelling { name: copy parts, code: none, parts }
 }
 
 // A code is such as `ckb` or `pt-BR`. Any other words in parentheses are a dialect or a script.
-fn has_code(language: Spelling) -> Bool {
-  (letters, rest) = unicode.split_prefix_where(language[language.size - 1], c => c is 'a'..='z')
-  language.size > 1 and letters.size is 2 | 3 and rest.get(0) is none | some('-' | '_')
+fn is_code(part: Str) -> Bool {
+  (letters, rest) = unicode.split_prefix_where(part, c => c is 'a'..='z')
+  letters.size is 2 | 3 and rest.get(0) is none | some('-' | '_')
 }
 
-fn name_of(language: Spelling) -> [Text] {
-  if has_code(language) { language[..language.size - 1] } else { language }
+fn Spelling.ends_in_code_of(self, other: Spelling) -> Bool { other.code == @parts.last() }
+
+// Says whether the names begin alike and then part ways, as `Chinese (Simplified)` and
+// `Chinese (Traditional)` do.
+fn are_rival_dialects(one: Spelling, other: Spelling) -> Bool {
+  0 < one.name.common_prefix(other.name).size < min(one.name.size, other.name.size)
 }
 
-// How well a column's language matches the one that's wanted, from best to worst. Those that don't
-// fit are only used for text that's missing.
+// The ways in which a column's language can be like the one that's wanted, from best to worst.
+// Those that don't fit are only used for text that's missing.
 table Likeness  | fits: Bool {
   same          | true
   same_name     | true   // `Kurdish (Sorani) (ckb)` for `Kurdish (Sorani)`, or the other way round.
@@ -43,25 +59,29 @@ table Likeness  | fits: Bool {
   different     | false
 }
 
+// A language can be alike in several ways, and the best one counts.
 fn likeness(language: Spelling, wanted: Spelling) -> Likeness {
-  (name, wanted_name) = (name_of(language), name_of(wanted))
-  is_related = language[0] == wanted[0]
-  if language == wanted { return :same }
-  if name == wanted or (name.size > 1 and name == wanted_name) { return :same_name }
-  if language.starts_with(wanted) { return :narrower }
-  if language.size > 1 and language == wanted_name { return :same_name }
+  Likeness.all.first_where(way => way.applies(language, wanted)) else :different
+}
 
-  // Two dialects may share a code.
-  if is_related and not (name.starts_with(wanted_name) or wanted_name.starts_with(name)) {
-    return :other_dialect
+fn Likeness.applies(self, language: Spelling, wanted: Spelling) -> Bool {
+  match self {
+    :same => language.parts == wanted.parts
+
+    // The wanted code only stops mattering if the name has a dialect, since `Kurdish (kmr)` isn't
+    // `Kurdish (ckb)`. A dialect can look like a code, as in `Chinese (Min)`.
+    :same_name => language.name == wanted.parts
+      or (wanted.name.size > 1 and (language.name == wanted.name or language.parts == wanted.name))
+    :narrower => language.parts.starts_with(wanted.parts)
+
+    // Two dialects may share a code, as those of Chinese do.
+    :same_code => (language.ends_in_code_of(wanted) or wanted.ends_in_code_of(language))
+      and not are_rival_dialects(language, wanted)
+    :broader => wanted.parts.starts_with(language.parts)
+    :its_dialect => language.parts.size == 1 and wanted.parts.has(language.parts[0])
+    :other_dialect => language.parts[0] == wanted.parts[0]
+    :different => true
   }
-
-  // A lone word could be a code of any shape.
-  is_code = has_code(wanted) or language.size == 1 or wanted.size == 1
-  if is_code and language.last() == wanted.last() { return :same_code }
-  if wanted.starts_with(language) { return :broader }
-  if language.size == 1 and wanted.has(language[0]) { return :its_dialect }
-  if is_related { :other_dialect } else { :different }
 }
 
 // The language to print in, as the survey's labels and the command line spell it, and the other
@@ -71,24 +91,33 @@ pub type Language { spellings: List<Spelling>, others: List<Spelling> }
 // Returns the language of the survey's first labels, unless another is wanted.
 pub fn choose(survey: CsvFile, wanted: Str?) -> Language? {
   offered = survey.columns.filter_map(column => language_of(column, "label"))
-  var others = offered.map(language => spelling_of(language))
-  if wanted is none and offered.is_empty() { return none }
-  chosen = others.remove(if wanted is some(name) { best_fit(survey, offered, name) } else { 0 })
-  asked = if wanted is some(name) { spelling_of(name) } else { copy chosen }
+  var others = offered.map(language => Spelling(language))
+  if wanted is some(asked) {
+    labeled = others.remove(best_fit(survey, offered, asked))
+    return Language { spellings: fullest(labeled, Spelling(asked)), others }
+  }
 
-  // A spelling that only leaves out the end of the other would let in other dialects.
-  if chosen.starts_with(asked) { return Language { spellings: [chosen], others } }
-  Language { spellings: if asked.starts_with(chosen) { [asked] } else { [chosen, asked] }, others }
+  if others.is_empty() { return none }
+  first = others.remove(0)
+  Language { spellings: [first], others }
+}
+
+// Keeps both spellings, unless one only leaves out the end of the other. That one would let in
+// other dialects, as `Kurdish` does beside `Kurdish (Sorani)`.
+fn fullest(one: Spelling, other: Spelling) -> List<Spelling> {
+  if one.parts.starts_with(other.parts) { return [one] }
+  if other.parts.starts_with(one.parts) { [other] } else { [one, other] }
 }
 
 // Returns the position of the one language that fits best.
 fn best_fit(survey: CsvFile, offered: [Str], wanted: Str) -> Size {
-  ranks = offered.map(language => likeness(spelling_of(language), spelling_of(wanted)))
-  best = ranks.find_min_by(rank => Int(rank))
-  if best is some(position) and ranks[position].fits {
+  asked = Spelling(wanted)
+  found = offered.map(language => likeness(Spelling(language), asked))
+  best = found.find_min_by(way => Int(way))
+  if best is some(position) and found[position].fits {
     var tied = List<Text>()
     for other, language in offered {
-      if ranks[other] == ranks[position] { tied.push("label::{language}") }
+      if found[other] == found[position] { tied.push("label::{language}") }
     }
 
     if tied.size == 1 { return position }
@@ -98,24 +127,30 @@ fn best_fit(survey: CsvFile, offered: [Str], wanted: Str) -> Size {
   fail survey.problem("there's no label::{wanted} column")
 }
 
-// Ranks a column of hints or choices. One that better fits another of the labels' languages is in
-// that one, as `Arabic` is where the labels have both `Kurdish (Arabic)` and `Arabic (ar)`.
-fn Language.rank(self, column: Spelling) -> Int {
-  rank = @spellings.map(own => Int(likeness(column, own))).min() else panic("it has a spelling")
-  is_taken = @others.any(
-    other => @spellings.all(own => Int(likeness(other, column)) < Int(likeness(own, column)))
-  )
-  if is_taken { max(rank, Int(Likeness.other_dialect)) } else { rank }
+// Says how like this language a column is, by whichever of its spellings does best. A column that
+// belongs to another language doesn't fit, however alike they look.
+fn Language.likeness_of(self, column: Spelling) -> Likeness {
+  best = best_of(@spellings.map(own => likeness(column, own)))
+  if best != :different and @belongs_to_another(column) { :other_dialect } else { best }
 }
 
+// Says whether asking for the column's language would pick other labels than this one's. So
+// `hint::Arabic` goes with `label::Arabic (ar)`, and not with `label::Kurdish (Arabic)`.
+fn Language.belongs_to_another(self, column: Spelling) -> Bool {
+  own = best_of(@spellings.map(spelling => likeness(spelling, column)))
+  @others.any(other => Int(likeness(other, column)) < Int(own))
+}
+
+fn best_of(ways: [Likeness]) -> Likeness { ways.min_by(way => Int(way)) else :different }
+
 pub fn find(rows: CsvFile, kind: Str, wanted: Language?) -> Translated {
-  var found = List<(Int, Size)>()
+  var found = List<(Likeness, Size)>()
   for index, column in rows.columns {
     language = language_of(column, kind) else continue
-    found.push((wanted?.rank(spelling_of(language)) else 0, index))
+    found.push((wanted?.likeness_of(Spelling(language)) else :same, index))
   }
 
-  Translated { columns: found.sorted().map(pair => pair.1) }
+  Translated { columns: found.sorted_by(pair => Int(pair.0)).map(pair => pair.1) }
 }
 
 // Returns the row's text without its markup. Text that hasn't been translated is better printed in

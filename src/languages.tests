@@ -116,3 +116,27 @@ test "a language that fits several columns is refused, and one that fits just on
 
   expect [words] == fitting.map(tongue => tongue.in_full())
 }
+
+test "the best way in which a language is like the wanted one counts" {
+  (language, wanted, expected) = each(
+    ("KURDISH(ckb)", "Kurdish (ckb)", Likeness.same),
+    ("Kurdish (ckb)", "Kurdish", :same_name),
+    ("Kurdish (Sorani) (ckb)", "Kurdish (Sorani)", :same_name),
+    ("Kurdish (Sorani)", "Kurdish (Sorani) (ckb)", :same_name),
+    ("Kurdish (Sorani) (ku)", "Kurdish (Sorani) (ckb)", :same_name),
+    ("Chinese (Min)", "Chinese (Min) (nan)", :same_name),
+    ("Chinese (Min) (nan)", "Chinese (Min)", :same_name),
+    ("Kurdish (Sorani)", "Kurdish", :narrower),
+    ("ckb", "Kurdish (ckb)", :same_code),
+    ("Kurdish (ckb)", "ckb", :same_code),
+    ("Sorani (ckb)", "Kurdish (ckb)", :same_code),
+    ("Kurdish (Sorani) (ckb)", "Kurdish (ckb)", :same_code),
+    ("Sorani", "Kurdish (Sorani)", :same_code),
+    ("Kurdish", "Kurdish (ckb)", :broader),
+    ("Sorani", "Kurdish (Sorani) (ckb)", :its_dialect),
+    ("Kurdish (kmr)", "Kurdish (ckb)", :other_dialect),
+    ("Chinese (Simplified) (zh)", "Chinese (Traditional) (zh)", :other_dialect),
+    ("Serbian (Latin)", "Uzbek (Latin)", :different),
+  )
+  expect likeness(Spelling(language), Spelling(wanted)) == expected
+}
