@@ -13,8 +13,14 @@ import ./form { Question }
 // A fact that more conditions mention than this opens a section, and doesn't lead to follow-ups.
 const max_follow_ups = 10
 
-// This many parts of a condition make a small diagram in any order.
+// A condition with no more facts than this makes a small diagram in any order.
+const few_facts = 4
+
+// So does a run of "and" or of "or" with no more parts than this, if each of them is small.
 const few_parts = 4
+
+// A reading that more of a run's parts use than this would make one cluster of them all.
+const max_uses = 4
 
 // A part with more facts than this has too many to keep side by side.
 const max_part_facts = 8
@@ -41,10 +47,13 @@ pub fn ranks(questions: [Question]) -> Map<Reading, Int> {
   var clusters = Clusters { questions, facts, places: Map() }
   for reading in order { clusters.places[reading] = clusters.places.size }
   for position, question in questions {
-    if facts[position].size > few_parts
-        and question.relevance != questions[position - 1].relevance {
-      _ = clusters.gather(question.relevance, is_in_both: question.relevance is :either(_, _))
+    // A group's questions often have the same condition, and gathering it once is enough.
+    if facts[position].size <= few_facts
+        or (position > 0 and question.relevance == questions[position - 1].relevance) {
+      continue
     }
+
+    clusters.gather(question.relevance)
   }
 
   firsts = clusters.together.labels(order.size)
@@ -65,14 +74,21 @@ type Clusters {
   together: UnionFind = UnionFind(),
 }
 
-// Finds each long run of "and" or of "or" in `whole`. Returns how many parts `whole` adds to the
-// run that it's in, which is of "and" if `is_in_both`.
-fn Clusters.gather(edit self, whole: Condition, is_in_both: Bool) -> Int {
-  :both(left, right) | :either(left, right) = whole else return 1
+// Adds each long run of "and" or of "or" in `whole`, with the inner ones first.
+fn Clusters.gather(edit self, whole: Condition) {
+  if whole is not (:both(_, _) | :either(_, _)) { return }
   is_both = whole is :both(_, _)
-  count = @gather(left, is_both) + @gather(right, is_both)
-  if is_both == is_in_both { return count }
-  if count > few_parts { @add_run(whole.parts(is_both)) }
+  if @gather_in_parts(whole, is_both) > few_parts { @add_run(whole.parts(is_both)) }
+}
+
+// Gathers the runs inside each of this one's parts, and returns how many parts it has. Listing them
+// would copy a deeply nested condition at every level.
+fn Clusters.gather_in_parts(edit self, run: Condition, is_both: Bool) -> Int {
+  if run is :both(left, right) | :either(left, right) and (run is :both(_, _)) == is_both {
+    return @gather_in_parts(left, is_both) + @gather_in_parts(right, is_both)
+  }
+
+  @gather(run)
   1
 }
 
@@ -85,8 +101,7 @@ fn Clusters.add_run(edit self, parts: [Condition]) {
   }
 
   for places in used {
-    // A reading that many parts share would make one cluster of them all.
-    own = places.filter(place => uses[place] <= few_parts)
+    own = places.filter(place => uses[place] <= max_uses)
     for place in own { _ = @together.union(own[0], place) }
   }
 }
