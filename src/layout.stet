@@ -286,9 +286,10 @@ pub fn Layout.interview(
   if jump is none or jump == :end { Interview { asked, recorded } } else { none }
 }
 
-// For any answers that a tablet would take, following the page asks the same questions in the same
-// order, records the same answers and reaches the end.
-pub proof fn asks_the_same(digital: Form, effort: Size, answers: [Answer]) {
+// For any answers that a tablet would take, following the main page asks the same questions in the
+// same order, records the same answers and reaches the end. `pages.asks_the_same` only says that of
+// a household whose copies are all there and all acceptable, and this holds whatever they have.
+pub proof fn main_page_asks_the_same(digital: Form, effort: Size, answers: [Answer]) {
   require answers.size == digital.questions.size
   require every position in digital.interview(answers).asked {
     digital.questions[position].accepts(answers[position])

@@ -56,6 +56,8 @@ pub proof fn copies_are_apart(
   require one.copies[index].size == other.copies[index].size
   claim if printed.visit(one) returns some(a) {
     if printed.visit(other) returns some(b) {
+      // This leaves out no household, since `visit` has just made the same set. But its claim
+      // mentions that set, and the prover only uses the claim if it knows that `Set.of` returns.
       if Set.of(a.main.asked) returns _ {
         a.main == b.main
           and a.copies[index].size == b.copies[index].size
