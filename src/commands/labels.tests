@@ -164,3 +164,22 @@ test "Khmer text wraps at its zero-width spaces" {
     """
   expect_page("type,name,label\nnote,a,Family: {word.repeat(20)}", page)
 }
+
+test "choices get their names if a broken word would make them look alike" {
+  (piece, long) = ("abcdefghij\u{200b}", "x".repeat(52))
+  survey = "type,name,label,required\nselect_one l,a,Say: {piece.repeat(9)}end,yes\n"
+  choices = "list_name,name,label\nl,one,{long}y\nl,two,{long} y\nl,three,{long}\n"
+  page = """
+       1. Say:
+          {piece.repeat(7)}
+          {piece.repeat(2)}end [a]
+          ( ) {long}
+              y [one]
+          ( ) {long}
+              y [two]
+          ( ) {long}
+
+    END
+    """
+  expect_page(survey, page, choices)
+}

@@ -56,6 +56,30 @@ test "a dialect is printed in full, by its name, its code or both" {
   expect_page(survey, page, choices, "--language '{wanted}'")
 }
 
+test "a whole name is preferred to a dialect, which then supplies text that's missing" {
+  survey = """
+    type,name,label::English (en),label::French (Canada),label::French (fr),required
+    select_one yn,a,A car?,Un char ?,Une voiture ?,yes
+    text,b,Which?,Lequel ?,,yes
+    text,c,Colour?,,,yes
+    """
+  choices = "list_name,name,label::English,label::French\nyn,yes,Yes,Oui\nyn,no,No,\n"
+  page = """
+       1. Une voiture ? [a]
+          ( ) Oui
+          ( ) No
+
+       2. Lequel ? [b]
+          __________________________________________________
+
+       3. Colour? [c]
+          __________________________________________________
+
+    END
+    """
+  expect_page(survey, page, choices, "--language French")
+}
+
 test "a dialect that the form lacks, or a language that fits several, is refused" {
   (columns, wanted, reason) = each(
     (

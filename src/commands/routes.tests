@@ -1,7 +1,7 @@
 // Where answers and checkpoints lead, as a pencil finds it on the printed page.
 import random
 import server/scenarios
-import ../main { run_on }
+import ../main { expect_page, run_on }
 import ../pencil
 import ../written_forms
 
@@ -33,6 +33,68 @@ test "a question that's never asked is jumped over, with a warning" {
     "Start: go to 2\n\n   1. a [a] (optional)\n      (No route leads here.)\n"
   )
   expect result.stdout.contains("____\n      Then go to END\n")
+}
+
+test "the first question that's asked may follow metadata, a disabled row and one that never is" {
+  survey = """
+    \u{feff}Type;Name;label;required;bind::relevant;disabled
+    start;start;;;;
+    text;old;Old question;yes;false();
+    text;off;Switched off;yes;;yes
+    acknowledge;read;The consent text was read.;yes;;
+    date;day;Date of arrival;yes;;
+    """
+  page = """
+    Start: go to 2
+
+       1. Old question [old]
+          (No route leads here.)
+
+       2. The consent text was read. [read]
+          ( ) OK
+
+       3. Date of arrival [day]
+          __________________________________________________
+
+    END
+    """
+  expect_page(survey, page, warnings: ["question 1 is never asked"])
+}
+
+test "a decimal is routed by its ranges, and a checkpoint allows for its being blank" {
+  survey = """
+    type,name,label,required,relevant
+    decimal,km,How far is the well?,,
+    select_one yn,safe,Is the way safe?,yes,$\{km} > 0.5
+    select_one yn,soap,Do you have soap?,yes,
+    text,why,Why so close?,yes,not($\{km} >= 0.25)
+    """
+  page = """
+       1. How far is the well? [km] (optional)
+          Number: ____________
+          If it's at most 0.5    -> go to 3
+          If it's more than 0.5  -> go to 2
+          If there's no answer   -> go to 3
+
+       2. Is the way safe? [safe]
+          ( ) Yes
+          ( ) No
+
+       3. Do you have soap? [soap]
+          ( ) Yes
+          ( ) No
+
+       4. CHECKPOINT. Is this true?
+          - At 1, the answer is blank, or is NOT at least 0.25
+          ( ) True
+          ( ) False  -> go to END
+
+       5. Why so close? [why]
+          __________________________________________________
+
+    END
+    """
+  expect_page(survey, page)
 }
 
 test "a group that applies if any need is unmet gets one checkpoint" {

@@ -58,6 +58,31 @@ test "any other constraint that counts ticks gets a warning" {
   expect result.stderr == "paperskips: warning: survey, row 3: {unprinted_limit}\n"
 }
 
+test "so does a limit that's in parentheses or turned around" {
+  survey = """
+    type,name,label,required,constraint
+    select_multiple need,a,Needed?,yes,(count-selected(.) <= 1)
+    select_multiple need,b,Received?,yes,1 >= count-selected(.)
+    """
+  page = """
+       1. Needed? [a]
+          Tick all that apply.
+          [ ] Food
+          [ ] Cash
+
+       2. Received? [b]
+          Tick all that apply.
+          [ ] Food
+          [ ] Cash
+
+    END
+    """
+  expect_page(survey, page, "list_name,name,label\nneed,food,Food\nneed,cash,Cash\n", warnings: [
+    "survey, row 2: {unprinted_limit}",
+    "survey, row 3: {unprinted_limit}",
+  ])
+}
+
 // Parts of a constraint that set no limit, though some have one inside them or come close to one.
 const other_parts: List<Text> = [
   `${floor} != 'a or b'`,
