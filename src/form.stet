@@ -335,8 +335,6 @@ fn Form.ask_copies(
   earlier = recorded[..repeat.item + 1]
   var copies = List<Interview>()
   for made, answers in offered[..@copies_needed(repeat, recorded, offered.size)] {
-    invariant copies.size == made
-
     copies.push(ask(repeat.questions, answers, earlier, unasked: [:number(made + 1)]))
   }
 
@@ -376,8 +374,6 @@ fn ask(
         is_asked(questions, before + longer, position)
           == question.relevance.is_true(earlier + known)
       }
-    } by {
-      question.relevance.ignores_later(earlier + known, before + longer)
     }
 
     if question.relevance.holds(known, earlier) {

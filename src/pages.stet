@@ -154,8 +154,6 @@ fn one_copy(digital: Form, repeat: Repeat) -> Form {
   // allow(slow-guard): it's one more walk of the item's condition.
   flat.add(Question { ..copy_number_question, relevance: has_copy })
   for index, question in repeat.questions {
-    invariant flat.questions.size == repeat.first_position() + index
-
     invariant every done in 0..index {
       stands_for(
         flat.questions[repeat.first_position() + done],
@@ -213,9 +211,6 @@ pub fn Pages.visit(self, household: Household) -> Visit? {
   var copies = List<List<Interview>>()
   for index, sheet in @sheets {
     invariant copies.size == index
-    invariant every done in 0..index {
-      @sheets[done].fill_in(household.copies[done], reached, marks) == copies[done]
-    }
 
     invariant every digital: Form {
       every on_tablet: Visit {
@@ -268,9 +263,6 @@ fn Sheet.fill_in(
   var copies = List<Interview>()
   for made in 0..needed {
     invariant copies.size == made and made <= offered.size
-    invariant every done, filled in copies {
-      @fill_in_copy(done + 1, offered[done], marks) == filled
-    }
 
     copies.push(try @fill_in_copy(made + 1, try offered.get(made), marks))
   }

@@ -189,6 +189,8 @@ proof fn copy_keeps_pace(
     }
   } by {
     copy_is_recordable(flat, digital, repeat, recorded, earlier, number, answers, filled, full)
+
+    // What's written on the main page is what the copy's conditions see of it.
     prove every position, printed in numbers {
       answer_at(marks[..sheet.page.after + 1], printed) == answer_at(full, position)
     } by {
@@ -245,6 +247,8 @@ proof fn copy_is_recordable(
 
   prove allows_copy(digital, repeat, full)
   prove is_asked(flat[earlier.size..], full, 0)
+
+  // After its number, the flat form asks what the tablet's copy does.
   prove every index in 0..repeat.questions.size {
     is_asked(flat[earlier.size..], full, index + 1) == is_asked(repeat.questions, full, index)
   }
